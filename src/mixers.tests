@@ -1,0 +1,30 @@
+import test_tabs { css }
+import time
+import server/scenarios
+import ./account { joined }
+import ./main { play }
+
+pub fn friday() -> Details {
+  day = time.Date.parse("2027-03-05") else never
+  Details { title: "Friday Dinks", venue: "Riverside Park", day, minimum_games: 2 }
+}
+
+test "an organizer's mixers are listed, latest first, and for nobody else"
+    with scenarios, test_tabs {
+  play(() => {
+    tab = joined("olga").open_tab("/")
+    expect tab.is_visible("No mixers yet")
+    for (title, day) in [
+      ("Spring", "2027-04-02"), ("Summer", "2027-07-02"), ("Winter", "2027-01-08"),
+    ] {
+      tab.click("Host a mixer")
+      tab.type("Name", title)
+      tab.type("Day", day)
+      tab.click("Create mixer")
+      tab.visit("/")
+    }
+
+    expect tab.texts(css(".mixer-card h2")) == ["Summer", "Spring", "Winter"]
+    expect joined("ann").send(Server.mixers.mine()).is_empty()
+  })
+}

@@ -1,0 +1,39 @@
+// These tests break each rule on purpose. The mutations never do, so nothing else would notice if a
+// rule were weakened or removed.
+import server/saved_state
+import ./mixers { friday }
+import ./roles { Role }
+
+// Olga organizes the mixer "m".
+fn sample_state() -> State {
+  var sample = State {}
+  put_mixer(edit sample, "m", mixer_of("olga"))
+  sample
+}
+
+fn mixer_of(organizer_id: Str) -> Mixer { Mixer { organizer_id, details: friday() } }
+
+fn put_mixer(edit db: State, id: Str, row: Mixer) { db.mixers.put(id, Private(id, row)) }
+
+// Returns the name of the rule that stops `user_id` from making this edit, if there is one.
+fn broken_rule(before: State, user_id: Str, role: Int = 0, make_edit: fn(edit State)) -> Text? {
+  var after = copy before, tx = saved_state.fake_tx(user_id, Moment.epoch(), role)
+  make_edit(edit after)
+  saved_state.run_rules(before, after, edit tx)
+  tx.broken_rule.map(rule => "{rule.text()}")
+}
+
+test "only staff can set someone else's name" {
+  expect broken_rule(State {}, "ann", db => db.names.put("ann", "Ann")) is none
+  expect broken_rule(State {}, "bo", Role.staff.rank(), db => db.names.put("ann", "Ann")) is none
+  expect broken_rule(State {}, "bo", db => db.names.put("ann", "Ann"))
+    == "only staff can set someone else's name"
+}
+
+test "only its organizer changes a mixer" {
+  (sample, rule) = (sample_state(), "only its organizer changes a mixer")
+  expect broken_rule(sample, "ann", db => put_mixer(edit db, "new", mixer_of("ann"))) is none
+  expect broken_rule(sample, "ann", db => put_mixer(edit db, "new", mixer_of("olga"))) == rule
+  expect broken_rule(sample, "ann", db => put_mixer(edit db, "m", mixer_of("ann"))) == rule
+  expect broken_rule(sample, "ann", db => db.mixers.remove("m")) == rule
+}
