@@ -3,7 +3,9 @@
 import calls
 import server/backend { User }
 import server/private_rows
-import ./mixer { Mixer }
+import ./account
+import ./join_code
+import ./mixer { Attendance, Details, Mixer }
 import ./state { State }
 
 // Someone who belongs to a mixer. Only this module can make one, so a query can't skip the check.
@@ -13,11 +15,16 @@ pub check Viewer { pub readonly id: Text, pub readonly mixer_id: Text, pub reado
 const no_such_mixer = "That mixer doesn't exist, or you aren't in it."
 
 pub fn viewer(db: State, user: User, mixer_id: Str) -> Viewer {
-  claim if succeeds { result.mixer.organizer_id == user.id }
+  claim if succeeds {
+    result.mixer.organizer_id == user.id or db.players.has((mixer_id, user.id))
+  }
 
   stored = db.mixers.get(mixer_id) else fail calls.not_found(no_such_mixer)
   found = stored.read(private_rows.read_as(mixer_id)) else panic("a mixer owns its own row")
-  if found.organizer_id != user.id { fail calls.not_found(no_such_mixer) }
+  if found.organizer_id != user.id and not db.players.has((mixer_id, user.id)) {
+    fail calls.not_found(no_such_mixer)
+  }
+
   Viewer { id: user.id, mixer_id, mixer: found }
 }
 
@@ -25,6 +32,51 @@ pub fn Viewer.is_organizer(self) -> Bool { @mixer.organizer_id == @id }
 
 // Returns a Viewer for each mixer that the user belongs to.
 pub fn memberships(db: State, user: User) -> List<Viewer> {
-  ids = db.mixers.all_with_key(it => it.organizer, user.id).keys()
-  ids.map(id => viewer(db, user, id))
+  var ids = db.players.all_with_key(it => it.user, user.id).keys().map(key => key.0)
+  for id in db.mixers.all_with_key(it => it.organizer, user.id).keys() {
+    if not db.players.has((id, user.id)) { ids.push(id) }
+  }
+
+  ids.sorted().map(id => viewer(db, user, id))
+}
+
+// ## Joining
+
+// All that a mixer's code shows to someone who isn't in it.
+pub data Invitation { mixer_id: Text, details: Details, organizer: Text, has_joined: Bool }
+
+pub fn invitation(db: State, user: User, code: Str) -> Invitation {
+  claim if succeeds {
+    db.mixers.find(it => it.code, join_code.plain(code)) is not none
+  }
+
+  (mixer_id, stored) = db.mixers.find(it => it.code, join_code.plain(code))
+    else fail calls.not_found("No mixer has that code. Check it with your organizer.")
+  found = stored.read(private_rows.read_as(mixer_id)) else panic("a mixer owns its own row")
+  Invitation {
+    mixer_id,
+    details: found.details,
+    organizer: account.name_of(db, found.organizer_id),
+    has_joined: db.players.has((mixer_id, user.id)),
+  }
+}
+
+// ## Players
+
+// Everyone who has joined, by user id.
+pub fn players(db: State, viewer: Viewer) -> Map<Text, Attendance> {
+  db.players_of(viewer.mixer_id)
+}
+
+// Returns the key of a player whom the viewer may mark or remove.
+pub fn player_to_change(db: State, viewer: Viewer, player_id: Str) -> (Text, Text) {
+  if player_id != viewer.id and not viewer.is_organizer() {
+    fail calls.forbidden("Only the organizer can do that for another player.")
+  }
+
+  if not db.players.has((viewer.mixer_id, player_id)) {
+    fail calls.not_found("That player isn't in this mixer any more.")
+  }
+
+  (viewer.mixer_id, player_id)
 }

@@ -12,6 +12,8 @@ test "each route keeps users apart" with scenarios {
   access_test.run(play, set_up_users, [
     :shared("/_calls/account/join"),
     :shared("/_calls/reset/*"),
+    // A mixer's code works for whoever has it.
+    :shared_input("/_calls/roster/invitation /_calls/roster/join", "code"),
   ])
 }
 

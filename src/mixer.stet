@@ -1,6 +1,9 @@
 // A mixer is one session of play, such as a club's Friday night.
 import time
 
+// These keep a draw quick, and are well above what a club needs.
+pub const max_players = 120
+
 // A form shows the message that follows each `where`.
 pub type Title = Text
   where not it.is_blank() and it.char_count() <= 60, "Enter a name of up to 60 characters."
@@ -11,4 +14,6 @@ pub type MinimumGames = Int where 1 <= it <= 60, "Choose a number from 1 to 60."
 // What the organizer fills in. It takes `minimum_games` to qualify for the title.
 pub data Details { title: Title, venue: Venue, day: time.Date, minimum_games: MinimumGames }
 
-pub data Mixer { organizer_id: Text, details: Details }
+pub data Mixer { organizer_id: Text, code: Text, details: Details }
+
+pub type Attendance = present | resting

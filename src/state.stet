@@ -4,7 +4,8 @@ import server/members
 import server/private_rows { Private }
 import server/saved_state
 import server/store
-import ./mixer { Mixer }
+import ./join_code
+import ./mixer { Attendance, Mixer }
 import ./roles { Role }
 import ./store_rules
 
@@ -18,17 +19,33 @@ pub type State {
 
   // By id, which is also the row's owner. A mixer says where people will be, so it's private.
   pub mixers: store.Table<Text, Private<Mixer>, store.InMemory, MixerIndexes> = store.Table(),
+
+  // By mixer and user.
+  pub players: store.Table<(Text, Text), Attendance, store.InMemory, PlayerIndexes> = store.Table(),
 }
 
-pub data MixerIndexes { organizer: store.Index<Text> }
+pub data MixerIndexes { organizer: store.Index<Text>, code: store.Index<Text> }
 
 pub MixerIndexes is store.Indexes<Text, Private<Mixer>> {
   fn add_keys(edit self, _id: Text, stored: Private<Mixer>) {
     @organizer.add(stored.read_for_index(@organizer).organizer_id)
+    @code.add_unique(join_code.plain(stored.read_for_index(@code).code))
   }
 }
 
+pub data PlayerIndexes { user: store.Index<Text> }
+
+pub PlayerIndexes is store.Indexes<(Text, Text), Attendance> {
+  fn add_keys(edit self, key: (Text, Text), _attendance: Attendance) { @user.add(key.1) }
+}
+
 pub State is store.Tables
+
+pub fn State.players_of(self, mixer_id: Str) -> Map<Text, Attendance> {
+  var players = Map<Text, Attendance>()
+  for row in @players.all().under(mixer_id) { players[row.key().1] = row.value() }
+  players
+}
 
 pub const database = saved_state.Database<State>.new()
 
@@ -52,7 +69,7 @@ pub State is saved_state.Stored {
   // nothing is saved. `stet prove` shows that no mutation breaks one that has a `proved require`.
   fn rules(before: State, after: State, edit tx: saved_state.Tx) {
     // A new table won't compile until it's listed here, as a reminder to give it rules.
-    State { names: _, mixers: _ } = after
+    State { names: _, mixers: _, players: _ } = after
 
     tx.guard_rule(
       "only staff can set someone else's name",
@@ -64,5 +81,11 @@ pub State is saved_state.Stored {
       store_rules.organizer_edits_mixers(before, after, tx.user_id),
     )
     proved require kept_mixers
+
+    kept_players = tx.keeps_rule(
+      "people join by themselves, and only they or the organizer mark or remove them",
+      store_rules.players_speak_for_themselves(before, after, tx.user_id),
+    )
+    proved require kept_players
   }
 }

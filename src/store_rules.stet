@@ -15,6 +15,12 @@ pub fn organizer_edits_mixers(before: State, after: State, user_id: Str) -> Bool
   })
 }
 
+pub fn players_speak_for_themselves(before: State, after: State, user_id: Str) -> Bool {
+  after.players.all_changes(before.players, ((mixer_id, player_id), old_row, _) => {
+    player_id == user_id or (old_row is not none and organizes(before, mixer_id, user_id))
+  })
+}
+
 fn organizes(db: State, mixer_id: Str, user_id: Str) -> Bool {
   saved_mixer(db, mixer_id) is some(found) and found.organizer_id == user_id
 }

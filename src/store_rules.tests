@@ -4,14 +4,17 @@ import server/saved_state
 import ./mixers { friday }
 import ./roles { Role }
 
-// Olga organizes the mixer "m".
+// Olga organizes the mixer "m", where five players are present.
 fn sample_state() -> State {
   var sample = State {}
   put_mixer(edit sample, "m", mixer_of("olga"))
+  for id in ["ann", "bo", "cy", "di", "ed"] { sample.players.put(("m", id), :present) }
   sample
 }
 
-fn mixer_of(organizer_id: Str) -> Mixer { Mixer { organizer_id, details: friday() } }
+fn mixer_of(organizer_id: Str) -> Mixer {
+  Mixer { organizer_id, code: organizer_id, details: friday() }
+}
 
 fn put_mixer(edit db: State, id: Str, row: Mixer) { db.mixers.put(id, Private(id, row)) }
 
@@ -36,4 +39,15 @@ test "only its organizer changes a mixer" {
   expect broken_rule(sample, "ann", db => put_mixer(edit db, "new", mixer_of("olga"))) == rule
   expect broken_rule(sample, "ann", db => put_mixer(edit db, "m", mixer_of("ann"))) == rule
   expect broken_rule(sample, "ann", db => db.mixers.remove("m")) == rule
+}
+
+test "people join by themselves, and only they or the organizer mark or remove them" {
+  sample = sample_state()
+  rule = "people join by themselves, and only they or the organizer mark or remove them"
+  expect broken_rule(sample, "flo", db => db.players.put(("m", "flo"), :present)) is none
+  expect broken_rule(sample, each("ann", "olga"), db => db.players.put(("m", "ann"), :resting))
+    is none
+  expect broken_rule(sample, "olga", db => db.players.put(("m", "flo"), :present)) == rule
+  expect broken_rule(sample, "bo", db => db.players.put(("m", "ann"), :resting)) == rule
+  expect broken_rule(sample, "bo", db => db.players.remove(("m", "ann"))) == rule
 }

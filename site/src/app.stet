@@ -2,10 +2,12 @@
 // import that file here.
 import calls { CallError }
 import site
-import ./layout { Layout }
 import ./account_screen
 import ./home_screen
+import ./join_screen
+import ./layout { Layout }
 import ./people_screen
+import ./play_screen
 import ./reset_screens
 import ./sign_in { SignInForm }
 

@@ -3,6 +3,7 @@ import icons { Icon }
 import locale
 import router
 import ../../src/mixers { Overview }
+import ./join_screen { CodeForm }
 import ./layout { Field, HomeShell }
 
 view HomeScreen() at "/" in HomeShell {
@@ -12,6 +13,7 @@ view HomeScreen() at "/" in HomeShell {
     <h1>"Your mixers"</h1>
     <a class="button primary" href="/host"><Icon name={icons.plus}/>"Host a mixer"</a>
   </header>
+  <CodeForm/>
   if @my_mixers.is_empty() {
     <div class="empty">
       <h2>"No mixers yet"</h2>
@@ -51,8 +53,8 @@ view HostScreen() at "/host" in HomeShell {
   <form
     class="card"
     on.submit={
-      _ = await Server.mixers.host(form)
-      router.push("/")
+      id = await Server.mixers.host(form)
+      router.push("/mixers/{id}")
     }
   >
     <Field label="Name" name="title" placeholder="Friday Night Dinks" required autofocus/>

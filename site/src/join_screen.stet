@@ -1,0 +1,53 @@
+// Joining a mixer, by its code or its link.
+import router
+import ../../src/mixer { Attendance }
+import ../../src/roster
+import ./layout { HomeShell }
+import ./mixer_shell { DayAndPlace }
+
+// The code is looked up before leaving this form, so that a mistyped one can be corrected.
+pub view CodeForm() {
+  fn look_up(code: Text) {
+    _ = await Server.roster.invitation(code)
+    router.push("/join/{code.trim()}")
+  }
+
+  <form class="row" on.submit={await look_up(form)}>
+    <div>
+      <input
+        name="code"
+        aria-label="Mixer code"
+        placeholder="Have a code? Such as K7QM-2X9D"
+        autocapitalize="characters"
+        autocomplete="off"
+        required
+      />
+    </div>
+    <button>"Find mixer"</button>
+  </form>
+}
+
+view JoinScreen(code: Text) at "/join/{code}" in HomeShell {
+  live invitation = await Server.roster.invitation(code)
+
+  fn join(attendance: Attendance) {
+    id = await Server.roster.join(code, attendance)
+    router.replace("/mixers/{id}")
+  }
+
+  <title>"Join {@invitation.details.title}"</title>
+  <div class="card stack invitation">
+    <img src="/ball.svg" alt="" width="64" height="64"/>
+    <p class="eyebrow">"{@invitation.organizer} invites you to"</p>
+    <h1>{@invitation.details.title}</h1>
+    <DayAndPlace details={@invitation.details}/>
+    if @invitation.has_joined {
+      <a class="button primary" href="/mixers/{@invitation.mixer_id}">
+        "You're in. Open the mixer"
+      </a>
+    } else {
+      <button class="primary" on.click={await join(:present)}>"I'm here and ready to play"</button>
+      <button on.click={await join(:resting)}>"Join, and check in later"</button>
+    }
+  </div>
+}

@@ -1,0 +1,47 @@
+// The frame around one mixer's screens.
+import icons { Icon }
+import locale
+import router
+import ../../src/account
+import ../../src/mixer { Details }
+import ../../src/mixers
+import ./layout { AccountLink, Brand, Layout }
+
+pub view MixerShell(id: Text, children: view()) at "/mixers/{id}" in Layout {
+  live name = await Server.account.my_name()
+  live mixer = await Server.mixers.one(id)
+  live section = router.segments().get(2) else "play"
+
+  // A draw or a score shows on everyone's phone as soon as it's saved.
+  task live { await Server.follow_changes() }
+
+  <title>{@mixer.details.title}</title>
+  <div class="shell">
+    <header>
+      <Brand/>
+      <nav>
+        <a href="/mixers/{id}" aria-current={if @section == "play" { "page" }}>
+          <Icon name={icons.zap}/>
+          "Play"
+        </a>
+      </nav>
+      <div class="row end"><AccountLink name={@name}/></div>
+    </header>
+    <main class="flow">
+      <header>
+        <hgroup>
+          <h1>{@mixer.details.title}</h1>
+          <DayAndPlace details={@mixer.details}/>
+        </hgroup>
+      </header>
+      children()
+    </main>
+  </div>
+}
+
+pub view DayAndPlace(details: Details) {
+  <p class="muted">
+    {locale.date(details.day)}
+    if not details.venue.is_blank() { " · {details.venue}" }
+  </p>
+}

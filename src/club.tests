@@ -1,0 +1,43 @@
+// A mixer with people in it, for the scenes in other files.
+import test_tabs { BrowserTab }
+import server/scenarios { TestClient }
+import ./account { joined }
+import ./mixer { Attendance }
+import ./mixers { friday }
+import ./roster
+
+// Olga is the organizer, and doesn't play.
+pub data Club { id: Text, code: Text, olga: TestClient, players: Map<Text, TestClient> = Map() }
+
+// Everyone who is named joins as present.
+pub fn club_of(names: [Str]) -> Club {
+  olga = joined("olga")
+  id = olga.send(Server.mixers.host(friday()))
+  var club = Club { id, code: olga.send(Server.mixers.one(id)).code, olga }
+  for name in names { club.add(name) }
+  club
+}
+
+pub fn Club.add(edit self, name: Str) {
+  player = joined(name)
+  _ = player.send(Server.roster.join(@code, :present))
+  @players[name] = player
+}
+
+pub fn Club.person(self, name: Str) -> TestClient {
+  if name == "olga" { @olga } else { @players.get(name) else panic("{name} hasn't joined") }
+}
+
+pub fn Club.id_of(self, name: Str) -> Text { @person(name).send(Server.mixers.one(@id)).my_id }
+
+pub fn Club.attendance_of(self, name: Str) -> Attendance? {
+  @person(name).send(Server.mixers.one(@id)).my_attendance
+}
+
+pub fn Club.mark(self, name: Str, attendance: Attendance) {
+  @person(name).send(Server.roster.mark(@id, @id_of(name), attendance))
+}
+
+pub fn Club.open(self, name: Str, screen: Str = "") -> BrowserTab {
+  @person(name).open_tab("/mixers/{@id}{screen}")
+}

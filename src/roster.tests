@@ -1,0 +1,73 @@
+import test_tabs { css, open_tab }
+import server/scenarios { anonymous }
+import ./account { join_by_form, joined }
+import ./club { club_of }
+import ./main { play }
+import ./mixers
+
+with scenarios
+
+test "a player corrects a mistyped code, joins for later, and then checks in" with test_tabs {
+  play(() => {
+    (club, ann) = (club_of([]), joined("ann"))
+    tab = ann.open_tab("/")
+    tab.type("Mixer code", "AAAA-AAAA")
+    tab.click("Find mixer")
+    expect tab.is_visible("No mixer has that code. Check it with your organizer.")
+
+    tab.type("Mixer code", club.code.lower_ascii().replace("-", " "))
+    tab.click("Find mixer")
+    expect tab.is_visible("olga invites you to") and tab.is_visible("Mar 5, 2027 · Riverside Park")
+    tab.click("Join, and check in later")
+    expect tab.texts(css("[aria-pressed=true]")) == ["Resting"]
+    tab.click("Mark me present")
+    expect tab.texts(css("[aria-pressed=true]")) == ["Present"]
+    tab.visit("/")
+    expect tab.is_visible("Riverside Park · Hosted by olga")
+  })
+}
+
+test "a newcomer who opens the link makes an account, and lands on the invitation" with test_tabs {
+  play(() => {
+    club = club_of([])
+    tab = open_tab("/join/{club.code}")
+    join_by_form(tab, "ann")
+    tab.click("I'm here and ready to play")
+    expect tab.address() == "/mixers/{club.id}"
+    expect tab.texts(css("[aria-pressed=true]")) == ["Present"]
+  })
+}
+
+test "an organizer can play too, and their mixer is listed once" with test_tabs {
+  play(() => {
+    club = club_of([])
+    club.open("olga").click("I'm playing too")
+    expect club.attendance_of("olga") is some(:present)
+    expect club.olga.send(Server.mixers.mine()).size == 1
+  })
+}
+
+test "joining again from an old screen doesn't wake a resting player" {
+  play(() => {
+    club = club_of(["ann"])
+    club.mark("ann", :resting)
+    _ = club.person("ann").send(Server.roster.join(club.code, :present))
+    expect club.attendance_of("ann") is some(:resting)
+  })
+}
+
+test "only the organizer marks someone else, and a stranger can't mark their way in" {
+  play(() => {
+    (club, mal) = (club_of(["ann", "bo"]), joined("mal"))
+    rest_ann = Server.roster.mark(club.id, club.id_of("ann"), :resting)
+    expect club.person("bo").send(rest_ann) fails e and e.kind is :forbidden
+    expect mal.send(rest_ann) fails e and e.kind is :not_found
+    club.olga.send(rest_ann)
+    expect club.attendance_of("ann") is some(:resting)
+
+    expect club.olga.send(Server.roster.mark(club.id, "nobody", :present)) fails e
+      and e.kind is :not_found
+    expect mal.send(Server.mixers.one(club.id)) fails e and e.kind is :not_found
+    expect anonymous().send(Server.roster.invitation(club.code)) fails e and e.kind is :signed_out
+  })
+}
