@@ -27,3 +27,12 @@ h1, h2, h3, p { overflow-wrap: anywhere }
 .sign-in-again > .row { order: -1 }
 .sign-in-again::backdrop { background: var(--background) }
 fieldset[name=code] { display: contents }
+
+/* What a mixer's screens share */
+.with-aside { display: grid; grid-template-columns: minmax(0, 1fr); gap: 1.5rem; align-items: start }
+.person { display: inline-flex; align-items: center; gap: 0.5rem; font-weight: 600 }
+.badge.you { background: var(--ball); color: var(--navy) }
+
+@media (min-width: 56rem) {
+  .with-aside { grid-template-columns: minmax(0, 1fr) 20rem }
+}

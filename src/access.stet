@@ -30,6 +30,12 @@ pub fn viewer(db: State, user: User, mixer_id: Str) -> Viewer {
 
 pub fn Viewer.is_organizer(self) -> Bool { @mixer.organizer_id == @id }
 
+pub fn organizer(db: State, user: User, mixer_id: Str) -> Viewer {
+  found = viewer(db, user, mixer_id)
+  if not found.is_organizer() { fail calls.forbidden("Only the organizer can do that.") }
+  found
+}
+
 // Returns a Viewer for each mixer that the user belongs to.
 pub fn memberships(db: State, user: User) -> List<Viewer> {
   var ids = db.players.all_with_key(it => it.user, user.id).keys().map(key => key.0)
@@ -68,9 +74,11 @@ pub fn players(db: State, viewer: Viewer) -> Map<Text, Attendance> {
   db.players_of(viewer.mixer_id)
 }
 
+pub fn Viewer.speaks_for(self, player_id: Str) -> Bool { player_id == @id or @is_organizer() }
+
 // Returns the key of a player whom the viewer may mark or remove.
 pub fn player_to_change(db: State, viewer: Viewer, player_id: Str) -> (Text, Text) {
-  if player_id != viewer.id and not viewer.is_organizer() {
+  if not viewer.speaks_for(player_id) {
     fail calls.forbidden("Only the organizer can do that for another player.")
   }
 

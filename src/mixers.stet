@@ -56,3 +56,17 @@ Hosting is backend.Change {
     id
   }
 }
+
+// The old code stops working, and those who have joined stay.
+export mutation replace_code(_user: User, mixer_id: Text) -> After<NewCode, ()> {
+  After(NewCode { mixer_id, code: join_code.random() })
+}
+
+data NewCode { mixer_id: Text, code: Text }
+
+NewCode is backend.Change {
+  fn save(self, user: User, edit db: State, edit _tx: Tx) {
+    viewer = access.organizer(db, user, @mixer_id)
+    db.put_mixer(@mixer_id, Mixer { ..viewer.mixer, code: @code })
+  }
+}

@@ -1,9 +1,26 @@
 // Joining a mixer, and saying whether one is ready to play.
 import calls
+import fields
 import server/backend { User }
 import ./access { Invitation }
+import ./account
 import ./mixer { Attendance, max_players }
 import ./state { State }
+
+pub data Player { key id: Text, name: Text, attendance: Attendance, is_me: Bool, may_change: Bool }
+
+pub Player is fields.Fields
+
+export query list(user: User, db: State, mixer_id: Text) -> List<Player> {
+  viewer = access.viewer(db, user, mixer_id)
+  access.players(db, viewer).map((id, attendance) => Player {
+    id,
+    name: account.name_of(db, id),
+    attendance,
+    is_me: id == viewer.id,
+    may_change: viewer.speaks_for(id),
+  })
+}
 
 export query invitation(user: User, db: State, code: Text) -> Invitation {
   access.invitation(db, user, code)
@@ -31,4 +48,10 @@ export mutation mark(
 ) {
   key = access.player_to_change(db, access.viewer(db, user, mixer_id), player_id)
   db.players.put(key, attendance)
+}
+
+// The games that they've played stay, since those are their partners' and opponents' too.
+export mutation remove(user: User, edit db: State, mixer_id: Text, player_id: Text) {
+  key = access.player_to_change(db, access.viewer(db, user, mixer_id), player_id)
+  db.players.remove(key)
 }

@@ -1,5 +1,5 @@
 import test_tabs { css, open_tab }
-import server/scenarios { anonymous }
+import server/scenarios { anonymous, becomes_true }
 import ./account { join_by_form, joined }
 import ./club { club_of }
 import ./main { play }
@@ -69,5 +69,45 @@ test "only the organizer marks someone else, and a stranger can't mark their way
       and e.kind is :not_found
     expect mal.send(Server.mixers.one(club.id)) fails e and e.kind is :not_found
     expect anonymous().send(Server.roster.invitation(club.code)) fails e and e.kind is :signed_out
+  })
+}
+
+test "the list follows who is present, and offers a player only their own switch" with test_tabs {
+  play(() => {
+    club = club_of(["cy", "ann", "bo"])
+    tab = club.open("ann", "/players")
+    club.mark("cy", :resting)
+    expect becomes_true(2s, () => tab.is_visible("2 present, 1 resting"))
+    expect tab.texts(css(".player-name")) == ["ann", "bo", "cy"]
+    expect tab.texts(css("tbody .status")) == ["Present", "Resting"]
+    expect tab.is_visible("Mark ann resting") and not tab.is_visible("Remove bo")
+  })
+}
+
+test "a removed player is shut out, and a new code keeps them from joining again" with test_tabs {
+  play(() => {
+    club = club_of(["ann", "bo"])
+    (ann, tab) = (club.person("ann"), club.open("olga", "/players"))
+    expect ann.send(Server.roster.remove(club.id, club.id_of("bo"))) fails e
+      and e.kind is :forbidden
+    expect ann.send(Server.mixers.replace_code(club.id)) fails e and e.kind is :forbidden
+
+    tab.click("Remove ann")
+    tab.click("Remove")
+    expect tab.texts(css(".player-name")) == ["bo"] and tab.is_visible(club.code)
+    tab.click("Change code")
+    tab.click("Change it")
+    expect tab.is_visible(club.person("bo").send(Server.mixers.one(club.id)).code)
+    expect ann.send(Server.roster.list(club.id)) fails e and e.kind is :not_found
+    expect ann.send(Server.roster.join(club.code, :present)) fails e and e.kind is :not_found
+  })
+}
+
+test "a player who leaves is taken back to their other mixers" with test_tabs {
+  play(() => {
+    tab = club_of(["ann"]).open("ann", "/players")
+    tab.click("Leave this mixer")
+    tab.click("Leave")
+    expect tab.address() == "/" and tab.is_visible("No mixers yet")
   })
 }

@@ -41,6 +41,8 @@ pub PlayerIndexes is store.Indexes<(Text, Text), Attendance> {
 
 pub State is store.Tables
 
+pub fn State.put_mixer(edit self, id: Str, take row: Mixer) { @mixers.put(id, Private(id, row)) }
+
 pub fn State.players_of(self, mixer_id: Str) -> Map<Text, Attendance> {
   var players = Map<Text, Attendance>()
   for row in @players.all().under(mixer_id) { players[row.key().1] = row.value() }

@@ -7,7 +7,7 @@ import ./roles { Role }
 // Olga organizes the mixer "m", where five players are present.
 fn sample_state() -> State {
   var sample = State {}
-  put_mixer(edit sample, "m", mixer_of("olga"))
+  sample.put_mixer("m", mixer_of("olga"))
   for id in ["ann", "bo", "cy", "di", "ed"] { sample.players.put(("m", id), :present) }
   sample
 }
@@ -15,8 +15,6 @@ fn sample_state() -> State {
 fn mixer_of(organizer_id: Str) -> Mixer {
   Mixer { organizer_id, code: organizer_id, details: friday() }
 }
-
-fn put_mixer(edit db: State, id: Str, row: Mixer) { db.mixers.put(id, Private(id, row)) }
 
 // Returns the name of the rule that stops `user_id` from making this edit, if there is one.
 fn broken_rule(before: State, user_id: Str, role: Int = 0, make_edit: fn(edit State)) -> Text? {
@@ -35,9 +33,9 @@ test "only staff can set someone else's name" {
 
 test "only its organizer changes a mixer" {
   (sample, rule) = (sample_state(), "only its organizer changes a mixer")
-  expect broken_rule(sample, "ann", db => put_mixer(edit db, "new", mixer_of("ann"))) is none
-  expect broken_rule(sample, "ann", db => put_mixer(edit db, "new", mixer_of("olga"))) == rule
-  expect broken_rule(sample, "ann", db => put_mixer(edit db, "m", mixer_of("ann"))) == rule
+  expect broken_rule(sample, "ann", db => db.put_mixer("new", mixer_of("ann"))) is none
+  expect broken_rule(sample, "ann", db => db.put_mixer("new", mixer_of("olga"))) == rule
+  expect broken_rule(sample, "ann", db => db.put_mixer("m", mixer_of("ann"))) == rule
   expect broken_rule(sample, "ann", db => db.mixers.remove("m")) == rule
 }
 

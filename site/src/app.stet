@@ -8,6 +8,7 @@ import ./join_screen
 import ./layout { Layout }
 import ./people_screen
 import ./play_screen
+import ./players_screen
 import ./reset_screens
 import ./sign_in { SignInForm }
 

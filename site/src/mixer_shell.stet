@@ -24,6 +24,10 @@ pub view MixerShell(id: Text, children: view()) at "/mixers/{id}" in Layout {
           <Icon name={icons.zap}/>
           "Play"
         </a>
+        <a href="/mixers/{id}/players" aria-current={if @section == "players" { "page" }}>
+          <Icon name={icons.users}/>
+          "Players"
+        </a>
       </nav>
       <div class="row end"><AccountLink name={@name}/></div>
     </header>

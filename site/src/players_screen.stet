@@ -1,0 +1,98 @@
+// Who has joined, and who is ready to play.
+import avatar { Avatar }
+import icons { Icon }
+import router
+import extra/data_table
+import widgets/dialog
+import ../../src/mixers
+import ../../src/roster { Player }
+import ./attendance_switch { AttendanceSwitch }
+import ./invite_card { InviteCard }
+import ./mixer_shell { MixerShell }
+
+view PlayersScreen(id: Text) at "/mixers/{id}/players" in MixerShell {
+  live mixer = await Server.mixers.one(id)
+  live players = await Server.roster.list(id)
+  live present = @players.count(player => player.attendance is :present)
+  live columns = [
+    data_table.column("name", "Player", cell_class: "wrap"),
+    data_table.column("attendance", "Status"),
+    data_table.actions_column("Remove"),
+  ]
+  live table =
+    data_table.table(@players, player => player.id, @columns, default_sort: "name", is_paged: false)
+
+  <div class="with-aside">
+    <section class="stack">
+      <hgroup>
+        <h2>"Players"</h2>
+        <p>"{@present} present, {@players.size - @present} resting"</p>
+      </hgroup>
+      <data_table.Table table={@table} label="Players" empty="Nobody has joined yet." cards={false}>
+        view cell(player, field) {
+          match field {
+            "name" => <PlayerName name={player.name} is_me={player.is_me}/>
+            "attendance" => <AttendanceCell mixer_id={id} player={player}/>
+            else => if player.may_change { <RemoveButton mixer_id={id} player={player}/> }
+          }
+        }
+      </data_table.Table>
+    </section>
+    <InviteCard mixer={@mixer}/>
+  </div>
+}
+
+view PlayerName(name: Str, is_me: Bool) {
+  <span class="person">
+    <Avatar name={name} class="wide-only"/>
+    <span class="player-name">{name}</span>
+    if is_me { <span class="badge you">"You"</span> }
+  </span>
+}
+
+view AttendanceCell(mixer_id: Text, player: Player) {
+  if player.may_change {
+    <AttendanceSwitch
+      mixer_id={mixer_id}
+      player_id={player.id}
+      name={player.name}
+      attendance={player.attendance}
+    />
+  } else if player.attendance is :present {
+    <span class="status success">"Present"</span>
+  } else {
+    <span class="status">"Resting"</span>
+  }
+}
+
+view RemoveButton(mixer_id: Text, player: Player) {
+  fn leave() {
+    detail = "The games you've played will still count. You can join again with the code."
+    if await dialog.confirm("Leave this mixer?", detail: detail, accept: "Leave") {
+      await Server.roster.remove(mixer_id, player.id)
+      router.push("/")
+    }
+  }
+
+  fn remove() {
+    detail = "Their games will still count. To keep them from joining again, change the code."
+    if await dialog.confirm(
+      "Remove {player.name}?",
+      detail: detail,
+      accept: "Remove",
+      is_destructive: true,
+    ) {
+      await Server.roster.remove(mixer_id, player.id)
+    }
+  }
+
+  if player.is_me {
+    <button class="ghost icon" aria-label="Leave this mixer" on.click={await leave()}>
+      <Icon name={icons.log_out}/>
+    </button>
+  } else {
+    <button class="ghost icon" aria-label="Remove {player.name}" on.click={await remove()}>
+      <Icon name={icons.x}/>
+    </button>
+  }
+}
