@@ -10,9 +10,9 @@ import ./roster
 pub data Club { id: Text, code: Text, olga: TestClient, players: Map<Text, TestClient> = Map() }
 
 // Everyone who is named joins as present.
-pub fn club_of(names: [Str]) -> Club {
+pub fn club_of(names: [Str], courts: Int = 2) -> Club {
   olga = joined("olga")
-  id = olga.send(Server.mixers.host(friday()))
+  id = olga.send(Server.mixers.host(friday(), courts))
   var club = Club { id, code: olga.send(Server.mixers.one(id)).code, olga }
   for name in names { club.add(name) }
   club

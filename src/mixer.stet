@@ -3,6 +3,7 @@ import time
 
 // These keep a draw quick, and are well above what a club needs.
 pub const max_players = 120
+pub const max_courts = 24
 
 // A form shows the message that follows each `where`.
 pub type Title = Text
@@ -14,6 +15,11 @@ pub type MinimumGames = Int where 1 <= it <= 60, "Choose a number from 1 to 60."
 // What the organizer fills in. It takes `minimum_games` to qualify for the title.
 pub data Details { title: Title, venue: Venue, day: time.Date, minimum_games: MinimumGames }
 
-pub data Mixer { organizer_id: Text, code: Text, details: Details }
+pub type CourtName = Text
+  where not it.is_blank() and it.char_count() <= 30, "Enter a name of up to 30 characters."
+
+pub data Court { key name: Text, is_open: Bool = true }
+
+pub data Mixer { organizer_id: Text, code: Text, details: Details, courts: List<Court> }
 
 pub type Attendance = present | resting

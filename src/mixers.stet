@@ -1,10 +1,11 @@
 // Hosting a mixer, and finding one's own.
+import calls { Edit }
 import server/backend { After, Tx, User }
 import server/private_rows { Private }
 import ./access { Viewer }
 import ./account
 import ./join_code
-import ./mixer { Attendance, Details, Mixer }
+import ./mixer { Attendance, Court, Details, Mixer }
 import ./state { State }
 
 // A mixer as one of its people sees it.
@@ -12,6 +13,7 @@ pub data Overview {
   key id: Text,
   details: Details,
   code: Text,
+  courts: List<Court>,
   organizer: Text,
   is_organizer: Bool,
   my_id: Text,
@@ -23,6 +25,7 @@ fn overview(db: State, viewer: Viewer) -> Overview {
     id: viewer.mixer_id,
     details: viewer.mixer.details,
     code: viewer.mixer.code,
+    courts: viewer.mixer.courts,
     organizer: account.name_of(db, viewer.mixer.organizer_id),
     is_organizer: viewer.is_organizer(),
     my_id: viewer.id,
@@ -40,21 +43,40 @@ export query one(user: User, db: State, mixer_id: Text) -> Overview {
   overview(db, access.viewer(db, user, mixer_id))
 }
 
+pub type CourtCount = Int where 1 <= it <= 24, "Choose a number from 1 to 24."
+
 // A transaction can't make a random code, so Hosting's `save` is the transaction. It returns the
 // new mixer's id.
-export mutation host(_user: User, details: Details) -> After<Hosting, Text> {
-  After(Hosting { details, code: join_code.random() })
+export mutation host(
+  _user: User,
+  details: Details,
+  court_count: CourtCount,
+) -> After<Hosting, Text> {
+  courts = List.filled_by(court_count, i => Court { name: "Court {i + 1}" })
+  After(Hosting { details, courts, code: join_code.random() })
 }
 
-data Hosting { details: Details, code: Text }
+data Hosting { details: Details, courts: List<Court>, code: Text }
 
 Hosting is backend.Change {
   fn save(self, user: User, edit db: State, edit tx: Tx) -> Text {
     id = tx.new_id()
-    hosted = Mixer { organizer_id: user.id, code: @code, details: @details }
+    hosted = Mixer { organizer_id: user.id, code: @code, details: @details, courts: @courts }
     db.mixers.insert(id, Private(id, hosted))
     id
   }
+}
+
+export mutation update(
+  user: User,
+  edit db: State,
+  mixer_id: Text,
+  change: Edit<Details>,
+) -> Details {
+  var saved = access.organizer(db, user, mixer_id).mixer
+  saved.details = change.over(saved.details)
+  db.put_mixer(mixer_id, saved)
+  saved.details
 }
 
 // The old code stops working, and those who have joined stay.

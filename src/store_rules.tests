@@ -1,6 +1,7 @@
 // These tests break each rule on purpose. The mutations never do, so nothing else would notice if a
 // rule were weakened or removed.
 import server/saved_state
+import ./mixer { Court }
 import ./mixers { friday }
 import ./roles { Role }
 
@@ -13,7 +14,12 @@ fn sample_state() -> State {
 }
 
 fn mixer_of(organizer_id: Str) -> Mixer {
-  Mixer { organizer_id, code: organizer_id, details: friday() }
+  Mixer {
+    organizer_id,
+    code: organizer_id,
+    details: friday(),
+    courts: [Court { name: "North" }, Court { name: "South" }],
+  }
 }
 
 // Returns the name of the rule that stops `user_id` from making this edit, if there is one.

@@ -10,6 +10,7 @@ import ./people_screen
 import ./play_screen
 import ./players_screen
 import ./reset_screens
+import ./setup_screen
 import ./sign_in { SignInForm }
 
 // The page's settings, which an ordinary app leaves as they are.

@@ -60,6 +60,7 @@ view HostScreen() at "/host" in HomeShell {
     <Field label="Name" name="title" placeholder="Friday Night Dinks" required autofocus/>
     <Field label="Place" name="venue" placeholder="Optional"/>
     <Field label="Day" name="day" type="date" value={@today} required/>
+    <Field label="Number of courts" name="court_count" type="number" value="2" required/>
     <Field
       label="Games needed to qualify for the title"
       name="minimum_games"

@@ -28,6 +28,12 @@ pub view MixerShell(id: Text, children: view()) at "/mixers/{id}" in Layout {
           <Icon name={icons.users}/>
           "Players"
         </a>
+        if @mixer.is_organizer {
+          <a href="/mixers/{id}/setup" aria-current={if @section == "setup" { "page" }}>
+            <Icon name={icons.settings}/>
+            "Setup"
+          </a>
+        }
       </nav>
       <div class="row end"><AccountLink name={@name}/></div>
     </header>
