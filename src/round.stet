@@ -1,0 +1,14 @@
+// A round as it was drawn. Players go by their user ids, and scores are kept apart from it.
+
+pub data Team { first: Text, second: Text }
+
+pub fn Team.has(self, player_id: Str) -> Bool { @first == player_id or @second == player_id }
+
+pub data Game { court: Text, home: Team, away: Team }
+
+pub fn Game.players(self) -> List<Text> { [@home.first, @home.second, @away.first, @away.second] }
+
+// `bench` has those who were present and got no seat.
+pub data Round { games: List<Game>, bench: List<Text> }
+
+pub fn Round.seated(self) -> List<Text> { @games.flat_map(game => game.players()) }
