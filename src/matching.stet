@@ -1,0 +1,99 @@
+// Pairs up items as cheaply as it can. Items are numbered from 0, and `costs[a][b]`, which equals
+// `costs[b][a]` and isn't negative, is what it costs to pair two of them.
+
+pub type Pair = (Int, Int)
+
+// This is enough to try every way of pairing twelve items, and it takes a few milliseconds.
+const max_steps = 100_000
+
+// Returns as many pairs as `start` has, and keeps `start` unless something is cheaper. The items
+// below `required` have to be paired, as they are in `start`. Of the others, it tries the earlier
+// ones first.
+//
+// The answer is the cheapest there is, unless the search runs out of steps. Even then, no two pairs
+// could save anything by trading members.
+pub fn improve(start: [Pair], costs: [List<Int>], required: Int) -> List<Pair> {
+  var search = Search {
+    choices: List.filled_by(costs.size, item => choices_for(item, costs)),
+    required,
+    is_taken: List.filled(costs.size, false),
+    best: start.list(),
+    best_cost: total_cost(start, costs),
+  }
+
+  search.extend(0, cost: 0, room: 2 * start.size - required)
+
+  var pairs = take search.best
+  while trade_members(edit pairs, costs) {}
+  pairs
+}
+
+pub fn total_cost(pairs: [Pair], costs: [List<Int>]) -> Int { pairs.sum(((a, b)) => costs[a][b]) }
+
+data Choice { item: Int, cost: Int }
+
+// The later items that `item` could go with, cheapest first.
+fn choices_for(item: Int, costs: [List<Int>]) -> List<Choice> {
+  var choices = List<Choice>()
+  for other in item + 1..costs.size {
+    choices.push(Choice { item: other, cost: costs[item][other] })
+  }
+
+  choices.sorted_by(choice => choice.cost)
+}
+
+type Search {
+  choices: List<List<Choice>>,
+  required: Int,
+  is_taken: List<Bool>,
+  pairs: List<Pair> = [],
+  best: List<Pair>,
+  best_cost: Int,
+  steps: Int = 0,
+}
+
+// Tries each way of going on from `item`, and drops a way once it costs as much as the best one so
+// far. `room` is how many more items may be paired that aren't required.
+fn Search.extend(edit self, item: Int, cost: Int, room: Int) {
+  if @pairs.size == @best.size {
+    (@best, @best_cost) = (@pairs, cost)
+    return
+  }
+
+  if item == @choices.size or @steps == max_steps { return }
+  if @is_taken[item] { return @extend(item + 1, cost, room) }
+  @steps += 1
+
+  for position in 0..@choices[item].size {
+    choice = @choices[item][position]
+    if cost + choice.cost >= @best_cost { break }
+    room_left = room - Int(item >= @required) - Int(choice.item >= @required)
+    if @is_taken[choice.item] or room_left < 0 { continue }
+
+    @is_taken[choice.item] = true
+    @pairs.push((item, choice.item))
+    @extend(item + 1, cost + choice.cost, room_left)
+    _ = @pairs.pop()
+    @is_taken[choice.item] = false
+  }
+
+  if item >= @required and cost < @best_cost { @extend(item + 1, cost, room) }
+}
+
+// Makes each trade between two pairs that saves something, and returns whether there was one.
+fn trade_members(edit pairs: [Pair], costs: [List<Int>]) -> Bool {
+  var has_traded = false
+  for i in 0..pairs.size {
+    for j in 0..i {
+      ((a, b), (c, d)) = (pairs[i], pairs[j])
+      for trade in [[(a, c), (b, d)], [(a, d), (b, c)]] {
+        if total_cost(trade, costs) < total_cost([pairs[i], pairs[j]], costs) {
+          (pairs[i], pairs[j]) = (trade[0], trade[1])
+          has_traded = true
+        }
+      }
+    }
+  }
+
+  has_traded
+}

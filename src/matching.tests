@@ -1,0 +1,70 @@
+import random
+
+fn random_costs(size: Int, seed: Int) -> List<List<Int>> {
+  var rng = random.new(seed), costs = List.filled(size, List.filled(size, 0))
+  for a in 0..size {
+    for b in 0..a {
+      costs[a][b] = rng.below(4)
+      costs[b][a] = costs[a][b]
+    }
+  }
+
+  costs
+}
+
+fn neighbors(count: Int) -> List<Pair> { List.filled_by(count, i => (2 * i, 2 * i + 1)) }
+
+// A slow model, which works out the cheapest way to pair up every subset of the items.
+fn least_cost(costs: [List<Int>], pair_count: Int, required: Int) -> Int {
+  var cheapest = Map<Int, Int>()
+  cheapest[0] = 0
+  for _ in 0..pair_count {
+    var next = Map<Int, Int>()
+    for used, cost in cheapest {
+      for a in 0..costs.size {
+        for b in 0..a {
+          both = (1 << a) | (1 << b)
+          if (used & both) != 0 { continue }
+          edit least = next.get_or_insert(used | both, Int.max_value())
+          least = min(least, cost + costs[a][b])
+        }
+      }
+    }
+
+    cheapest = next
+  }
+
+  needed = (1 << required) - 1
+  cheapest.filter((used, _) => (used & needed) == needed).values().min() else never
+}
+
+type Small = Int where 0 <= it <= 10
+
+test "it finds the cheapest pairs" (
+  size: Small,
+  pairs_wanted: Small,
+  required_wanted: Small,
+  seed: Int,
+) {
+  costs = random_costs(size, seed)
+  pair_count = min(pairs_wanted, size / 2)
+  required = min(required_wanted, 2 * pair_count)
+  pairs = improve(neighbors(pair_count), costs, required)
+
+  paired = Set.of(pairs.flat_map(((a, b)) => [a, b]))
+  expect pairs.size == pair_count and paired.size == 2 * pair_count
+  for item in 0..required { expect paired.has(item) }
+  expect pairs.sum(((a, b)) => costs[a][b]) == least_cost(costs, pair_count, required)
+}
+
+test "it keeps the start when nothing is cheaper" {
+  expect improve([(0, 3), (2, 1)], List.filled(5, List.filled(5, 1)), 0) == [(0, 3), (2, 1)]
+}
+
+test "trades finish the job when the search runs out of steps" {
+  // The last 40 items are costly only with each other, and the search comes to them last.
+  costs = List.filled_by(96, a => List.filled_by(96, b => Int(a >= 56 and b >= 56)))
+  pairs = improve(neighbors(48), costs, 96)
+  expect total_cost(pairs, costs) == 0
+  expect Set.of(pairs.flat_map(((a, b)) => [a, b])).size == 96
+}
