@@ -3,6 +3,7 @@
 pub data Team { first: Text, second: Text }
 
 pub fn Team.has(self, player_id: Str) -> Bool { @first == player_id or @second == player_id }
+pub fn Team.players(self) -> List<Text> { [@first, @second] }
 
 pub data Game { court: Text, home: Team, away: Team }
 
