@@ -6,7 +6,7 @@ import server/private_rows
 import ./account
 import ./join_code
 import ./mixer { Attendance, Details, Mixer }
-import ./state { State }
+import ./state { SavedRound, State }
 
 // Someone who belongs to a mixer. Only this module can make one, so a query can't skip the check.
 pub check Viewer { pub readonly id: Text, pub readonly mixer_id: Text, pub readonly mixer: Mixer }
@@ -88,3 +88,7 @@ pub fn player_to_change(db: State, viewer: Viewer, player_id: Str) -> (Text, Tex
 
   (viewer.mixer_id, player_id)
 }
+
+// ## Rounds
+
+pub fn rounds(db: State, viewer: Viewer) -> List<SavedRound> { db.rounds_of(viewer.mixer_id) }

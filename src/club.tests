@@ -2,9 +2,14 @@
 import test_tabs { BrowserTab }
 import server/scenarios { TestClient }
 import ./account { joined }
+import ./draws
 import ./mixer { Attendance }
 import ./mixers { friday }
 import ./roster
+import ./schedule { ShownRound }
+
+pub const four: [Str] = ["ann", "bo", "cy", "di"]
+pub const five: [Str] = ["ann", "bo", "cy", "di", "ed"]
 
 // Olga is the organizer, and doesn't play.
 pub data Club { id: Text, code: Text, olga: TestClient, players: Map<Text, TestClient> = Map() }
@@ -40,4 +45,12 @@ pub fn Club.mark(self, name: Str, attendance: Attendance) {
 
 pub fn Club.open(self, name: Str, screen: Str = "") -> BrowserTab {
   @person(name).open_tab("/mixers/{@id}{screen}")
+}
+
+pub fn Club.rounds(self) -> List<ShownRound> { @olga.send(Server.schedule.rounds(@id)) }
+
+pub fn Club.draw(self) -> ShownRound {
+  count = @rounds().size
+  @olga.send(Server.draws.draw(@id, count + 1))
+  copy @rounds()[count]
 }

@@ -23,7 +23,9 @@ pub fn History.add_round(edit self, played: [Game], called_off: [Game] = []) {
       @last_round[id] = @rounds
     }
 
-    for team in [game.home, game.away] { @partners.get_or_insert(couple(team.first, team.second), 0) += 1 }
+    for team in [game.home, game.away] {
+      @partners.get_or_insert(couple(team.first, team.second), 0) += 1
+    }
 
     for one in game.home.players() {
       for other in game.away.players() { @opponents.get_or_insert(couple(one, other), 0) += 1 }
@@ -31,7 +33,9 @@ pub fn History.add_round(edit self, played: [Game], called_off: [Game] = []) {
   }
 }
 
-fn couple(a: Str, b: Str) -> (Text, Text) { if a < b { (a, b) } else { (b, a) } }
+fn couple(a: Str, b: Str) -> (Text, Text) {
+  if a < b { (a, b) } else { (b, a) }
+}
 
 pub fn History.games_of(self, id: Str) -> Int { @games.get(id) else 0 }
 

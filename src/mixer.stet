@@ -4,6 +4,7 @@ import time
 // These keep a draw quick, and are well above what a club needs.
 pub const max_players = 120
 pub const max_courts = 24
+pub const max_rounds = 60
 
 // A form shows the message that follows each `where`.
 pub type Title = Text
@@ -21,5 +22,9 @@ pub type CourtName = Text
 pub data Court { key name: Text, is_open: Bool = true }
 
 pub data Mixer { organizer_id: Text, code: Text, details: Details, courts: List<Court> }
+
+pub fn Mixer.open_courts(self) -> List<Text> {
+  @courts.filter(court => court.is_open).map(court => Text(court.name))
+}
 
 pub type Attendance = present | resting

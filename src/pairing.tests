@@ -15,9 +15,7 @@ fn evening(players: Int, courts: Size, rounds: Int) -> List<Round> {
   drawn
 }
 
-fn teams_in(rounds: [Round]) -> List<Team> {
-  rounds.flat_map(drawn => drawn.games.flat_map(game => [game.home, game.away]))
-}
+fn teams_in(rounds: [Round]) -> List<Team> { rounds.flat_map(drawn => drawn.teams()) }
 
 fn repeats(rounds: [Round]) -> Int {
   teams = teams_in(rounds)

@@ -12,4 +12,9 @@ pub fn Game.players(self) -> List<Text> { [@home.first, @home.second, @away.firs
 // `bench` has those who were present and got no seat.
 pub data Round { games: List<Game>, bench: List<Text> }
 
+pub fn Round.teams(self) -> List<Team> { @games.flat_map(game => [game.home, game.away]) }
 pub fn Round.seated(self) -> List<Text> { @games.flat_map(game => game.players()) }
+
+// `position` is the game's index in its round. A round's id is never used again, so nothing that's
+// meant for a round that was taken back can land on the one that replaced it.
+pub data GameId { mixer_id: Text, round_id: Text, position: Int }

@@ -4,10 +4,12 @@ import server/http
 import ./account
 import ./account_mail
 import ./courts
+import ./draws
 import ./mixers
 import ./people
 import ./reset
 import ./roster
+import ./schedule
 import ./state { database }
 
 // To keep one user from filling the server, add `calls_per_tenant` (`stet doc OVERLOAD`).
@@ -25,6 +27,8 @@ pub fn add(edit router: backend.Router) {
   reset.add_routes(edit router)
   roster.add_routes(edit router)
   courts.add_routes(edit router)
+  draws.add_routes(edit router)
+  schedule.add_routes(edit router)
   backend.add_sign_out(edit router, database)
   router.background(() => account_mail.send_codes(database))
   router.background(() => account_mail.send_links(database))

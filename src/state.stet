@@ -4,9 +4,11 @@ import server/members
 import server/private_rows { Private }
 import server/saved_state
 import server/store
+import ./history { History }
 import ./join_code
 import ./mixer { Attendance, Mixer }
 import ./roles { Role }
+import ./round { Round }
 import ./store_rules
 
 // A form shows the message that follows each `where`.
@@ -22,6 +24,9 @@ pub type State {
 
   // By mixer and user.
   pub players: store.Table<(Text, Text), Attendance, store.InMemory, PlayerIndexes> = store.Table(),
+
+  // By mixer and id. Later rounds have greater ids.
+  pub rounds: store.Table<(Text, Text), Round> = store.Table(),
 }
 
 pub data MixerIndexes { organizer: store.Index<Text>, code: store.Index<Text> }
@@ -49,6 +54,27 @@ pub fn State.players_of(self, mixer_id: Str) -> Map<Text, Attendance> {
   players
 }
 
+pub fn State.present_at(self, mixer_id: Str) -> List<Text> {
+  @players_of(mixer_id).filter((_, attendance) => attendance is :present).keys()
+}
+
+pub data SavedRound { id: Text, number: Int, drawn: Round }
+
+pub fn State.rounds_of(self, mixer_id: Str) -> List<SavedRound> {
+  var rounds = List<SavedRound>()
+  for row in @rounds.all().under(mixer_id) {
+    rounds.push(SavedRound { id: row.key().1, number: rounds.size + 1, drawn: row.value() })
+  }
+
+  rounds
+}
+
+pub fn State.history_of(self, mixer_id: Str) -> History {
+  var past = History()
+  for saved in @rounds_of(mixer_id) { past.add_round(saved.drawn.games) }
+  past
+}
+
 pub const database = saved_state.Database<State>.new()
 
 // Users sign in with an email address that they've shown is theirs. Their session is in a cookie.
@@ -71,7 +97,7 @@ pub State is saved_state.Stored {
   // nothing is saved. `stet prove` shows that no mutation breaks one that has a `proved require`.
   fn rules(before: State, after: State, edit tx: saved_state.Tx) {
     // A new table won't compile until it's listed here, as a reminder to give it rules.
-    State { names: _, mixers: _, players: _ } = after
+    State { names: _, mixers: _, players: _, rounds: _ } = after
 
     tx.guard_rule(
       "only staff can set someone else's name",
@@ -89,5 +115,25 @@ pub State is saved_state.Stored {
       store_rules.players_speak_for_themselves(before, after, tx.user_id),
     )
     proved require kept_players
+
+    kept_rounds = tx.keeps_rule(
+      "only the organizer draws a round or takes it back, and nobody edits one",
+      store_rules.organizer_draws_rounds(before, after, tx.user_id),
+    )
+    proved require kept_rounds
+
+    kept_one_seat = tx.keeps_rule(
+      "nobody is seated twice in a round",
+      store_rules.nobody_is_seated_twice(before, after),
+    )
+    proved require kept_one_seat
+
+    kept_fair = tx.keeps_rule(
+      "a round fills the open courts with the present players who have played least",
+      store_rules.draws_are_fair(before, after),
+    )
+    proved require kept_fair
+
+    tx.guard_rule("partners change every round", store_rules.partners_change(before, after))
   }
 }

@@ -2,6 +2,7 @@
 // whether the change kept one rule.
 import server/private_rows { Private }
 import ./mixer { Mixer }
+import ./seating
 import ./state { State }
 
 pub fn names_are_own(before: State, after: State, user_id: Str) -> Bool {
@@ -20,6 +21,44 @@ pub fn players_speak_for_themselves(before: State, after: State, user_id: Str) -
     player_id == user_id or (old_row is not none and organizes(before, mixer_id, user_id))
   })
 }
+
+// ## Rounds
+
+pub fn organizer_draws_rounds(before: State, after: State, user_id: Str) -> Bool {
+  after.rounds.all_changes(before.rounds, ((mixer_id, _), old_row, new_row) => {
+    organizes(before, mixer_id, user_id) and (old_row is none or new_row is none)
+  })
+}
+
+pub fn nobody_is_seated_twice(before: State, after: State) -> Bool {
+  after.rounds.all_changes(before.rounds, (_, _, new_row) => {
+    drawn = new_row else return true
+    seating.seats_nobody_twice(drawn)
+  })
+}
+
+pub fn draws_are_fair(before: State, after: State) -> Bool {
+  after.rounds.all_changes(before.rounds, ((mixer_id, _), _, new_row) => {
+    drawn = new_row else return true
+    found = saved_mixer(before, mixer_id) else return false
+    played = before.history_of(mixer_id).games_by(before.present_at(mixer_id))
+    seating.seats_only_present(drawn, played)
+      and seating.seats_least_played(drawn, played)
+      and seating.fills_courts(drawn, played, found.open_courts())
+  })
+}
+
+pub fn partners_change(before: State, after: State) -> Bool {
+  after.rounds.all_changes(before.rounds, ((mixer_id, _), _, new_row) => {
+    drawn = new_row else return true
+    earlier = before.rounds_of(mixer_id)
+    last_teams = earlier.last()?.drawn.teams() else return true
+    drawn.teams()
+      .all(team => not last_teams.any(last => last.has(team.first) and last.has(team.second)))
+  })
+}
+
+// ## Helpers
 
 fn organizes(db: State, mixer_id: Str, user_id: Str) -> Bool {
   saved_mixer(db, mixer_id) is some(found) and found.organizer_id == user_id

@@ -4,6 +4,7 @@ import server/saved_state
 import ./mixer { Court }
 import ./mixers { friday }
 import ./roles { Role }
+import ./round { Game, Round, Team }
 
 // Olga organizes the mixer "m", where five players are present.
 fn sample_state() -> State {
@@ -54,4 +55,63 @@ test "people join by themselves, and only they or the organizer mark or remove t
   expect broken_rule(sample, "olga", db => db.players.put(("m", "flo"), :present)) == rule
   expect broken_rule(sample, "bo", db => db.players.put(("m", "ann"), :resting)) == rule
   expect broken_rule(sample, "bo", db => db.players.remove(("m", "ann"))) == rule
+}
+
+// ## Rounds
+
+// Each lineup is four names, of which the first two are partners.
+fn round_of(lineups: [Str], courts: [Str] = ["North", "South"]) -> Round {
+  games = List.filled_by(lineups.size, i => {
+    [a, b, c, d] = lineups[i].split(' ').list() else never
+    Game {
+      court: courts[i],
+      home: Team { first: a, second: b },
+      away: Team { first: c, second: d },
+    }
+  })
+
+  Round { games, bench: [] }
+}
+
+// Ann and Bo have been drawn against Cy and Di, in the round "r1".
+fn after_one_round() -> State {
+  var sample = sample_state()
+  sample.rounds.put(("m", "r1"), round_of(["ann bo cy di"]))
+  sample
+}
+
+fn broken_by_draw(before: State, drawn: Round, user_id: Str = "olga") -> Text? {
+  broken_rule(before, user_id, db => db.rounds.put(("m", "r2"), drawn))
+}
+
+test "only the organizer draws a round or takes it back, and nobody edits one" {
+  (sample, fair) = (after_one_round(), round_of(["ed ann bo cy"]))
+  rule = "only the organizer draws a round or takes it back, and nobody edits one"
+  expect broken_by_draw(sample, fair) is none
+  expect broken_by_draw(sample, fair, user_id: "ann") == rule
+  expect broken_rule(sample, "ann", db => db.rounds.remove(("m", "r1"))) == rule
+  expect broken_rule(sample, "olga", db => db.rounds.put(("m", "r1"), fair)) == rule
+}
+
+test "nobody is seated twice in a round" {
+  var sample = sample_state()
+  for id in ["flo", "gus", "hal"] { sample.players.put(("m", id), :present) }
+  expect broken_by_draw(sample, round_of(["ann bo cy di", "ed flo gus hal"])) is none
+  expect broken_by_draw(sample, round_of(["ann bo cy di", each("ed flo gus ann", "ed flo gus ed")]))
+    == "nobody is seated twice in a round"
+}
+
+test "a round fills the open courts with the present players who have played least" {
+  var sample = after_one_round()
+  sample.players.put(("m", "flo"), :resting)
+  rule = "a round fills the open courts with the present players who have played least"
+  expect broken_by_draw(sample, round_of(["ann cy bo di"])) == rule
+  expect broken_by_draw(sample, round_of(["ed flo ann cy"])) == rule
+  expect broken_by_draw(sample, round_of(["ed ann bo cy"], courts: ["Elsewhere"])) == rule
+  expect broken_by_draw(sample, round_of([])) == rule
+}
+
+test "partners change every round" {
+  expect broken_by_draw(after_one_round(), round_of([each("ed cy bo ann", "cy di ed ann")]))
+    == "partners change every round"
 }

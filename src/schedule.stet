@@ -1,0 +1,47 @@
+// The rounds as a mixer's people see them.
+import server/backend { User }
+import ./access { Viewer }
+import ./account
+import ./round { GameId }
+import ./state { SavedRound, State }
+
+pub data Person { key id: Text, name: Text, is_me: Bool }
+
+pub data ShownGame {
+  key id: GameId,
+  round: Int,
+  court: Text,
+  home: List<Person>,
+  away: List<Person>,
+}
+
+pub data ShownRound { key id: Text, number: Int, games: List<ShownGame>, bench: List<Person> }
+
+export query rounds(user: User, db: State, mixer_id: Text) -> List<ShownRound> {
+  viewer = access.viewer(db, user, mixer_id)
+  access.rounds(db, viewer).map(saved => shown_round(db, viewer, saved))
+}
+
+fn person(db: State, viewer: Viewer, id: Str) -> Person {
+  Person { id, name: account.name_of(db, id), is_me: id == viewer.id }
+}
+
+fn shown_round(db: State, viewer: Viewer, saved: SavedRound) -> ShownRound {
+  ShownRound {
+    id: saved.id,
+    number: saved.number,
+    games: List.filled_by(saved.drawn.games.size, i => shown_game(db, viewer, saved, i)),
+    bench: saved.drawn.bench.map(id => person(db, viewer, id)),
+  }
+}
+
+fn shown_game(db: State, viewer: Viewer, saved: SavedRound, position: Int) -> ShownGame {
+  game = saved.drawn.games[position]
+  ShownGame {
+    id: GameId { mixer_id: viewer.mixer_id, round_id: saved.id, position },
+    round: saved.number,
+    court: game.court,
+    home: game.home.players().map(id => person(db, viewer, id)),
+    away: game.away.players().map(id => person(db, viewer, id)),
+  }
+}
