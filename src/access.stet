@@ -4,9 +4,10 @@ import calls
 import server/backend { User }
 import server/private_rows
 import ./account
+import ./history { SavedRound }
 import ./join_code
 import ./mixer { Attendance, Details, Mixer }
-import ./state { SavedRound, State }
+import ./state { State }
 
 // Someone who belongs to a mixer. Only this module can make one, so a query can't skip the check.
 pub check Viewer { pub readonly id: Text, pub readonly mixer_id: Text, pub readonly mixer: Mixer }

@@ -2,6 +2,7 @@
 import calls
 import server/backend { Tx, User }
 import ./access
+import ./history { History }
 import ./mixer { max_rounds }
 import ./pairing
 import ./seating
@@ -22,7 +23,7 @@ pub fn obstacle(number: Int, present: Size, open_courts: Size) -> Text? {
 // draw an extra one.
 export mutation draw(user: User, edit db: State, edit tx: Tx, mixer_id: Text, number: Int) {
   courts = access.organizer(db, user, mixer_id).mixer.open_courts()
-  (present, past) = (db.present_at(mixer_id), db.history_of(mixer_id))
+  (present, past) = (db.present_at(mixer_id), History(db.rounds_of(mixer_id)))
   if number != past.rounds + 1 {
     fail calls.invalid("The rounds have changed since you looked. Round {past.rounds + 1} is next.")
   }

@@ -1,5 +1,7 @@
 // Who has played, with whom and against whom, which is all that a draw needs to know of the past.
-import ./round { Game, Team }
+import ./round { Game, Round, Team }
+
+pub data SavedRound { id: Text, number: Int, drawn: Round }
 
 pub type History {
   pub readonly rounds: Int = 0,
@@ -10,7 +12,11 @@ pub type History {
   latest_teams: List<Team> = [],
 }
 
-pub fn History.new() -> History { History {} }
+pub fn History.new(rounds: [SavedRound] = []) -> History {
+  var past = History {}
+  for saved in rounds { past.add_round(saved.drawn.games) }
+  past
+}
 
 // A game that was called off wasn't played, so it adds to no count. Its teams are still split up in
 // the next round.

@@ -54,6 +54,7 @@ type Search {
 
 // Tries each way of going on from `item`, and drops a way once it costs as much as the best one so
 // far. `room` is how many more items may be paired that aren't required.
+// allow(may-not-terminate): each call moves on by one item, and stops after the last.
 fn Search.extend(edit self, item: Int, cost: Int, room: Int) {
   if @pairs.size == @best.size {
     (@best, @best_cost) = (@pairs, cost)

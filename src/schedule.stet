@@ -2,8 +2,9 @@
 import server/backend { User }
 import ./access { Viewer }
 import ./account
+import ./history { SavedRound }
 import ./round { GameId }
-import ./state { SavedRound, State }
+import ./state { State }
 
 pub data Person { key id: Text, name: Text, is_me: Bool }
 

@@ -4,7 +4,7 @@ import server/members
 import server/private_rows { Private }
 import server/saved_state
 import server/store
-import ./history { History }
+import ./history { SavedRound }
 import ./join_code
 import ./mixer { Attendance, Mixer }
 import ./roles { Role }
@@ -58,21 +58,12 @@ pub fn State.present_at(self, mixer_id: Str) -> List<Text> {
   @players_of(mixer_id).filter((_, attendance) => attendance is :present).keys()
 }
 
-pub data SavedRound { id: Text, number: Int, drawn: Round }
-
 pub fn State.rounds_of(self, mixer_id: Str) -> List<SavedRound> {
-  var rounds = List<SavedRound>()
-  for row in @rounds.all().under(mixer_id) {
-    rounds.push(SavedRound { id: row.key().1, number: rounds.size + 1, drawn: row.value() })
-  }
-
-  rounds
-}
-
-pub fn State.history_of(self, mixer_id: Str) -> History {
-  var past = History()
-  for saved in @rounds_of(mixer_id) { past.add_round(saved.drawn.games) }
-  past
+  rows = @rounds.all().under(mixer_id).to_list()
+  List.filled_by(rows.size, i => {
+    ((_, id), drawn) = rows[i]
+    SavedRound { id, number: i + 1, drawn }
+  })
 }
 
 pub const database = saved_state.Database<State>.new()
@@ -128,11 +119,15 @@ pub State is saved_state.Stored {
     )
     proved require kept_one_seat
 
-    kept_fair = tx.keeps_rule(
-      "a round fills the open courts with the present players who have played least",
-      store_rules.draws_are_fair(before, after),
+    // `seating.seat` is proved to keep the next two, if it's given the right players and counts.
+    tx.guard_rule(
+      "a round fills the open courts with present players",
+      store_rules.courts_are_filled(before, after),
     )
-    proved require kept_fair
+    tx.guard_rule(
+      "no present player sits out while someone who has played more is seated",
+      store_rules.least_played_are_seated(before, after),
+    )
 
     tx.guard_rule("partners change every round", store_rules.partners_change(before, after))
   }

@@ -37,13 +37,19 @@ pub fn nobody_is_seated_twice(before: State, after: State) -> Bool {
   })
 }
 
-pub fn draws_are_fair(before: State, after: State) -> Bool {
+pub fn least_played_are_seated(before: State, after: State) -> Bool {
+  after.rounds.all_changes(before.rounds, ((mixer_id, _), _, new_row) => {
+    drawn = new_row else return true
+    seating.seats_least_played(drawn, games_played(before, mixer_id))
+  })
+}
+
+pub fn courts_are_filled(before: State, after: State) -> Bool {
   after.rounds.all_changes(before.rounds, ((mixer_id, _), _, new_row) => {
     drawn = new_row else return true
     found = saved_mixer(before, mixer_id) else return false
-    played = before.history_of(mixer_id).games_by(before.present_at(mixer_id))
+    played = games_played(before, mixer_id)
     seating.seats_only_present(drawn, played)
-      and seating.seats_least_played(drawn, played)
       and seating.fills_courts(drawn, played, found.open_courts())
   })
 }
@@ -56,6 +62,12 @@ pub fn partners_change(before: State, after: State) -> Bool {
     drawn.teams()
       .all(team => not last_teams.any(last => last.has(team.first) and last.has(team.second)))
   })
+}
+
+// Each present player's number of games. The draw has a count of its own, which this checks.
+fn games_played(db: State, mixer_id: Str) -> Map<Text, Int> {
+  games = db.rounds_of(mixer_id).flat_map(saved => saved.drawn.games)
+  Map.of(db.present_at(mixer_id), id => (id, games.count(it => it.home.has(id) or it.away.has(id))))
 }
 
 // ## Helpers

@@ -101,11 +101,15 @@ test "nobody is seated twice in a round" {
     == "nobody is seated twice in a round"
 }
 
-test "a round fills the open courts with the present players who have played least" {
+test "no present player sits out while someone who has played more is seated" {
+  expect broken_by_draw(after_one_round(), round_of(["ann cy bo di"]))
+    == "no present player sits out while someone who has played more is seated"
+}
+
+test "a round fills the open courts with present players" {
   var sample = after_one_round()
   sample.players.put(("m", "flo"), :resting)
-  rule = "a round fills the open courts with the present players who have played least"
-  expect broken_by_draw(sample, round_of(["ann cy bo di"])) == rule
+  rule = "a round fills the open courts with present players"
   expect broken_by_draw(sample, round_of(["ed flo ann cy"])) == rule
   expect broken_by_draw(sample, round_of(["ed ann bo cy"], courts: ["Elsewhere"])) == rule
   expect broken_by_draw(sample, round_of([])) == rule
