@@ -7,6 +7,7 @@ import ./account
 import ./history { SavedRound }
 import ./join_code
 import ./mixer { Attendance, Details, Mixer }
+import ./round { Game, GameId }
 import ./state { State }
 
 // Someone who belongs to a mixer. Only this module can make one, so a query can't skip the check.
@@ -93,3 +94,14 @@ pub fn player_to_change(db: State, viewer: Viewer, player_id: Str) -> (Text, Tex
 // ## Rounds
 
 pub fn rounds(db: State, viewer: Viewer) -> List<SavedRound> { db.rounds_of(viewer.mixer_id) }
+
+pub fn game(db: State, viewer: Viewer, id: GameId) -> Game {
+  require id.mixer_id == viewer.mixer_id
+
+  if db.rounds.get((id.mixer_id, id.round_id)) is some(drawn)
+      and drawn.games.get(id.position) is some(found) {
+    return found
+  }
+
+  fail calls.not_found("That game isn't on the schedule any more. Its round may have been redrawn.")
+}

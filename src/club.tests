@@ -6,7 +6,7 @@ import ./draws
 import ./mixer { Attendance }
 import ./mixers { friday }
 import ./roster
-import ./schedule { ShownRound }
+import ./schedule { ShownGame, ShownRound }
 
 pub const four: [Str] = ["ann", "bo", "cy", "di"]
 pub const five: [Str] = ["ann", "bo", "cy", "di", "ed"]
@@ -54,3 +54,5 @@ pub fn Club.draw(self) -> ShownRound {
   @olga.send(Server.draws.draw(@id, count + 1))
   copy @rounds()[count]
 }
+
+pub fn Club.first_game(self) -> ShownGame { copy @rounds()[0].games[0] }

@@ -36,8 +36,13 @@ export mutation draw(user: User, edit db: State, edit tx: Tx, mixer_id: Text, nu
 // This is for when someone arrives or leaves just after a draw.
 export mutation take_back(user: User, edit db: State, mixer_id: Text, round_id: Text) {
   _ = access.organizer(db, user, mixer_id)
-  if db.rounds_of(mixer_id).last()?.id != round_id {
+  rounds = db.rounds_of(mixer_id)
+  if rounds.last()?.id != round_id {
     fail calls.invalid("That isn't the latest round any more, so it can't be taken back.")
+  }
+
+  if rounds[rounds.size - 1].has_score() {
+    fail calls.invalid("That round already has a score, so it can't be taken back.")
   }
 
   db.rounds.remove((mixer_id, round_id))

@@ -1,7 +1,11 @@
 // Who has played, with whom and against whom, which is all that a draw needs to know of the past.
 import ./round { Game, Round, Team }
+import ./scoring { Outcome }
 
-pub data SavedRound { id: Text, number: Int, drawn: Round }
+// It has an outcome for each of its games.
+pub data SavedRound { id: Text, number: Int, drawn: Round, outcomes: List<Outcome> }
+
+pub fn SavedRound.has_score(self) -> Bool { @outcomes.any(it => it.latest_report() is not none) }
 
 pub type History {
   pub readonly rounds: Int = 0,

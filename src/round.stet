@@ -9,6 +9,22 @@ pub data Game { court: Text, home: Team, away: Team }
 
 pub fn Game.players(self) -> List<Text> { [@home.first, @home.second, @away.first, @away.second] }
 
+pub fn Game.has(self, player_id: Str) -> Bool { @home.has(player_id) or @away.has(player_id) }
+
+pub fn Game.opposes(self, one: Str, other: Str) -> Bool {
+  // The store's rules and the mutations both call this, so only these claims would notice if it let
+  // through a bystander, the same player or their partner.
+  claim if result { @players().has(one) and @players().has(other) }
+  claim if result and @players().all_distinct(id => id) {
+    one != other and every team in [@home, @away] {
+      not (team.first == one and team.second == other)
+        and not (team.first == other and team.second == one)
+    }
+  }
+
+  (@home.has(one) and @away.has(other)) or (@away.has(one) and @home.has(other))
+}
+
 // `bench` has those who were present and got no seat.
 pub data Round { games: List<Game>, bench: List<Text> }
 
@@ -18,3 +34,5 @@ pub fn Round.seated(self) -> List<Text> { @games.flat_map(game => game.players()
 // `position` is the game's index in its round. A round's id is never used again, so nothing that's
 // meant for a round that was taken back can land on the one that replaced it.
 pub data GameId { mixer_id: Text, round_id: Text, position: Int }
+
+pub fn GameId.key(self) -> (Text, Text, Int) { (@mixer_id, @round_id, @position) }

@@ -10,6 +10,7 @@ import ./people
 import ./reset
 import ./roster
 import ./schedule
+import ./scores
 import ./state { database }
 
 // To keep one user from filling the server, add `calls_per_tenant` (`stet doc OVERLOAD`).
@@ -29,6 +30,7 @@ pub fn add(edit router: backend.Router) {
   courts.add_routes(edit router)
   draws.add_routes(edit router)
   schedule.add_routes(edit router)
+  scores.add_routes(edit router)
   backend.add_sign_out(edit router, database)
   router.background(() => account_mail.send_codes(database))
   router.background(() => account_mail.send_links(database))

@@ -4,9 +4,17 @@ import ./access { Viewer }
 import ./account
 import ./history { SavedRound }
 import ./round { GameId }
+import ./scoring { Outcome, Score }
 import ./state { State }
 
 pub data Person { key id: Text, name: Text, is_me: Bool }
+
+// A game's outcome, with names in place of ids.
+pub type Status =
+  | in_play
+  | reported(score: Score, reporter: Text)
+  | confirmed(score: Score, reporter: Text, confirmer: Text)
+  | called_off
 
 pub data ShownGame {
   key id: GameId,
@@ -14,6 +22,7 @@ pub data ShownGame {
   court: Text,
   home: List<Person>,
   away: List<Person>,
+  status: Status,
 }
 
 pub data ShownRound { key id: Text, number: Int, games: List<ShownGame>, bench: List<Person> }
@@ -37,12 +46,23 @@ fn shown_round(db: State, viewer: Viewer, saved: SavedRound) -> ShownRound {
 }
 
 fn shown_game(db: State, viewer: Viewer, saved: SavedRound, position: Int) -> ShownGame {
-  game = saved.drawn.games[position]
+  (game, outcome) = (saved.drawn.games[position], saved.outcomes[position])
   ShownGame {
     id: GameId { mixer_id: viewer.mixer_id, round_id: saved.id, position },
     round: saved.number,
     court: game.court,
     home: game.home.players().map(id => person(db, viewer, id)),
     away: game.away.players().map(id => person(db, viewer, id)),
+    status: status(db, outcome),
+  }
+}
+
+fn status(db: State, outcome: Outcome) -> Status {
+  match outcome {
+    :in_play => :in_play
+    :reported(report) => :reported(report.score, account.name_of(db, report.reporter))
+    :confirmed(report, confirmer) =>
+      :confirmed(report.score, account.name_of(db, report.reporter), account.name_of(db, confirmer))
+    :called_off => :called_off
   }
 }

@@ -8,7 +8,8 @@ import ./history { SavedRound }
 import ./join_code
 import ./mixer { Attendance, Mixer }
 import ./roles { Role }
-import ./round { Round }
+import ./round { GameId, Round }
+import ./scoring { Outcome }
 import ./store_rules
 
 // A form shows the message that follows each `where`.
@@ -27,6 +28,9 @@ pub type State {
 
   // By mixer and id. Later rounds have greater ids.
   pub rounds: store.Table<(Text, Text), Round> = store.Table(),
+
+  // By `GameId.key`. A game that has no row is in play.
+  pub outcomes: store.Table<(Text, Text, Int), Outcome> = store.Table(),
 }
 
 pub data MixerIndexes { organizer: store.Index<Text>, code: store.Index<Text> }
@@ -58,11 +62,19 @@ pub fn State.present_at(self, mixer_id: Str) -> List<Text> {
   @players_of(mixer_id).filter((_, attendance) => attendance is :present).keys()
 }
 
+pub fn State.outcome_of(self, id: GameId) -> Outcome { @outcomes.get(id.key()) else :in_play }
+
 pub fn State.rounds_of(self, mixer_id: Str) -> List<SavedRound> {
   rows = @rounds.all().under(mixer_id).to_list()
   List.filled_by(rows.size, i => {
     ((_, id), drawn) = rows[i]
-    SavedRound { id, number: i + 1, drawn }
+    outcomes = List.filled_by(drawn.games.size, position => @outcome_of(GameId {
+      mixer_id,
+      round_id: id,
+      position,
+    }))
+
+    SavedRound { id, number: i + 1, drawn, outcomes }
   })
 }
 
@@ -88,7 +100,7 @@ pub State is saved_state.Stored {
   // nothing is saved. `stet prove` shows that no mutation breaks one that has a `proved require`.
   fn rules(before: State, after: State, edit tx: saved_state.Tx) {
     // A new table won't compile until it's listed here, as a reminder to give it rules.
-    State { names: _, mixers: _, players: _, rounds: _ } = after
+    State { names: _, mixers: _, players: _, rounds: _, outcomes: _ } = after
 
     tx.guard_rule(
       "only staff can set someone else's name",
@@ -130,5 +142,22 @@ pub State is saved_state.Stored {
     )
 
     tx.guard_rule("partners change every round", store_rules.partners_change(before, after))
+
+    kept_reports = tx.keeps_rule(
+      "only a game's players report its score, each in their own name",
+      store_rules.players_report(before, after, tx.user_id),
+    )
+    proved require kept_reports
+
+    kept_confirmations = tx.keeps_rule(
+      "only an opponent of the reporter confirms a score",
+      store_rules.opponents_confirm(before, after, tx.user_id),
+    )
+    proved require kept_confirmations
+
+    tx.guard_rule(
+      "a round that has a score isn't taken back",
+      store_rules.scored_rounds_stay(before, after),
+    )
   }
 }

@@ -2,6 +2,7 @@
 // whether the change kept one rule.
 import server/private_rows { Private }
 import ./mixer { Mixer }
+import ./round { Game }
 import ./seating
 import ./state { State }
 
@@ -67,10 +68,43 @@ pub fn partners_change(before: State, after: State) -> Bool {
 // Each present player's number of games. The draw has a count of its own, which this checks.
 fn games_played(db: State, mixer_id: Str) -> Map<Text, Int> {
   games = db.rounds_of(mixer_id).flat_map(saved => saved.drawn.games)
-  Map.of(db.present_at(mixer_id), id => (id, games.count(it => it.home.has(id) or it.away.has(id))))
+  Map.of(db.present_at(mixer_id), id => (id, games.count(it => it.has(id))))
+}
+
+// ## Scores
+
+pub fn players_report(before: State, after: State, user_id: Str) -> Bool {
+  after.outcomes.all_changes(before.outcomes, (key, _, new_row) => {
+    some(:reported(report)) = new_row else return true
+    report.reporter == user_id and game_at(before, key) is some(game) and game.has(user_id)
+  })
+}
+
+// What's confirmed is just what had been reported, and the caller is across the net from whoever
+// reported it.
+pub fn opponents_confirm(before: State, after: State, user_id: Str) -> Bool {
+  after.outcomes.all_changes(before.outcomes, (key, old_row, new_row) => {
+    some(:confirmed(report, confirmer)) = new_row else return true
+    some(:reported(earlier)) = old_row else return false
+    game = game_at(before, key) else return false
+    report == earlier and confirmer == user_id and game.opposes(report.reporter, confirmer)
+  })
+}
+
+pub fn scored_rounds_stay(before: State, after: State) -> Bool {
+  after.rounds.all_changes(before.rounds, (key, _, new_row) => {
+    new_row is not none
+      or before.outcomes.all().under(key).values().all(outcome => outcome is :in_play | :called_off)
+  })
 }
 
 // ## Helpers
+
+fn game_at(db: State, key: (Text, Text, Int)) -> Game? {
+  (mixer_id, round_id, position) = key
+  drawn = try db.rounds.get((mixer_id, round_id))
+  drawn.games.get(position)
+}
 
 fn organizes(db: State, mixer_id: Str, user_id: Str) -> Bool {
   saved_mixer(db, mixer_id) is some(found) and found.organizer_id == user_id

@@ -5,6 +5,7 @@ import ./mixer { Court }
 import ./mixers { friday }
 import ./roles { Role }
 import ./round { Game, Round, Team }
+import ./scoring { Outcome, Report, Score }
 
 // Olga organizes the mixer "m", where five players are present.
 fn sample_state() -> State {
@@ -118,4 +119,44 @@ test "a round fills the open courts with present players" {
 test "partners change every round" {
   expect broken_by_draw(after_one_round(), round_of([each("ed cy bo ann", "cy di ed ann")]))
     == "partners change every round"
+}
+
+// ## Scores
+
+fn report_by(reporter: Str, away: Int = 7) -> Report {
+  Report { score: Score { home: 11, away }, reporter }
+}
+
+fn with_outcome(outcome: Outcome) -> State {
+  var sample = after_one_round()
+  sample.outcomes.put(("m", "r1", 0), outcome)
+  sample
+}
+
+fn broken_by_step(user_id: Str, from: Outcome, to: Outcome) -> Text? {
+  broken_rule(with_outcome(from), user_id, db => db.outcomes.put(("m", "r1", 0), to))
+}
+
+test "only a game's players report its score, each in their own name" {
+  rule = "only a game's players report its score, each in their own name"
+  expect broken_by_step("ann", :in_play, :reported(report_by("ann"))) is none
+  expect broken_by_step("ann", :in_play, :reported(report_by("cy"))) == rule
+  outsider = each("ed", "olga")
+  expect broken_by_step(outsider, :in_play, :reported(report_by(outsider))) == rule
+}
+
+test "only an opponent of the reporter confirms a score" {
+  (anns, rule) = (report_by("ann"), "only an opponent of the reporter confirms a score")
+  expect broken_by_step("cy", :reported(anns), :confirmed(anns, "cy")) is none
+  expect broken_by_step("bo", :reported(anns), :confirmed(anns, "cy")) == rule
+  expect broken_by_step("cy", :in_play, :confirmed(anns, "cy")) == rule
+  expect broken_by_step("cy", :reported(anns), :confirmed(report_by("ann", away: 13), "cy")) == rule
+  other = each("ann", "bo", "ed", "olga")
+  expect broken_by_step(other, :reported(anns), :confirmed(anns, other)) == rule
+}
+
+test "a round that has a score isn't taken back" {
+  sample = with_outcome(:reported(report_by("ann")))
+  expect broken_rule(sample, "olga", db => db.rounds.remove(("m", "r1")))
+    == "a round that has a score isn't taken back"
 }

@@ -1,0 +1,112 @@
+import tasks
+import server/scenarios
+import ./account { joined }
+import ./club { club_of, five, four }
+import ./draws
+import ./main { play }
+
+with scenarios
+
+// In a first round of `four`, Ann and Di are at home to Bo and Cy. With `five`, Ed sits out.
+
+pub fn score(home: Int, away: Int) -> Score { Score { home, away } }
+
+test "only an opponent of the reporter can confirm a score" {
+  play(() => {
+    club = club_of(five)
+    id = club.draw().games[0].id
+    confirming = Server.scores.confirm(id, score(11, 7))
+    expect club.person("bo").send(confirming) fails e
+      and e.message == "There's no score to confirm yet."
+    club.person("ann").send(Server.scores.report(id, none, score(11, 7)))
+
+    for name in ["ann", "di"] {
+      expect club.person(name).send(confirming) fails e
+        and e.message.contains("one of your opponents")
+    }
+
+    for name in ["ed", "olga"] {
+      for call in [copy confirming, Server.scores.report(id, score(11, 7), score(11, 7))] {
+        expect club.person(name).send(call) fails e
+          and e.message.contains("Only this game's players")
+      }
+    }
+
+    expect joined("mal").send(confirming) fails e and e.kind is :not_found
+    club.person("cy").send(confirming)
+    expect club.first_game().status == :confirmed(score(11, 7), "ann", "cy")
+    expect club.person("bo").send(Server.scores.report(id, score(11, 7), score(7, 11))) fails e
+      and e.message.contains("already confirmed")
+  })
+}
+
+test "the same score from a partner confirms nothing, and from an opponent it does" {
+  play(() => {
+    club = club_of(four)
+    reporting = Server.scores.report(club.draw().games[0].id, none, score(4, 11))
+    for name in ["ann", "di"] { club.person(name).send(reporting) }
+    expect club.first_game().status == :reported(score(4, 11), "di")
+    club.person("bo").send(reporting)
+    expect club.first_game().status == :confirmed(score(4, 11), "di", "bo")
+  })
+}
+
+test "a disputed score goes back to the first side, who can't confirm it unseen" {
+  play(() => {
+    club = club_of(four)
+    id = club.draw().games[0].id
+    club.person("ann").send(Server.scores.report(id, none, score(11, 7)))
+    club.person("bo").send(Server.scores.report(id, score(11, 7), score(11, 9)))
+    expect club.person("cy").send(Server.scores.confirm(id, score(11, 9))) fails e
+      and e.message.contains("one of your opponents")
+    expect club.person("di").send(Server.scores.confirm(id, score(11, 7))) fails e
+      and e.message.contains("has changed since you saw it")
+    club.person("ann").send(Server.scores.confirm(id, score(11, 9)))
+    expect club.first_game().status == :confirmed(score(11, 9), "bo", "ann")
+  })
+}
+
+test "of four different scores that are reported at once, one stands" {
+  play(() => {
+    simulate(only: [], () => {
+      club = club_of(four)
+      id = club.draw().games[0].id
+      replies = tasks.map_index(
+        4,
+        i => club.person(four[i]).post_call(Server.scores.report(id, none, score(11, i))),
+      )
+      expect replies.count(reply => reply.contains("just reported a different score")) == 3
+      first = replies.find_where(reply => reply.status() == 200) else never
+      expect club.first_game().status == :reported(score(11, first), four[first])
+    })
+  })
+}
+
+test "a confirmation is saved once, even if the server crashes or its disk fails" {
+  play(() => {
+    club = club_of(four)
+    id = club.draw().games[0].id
+    club.person("ann").send(Server.scores.report(id, none, score(11, 7)))
+    same_call = club.person("bo").with_header("idempotency-key", "confirmation")
+    _ = simulate(() => same_call.post_call(Server.scores.confirm(id, score(11, 7))))
+    same_call.send(Server.scores.confirm(id, score(11, 7)))
+    expect club.first_game().status == :confirmed(score(11, 7), "ann", "bo")
+  })
+}
+
+test "a late score doesn't land on a new draw, and a round with a score isn't taken back" {
+  play(() => {
+    club = club_of(four)
+    old_id = club.draw().games[0].id
+    club.olga.send(Server.draws.take_back(club.id, old_id.round_id))
+    id = club.draw().games[0].id
+    for wrong_id in [old_id, GameId { ..id, position: 1 }, GameId { ..id, position: -1 }] {
+      expect club.person("ann").send(Server.scores.report(wrong_id, none, score(11, 7))) fails e
+        and e.message.contains("isn't on the schedule")
+    }
+
+    club.person("ann").send(Server.scores.report(id, none, score(11, 7)))
+    expect club.olga.send(Server.draws.take_back(club.id, id.round_id)) fails e
+      and e.message == "That round already has a score, so it can't be taken back."
+  })
+}

@@ -1,0 +1,59 @@
+// How a game gets its score: one side reports it, and the other confirms it.
+import ./round { Game }
+
+pub type Points = Int where 0 <= it <= 99, "Enter a score from 0 to 99."
+
+pub data Score { home: Points, away: Points }
+pub data Report { score: Score, reporter: Text }
+
+pub type Outcome =
+  | in_play
+  | reported(Report)
+  | confirmed(report: Report, confirmer: Text)
+  | called_off
+
+pub table Refusal   | message: Str {
+  not_in_game       | "Only this game's players can report or confirm its score."
+  tied              | "A game can't end in a tie. Play one more point."
+  not_reported      | "There's no score to confirm yet."
+  own_side          | "Your side reported this score, so one of your opponents has to confirm it."
+  already_confirmed | "That score is already confirmed. If it's wrong, ask the organizer to reopen it."
+  called_off        | "The organizer has called that game off."
+}
+
+// A new report replaces one that hasn't been confirmed, which is also how a side disputes a score.
+// If both sides report the same score, the second has confirmed it.
+pub fn report(game: Game, outcome: Outcome, player_id: Str, score: Score) -> Outcome {
+  if not game.has(player_id) { fail Refusal.not_in_game }
+  if score.home == score.away { fail Refusal.tied }
+  match outcome {
+    :reported(earlier) if earlier.score == score and game.opposes(earlier.reporter, player_id) =>
+      :confirmed(earlier, player_id)
+    :in_play | :reported(_) => :reported(Report { score, reporter: player_id })
+    :confirmed(_, _) => fail Refusal.already_confirmed
+    :called_off => fail Refusal.called_off
+  }
+}
+
+pub fn confirm(game: Game, outcome: Outcome, player_id: Str) -> Outcome {
+  // The store's rules would hold if nobody could confirm, so this says exactly who can.
+  claim succeeds == (outcome is :reported(earlier) and game.opposes(earlier.reporter, player_id))
+
+  if not game.has(player_id) { fail Refusal.not_in_game }
+  match outcome {
+    :reported(earlier) if game.opposes(earlier.reporter, player_id) =>
+      :confirmed(earlier, player_id)
+    :reported(_) => fail Refusal.own_side
+    :in_play => fail Refusal.not_reported
+    :confirmed(_, _) => fail Refusal.already_confirmed
+    :called_off => fail Refusal.called_off
+  }
+}
+
+// The latest report, whether or not it has been confirmed.
+pub fn Outcome.latest_report(self) -> Report? {
+  match self {
+    :reported(latest) | :confirmed(latest, _) => latest
+    :in_play | :called_off => none
+  }
+}
