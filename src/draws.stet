@@ -45,5 +45,6 @@ export mutation take_back(user: User, edit db: State, mixer_id: Text, round_id: 
     fail calls.invalid("That round already has a score, so it can't be taken back.")
   }
 
+  for key in db.outcomes.keys_in(:under((mixer_id, round_id))) { db.outcomes.remove(key) }
   db.rounds.remove((mixer_id, round_id))
 }

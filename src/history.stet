@@ -7,6 +7,16 @@ pub data SavedRound { id: Text, number: Int, drawn: Round, outcomes: List<Outcom
 
 pub fn SavedRound.has_score(self) -> Bool { @outcomes.any(it => it.latest_report() is not none) }
 
+// A game counts from when it's drawn, so holding back a score gains nobody a seat.
+fn SavedRound.played_games(self) -> List<Game> {
+  var played = List<Game>()
+  for i, game in @drawn.games {
+    if @outcomes[i] is not :called_off { played.push(game) }
+  }
+
+  played
+}
+
 pub type History {
   pub readonly rounds: Int = 0,
   games: Map<Text, Int> = Map(),
@@ -18,15 +28,14 @@ pub type History {
 
 pub fn History.new(rounds: [SavedRound] = []) -> History {
   var past = History {}
-  for saved in rounds { past.add_round(saved.drawn.games) }
+  for saved in rounds { past.add_round(saved.drawn, saved.played_games()) }
   past
 }
 
-// A game that was called off wasn't played, so it adds to no count. Its teams are still split up in
-// the next round.
-pub fn History.add_round(edit self, played: [Game], called_off: [Game] = []) {
+// Only the games that were `played` add to the counts, but the next round splits up every team.
+pub fn History.add_round(edit self, drawn: Round, played: [Game]) {
   @rounds += 1
-  @latest_teams = (played.list() + called_off).flat_map(game => [game.home, game.away])
+  @latest_teams = drawn.teams()
   for game in played {
     for id in game.players() {
       @games.get_or_insert(id, 0) += 1

@@ -5,7 +5,7 @@ fn names(count: Int) -> List<Text> { List.filled_by(count, i => "p{i}") }
 
 fn play_round(present: [Text], courts: Size, edit past: History) -> Round {
   drawn = seating.seat(past.games_by(present), names(courts), propose(present, courts, past))
-  past.add_round(drawn.games)
+  past.add_round(drawn, drawn.games)
   drawn
 }
 
@@ -45,7 +45,7 @@ test "of five players, nobody sits out again until everyone has" {
 test "teams face new opponents when they can" {
   [first, second] = evening(16, 4, 2) else never
   var past = History()
-  past.add_round(first.games)
+  past.add_round(first, first.games)
   for game in second.games { expect times_met(game.home, game.away, past) == 0 }
   expect times_met(first.games[0].home, first.games[0].away, past) == 4
 }

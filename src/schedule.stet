@@ -57,7 +57,7 @@ fn shown_game(db: State, viewer: Viewer, saved: SavedRound, position: Int) -> Sh
   }
 }
 
-fn status(db: State, outcome: Outcome) -> Status {
+pub fn status(db: State, outcome: Outcome) -> Status {
   match outcome {
     :in_play => :in_play
     :reported(report) => :reported(report.score, account.name_of(db, report.reporter))

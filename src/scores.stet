@@ -1,8 +1,9 @@
 // Reporting and confirming scores. scoring.stet says who may.
-import calls
+import calls { Seen }
 import server/backend { User }
 import ./access
 import ./round { GameId }
+import ./schedule { Status }
 import ./scoring { Score }
 import ./state { State }
 
@@ -36,4 +37,23 @@ export mutation confirm(user: User, edit db: State, id: GameId, score: Score) {
   }
 
   db.outcomes.put(id.key(), next)
+}
+
+// This is for a game that can't be finished. It then counts for nobody.
+export mutation call_off(user: User, edit db: State, id: GameId, seen: Seen<Status>) {
+  _ = access.game(db, access.organizer(db, user, id.mixer_id), id)
+  outcome = db.outcome_of(id)
+  seen.check_unchanged(schedule.status(db, outcome))
+  if outcome is :confirmed(_, _) {
+    fail calls.invalid("That game has a confirmed score. Reopen it first.")
+  }
+
+  db.outcomes.put(id.key(), :called_off)
+}
+
+// The organizer can't set a score. This clears one, so the players report and confirm it afresh.
+export mutation reopen(user: User, edit db: State, id: GameId, seen: Seen<Status>) {
+  _ = access.game(db, access.organizer(db, user, id.mixer_id), id)
+  seen.check_unchanged(schedule.status(db, db.outcome_of(id)))
+  db.outcomes.remove(id.key())
 }

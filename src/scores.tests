@@ -110,3 +110,40 @@ test "a late score doesn't land on a new draw, and a round with a score isn't ta
       and e.message == "That round already has a score, so it can't be taken back."
   })
 }
+
+test "a game that's called off takes no score, and costs its players no turn" {
+  play(() => {
+    club = club_of(["ann", "bo", "cy", "di", "ed", "flo", "gus", "hal"], courts: 1)
+    (_, second) = (club.draw(), club.draw())
+    id = second.games[0].id
+    calling_off = Server.scores.call_off(id, Seen.of(Status.in_play))
+    expect club.person("ed").send(calling_off) fails e and e.kind is :forbidden
+    club.olga.send(calling_off)
+    expect club.person("ed").send(Server.scores.report(id, none, score(11, 0))) fails e
+      and e.message == "The organizer has called that game off."
+    expect club.draw().bench.map(it => it.name) == ["ann", "bo", "cy", "di"]
+  })
+}
+
+test "the organizer reopens a wrong score, but not from a screen that's behind" {
+  play(() => {
+    club = club_of(four)
+    id = club.draw().games[0].id
+    for name in ["ann", "bo"] {
+      club.person(name).send(Server.scores.report(id, none, score(1, 7)))
+    }
+
+    (stale, current) = (Seen.of(Status.in_play), Seen.of(club.first_game().status))
+    for call in [Server.scores.call_off(id, stale), Server.scores.reopen(id, stale)] {
+      expect club.olga.send(call) fails e and e.code == "changed_elsewhere"
+    }
+
+    expect club.olga.send(Server.scores.call_off(id, current)) fails e
+      and e.message.contains("Reopen it first")
+    expect club.person("ann").send(Server.scores.reopen(id, current)) fails e
+      and e.kind is :forbidden
+    club.olga.send(Server.scores.reopen(id, current))
+    club.person("ann").send(Server.scores.report(id, none, score(11, 7)))
+    expect club.first_game().status == :reported(score(11, 7), "ann")
+  })
+}

@@ -155,6 +155,12 @@ pub State is saved_state.Stored {
     )
     proved require kept_confirmations
 
+    kept_settled = tx.keeps_rule(
+      "only the organizer calls off a game or reopens one",
+      store_rules.organizer_overrules(before, after, tx.user_id),
+    )
+    proved require kept_settled
+
     tx.guard_rule(
       "a round that has a score isn't taken back",
       store_rules.scored_rounds_stay(before, after),

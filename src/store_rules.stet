@@ -67,8 +67,15 @@ pub fn partners_change(before: State, after: State) -> Bool {
 
 // Each present player's number of games. The draw has a count of its own, which this checks.
 fn games_played(db: State, mixer_id: Str) -> Map<Text, Int> {
-  games = db.rounds_of(mixer_id).flat_map(saved => saved.drawn.games)
-  Map.of(db.present_at(mixer_id), id => (id, games.count(it => it.has(id))))
+  var played = Map.of(db.present_at(mixer_id), id => (id, 0))
+  for saved in db.rounds_of(mixer_id) {
+    for seat, id in saved.drawn.seated() {
+      if saved.outcomes[seat / 4] is :called_off { continue }
+      if edit played.get(id) is some(games) { games += 1 }
+    }
+  }
+
+  played
 }
 
 // ## Scores
@@ -88,6 +95,14 @@ pub fn opponents_confirm(before: State, after: State, user_id: Str) -> Bool {
     some(:reported(earlier)) = old_row else return false
     game = game_at(before, key) else return false
     report == earlier and confirmer == user_id and game.opposes(report.reporter, confirmer)
+  })
+}
+
+pub fn organizer_overrules(before: State, after: State, user_id: Str) -> Bool {
+  after.outcomes.all_changes(before.outcomes, ((mixer_id, _, _), old_row, new_row) => {
+    was_settled = old_row is some(:confirmed(_, _)) | some(:called_off)
+    has_score = new_row is some(:reported(_)) | some(:confirmed(_, _))
+    (has_score and not was_settled) or organizes(before, mixer_id, user_id)
   })
 }
 

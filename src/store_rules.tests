@@ -160,3 +160,13 @@ test "a round that has a score isn't taken back" {
   expect broken_rule(sample, "olga", db => db.rounds.remove(("m", "r1")))
     == "a round that has a score isn't taken back"
 }
+
+test "only the organizer calls off a game or reopens one" {
+  rule = "only the organizer calls off a game or reopens one"
+  settled = each(Outcome.confirmed(report_by("ann"), "cy"), Outcome.called_off)
+  expect broken_by_step("olga", settled, :in_play) is none
+  expect broken_by_step("di", settled, each(Outcome.in_play, Outcome.reported(report_by("di"))))
+    == rule
+  expect broken_by_step("di", :reported(report_by("ann")), :called_off) == rule
+  expect broken_rule(with_outcome(settled), "di", db => db.outcomes.remove(("m", "r1", 0))) == rule
+}
