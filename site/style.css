@@ -30,6 +30,8 @@ fieldset[name=code] { display: contents }
 
 /* What a mixer's screens share */
 .with-aside { display: grid; grid-template-columns: minmax(0, 1fr); gap: 1.5rem; align-items: start }
+.games { display: grid; grid-template-columns: repeat(auto-fill, minmax(min(19rem, 100%), 1fr)); gap: 1rem; align-items: start }
+.bench { padding: 0.75rem 1rem; border-radius: var(--radius); background: var(--muted) }
 .person { display: inline-flex; align-items: center; gap: 0.5rem; font-weight: 600 }
 .badge.you { background: var(--ball); color: var(--navy) }
 

@@ -41,10 +41,11 @@ export mutation take_back(user: User, edit db: State, mixer_id: Text, round_id: 
     fail calls.invalid("That isn't the latest round any more, so it can't be taken back.")
   }
 
-  if rounds[rounds.size - 1].has_score() {
+  latest = rounds[rounds.size - 1]
+  if latest.has_score() {
     fail calls.invalid("That round already has a score, so it can't be taken back.")
   }
 
-  for key in db.outcomes.keys_in(:under((mixer_id, round_id))) { db.outcomes.remove(key) }
+  for position in 0..latest.outcomes.size { db.outcomes.remove((mixer_id, round_id, position)) }
   db.rounds.remove((mixer_id, round_id))
 }

@@ -4,7 +4,7 @@ import ./access { Viewer }
 import ./account
 import ./history { SavedRound }
 import ./round { GameId }
-import ./scoring { Outcome, Score }
+import ./scoring { Outcome, Part, Score }
 import ./state { State }
 
 pub data Person { key id: Text, name: Text, is_me: Bool }
@@ -23,6 +23,7 @@ pub data ShownGame {
   home: List<Person>,
   away: List<Person>,
   status: Status,
+  my_part: Part,
 }
 
 pub data ShownRound { key id: Text, number: Int, games: List<ShownGame>, bench: List<Person> }
@@ -54,6 +55,7 @@ fn shown_game(db: State, viewer: Viewer, saved: SavedRound, position: Int) -> Sh
     home: game.home.players().map(id => person(db, viewer, id)),
     away: game.away.players().map(id => person(db, viewer, id)),
     status: status(db, outcome),
+    my_part: scoring.part_of(game, outcome, viewer.id),
   }
 }
 

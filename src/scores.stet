@@ -25,17 +25,15 @@ export mutation report(user: User, edit db: State, id: GameId, replacing: Score?
   db.outcomes.put(id.key(), next)
 }
 
-// `score` is the one that the player was shown, so they can't confirm another that has replaced it.
-export mutation confirm(user: User, edit db: State, id: GameId, score: Score) {
+// `seen` is the score that the player was shown, so they can't confirm another that has replaced
+// it.
+export mutation confirm(user: User, edit db: State, id: GameId, seen: Seen<Score>) {
   game = access.game(db, access.viewer(db, user, id.mixer_id), id)
   next = scoring.confirm(game, db.outcome_of(id), user.id) catch refusal {
     fail calls.invalid(refusal.message)
   }
 
-  if next.latest_report()?.score != score {
-    fail calls.invalid("The score has changed since you saw it. Check the new one.")
-  }
-
+  if next is :confirmed(agreed, _) { seen.check_unchanged(agreed.score) }
   db.outcomes.put(id.key(), next)
 }
 

@@ -15,7 +15,7 @@ test "only an opponent of the reporter can confirm a score" {
   play(() => {
     club = club_of(five)
     id = club.draw().games[0].id
-    confirming = Server.scores.confirm(id, score(11, 7))
+    confirming = Server.scores.confirm(id, Seen.of(score(11, 7)))
     expect club.person("bo").send(confirming) fails e
       and e.message == "There's no score to confirm yet."
     club.person("ann").send(Server.scores.report(id, none, score(11, 7)))
@@ -57,11 +57,11 @@ test "a disputed score goes back to the first side, who can't confirm it unseen"
     id = club.draw().games[0].id
     club.person("ann").send(Server.scores.report(id, none, score(11, 7)))
     club.person("bo").send(Server.scores.report(id, score(11, 7), score(11, 9)))
-    expect club.person("cy").send(Server.scores.confirm(id, score(11, 9))) fails e
+    expect club.person("cy").send(Server.scores.confirm(id, Seen.of(score(11, 9)))) fails e
       and e.message.contains("one of your opponents")
-    expect club.person("di").send(Server.scores.confirm(id, score(11, 7))) fails e
+    expect club.person("di").send(Server.scores.confirm(id, Seen.of(score(11, 7)))) fails e
       and e.message.contains("has changed since you saw it")
-    club.person("ann").send(Server.scores.confirm(id, score(11, 9)))
+    club.person("ann").send(Server.scores.confirm(id, Seen.of(score(11, 9))))
     expect club.first_game().status == :confirmed(score(11, 9), "bo", "ann")
   })
 }
@@ -88,8 +88,8 @@ test "a confirmation is saved once, even if the server crashes or its disk fails
     id = club.draw().games[0].id
     club.person("ann").send(Server.scores.report(id, none, score(11, 7)))
     same_call = club.person("bo").with_header("idempotency-key", "confirmation")
-    _ = simulate(() => same_call.post_call(Server.scores.confirm(id, score(11, 7))))
-    same_call.send(Server.scores.confirm(id, score(11, 7)))
+    _ = simulate(() => same_call.post_call(Server.scores.confirm(id, Seen.of(score(11, 7)))))
+    same_call.send(Server.scores.confirm(id, Seen.of(score(11, 7))))
     expect club.first_game().status == :confirmed(score(11, 7), "ann", "bo")
   })
 }

@@ -57,3 +57,15 @@ pub fn Outcome.latest_report(self) -> Report? {
     :in_play | :called_off => none
   }
 }
+
+// What a game's score needs from someone. They `wait` while their own side's report is unconfirmed.
+pub type Part = report | wait | confirm | nothing
+
+pub fn part_of(game: Game, outcome: Outcome, player_id: Str) -> Part {
+  if not game.has(player_id) { return :nothing }
+  match outcome {
+    :in_play => :report
+    :reported(latest) => if game.opposes(latest.reporter, player_id) { :confirm } else { :wait }
+    :confirmed(_, _) | :called_off => :nothing
+  }
+}

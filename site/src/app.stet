@@ -10,6 +10,7 @@ import ./people_screen
 import ./play_screen
 import ./players_screen
 import ./reset_screens
+import ./rounds_screen
 import ./setup_screen
 import ./sign_in { SignInForm }
 

@@ -24,6 +24,10 @@ pub view MixerShell(id: Text, children: view()) at "/mixers/{id}" in Layout {
           <Icon name={icons.zap}/>
           "Play"
         </a>
+        <a href="/mixers/{id}/rounds" aria-current={if @section == "rounds" { "page" }}>
+          <Icon name={icons.layout_grid}/>
+          "Rounds"
+        </a>
         <a href="/mixers/{id}/players" aria-current={if @section == "players" { "page" }}>
           <Icon name={icons.users}/>
           "Players"

@@ -1,0 +1,76 @@
+// One game, with whatever the person looking at it may do about its score.
+import calls
+import icons { Icon }
+import widgets/dialog
+import widgets/menus
+import ../../src/schedule { ShownGame, Status }
+import ../../src/scores
+import ./court_drawing { CourtDrawing }
+import ./score_actions { ScoreActions }
+
+pub view GameCard(game: ShownGame, may_overrule: Bool = false) {
+  <article class="card game">
+    <div class="row game-heading">
+      <h3>{game.court}</h3>
+      <StatusBadge status={game.status}/>
+      if may_overrule { <OrganizerMenu game={game}/> }
+    </div>
+    <CourtDrawing game={game}/>
+    if game.my_part is not :nothing {
+      <div class="stack game-actions"><ScoreActions game={game}/></div>
+    } else if game.status is :confirmed(_, reporter, confirmer) {
+      <p class="game-note muted">"Reported by {reporter}, confirmed by {confirmer}"</p>
+    } else if game.status is :reported(_, reporter) {
+      <p class="game-note muted">"Reported by {reporter}"</p>
+    }
+  </article>
+}
+
+view StatusBadge(status: Status) {
+  match status {
+    :in_play => <span class="badge">"No score yet"</span>
+    :reported(_, _) => <span class="badge warning">"Unconfirmed"</span>
+    :confirmed(_, _, _) => <span class="badge success">"Confirmed"</span>
+    :called_off => <span class="badge">"Called off"</span>
+  }
+}
+
+view OrganizerMenu(game: ShownGame) {
+  live decision = calls.deciding_on(game.status)
+
+  action call_off() {
+    skip if running
+
+    detail = "It won't count in the standings, or as a turn on court."
+    if await dialog.confirm(
+      "Call off the game on {game.court}?",
+      detail: detail,
+      accept: "Call it off",
+      is_destructive: true,
+    ) {
+      await Server.scores.call_off(game.id, @decision.seen)
+    }
+  }
+
+  action reopen() {
+    skip if running
+
+    detail = "It will have no score until its players report and confirm one."
+    if await dialog.confirm(
+      "Reopen the game on {game.court}?",
+      detail: detail,
+      accept: "Reopen it",
+    ) {
+      await Server.scores.reopen(game.id, @decision.seen)
+    }
+  }
+
+  <menus.Menu class="ghost icon small" aria-label="Options for {game.court} in round {game.round}">
+    view label() { <Icon name={icons.ellipsis}/> }
+    if game.status is :in_play | :reported(_, _) {
+      <menus.MenuItem on.click={call_off()}>"Call off this game"</menus.MenuItem>
+    } else {
+      <menus.MenuItem on.click={reopen()}>"Reopen this game"</menus.MenuItem>
+    }
+  </menus.Menu>
+}

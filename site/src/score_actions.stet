@@ -1,0 +1,85 @@
+// Reporting, confirming and correcting the score of one's own game.
+import calls
+import icons { Icon }
+import ../../src/round { GameId }
+import ../../src/schedule { Person, ShownGame }
+import ../../src/scores
+import ../../src/scoring { Score }
+import ./layout { Field }
+
+pub fn team_name(team: [Person]) -> Text { team.map(player => player.name).join(" & ") }
+
+// Says who won in words, since two bare numbers are easy to read the wrong way round.
+fn my_result(game: ShownGame, score: Score) -> Text {
+  is_home = game.home.any(player => player.is_me)
+  (ours, theirs) = if is_home { (score.home, score.away) } else { (score.away, score.home) }
+  if ours > theirs { "you won {ours}–{theirs}" } else { "you lost {ours}–{theirs}" }
+}
+
+pub view ScoreActions(game: ShownGame) {
+  // The form for a correction closes by itself once this is no longer the reported score.
+  var correcting: Score? = none
+
+  if game.status is :reported(score, reporter) {
+    <p class="reported">
+      "{reporter} reported that " <strong>{my_result(game, score)}</strong> "."
+    </p>
+    if @correcting == score {
+      <ScoreForm game={game} replacing={score} on.close={@correcting = none}/>
+    } else if game.my_part is :confirm {
+      <div class="choices">
+        <ConfirmButton id={game.id} score={score}/>
+        <button on.click={@correcting = score}>"That's not right"</button>
+      </div>
+    } else {
+      <div class="row">
+        <p class="muted">"It counts once an opponent confirms it."</p>
+        <button class="end" on.click={@correcting = score}>"Correct it"</button>
+      </div>
+    }
+  } else {
+    <ScoreForm game={game} replacing={none} on.close={@correcting = none}/>
+  }
+}
+
+view ConfirmButton(id: GameId, score: Score) {
+  live decision = calls.deciding_on(score)
+
+  <button class="primary" on.click={await Server.scores.confirm(id, @decision.seen)}>
+    <Icon name={icons.check}/>
+    "Confirm score"
+  </button>
+}
+
+view ScoreForm(game: ShownGame, replacing: Score?, on.close) {
+  <form
+    class="score-form"
+    on.submit={
+      await Server.scores.report(game.id, replacing, form)
+      on.close()
+    }
+  >
+    <div class="choices">
+      <Field
+        label={team_name(game.home)}
+        name="home"
+        inputmode="numeric"
+        autocomplete="off"
+        required
+      />
+      <Field
+        label={team_name(game.away)}
+        name="away"
+        inputmode="numeric"
+        autocomplete="off"
+        required
+      />
+    </div>
+    <div class="choices">
+      <button class="primary">"Report score"</button>
+      if replacing is not none {
+        <button type="button" on.click={on.close()}>"Cancel"</button>
+      }
+    </div>
+  </form>
+}
