@@ -41,11 +41,9 @@ export mutation take_back(user: User, edit db: State, mixer_id: Text, round_id: 
     fail calls.invalid("That isn't the latest round any more, so it can't be taken back.")
   }
 
-  latest = rounds[rounds.size - 1]
-  if latest.has_score() {
+  if rounds[rounds.size - 1].has_score() {
     fail calls.invalid("That round already has a score, so it can't be taken back.")
   }
 
-  for position in 0..latest.outcomes.size { db.outcomes.remove((mixer_id, round_id, position)) }
-  db.rounds.remove((mixer_id, round_id))
+  db.remove_round(mixer_id, round_id)
 }

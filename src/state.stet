@@ -78,6 +78,11 @@ pub fn State.rounds_of(self, mixer_id: Str) -> List<SavedRound> {
   })
 }
 
+pub fn State.remove_round(edit self, mixer_id: Str, round_id: Str) {
+  @rounds.remove((mixer_id, round_id))
+  _ = @outcomes.remove_range(:under((mixer_id, round_id)))
+}
+
 pub const database = saved_state.Database<State>.new()
 
 // Users sign in with an email address that they've shown is theirs. Their session is in a cookie.
