@@ -35,6 +35,21 @@ fieldset[name=code] { display: contents }
 .person { display: inline-flex; align-items: center; gap: 0.5rem; font-weight: 600 }
 .badge.you { background: var(--ball); color: var(--navy) }
 
+.banner {
+  display: flex;
+  flex-wrap: wrap;
+  align-items: center;
+  justify-content: space-between;
+  gap: 1rem;
+  padding: 1.25rem 1.5rem;
+  border-radius: 1rem;
+  background: linear-gradient(120deg, var(--navy) 40%, var(--court));
+  color: white;
+}
+
+.banner h2 { font-size: clamp(1.6rem, 5vw, 2.25rem); font-weight: 800; line-height: 1.2 }
+.banner .eyebrow { color: var(--ball) }
+
 @media (min-width: 56rem) {
   .with-aside { grid-template-columns: minmax(0, 1fr) 20rem }
 }

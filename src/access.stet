@@ -76,6 +76,8 @@ pub fn players(db: State, viewer: Viewer) -> Map<Text, Attendance> {
   db.players_of(viewer.mixer_id)
 }
 
+pub fn present(db: State, viewer: Viewer) -> List<Text> { db.present_at(viewer.mixer_id) }
+
 pub fn Viewer.speaks_for(self, player_id: Str) -> Bool { player_id == @id or @is_organizer() }
 
 // Returns the key of a player whom the viewer may mark or remove.

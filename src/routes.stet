@@ -5,6 +5,7 @@ import ./account
 import ./account_mail
 import ./courts
 import ./draws
+import ./forecast
 import ./mixers
 import ./people
 import ./reset
@@ -31,6 +32,7 @@ pub fn add(edit router: backend.Router) {
   draws.add_routes(edit router)
   schedule.add_routes(edit router)
   scores.add_routes(edit router)
+  forecast.add_routes(edit router)
   backend.add_sign_out(edit router, database)
   router.background(() => account_mail.send_codes(database))
   router.background(() => account_mail.send_links(database))

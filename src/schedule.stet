@@ -23,6 +23,7 @@ pub data ShownGame {
   home: List<Person>,
   away: List<Person>,
   status: Status,
+  is_mine: Bool,
   my_part: Part,
 }
 
@@ -33,7 +34,30 @@ export query rounds(user: User, db: State, mixer_id: Text) -> List<ShownRound> {
   access.rounds(db, viewer).map(saved => shown_round(db, viewer, saved))
 }
 
-fn person(db: State, viewer: Viewer, id: Str) -> Person {
+// `unsettled` has the earlier rounds' games that still need a report or a confirmation.
+pub data Current {
+  latest: ShownRound? = none,
+  unsettled: List<ShownGame> = [],
+  may_take_back: Bool = false,
+}
+
+export query current(user: User, db: State, mixer_id: Text) -> Current {
+  viewer = access.viewer(db, user, mixer_id)
+  var earlier = access.rounds(db, viewer), unsettled = List<ShownGame>()
+  latest = earlier.pop() else return Current {}
+  for saved in earlier {
+    for position, outcome in saved.outcomes {
+      if outcome is :in_play | :reported(_) {
+        unsettled.push(shown_game(db, viewer, saved, position))
+      }
+    }
+  }
+
+  may_take_back = viewer.is_organizer() and not latest.has_score()
+  Current { latest: shown_round(db, viewer, latest), unsettled, may_take_back }
+}
+
+pub fn person(db: State, viewer: Viewer, id: Str) -> Person {
   Person { id, name: account.name_of(db, id), is_me: id == viewer.id }
 }
 
@@ -55,6 +79,7 @@ fn shown_game(db: State, viewer: Viewer, saved: SavedRound, position: Int) -> Sh
     home: game.home.players().map(id => person(db, viewer, id)),
     away: game.away.players().map(id => person(db, viewer, id)),
     status: status(db, outcome),
+    is_mine: game.has(viewer.id),
     my_part: scoring.part_of(game, outcome, viewer.id),
   }
 }

@@ -8,10 +8,13 @@ import ../../src/scores
 import ./court_drawing { CourtDrawing }
 import ./score_actions { ScoreActions }
 
-pub view GameCard(game: ShownGame, may_overrule: Bool = false) {
+pub view GameCard(game: ShownGame, may_overrule: Bool = false, names_round: Bool = false) {
   <article class="card game">
     <div class="row game-heading">
-      <h3>{game.court}</h3>
+      <h3>
+        if names_round { "Round {game.round} · " }
+        {game.court}
+      </h3>
       <StatusBadge status={game.status}/>
       if may_overrule { <OrganizerMenu game={game}/> }
     </div>

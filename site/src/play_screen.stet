@@ -1,17 +1,69 @@
 // The screen that a player keeps open: where they play next, and the scores that wait for them.
-import ../../src/mixers
-import ../../src/roster
-import ./attendance_switch { AttendanceSwitch }
+import ../../src/forecast
+import ../../src/mixers { Overview }
+import ../../src/schedule { Current, ShownRound }
+import ./game_card { GameCard }
+import ./invite_card { InviteCard }
 import ./mixer_shell { MixerShell }
+import ./my_status { MyStatus }
+import ./next_round { DrawBar, WaitingLine }
+import ./rounds_screen { Bench }
 
 view PlayScreen(id: Text) at "/mixers/{id}" in MixerShell {
-  live mixer = await Server.mixers.one(id)
+  live overview = await Server.mixers.one(id)
+  live current = await Server.schedule.current(id)
+  live next = await Server.forecast.next_round(id)
 
-  if @mixer.my_attendance is some(attendance) {
-    <AttendanceSwitch mixer_id={id} player_id={@mixer.my_id} name="me" attendance={attendance}/>
-  } else {
-    <button on.click={_ = await Server.roster.join(@mixer.code, :present)}>
-      "I'm playing too"
-    </button>
+  <div class="with-aside">
+    <div class="stack play">
+      if @overview.is_organizer {
+        <DrawBar mixer_id={id} next={@next} current={@current}/>
+      }
+      <MyStatus overview={@overview} latest={@current.latest} next={@next}/>
+      <EarlierGames overview={@overview} current={@current}/>
+      if @current.latest is some(latest) { <OtherCourts overview={@overview} latest={latest}/> }
+    </div>
+    <div class="stack">
+      if @current.latest is none { <InviteCard mixer={@overview}/> }
+      <WaitingLine next={@next}/>
+    </div>
+  </div>
+}
+
+// A player sees their own, and the organizer sees all of them, so as to chase them up.
+view EarlierGames(overview: Overview, current: Current) {
+  live games = current.unsettled.filter(game => game.is_mine or overview.is_organizer)
+
+  if not @games.is_empty() {
+    <section class="stack earlier">
+      <h2>"Still to be settled"</h2>
+      <div class="games">
+        for game in @games {
+          <GameCard game={game} may_overrule={overview.is_organizer} names_round/>
+        }
+      </div>
+    </section>
   }
+}
+
+view OtherCourts(overview: Overview, latest: ShownRound) {
+  live games = latest.games.filter(game => not game.is_mine)
+
+  if not @games.is_empty() {
+    <section class="stack others">
+      <h2>
+        if @games.size < latest.games.size {
+          "Also in round {latest.number}"
+        } else {
+          "Round {latest.number}"
+        }
+      </h2>
+      <div class="games">
+        for game in @games {
+          <GameCard game={game} may_overrule={overview.is_organizer}/>
+        }
+      </div>
+    </section>
+  }
+  <Bench bench={latest.bench}/>
 }
