@@ -12,6 +12,7 @@ import ./reset
 import ./roster
 import ./schedule
 import ./scores
+import ./standings
 import ./state { database }
 
 // To keep one user from filling the server, add `calls_per_tenant` (`stet doc OVERLOAD`).
@@ -33,6 +34,7 @@ pub fn add(edit router: backend.Router) {
   schedule.add_routes(edit router)
   scores.add_routes(edit router)
   forecast.add_routes(edit router)
+  standings.add_routes(edit router)
   backend.add_sign_out(edit router, database)
   router.background(() => account_mail.send_codes(database))
   router.background(() => account_mail.send_links(database))

@@ -13,6 +13,7 @@ import ./reset_screens
 import ./rounds_screen
 import ./setup_screen
 import ./sign_in { SignInForm }
+import ./standings_screen
 
 // The page's settings, which an ordinary app leaves as they are.
 const config = site.Config {}

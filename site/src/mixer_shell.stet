@@ -24,6 +24,10 @@ pub view MixerShell(id: Text, children: view()) at "/mixers/{id}" in Layout {
           <Icon name={icons.zap}/>
           "Play"
         </a>
+        <a href="/mixers/{id}/standings" aria-current={if @section == "standings" { "page" }}>
+          <Icon name={icons.trophy}/>
+          "Standings"
+        </a>
         <a href="/mixers/{id}/rounds" aria-current={if @section == "rounds" { "page" }}>
           <Icon name={icons.layout_grid}/>
           "Rounds"

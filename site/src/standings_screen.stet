@@ -1,0 +1,69 @@
+// The table, and the games behind each player's line in it.
+import icons { Icon }
+import locale
+import ../../src/mixers { Overview }
+import ../../src/schedule
+import ../../src/standings { Standing }
+import ./game_card { GameCard }
+import ./mixer_shell { MixerShell }
+import ./standings_table { StandingsTable, signed }
+
+view StandingsScreen(id: Text) at "/mixers/{id}/standings" in MixerShell {
+  live overview = await Server.mixers.one(id)
+  live rows = await Server.standings.list(id)
+
+  <TitleBanner overview={@overview} rows={@rows}/>
+  <StandingsTable mixer_id={id} rows={@rows}/>
+  <p class="muted">
+    "Average margin is points won minus points lost, per confirmed game. The title takes at least "
+    {@overview.details.minimum_games.with_noun("game", "games")}
+    ". A tie goes to the better share of wins, and then to more games."
+  </p>
+}
+
+pub view TitleBanner(overview: Overview, rows: List<Standing>) {
+  live holders = rows.filter(row => row.holds_title)
+
+  <div class="banner">
+    <div>
+      <p class="eyebrow">"Leading for the title"</p>
+      if @holders.first() is some(best) {
+        <h2>{locale.list(@holders.map(holder => holder.name))}</h2>
+        <p>"{signed(best.average)} points a game, over {best.games.with_noun("game", "games")}"</p>
+      } else {
+        <h2>"Nobody has qualified"</h2>
+        <p>
+          "It takes {overview.details.minimum_games.with_noun("confirmed game", "confirmed games")}."
+        </p>
+      }
+    </div>
+    <Icon name={icons.trophy} class="trophy wide-only"/>
+  </div>
+}
+
+view PlayerScreen(id: Text, player_id: Text) at "/mixers/{id}/standings/{player_id}" in MixerShell {
+  live rows = await Server.standings.list(id)
+  live rounds = await Server.schedule.rounds(id)
+  live games = @rounds
+    .flat_map(round => round.games)
+    .filter(game => (game.home + game.away).any(player => player.id == player_id))
+
+  <a href="/mixers/{id}/standings">"← All standings"</a>
+  if @rows.first_where(it => it.player_id == player_id) is some(row) {
+    <h2>"{row.name}'s games"</h2>
+    <dl class="stats">
+      <div><dt>"Average margin"</dt><dd>{signed(row.average)}</dd></div>
+      <div><dt>"Confirmed games"</dt><dd>"{row.games}"</dd></div>
+      <div><dt>"Won–lost"</dt><dd>"{row.wins}–{row.games - row.wins}"</dd></div>
+      <div><dt>"Points"</dt><dd>"{row.scored}–{row.conceded}"</dd></div>
+    </dl>
+    if @games.is_empty() {
+      <p class="empty">"They haven't been drawn in a game yet."</p>
+    }
+    <div class="games">
+      for game in @games { <GameCard game={game} names_round/> }
+    </div>
+  } else {
+    <p class="empty">"That player isn't in this mixer."</p>
+  }
+}

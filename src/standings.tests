@@ -1,0 +1,67 @@
+import test_tabs { css }
+import server/scenarios
+import ./club { Club, club_of, four }
+import ./main { play }
+import ./roster
+import ./scores { score }
+
+with scenarios
+
+// Draws a round of one game, in which Ann's team scores `ours`. An opponent confirms it.
+fn play_game(club: Club, partner: Str, ours: Int, theirs: Int) {
+  game = copy club.draw().games[0]
+  is_home = game.home.any(player => player.name == "ann")
+  expect (if is_home { game.home } else { game.away }).any(player => player.name == partner)
+  final = if is_home { score(ours, theirs) } else { score(theirs, ours) }
+  for player in [game.home[0], game.away[0]] {
+    club.person(player.name).send(Server.scores.report(game.id, none, final))
+  }
+}
+
+// Ann and Di beat Bo and Cy 11–7, and Ann and Cy lose 9–11 to Bo and Di. Ed then takes Di's place,
+// and he and Cy beat Ann and Bo 11–2. The title takes two games.
+pub fn after_three_games() -> Club {
+  var club = club_of(four)
+  play_game(club, "di", 11, 7)
+  play_game(club, "cy", 9, 11)
+  club.add("ed")
+  club.mark("di", :resting)
+  play_game(club, "bo", 2, 11)
+  club
+}
+
+test "the table goes by average margin, and a latecomer on top doesn't hold the title"
+    with test_tabs {
+  play(() => {
+    var club = after_three_games()
+    club.person("ann").send(Server.scores.report(club.draw().games[0].id, none, score(11, 0)))
+    club.add("flo")
+    club.olga.send(Server.roster.remove(club.id, club.id_of("bo")))
+
+    tab = club.open("olga", "/standings")
+    expect tab.texts(css("tbody a")) == ["ed", "di", "cy", "ann", "bo", "flo"]
+    expect tab.texts(css(".place")) == ["1", "2", "3", "4", "5", "–"]
+    expect tab.texts(css(".average")) == ["+9.00", "+3.00", "+1.00", "−2.33", "−3.67", "–"]
+    expect tab.texts(css("td:nth-child(4)")) == ["1–0", "2–0", "1–2", "1–2", "1–2", "0–0"]
+    expect tab.texts(css("td:nth-child(5)")) == ["1", "2", "3", "3", "3", "0"]
+    expect tab.texts(css("td:nth-child(6)")) == ["11–2", "22–16", "27–24", "22–29", "20–31", "0–0"]
+    expect tab.texts(css(".short")) == ["1 game short", "2 games short"]
+    expect tab.count(css(".bar.behind")) == 2
+    expect tab.texts(css(".banner h2")) == ["di"]
+      and tab.is_visible("+3.00 points a game, over 2 games")
+
+    tab.click("di")
+    expect tab.texts(css(".stats dd")) == ["+3.00", "2", "2–0", "22–16"]
+    expect tab.texts(css(".game h3")) == ["Round 1 · Court 1", "Round 2 · Court 1"]
+  })
+}
+
+test "nobody leads until someone has played the minimum" with test_tabs {
+  play(() => {
+    club = club_of(four)
+    play_game(club, "di", 11, 7)
+    tab = club.open("ann", "/standings")
+    expect tab.texts(css(".place")) == ["1", "1", "3", "3"]
+    expect tab.is_visible("Nobody has qualified") and tab.is_visible("It takes 2 confirmed games.")
+  })
+}
