@@ -48,6 +48,8 @@ fieldset[name=code] { display: contents }
 }
 
 .banner h2 { font-size: clamp(1.6rem, 5vw, 2.25rem); font-weight: 800; line-height: 1.2 }
+.banner.final { background: linear-gradient(120deg, var(--ball), #f6e05e); color: var(--navy) }
+.banner.final :is(.eyebrow, .trophy) { color: inherit }
 .banner .trophy { width: 4rem; height: 4rem; color: var(--ball) }
 .banner .eyebrow { color: var(--ball) }
 

@@ -38,6 +38,13 @@ pub fn organizer(db: State, user: User, mixer_id: Str) -> Viewer {
   found
 }
 
+pub fn Viewer.while_running(take self) -> Viewer {
+  if @mixer.is_finished { fail calls.invalid(has_finished) }
+  self
+}
+
+pub const has_finished = "This mixer has finished. Only its organizer can reopen it."
+
 // Returns a Viewer for each mixer that the user belongs to.
 pub fn memberships(db: State, user: User) -> List<Viewer> {
   var ids = db.players.all_with_key(it => it.user, user.id).keys().map(key => key.0)
@@ -51,7 +58,13 @@ pub fn memberships(db: State, user: User) -> List<Viewer> {
 // ## Joining
 
 // All that a mixer's code shows to someone who isn't in it.
-pub data Invitation { mixer_id: Text, details: Details, organizer: Text, has_joined: Bool }
+pub data Invitation {
+  mixer_id: Text,
+  details: Details,
+  organizer: Text,
+  has_joined: Bool,
+  is_finished: Bool,
+}
 
 pub fn invitation(db: State, user: User, code: Str) -> Invitation {
   claim if succeeds {
@@ -65,6 +78,7 @@ pub fn invitation(db: State, user: User, code: Str) -> Invitation {
     mixer_id,
     details: found.details,
     organizer: account.name_of(db, found.organizer_id),
+    is_finished: found.is_finished,
     has_joined: db.players.has((mixer_id, user.id)),
   }
 }

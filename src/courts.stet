@@ -8,7 +8,7 @@ import ./mixer { Court, CourtName, max_courts }
 import ./state { State }
 
 export mutation add(user: User, edit db: State, mixer_id: Text, name: CourtName) {
-  var saved = access.organizer(db, user, mixer_id).mixer
+  var saved = access.organizer(db, user, mixer_id).while_running().mixer
   if saved.courts.any(court => unicode.name_key(court.name) == unicode.name_key(name)) {
     fail calls.invalid("There's already a court with that name.", field: "name")
   }
@@ -22,7 +22,7 @@ export mutation add(user: User, edit db: State, mixer_id: Text, name: CourtName)
 }
 
 export mutation set_open(user: User, edit db: State, mixer_id: Text, name: Text, is_open: Bool) {
-  var saved = access.organizer(db, user, mixer_id).mixer
+  var saved = access.organizer(db, user, mixer_id).while_running().mixer
   position = saved.courts.find_where(court => court.name == name)
     else fail calls.not_found("That court has been removed.")
   saved.courts[position].is_open = is_open
@@ -30,7 +30,7 @@ export mutation set_open(user: User, edit db: State, mixer_id: Text, name: Text,
 }
 
 export mutation remove(user: User, edit db: State, mixer_id: Text, name: Text) {
-  var saved = access.organizer(db, user, mixer_id).mixer
+  var saved = access.organizer(db, user, mixer_id).while_running().mixer
   saved.courts.retain(court => court.name != name)
   db.put_mixer(mixer_id, saved)
 }

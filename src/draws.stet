@@ -22,7 +22,7 @@ pub fn obstacle(number: Int, present: Size, open_courts: Size) -> Text? {
 // `number` is the round that the organizer was offered, so a second device or a late request can't
 // draw an extra one.
 export mutation draw(user: User, edit db: State, edit tx: Tx, mixer_id: Text, number: Int) {
-  courts = access.organizer(db, user, mixer_id).mixer.open_courts()
+  courts = access.organizer(db, user, mixer_id).while_running().mixer.open_courts()
   (present, past) = (db.present_at(mixer_id), History(db.rounds_of(mixer_id)))
   if number != past.rounds + 1 {
     fail calls.invalid("The rounds have changed since you looked. Round {past.rounds + 1} is next.")
@@ -35,7 +35,7 @@ export mutation draw(user: User, edit db: State, edit tx: Tx, mixer_id: Text, nu
 
 // This is for when someone arrives or leaves just after a draw.
 export mutation take_back(user: User, edit db: State, mixer_id: Text, round_id: Text) {
-  _ = access.organizer(db, user, mixer_id)
+  _ = access.organizer(db, user, mixer_id).while_running()
   rounds = db.rounds_of(mixer_id)
   if rounds.last()?.id != round_id {
     fail calls.invalid("That isn't the latest round any more, so it can't be taken back.")

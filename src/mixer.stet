@@ -21,7 +21,13 @@ pub type CourtName = Text
 
 pub data Court { key name: Text, is_open: Bool = true }
 
-pub data Mixer { organizer_id: Text, code: Text, details: Details, courts: List<Court> }
+pub data Mixer {
+  organizer_id: Text,
+  code: Text,
+  details: Details,
+  courts: List<Court>,
+  is_finished: Bool = false,
+}
 
 pub fn Mixer.open_courts(self) -> List<Text> {
   @courts.filter(court => court.is_open).map(court => Text(court.name))

@@ -15,6 +15,7 @@ pub data Overview {
   code: Text,
   courts: List<Court>,
   organizer: Text,
+  is_finished: Bool,
   is_organizer: Bool,
   my_id: Text,
   my_attendance: Attendance?,  // This is none for an organizer who isn't playing.
@@ -27,6 +28,7 @@ fn overview(db: State, viewer: Viewer) -> Overview {
     code: viewer.mixer.code,
     courts: viewer.mixer.courts,
     organizer: account.name_of(db, viewer.mixer.organizer_id),
+    is_finished: viewer.mixer.is_finished,
     is_organizer: viewer.is_organizer(),
     my_id: viewer.id,
     my_attendance: access.players(db, viewer).get(viewer.id),
@@ -73,10 +75,25 @@ export mutation update(
   mixer_id: Text,
   change: Edit<Details>,
 ) -> Details {
-  var saved = access.organizer(db, user, mixer_id).mixer
+  var saved = access.organizer(db, user, mixer_id).while_running().mixer
   saved.details = change.over(saved.details)
   db.put_mixer(mixer_id, saved)
   saved.details
+}
+
+export mutation set_finished(user: User, edit db: State, mixer_id: Text, is_finished: Bool) {
+  viewer = access.organizer(db, user, mixer_id)
+  db.put_mixer(mixer_id, Mixer { ..viewer.mixer, is_finished })
+}
+
+export mutation delete(user: User, edit db: State, mixer_id: Text) {
+  _ = access.organizer(db, user, mixer_id).while_running()
+  if db.rounds.count_under(mixer_id) > 0 {
+    fail calls.invalid("Play has begun, so this mixer can't be deleted. Finish it instead.")
+  }
+
+  db.mixers.remove(mixer_id)
+  _ = db.players.remove_range(:under(mixer_id))
 }
 
 // The old code stops working, and those who have joined stay.

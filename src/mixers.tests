@@ -1,9 +1,16 @@
+import calls { Seen }
 import test_tabs { css }
 import time
 import server/scenarios
 import ./account { joined }
-import ./club { club_of }
+import ./club { club_of, four }
+import ./courts
+import ./draws
 import ./main { play }
+import ./roster
+import ./schedule { Status }
+import ./scores { score }
+import ./standings { after_three_games }
 
 pub fn friday() -> Details {
   day = time.Date.parse("2027-03-05") else never
@@ -47,5 +54,66 @@ test "only the organizer edits the details, and not from a form that's behind"
     expect tab.texts(css("h1")) == ["Saturday Dinks"]
     expect club.olga.send(rename) fails e and e.code == "changed_elsewhere"
     expect club.olga.send(Server.mixers.one(club.id)).details.minimum_games == 3
+  })
+}
+
+test "finishing awards the title and locks the mixer, until it's reopened"
+    with scenarios, test_tabs {
+  play(() => {
+    club = after_three_games()
+    (id, ed) = (club.draw().games[0].id, club.person("ed"))
+    expect ed.send(Server.mixers.set_finished(club.id, true)) fails e and e.kind is :forbidden
+    tab = club.open("olga")
+    tab.click("Finish mixer")
+    expect tab.has_text(css("dialog"), "1 game has no confirmed score, and won't count.")
+    tab.click("Finish")
+    expect tab.is_visible("Champion") and tab.texts(css(".banner h2")) == ["di"]
+    expect not club.open("ed", "/rounds").is_visible("Report score")
+
+    reporting = Server.scores.report(id, none, score(11, 0))
+    expect ed.send(reporting) fails e and e.message == access.has_finished
+    expect joined("flo").send(Server.roster.join(club.code, :present)) fails e
+      and e.message == access.has_finished
+    expect club.olga.send(Server.mixers.update(club.id, Edit.of(friday(), friday()))) fails e
+      and e.message == access.has_finished
+    for call in [
+      Server.scores.confirm(id, Seen.of(score(11, 0))),
+      Server.scores.call_off(id, Seen.of(Status.in_play)),
+      Server.scores.reopen(id, Seen.of(Status.in_play)),
+      Server.draws.draw(club.id, 5),
+      Server.draws.take_back(club.id, id.round_id),
+      Server.roster.mark(club.id, club.id_of("ed"), :resting),
+      Server.courts.add(club.id, "Court 3"),
+      Server.mixers.delete(club.id),
+    ] {
+      expect club.olga.send(call) fails e and e.message == access.has_finished
+    }
+
+    tab.click("Reopen mixer")
+    ed.send(reporting)
+  })
+}
+
+test "a mixer whose day has passed still takes scores, and can't be deleted" with scenarios {
+  play(() => {
+    club = club_of(four)
+    last_year = Details { ..friday(), day: time.Date.parse("2026-03-06") else never }
+    _ = club.olga.send(Server.mixers.update(club.id, Edit.of(friday(), last_year)))
+    club.person("ann").send(Server.scores.report(club.draw().games[0].id, none, score(11, 0)))
+    expect club.olga.send(Server.mixers.delete(club.id)) fails e
+      and e.message.contains("Play has begun")
+  })
+}
+
+test "only the organizer deletes a mixer, and it then leaves its players' lists"
+    with scenarios, test_tabs {
+  play(() => {
+    club = club_of(["ann"])
+    expect club.person("ann").send(Server.mixers.delete(club.id)) fails e and e.kind is :forbidden
+    tab = club.open("olga")
+    tab.click("Delete mixer")
+    tab.click("Delete")
+    expect tab.is_visible("No mixers yet")
+    expect club.person("ann").send(Server.mixers.mine()).is_empty()
   })
 }

@@ -7,7 +7,14 @@ import ./account
 import ./mixer { Attendance, max_players }
 import ./state { State }
 
-pub data Player { key id: Text, name: Text, attendance: Attendance, is_me: Bool, may_change: Bool }
+pub data Player {
+  key id: Text,
+  name: Text,
+  attendance: Attendance,
+  is_me: Bool,
+  may_mark: Bool,
+  may_remove: Bool,
+}
 
 pub Player is fields.Fields
 
@@ -18,7 +25,8 @@ export query list(user: User, db: State, mixer_id: Text) -> List<Player> {
     name: account.name_of(db, id),
     attendance,
     is_me: id == viewer.id,
-    may_change: viewer.speaks_for(id),
+    may_mark: viewer.speaks_for(id) and not viewer.mixer.is_finished,
+    may_remove: viewer.speaks_for(id),
   })
 }
 
@@ -30,6 +38,7 @@ export query invitation(user: User, db: State, code: Text) -> Invitation {
 export mutation join(user: User, edit db: State, code: Text, attendance: Attendance) -> Text {
   found = access.invitation(db, user, code)
   if found.has_joined { return found.mixer_id }
+  if found.is_finished { fail calls.invalid(access.has_finished) }
   if db.players.count_under(found.mixer_id) >= max_players {
     fail calls.invalid("This mixer is full, with {max_players} players.")
   }
@@ -46,7 +55,7 @@ export mutation mark(
   player_id: Text,
   attendance: Attendance,
 ) {
-  key = access.player_to_change(db, access.viewer(db, user, mixer_id), player_id)
+  key = access.player_to_change(db, access.viewer(db, user, mixer_id).while_running(), player_id)
   db.players.put(key, attendance)
 }
 

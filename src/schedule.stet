@@ -80,7 +80,11 @@ fn shown_game(db: State, viewer: Viewer, saved: SavedRound, position: Int) -> Sh
     away: game.away.players().map(id => person(db, viewer, id)),
     status: status(db, outcome),
     is_mine: game.has(viewer.id),
-    my_part: scoring.part_of(game, outcome, viewer.id),
+    my_part: if viewer.mixer.is_finished {
+      :nothing
+    } else {
+      scoring.part_of(game, outcome, viewer.id)
+    },
   }
 }
 

@@ -10,7 +10,7 @@ import ./state { State }
 // `replacing` is the score that the player was shown, if there was one. Nobody overwrites a report
 // that they haven't seen.
 export mutation report(user: User, edit db: State, id: GameId, replacing: Score?, score: Score) {
-  game = access.game(db, access.viewer(db, user, id.mixer_id), id)
+  game = access.game(db, access.viewer(db, user, id.mixer_id).while_running(), id)
   outcome = db.outcome_of(id)
   next = scoring.report(game, outcome, user.id, score) catch refusal {
     fail calls.invalid(refusal.message)
@@ -28,7 +28,7 @@ export mutation report(user: User, edit db: State, id: GameId, replacing: Score?
 // `seen` is the score that the player was shown, so they can't confirm another that has replaced
 // it.
 export mutation confirm(user: User, edit db: State, id: GameId, seen: Seen<Score>) {
-  game = access.game(db, access.viewer(db, user, id.mixer_id), id)
+  game = access.game(db, access.viewer(db, user, id.mixer_id).while_running(), id)
   next = scoring.confirm(game, db.outcome_of(id), user.id) catch refusal {
     fail calls.invalid(refusal.message)
   }
@@ -39,7 +39,7 @@ export mutation confirm(user: User, edit db: State, id: GameId, seen: Seen<Score
 
 // This is for a game that can't be finished. It then counts for nobody.
 export mutation call_off(user: User, edit db: State, id: GameId, seen: Seen<Status>) {
-  _ = access.game(db, access.organizer(db, user, id.mixer_id), id)
+  _ = access.game(db, access.organizer(db, user, id.mixer_id).while_running(), id)
   outcome = db.outcome_of(id)
   seen.check_unchanged(schedule.status(db, outcome))
   if outcome is :confirmed(_, _) {
@@ -51,7 +51,7 @@ export mutation call_off(user: User, edit db: State, id: GameId, seen: Seen<Stat
 
 // The organizer can't set a score. This clears one, so the players report and confirm it afresh.
 export mutation reopen(user: User, edit db: State, id: GameId, seen: Seen<Status>) {
-  _ = access.game(db, access.organizer(db, user, id.mixer_id), id)
+  _ = access.game(db, access.organizer(db, user, id.mixer_id).while_running(), id)
   seen.check_unchanged(schedule.status(db, db.outcome_of(id)))
   db.outcomes.remove(id.key())
 }

@@ -170,5 +170,11 @@ pub State is saved_state.Stored {
       "a round that has a score isn't taken back",
       store_rules.scored_rounds_stay(before, after),
     )
+
+    kept_results = tx.keeps_rule(
+      "a finished mixer's results don't change",
+      store_rules.finished_results_stand(before, after),
+    )
+    proved require kept_results
   }
 }

@@ -113,6 +113,24 @@ pub fn scored_rounds_stay(before: State, after: State) -> Bool {
   })
 }
 
+// ## Finishing
+
+pub fn finished_results_stand(before: State, after: State) -> Bool {
+  after.rounds.all_changes(before.rounds, (key, _, _) => not is_finished(before, key.0))
+    and after.outcomes.all_changes(before.outcomes, (key, _, _) => not is_finished(before, key.0))
+    and after.mixers.all_changes(before.mixers, (id, _, _) => {
+      not is_finished(before, id) or minimum_games(before, id) == minimum_games(after, id)
+    })
+}
+
+fn is_finished(db: State, mixer_id: Str) -> Bool {
+  saved_mixer(db, mixer_id) is some(found) and found.is_finished
+}
+
+fn minimum_games(db: State, mixer_id: Str) -> Int? {
+  saved_mixer(db, mixer_id)?.details.minimum_games
+}
+
 // ## Helpers
 
 fn game_at(db: State, key: (Text, Text, Int)) -> Game? {

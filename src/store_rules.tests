@@ -170,3 +170,14 @@ test "only the organizer calls off a game or reopens one" {
   expect broken_by_step("di", :reported(report_by("ann")), :called_off) == rule
   expect broken_rule(with_outcome(settled), "di", db => db.outcomes.remove(("m", "r1", 0))) == rule
 }
+
+test "a finished mixer's results don't change" {
+  var sample = after_one_round(), finished = Mixer { ..mixer_of("olga"), is_finished: true }
+  sample.put_mixer("m", finished)
+  rule = "a finished mixer's results don't change"
+  expect broken_rule(sample, "olga", db => db.put_mixer("m", mixer_of("olga"))) is none
+  expect broken_by_draw(sample, round_of(["ed ann bo cy"])) == rule
+  expect broken_rule(sample, "olga", db => db.outcomes.put(("m", "r1", 0), :called_off)) == rule
+  finished.details.minimum_games = 1
+  expect broken_rule(sample, "olga", db => db.put_mixer("m", finished)) == rule
+}

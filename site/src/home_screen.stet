@@ -40,6 +40,7 @@ view MixerCard(mixer: Overview) {
         if mixer.is_organizer { "You're the organizer" } else { "Hosted by {mixer.organizer}" }
       </p>
     </div>
+    if mixer.is_finished { <span class="badge">"Finished"</span> }
   </a>
 }
 

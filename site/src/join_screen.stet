@@ -45,6 +45,8 @@ view JoinScreen(code: Text) at "/join/{code}" in HomeShell {
       <a class="button primary" href="/mixers/{@invitation.mixer_id}">
         "You're in. Open the mixer"
       </a>
+    } else if @invitation.is_finished {
+      <p>"This mixer has already finished."</p>
     } else {
       <button class="primary" on.click={await join(:present)}>"I'm here and ready to play"</button>
       <button on.click={await join(:resting)}>"Join, and check in later"</button>

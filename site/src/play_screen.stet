@@ -2,32 +2,46 @@
 import ../../src/forecast
 import ../../src/mixers { Overview }
 import ../../src/schedule { Current, ShownRound }
+import ../../src/standings
+import ./finish_card { FinishCard, ReopenButton }
 import ./game_card { GameCard }
 import ./invite_card { InviteCard }
 import ./mixer_shell { MixerShell }
 import ./my_status { MyStatus }
 import ./next_round { DrawBar, WaitingLine }
 import ./rounds_screen { Bench }
+import ./standings_screen { TitleBanner }
+import ./standings_table { StandingsTable }
 
 view PlayScreen(id: Text) at "/mixers/{id}" in MixerShell {
   live overview = await Server.mixers.one(id)
   live current = await Server.schedule.current(id)
   live next = await Server.forecast.next_round(id)
+  live rows = await Server.standings.list(id)
 
-  <div class="with-aside">
-    <div class="stack play">
-      if @overview.is_organizer {
-        <DrawBar mixer_id={id} next={@next} current={@current}/>
-      }
-      <MyStatus overview={@overview} latest={@current.latest} next={@next}/>
-      <EarlierGames overview={@overview} current={@current}/>
-      if @current.latest is some(latest) { <OtherCourts overview={@overview} latest={latest}/> }
+  if @overview.is_finished {
+    <TitleBanner overview={@overview} rows={@rows}/>
+    <StandingsTable mixer_id={id} rows={@rows}/>
+    if @overview.is_organizer { <div><ReopenButton mixer_id={id}/></div> }
+  } else {
+    <div class="with-aside">
+      <div class="stack play">
+        if @overview.is_organizer {
+          <DrawBar mixer_id={id} next={@next} current={@current}/>
+        }
+        <MyStatus overview={@overview} latest={@current.latest} next={@next}/>
+        <EarlierGames overview={@overview} current={@current}/>
+        if @current.latest is some(latest) { <OtherCourts overview={@overview} latest={latest}/> }
+      </div>
+      <div class="stack">
+        if @current.latest is none { <InviteCard mixer={@overview}/> }
+        <WaitingLine next={@next}/>
+        if @overview.is_organizer {
+          <FinishCard overview={@overview} current={@current} rows={@rows}/>
+        }
+      </div>
     </div>
-    <div class="stack">
-      if @current.latest is none { <InviteCard mixer={@overview}/> }
-      <WaitingLine next={@next}/>
-    </div>
-  </div>
+  }
 }
 
 // A player sees their own, and the organizer sees all of them, so as to chase them up.

@@ -33,12 +33,12 @@ view PlayersScreen(id: Text) at "/mixers/{id}/players" in MixerShell {
           match field {
             "name" => <PlayerName name={player.name} is_me={player.is_me}/>
             "attendance" => <AttendanceCell mixer_id={id} player={player}/>
-            else => if player.may_change { <RemoveButton mixer_id={id} player={player}/> }
+            else => if player.may_remove { <RemoveButton mixer_id={id} player={player}/> }
           }
         }
       </data_table.Table>
     </section>
-    <InviteCard mixer={@mixer}/>
+    if not @mixer.is_finished { <InviteCard mixer={@mixer}/> }
   </div>
 }
 
@@ -51,7 +51,7 @@ view PlayerName(name: Str, is_me: Bool) {
 }
 
 view AttendanceCell(mixer_id: Text, player: Player) {
-  if player.may_change {
+  if player.may_mark {
     <AttendanceSwitch
       mixer_id={mixer_id}
       player_id={player.id}

@@ -29,7 +29,10 @@ view RoundsScreen(id: Text, edit round: Int? = none) at "/mixers/{id}/rounds" in
     <tabs.Panel id="rounds" class="stack">
       <div class="games">
         for game in shown.games {
-          <GameCard game={game} may_overrule={@overview.is_organizer}/>
+          <GameCard
+            game={game}
+            may_overrule={@overview.is_organizer and not @overview.is_finished}
+          />
         }
       </div>
       <Bench bench={shown.bench}/>

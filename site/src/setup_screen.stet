@@ -5,6 +5,7 @@ import widgets/toasts
 import ../../src/courts
 import ../../src/mixer { Court }
 import ../../src/mixers { Overview }
+import ./finish_card { ReopenButton }
 import ./layout { Field }
 import ./mixer_shell { MixerShell }
 
@@ -13,6 +14,11 @@ view SetupScreen(id: Text) at "/mixers/{id}/setup" in MixerShell {
 
   if not @overview.is_organizer {
     <p class="empty">"Only the organizer, {@overview.organizer}, can change the setup."</p>
+  } else if @overview.is_finished {
+    <div class="empty">
+      <p>"This mixer has finished, so its setup is locked."</p>
+      <ReopenButton mixer_id={id}/>
+    </div>
   } else {
     <div class="columns">
       <CourtList overview={@overview}/>

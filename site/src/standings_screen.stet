@@ -24,9 +24,9 @@ view StandingsScreen(id: Text) at "/mixers/{id}/standings" in MixerShell {
 pub view TitleBanner(overview: Overview, rows: List<Standing>) {
   live holders = rows.filter(row => row.holds_title)
 
-  <div class="banner">
+  <div class="banner" class.final={overview.is_finished and not @holders.is_empty()}>
     <div>
-      <p class="eyebrow">"Leading for the title"</p>
+      <p class="eyebrow">{caption(overview.is_finished, @holders.size)}</p>
       if @holders.first() is some(best) {
         <h2>{locale.list(@holders.map(holder => holder.name))}</h2>
         <p>"{signed(best.average)} points a game, over {best.games.with_noun("game", "games")}"</p>
@@ -39,6 +39,13 @@ pub view TitleBanner(overview: Overview, rows: List<Standing>) {
     </div>
     <Icon name={icons.trophy} class="trophy wide-only"/>
   </div>
+}
+
+table caption(is_finished: Bool, holders: Int) -> Str {
+  false | _ => "Leading for the title"
+  true  | 0 => "Finished"
+  true  | 1 => "Champion"
+  true  | _ => "Joint champions"
 }
 
 view PlayerScreen(id: Text, player_id: Text) at "/mixers/{id}/standings/{player_id}" in MixerShell {
