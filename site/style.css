@@ -31,8 +31,9 @@ fieldset[name=code] { display: contents }
 /* What a mixer's screens share */
 .with-aside { display: grid; grid-template-columns: minmax(0, 1fr); gap: 1.5rem; align-items: start }
 .games { display: grid; grid-template-columns: repeat(auto-fill, minmax(min(19rem, 100%), 1fr)); gap: 1rem; align-items: start }
-.bench { padding: 0.75rem 1rem; border-radius: var(--radius); background: var(--muted) }
+.bench { max-width: none; padding: 0.75rem 1rem; border-radius: var(--radius); background: var(--muted) }
 .person { display: inline-flex; align-items: center; gap: 0.5rem; font-weight: 600 }
+td.wrap { min-width: 0 }
 .badge.you { background: var(--ball); color: var(--navy) }
 
 .banner {
@@ -47,6 +48,7 @@ fieldset[name=code] { display: contents }
   color: white;
 }
 
+.banner :is(h2, p) { margin-block: 0.2rem }
 .banner h2 { font-size: clamp(1.6rem, 5vw, 2.25rem); font-weight: 800; line-height: 1.2 }
 .banner.final { background: linear-gradient(120deg, var(--ball), #f6e05e); color: var(--navy) }
 .banner.final :is(.eyebrow, .trophy) { color: inherit }

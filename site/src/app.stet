@@ -5,15 +5,15 @@ import site
 import ./account_screen
 import ./home_screen
 import ./join_screen
-import ./layout { Layout }
+import ./layout { Brand, Layout }
 import ./people_screen
 import ./play_screen
 import ./players_screen
 import ./reset_screens
 import ./rounds_screen
 import ./setup_screen
-import ./sign_in { SignInForm }
 import ./standings_screen
+import ./welcome { Welcome }
 
 // The page's settings, which an ordinary app leaves as they are.
 const config = site.Config {}
@@ -21,13 +21,16 @@ const config = site.Config {}
 // This takes a screen's place if there's no such address, or if a query that the screen awaits is
 // refused.
 view ErrorPage(error: CallError) at else in Layout {
-  <div class="flow narrow">
-    // If a session has just ended, the layout is already offering a sign-in.
-    if error.kind is :signed_out and not Server.session_ended {
-      <SignInForm/>
-    } else {
-      <h1>{error.message}</h1>
-      <a href="/">"Go to your mixers"</a>
-    }
-  </div>
+  // If a session has just ended, the layout is already offering a sign-in.
+  if error.kind is :signed_out and not Server.session_ended {
+    <Welcome/>
+  } else {
+    <div class="shell">
+      <header><Brand/></header>
+      <main class="flow narrow">
+        <h1>{error.message}</h1>
+        <p><a class="button" href="/">"Go to your mixers"</a></p>
+      </main>
+    </div>
+  }
 }

@@ -17,7 +17,7 @@ pub view CodeForm() {
       <input
         name="code"
         aria-label="Mixer code"
-        placeholder="Have a code? Such as K7QM-2X9D"
+        placeholder="Enter a code to join"
         autocapitalize="characters"
         autocomplete="off"
         required

@@ -73,7 +73,7 @@ fn notice_for(latest: ShownRound?, my_game: ShownGame?, next: Forecast) -> Notic
 }
 
 fn lineup(game: ShownGame) -> Text {
-  is_home = game.home.any(player => player.is_me)
-  (ours, theirs) = if is_home { (game.home, game.away) } else { (game.away, game.home) }
+  (home, away) = (game.home[..], game.away[..])
+  (ours, theirs) = if home.any(player => player.is_me) { (home, away) } else { (away, home) }
   "With {team_name(ours.filter(player => not player.is_me))}, against {team_name(theirs)}"
 }

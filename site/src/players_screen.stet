@@ -14,13 +14,20 @@ view PlayersScreen(id: Text) at "/mixers/{id}/players" in MixerShell {
   live mixer = await Server.mixers.one(id)
   live players = await Server.roster.list(id)
   live present = @players.count(player => player.attendance is :present)
+  var query = data_table.Query { page_size: 100 }
   live columns = [
     data_table.column("name", "Player", cell_class: "wrap"),
     data_table.column("attendance", "Status"),
     data_table.actions_column("Remove"),
   ]
-  live table =
-    data_table.table(@players, player => player.id, @columns, default_sort: "name", is_paged: false)
+  live table = data_table.table(
+    @players,
+    player => player.id,
+    @columns,
+    @query,
+    default_sort: "name",
+    on.query: @query = value,
+  )
 
   <div class="with-aside">
     <section class="stack">
@@ -37,6 +44,7 @@ view PlayersScreen(id: Text) at "/mixers/{id}/players" in MixerShell {
           }
         }
       </data_table.Table>
+      if @table.page_count > 1 { <data_table.Footer table={@table}/> }
     </section>
     if not @mixer.is_finished { <InviteCard mixer={@mixer}/> }
   </div>

@@ -55,9 +55,11 @@ view PlayerScreen(id: Text, player_id: Text) at "/mixers/{id}/standings/{player_
     .flat_map(round => round.games)
     .filter(game => (game.home + game.away).any(player => player.id == player_id))
 
-  <a href="/mixers/{id}/standings">"← All standings"</a>
   if @rows.first_where(it => it.player_id == player_id) is some(row) {
-    <h2>"{row.name}'s games"</h2>
+    <header>
+      <h2>"{row.name}'s games"</h2>
+      <a href="/mixers/{id}/standings">"All standings"</a>
+    </header>
     <dl class="stats">
       <div><dt>"Average margin"</dt><dd>{signed(row.average)}</dd></div>
       <div><dt>"Confirmed games"</dt><dd>"{row.games}"</dd></div>

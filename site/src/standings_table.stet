@@ -9,6 +9,7 @@ pub fn signed(average: F64?) -> Text {
 }
 
 pub view StandingsTable(mixer_id: Text, rows: List<Standing>) {
+  var query = data_table.Query { page_size: 100 }
   live widest = rows.map(row => (row.average else 0.0).abs()).max_by(it => it) else 0.0
   live columns = [
     column("place", "#"),
@@ -18,7 +19,8 @@ pub view StandingsTable(mixer_id: Text, rows: List<Standing>) {
     column("games", "Games"),
     column("scored", "Points"),
   ]
-  live table = data_table.table(rows, row => row.player_id, @columns, is_paged: false)
+  live table =
+    data_table.table(rows, row => row.player_id, @columns, @query, on.query: @query = value)
 
   <div class="standings">
     <data_table.Table table={@table} label="Standings" empty="Nobody has joined yet." cards={false}>
@@ -33,6 +35,7 @@ pub view StandingsTable(mixer_id: Text, rows: List<Standing>) {
         }
       }
     </data_table.Table>
+    if @table.page_count > 1 { <data_table.Footer table={@table}/> }
   </div>
 }
 
