@@ -103,3 +103,24 @@ test "earlier rounds can be looked up, and the organizer can call off their game
     expect not club.open("ann", "/rounds").is_visible("Options for Court 1 in round 2")
   })
 }
+
+test "the big screen follows the play, and offers no form even to a player" with test_tabs {
+  play(() => {
+    club = club_of(five)
+    tab = club.open("ann")
+    tab.click("Big screen")
+    expect tab.is_visible("Join with {club.code}")
+    id = club.draw().games[0].id
+    wait_for(tab, "Friday Dinks · Round 1")
+    expect tab.texts(css(".seat")) == ["ann", "di", "bo", "cy"]
+      and tab.is_visible("Sitting out: ed")
+    expect not tab.is_visible("Report score")
+
+    for name in ["di", "cy"] {
+      club.person(name).send(Server.scores.report(id, none, score(5, 11)))
+    }
+
+    wait_for(tab, "+6.00")
+    expect tab.texts(css("tbody a")) == ["bo", "cy", "ann", "di", "ed"]
+  })
+}

@@ -3,6 +3,7 @@
 import calls { CallError }
 import site
 import ./account_screen
+import ./board_screen
 import ./home_screen
 import ./join_screen
 import ./layout { Brand, Layout }

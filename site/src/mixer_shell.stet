@@ -51,6 +51,7 @@ pub view MixerShell(id: Text, children: view()) at "/mixers/{id}" in Layout {
           <h1>{@mixer.details.title}</h1>
           <DayAndPlace details={@mixer.details}/>
         </hgroup>
+        <a class="button ghost wide-only" href="/board/{id}"><Icon name={icons.tv}/>"Big screen"</a>
       </header>
       children()
     </main>
