@@ -111,3 +111,14 @@ test "a player who leaves is taken back to their other mixers" with test_tabs {
     expect tab.address() == "/" and tab.is_visible("No mixers yet")
   })
 }
+
+test "a player changes the name that the others see" with test_tabs {
+  play(() => {
+    club = club_of(["ann"])
+    tab = club.open("ann")
+    tab.click("Your account")
+    tab.type("The name that other players see", "Ann W.")
+    tab.click("Save name")
+    expect club.olga.send(Server.roster.list(club.id))[0].name == "Ann W."
+  })
+}
