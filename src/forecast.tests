@@ -53,12 +53,13 @@ test "the organizer is warned of a missing score, which can be settled later" wi
     olga.click("Draw round 2")
     expect olga.is_visible("1 game has no score yet")
     olga.click("Draw anyway")
-    expect olga.texts(css(".earlier h3")) == ["Round 1 · Court 1"]
+    expect olga.texts(css("#earlier h3")) == ["Round 1 · Court 1"]
     expect not club.open("ed").is_visible("Still to be settled")
 
     benched = club.rounds()[1].bench[0].name
     report_on(club.open(benched), "11", "5")
     opponent = club.open(if benched is "ann" | "di" { "bo" } else { "ann" })
+    expect opponent.is_visible("An earlier game's score is waiting for you")
     opponent.click("Confirm score")
     expect not opponent.is_visible("Still to be settled")
   })
@@ -74,5 +75,18 @@ test "the organizer takes a round back, and is told why there's no draw" with te
     olga.click("Take it back")
     expect olga.count(css(".game")) == 0 and olga.is_disabled("Draw round 1")
     expect olga.is_visible("It takes four players who are present to make a game.")
+  })
+}
+
+test "a half-typed score doesn't carry over to the next round's game" with test_tabs {
+  play(() => {
+    club = club_of(four)
+    _ = club.draw()
+    tab = club.open("ann")
+    tab.type("ann & di", "11")
+    _ = club.draw()
+    wait_for(tab, "With cy, against")
+    if each(false, true) { tab.reload() }
+    expect tab.value(css(".banner + .game [name=home]")) == ""
   })
 }

@@ -25,9 +25,14 @@ view PlayScreen(id: Text) at "/mixers/{id}" in MixerShell {
     if @overview.is_organizer { <div><ReopenButton mixer_id={id}/></div> }
   } else {
     <div class="with-aside">
-      <div class="stack play">
+      <div class="stack">
         if @overview.is_organizer {
           <DrawBar mixer_id={id} next={@next} current={@current}/>
+        }
+        if @current.unsettled.any(game => game.my_part is :report | :confirm) {
+          <p class="alert warning">
+            <a href="#earlier">"An earlier game's score is waiting for you"</a>
+          </p>
         }
         <MyStatus overview={@overview} latest={@current.latest} next={@next}/>
         <EarlierGames overview={@overview} current={@current}/>
@@ -49,7 +54,7 @@ view EarlierGames(overview: Overview, current: Current) {
   live games = current.unsettled.filter(game => game.is_mine or overview.is_organizer)
 
   if not @games.is_empty() {
-    <section class="stack earlier">
+    <section id="earlier" class="stack">
       <h2>"Still to be settled"</h2>
       <div class="games">
         for game in @games {
@@ -64,7 +69,7 @@ view OtherCourts(overview: Overview, latest: ShownRound) {
   live games = latest.games.filter(game => not game.is_mine)
 
   if not @games.is_empty() {
-    <section class="stack others">
+    <section class="stack">
       <h2>
         if @games.size < latest.games.size {
           "Also in round {latest.number}"

@@ -52,8 +52,10 @@ view ConfirmButton(id: GameId, score: Score) {
 }
 
 view ScoreForm(game: ShownGame, replacing: Score?, on.close) {
+  // The device doesn't keep a half-typed score, which could come back in the next game's form.
   <form
     class="score-form"
+    data-never-store=""
     on.submit={
       await Server.scores.report(game.id, replacing, form)
       on.close()
