@@ -1,9 +1,18 @@
+import calls { Seen }
 import server/access_test { Customer }
-import server/scenarios { anonymous }
+import server/scenarios { TestClient, anonymous }
 import server/two_worlds
 import ./account { joined, signed_in }
+import ./club { Club, four }
+import ./courts
+import ./draws
 import ./main { play }
+import ./mixer { Details }
+import ./mixers { friday }
 import ./people { invited }
+import ./roster
+import ./schedule { Status }
+import ./scores { score }
 
 // This fails if a user can see or change what's another's, or use what's only for staff. It finds
 // each export by itself. If the app is meant to share something, list that here.
@@ -39,6 +48,12 @@ const only_for_admins = """
   /_calls/people/set_disabled
   """
 
+const only_for_organizers = """
+  /_calls/courts/* /_calls/draws/* /_calls/mixers/* /_calls/scores/*
+  except /_calls/mixers/mine /_calls/mixers/one /_calls/mixers/host
+  /_calls/scores/report /_calls/scores/confirm
+  """
+
 // This is called for each of two users, on one server. If the test can't make an export work, it
 // prints a line to add here, and a release waits for that.
 fn set_up_users(name: Str) -> Customer {
@@ -46,11 +61,42 @@ fn set_up_users(name: Str) -> Customer {
   expect signed_out.post("/_calls/sign_out", "").status() == 204
   ((clerk, _), (leaver, leaver_id)) =
     (invited("clerk-{name}", :staff), invited("left-{name}", :staff))
+  club = played_mixer(name, user)
+  (player, removed) = (club.person("ann-{name}"), club.person("di-{name}"))
+  removal = user.new_call(Server.roster.remove(club.id, club.id_of("di-{name}")))
   Customer {
-    people: [user],
+    people: [user, copy player, club.person("bo-{name}")],
     staff: [copy admin, copy clerk],  // They may see every user's data.
     staff_only: ["/_calls/people/*"],
-    refused: [(signed_out, "/_calls/account/my_name"), (clerk, only_for_admins)],
-    leavers: [(leaver, admin.new_call(Server.people.set_disabled(leaver_id, true)))],
+    refused: [
+      (signed_out, "/_calls/account/my_name"),
+      (clerk, only_for_admins),
+      (player, only_for_organizers),
+    ],
+    leavers: [
+      (leaver, admin.new_call(Server.people.set_disabled(leaver_id, true))),
+      (removed, removal),
+    ],
   }
+}
+
+// Takes a mixer through each kind of change, and leaves a game at each stage.
+fn played_mixer(name: Str, organizer: TestClient) -> Club {
+  id = organizer.send(Server.mixers.host(Details { ..friday(), title: "{name}'s mixer" }, 1))
+  var club = Club { id, code: organizer.send(Server.mixers.one(id)).code, olga: organizer }
+  for first_name in four { club.add("{first_name}-{name}") }
+  (ann, bo) = (club.person("ann-{name}"), club.person("bo-{name}"))
+  club.mark("ann-{name}", :present)
+  organizer.send(Server.courts.set_open(id, "Court 1", true))
+
+  first = club.draw().games[0].id
+  ann.send(Server.scores.report(first, none, score(11, 7)))
+  bo.send(Server.scores.confirm(first, Seen.of(score(11, 7))))
+  ann.send(Server.scores.report(club.draw().games[0].id, none, score(3, 11)))
+
+  third = club.draw().games[0].id
+  organizer.send(Server.scores.call_off(third, Seen.of(Status.in_play)))
+  organizer.send(Server.scores.reopen(third, Seen.of(Status.called_off)))
+  organizer.send(Server.draws.take_back(id, club.draw().id))
+  club
 }
