@@ -1,0 +1,108 @@
+#!/usr/bin/env python3
+"""Plays the largest mixer on the built server, which starts with no data."""
+import json
+import os
+import re
+import subprocess
+import time
+from http.client import HTTPConnection
+
+PLAYERS, COURTS, ROUNDS = 120, 24, 60
+
+
+class Refused(Exception):
+    pass
+
+
+def wait_for(attempt):
+    for _ in range(3000):
+        if found := attempt():
+            return found
+        time.sleep(0.01)
+    raise TimeoutError(open("server.log").read()[-2000:])
+
+
+def connect():
+    return HTTPConnection("127.0.0.1", int(os.environ["PORT"]), timeout=60)
+
+
+def is_up():
+    try:
+        connect().request("GET", "/healthz")
+        return True
+    except OSError:
+        return False
+
+
+class Person:
+    def __init__(self, name):
+        self.headers = {"content-type": "application/json", "origin": os.environ["URL"]}
+        self.account = {"name": name, "email": f"{name}@example.com", "password": "a-password"}
+        self.call("account/join", **self.account, code=None)
+
+    def enter_mailed_code(self):
+        # With SMTP=log, the server prints each mail.
+        mail = re.compile(re.escape(self.account["email"]) + r".*\n.* mail: +([\w-]+)\n")
+        code = wait_for(lambda: mail.search(open("server.log").read()))[1]
+        self.call("account/join", **self.account, code=code)
+
+    def call(self, export, **arguments):
+        connection = connect()
+        connection.request("POST", f"/_calls/{export}", json.dumps(arguments), self.headers)
+        reply = connection.getresponse()
+        body = reply.read().decode()
+        if reply.status != 200:
+            raise Refused(body)
+        if cookie := reply.getheader("set-cookie"):
+            self.headers["cookie"] = cookie.split(";")[0]
+        return json.loads(body)
+
+    def refusal(self, export, **arguments):
+        try:
+            self.call(export, **arguments)
+            return ""
+        except Refused as refused:
+            return str(refused)
+
+
+def play():
+    people = {f"p{number:03}": Person(f"p{number:03}") for number in range(PLAYERS + 1)}
+    for person in people.values():
+        person.enter_mailed_code()
+
+    organizer, *players = people.values()
+    details = {"title": "Largest", "venue": "", "day": "2027-03-05", "minimum_games": 4}
+    mixer_id = organizer.call("mixers/host", details=details, court_count=COURTS)
+    code = organizer.call("mixers/one", mixer_id=mixer_id)["code"]
+    for player in players:
+        player.call("roster/join", code=code, attendance="present")
+    assert "is full" in organizer.refusal("roster/join", code=code, attendance="present")
+
+    teams, slowest = set(), 0
+    for number in range(1, ROUNDS + 1):
+        start = time.monotonic()
+        organizer.call("draws/draw", mixer_id=mixer_id, number=number)
+        slowest = max(slowest, time.monotonic() - start)
+        games = organizer.call("schedule/current", mixer_id=mixer_id)["latest"]["games"]
+        for game in games:
+            for team in game["home"], game["away"]:
+                teams.add(frozenset(player["name"] for player in team))
+                score = {"home": 11, "away": number % 10}
+                people[team[0]["name"]].call("scores/report", id=game["id"], replacing=None, score=score)
+
+    assert "up to 60 rounds" in organizer.refusal("draws/draw", mixer_id=mixer_id, number=ROUNDS + 1)
+    assert len(teams) == 2 * COURTS * ROUNDS, "a partner was repeated"
+    table = organizer.call("standings/list", mixer_id=mixer_id)
+    assert [row["games"] for row in table] == [4 * COURTS * ROUNDS // PLAYERS] * PLAYERS
+    print(f"The slowest draw took {slowest * 1000:.0f} ms.")
+
+
+with open("server.log", "w") as log:
+    settings = {**os.environ, "SMTP": "log"}
+    server = subprocess.Popen([os.environ["PROGRAM"]], env=settings, stdout=log, stderr=log)
+try:
+    wait_for(is_up)
+    play()
+finally:
+    server.terminate()
+    server.wait()
