@@ -15,7 +15,7 @@
 
 h1 { font-weight: 800; letter-spacing: -0.02em }
 h1, h2, h3, p { overflow-wrap: anywhere }
-.brand { font-weight: 800 }
+.brand { margin-inline-start: 0; font-weight: 800 }
 .account-link { text-decoration: none }
 .eyebrow { font-size: 0.8rem; font-weight: 700; letter-spacing: 0.08em; text-transform: uppercase }
 

@@ -122,3 +122,14 @@ test "a player changes the name that the others see" with test_tabs {
     expect club.olga.send(Server.roster.list(club.id))[0].name == "Ann W."
   })
 }
+
+test "the link that a player copies leads to the invitation" with test_tabs {
+  play(() => {
+    club = club_of(["ann"])
+    tab = club.open("ann", "/players")
+    tab.click("Copy link")
+    expect tab.copied() is some(link)
+      and link.starts_with("http")
+      and link.ends_with("/join/{club.code}")
+  })
+}

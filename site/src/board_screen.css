@@ -1,4 +1,18 @@
-.board { display: grid; align-content: start; align-items: start; gap: 1.25rem 2rem; min-height: 100dvh; padding: 1.25rem 2rem; background: #0a1830; color: var(--foreground) }
+.board {
+  --background: #0a1830;
+  --card: #102448;
+  --muted: #1a3358;
+  display: grid;
+  align-content: start;
+  align-items: start;
+  gap: 1.25rem 2rem;
+  min-height: 100dvh;
+  padding: 1.25rem 2rem;
+  background: var(--background);
+  color: var(--foreground);
+}
+
+.board :global(:is(th, td)) { background: var(--background) }
 header { grid-column: 1 / -1 }
 strong { color: var(--ball); font: 800 1.6rem ui-monospace, monospace }
 
