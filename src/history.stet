@@ -2,8 +2,8 @@
 import ./round { Game, Round, Team }
 import ./scoring { Outcome }
 
-// It has an outcome for each of its games.
 pub data SavedRound { id: Text, number: Int, drawn: Round, outcomes: List<Outcome> }
+  where outcomes.size == drawn.games.size
 
 pub fn SavedRound.has_score(self) -> Bool { @outcomes.any(it => it.latest_report() is not none) }
 

@@ -24,6 +24,8 @@ pub fn improve(start: [Pair], costs: [List<Int>], required: Int) -> List<Pair> {
   search.extend(0, cost: 0, room: 2 * start.size - required)
 
   var pairs = take search.best
+
+  // Each trade lowers the total, so this ends.
   while trade_members(edit pairs, costs) {}
   pairs
 }

@@ -12,8 +12,10 @@ pub fn Game.players(self) -> List<Text> { [@home.first, @home.second, @away.firs
 pub fn Game.has(self, player_id: Str) -> Bool { @home.has(player_id) or @away.has(player_id) }
 
 pub fn Game.opposes(self, one: Str, other: Str) -> Bool {
-  // The store's rules and the mutations both call this, so only these claims would notice if it let
-  // through a bystander, the same player or their partner.
+  // The store's rules and the mutations both call this, so only these claims would notice if it
+  // shut out an opponent, or let through a bystander, the same player or their partner.
+  claim if @home.players().has(one) and @away.players().has(other) { result }
+  claim if @away.players().has(one) and @home.players().has(other) { result }
   claim if result { @players().has(one) and @players().has(other) }
   claim if result and @players().all_distinct(id => id) {
     one != other and every team in [@home, @away] {

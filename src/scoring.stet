@@ -4,7 +4,7 @@ import ./round { Game }
 pub type Points = Int where 0 <= it <= 99, "Enter a score from 0 to 99."
 
 pub data Score { home: Points, away: Points }
-pub data Report { score: Score, reporter: Text }
+pub data Report { score: Score, reporter: Text } where score.home != score.away
 
 pub type Outcome =
   | in_play
