@@ -24,6 +24,8 @@ test "a draw tells each player their court and partner, or that they're next" wi
     report_on(cy, "3", "11")
     expect cy.is_visible("Your game is over")
     expect club.open("ann").is_visible("Check the score")
+    wait_for(olga, "Reported by cy")
+    expect not olga.is_visible("Take back round 1")
   })
 }
 
@@ -54,6 +56,11 @@ test "the organizer is warned of a missing score, which can be settled later" wi
     expect olga.is_visible("1 game has no score yet")
     olga.click("Draw anyway")
     expect olga.texts(css("#earlier h3")) == ["Round 1 · Court 1"]
+    olga.click("Finish mixer")
+    expect olga.has_text(
+      css("dialog"),
+      "2 games have no confirmed score, and won't count. Nobody has",
+    )
     expect not club.open("ed").is_visible("Still to be settled")
 
     benched = club.rounds()[1].bench[0].name

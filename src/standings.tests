@@ -38,7 +38,7 @@ test "the table goes by average margin, and a latecomer on top doesn't hold the 
     club.add("flo")
     club.olga.send(Server.roster.remove(club.id, club.id_of("bo")))
 
-    tab = club.open("olga", "/standings")
+    tab = club.open("cy", "/standings")
     expect tab.texts(css("tbody a")) == ["ed", "di", "cy", "ann", "bo", "flo"]
     expect tab.texts(css(".place")) == ["1", "2", "3", "4", "5", "–"]
     expect tab.texts(css(".average")) == ["+9.00", "+3.00", "+1.00", "−2.33", "−3.67", "–"]
@@ -47,6 +47,13 @@ test "the table goes by average margin, and a latecomer on top doesn't hold the 
     expect tab.texts(css("td:nth-child(6)")) == ["11–2", "22–16", "27–24", "22–29", "20–31", "0–0"]
     expect tab.texts(css(".short")) == ["1 game short", "2 games short"]
     expect tab.count(css(".bar.behind")) == 2
+    for i, width in [50, 16, 5, 12, 20, 0] {
+      expect tab.attribute(css("tbody tr:nth-child({i + 1}) .bar"), "style") is some(style)
+        and style.replace(" ", "").contains("width:{width}%")
+    }
+
+    expect tab.texts(css("td:has(.crown) a")) == ["di"]
+      and tab.texts(css("td:has(.you) a")) == ["cy"]
     expect tab.texts(css(".banner h2")) == ["di"]
       and tab.is_visible("+3.00 points a game, over 2 games")
 
