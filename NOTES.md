@@ -25,3 +25,19 @@
 
 ## Other rules
 - Anyone with an account can host a mixer, and is its organizer. They may play in it too.
+- Any of a mixer's people can share its code. Case, spaces and hyphens in it don't matter. The organizer can replace it, which ends the old one.
+- When players are level on games and there are seats for only some, the draw prefers those who make new teams, and then those who have waited longest. So someone can sit out twice running.
+- The draw looks for the fewest repeated partnerships over the whole round, and then for the fewest repeated opponents. It has no randomness, so drawing again with the same people gives the same round.
+- A latecomer starts at no games, and so plays every round until they've caught up.
+- Resting, leaving and changes to the courts take effect at the next draw.
+- The organizer can draw while scores are missing. Those can be settled until the mixer is finished.
+- Only the latest round can be taken back.
+- A score is two different numbers from 0 to 99, so games can go to 11, 15 or 21, or be timed.
+- Until a score is confirmed, any of the game's players can replace it, and the side across from them then has to confirm the new one. Reporting the same score as an opponent confirms it.
+- Reopening a game clears its score, and a confirmed game has to be reopened before it's called off. The organizer is trusted with both, even for their own games.
+- Everyone with a confirmed game has a place in the table, so the player on top may be short of the minimum and not hold the title. If nobody has the minimum, there's no champion.
+- The organizer can change the minimum, from 1 to 60, until the mixer is finished.
+- Someone who leaves or is removed can't see the mixer any more, unless they're its organizer. Their confirmed games stay in the table, and can win the title.
+- A mixer's day is only a label. Nothing opens or closes by the clock.
+- A mixer can be deleted only while it has no rounds. Nobody can join a finished one.
+- A mixer has at most 120 players, 24 courts and 60 rounds.
