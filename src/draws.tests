@@ -1,8 +1,10 @@
 import tasks
 import server/scenarios { kill, start }
+import ./account { signed_in }
 import ./club { club_of, five, four }
 import ./courts
 import ./main { play }
+import ./roster
 
 with scenarios
 
@@ -72,5 +74,15 @@ test "only the organizer draws, or takes a round back, and only the latest" {
     expect again.number == 2 and again.games[0].home == second.games[0].home
     expect club.olga.send(Server.draws.take_back(club.id, second.id)) fails e
       and e.message.contains("isn't the latest round")
+  })
+}
+
+test "neither a removed player nor the site's admin can draw" {
+  play(() => {
+    club = club_of(five)
+    club.olga.send(Server.roster.remove(club.id, club.id_of("ed")))
+    for outsider in [club.person("ed"), signed_in("admin")] {
+      expect outsider.send(Server.draws.draw(club.id, 1)) fails e and e.kind is :not_found
+    }
   })
 }

@@ -68,9 +68,9 @@ test "a disputed score goes back to the first side, who can't confirm it unseen"
 
 test "of four different scores that are reported at once, one stands" {
   play(() => {
+    club = club_of(four)
+    id = club.draw().games[0].id
     simulate(only: [], () => {
-      club = club_of(four)
-      id = club.draw().games[0].id
       replies = tasks.map_index(
         4,
         i => club.person(four[i]).post_call(Server.scores.report(id, none, score(11, i))),
