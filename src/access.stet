@@ -16,9 +16,16 @@ pub check Viewer { pub readonly id: Text, pub readonly mixer_id: Text, pub reado
 // A stranger can't tell a mixer that they aren't in from one that doesn't exist.
 const no_such_mixer = "That mixer doesn't exist, or you aren't in it."
 
+// Whether the user is a mixer's organizer or one of its players.
+pub spec fn belongs(db: State, user_id: Str, mixer_id: Str) -> Bool {
+  db.mixer_row(mixer_id) is some(found)
+    and (found.organizer_id == user_id or db.players.has((mixer_id, user_id)))
+}
+
 pub fn viewer(db: State, user: User, mixer_id: Str) -> Viewer {
+  claim succeeds == belongs(db, user.id, mixer_id)
   claim if succeeds {
-    result.mixer.organizer_id == user.id or db.players.has((mixer_id, user.id))
+    result.id == user.id and result.mixer_id == mixer_id and db.mixer_row(mixer_id) == result.mixer
   }
 
   stored = db.mixers.get(mixer_id) else fail calls.not_found(no_such_mixer)

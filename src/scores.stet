@@ -2,14 +2,35 @@
 import calls { Seen }
 import server/backend { User }
 import ./access
-import ./round { GameId }
+import ./round { Game, GameId }
 import ./schedule { Status }
 import ./scoring { Score }
 import ./state { State }
 
+// The game with that id, if the user belongs to its mixer and that hasn't finished.
+spec fn game_to_score(db: State, user_id: Str, id: GameId) -> Game? {
+  found = try db.mixer_row(id.mixer_id)
+  if found.is_finished or not access.belongs(db, user_id, id.mixer_id) { return none }
+  drawn = try db.rounds.row((id.mixer_id, id.round_id))
+  drawn.games.get(id.position)
+}
+
 // `replacing` is the score that the player was shown, if there was one. Nobody overwrites a report
 // that they haven't seen.
 export mutation report(user: User, edit db: State, id: GameId, replacing: Score?, score: Score) {
+  spec was = old db.outcome_of(id)
+  spec has_seen =
+    was is not :reported(earlier) or earlier.score == score or replacing == earlier.score
+  claim succeeds
+    == (old game_to_score(db, user.id, id) is some(game)
+      and scoring.may_report(game, was, user.id, score)
+      and has_seen)
+  claim if succeeds and old game_to_score(db, user.id, id) is some(game) {
+    scoring.follows_report(game, was, user.id, score, db.outcome_of(id))
+  }
+
+  claim db.outcomes.differs_only_at(old db.outcomes, id.key())
+
   game = access.game(db, access.viewer(db, user, id.mixer_id).while_running(), id)
   outcome = db.outcome_of(id)
   next = scoring.report(game, outcome, user.id, score) catch refusal {
@@ -28,6 +49,18 @@ export mutation report(user: User, edit db: State, id: GameId, replacing: Score?
 // `seen` is the score that the player was shown, so they can't confirm another that has replaced
 // it.
 export mutation confirm(user: User, edit db: State, id: GameId, seen: Seen<Score>) {
+  spec was = old db.outcome_of(id)
+  claim succeeds
+    == (old game_to_score(db, user.id, id) is some(game)
+      and was is :reported(earlier)
+      and game.opposes(earlier.reporter, user.id)
+      and earlier.score == seen.value)
+  claim if succeeds {
+    was is :reported(earlier) and db.outcome_of(id) == :confirmed(earlier, user.id)
+  }
+
+  claim db.outcomes.differs_only_at(old db.outcomes, id.key())
+
   game = access.game(db, access.viewer(db, user, id.mixer_id).while_running(), id)
   next = scoring.confirm(game, db.outcome_of(id), user.id) catch refusal {
     fail calls.invalid(refusal.message)

@@ -24,6 +24,14 @@ pub table Refusal   | message: Str {
 // A new report replaces one that hasn't been confirmed, which is also how a side disputes a score.
 // If both sides report the same score, the second has confirmed it.
 pub fn report(game: Game, outcome: Outcome, player_id: Str, score: Score) -> Outcome {
+  claim succeeds == may_report(game, outcome, player_id, score)
+  claim if succeeds { follows_report(game, outcome, player_id, score, result) }
+
+  // Nobody is held to a score that they didn't give, and one side can't settle a game by itself.
+  claim if succeeds and result is :confirmed(agreed, _) {
+    agreed.score == score and game.opposes(agreed.reporter, player_id)
+  }
+
   if not game.has(player_id) { fail Refusal.not_in_game }
   if score.home == score.away { fail Refusal.tied }
   match outcome {
@@ -35,9 +43,33 @@ pub fn report(game: Game, outcome: Outcome, player_id: Str, score: Score) -> Out
   }
 }
 
+pub spec fn may_report(game: Game, outcome: Outcome, player_id: Str, score: Score) -> Bool {
+  game.players().has(player_id) and score.home != score.away and outcome is :in_play | :reported(_)
+}
+
+// Whether `next` is what a player's report should make of `outcome`.
+pub spec fn follows_report(
+  game: Game,
+  outcome: Outcome,
+  player_id: Str,
+  score: Score,
+  next: Outcome,
+) -> Bool {
+  if outcome is :reported(earlier)
+      and earlier.score == score
+      and game.opposes(earlier.reporter, player_id) {
+    next == :confirmed(earlier, player_id)
+  } else {
+    next is :reported(latest) and latest.score == score and latest.reporter == player_id
+  }
+}
+
 pub fn confirm(game: Game, outcome: Outcome, player_id: Str) -> Outcome {
   // The store's rules would hold if nobody could confirm, so this says exactly who can.
   claim succeeds == (outcome is :reported(earlier) and game.opposes(earlier.reporter, player_id))
+  claim if succeeds {
+    outcome is :reported(earlier) and result == :confirmed(earlier, player_id)
+  }
 
   if not game.has(player_id) { fail Refusal.not_in_game }
   match outcome {
@@ -62,6 +94,10 @@ pub fn Outcome.latest_report(self) -> Report? {
 pub type Part = report | wait | confirm | nothing
 
 pub fn part_of(game: Game, outcome: Outcome, player_id: Str) -> Part {
+  // The page offers Confirm to just those whose confirmation would be taken.
+  claim (result is :confirm)
+    == (outcome is :reported(latest) and game.opposes(latest.reporter, player_id))
+
   if not game.has(player_id) { return :nothing }
   match outcome {
     :in_play => :report

@@ -50,6 +50,12 @@ pub PlayerIndexes is store.Indexes<(Text, Text), Attendance> {
 
 pub State is store.Tables
 
+// How a claim looks inside a saved mixer. Code has to go through src/access.stet.
+pub spec fn State.mixer_row(self, id: Str) -> Mixer? {
+  stored = try @mixers.row(id)
+  stored.read(private_rows.read_as(id))
+}
+
 pub fn State.put_mixer(edit self, id: Str, take row: Mixer) { @mixers.put(id, Private(id, row)) }
 
 pub fn State.players_of(self, mixer_id: Str) -> Map<Text, Attendance> {
@@ -62,7 +68,11 @@ pub fn State.present_at(self, mixer_id: Str) -> List<Text> {
   @players_of(mixer_id).filter((_, attendance) => attendance is :present).keys()
 }
 
-pub fn State.outcome_of(self, id: GameId) -> Outcome { @outcomes.get(id.key()) else :in_play }
+pub fn State.outcome_of(self, id: GameId) -> Outcome {
+  claim result == (@outcomes.row((id.mixer_id, id.round_id, id.position)) else :in_play)
+
+  @outcomes.get(id.key()) else :in_play
+}
 
 pub fn State.rounds_of(self, mixer_id: Str) -> List<SavedRound> {
   rows = @rounds.all().under(mixer_id).to_list()
