@@ -9,12 +9,35 @@ pub fn SavedRound.has_score(self) -> Bool { @outcomes.any(it => it.latest_report
 
 // A game counts from when it's drawn, so holding back a score gains nobody a seat.
 fn SavedRound.played_games(self) -> List<Game> {
+  claim result == games_not_called_off(self, @drawn.games.size)
+
   var played = List<Game>()
   for i, game in @drawn.games {
+    invariant played == games_not_called_off(self, i)
+
     if @outcomes[i] is not :called_off { played.push(game) }
   }
 
   played
+}
+
+// Those of the round's first `count` games that weren't called off.
+pub spec fn games_not_called_off(saved: SavedRound, count: Int) -> [Game] {
+  range_list(0, count)
+    .flat_map(i => if saved.outcomes[i] is :called_off { [] } else { [saved.drawn.games[i]] })
+}
+
+pub spec fn seats_in(games: [Game], id: Text) -> Int {
+  games.sum(
+    game => [game.home.first, game.home.second, game.away.first, game.away.second].count(
+      it => it == id
+    )
+  )
+}
+
+// How many games someone has played, as a draw has to count them.
+pub spec fn turns_in(rounds: [SavedRound], id: Text) -> Int {
+  rounds.sum(saved => seats_in(games_not_called_off(saved, saved.drawn.games.size), id))
 }
 
 pub type History {
@@ -27,17 +50,42 @@ pub type History {
 }
 
 pub fn History.new(rounds: [SavedRound] = []) -> History {
+  claim result.rounds == rounds.size
+  claim every id: Text { result.games_of(id) == turns_in(rounds, id) }
+
   var past = History {}
-  for saved in rounds { past.add_round(saved.drawn, saved.played_games()) }
+  for done, saved in rounds {
+    invariant past.rounds == done
+    invariant every id: Text { past.games_of(id) == turns_in(rounds[..done], id) }
+
+    past.add_round(saved.drawn, saved.played_games())
+  }
+
   past
 }
 
 // Only the games that were `played` add to the counts, but the next round splits up every team.
 pub fn History.add_round(edit self, drawn: Round, played: [Game]) {
+  claim @rounds == old @rounds + 1
+  claim every id: Text {
+    @games_of(id) == (old self).games_of(id) + seats_in(played, id)
+  }
+
   @rounds += 1
   @latest_teams = drawn.teams()
-  for game in played {
-    for id in game.players() {
+  for done, game in played {
+    invariant every id: Text {
+      @games_of(id) == (old self).games_of(id) + seats_in(played[..done], id)
+    }
+
+    for seat, id in game.players() {
+      invariant every other: Text {
+        @games_of(other)
+          == (old self).games_of(other)
+            + seats_in(played[..done], other)
+            + game.players()[..seat].count(it => it == other)
+      }
+
       @games.get_or_insert(id, 0) += 1
       @last_round[id] = @rounds
     }
@@ -70,5 +118,8 @@ pub fn History.just_partnered(self, a: Str, b: Str) -> Bool {
 
 // Each of these players' number of games.
 pub fn History.games_by(self, players: [Text]) -> Map<Text, Int> {
+  claim every id: Text { result.has(id) == players.has(id) }
+  claim every id, games in result { games == @games_of(id) }
+
   Map.of(players, id => (id, @games_of(id)))
 }

@@ -59,12 +59,25 @@ pub spec fn State.mixer_row(self, id: Str) -> Mixer? {
 pub fn State.put_mixer(edit self, id: Str, take row: Mixer) { @mixers.put(id, Private(id, row)) }
 
 pub fn State.players_of(self, mixer_id: Str) -> Map<Text, Attendance> {
+  claim every id: Text { result.get(id) == @players.row((mixer_id, id)) }
+
   var players = Map<Text, Attendance>()
-  for row in @players.all().under(mixer_id) { players[row.key().1] = row.value() }
+  for row in @players.all().under(mixer_id) {
+    invariant every id: Text {
+      players.get(id)
+        == if _rest.rows_left().has((mixer_id, id)) { none } else { @players.row((mixer_id, id)) }
+    }
+
+    players[row.key().1] = row.value()
+  }
+
   players
 }
 
 pub fn State.present_at(self, mixer_id: Str) -> List<Text> {
+  claim every id: Text { result.has(id) == @is_present(mixer_id, id) }
+  claim result.all_distinct(id => id)
+
   @players_of(mixer_id).filter((_, attendance) => attendance is :present).keys()
 }
 
@@ -75,7 +88,14 @@ pub fn State.outcome_of(self, id: GameId) -> Outcome {
 }
 
 pub fn State.rounds_of(self, mixer_id: Str) -> List<SavedRound> {
+  claim @has_rounds(mixer_id, result)
+
   rows = @rounds.all().under(mixer_id).to_list()
+  prove every row in rows { @round_rows(mixer_id).has(row) }
+  prove every row in @round_rows(mixer_id) { rows.has(row) }
+  prove rows.strictly_sorted((a, b) => a.0 < b.0)
+  prove @round_rows(mixer_id).strictly_sorted((a, b) => a.0 < b.0)
+  proof same_members_sorted(rows, @round_rows(mixer_id), (a, b) => a.0 < b.0)
   List.filled_by(rows.size, i => {
     ((_, id), drawn) = rows[i]
     outcomes = List.filled_by(drawn.games.size, position => @outcome_of(GameId {
@@ -92,6 +112,33 @@ pub fn State.remove_round(edit self, mixer_id: Str, round_id: Str) {
   @rounds.remove((mixer_id, round_id))
   _ = @outcomes.remove_range(:under((mixer_id, round_id)))
 }
+
+// ## What the rows say
+// Claims use these, which read the tables themselves, to judge the functions above.
+
+pub spec fn State.is_present(self, mixer_id: Str, player_id: Str) -> Bool {
+  @players.row((mixer_id, player_id)) is some(:present)
+}
+
+// The earliest comes first.
+pub spec fn State.round_rows(self, mixer_id: Str) -> [((Text, Text), Round)] {
+  @rounds.entries().filter(row => row.0.0 == mixer_id)
+}
+
+// Whether these are all of a mixer's rounds, in order, and each game has its own outcome.
+pub spec fn State.has_rounds(self, mixer_id: Str, rounds: [SavedRound]) -> Bool {
+  rows = @round_rows(mixer_id)
+  rounds.size == rows.size and every i, saved in rounds {
+    saved.number == i + 1
+      and saved.id == rows[i].0.1
+      and saved.drawn == rows[i].1
+      and every position, outcome in saved.outcomes {
+        outcome == (@outcomes.row((mixer_id, saved.id, position)) else :in_play)
+      }
+  }
+}
+
+// ## The store
 
 pub const database = saved_state.Database<State>.new()
 
