@@ -2,9 +2,11 @@
 import calls
 import server/backend { Tx, User }
 import ./access
+import ./fairness
 import ./history { History }
 import ./mixer { max_rounds }
 import ./pairing
+import ./round { Round }
 import ./seating
 import ./state { State }
 
@@ -22,15 +24,48 @@ pub fn obstacle(number: Int, present: Size, open_courts: Size) -> Text? {
 // `number` is the round that the organizer was offered, so a second device or a late request can't
 // draw an extra one.
 export mutation draw(user: User, edit db: State, edit tx: Tx, mixer_id: Text, number: Int) {
+  claim succeeds == old may_draw(db, user.id, mixer_id, number)
+  claim if succeeds {
+    db.rounds.count_in(:under(mixer_id)) == old db.rounds.count_in(:under(mixer_id)) + 1
+  }
+
+  drawn = next_round(db, user, mixer_id, number)
+  db.rounds.insert((mixer_id, tx.new_id()), drawn)
+}
+
+spec fn may_draw(db: State, user_id: Str, mixer_id: Str, number: Int) -> Bool {
+  db.mixer_row(mixer_id) is some(found)
+    and found.organizer_id == user_id
+    and not found.is_finished
+    and found.courts.any(court => court.is_open)
+    and fairness.headcount(db, mixer_id) >= 4
+    and number == db.round_rows(mixer_id).size + 1
+    and number <= 60
+}
+
+fn next_round(db: State, user: User, mixer_id: Str, number: Int) -> Round {
+  claim succeeds == may_draw(db, user.id, mixer_id, number)
+  claim if succeeds {
+    seating.seats_nobody_twice(result)
+      and fairness.seats_only_present(db, mixer_id, result)
+      and fairness.seats_least_played(db, mixer_id, result)
+      and fairness.fills_courts(db, mixer_id, result)
+  }
+
   courts = access.organizer(db, user, mixer_id).while_running().mixer.open_courts()
-  (present, past) = (db.present_at(mixer_id), History(db.rounds_of(mixer_id)))
+  (present, rounds) = (db.present_at(mixer_id), db.rounds_of(mixer_id))
+  past = History(rounds)
+  proof fairness.counts_everyone(db, mixer_id, present)
   if number != past.rounds + 1 {
     fail calls.invalid("The rounds have changed since you looked. Round {past.rounds + 1} is next.")
   }
 
   if obstacle(number, present.size, courts.size) is some(reason) { fail calls.invalid(reason) }
-  proposal = pairing.propose(present, courts.size, past)
-  db.rounds.insert((mixer_id, tx.new_id()), seating.seat(past.games_by(present), courts, proposal))
+  played = past.games_by(present)
+  drawn = seating.seat(played, courts, pairing.propose(present, courts.size, past))
+  proof fairness.rounds_give_turns(db, mixer_id, rounds)
+  proof fairness.counts_decide(db, mixer_id, played, drawn)
+  drawn
 }
 
 // This is for when someone arrives or leaves just after a draw.

@@ -31,7 +31,23 @@ pub fn Game.opposes(self, one: Str, other: Str) -> Bool {
 pub data Round { games: List<Game>, bench: List<Text> }
 
 pub fn Round.teams(self) -> List<Team> { @games.flat_map(game => [game.home, game.away]) }
-pub fn Round.seated(self) -> List<Text> { @games.flat_map(game => game.players()) }
+
+pub fn Round.seated(self) -> List<Text> {
+  // Every rule about seats goes by this list, so it mustn't miss one.
+  claim result.size == 4 * @games.size
+  claim result == @games.flat_map(game => [
+    game.home.first,
+    game.home.second,
+    game.away.first,
+    game.away.second,
+  ])
+
+  prove every count in 0..=@games.size {
+    @games[..count].flat_map(game => game.players()).size == 4 * count
+  }
+
+  @games.flat_map(game => game.players())
+}
 
 // `position` is the game's index in its round. A round's id is never used again, so nothing that's
 // meant for a round that was taken back can land on the one that replaced it.

@@ -9,6 +9,9 @@ pub fn seat(played: Map<Text, Int>, courts: [Text], proposal: [Text]) -> Round {
   claim seats_only_present(result, played)
   claim seats_least_played(result, played)
   claim fills_courts(result, played, courts)
+  claim every id: Text {
+    result.bench.has(id) == (played.has(id) and not result.seated().has(id))
+  }
 
   line = played.keys().sorted_by(id => (played.get(id) else 0, place_in(proposal, id)))
   seats = 4 * game_count(played.size, courts.size)

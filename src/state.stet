@@ -193,15 +193,17 @@ pub State is saved_state.Stored {
     )
     proved require kept_one_seat
 
-    // `seating.seat` is proved to keep the next two, if it's given the right players and counts.
-    tx.guard_rule(
+    kept_courts_full = tx.keeps_rule(
       "a round fills the open courts with present players",
       store_rules.courts_are_filled(before, after),
     )
-    tx.guard_rule(
+    proved require kept_courts_full
+
+    kept_turns = tx.keeps_rule(
       "no present player sits out while someone who has played more is seated",
       store_rules.least_played_are_seated(before, after),
     )
+    proved require kept_turns
 
     tx.guard_rule("partners change every round", store_rules.partners_change(before, after))
 

@@ -1,8 +1,10 @@
 // The tests behind `State.rules`. Each is given the State before and after a change, and says
 // whether the change kept one rule.
 import server/private_rows { Private }
+import ./fairness
+import ./history { SavedRound }
 import ./mixer { Mixer }
-import ./round { Game }
+import ./round { Game, Round }
 import ./seating
 import ./state { State }
 
@@ -41,18 +43,39 @@ pub fn nobody_is_seated_twice(before: State, after: State) -> Bool {
 pub fn least_played_are_seated(before: State, after: State) -> Bool {
   after.rounds.all_changes(before.rounds, ((mixer_id, _), _, new_row) => {
     drawn = new_row else return true
-    seating.seats_least_played(drawn, games_played(before, mixer_id))
+    seats_least_played(before, mixer_id, drawn)
   })
+}
+
+fn seats_least_played(db: State, mixer_id: Str, drawn: Round) -> Bool {
+  claim if fairness.seats_only_present(db, mixer_id, drawn) {
+    result == fairness.seats_least_played(db, mixer_id, drawn)
+  }
+
+  played = games_played(db, mixer_id)
+  proof fairness.counts_decide(db, mixer_id, played, drawn)
+  seating.seats_least_played(drawn, played)
 }
 
 pub fn courts_are_filled(before: State, after: State) -> Bool {
   after.rounds.all_changes(before.rounds, ((mixer_id, _), _, new_row) => {
     drawn = new_row else return true
-    found = saved_mixer(before, mixer_id) else return false
-    played = games_played(before, mixer_id)
-    seating.seats_only_present(drawn, played)
-      and seating.fills_courts(drawn, played, found.open_courts())
+    fills_courts(before, mixer_id, drawn)
   })
+}
+
+fn fills_courts(db: State, mixer_id: Str, drawn: Round) -> Bool {
+  claim if seating.seats_nobody_twice(drawn) {
+    result
+      == (fairness.seats_only_present(db, mixer_id, drawn)
+        and fairness.fills_courts(db, mixer_id, drawn))
+  }
+
+  found = saved_mixer(db, mixer_id) else return false
+  played = games_played(db, mixer_id)
+  proof fairness.counts_decide(db, mixer_id, played, drawn)
+  seating.seats_only_present(drawn, played)
+    and seating.fills_courts(drawn, played, found.open_courts())
 }
 
 pub fn partners_change(before: State, after: State) -> Bool {
@@ -67,15 +90,43 @@ pub fn partners_change(before: State, after: State) -> Bool {
 
 // Each present player's number of games. The draw has a count of its own, which this checks.
 fn games_played(db: State, mixer_id: Str) -> Map<Text, Int> {
+  claim fairness.has_counts(db, mixer_id, result)
+
   var played = Map.of(db.present_at(mixer_id), id => (id, 0))
-  for saved in db.rounds_of(mixer_id) {
-    for seat, id in saved.drawn.seated() {
-      if saved.outcomes[seat / 4] is :called_off { continue }
-      if edit played.get(id) is some(games) { games += 1 }
-    }
+  rounds = db.rounds_of(mixer_id)
+  for done, saved in rounds {
+    invariant every id: Text { played.has(id) == db.is_present(mixer_id, id) }
+    invariant every id, games in played { games == history.turns_in(rounds[..done], id) }
+
+    count_round(edit played, saved)
   }
 
+  proof fairness.rounds_give_turns(db, mixer_id, rounds)
   played
+}
+
+fn count_round(edit played: Map<Text, Int>, saved: SavedRound) {
+  claim has_counted(old played, played, history.games_not_called_off(saved, saved.drawn.games.size))
+
+  for position, game in saved.drawn.games {
+    invariant has_counted(old played, played, history.games_not_called_off(saved, position))
+
+    if saved.outcomes[position] is not :called_off { count_game(edit played, game) }
+  }
+}
+
+fn count_game(edit played: Map<Text, Int>, game: Game) {
+  claim has_counted(old played, played, [game])
+
+  for id in game.players() {
+    if edit played.get(id) is some(games) { games += 1 }
+  }
+}
+
+spec fn has_counted(before: Map<Text, Int>, after: Map<Text, Int>, games: [Game]) -> Bool {
+  (every id: Text { after.has(id) == before.has(id) }) and every id, count in after {
+    count == (before.get(id) else 0) + history.seats_in(games, id)
+  }
 }
 
 // ## Scores
