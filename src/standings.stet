@@ -1,9 +1,9 @@
 // The table, as a mixer's people see it.
 import fields
 import server/backend { User }
-import ./access
+import ./access { Viewer }
 import ./account
-import ./ranking
+import ./ranking { Tally }
 import ./state { State }
 
 // Someone who has no confirmed game has no `place` or `average` yet.
@@ -25,9 +25,24 @@ pub Standing is fields.Fields
 
 // The best comes first.
 export query list(user: User, db: State, mixer_id: Text) -> List<Standing> {
+  claim succeeds == access.belongs(db, user.id, mixer_id)
+  claim if succeeds and db.mixer_row(mixer_id) is some(found) {
+    everyone = ranking.tallies(db.players_of(mixer_id).keys(), db.rounds_of(mixer_id))
+    is_table_of(result, everyone, found.details.minimum_games)
+  }
+
   viewer = access.viewer(db, user, mixer_id)
+  table_of(
+    db,
+    viewer,
+    ranking.tallies(access.players(db, viewer).keys(), access.rounds(db, viewer)),
+  )
+}
+
+fn table_of(db: State, viewer: Viewer, everyone: [Tally]) -> List<Standing> {
+  claim is_table_of(result, everyone, viewer.mixer.details.minimum_games)
+
   minimum = viewer.mixer.details.minimum_games
-  everyone = ranking.tallies(access.players(db, viewer).keys(), access.rounds(db, viewer))
   holders = ranking.title_holders(everyone, minimum)
   standings = everyone.map(tally => Standing {
     player_id: tally.player_id,
@@ -43,5 +58,31 @@ export query list(user: User, db: State, mixer_id: Text) -> List<Standing> {
     holds_title: holders.has(tally),
   })
 
+  prove every i, tally in everyone { is_line_of(standings[i], tally, everyone, minimum) }
   standings.sorted_by(standing => standing.place else Int.max_value())
+}
+
+// It has one line for each player, in the order of their places. Those with no place come last.
+spec fn is_table_of(lines: [Standing], everyone: [Tally], minimum: Int) -> Bool {
+  lines.size == everyone.size
+    and (every tally in everyone {
+      any line in lines { is_line_of(line, tally, everyone, minimum) }
+    })
+    and every i in 1..lines.size {
+      if lines[i].place is some(place) { lines[i - 1].place is some(above) and above <= place }
+    }
+}
+
+spec fn is_line_of(line: Standing, tally: Tally, everyone: [Tally], minimum: Int) -> Bool {
+  line.player_id == tally.player_id
+    and line.games == tally.games
+    and line.wins == tally.wins
+    and line.scored == tally.scored
+    and line.conceded == tally.conceded
+    and line.games_needed == max(0, minimum - tally.games)
+    and line.holds_title == ranking.earns_title(tally, everyone, minimum)
+    and match line.place {
+      some(place) => tally.games > 0 and place == ranking.place_among(tally, everyone)
+      none => tally.games == 0
+    }
 }
