@@ -75,7 +75,8 @@ pub data Invitation {
 
 pub fn invitation(db: State, user: User, code: Str) -> Invitation {
   claim if succeeds {
-    db.mixers.find(it => it.code, join_code.plain(code)) is not none
+    db.mixer_row(result.mixer_id) is some(invited_to)
+      and join_code.plain(invited_to.code) == join_code.plain(code)
   }
 
   (mixer_id, stored) = db.mixers.find(it => it.code, join_code.plain(code))

@@ -94,6 +94,7 @@ export mutation delete(user: User, edit db: State, mixer_id: Text) {
 
   db.mixers.remove(mixer_id)
   _ = db.players.remove_range(:under(mixer_id))
+  _ = db.codes_given.remove_range(:under(mixer_id))
 }
 
 // The old code stops working, and those who have joined stay.

@@ -2,8 +2,10 @@
 import calls
 import fields
 import server/backend { User }
+import server/private_rows { Private }
 import ./access { Invitation }
 import ./account
+import ./join_code
 import ./mixer { Attendance, max_players }
 import ./state { State }
 
@@ -44,6 +46,7 @@ export mutation join(user: User, edit db: State, code: Text, attendance: Attenda
   }
 
   db.players.put((found.mixer_id, user.id), attendance)
+  db.codes_given.put((found.mixer_id, user.id), Private(user.id, join_code.plain(code)))
   found.mixer_id
 }
 
@@ -63,4 +66,5 @@ export mutation mark(
 export mutation remove(user: User, edit db: State, mixer_id: Text, player_id: Text) {
   key = access.player_to_change(db, access.viewer(db, user, mixer_id), player_id)
   db.players.remove(key)
+  db.codes_given.remove(key)
 }

@@ -26,6 +26,11 @@ pub type State {
   // By mixer and user.
   pub players: store.Table<(Text, Text), Attendance, store.InMemory, PlayerIndexes> = store.Table(),
 
+  // The code that each player gave when they joined, under the same key. A rule can't see a
+  // request, so this is how it knows that they had one. Those who joined before it was kept have no
+  // row.
+  pub codes_given: store.Table<(Text, Text), Private<Text>> = store.Table(),
+
   // By mixer and id. Later rounds have greater ids.
   pub rounds: store.Table<(Text, Text), Round> = store.Table(),
 
@@ -162,7 +167,7 @@ pub State is saved_state.Stored {
   // nothing is saved. `stet prove` shows that no mutation breaks one that has a `proved require`.
   fn rules(before: State, after: State, edit tx: saved_state.Tx) {
     // A new table won't compile until it's listed here, as a reminder to give it rules.
-    State { names: _, mixers: _, players: _, rounds: _, outcomes: _ } = after
+    State { names: _, mixers: _, players: _, codes_given: _, rounds: _, outcomes: _ } = after
 
     tx.guard_rule(
       "only staff can set someone else's name",
@@ -180,6 +185,12 @@ pub State is saved_state.Stored {
       store_rules.players_speak_for_themselves(before, after, tx.user_id),
     )
     proved require kept_players
+
+    kept_codes = tx.keeps_rule(
+      "joining takes the current code of a mixer that hasn't finished",
+      store_rules.joining_takes_code(before, after),
+    )
+    proved require kept_codes
 
     kept_rounds = tx.keeps_rule(
       "only the organizer draws a round or takes it back, and nobody edits one",

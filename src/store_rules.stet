@@ -3,6 +3,7 @@
 import server/private_rows { Private }
 import ./fairness
 import ./history { SavedRound }
+import ./join_code
 import ./mixer { Mixer }
 import ./round { Game, Round }
 import ./seating
@@ -23,6 +24,21 @@ pub fn players_speak_for_themselves(before: State, after: State, user_id: Str) -
   after.players.all_changes(before.players, ((mixer_id, player_id), old_row, _) => {
     player_id == user_id or (old_row is not none and organizes(before, mixer_id, user_id))
   })
+}
+
+// A player's code goes when they do, so that it can't be used to bring them back.
+pub fn joining_takes_code(before: State, after: State) -> Bool {
+  after.players.all_changes(before.players, (key, old_row, new_row) => {
+    if new_row is none { return not after.codes_given.has(key) }
+    if old_row is not none { return true }
+    found = saved_mixer(before, key.0) else return false
+    not found.is_finished and code_given(after, key) == join_code.plain(found.code)
+  })
+}
+
+fn code_given(db: State, key: (Text, Text)) -> Text? {
+  stored = try db.codes_given.get(key)
+  stored.read(private_rows.read_as(key.1))
 }
 
 // ## Rounds

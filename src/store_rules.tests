@@ -47,15 +47,46 @@ test "only its organizer changes a mixer" {
   expect broken_rule(sample, "ann", db => db.mixers.remove("m")) == rule
 }
 
+fn flo_joins(edit db: State, code: Text, mixer_id: Str = "m") {
+  db.players.put((mixer_id, "flo"), :present)
+  db.codes_given.put((mixer_id, "flo"), Private("flo", code))
+}
+
 test "people join by themselves, and only they or the organizer mark or remove them" {
   sample = sample_state()
   rule = "people join by themselves, and only they or the organizer mark or remove them"
-  expect broken_rule(sample, "flo", db => db.players.put(("m", "flo"), :present)) is none
+  expect broken_rule(sample, "flo", db => flo_joins(edit db, "OLGA")) is none
   expect broken_rule(sample, each("ann", "olga"), db => db.players.put(("m", "ann"), :resting))
     is none
-  expect broken_rule(sample, "olga", db => db.players.put(("m", "flo"), :present)) == rule
+  expect broken_rule(sample, "olga", db => flo_joins(edit db, "OLGA")) == rule
   expect broken_rule(sample, "bo", db => db.players.put(("m", "ann"), :resting)) == rule
   expect broken_rule(sample, "bo", db => db.players.remove(("m", "ann"))) == rule
+}
+
+test "joining takes the current code of a mixer that hasn't finished" {
+  var sample = sample_state()
+  sample.put_mixer("other", mixer_of("pat"))
+  rule = "joining takes the current code of a mixer that hasn't finished"
+  expect broken_rule(sample, "flo", db => db.players.put(("m", "flo"), :present)) == rule
+  expect broken_rule(sample, "flo", db => flo_joins(edit db, "PAT")) == rule
+  expect broken_rule(sample, "flo", db => flo_joins(edit db, "OLGA", mixer_id: "gone")) == rule
+
+  sample.put_mixer("m", Mixer { ..mixer_of("olga"), code: "NEW-CODE" })
+  expect broken_rule(sample, "flo", db => flo_joins(edit db, "OLGA")) == rule
+  expect broken_rule(sample, "flo", db => flo_joins(edit db, "NEWCODE")) is none
+
+  sample.put_mixer("m", Mixer { ..mixer_of("olga"), is_finished: true })
+  expect broken_rule(sample, "flo", db => flo_joins(edit db, "OLGA")) == rule
+}
+
+test "a player's code can't stay behind when they leave" {
+  var sample = sample_state()
+  flo_joins(edit sample, "OLGA")
+  expect broken_rule(sample, "flo", db => db.players.remove(("m", "flo")))
+    == "joining takes the current code of a mixer that hasn't finished"
+
+  // Ann joined before codes were kept.
+  expect broken_rule(sample, "ann", db => db.players.remove(("m", "ann"))) is none
 }
 
 // ## Rounds
