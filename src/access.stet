@@ -54,6 +54,10 @@ pub const has_finished = "This mixer has finished. Only its organizer can reopen
 
 // Returns a Viewer for each mixer that the user belongs to.
 pub fn memberships(db: State, user: User) -> List<Viewer> {
+  claim if succeeds {
+    every found in result { belongs(db, user.id, found.mixer_id) }
+  }
+
   var ids = db.players.all_with_key(it => it.user, user.id).keys().map(key => key.0)
   for id in db.mixers.all_with_key(it => it.organizer, user.id).keys() {
     if not db.players.has((id, user.id)) { ids.push(id) }

@@ -22,6 +22,8 @@ pub data Overview {
 }
 
 fn overview(db: State, viewer: Viewer) -> Overview {
+  claim result.id == viewer.mixer_id
+
   Overview {
     id: viewer.mixer_id,
     details: viewer.mixer.details,
@@ -37,6 +39,10 @@ fn overview(db: State, viewer: Viewer) -> Overview {
 
 // The latest day comes first.
 export query mine(user: User, db: State) -> List<Overview> {
+  claim if succeeds {
+    every shown in result { access.belongs(db, user.id, shown.id) }
+  }
+
   overviews = access.memberships(db, user).map(viewer => overview(db, viewer))
   overviews.sorted_by(it => it.details.day).reversed()
 }
@@ -102,9 +108,9 @@ export mutation replace_code(_user: User, mixer_id: Text) -> After<NewCode, ()> 
   After(NewCode { mixer_id, code: join_code.random() })
 }
 
-data NewCode { mixer_id: Text, code: Text }
+pub data NewCode { mixer_id: Text, code: Text }
 
-NewCode is backend.Change {
+pub NewCode is backend.Change {
   fn save(self, user: User, edit db: State, edit _tx: Tx) {
     viewer = access.organizer(db, user, @mixer_id)
     db.put_mixer(@mixer_id, Mixer { ..viewer.mixer, code: @code })

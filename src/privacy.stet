@@ -1,0 +1,90 @@
+// Proves that a mixer's id gets an outsider nothing. Nothing calls this code.
+import calls { CallError, Edit, Seen }
+import server/backend { Tx, User }
+import ./access
+import ./courts
+import ./draws
+import ./forecast
+import ./mixer { Attendance, CourtName, Details }
+import ./mixers { NewCode }
+import ./roster
+import ./round { GameId }
+import ./schedule { Status }
+import ./scores
+import ./scoring { Score }
+import ./standings
+import ./state { State }
+
+// Each export that takes a mixer's id, with its other arguments. Add a case for each new one.
+pub type Call =
+  | overview
+  | players
+  | rounds
+  | current_round
+  | next_round
+  | standings
+  | update(Edit<Details>)
+  | set_finished(Bool)
+  | delete
+  | replace_code(Text)
+  | add_court(CourtName)
+  | set_court_open(name: Text, is_open: Bool)
+  | remove_court(Text)
+  | mark(player_id: Text, attendance: Attendance)
+  | remove_player(Text)
+  | draw(Int)
+  | take_back
+  | report(replacing: Score?, score: Score)
+  | confirm(Seen<Score>)
+  | call_off(Seen<Status>)
+  | reopen(Seen<Status>)
+
+// Whatever is in the mixer, and whether or not it exists, an outsider gets the same refusal. `id`
+// names the mixer, and the round and the game for the calls that take those.
+pub fn outsider_learns_nothing(
+  edit db: State,
+  edit tx: Tx,
+  user: User,
+  id: GameId,
+  call: Call,
+) -> ProofOnly<Bool> fails nothing {
+  claim result
+
+  before = copy db
+  make_call(edit db, edit tx, user, id, call) catch refusal {
+    same_for_all = calls.not_found("That mixer doesn't exist, or you aren't in it.")
+    return proof_only(
+      access.belongs(before, user.id, id.mixer_id)
+        or (refusal is CallError(sent) and identical(sent, same_for_all))
+    )
+  }
+
+  proof_only(access.belongs(before, user.id, id.mixer_id))
+}
+
+fn make_call(edit db: State, edit tx: Tx, user: User, id: GameId, call: Call) {
+  mixer_id = id.mixer_id
+  match call {
+    :overview => _ = mixers.one(user, db, mixer_id)
+    :players => _ = roster.list(user, db, mixer_id)
+    :rounds => _ = schedule.rounds(user, db, mixer_id)
+    :current_round => _ = schedule.current(user, db, mixer_id)
+    :next_round => _ = forecast.next_round(user, db, mixer_id)
+    :standings => _ = standings.list(user, db, mixer_id)
+    :update(change) => _ = mixers.update(user, edit db, mixer_id, change)
+    :set_finished(is_finished) => mixers.set_finished(user, edit db, mixer_id, is_finished)
+    :delete => mixers.delete(user, edit db, mixer_id)
+    :replace_code(code) => NewCode { mixer_id, code }.save(user, edit db, edit tx)
+    :add_court(name) => courts.add(user, edit db, mixer_id, name)
+    :set_court_open(name, is_open) => courts.set_open(user, edit db, mixer_id, name, is_open)
+    :remove_court(name) => courts.remove(user, edit db, mixer_id, name)
+    :mark(player_id, attendance) => roster.mark(user, edit db, mixer_id, player_id, attendance)
+    :remove_player(player_id) => roster.remove(user, edit db, mixer_id, player_id)
+    :draw(number) => draws.draw(user, edit db, edit tx, mixer_id, number)
+    :take_back => draws.take_back(user, edit db, mixer_id, id.round_id)
+    :report(replacing, score) => scores.report(user, edit db, id, replacing, score)
+    :confirm(seen) => scores.confirm(user, edit db, id, seen)
+    :call_off(seen) => scores.call_off(user, edit db, id, seen)
+    :reopen(seen) => scores.reopen(user, edit db, id, seen)
+  }
+}
