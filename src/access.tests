@@ -1,4 +1,4 @@
-import calls { Seen }
+import calls { Edit, Seen }
 import server/access_test { Customer }
 import server/scenarios { TestClient, anonymous }
 import server/two_worlds
@@ -39,6 +39,11 @@ test "only staff can tell what a member's email address is" with scenarios {
       () => admin.post_call(Server.people.invite("Ann", "ann@example.com", :member)),
       () => admin.post_call(Server.people.invite("Ann", "amy@example.com", :member)),
     )
+
+    // The test can't make up arguments for the last two of these.
+    id = bo.send(Server.mixers.host(friday(), 1))
+    _ = bo.send(Server.roster.join(bo.send(Server.mixers.one(id)).code, :present))
+    _ = bo.send(Server.mixers.update(id, Edit.of(friday(), friday())))
   })
 }
 

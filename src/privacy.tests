@@ -1,0 +1,54 @@
+// This plays a scene twice, changing only what's in a mixer, and fails if an outsider is sent
+// anything different. Unlike the proof, it finds each export by itself, so it covers new ones too.
+import server/scenarios { Reply, TestClient, anonymous }
+import server/two_worlds
+import ./account { joined, signed_in }
+import ./club { Club, club_of, five }
+import ./main { play }
+import ./mixers { friday }
+import ./scores { score }
+import ./reset
+
+with scenarios
+
+// Changes each kind of thing that an invitation doesn't show.
+fn play_on(club: Club, first: GameId) -> Reply {
+  club.person("bo").send(Server.scores.confirm(first, Seen.of(score(11, 7))))
+  club.olga.send(Server.courts.add(club.id, "Hidden Hollow"))
+  club.olga.send(Server.scores.call_off(club.draw().games[0].id, Seen.of(Status.in_play)))
+  club.mark("cy", :resting)
+  club.olga.post_call(Server.roster.remove(club.id, club.id_of("di")))
+}
+
+// These are writes whose arguments the test can't make up. The code is the one that's been
+// replaced.
+fn pry(outsider: TestClient, club: Club, first: GameId) {
+  settled = Status.confirmed(score(11, 7), "ann", "bo")
+  _ = outsider.post_call(Server.roster.join(club.code, :present))
+  _ = outsider.post_call(Server.mixers.update(club.id, Edit.of(friday(), friday())))
+  _ = outsider.post_call(Server.draws.draw(club.id, 2))
+  _ = outsider.post_call(Server.scores.confirm(first, Seen.of(score(11, 7))))
+  _ = outsider.post_call(Server.scores.reopen(first, Seen.of(settled)))
+  _ = outsider.post_call(Server.account.rename(Edit.of("mal", "di")))
+}
+
+// After the scene, the outsiders are handed all that Olga has seen, even the new code. That's meant
+// to show them the details and let them join, so those two are left out.
+test "a stranger, a removed player and the admin can't tell what happens in a mixer" {
+  set_time_limit(10m)
+  two_worlds.run(
+    play,
+    worlds => {
+      club = club_of(five)
+      first = club.draw().games[0].id
+      club.person("ann").send(Server.scores.report(first, none, score(11, 7)))
+      club.olga.send(Server.roster.remove(club.id, club.id_of("ed")))
+      club.olga.send(Server.mixers.replace_code(club.id))
+      outsiders = [joined("mal"), club.person("ed"), signed_in("admin"), anonymous()]
+      _ = worlds.secretly(owner: club.olga, outsiders: outsiders, () => play_on(club, first))
+
+      for outsider in outsiders { pry(outsider, club, first) }
+    },
+    except: ["POST /_calls/roster/join"],
+  )
+}
