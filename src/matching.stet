@@ -3,22 +3,26 @@
 
 pub type Pair = (Int, Int)
 
-// This is enough to try every way of pairing twelve items, and it takes a few milliseconds.
+// Up to this many items, which covers an ordinary night, the search always runs to its end.
+const max_exact_items = 24
+
+// With more items, it stops after this many steps, which take a few milliseconds.
 const max_steps = 100_000
 
 // Returns as many pairs as `start` has, and keeps `start` unless something is cheaper. The items
 // below `required` have to be paired, as they are in `start`. Of the others, it tries the earlier
 // ones first.
 //
-// The answer is the cheapest there is, unless the search runs out of steps. Even then, no two pairs
-// could save anything by trading members.
+// For up to `max_exact_items`, the answer is the cheapest there is. With more, the search may run
+// out of steps, but no two pairs could then save anything by trading members.
 pub fn improve(start: [Pair], costs: [List<Int>], required: Int) -> List<Pair> {
+  avoidable = avoidable_costs(costs, required)
   var search = Search {
-    choices: List.filled_by(costs.size, item => choices_for(item, costs)),
+    choices: List.filled_by(costs.size, item => choices_for(item, avoidable)),
     required,
     is_taken: List.filled(costs.size, false),
     best: start.list(),
-    best_cost: total_cost(start, costs),
+    best_cost: total_cost(start, avoidable),
   }
 
   search.extend(0, cost: 0, room: 2 * start.size - required)
@@ -31,6 +35,26 @@ pub fn improve(start: [Pair], costs: [List<Int>], required: Int) -> List<Pair> {
 }
 
 pub fn total_cost(pairs: [Pair], costs: [List<Int>]) -> Int { pairs.sum(((a, b)) => costs[a][b]) }
+
+// Takes off what every answer has to pay, so that the search can drop a poor one sooner. That's the
+// cheapest pair's cost for each pair, and then the least that's left for each required item.
+fn avoidable_costs(costs: [List<Int>], required: Int) -> List<List<Int>> {
+  floor = List.filled_by(costs.size, item => least_for(item, costs)).min() else 0
+  var left = costs.map(row => row.map(cost => cost - floor))
+  for item in 0..required {
+    least = least_for(item, left)
+    for other in 0..left.size {
+      left[item][other] -= least
+      left[other][item] -= least
+    }
+  }
+
+  left
+}
+
+fn least_for(item: Int, costs: [List<Int>]) -> Int {
+  (costs[item][..item] + costs[item][item + 1..]).min() else 0
+}
 
 data Choice { item: Int, cost: Int }
 
@@ -52,7 +76,11 @@ type Search {
   best: List<Pair>,
   best_cost: Int,
   steps: Int = 0,
+  cheapest_to: Map<Position, Int> = Map(),
 }
+
+// All that the rest of a search depends on. `left` has a bit for each item that's still free.
+data Position { left: Int, room: Int }
 
 // Tries each way of going on from `item`, and drops a way once it costs as much as the best one so
 // far. `room` is how many more items may be paired that aren't required.
@@ -65,7 +93,11 @@ fn Search.extend(edit self, item: Int, cost: Int, room: Int) {
 
   if item == @choices.size or @steps == max_steps { return }
   if @is_taken[item] { return @extend(item + 1, cost, room) }
-  @steps += 1
+  if @choices.size > max_exact_items {
+    @steps += 1
+  } else if not @record_if_cheapest(item, cost, room) {
+    return
+  }
 
   for position in 0..@choices[item].size {
     choice = @choices[item][position]
@@ -81,6 +113,20 @@ fn Search.extend(edit self, item: Int, cost: Int, room: Int) {
   }
 
   if item >= @required and cost < @best_cost { @extend(item + 1, cost, room) }
+}
+
+// Many ways of pairing the earlier items leave the same ones free. This returns false if the search
+// has already gone on from here at no greater cost.
+fn Search.record_if_cheapest(edit self, item: Int, cost: Int, room: Int) -> Bool {
+  var left = 0
+  for later in item..@is_taken.size {
+    if not @is_taken[later] { left |= 1 << later }
+  }
+
+  edit cheapest = @cheapest_to.get_or_insert(Position { left, room }, Int.max_value())
+  if cheapest <= cost { return false }
+  cheapest = cost
+  true
 }
 
 // Makes each trade between two pairs that saves something, and returns whether there was one.

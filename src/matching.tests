@@ -57,6 +57,18 @@ test "it finds the cheapest pairs" (
   expect pairs.sum(((a, b)) => costs[a][b]) == least_cost(costs, pair_count, required)
 }
 
+test "it finds the cheapest pairs when some items cost more, whoever they go with" (
+  required: Small,
+  seed: Int,
+) {
+  var rng = random.new(seed)
+  (extra, base) = (List.filled_by(10, _ => rng.below(4)), random_costs(10, seed))
+  costs = List.filled_by(10, a => List.filled_by(10, b => base[a][b] + extra[a] + extra[b]))
+  pair_count = max(3, required.ceil_div(2))
+  pairs = improve(neighbors(pair_count), costs, required)
+  expect pairs.sum(((a, b)) => costs[a][b]) == least_cost(costs, pair_count, required)
+}
+
 test "it keeps the start when nothing is cheaper" {
   expect improve([(0, 3), (2, 1)], List.filled(5, List.filled(5, 1)), 0) == [(0, 3), (2, 1)]
 }

@@ -1,5 +1,7 @@
 import random
+import ./history { SavedRound }
 import ./round { Round }
+import ./scoring { Outcome }
 
 fn names(count: Int) -> List<Text> { List.filled_by(count, i => "p{i}") }
 
@@ -84,4 +86,117 @@ test "someone who has played more isn't proposed, even as the only new partner" 
   for _ in 0..3 { _ = play_round(["a", "b", "c", "d"], 1, edit past) }
   for _ in 0..4 { _ = play_round(["e", "f", "g", "h"], 1, edit past) }
   expect propose(["a", "b", "c", "d", "e"], 1, past).sorted() == ["a", "b", "c", "d"]
+}
+
+// ## A model of the whole draw
+// This one chooses the seats too, and does its own counting. Players go by their place in
+// `present`.
+
+// `repeats` is none for two who were partners in the latest round. Anyone with fewer games than
+// `cutoff` has to play, and anyone with more has to sit out.
+data Model {
+  games: List<Int>,
+  cutoff: Int,
+  repeats: List<List<Int?>>,
+  known: Map<Int, Int?> = Map(),
+}
+
+fn model_of(present: [Text], seats: Int, rounds: [SavedRound]) -> Model {
+  var played = List<Team>()
+  for saved in rounds {
+    for i, game in saved.drawn.games {
+      if saved.outcomes[i] is not :called_off { played.extend([game.home, game.away]) }
+    }
+  }
+
+  latest = teams_in(rounds.last_items(1).map(saved => saved.drawn))
+  games = present.map(id => played.count(team => team.has(id)))
+  times = present.map(a => {
+    own = played.filter(team => team.has(a))
+    present.map(b => if latest.any(team => team.has(a) and team.has(b)) {
+      none
+    } else {
+      some(own.count(team => team.has(b)))
+    })
+  })
+
+  Model { games, cutoff: games.sorted()[seats - 1], repeats: times }
+}
+
+// The fewest earlier partnerships in any fair choice of `teams` teams from the players in the bits
+// of `free`.
+fn Model.fewest(edit self, free: Int, teams: Int) -> Int? {
+  if free == 0 {
+    return if teams == 0 { 0 } else { none }
+  }
+
+  key = free * 100 + teams
+  if @known.get(key) is some(answer) { return answer }
+
+  var first = 0
+  while (free >> first) & 1 == 0 { first += 1 }
+  others = free - (1 << first)
+  var best = if @games[first] >= @cutoff { @fewest(others, teams) } else { none }
+  for second in first + 1..@games.size {
+    if teams == 0 or (others >> second) & 1 == 0 or max(@games[first], @games[second]) > @cutoff {
+      continue
+    }
+
+    here = @repeats[first][second] else continue
+    rest = @fewest(others - (1 << second), teams - 1) else continue
+    best = min(here + rest, best else Int.max_value())
+  }
+
+  @known[key] = best
+  best
+}
+
+fn check_against_model(drawn: Round, present: [Text], courts: Int, earlier: [SavedRound]) {
+  teams = 2 * min(courts, present.size / 4)
+  var model = model_of(present, 2 * teams, earlier)
+  total = drawn.teams().sum(team => {
+    (a, b) = (present.find(team.first) else never, present.find(team.second) else never)
+    model.repeats[a][b] else panic("they kept a partner")
+  })
+
+  expect model.fewest((1 << present.size) - 1, teams) == total
+}
+
+// Up to two people rest in each round, and some games are called off. The model is slow for a large
+// group, so it starts at the round numbered `check_from`.
+fn check_evening(players: Int, courts: Size, rounds: Int, seed: Int, check_from: Int = 1) {
+  var rng = random.new(seed), earlier = List<SavedRound>()
+  for number in 1..=rounds {
+    resting = rng.sample(names(players), rng.below(3))
+    present = names(players).filter(id => not resting.has(id))
+    past = History(earlier)
+    drawn = seating.seat(past.games_by(present), names(courts), propose(present, courts, past))
+    if number >= check_from { check_against_model(drawn, present, courts, earlier) }
+    outcomes = drawn.games.map(_ => if rng.chance(0.1) { Outcome.called_off } else { :in_play })
+    earlier.push(SavedRound { id: "", number, drawn, outcomes })
+  }
+}
+
+type Players = Int where 6 <= it <= 14
+type Courts = Int where 1 <= it <= 3
+
+test "no fair choice of seats and partners has fewer repeats" (
+  players: Players,
+  courts: Courts,
+  seed: Int,
+) {
+  set_time_limit(2m)
+  check_evening(players, courts, 20, seed)
+}
+
+// A search that stopped after 100,000 steps missed the best in the last round of each of these.
+test "late in a long evening of up to 24 players, the draw is still the best" {
+  set_time_limit(2m)
+  (players, rounds, seed) = each((17, 22, 16), (20, 23, 9), (24, 23, 5), (24, 26, 3))
+  check_evening(players, players / 4, rounds, seed, check_from: rounds - 1)
+}
+
+test "with far more players than seats, the draw picks those who make the fewest repeats" {
+  set_time_limit(2m)
+  check_evening(each(19, 24), each(2, 4), 60, seed: 1, check_from: 55)
 }

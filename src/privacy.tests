@@ -7,7 +7,6 @@ import ./club { Club, club_of, five }
 import ./main { play }
 import ./mixers { friday }
 import ./scores { score }
-import ./reset
 
 with scenarios
 
