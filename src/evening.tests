@@ -1,83 +1,376 @@
-// Plays random evenings through the server, and keeps a score sheet of its own to compare with. The
-// sheet shares no code with the server.
-import calls { Seen }
+// Plays random evenings through the server. A score sheet says whether each step should be taken or
+// refused, and what the schedule and the table should then show.
+import calls { Edit, ExportCall, Seen }
 import random { Rng }
-import server/scenarios
+import server/scenarios { Reply, TestClient, kill, start }
 import ./club { Club, club_of }
 import ./main { play }
-import ./schedule { ShownGame, ShownRound }
+import ./mixer { Attendance, Details }
+import ./mixers { friday }
+import ./schedule { ShownGame, ShownRound, Status }
 import ./scores { score }
+import ./scoring { Score }
+import ./sheet { Entry, Line, Sheet }
+import ./roster
+import ./forecast
 import ./standings
+import ./draws
+import ./courts
 
-data Line { is_present: Bool = true, turns: Int = 0, margins: List<Int> = [] }
+with scenarios
 
-const names: [Str] = ["ann", "bo", "cy", "di", "ed", "flo", "gus", "hal", "ida", "jo", "kim"]
+const names: [Str] = [
+  "ann", "bo", "cy", "di", "ed", "flo", "gus", "hal", "ida", "jo", "kim", "lu", "max", "ned",
+]
 
-test "over a random evening, every draw is fair and the table adds up" with scenarios {
-  set_time_limit(2m)
+table Step    | weight: F64 {
+  draw        | 6.0
+  take_back   | 4.0
+  report      | 36.0
+  confirm     | 22.0
+  call_off    | 4.0
+  reopen      | 4.0
+  mark        | 10.0
+  leave       | 4.0
+  rejoin      | 5.0
+  set_court   | 5.0
+  set_minimum | 2.0
+  finish      | 2.0
+  restart     | 0.5
+}
+
+test "over a random evening, the server agrees with a score sheet" (seed: Int) {
+  set_time_limit(5m)
   play(() => {
-    club = club_of(names)
-    var rng = random.new(each(1..=4)), sheet = Map.of(names, name => (Text(name), Line {}))
-    for _ in 0..14 {
-      resting = rng.sample(names, rng.below(6))
-      for name in names {
-        line_of(edit sheet, name).is_present = not resting.has(name)
-        club.mark(name, if resting.has(name) { :resting } else { :present })
-      }
-
-      drawn = club.draw()
-      check_draw(drawn, sheet)
-      for game in drawn.games { play_out(club, game, edit rng, edit sheet) }
-    }
-
-    check_table(club, sheet)
+    var evening = begin_evening(seed)
+    for _ in 0..120 { evening.play_step() }
   })
 }
 
-fn line_of(edit sheet: Map<Text, Line>, name: Str) -> edit Line { sheet.get(name) else never }
+test "they agree over a long evening, in which each kind of step is both taken and refused" {
+  set_time_limit(5m)
+  seed = each(1..=4)
+  play(() => {
+    var evening = begin_evening(seed)
+    for _ in 0..2000 {
+      if evening.has_seen_everything() { break }
+      evening.play_step()
+    }
 
-fn check_draw(drawn: ShownRound, sheet: Map<Text, Line>) {
-  seated = drawn.games.flat_map(game => game.home + game.away).map(player => player.name)
-  present = sheet.filter((_, line) => line.is_present)
-  playing = present.filter((name, _) => seated.has(name))
-  waiting = present.filter((name, _) => not seated.has(name))
-  expect seated.size == playing.size and seated.size == min(8, present.size / 4 * 4)
-  expect waiting.all((_, out) => playing.all((_, on_court) => on_court.turns <= out.turns))
-  expect drawn.bench.map(player => player.name).sorted() == waiting.keys()
+    expect evening.has_seen_everything()
+  })
 }
 
-// Most games are confirmed. The rest are called off, never reported or never confirmed.
-fn play_out(club: Club, game: ShownGame, edit rng: Rng, edit sheet: Map<Text, Line>) {
-  if rng.chance(0.15) {
-    return club.olga.send(Server.scores.call_off(game.id, Seen.of(game.status)))
+// Apart from `taken`, these are the kinds of refusal.
+type Answer = taken | not_found | forbidden | invalid
+
+data Evening {
+  club: Club,
+  sheet: Sheet,
+  rng: Rng,
+  answers: Set<(Step, Answer)> = Set(),
+  disputes: Int = 0,
+}
+
+fn begin_evening(seed: Int) -> Evening {
+  blank = Sheet {
+    players: Map.of(names, name => (Text(name), Attendance.present)),
+    is_open: Map.of([1, 2, 3], number => ("Court {number}", true)),
+    minimum: 2,
   }
 
-  for player in game.home + game.away { line_of(edit sheet, player.name).turns += 1 }
-  if rng.chance(0.1) { return }
+  Evening { club: club_of(names, courts: 3), sheet: blank, rng: random.new(seed) }
+}
 
-  final = if rng.chance(0.5) { score(11, rng.below(10)) } else { score(rng.below(10), 11) }
-  club.person(game.away[rng.below(2)].name).send(Server.scores.report(game.id, none, final))
-  if rng.chance(0.15) { return }
+fn Evening.has_seen_everything(self) -> Bool {
+  refusals = [Answer.not_found, :forbidden, :invalid]
+  Step.all.all(step => @answers.has((step, :taken)))
+    and Step.all.all(
+      step => step is :restart or refusals.any(refusal => @answers.has((step, refusal)))
+    )
+    and @disputes > 0
+    and @sheet.rounds.size >= 14
+    and @sheet.lines(names).any(line => line.holds_title)
+}
 
-  club.person(game.home[rng.below(2)].name).send(Server.scores.confirm(game.id, Seen.of(final)))
-  for player in game.home {
-    line_of(edit sheet, player.name).margins.push(final.home - final.away)
+fn Evening.play_step(edit self) {
+  step = @choose_step()
+  if step is :mark | :leave and @sheet.players.size == 0 { return }
+  if step is :take_back | :report | :confirm | :call_off | :reopen and @sheet.rounds.is_empty() {
+    return
   }
 
-  for player in game.away {
-    line_of(edit sheet, player.name).margins.push(final.away - final.home)
+  answer = @take_step(step)
+  _ = @answers.add((step, answer))
+  @check_screens()
+}
+
+// A finished mixer is soon reopened, since it refuses nearly everything.
+fn Evening.choose_step(edit self) -> Step {
+  if @sheet.is_finished and @rng.chance(0.2) { return :finish }
+  if @sheet.is_finished { return Step.all[@rng.below(Step.all.size)] }
+  Step.all[@rng.weighted(Step.all.map(step => step.weight)) else never]
+}
+
+fn Evening.take_step(edit self, step: Step) -> Answer {
+  match step {
+    :draw => @draw()
+    :mark => @mark()
+    :leave => @leave()
+    :rejoin => @rejoin()
+    :set_court => @set_court()
+    :set_minimum => @set_minimum()
+    :finish => @finish()
+    :restart => {
+      kill()
+      start([])
+      :taken
+    }
+    :take_back => @take_back()
+    :report => @report()
+    :confirm => @confirm()
+    :call_off => @call_off()
+    :reopen => @reopen()
   }
 }
 
-fn check_table(club: Club, sheet: Map<Text, Line>) {
-  rows = club.olga.send(Server.standings.list(club.id))
-  expect rows.size == names.size
-  var previous = 99.0
-  for row in rows {
-    margins = (sheet.get(row.name) else never).margins
-    average = F64(margins.sum()) / F64(margins.size)
-    expect row.games == margins.size and row.wins == margins.count(margin => margin > 0)
-    expect row.average == average and average <= previous
-    previous = average
+// ## Who acts, and what they should be told
+
+fn Evening.one_of<T: Copy>(edit self, choices: [T]) -> T { choices[@rng.below(choices.size)] }
+
+// Now and then it's someone else, who may have no right to.
+fn Evening.usually(edit self, name: Str) -> Text {
+  if @rng.chance(0.9) { name } else { @one_of(names + ["olga"]) }
+}
+
+// This is mostly a recent game that still needs a score.
+fn Evening.some_game(edit self) -> Entry {
+  games = @sheet.games()
+  unsettled = games.filter(game => game.status is :in_play | :reported(_, _))
+  if unsettled.is_empty() or @rng.chance(0.2) {
+    @one_of(games)
+  } else {
+    @one_of(unsettled.last_items(3))
   }
+}
+
+fn Evening.due(self, actor: Str, is_theirs: Bool = true, is_valid: Bool = true) -> Answer {
+  if actor != "olga" and not @sheet.players.has(actor) { return :not_found }
+  if not is_theirs { return :forbidden }
+  if is_valid { :taken } else { :invalid }
+}
+
+fn expect_answer(reply: Reply, due: Answer) -> Answer {
+  expect (if reply.status() == 200 { "taken" } else { reply.text_at("kind") }) == due.name
+  due
+}
+
+// Sends a call that's only for the organizer, and only until the mixer is finished.
+fn Evening.organize<T: Owned>(edit self, call: ExportCall<T>, is_valid: Bool = true) -> Answer {
+  actor = @usually("olga")
+  due = @due(actor, is_theirs: actor == "olga", is_valid: is_valid and not @sheet.is_finished)
+  expect_answer(@club.person(actor).post_call(call), due)
+}
+
+// ## Rounds
+
+fn Evening.draw(edit self) -> Answer {
+  number = @sheet.rounds.size + 1
+  is_valid = @sheet.present().size >= 4 and @sheet.open_courts().size > 0 and number <= 60
+  answer = @organize(Server.draws.draw(@club.id, number), is_valid: is_valid)
+  if answer is :taken {
+    drawn = @club.olga.send(Server.schedule.current(@club.id)).latest else never
+    check_draw(drawn, @sheet)
+    @sheet.rounds.push(drawn.games.map(game => Entry { ..entry_of(game), status: :in_play }))
+  }
+
+  answer
+}
+
+fn Evening.take_back(edit self) -> Answer {
+  latest = @sheet.rounds.size - 1
+  chosen = if @rng.chance(0.8) { latest } else { @rng.below(latest + 1) }
+  games = copy @sheet.rounds[chosen]
+  is_valid = chosen == latest and games.all(game => game.status is :in_play | :called_off)
+  answer = @organize(Server.draws.take_back(@club.id, games[0].id.round_id), is_valid: is_valid)
+  if answer is :taken { _ = @sheet.rounds.pop() }
+  answer
+}
+
+// ## Scores
+
+fn shown_score(status: Status) -> Score? {
+  if status is :reported(shown, _) | :confirmed(shown, _, _) { shown } else { none }
+}
+
+// There are few scores to choose from, so that reports often agree, and players are often level.
+fn Evening.report(edit self) -> Answer {
+  game = @some_game()
+  actor = @usually(@one_of(game.home + game.away))
+  final = @one_of([score(11, 9), score(9, 11), score(11, 5), score(9, 15)])
+  is_valid =
+    not @sheet.is_finished and game.has(actor) and game.status is :in_play | :reported(_, _)
+  reply =
+    @club.person(actor).post_call(Server.scores.report(game.id, shown_score(game.status), final))
+  answer = expect_answer(reply, @due(actor, is_valid: is_valid))
+  if answer is not :taken { return answer }
+
+  @sheet.set_status(game.id, :reported(final, actor))
+  if game.status is :reported(theirs, reporter) and game.faces(reporter, actor) {
+    if theirs == final {
+      @sheet.set_status(game.id, :confirmed(final, reporter, actor))
+    } else {
+      @disputes += 1
+    }
+  }
+
+  answer
+}
+
+fn Evening.confirm(edit self) -> Answer {
+  game = @some_game()
+  actor = @usually(@one_of(game.home + game.away))
+  is_valid = not @sheet.is_finished and game.status is :reported(_, by) and game.faces(by, actor)
+  seen = Seen.of(shown_score(game.status) else score(11, 9))
+  reply = @club.person(actor).post_call(Server.scores.confirm(game.id, seen))
+  answer = expect_answer(reply, @due(actor, is_valid: is_valid))
+  if answer is :taken and game.status is :reported(final, reporter) {
+    @sheet.set_status(game.id, :confirmed(final, reporter, actor))
+  }
+
+  answer
+}
+
+fn Evening.call_off(edit self) -> Answer {
+  game = @some_game()
+  answer = @organize(
+    Server.scores.call_off(game.id, Seen.of(game.status)),
+    is_valid: game.status is not :confirmed(_, _, _),
+  )
+  if answer is :taken { @sheet.set_status(game.id, :called_off) }
+  answer
+}
+
+fn Evening.reopen(edit self) -> Answer {
+  game = @one_of(@sheet.games().last_items(8))
+  answer = @organize(Server.scores.reopen(game.id, Seen.of(game.status)))
+  if answer is :taken { @sheet.set_status(game.id, :in_play) }
+  answer
+}
+
+// ## Coming and going
+
+fn Evening.some_player(edit self) -> Text { @one_of(@sheet.players.keys()) }
+
+fn Evening.mark(edit self) -> Answer {
+  name = @some_player()
+  actor = @usually(@one_of([name, "olga"]))
+  attendance = if @rng.chance(0.75) { Attendance.present } else { :resting }
+  reply = @club.person(actor).post_call(Server.roster.mark(@club.id, @club.id_of(name), attendance))
+  is_theirs = actor == name or actor == "olga" or @sheet.is_finished
+  answer = expect_answer(reply, @due(actor, is_theirs: is_theirs, is_valid: not @sheet.is_finished))
+  if answer is :taken { @sheet.players[name] = attendance }
+  answer
+}
+
+fn Evening.leave(edit self) -> Answer {
+  name = @some_player()
+  actor = @usually(@one_of([name, "olga"]))
+  reply = @club.person(actor).post_call(Server.roster.remove(@club.id, @club.id_of(name)))
+  answer = expect_answer(reply, @due(actor, is_theirs: actor == name or actor == "olga"))
+  if answer is :taken { _ = @sheet.players.swap_remove(name) }
+  answer
+}
+
+fn Evening.rejoin(edit self) -> Answer {
+  gone = names.filter(name => not @sheet.players.has(name))
+  name = @one_of(if gone.is_empty() { names } else { gone })
+  reply = @club.person(name).post_call(Server.roster.join(@club.code, :present))
+  answer =
+    expect_answer(reply, if gone.has(name) and @sheet.is_finished { :invalid } else { :taken })
+  if answer is :taken and gone.has(name) { @sheet.players[name] = :present }
+  answer
+}
+
+// ## The organizer's settings
+
+fn Evening.set_court(edit self) -> Answer {
+  (court, is_open) = (@one_of(@sheet.is_open.keys()), @rng.chance(0.7))
+  answer = @organize(Server.courts.set_open(@club.id, court, is_open))
+  if answer is :taken { @sheet.is_open[court] = is_open }
+  answer
+}
+
+fn Evening.set_minimum(edit self) -> Answer {
+  minimum = 1 + @rng.below(6)
+  change = Edit.of(
+    Details { ..friday(), minimum_games: @sheet.minimum },
+    Details { ..friday(), minimum_games: minimum },
+  )
+  answer = @organize(Server.mixers.update(@club.id, change))
+  if answer is :taken { @sheet.minimum = minimum }
+  answer
+}
+
+// This reopens a mixer that has finished.
+fn Evening.finish(edit self) -> Answer {
+  actor = @usually("olga")
+  reply =
+    @club.person(actor).post_call(Server.mixers.set_finished(@club.id, not @sheet.is_finished))
+  answer = expect_answer(reply, @due(actor, is_theirs: actor == "olga"))
+  if answer is :taken { @sheet.is_finished = not @sheet.is_finished }
+  answer
+}
+
+// ## What the server shows
+
+fn entry_of(game: ShownGame) -> Entry {
+  Entry {
+    id: game.id,
+    home: game.home.map(it => it.name),
+    away: game.away.map(it => it.name),
+    status: game.status,
+  }
+}
+
+fn check_draw(drawn: ShownRound, before: Sheet) {
+  (games, present) = (drawn.games.map(entry_of), before.present())
+  seated = games.flat_map(game => game.home + game.away)
+  waiting = drawn.bench.map(player => player.name)
+  expect (seated + waiting).sorted() == present
+  expect waiting.all(out => seated.all(name => before.turns(name) <= before.turns(out)))
+
+  open = before.open_courts()
+  expect drawn.games.map(game => game.court) == open[..min(open.size, present.size / 4)]
+
+  last_teams = before.rounds.last_items(1).flat_map(last => teams_in(last))
+  expect teams_in(games).all(team => not last_teams.has(team))
+}
+
+fn teams_in(games: [Entry]) -> List<List<Text>> {
+  games.flat_map(game => [game.home.sorted(), game.away.sorted()])
+}
+
+fn Evening.check_screens(self) {
+  expect @club.rounds().map(drawn => drawn.games.map(entry_of)) == @sheet.rounds
+
+  line = @club.olga.send(Server.forecast.next_round(@club.id)).line
+  expect line.map(place => (place.person.name, place.games)).sorted()
+    == @sheet.present().map(name => (name, @sheet.turns(name)))
+
+  rows = @club.olga.send(Server.standings.list(@club.id))
+  shown = rows.map(row => Line {
+    name: row.name,
+    games: row.games,
+    wins: row.wins,
+    scored: row.scored,
+    conceded: row.conceded,
+    place: row.place,
+    holds_title: row.holds_title,
+  })
+
+  expect shown.sorted_by(it => it.name) == @sheet.lines(names)
+  expect shown == shown.sorted_by(it => it.place else 99)
+  expect rows.map(row => row.average)
+    == shown.map(it => if it.games > 0 { some(it.average()) } else { none })
 }

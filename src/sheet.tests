@@ -1,0 +1,80 @@
+// A score sheet for one mixer, kept as someone with a pencil would keep it. It's written from NOTES.md,
+// and shares none of the server's logic. People go by their names.
+import ./mixer { Attendance }
+import ./round { GameId }
+import ./schedule { Status }
+
+pub data Entry { id: GameId, home: List<Text>, away: List<Text>, status: Status = :in_play }
+
+pub fn Entry.has(self, name: Str) -> Bool { @home.has(name) or @away.has(name) }
+
+pub fn Entry.faces(self, one: Str, other: Str) -> Bool {
+  @has(one) and @has(other) and @home.has(one) != @home.has(other)
+}
+
+pub data Sheet {
+  players: Map<Text, Attendance>,
+  is_open: Map<Text, Bool>,  // by court
+  minimum: Int,
+  is_finished: Bool = false,
+  rounds: List<List<Entry>> = [],
+}
+
+pub fn Sheet.games(self) -> List<Entry> { @rounds.flat_map(games => games) }
+
+pub fn Sheet.present(self) -> List<Text> {
+  @players.filter((_, attendance) => attendance is :present).keys().sorted()
+}
+
+pub fn Sheet.open_courts(self) -> List<Text> { @is_open.filter((_, is_open) => is_open).keys() }
+
+pub fn Sheet.turns(self, name: Str) -> Int {
+  @games().count(game => game.has(name) and game.status is not :called_off)
+}
+
+pub fn Sheet.set_status(edit self, id: GameId, status: Status) {
+  for edit games in @rounds {
+    for edit game in games {
+      if game.id == id { game.status = status }
+    }
+  }
+}
+
+// ## The table
+
+pub data Line { name: Text, games: Int = 0, wins: Int = 0, scored: Int = 0, conceded: Int = 0, place: Int? = none, holds_title: Bool = false }
+
+// Equal fractions divide to the same float, and these are too small for unequal ones to.
+pub fn Line.average(self) -> F64 { F64(@scored - @conceded) / F64(@games) }
+
+fn Line.beats(self, other: Line) -> Bool {
+  if @average() != other.average() { return @average() > other.average() }
+  (share, other_share) = (F64(@wins) / F64(@games), F64(other.wins) / F64(other.games))
+  if share != other_share { share > other_share } else { @games > other.games }
+}
+
+fn Sheet.totals(self, name: Str) -> Line {
+  var line = Line { name }
+  for game in @games() {
+    :confirmed(score, _, _) = game.status else continue
+    if not game.has(name) { continue }
+    (ours, theirs) = if game.home.has(name) { (score.home, score.away) } else { (score.away, score.home) }
+    line.games += 1
+    line.wins += Int(ours > theirs)
+    line.scored += ours
+    line.conceded += theirs
+  }
+
+  line
+}
+
+// In the order of `names`. Someone who has left has a line only if they have a confirmed game.
+pub fn Sheet.lines(self, names: [Str]) -> List<Line> {
+  lines = names.map(name => @totals(name)).filter(line => line.games > 0 or @players.has(line.name))
+  lines.map(line => {
+    if line.games == 0 { return line }
+    ahead = lines.filter(other => other.games > 0 and other.beats(line))
+    holds_title = line.games >= @minimum and ahead.all(other => other.games < @minimum)
+    Line { ..line, place: ahead.size + 1, holds_title }
+  })
+}
