@@ -1,5 +1,5 @@
-// A score sheet for one mixer, kept as someone with a pencil would keep it. It's written from NOTES.md,
-// and shares none of the server's logic. People go by their names.
+// A score sheet for one mixer, kept as someone with a pencil would keep it. It's written from
+// NOTES.md, and shares none of the server's logic. People go by their names.
 import ./mixer { Attendance }
 import ./round { GameId }
 import ./schedule { Status }
@@ -42,7 +42,15 @@ pub fn Sheet.set_status(edit self, id: GameId, status: Status) {
 
 // ## The table
 
-pub data Line { name: Text, games: Int = 0, wins: Int = 0, scored: Int = 0, conceded: Int = 0, place: Int? = none, holds_title: Bool = false }
+pub data Line {
+  name: Text,
+  games: Int = 0,
+  wins: Int = 0,
+  scored: Int = 0,
+  conceded: Int = 0,
+  place: Int? = none,
+  holds_title: Bool = false,
+}
 
 // Equal fractions divide to the same float, and these are too small for unequal ones to.
 pub fn Line.average(self) -> F64 { F64(@scored - @conceded) / F64(@games) }
@@ -58,7 +66,12 @@ fn Sheet.totals(self, name: Str) -> Line {
   for game in @games() {
     :confirmed(score, _, _) = game.status else continue
     if not game.has(name) { continue }
-    (ours, theirs) = if game.home.has(name) { (score.home, score.away) } else { (score.away, score.home) }
+    (ours, theirs) = if game.home.has(name) {
+      (score.home, score.away)
+    } else {
+      (score.away, score.home)
+    }
+
     line.games += 1
     line.wins += Int(ours > theirs)
     line.scored += ours

@@ -236,10 +236,17 @@ pub State is saved_state.Stored {
     )
     proved require kept_settled
 
-    tx.guard_rule(
+    kept_scored = tx.keeps_rule(
       "a round that has a score isn't taken back",
       store_rules.scored_rounds_stay(before, after),
     )
+    proved require kept_scored
+
+    kept_played = tx.keeps_rule(
+      "a mixer that has a round isn't deleted",
+      store_rules.played_mixers_stay(before, after),
+    )
+    proved require kept_played
 
     kept_results = tx.keeps_rule(
       "a finished mixer's results don't change",

@@ -174,10 +174,20 @@ pub fn organizer_overrules(before: State, after: State, user_id: Str) -> Bool {
 }
 
 pub fn scored_rounds_stay(before: State, after: State) -> Bool {
-  after.rounds.all_changes(before.rounds, (key, _, new_row) => {
-    new_row is not none
-      or before.outcomes.all().under(key).values().all(outcome => outcome is :in_play | :called_off)
+  after.rounds.all_changes(before.rounds, ((mixer_id, round_id), old_row, new_row) => {
+    if new_row is not none { return true }
+    drawn = old_row else return true
+    List
+      .filled_by(drawn.games.size, position => before.outcomes.get((mixer_id, round_id, position)))
+      .all(outcome => outcome is none | some(:in_play) | some(:called_off))
   })
+}
+
+pub fn played_mixers_stay(before: State, after: State) -> Bool {
+  after.mixers.all_changes(
+    before.mixers,
+    (id, _, new_row) => new_row is not none or before.rounds.count_under(id) == 0,
+  )
 }
 
 // ## Finishing

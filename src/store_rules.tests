@@ -192,6 +192,22 @@ test "a round that has a score isn't taken back" {
     == "a round that has a score isn't taken back"
 }
 
+test "a score on its last court keeps a round too, but a called-off game doesn't" {
+  var sample = sample_state()
+  sample.rounds.put(("m", "r1"), round_of(["ann bo cy di", "ed flo gus hal"]))
+  sample.outcomes.put(("m", "r1", 0), :called_off)
+  expect broken_rule(sample, "olga", db => db.remove_round("m", "r1")) is none
+  sample.outcomes.put(("m", "r1", 1), :confirmed(report_by("ed"), "hal"))
+  expect broken_rule(sample, "olga", db => db.remove_round("m", "r1"))
+    == "a round that has a score isn't taken back"
+}
+
+test "a mixer that has a round isn't deleted" {
+  expect broken_rule(sample_state(), "olga", db => db.mixers.remove("m")) is none
+  expect broken_rule(after_one_round(), "olga", db => db.mixers.remove("m"))
+    == "a mixer that has a round isn't deleted"
+}
+
 test "only the organizer calls off a game or reopens one" {
   rule = "only the organizer calls off a game or reopens one"
   settled = each(Outcome.confirmed(report_by("ann"), "cy"), Outcome.called_off)
