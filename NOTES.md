@@ -16,10 +16,10 @@
 6. A round seats only present players, on open courts, and fills as many courts as it can.
 7. Nobody has the same partner in two rounds running.
 8. Only the organizer draws a round or takes one back. A drawn round never changes, and isn't taken back while it has a score.
-9. The title never goes to someone with fewer than the minimum number of games, or to someone with a worse average margin than another player who has enough.
+9. The title never goes to someone with fewer than the minimum number of games, or to someone with a worse average margin than another player who has enough. Once anyone has enough, someone holds it.
 10. Once a mixer is finished, its rounds, scores and minimum don't change unless the organizer reopens it.
 11. Only its organizer changes a mixer's details and courts.
-12. People join only by themselves. Only they or the organizer mark them present or resting, or remove them.
+12. People join only by themselves, and only with the current code. Only they or the organizer mark them present or resting, or remove them.
 13. Only a mixer's organizer and players see it. Whoever has its code and an account sees its invitation, and can join.
 14. Only staff and admins see email addresses. They look after accounts, and have no special rights in a mixer.
 
@@ -27,7 +27,7 @@
 - Anyone with an account can host a mixer, and is its organizer. They may play in it too.
 - Any of a mixer's people can share its code. Case, spaces and hyphens in it don't matter. The organizer can replace it, which ends the old one.
 - When players are level on games and there are seats for only some, the draw prefers those who make new teams, and then those who have waited longest. So someone can sit out twice running.
-- The draw looks for the fewest repeated partnerships over the whole round, and then for the fewest repeated opponents. It has no randomness, so drawing again with the same people gives the same round.
+- The draw looks for the fewest repeated partnerships over the whole round, and then, with those teams, for the fewest repeated opponents. It has no randomness, so drawing again with the same people gives the same round.
 - A latecomer starts at no games, and so plays every round until they've caught up.
 - Resting, leaving and changes to the courts take effect at the next draw.
 - The organizer can draw while scores are missing. Those can be settled until the mixer is finished.

@@ -13,25 +13,35 @@ Create an account, and choose "Host a mixer". Running and testing need Node 22.1
 - A score is confirmed only by an opponent of its reporter, and only as it was reported.
 - Only a game's players report its score. Only the organizer calls a game off or reopens it.
 - Nobody is seated twice in a round.
-- Only the organizer changes a mixer, draws a round or takes one back. Nobody edits a drawn round.
-- People join by themselves, and only they or the organizer mark or remove them.
+- No present player sits out while someone who has played more games is seated. A round seats only present players, and fills as many of the open courts as it can. That includes finding who is present, and counting their games from the saved rounds.
+- Only the organizer changes a mixer, draws a round or takes one back. Nobody edits a drawn round, takes back one that has a score, or deletes a mixer that has a round.
+- People join by themselves, with the current code of a mixer that hasn't finished. Only they or the organizer mark or remove them.
 - While a mixer is finished, its rounds, scores and minimum don't change.
 
-**Proved of the function that decides:**
-- Given who is present and how many games each has played, a draw fills all the courts that it can, and leaves nobody out while someone who has played more is seated. Finding those players and counting their games are only tested, and each round is checked against a second count before it's saved.
-- Given each player's totals, whoever holds the title has the minimum of games, and nobody else with the minimum has a better average margin. Adding up the totals, breaking ties, and that there's a winner once someone qualifies are only tested.
-- Either opponent may confirm a reported score. That the confirmation is then saved is only tested.
-- The check for opening a mixer passes only its organizer and players. That each query makes that check is only tested.
+**Proved of today's queries and mutations,** so a new one needs claims of its own:
+- The organizer's draw of the next round is taken whenever the mixer is running, four players are present, a court is open and there are fewer than 60 rounds.
+- A report or a confirmation changes only its own game's score. While the mixer is running and the game isn't settled, any of its players who is still in the mixer can report a score that isn't a tie, and either opponent can confirm it. Neither is taken over a different score that they haven't seen. A report confirms an earlier one only if it's the same score, from an opponent. Otherwise it replaces it.
+- The table has one line for each player, and for each leaver who has a confirmed game. Each line's games, wins and points are those of that player's confirmed games.
+- Places go by average margin, then by share of wins, and then by number of games, and the table is in their order. The title goes to just those who have the minimum and aren't behind anyone else who has it, so there's a winner as soon as anyone qualifies.
+- Someone who is neither a mixer's organizer nor one of its players gets the same refusal from each call that takes its id, whatever is in it and whether or not it exists. It isn't in their list of mixers either. Those calls are listed by hand in src/privacy.stet.
 
-**Checked as each change is saved, and tested:** nobody has the same partner in two rounds running, and a round that has a score isn't taken back.
+**Where the proofs stop.** They trust Stet's store, and that sign-in finds the right user. They end at what an export returns, and say nothing of a call that panics or of how long one takes. The first list is about changes, so it doesn't cover rows that an earlier release saved.
 
-**Only tested:** everything on the page, the accounts, and the choice of the least frequent partners. That choice is compared with slow models for up to ten players. Its search has a limit, so in a large, long mixer it may miss the very best pairing.
+**Checked as each change is saved, and tested:** nobody has the same partner in two rounds running.
+
+**Only tested:**
+- The choice of the least frequent partners. **With up to 24 players present, the pairing is sure to be the best:** the search runs to its end, so no fair choice of seats and new partners has fewer earlier partnerships. A slow model checks that at sizes up to 24. With more players, the search may stop early and miss the very best. Either way, it looks at one round at a time.
+- That outsiders learn nothing by any other export, and that a code shows only the invitation. One test plays a mixer in two ways, and compares all that a stranger, a removed player, the admin and a visitor are sent. It varies the players, courts, rounds and scores, but not the details or the code.
+- That a good code lets someone in, and that marking, leaving and the organizer's other changes are taken and do what was asked. That rounds stay in the order they were drawn, and only the latest is taken back. Random evenings mix these with scoring, and compare each answer, the schedule and the table with a score sheet.
+- The average that's printed in the table, and the forecast of who plays next.
+- Everything on the page, the accounts, and that only staff see email addresses.
 
 ## The code
 NOTES.md has the rules and the open questions. In src/:
 - state, store_rules and access say what's saved, how it may change and who may see it.
 - seating, pairing, matching, scoring and ranking are the game's logic, as plain functions.
 - mixers, roster, courts, draws, scores, schedule, forecast and standings are what the page, in site/, calls.
+- fairness and privacy state two of the rules for the prover, and proofs/ has the lemmas. None of that runs.
 
 The page uses Stet's look, data_table, dialog, toasts, tabs, menus, icons and avatar. A mixer's sections are links and not tabs, so that each has an address and they sit along the bottom of a phone.
 
