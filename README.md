@@ -30,7 +30,7 @@ Create an account, and choose "Host a mixer". Running and testing need Node 22.1
 **Checked as each change is saved, and tested:** nobody has the same partner in two rounds running.
 
 **Only tested:**
-- The choice of the least frequent partners. **With up to 24 players present, the pairing is sure to be the best:** the search runs to its end, so no fair choice of seats and new partners has fewer earlier partnerships. A slow model checks that at sizes up to 24. With more players, the search may stop early and miss the very best. Either way, it looks at one round at a time.
+- The choice of the least frequent partners. **With up to 24 players present, the pairing is sure to be the best:** the search runs to its end, so no other fair round in which everyone changes partner has fewer earlier partnerships. A slow model checks that at sizes up to 24. With more players, the search may stop early and miss the very best. Either way, it looks at one round at a time.
 - That outsiders learn nothing by any other export, and that a code shows only the invitation. One test plays a mixer in two ways, and compares all that a stranger, a removed player, the admin and a visitor are sent. It varies the players, courts, rounds and scores, but not the details or the code.
 - That a good code lets someone in, and that marking, leaving and the organizer's other changes are taken and do what was asked. That rounds stay in the order they were drawn, and only the latest is taken back. Random evenings mix these with scoring, and compare each answer, the schedule and the table with a score sheet.
 - The average that's printed in the table, and the forecast of who plays next.
