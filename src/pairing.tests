@@ -200,3 +200,17 @@ test "with far more players than seats, the draw picks those who make the fewest
   set_time_limit(2m)
   check_evening(each(19, 24), each(2, 4), 60, seed: 1, check_from: 55)
 }
+
+test "of 48 players, nobody repeats a partner while all could have a new one" {
+  robin = evening(48, 12, 47)
+  expect repeats(robin) == 0
+
+  // Any of the three rounds that are left out would do.
+  var past = History(), present = names(48), rng = random.new(each(1..=8))
+  for drawn in robin[3..] { past.add_round(drawn, drawn.games) }
+
+  rng.shuffle(edit present)  // so that the draw can't just carry on round its circle
+  for team in propose(present, 12, past).chunks(2) {
+    expect past.times_partnered(team[0], team[1]) == 0
+  }
+}
