@@ -69,6 +69,49 @@ test "it finds the cheapest pairs when some items cost more, whoever they go wit
   expect pairs.sum(((a, b)) => costs[a][b]) == least_cost(costs, pair_count, required)
 }
 
+type ClubCount = Int where 1 <= it <= 15
+
+// The items are dealt into clubs of eight, and a pair from two clubs costs too much to be chosen.
+// So the slow model can work out the answer one club at a time.
+test "it finds the cheapest pairs among up to 120 items" (club_count: ClubCount, seed: Int) {
+  set_time_limit(3m)
+  size = 8 * club_count
+  var rng = random.new(seed), dealt = List.filled_by(size, item => item)
+  rng.shuffle(edit dealt)
+  required = rng.below(size + 1)
+
+  // `cheapest` has the least that each number of pairs can cost, in the clubs so far.
+  var costs = List.filled(size, List.filled(size, 1000)), cheapest = Map.of([0], _ => (0, 0))
+  for hand in dealt.chunks(8) {
+    (club, own_costs) = (hand.sorted(), random_costs(8, rng.below(1_000_000)))
+    for i, a in club {
+      for j, b in club { costs[a][b] = own_costs[i][j] }
+    }
+
+    cheapest = add_club(cheapest, own_costs, club.count(item => item < required))
+  }
+
+  pair_count = cheapest.keys()[rng.below(cheapest.size)]
+  pairs = improve(neighbors(pair_count), costs, required)
+  paired = Set.of(pairs.flat_map(((a, b)) => [a, b]))
+  expect pairs.size == pair_count and paired.size == 2 * pair_count
+  for item in 0..required { expect paired.has(item) }
+  expect cheapest.get(pair_count) == pairs.sum(((a, b)) => costs[a][b])
+}
+
+fn add_club(cheapest: Map<Int, Int>, costs: [List<Int>], required: Int) -> Map<Int, Int> {
+  var next = Map<Int, Int>()
+  for own_count in required.ceil_div(2)..=costs.size / 2 {
+    own_cost = least_cost(costs, own_count, required)
+    for count, cost in cheapest {
+      edit least = next.get_or_insert(count + own_count, Int.max_value())
+      least = min(least, cost + own_cost)
+    }
+  }
+
+  next
+}
+
 test "it keeps the start when nothing is cheaper" {
   expect improve([(0, 3), (2, 1)], List.filled(5, List.filled(5, 1)), 0) == [(0, 3), (2, 1)]
 }
