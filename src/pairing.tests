@@ -214,3 +214,17 @@ test "of 48 players, nobody repeats a partner while all could have a new one" {
     expect past.times_partnered(team[0], team[1]) == 0
   }
 }
+
+test "of two players who would make equally new teams, the one who has waited longer plays" {
+  // Only "a" and "b" are sure of a seat. "c" and "d" have been partners, and "e" played last.
+  var past = History()
+  for lineup in ["c d w x", "e y w z"] {
+    players = lineup.split(' ').map(id => Text(id))
+    drawn = seating.seat(past.games_by(players), ["Court"], players)
+    past.add_round(drawn, drawn.games)
+  }
+
+  var present: List<Text> = ["a", "b", "c", "d", "e"], rng = random.new(each(1..=20))
+  rng.shuffle(edit present)
+  expect propose(present, 1, past).sorted() == ["a", "b", "c", "d"]
+}
