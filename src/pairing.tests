@@ -160,6 +160,29 @@ fn check_against_model(drawn: Round, present: [Text], courts: Int, earlier: [Sav
   })
 
   expect model.fewest((1 << present.size) - 1, teams) == total
+
+  // Giving a seat to someone who has waited longer and has as many games would add a repeat.
+  seated = drawn.seated().sum(id => bit_of(id, present))
+  for waiting in drawn.bench {
+    for id in drawn.seated() {
+      ((games, since), (rival_games, rival_since)) =
+        (record_of(waiting, earlier), record_of(id, earlier))
+      if games != rival_games or since >= rival_since { continue }
+      expect model.fewest(seated - bit_of(id, present) + bit_of(waiting, present), teams) != total
+    }
+  }
+}
+
+fn bit_of(id: Text, present: [Text]) -> Int { 1 << (present.find(id) else never) }
+
+// A player's number of games, and the round of their latest.
+fn record_of(id: Str, rounds: [SavedRound]) -> (Int, Int) {
+  own = rounds.filter(saved => {
+    saved.drawn.games.find_where(game => game.has(id)) is some(i)
+      and saved.outcomes[i] is not :called_off
+  })
+
+  (own.size, own.last()?.number else 0)
 }
 
 // Up to two people rest in each round, and some games are called off. The model is slow for a large
