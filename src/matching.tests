@@ -69,6 +69,18 @@ test "it finds the cheapest pairs when some items cost more, whoever they go wit
   expect pairs.sum(((a, b)) => costs[a][b]) == least_cost(costs, pair_count, required)
 }
 
+// Points that lie close together make odd rings, which have to be formed and later opened.
+test "it finds the closest pairs of points" (pairs_wanted: Small, seed: Int) {
+  var rng = random.new(seed)
+  points = List.filled_by(11, _ => (rng.below(100), rng.below(100)))
+  costs = points.map(a => points.map(b => (a.0 - b.0).pow(2) + (a.1 - b.1).pow(2)))
+  pair_count = min(pairs_wanted, 5)
+  required = rng.below(2 * pair_count + 1)
+  pairs = improve(neighbors(pair_count), costs, required)
+  expect Set.of(pairs.flat_map(((a, b)) => [a, b])).size == 2 * pair_count
+  expect pairs.sum(((a, b)) => costs[a][b]) == least_cost(costs, pair_count, required)
+}
+
 type ClubCount = Int where 1 <= it <= 15
 
 // The items are dealt into clubs of eight, and a pair from two clubs costs too much to be chosen.
@@ -116,8 +128,8 @@ test "it keeps the start when nothing is cheaper" {
   expect improve([(0, 3), (2, 1)], List.filled(5, List.filled(5, 1)), 0) == [(0, 3), (2, 1)]
 }
 
-test "trades finish the job when the search runs out of steps" {
-  // The last 40 items are costly only with each other, and the search comes to them last.
+test "it saves partners for the last items" {
+  // The last 40 items are costly only with each other.
   costs = List.filled_by(96, a => List.filled_by(96, b => Int(a >= 56 and b >= 56)))
   pairs = improve(neighbors(48), costs, 96)
   expect total_cost(pairs, costs) == 0

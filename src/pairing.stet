@@ -1,6 +1,7 @@
 // Who plays with whom. This only proposes, and seating.stet decides.
+import ./blossom { Pair }
 import ./history { History }
-import ./matching { Pair }
+import ./matching
 import ./round { Team }
 import ./seating
 

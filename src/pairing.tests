@@ -212,7 +212,7 @@ test "no fair choice of seats and partners has fewer repeats" (
   check_evening(players, courts, 20, seed)
 }
 
-// A search that stopped after 100,000 steps missed the best in the last round of each of these.
+// The best is hard to find in the last round of each of these.
 test "late in a long evening of up to 24 players, the draw is still the best" {
   set_time_limit(2m)
   (players, rounds, seed) = each((17, 22, 16), (20, 23, 9), (24, 23, 5), (24, 26, 3))
