@@ -1,4 +1,5 @@
 import calls { Seen }
+import tasks
 import test_tabs { css }
 import time
 import server/scenarios
@@ -115,5 +116,22 @@ test "only the organizer deletes a mixer, and it then leaves its players' lists"
     tab.click("Delete")
     expect tab.is_visible("No mixers yet")
     expect club.person("ann").send(Server.mixers.mine()).is_empty()
+  })
+}
+
+test "one account can host a mixer a day for five years, but can't fill the server" with scenarios {
+  set_time_limit(5m)
+  play(() => {
+    (olga, hosting) = (joined("olga"), Server.mixers.host(friday(), 1))
+    for _ in 0..1998 { _ = olga.send(hosting) }
+    replies = tasks.map_index(4, _ => olga.post_call(hosting))
+    expect replies.count(reply => reply.contains("An account can host up to 2,000 mixers.")) == 2
+    _ = joined("pat").send(hosting)
+
+    hosted = olga.send(Server.mixers.mine())
+    expect hosted.size == 2000
+    olga.send(Server.mixers.set_finished(hosted[0].id, true))
+    olga.send(Server.mixers.delete(hosted[1].id))
+    _ = olga.send(hosting)
   })
 }
