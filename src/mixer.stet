@@ -6,6 +6,9 @@ pub const max_players = 120
 pub const max_courts = 24
 pub const max_rounds = 60
 
+// This keeps one account from filling the server, and allows a mixer a day for five years.
+pub const max_hosted = 2000
+
 // A form shows the message that follows each `where`.
 pub type Title = Text
   where not it.is_blank() and it.char_count() <= 60, "Enter a name of up to 60 characters."

@@ -180,6 +180,12 @@ pub State is saved_state.Stored {
     )
     proved require kept_mixers
 
+    kept_hosting = tx.keeps_rule(
+      "nobody hosts more than their share of mixers",
+      store_rules.hosting_is_limited(before, after, tx.user_id),
+    )
+    proved require kept_hosting
+
     kept_players = tx.keeps_rule(
       "people join by themselves, and only they or the organizer mark or remove them",
       store_rules.players_speak_for_themselves(before, after, tx.user_id),

@@ -4,7 +4,7 @@ import server/private_rows { Private }
 import ./fairness
 import ./history { SavedRound }
 import ./join_code
-import ./mixer { Mixer }
+import ./mixer { Mixer, max_hosted }
 import ./round { Game, Round }
 import ./seating
 import ./state { State }
@@ -17,6 +17,13 @@ pub fn organizer_edits_mixers(before: State, after: State, user_id: Str) -> Bool
   after.mixers.all_changes(before.mixers, (id, old_row, new_row) => {
     (old_row is none or organizes(before, id, user_id))
       and (new_row is none or organizes(after, id, user_id))
+  })
+}
+
+// Someone who is already over the limit can still run the mixers that they have.
+pub fn hosting_is_limited(before: State, after: State, user_id: Str) -> Bool {
+  after.mixers.all_changes(before.mixers, (_, old_row, _) => {
+    old_row is not none or after.mixers.count_by(it => it.organizer, user_id) <= max_hosted
   })
 }
 

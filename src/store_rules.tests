@@ -47,6 +47,22 @@ test "only its organizer changes a mixer" {
   expect broken_rule(sample, "ann", db => db.mixers.remove("m")) == rule
 }
 
+fn olga_hosts(edit db: State, id: Str) { db.put_mixer(id, Mixer { ..mixer_of("olga"), code: id }) }
+
+test "nobody hosts more than their share of mixers" {
+  var sample = sample_state()
+  for i in 2..2000 { olga_hosts(edit sample, "m{i}") }
+  expect broken_rule(sample, "olga", db => olga_hosts(edit db, "last")) is none
+  olga_hosts(edit sample, "last")
+  expect broken_rule(sample, "olga", db => olga_hosts(edit db, "extra"))
+    == "nobody hosts more than their share of mixers"
+
+  // An earlier release had no limit.
+  olga_hosts(edit sample, "extra")
+  finished = Mixer { ..mixer_of("olga"), is_finished: true }
+  expect broken_rule(sample, "olga", db => db.put_mixer("m", finished)) is none
+}
+
 fn flo_joins(edit db: State, code: Text, mixer_id: Str = "m") {
   db.players.put((mixer_id, "flo"), :present)
   db.codes_given.put((mixer_id, "flo"), Private("flo", code))
