@@ -40,4 +40,4 @@
 - Someone who leaves or is removed can't see the mixer any more, unless they're its organizer. Their confirmed games stay in the table, and can win the title.
 - A mixer's day is only a label. Nothing opens or closes by the clock.
 - A mixer can be deleted only while it has no rounds. Nobody can join a finished one.
-- A mixer has at most 120 players, 24 courts and 60 rounds.
+- A mixer has at most 120 players, 24 courts and 60 rounds. An account hosts at most 2,000 mixers, counting finished ones.

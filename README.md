@@ -17,6 +17,7 @@ Create an account, and choose "Host a mixer". Running and testing need Node 22.1
 - Only the organizer changes a mixer, draws a round or takes one back. Nobody edits a drawn round, takes back one that has a score, or deletes a mixer that has a round.
 - People join by themselves, with the current code of a mixer that hasn't finished. Only they or the organizer mark or remove them.
 - While a mixer is finished, its rounds, scores and minimum don't change.
+- Nobody hosts another mixer once they have 2,000.
 
 **Proved of today's queries and mutations,** so a new one needs claims of its own:
 - The organizer's draw of the next round is taken whenever the mixer is running, four players are present, a court is open and there are fewer than 60 rounds.

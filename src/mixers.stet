@@ -5,7 +5,7 @@ import server/private_rows { Private }
 import ./access { Viewer }
 import ./account
 import ./join_code
-import ./mixer { Attendance, Court, Details, Mixer }
+import ./mixer { Attendance, Court, Details, Mixer, max_hosted }
 import ./state { State }
 
 // A mixer as one of its people sees it.
@@ -68,6 +68,10 @@ data Hosting { details: Details, courts: List<Court>, code: Text }
 
 Hosting is backend.Change {
   fn save(self, user: User, edit db: State, edit tx: Tx) -> Text {
+    if db.mixers.count_by(it => it.organizer, user.id) >= max_hosted {
+      fail calls.invalid("An account can host up to {max_hosted.with_commas()} mixers.")
+    }
+
     id = tx.new_id()
     hosted = Mixer { organizer_id: user.id, code: @code, details: @details, courts: @courts }
     db.mixers.insert(id, Private(id, hosted))
