@@ -1,5 +1,6 @@
+import tasks
 import test_tabs { css, open_tab }
-import server/scenarios { anonymous, becomes_true }
+import server/scenarios { anonymous, becomes_true, wait }
 import ./account { join_by_form, joined }
 import ./club { club_of }
 import ./main { play }
@@ -131,5 +132,29 @@ test "the link that a player copies leads to the invitation" with test_tabs {
     expect tab.copied() is some(link)
       and link.starts_with("http")
       and link.ends_with("/join/{club.code}")
+  })
+}
+
+test "someone who keeps guessing codes is stopped for a while, and nobody else is" with test_tabs {
+  set_time_limit(3m)
+  play(() => {
+    var club = club_of([])
+    mal = joined("mal")
+    replies = tasks.map_index(320, i => if i % 2 == 0 {
+      mal.post_call(Server.roster.invitation("GUESS{i}"))
+    } else {
+      mal.post_call(Server.roster.join("GUESS{i}", :present))
+    })
+
+    expect replies.count(reply => reply.contains("No mixer has that code.")) == 300
+
+    // A lucky guess gets the same answer as any other.
+    too_many = "You've tried too many codes. Try again in an hour."
+    expect mal.send(Server.roster.join(club.code, :present)) fails e and e.message == too_many
+    expect mal.open_tab("/join/{club.code}").is_visible(too_many)
+    club.add("ann")
+
+    wait(70m)
+    expect mal.send(Server.roster.join(club.code, :present)) == club.id
   })
 }
