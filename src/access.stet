@@ -5,7 +5,7 @@ import server/backend { User }
 import server/private_rows
 import ./account
 import ./history { SavedRound }
-import ./join_code
+import ./join_code { Attempt }
 import ./mixer { Attendance, Details, Mixer }
 import ./round { Game, GameId }
 import ./state { State }
@@ -77,13 +77,13 @@ pub data Invitation {
   is_finished: Bool,
 }
 
-pub fn invitation(db: State, user: User, code: Str) -> Invitation {
+pub fn invitation(db: State, user: User, attempt: Attempt) -> Invitation {
   claim if succeeds {
     db.mixer_row(result.mixer_id) is some(invited_to)
-      and join_code.plain(invited_to.code) == join_code.plain(code)
+      and join_code.plain(invited_to.code) == join_code.plain(attempt.code)
   }
 
-  (mixer_id, stored) = db.mixers.find(it => it.code, join_code.plain(code))
+  (mixer_id, stored) = db.mixers.find(it => it.code, join_code.plain(attempt.code))
     else fail calls.not_found("No mixer has that code. Check it with your organizer.")
   found = stored.read(private_rows.read_as(mixer_id)) else panic("a mixer owns its own row")
   Invitation {

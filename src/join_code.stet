@@ -1,4 +1,7 @@
 // The code that lets someone into a mixer, such as K7QM-2X9D.
+import calls
+import server/backend { User }
+import server/rate
 
 // It's read aloud across a court, so it leaves out the characters that look alike.
 const alphabet = "23456789ABCDEFGHJKMNPQRSTUVWXYZ"
@@ -18,3 +21,18 @@ pub fn plain(typed: Str) -> Text { typed.trim().upper_ascii().replace("-", "").r
 
 expect plain(" k7qm 2x9d\n") == plain("K7QM-2X9D")
 expect plain(random()).size == 8
+
+// Joining takes a few of these, so there's room for a whole season's mixers at one sitting.
+const attempts = rate.Rate { name: "codes", n: 300, per: 1h }
+
+// A code that has been counted against whoever gave it. Looking up a mixer takes one of these, so
+// no export lets anyone guess freely.
+pub type Attempt { pub readonly code: Text }
+
+pub fn attempt(user: User, code: Str) -> Attempt {
+  if not rate.spend(attempts, user.id, 1) {
+    fail calls.forbidden("You've tried too many codes. Try again in an hour.")
+  }
+
+  Attempt { code }
+}
