@@ -33,7 +33,7 @@ Create an account, and choose "Host a mixer". Running and testing need Node 22.1
 **Only tested:**
 - The choice of the least frequent partners: no other fair round in which everyone changes partner has fewer earlier partnerships, and a tie for a seat goes to whoever has waited longest. The method, Edmonds's blossom algorithm, is exact at every size. One slow model checks whole draws of up to 24 players, and another checks the method on made-up costs for up to 120. It looks at one round at a time.
 - That outsiders learn nothing by any other export, and that a code shows only the invitation. One test plays a mixer in two ways, and compares all that a stranger, a removed player, the admin and a visitor are sent. It varies the players, courts, rounds and scores, but not the details or the code.
-- That a good code lets someone in, and that marking, leaving and the organizer's other changes are taken and do what was asked. That rounds stay in the order they were drawn, and only the latest is taken back. Random evenings mix these with scoring, and compare each answer, the schedule and the table with a score sheet.
+- That a good code lets someone in, that guessing codes is limited, and that marking, leaving and the organizer's other changes are taken and do what was asked. That rounds stay in the order they were drawn, and only the latest is taken back. Random evenings mix these with scoring, and compare each answer, the schedule and the table with a score sheet.
 - The average that's printed in the table, and the forecast of who plays next.
 - Everything on the page, the accounts, and that only staff see email addresses.
 

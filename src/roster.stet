@@ -1,13 +1,13 @@
 // Joining a mixer, and saying whether one is ready to play.
 import calls
 import fields
-import server/backend { User }
+import server/backend { After, Request, Tx, User }
 import server/private_rows { Private }
 import ./access { Invitation }
 import ./account
 import ./join_code
 import ./mixer { Attendance, max_players }
-import ./state { State }
+import ./state { database, State }
 
 pub data Player {
   key id: Text,
@@ -32,22 +32,31 @@ export query list(user: User, db: State, mixer_id: Text) -> List<Player> {
   })
 }
 
-export query invitation(user: User, db: State, code: Text) -> Invitation {
-  access.invitation(db, user, code)
+export query invitation(user: User, request: Request, code: Text) -> Invitation {
+  attempt = join_code.attempt(user, code)
+  database.read(request, db => access.invitation(db, user, attempt))
 }
 
 // Someone who has already joined stays as they are. It returns the mixer's id.
-export mutation join(user: User, edit db: State, code: Text, attendance: Attendance) -> Text {
-  found = access.invitation(db, user, code)
-  if found.has_joined { return found.mixer_id }
-  if found.is_finished { fail calls.invalid(access.has_finished) }
-  if db.players.count_under(found.mixer_id) >= max_players {
-    fail calls.invalid("This mixer is full, with {max_players} players.")
-  }
+export mutation join(user: User, code: Text, attendance: Attendance) -> After<Joining, Text> {
+  After(Joining { attempt: join_code.attempt(user, code), attendance })
+}
 
-  db.players.put((found.mixer_id, user.id), attendance)
-  db.codes_given.put((found.mixer_id, user.id), Private(user.id, join_code.plain(code)))
-  found.mixer_id
+data Joining { attempt: join_code.Attempt, attendance: Attendance }
+
+Joining is backend.Change {
+  fn save(self, user: User, edit db: State, edit _tx: Tx) -> Text {
+    found = access.invitation(db, user, @attempt)
+    if found.has_joined { return found.mixer_id }
+    if found.is_finished { fail calls.invalid(access.has_finished) }
+    if db.players.count_under(found.mixer_id) >= max_players {
+      fail calls.invalid("This mixer is full, with {max_players} players.")
+    }
+
+    db.players.put((found.mixer_id, user.id), @attendance)
+    db.codes_given.put((found.mixer_id, user.id), Private(user.id, join_code.plain(@attempt.code)))
+    found.mixer_id
+  }
 }
 
 // This takes effect at the next draw, so someone who is on a court stays there.
