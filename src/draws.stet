@@ -33,7 +33,7 @@ export mutation draw(user: User, edit db: State, edit tx: Tx, mixer_id: Text, nu
   db.rounds.insert((mixer_id, tx.new_id()), drawn)
 }
 
-spec fn may_draw(db: State, user_id: Str, mixer_id: Str, number: Int) -> Bool {
+pub spec fn may_draw(db: State, user_id: Str, mixer_id: Str, number: Int) -> Bool {
   db.mixer_row(mixer_id) is some(found)
     and found.organizer_id == user_id
     and not found.is_finished

@@ -2,6 +2,7 @@
 import server/backend { User }
 import ./access
 import ./draws
+import ./fairness
 import ./history { History }
 import ./pairing
 import ./schedule { Person }
@@ -17,9 +18,17 @@ pub data Place { person: Person, games: Int, chance: Chance }
 pub data Forecast { number: Int, game_count: Int, line: List<Place>, obstacle: Text? }
 
 export query next_round(user: User, db: State, mixer_id: Text) -> Forecast {
+  // Nobody is told that they may play in a round that the organizer couldn't draw.
+  claim if succeeds and db.mixer_row(mixer_id) is some(found) and not found.is_finished {
+    draws.may_draw(db, found.organizer_id, mixer_id, result.number)
+      or every place in result.line { place.chance is :sits_out }
+  }
+
   viewer = access.viewer(db, user, mixer_id)
   past = History(access.rounds(db, viewer))
-  ids = pairing.waiting_line(access.present(db, viewer), past)
+  present = access.present(db, viewer)
+  proof fairness.counts_everyone(db, mixer_id, present)
+  ids = pairing.waiting_line(present, past)
   court_count = viewer.mixer.open_courts().size
   game_count = seating.game_count(ids.size, court_count)
   sure = pairing.sure_seats(ids, 4 * game_count, past)
