@@ -20,7 +20,7 @@ Create an account, and choose "Host a mixer". Running and testing need Node 22.1
 - Nobody hosts another mixer once they have 2,000.
 
 **Proved of today's queries and mutations,** so a new one needs claims of its own:
-- The organizer's draw of the next round is taken whenever the mixer is running, four players are present, a court is open and there are fewer than 60 rounds.
+- The organizer's draw of the next round is taken whenever the mixer is running, four players are present, a court is open and there are fewer than 60 rounds. If a running mixer's next round can't be drawn, the forecast gives nobody a chance of a seat.
 - A report or a confirmation changes only its own game's score. While the mixer is running and the game isn't settled, any of its players who is still in the mixer can report a score that isn't a tie, and either opponent can confirm it. Neither is taken over a different score that they haven't seen. A report confirms an earlier one only if it's the same score, from an opponent. Otherwise it replaces it.
 - The table has one line for each player, and for each leaver who has a confirmed game. Each line's games, wins and points are those of that player's confirmed games.
 - Places go by average margin, then by share of wins, and then by number of games, and the table is in their order. The title goes to just those who have the minimum and aren't behind anyone else who has it, so there's a winner as soon as anyone qualifies.
@@ -34,7 +34,7 @@ Create an account, and choose "Host a mixer". Running and testing need Node 22.1
 - The choice of the least frequent partners: no other fair round in which everyone changes partner has fewer earlier partnerships, and a tie for a seat goes to whoever has waited longest. The method, Edmonds's blossom algorithm, is exact at every size. One slow model checks whole draws of up to 24 players, and another checks the method on made-up costs for up to 120. It looks at one round at a time.
 - That outsiders learn nothing by any other export, and that a code shows only the invitation. One test plays a mixer in two ways, and compares all that a stranger, a removed player, the admin and a visitor are sent. It varies the players, courts, rounds and scores, but not the details or the code.
 - That a good code lets someone in, that guessing codes is limited, and that marking, leaving and the organizer's other changes are taken and do what was asked. That rounds stay in the order they were drawn, and only the latest is taken back. Random evenings mix these with scoring, and compare each answer, the schedule and the table with a score sheet.
-- The average that's printed in the table, and the forecast of who plays next.
+- The average that's printed in the table, and the rest of the forecast of who plays next.
 - Everything on the page, the accounts, and that only staff see email addresses.
 
 ## The code

@@ -30,7 +30,9 @@ export query next_round(user: User, db: State, mixer_id: Text) -> Forecast {
   proof fairness.counts_everyone(db, mixer_id, present)
   ids = pairing.waiting_line(present, past)
   court_count = viewer.mixer.open_courts().size
-  game_count = seating.game_count(ids.size, court_count)
+  number = past.rounds + 1
+  obstacle = draws.obstacle(number, ids.size, court_count)
+  game_count = if obstacle is none { seating.game_count(ids.size, court_count) } else { 0 }
   sure = pairing.sure_seats(ids, 4 * game_count, past)
   contenders = pairing.contenders(ids, 4 * game_count, past)
   line = List.filled_by(ids.size, i => Place {
@@ -39,6 +41,5 @@ export query next_round(user: User, db: State, mixer_id: Text) -> Forecast {
     chance: if i < sure { :plays } else if i < contenders { :maybe } else { :sits_out },
   })
 
-  number = past.rounds + 1
-  Forecast { number, game_count, line, obstacle: draws.obstacle(number, ids.size, court_count) }
+  Forecast { number, game_count, line, obstacle }
 }

@@ -65,8 +65,7 @@ fn notice_for(latest: ShownRound?, my_game: ShownGame?, next: Forecast) -> Notic
   detail = match place.chance {
     :plays => "As things stand, you play in round {next.number}."
     :maybe => "You may play in round {next.number}, so stay close."
-    :sits_out if next.game_count == 0 => "Round {next.number} needs four players and an open court."
-    :sits_out => "As things stand, you sit out round {next.number}."
+    :sits_out => next.obstacle else "As things stand, you sit out round {next.number}."
   }
 
   Notice { headline, detail }
