@@ -158,3 +158,20 @@ test "someone who keeps guessing codes is stopped for a while, and nobody else i
     expect mal.send(Server.roster.join(club.code, :present)) == club.id
   })
 }
+
+test "whoever leaves, or removes a player, is told whether there's a way back" with test_tabs {
+  play(() => {
+    (club, is_finished) = (club_of(["ann"]), each(false, true))
+    club.olga.send(Server.mixers.set_finished(club.id, is_finished))
+    (name, button, accept) =
+      each(("ann", "Leave this mixer", "Leave"), ("olga", "Remove ann", "Remove"))
+    tab = club.open(name, "/players")
+    tab.click(button)
+    is_warned = tab.has_text(css("dialog"), "can't join again")
+    tab.click(accept)
+    expect club.olga.send(Server.roster.list(club.id)).is_empty()
+
+    rejoining = club.person("ann").post_call(Server.roster.join(club.code, :present))
+    expect is_warned == (rejoining.status() != 200)
+  })
+}
