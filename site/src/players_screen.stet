@@ -40,7 +40,7 @@ view PlayersScreen(id: Text) at "/mixers/{id}/players" in MixerShell {
           match field {
             "name" => <PlayerName name={player.name} is_me={player.is_me}/>
             "attendance" => <AttendanceCell mixer_id={id} player={player}/>
-            else => if player.may_remove { <RemoveButton mixer_id={id} player={player}/> }
+            else => if player.may_remove { <RemoveButton mixer_id={id} player={player} is_finished={@mixer.is_finished}/> }
           }
         }
       </data_table.Table>
@@ -73,9 +73,14 @@ view AttendanceCell(mixer_id: Text, player: Player) {
   }
 }
 
-view RemoveButton(mixer_id: Text, player: Player) {
+view RemoveButton(mixer_id: Text, player: Player, is_finished: Bool) {
   fn leave() {
-    detail = "The games you've played will still count. You can join again with the code."
+    detail = if is_finished {
+      "Your games will still count. It has finished, so you can't join again to see the results."
+    } else {
+      "The games you've played will still count. You can join again with the code."
+    }
+
     if await dialog.confirm("Leave this mixer?", detail: detail, accept: "Leave") {
       await Server.roster.remove(mixer_id, player.id)
       router.push("/")
@@ -83,7 +88,12 @@ view RemoveButton(mixer_id: Text, player: Player) {
   }
 
   fn remove() {
-    detail = "Their games will still count. To keep them from joining again, change the code."
+    detail = if is_finished {
+      "Their games will still count. The mixer has finished, so they can't join again to see it."
+    } else {
+      "Their games will still count. To keep them from joining again, change the code."
+    }
+
     if await dialog.confirm(
       "Remove {player.name}?",
       detail: detail,
