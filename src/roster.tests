@@ -175,3 +175,14 @@ test "whoever leaves, or removes a player, is told whether there's a way back" w
     expect is_warned == (rejoining.status() != 200)
   })
 }
+
+test "a code still works after a mail program has changed its hyphen to a dash" with test_tabs {
+  play(() => {
+    (club, tab) = (club_of([]), joined("ann").open_tab("/"))
+    tab.type("Mixer code", club.code.replace("-", "\u{a0}– "))
+    tab.click("Find mixer")
+    expect tab.is_visible("olga invites you to")
+    tab.click("I'm here and ready to play")
+    expect tab.address() == "/mixers/{club.id}"
+  })
+}
