@@ -25,7 +25,7 @@
 
 ## Other rules
 - Anyone with an account can host a mixer, and is its organizer. They may play in it too.
-- Any of a mixer's people can share its code. Case, spaces and hyphens in it don't matter. The organizer can replace it, which ends the old one.
+- Any of a mixer's people can share its code. Only its digits and its letters from A to Z matter, in either case. The organizer can replace it, which ends the old one.
 - An account can try 300 codes an hour, right or wrong. A restart resets the count.
 - When players are level on games and there are seats for only some, the draw prefers those who make new teams, and then those who have waited longest. So someone can sit out twice running.
 - The draw looks for the fewest repeated partnerships over the whole round, and then, with those teams, for the fewest repeated opponents. It has no randomness, so drawing again with the same people gives the same round.

@@ -16,8 +16,10 @@ pub fn random() -> Text {
   code
 }
 
-// Codes are compared in this form, so that case, spaces and hyphens don't matter.
-pub fn plain(typed: Str) -> Text { typed.trim().upper_ascii().replace("-", "").replace(" ", "") }
+// Codes are compared in this form, so that only their letters and digits matter, and not the case.
+pub fn plain(typed: Str) -> Text {
+  typed.upper_ascii().bytes.filter(byte => byte is '0'..='9' | 'A'..='Z').utf8_lossy()
+}
 
 expect plain(" k7qm 2x9d\n") == plain("K7QM-2X9D")
 expect plain(random()).size == 8
