@@ -168,6 +168,33 @@ test "partners change every round" {
     == "partners change every round"
 }
 
+test "a change can't draw two rounds that leave the same player out of both" {
+  drawn = round_of(["ann bo cy di"])
+  broken = broken_rule(sample_state(), "olga", db => {
+    for id in ["r1", "r2"] { db.rounds.put(("m", id), drawn) }
+  })
+
+  expect broken == "a change draws or takes back only one of a mixer's rounds"
+}
+
+test "a change can't seat a round by games that it's taking back" {
+  broken = broken_rule(after_one_round(), "olga", db => {
+    db.remove_round("m", "r1")
+    db.rounds.put(("m", "r2"), round_of(["ed ann bo cy"]))
+  })
+
+  expect broken == "a change draws or takes back only one of a mixer's rounds"
+}
+
+test "only a mixer's last round is drawn or taken back" {
+  var sample = after_one_round()
+  (fair, rule) = (round_of(["ed ann bo cy"]), "only a mixer's last round is drawn or taken back")
+  expect broken_rule(sample, "olga", db => db.rounds.put(("m", "r0"), fair)) == rule
+  sample.rounds.put(("m", "r2"), fair)
+  expect broken_rule(sample, "olga", db => db.remove_round("m", "r1")) == rule
+  expect broken_rule(sample, "olga", db => db.remove_round("m", "r2")) is none
+}
+
 // ## Scores
 
 fn report_by(reporter: Str, away: Int = 7) -> Report {
