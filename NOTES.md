@@ -15,7 +15,7 @@
 5. No present player sits out while someone who has played more games is seated.
 6. A round seats only present players, on open courts, and fills as many courts as it can.
 7. Nobody has the same partner in two rounds running.
-8. Only the organizer draws a round or takes one back. A drawn round never changes, and isn't taken back while it has a score.
+8. Only the organizer draws a round or takes one back, one at a time and at the end. A drawn round never changes, and isn't taken back while it has a score.
 9. The title never goes to someone with fewer than the minimum number of games, or to someone with a worse average margin than another player who has enough. Once anyone has enough, someone holds it.
 10. Once a mixer is finished, its rounds, scores and minimum don't change unless the organizer reopens it.
 11. Only its organizer changes a mixer's details and courts.
@@ -32,7 +32,6 @@
 - A latecomer starts at no games, and so plays every round until they've caught up.
 - Resting, leaving and changes to the courts take effect at the next draw.
 - The organizer can draw while scores are missing. Those can be settled until the mixer is finished.
-- Only the latest round can be taken back.
 - A score is two different numbers from 0 to 99, so games can go to 11, 15 or 21, or be timed.
 - Until a score is confirmed, any of the game's players can replace it, and the side across from them then has to confirm the new one. Reporting the same score as an opponent confirms it.
 - Reopening a game clears its score, and a confirmed game has to be reopened before it's called off. The organizer is trusted with both, even for their own games.

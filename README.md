@@ -13,7 +13,7 @@ Create an account, and choose "Host a mixer". Running and testing need Node 22.1
 - A score is confirmed only by an opponent of its reporter, and only as it was reported.
 - Only a game's players report its score. Only the organizer calls a game off or reopens it.
 - Nobody is seated twice in a round.
-- No present player sits out while someone who has played more games is seated. A round seats only present players, and fills as many of the open courts as it can. That includes finding who is present, and counting their games from the saved rounds.
+- No present player sits out while someone who has played more games is seated. A round seats only present players, and fills as many of the open courts as it can. That includes finding who is present, and counting their games from the saved rounds, as things stood when the change began. No change draws or takes back more than one of a mixer's rounds.
 - Only the organizer changes a mixer, draws a round or takes one back. Nobody edits a drawn round, takes back one that has a score, or deletes a mixer that has a round.
 - People join by themselves, with the current code of a mixer that hasn't finished. Only they or the organizer mark or remove them.
 - While a mixer is finished, its rounds, scores and minimum don't change.
@@ -28,12 +28,12 @@ Create an account, and choose "Host a mixer". Running and testing need Node 22.1
 
 **Where the proofs stop.** They trust Stet's store, and that sign-in finds the right user. They end at what an export returns, and say nothing of a call that panics or of how long one takes. The first list is about changes, so it doesn't cover rows that an earlier release saved.
 
-**Checked as each change is saved, and tested:** nobody has the same partner in two rounds running.
+**Checked as each change is saved, and tested:** nobody has the same partner in two rounds running, a new round comes after all the others, and only the latest is taken back.
 
 **Only tested:**
 - The choice of the least frequent partners: no other fair round in which everyone changes partner has fewer earlier partnerships, and a tie for a seat goes to whoever has waited longest. The method, Edmonds's blossom algorithm, is exact at every size. One slow model checks whole draws of up to 24 players, and another checks the method on made-up costs for up to 120. It looks at one round at a time.
 - That outsiders learn nothing by any other export, and that a code shows only the invitation. One test plays a mixer in two ways, and compares all that a stranger, a removed player, the admin and a visitor are sent. It varies the players, courts, rounds and scores, but not the details or the code.
-- That a good code lets someone in, that guessing codes is limited, and that marking, leaving and the organizer's other changes are taken and do what was asked. That rounds stay in the order they were drawn, and only the latest is taken back. Random evenings mix these with scoring, and compare each answer, the schedule and the table with a score sheet.
+- That a good code lets someone in, that guessing codes is limited, and that marking, leaving and the organizer's other changes are taken and do what was asked. Random evenings mix these with scoring, and compare each answer, the schedule and the table with a score sheet.
 - The average that's printed in the table, and the rest of the forecast of who plays next.
 - Everything on the page, the accounts, and that only staff see email addresses.
 

@@ -204,6 +204,17 @@ pub State is saved_state.Stored {
     )
     proved require kept_rounds
 
+    kept_one_round = tx.keeps_rule(
+      "a change draws or takes back only one of a mixer's rounds",
+      store_rules.one_round_at_a_time(before, after),
+    )
+    proved require kept_one_round
+
+    tx.guard_rule(
+      "only a mixer's last round is drawn or taken back",
+      store_rules.only_last_round_changes(before, after),
+    )
+
     kept_one_seat = tx.keeps_rule(
       "nobody is seated twice in a round",
       store_rules.nobody_is_seated_twice(before, after),

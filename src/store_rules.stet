@@ -56,6 +56,21 @@ pub fn organizer_draws_rounds(before: State, after: State, user_id: Str) -> Bool
   })
 }
 
+// The rules below judge a new round by those that were there before the change. These two see that
+// those are just the rounds that it follows.
+pub fn one_round_at_a_time(before: State, after: State) -> Bool {
+  after.rounds.all_changes(before.rounds, ((mixer_id, _), _, new_row) => {
+    growth = after.rounds.count_under(mixer_id) - before.rounds.count_under(mixer_id)
+    growth == if new_row is none { -1 } else { 1 }
+  })
+}
+
+pub fn only_last_round_changes(before: State, after: State) -> Bool {
+  after.rounds.all_changes(before.rounds, (key, _, _) => {
+    after.rounds.all().under(key.0).keys().all(other => other <= key)
+  })
+}
+
 pub fn nobody_is_seated_twice(before: State, after: State) -> Bool {
   after.rounds.all_changes(before.rounds, (_, _, new_row) => {
     drawn = new_row else return true
