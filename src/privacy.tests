@@ -1,11 +1,13 @@
 // This plays a scene twice, changing only what's in a mixer, and fails if an outsider is sent
 // anything different. Unlike the proof, it finds each export by itself, so it covers new ones too.
-import server/scenarios { Reply, TestClient, anonymous }
+import server/scenarios { Reply, TestClient, anonymous, checkpoint }
 import server/two_worlds
-import ./account { joined, signed_in }
+import ./account { joined, mailed_code, signed_in }
 import ./club { Club, club_of, five }
 import ./main { play }
 import ./mixers { friday }
+import ./people
+import ./reset
 import ./scores { score }
 
 with scenarios
@@ -31,6 +33,13 @@ fn pry(outsider: TestClient, club: Club, first: GameId) {
   _ = outsider.post_call(Server.account.rename(Edit.of("mal", "di")))
 }
 
+// Choosing a password takes a link that was really mailed.
+fn accept_invitation(outsider: TestClient, name: Str) {
+  (admin, since) = (signed_in("admin"), checkpoint())
+  admin.send(Server.people.invite(name, "{name}@example.com", :member))
+  outsider.send(Server.reset.set_password(mailed_code(name, since), "a-password"))
+}
+
 // After the scene, the outsiders are handed all that Olga has seen, even the new code. That's meant
 // to show them the details and let them join, so those two are left out.
 test "a stranger, a removed player and the admin can't tell what happens in a mixer" {
@@ -46,7 +55,10 @@ test "a stranger, a removed player and the admin can't tell what happens in a mi
       outsiders = [joined("mal"), club.person("ed"), signed_in("admin"), anonymous()]
       _ = worlds.secretly(owner: club.olga, outsiders: outsiders, () => play_on(club, first))
 
-      for outsider in outsiders { pry(outsider, club, first) }
+      for i, outsider in outsiders {
+        pry(outsider, club, first)
+        accept_invitation(outsider, "guest{i}")
+      }
     },
     except: ["POST /_calls/roster/join"],
   )
