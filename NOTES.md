@@ -1,7 +1,14 @@
 # Notes
 
 ## Open questions
-- **What if the opposing side never confirms a score?** It stays out of the standings. Not even the organizer can confirm it for them, since the brief allows only the opposing side.
+The first three can change who wins or who plays, and need the owner's answer before a release.
+- **May an organizer who plays overrule their own games?** Today, yes. They can reopen their confirmed losses, which erases the scores with no trace, and so take the title. They can also change the minimum after seeing the table. The alternatives are to need an opponent's consent, or to show everyone what was erased.
+- **What if the opposing side never confirms a score?** It stays out of the standings, so losers improve their average by not confirming. Not even the organizer can confirm it for them, since the brief allows only the opposing side. The alternative is to withhold the title from anyone with an unsettled game.
+- **May a called-off game be reopened after later draws?** Today, yes, and it then counts again, though those draws didn't count it. An organizer can use that to give four players three games while four others have none. The alternative is that calling off becomes final at the next draw.
+- **May someone have the same partner in two of their own games running, if they sat out in between?** Today, yes, if no other round has fewer repeats. That happens mostly in small groups. Ruling it out would sometimes mean a more frequent partner.
+- **Should two players in a mixer be allowed the same name?** Today they are, so one can pass for another on the screens, though never in a report or a confirmation. Courts' names can look alike too, if they differ only in spacing or in invisible characters.
+- **What if an organizer's account is disabled or lost?** Nobody else can draw or finish their mixers. A disabled player is still drawn until the organizer marks or removes them.
+- **Are 2,000 mixers for an account, and 300 codes an hour, the right limits?** They aren't in the brief. They bound what one account can do, but not someone who makes many.
 - **What counts as a game played?** For seating, every game that someone was drawn in and that wasn't called off, so nobody gains court time by holding back a confirmation. For the standings and the minimum, only confirmed games.
 - **What if two players have the same average margin?** The greater share of games won goes first, and then the greater number of games. Players who are still level share the place, or the title.
 - **What if a new partner and the least frequent partner disagree?** A new partner wins: nobody keeps their partner from one round to the next.
@@ -33,8 +40,9 @@
 - Resting, leaving and changes to the courts take effect at the next draw.
 - The organizer can draw while scores are missing. Those can be settled until the mixer is finished.
 - A score is two different numbers from 0 to 99, so games can go to 11, 15 or 21, or be timed.
+- A half-typed score is dropped by a reload, by the next draw, or by someone else's report.
 - Until a score is confirmed, any of the game's players can replace it, and the side across from them then has to confirm the new one. Reporting the same score as an opponent confirms it.
-- Reopening a game clears its score, and a confirmed game has to be reopened before it's called off. The organizer is trusted with both, even for their own games.
+- Reopening a game clears its score, and a confirmed game has to be reopened before it's called off.
 - Everyone with a confirmed game has a place in the table, so the player on top may be short of the minimum and not hold the title. If nobody has the minimum, there's no champion.
 - The organizer can change the minimum, from 1 to 60, until the mixer is finished.
 - Someone who leaves or is removed can't see the mixer any more, unless they're its organizer. Their confirmed games stay in the table, and can win the title.

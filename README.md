@@ -26,7 +26,7 @@ Create an account, and choose "Host a mixer". Running and testing need Node 22.1
 - Places go by average margin, then by share of wins, and then by number of games, and the table is in their order. The title goes to just those who have the minimum and aren't behind anyone else who has it, so there's a winner as soon as anyone qualifies.
 - Someone who is neither a mixer's organizer nor one of its players gets the same refusal from each call that takes its id, whatever is in it and whether or not it exists. It isn't in their list of mixers either. Those calls are listed by hand in src/privacy.stet.
 
-**Where the proofs stop.** They trust Stet's store, and that sign-in finds the right user. They end at what an export returns, and say nothing of a call that panics or of how long one takes. The first list is about changes, so it doesn't cover rows that an earlier release saved.
+**Where the proofs stop.** They trust Stet's store, and that sign-in finds the right user. They end at what an export returns, and say nothing of a call that panics or of how long one takes. They don't stop an organizer from using their own powers unfairly, or a side from withholding a confirmation: see the open questions in NOTES.md. The first list is about changes, so it doesn't cover rows that an earlier release saved.
 
 **Checked as each change is saved, and tested:** nobody has the same partner in two rounds running, a new round comes after all the others, and only the latest is taken back.
 
@@ -34,6 +34,7 @@ Create an account, and choose "Host a mixer". Running and testing need Node 22.1
 - The choice of the least frequent partners: no other fair round in which everyone changes partner has fewer earlier partnerships, and a tie for a seat goes to whoever has waited longest. The method, Edmonds's blossom algorithm, is exact at every size. One slow model checks whole draws of up to 24 players, and another checks the method on made-up costs for up to 120. It looks at one round at a time.
 - That outsiders learn nothing by any other export, and that a code shows only the invitation. One test plays a mixer in two ways, and compares all that a stranger, a removed player, the admin and a visitor are sent. It varies the players, courts, rounds and scores, but not the details or the code.
 - That a good code lets someone in, that guessing codes is limited, and that marking, leaving and the organizer's other changes are taken and do what was asked. Random evenings mix these with scoring, and compare each answer, the schedule and the table with a score sheet.
+- The courts, teams and scores that the schedule shows, and that someone's own mixers are all in their list.
 - The average that's printed in the table, and the rest of the forecast of who plays next.
 - Everything on the page, the accounts, and that only staff see email addresses.
 

@@ -10,7 +10,9 @@ import ./mixer { Attendance, Details, Mixer }
 import ./round { Game, GameId }
 import ./state { State }
 
-// Someone who belongs to a mixer. Only this module can make one, so a query can't skip the check.
+// Someone who belongs to a mixer. Only this module can make one, so a query can't skip the check
+// and still read the mixer's own row. It could read its players, rounds and scores, which
+// privacy.tests looks for.
 pub check Viewer { pub readonly id: Text, pub readonly mixer_id: Text, pub readonly mixer: Mixer }
 
 // A stranger can't tell a mixer that they aren't in from one that doesn't exist.

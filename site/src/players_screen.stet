@@ -40,7 +40,9 @@ view PlayersScreen(id: Text) at "/mixers/{id}/players" in MixerShell {
           match field {
             "name" => <PlayerName name={player.name} is_me={player.is_me}/>
             "attendance" => <AttendanceCell mixer_id={id} player={player}/>
-            else => if player.may_remove { <RemoveButton mixer_id={id} player={player} is_finished={@mixer.is_finished}/> }
+            else => if player.may_remove {
+              <RemoveButton mixer_id={id} player={player} is_finished={@mixer.is_finished}/>
+            }
           }
         }
       </data_table.Table>
