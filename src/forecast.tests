@@ -4,6 +4,7 @@ import server/scenarios
 import ./club { club_of, five, four }
 import ./main { play }
 import ./schedule { report_on, wait_for }
+import ./scores { score }
 
 with scenarios
 
@@ -95,6 +96,24 @@ test "a half-typed score doesn't carry over to the next round's game" with test_
     wait_for(tab, "With cy, against")
     if each(false, true) { tab.reload() }
     expect tab.value(css(".banner + .game [name=home]")) == ""
+  })
+}
+
+test "a half-typed score stays in its own game's form through a draw" with test_tabs {
+  play(() => {
+    club = club_of(four)
+    _ = club.draw()
+    tab = club.open("bo")
+    tab.type("ann & di", "11")
+    _ = club.draw()
+    wait_for(tab, "Still to be settled")
+    expect tab.value("ann & di") == "11"
+    for side in ["home", "away"] { expect tab.value(css(".banner + .game [name={side}]")) == "" }
+
+    tab.type("bo & cy", "7")
+    tab.press_in("bo & cy", "enter")
+    expect club.rounds().map(drawn => drawn.games[0].status)
+      == [:reported(score(11, 7), "bo"), :in_play]
   })
 }
 
