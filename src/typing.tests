@@ -1,0 +1,84 @@
+// Bo types scores while the mixer goes on around him. Each box has to hold just what he typed for
+// its own game, and the one that he's in has to keep the focus.
+import random
+import test_tabs
+import server/scenarios { wait }
+import ./club { club_of, five }
+import ./draws
+import ./main { play }
+import ./round { GameId }
+import ./schedule { ShownRound }
+import ./scores { score }
+
+with scenarios
+
+table Move    | weight: F64 {
+  type_points | 4.0
+  draw        | 3.0
+  take_back   | 2.0
+  hear_report | 1.0
+}
+
+data ScoreBox { game: GameId, label: Text, text: Text = "" }
+
+test "a score's boxes keep what was typed for their game, on every screen" (seed: Int)
+    with test_tabs {
+  set_time_limit(5m)
+  screen = each("", "/rounds", "/standings/BO")
+  play(() => {
+    club = club_of(five)
+    var rng = random.new(seed), boxes = boxes_of(club.draw()), focused = ""
+    tab = club.open("bo", screen.replace("BO", club.id_of("bo")))
+    for _ in 0..12 {
+      rounds = club.rounds()
+      match Move.all[rng.weighted(Move.all.map(move => move.weight)) else never] {
+        :type_points => for edit box in boxes {
+          if not tab.is_visible(box.label) or rng.chance(0.5) { continue }
+          box.text = "{rng.below(22)}"
+          tab.click(box.label)
+          tab.type(box.label, box.text)
+          focused = box.label
+        }
+        // No team repeats in four rounds, so a label names just one box.
+        :draw => if rounds.size < 4 { boxes += boxes_of(club.draw()) }
+        :take_back => if rounds is [_, .., last] and last.games[0].status is :in_play {
+          club.olga.send(Server.draws.take_back(club.id, last.id))
+          boxes.retain(box => box.game.round_id != last.id)
+        }
+        :hear_report => {
+          game = rounds[rng.below(rounds.size)].games[0]
+          if game.status is not :in_play { continue }
+          rival = if game.home.any(player => player.name == "bo") {
+            game.away[0]
+          } else {
+            game.home[0]
+          }
+
+          club.person(rival.name).send(Server.scores.report(game.id, none, score(11, 3)))
+          for edit box in boxes {
+            if box.game == game.id { box.text = "" }
+          }
+        }
+      }
+
+      wait(3s)
+      for box in boxes {
+        expect (if tab.is_visible(box.label) { tab.value(box.label) } else { "" }) == box.text
+        if box.label == focused and box.text != "" { expect tab.is_focused(box.label) }
+      }
+
+      if tab.is_visible("That's not right") {
+        tab.click("That's not right")
+        focused = ""
+      }
+    }
+  })
+}
+
+fn boxes_of(drawn: ShownRound) -> List<ScoreBox> {
+  game = drawn.games[0]
+  [game.home, game.away].map(team => ScoreBox {
+    game: game.id,
+    label: team.map(it => it.name).join(" & "),
+  })
+}
