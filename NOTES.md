@@ -36,7 +36,7 @@ None.
 - Resting, leaving and changes to the courts take effect at the next draw.
 - The organizer can draw while scores are missing. Those can be settled until the mixer is finished.
 - A score is two different numbers from 0 to 99, so games can go to 11, 15 or 21, or be timed.
-- A half-typed score is dropped by a reload, by the next draw, or by someone else's report.
+- A half-typed score stays in its own game's form through a draw, and the Rounds screen stays on its round until it's reported. It's dropped by a reload, by leaving the screen, or by someone else's report.
 - Until a score is confirmed, any of the game's players can replace it, and the side across from them then has to confirm the new one. Reporting the same score as an opponent confirms it.
 - Reopening a confirmed game asks its players for a correction. The old score counts until they report and confirm one, even if the mixer is finished meanwhile. Cancelling drops any new report, and leaves the game as it was.
 - A corrected game shows the score that it last replaced, if that differs. So a correction that repeats the score shows none, even after an earlier one did.

@@ -4,7 +4,6 @@ import ../../src/mixers { Overview }
 import ../../src/roster
 import ../../src/schedule { ShownGame, ShownRound }
 import ./attendance_switch { AttendanceSwitch }
-import ./game_card { GameCard }
 import ./score_actions { team_name }
 
 data Notice { headline: Text, detail: Text }
@@ -34,9 +33,6 @@ pub view MyStatus(overview: Overview, latest: ShownRound?, next: Forecast) {
         "I'm playing too"
       </button>
     </p>
-  }
-  if @my_game is some(game) {
-    <GameCard key={game.id} game={game} may_overrule={overview.is_organizer}/>
   }
 }
 

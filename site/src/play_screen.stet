@@ -31,11 +31,11 @@ view PlayScreen(id: Text) at "/mixers/{id}" in MixerShell {
         }
         if @current.unsettled.any(game => game.my_part is :report | :confirm) {
           <p class="alert warning">
-            <a href="#earlier">"An earlier game's score is waiting for you"</a>
+            <a href="#unsettled">"An earlier game's score is waiting for you"</a>
           </p>
         }
         <MyStatus overview={@overview} latest={@current.latest} next={@next}/>
-        <EarlierGames overview={@overview} current={@current}/>
+        <GamesInHand overview={@overview} current={@current}/>
         if @current.latest is some(latest) { <OtherCourts overview={@overview} latest={latest}/> }
       </div>
       <div class="stack">
@@ -49,17 +49,23 @@ view PlayScreen(id: Text) at "/mixers/{id}" in MixerShell {
   }
 }
 
-// A player sees their own, and the organizer sees all of them, so as to chase them up.
-view EarlierGames(overview: Overview, current: Current) {
-  live games = current.unsettled.filter(game => game.is_mine or overview.is_organizer)
+// A player's game in the latest round, and then their earlier ones that aren't settled. The
+// organizer also sees everyone else's, so as to chase them up.
+view GamesInHand(overview: Overview, current: Current) {
+  live my_latest = current.latest?.games.filter(game => game.is_mine) else []
+  live my_earlier = current.unsettled.filter(game => game.is_mine)
+  live others = current.unsettled.filter(game => overview.is_organizer and not game.is_mine)
 
-  if not @games.is_empty() {
+  // This is one loop so that a game keeps its card through a draw, with whatever is being typed.
+  for i, game in @my_latest + @my_earlier {
+    if i == @my_latest.size { <h2 id="unsettled">"Still to be settled"</h2> }
+    <GameCard game={game} may_overrule={overview.is_organizer} names_round={i >= @my_latest.size}/>
+  }
+  if not @others.is_empty() {
     <section id="earlier" class="stack">
-      <h2>"Still to be settled"</h2>
+      if @my_earlier.is_empty() { <h2>"Still to be settled"</h2> }
       <div class="games">
-        for game in @games {
-          <GameCard game={game} may_overrule={overview.is_organizer} names_round/>
-        }
+        for game in @others { <GameCard game={game} may_overrule names_round/> }
       </div>
     </section>
   }

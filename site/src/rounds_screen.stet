@@ -2,7 +2,7 @@
 import locale
 import widgets/tabs
 import ../../src/mixers
-import ../../src/schedule { Person }
+import ../../src/schedule { Person, ShownGame }
 import ./game_card { GameCard }
 import ./mixer_shell { MixerShell }
 
@@ -10,7 +10,12 @@ view RoundsScreen(id: Text, edit round: Int? = none) at "/mixers/{id}/rounds" in
   live overview = await Server.mixers.one(id)
   live rounds = await Server.schedule.rounds(id)
   live numbers = @rounds.map(it => it.number)
-  live selected = if @round is some(number) and @numbers.has(number) {
+
+  // A draw doesn't turn the page on someone who has begun to type a score.
+  var typing_in: ShownGame? = none
+  live selected = if @typing_in is some(game) and @rounds.any(it => it.games.has(game)) {
+    game.round
+  } else if @round is some(number) and @numbers.has(number) {
     number
   } else {
     @rounds.size
@@ -22,17 +27,19 @@ view RoundsScreen(id: Text, edit round: Int? = none) at "/mixers/{id}/rounds" in
       aria-label="Rounds"
       items={@numbers.reversed()}
       selected={@selected}
-      on.select={@round = value}
+      on.select={@round = value; @typing_in = none}
     >
       view label(number) { "Round {number}" }
     </tabs.Tabs>
     <tabs.Panel id="rounds" class="stack">
       <div class="games">
         for game in shown.games {
-          <GameCard
-            game={game}
-            may_overrule={@overview.is_organizer and not @overview.is_finished}
-          />
+          <div on.input={@typing_in = game}>
+            <GameCard
+              game={game}
+              may_overrule={@overview.is_organizer and not @overview.is_finished}
+            />
+          </div>
         }
       </div>
       <Bench bench={shown.bench}/>
