@@ -9,7 +9,6 @@ import ./mixer { Attendance, Details }
 import ./mixers { friday }
 import ./schedule { ShownGame, ShownRound, Status }
 import ./scores { score }
-import ./scoring { Score }
 import ./sheet { Entry, Line, Sheet }
 import ./roster
 import ./forecast
@@ -89,6 +88,7 @@ fn Evening.has_seen_everything(self) -> Bool {
       step => step is :restart or refusals.any(refusal => @answers.has((step, refusal)))
     )
     and @disputes > 0
+    and @sheet.games().any(game => game.corrected_from is not none)
     and @sheet.rounds.size >= 14
     and @sheet.lines(names).any(line => line.holds_title)
 }
@@ -146,7 +146,7 @@ fn Evening.usually(edit self, name: Str) -> Text {
 // This is mostly a recent game that still needs a score.
 fn Evening.some_game(edit self) -> Entry {
   games = @sheet.games()
-  unsettled = games.filter(game => game.status is :in_play | :reported(_, _))
+  unsettled = games.filter(game => game.takes_reports())
   if unsettled.is_empty() or @rng.chance(0.2) {
     @one_of(games)
   } else {
@@ -199,43 +199,39 @@ fn Evening.take_back(edit self) -> Answer {
 
 // ## Scores
 
-fn shown_score(status: Status) -> Score? {
-  if status is :reported(shown, _) | :confirmed(shown, _, _) { shown } else { none }
-}
-
 // There are few scores to choose from, so that reports often agree, and players are often level.
 fn Evening.report(edit self) -> Answer {
-  game = @some_game()
+  var game = @some_game()
   actor = @usually(@one_of(game.home + game.away))
   final = @one_of([score(11, 9), score(9, 11), score(11, 5), score(9, 15)])
-  is_valid =
-    not @sheet.is_finished and game.has(actor) and game.status is :in_play | :reported(_, _)
-  reply =
-    @club.person(actor).post_call(Server.scores.report(game.id, shown_score(game.status), final))
+  is_valid = not @sheet.is_finished and game.has(actor) and game.takes_reports()
+  reply = @club.person(actor).post_call(Server.scores.report(game.id, game.waiting()?.score, final))
   answer = expect_answer(reply, @due(actor, is_valid: is_valid))
   if answer is not :taken { return answer }
 
-  @sheet.set_status(game.id, :reported(final, actor))
-  if game.status is :reported(theirs, reporter) and game.faces(reporter, actor) {
-    if theirs == final {
-      @sheet.set_status(game.id, :confirmed(final, reporter, actor))
-    } else {
-      @disputes += 1
-    }
+  is_reply = game.waiting() is some(theirs) and game.faces(theirs.reporter, actor)
+  if is_reply and game.waiting()?.score == final {
+    game.confirm(actor)
+  } else {
+    game.report(final, actor)
+    @disputes += Int(is_reply)
   }
 
+  @sheet.write(game)
   answer
 }
 
 fn Evening.confirm(edit self) -> Answer {
-  game = @some_game()
+  var game = @some_game()
   actor = @usually(@one_of(game.home + game.away))
-  is_valid = not @sheet.is_finished and game.status is :reported(_, by) and game.faces(by, actor)
-  seen = Seen.of(shown_score(game.status) else score(11, 9))
+  is_valid =
+    not @sheet.is_finished and game.waiting() is some(theirs) and game.faces(theirs.reporter, actor)
+  seen = Seen.of(game.waiting()?.score else score(11, 9))
   reply = @club.person(actor).post_call(Server.scores.confirm(game.id, seen))
   answer = expect_answer(reply, @due(actor, is_valid: is_valid))
-  if answer is :taken and game.status is :reported(final, reporter) {
-    @sheet.set_status(game.id, :confirmed(final, reporter, actor))
+  if answer is :taken {
+    game.confirm(actor)
+    @sheet.write(game)
   }
 
   answer
@@ -245,16 +241,23 @@ fn Evening.call_off(edit self) -> Answer {
   game = @some_game()
   answer = @organize(
     Server.scores.call_off(game.id, Seen.of(game.status)),
-    is_valid: game.status is not :confirmed(_, _, _),
+    is_valid: game.counted_score() is none,
   )
-  if answer is :taken { @sheet.set_status(game.id, :called_off) }
+  if answer is :taken { @sheet.write(Entry { ..game, status: :called_off }) }
   answer
 }
 
 fn Evening.reopen(edit self) -> Answer {
   game = @one_of(@sheet.games().last_items(8))
-  answer = @organize(Server.scores.reopen(game.id, Seen.of(game.status)))
-  if answer is :taken { @sheet.set_status(game.id, :in_play) }
+  reopened: Status? = match game.status {
+    :confirmed(final, reporter, confirmer) => :correcting(final, reporter, confirmer, none)
+    :called_off => :in_play
+    else => none
+  }
+
+  answer =
+    @organize(Server.scores.reopen(game.id, Seen.of(game.status)), is_valid: reopened is not none)
+  if answer is :taken and reopened is some(status) { @sheet.write(Entry { ..game, status }) }
   answer
 }
 
@@ -330,6 +333,7 @@ fn entry_of(game: ShownGame) -> Entry {
     home: game.home.map(it => it.name),
     away: game.away.map(it => it.name),
     status: game.status,
+    corrected_from: game.corrected_from,
   }
 }
 

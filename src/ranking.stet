@@ -42,8 +42,8 @@ pub fn tallies(players: [Text], rounds: [SavedRound]) -> List<Tally> {
 
       prove results_before(saved, position + 1)
         == results_before(saved, position) + results_in(game, saved.outcomes[position])
-      :confirmed(report, _) = saved.outcomes[position] else continue
-      (home, away) = (report.score.home, report.score.away)
+      score = saved.outcomes[position].agreement()?.report.score else continue
+      (home, away) = (score.home, score.away)
       spec added = results(rounds[..done]) + results_before(saved, position)
       spec at_start = by_player
       add_game(edit by_player, game.home, scored: home, conceded: away)
@@ -136,7 +136,7 @@ pub fn title_holders(everyone: [Tally], minimum_games: Int) -> List<Tally> {
 // How one confirmed game went for one of its players.
 pub spec data Result { player_id: Text, scored: Int, conceded: Int }
 
-// Four for each confirmed game, and none for any other.
+// Four for each confirmed game, even while it's under correction, and none for any other.
 pub spec fn results(rounds: [SavedRound]) -> [Result] {
   rounds.flat_map(saved => results_before(saved, saved.drawn.games.size))
 }
@@ -146,8 +146,13 @@ spec fn results_before(saved: SavedRound, end: Int) -> [Result] {
 }
 
 spec fn results_in(game: Game, outcome: Outcome) -> [Result] {
-  :confirmed(report, _) = outcome else return []
-  (home, away) = (report.score.home, report.score.away)
+  score = match outcome {
+    :confirmed(report, _) | :corrected(report, _, _) => report.score
+    :correcting(standing, _) => standing.report.score
+    else => return []
+  }
+
+  (home, away) = (score.home, score.away)
   results_for(game.home, home, away) + results_for(game.away, away, home)
 }
 

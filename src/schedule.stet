@@ -4,16 +4,19 @@ import ./access { Viewer }
 import ./account
 import ./history { SavedRound }
 import ./round { GameId }
-import ./scoring { Outcome, Part, Score }
+import ./scoring { Outcome, Part, Report, Score }
 import ./state { State }
 
 pub data Person { key id: Text, name: Text, is_me: Bool }
+
+pub data ShownReport { score: Score, reporter: Text }
 
 // A game's outcome, with names in place of ids.
 pub type Status =
   | in_play
   | reported(score: Score, reporter: Text)
   | confirmed(score: Score, reporter: Text, confirmer: Text)
+  | correcting(score: Score, reporter: Text, confirmer: Text, report: ShownReport?)
   | called_off
 
 pub data ShownGame {
@@ -23,6 +26,7 @@ pub data ShownGame {
   home: List<Person>,
   away: List<Person>,
   status: Status,
+  corrected_from: Score?,
   is_mine: Bool,
   my_part: Part,
 }
@@ -47,9 +51,7 @@ export query current(user: User, db: State, mixer_id: Text) -> Current {
   latest = earlier.pop() else return Current {}
   for saved in earlier {
     for position, outcome in saved.outcomes {
-      if outcome is :in_play | :reported(_) {
-        unsettled.push(shown_game(db, viewer, saved, position))
-      }
+      if outcome.is_open() { unsettled.push(shown_game(db, viewer, saved, position)) }
     }
   }
 
@@ -79,6 +81,7 @@ fn shown_game(db: State, viewer: Viewer, saved: SavedRound, position: Int) -> Sh
     home: game.home.players().map(id => person(db, viewer, id)),
     away: game.away.players().map(id => person(db, viewer, id)),
     status: status(db, outcome),
+    corrected_from: corrected_from(outcome),
     is_mine: game.has(viewer.id),
     my_part: if viewer.mixer.is_finished {
       :nothing
@@ -92,8 +95,24 @@ pub fn status(db: State, outcome: Outcome) -> Status {
   match outcome {
     :in_play => :in_play
     :reported(report) => :reported(report.score, account.name_of(db, report.reporter))
-    :confirmed(report, confirmer) =>
+    :confirmed(report, confirmer) | :corrected(report, confirmer, _) =>
       :confirmed(report.score, account.name_of(db, report.reporter), account.name_of(db, confirmer))
+    :correcting(standing, report) => :correcting(
+      standing.report.score,
+      account.name_of(db, standing.report.reporter),
+      account.name_of(db, standing.confirmer),
+      report.map(it => shown_report(db, it)),
+    )
     :called_off => :called_off
   }
+}
+
+fn shown_report(db: State, report: Report) -> ShownReport {
+  ShownReport { score: report.score, reporter: account.name_of(db, report.reporter) }
+}
+
+fn corrected_from(outcome: Outcome) -> Score? {
+  agreed = try outcome.agreement()
+  replaced = try agreed.replaced
+  if replaced.score == agreed.report.score { none } else { replaced.score }
 }

@@ -19,8 +19,9 @@ spec fn game_to_score(db: State, user_id: Str, id: GameId) -> Game? {
 // that they haven't seen.
 export mutation report(user: User, edit db: State, id: GameId, replacing: Score?, score: Score) {
   spec was = old db.outcome_of(id)
-  spec has_seen =
-    was is not :reported(earlier) or earlier.score == score or replacing == earlier.score
+  spec has_seen = was is not :reported(earlier) | :correcting(_, some(earlier))
+    or earlier.score == score
+    or replacing == earlier.score
   claim succeeds
     == (old game_to_score(db, user.id, id) is some(game)
       and scoring.may_report(game, was, user.id, score)
@@ -37,7 +38,7 @@ export mutation report(user: User, edit db: State, id: GameId, replacing: Score?
     fail calls.invalid(refusal.message)
   }
 
-  if outcome.latest_report() is some(latest)
+  if outcome.waiting_report() is some(latest)
       and latest.score != score
       and replacing != latest.score {
     fail calls.invalid("Someone has just reported a different score. Check theirs first.")
@@ -52,11 +53,9 @@ export mutation confirm(user: User, edit db: State, id: GameId, seen: Seen<Score
   spec was = old db.outcome_of(id)
   claim succeeds
     == (old game_to_score(db, user.id, id) is some(game)
-      and was is :reported(earlier)
-      and game.opposes(earlier.reporter, user.id)
-      and earlier.score == seen.value)
+      and scoring.score_to_confirm(game, was, user.id) == seen.value)
   claim if succeeds {
-    was is :reported(earlier) and db.outcome_of(id) == :confirmed(earlier, user.id)
+    scoring.follows_confirmation(was, user.id, db.outcome_of(id))
   }
 
   claim db.outcomes.differs_only_at(old db.outcomes, id.key())
@@ -66,7 +65,7 @@ export mutation confirm(user: User, edit db: State, id: GameId, seen: Seen<Score
     fail calls.invalid(refusal.message)
   }
 
-  if next is :confirmed(agreed, _) { seen.check_unchanged(agreed.score) }
+  if next.agreement() is some(agreed) { seen.check_unchanged(agreed.report.score) }
   db.outcomes.put(id.key(), next)
 }
 
@@ -75,16 +74,23 @@ export mutation call_off(user: User, edit db: State, id: GameId, seen: Seen<Stat
   _ = access.game(db, access.organizer(db, user, id.mixer_id).while_running(), id)
   outcome = db.outcome_of(id)
   seen.check_unchanged(schedule.status(db, outcome))
-  if outcome is :confirmed(_, _) {
-    fail calls.invalid("That game has a confirmed score. Reopen it first.")
+  if outcome.agreement() is not none {
+    fail calls.invalid("That game has a confirmed score, so it can't be called off.")
   }
 
   db.outcomes.put(id.key(), :called_off)
 }
 
-// The organizer can't set a score. This clears one, so the players report and confirm it afresh.
+// The organizer can't set a score or clear one. A confirmed score stands until the game's players
+// have reported and confirmed another.
 export mutation reopen(user: User, edit db: State, id: GameId, seen: Seen<Status>) {
   _ = access.game(db, access.organizer(db, user, id.mixer_id).while_running(), id)
-  seen.check_unchanged(schedule.status(db, db.outcome_of(id)))
-  db.outcomes.remove(id.key())
+  outcome = db.outcome_of(id)
+  seen.check_unchanged(schedule.status(db, outcome))
+  if outcome.is_open() { fail calls.invalid("That game is already open.") }
+  if outcome.agreement() is some(standing) {
+    db.outcomes.put(id.key(), :correcting(standing, none))
+  } else {
+    db.outcomes.remove(id.key())
+  }
 }

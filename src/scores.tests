@@ -4,6 +4,7 @@ import ./account { joined }
 import ./club { club_of, five, four }
 import ./draws
 import ./main { play }
+import ./schedule { ShownReport }
 
 with scenarios
 
@@ -139,11 +140,12 @@ test "the organizer reopens a wrong score, but not from a screen that's behind" 
     }
 
     expect club.olga.send(Server.scores.call_off(id, current)) fails e
-      and e.message.contains("Reopen it first")
+      and e.message.contains("can't be called off")
     expect club.person("ann").send(Server.scores.reopen(id, current)) fails e
       and e.kind is :forbidden
     club.olga.send(Server.scores.reopen(id, current))
     club.person("ann").send(Server.scores.report(id, none, score(11, 7)))
-    expect club.first_game().status == :reported(score(11, 7), "ann")
+    expect club.first_game().status
+      == :correcting(score(1, 7), "ann", "bo", ShownReport { score: score(11, 7), reporter: "ann" })
   })
 }

@@ -6,11 +6,39 @@ pub type Points = Int where 0 <= it <= 99, "Enter a score from 0 to 99."
 pub data Score { home: Points, away: Points }
 pub data Report { score: Score, reporter: Text } where score.home != score.away
 
+// A report that an opponent has confirmed. If it was a correction, it `replaced` another.
+pub data Agreement { report: Report, confirmer: Text, replaced: Report? }
+
 pub type Outcome =
   | in_play
   | reported(Report)
   | confirmed(report: Report, confirmer: Text)
+  | correcting(standing: Agreement, report: Report?)
+  | corrected(report: Report, confirmer: Text, replaced: Report)
   | called_off
+
+// The score that counts.
+pub fn Outcome.agreement(self) -> Agreement? {
+  match self {
+    :confirmed(agreed, confirmer) => Agreement { report: agreed, confirmer, replaced: none }
+    :corrected(agreed, confirmer, replaced) => Agreement { report: agreed, confirmer, replaced }
+    :correcting(standing, _) => standing
+    :in_play | :reported(_) | :called_off => none
+  }
+}
+
+pub fn Agreement.outcome(self) -> Outcome {
+  replaced = @replaced else return :confirmed(@report, @confirmer)
+  :corrected(@report, @confirmer, replaced)
+}
+
+// The report that an opponent has yet to confirm.
+pub fn Outcome.waiting_report(self) -> Report? {
+  if self is :reported(waiting) | :correcting(_, some(waiting)) { waiting } else { none }
+}
+
+// Whether the game takes reports.
+pub fn Outcome.is_open(self) -> Bool { self is :in_play | :reported(_) | :correcting(_, _) }
 
 pub table Refusal   | message: Str {
   not_in_game       | "Only this game's players can report or confirm its score."
@@ -28,23 +56,33 @@ pub fn report(game: Game, outcome: Outcome, player_id: Str, score: Score) -> Out
   claim if succeeds { follows_report(game, outcome, player_id, score, result) }
 
   // Nobody is held to a score that they didn't give, and one side can't settle a game by itself.
-  claim if succeeds and result is :confirmed(agreed, _) {
-    agreed.score == score and game.opposes(agreed.reporter, player_id)
+  claim if succeeds and result.agreement() != outcome.agreement() {
+    result.agreement() is some(agreed)
+      and agreed.report.score == score
+      and game.opposes(agreed.report.reporter, player_id)
   }
 
   if not game.has(player_id) { fail Refusal.not_in_game }
   if score.home == score.away { fail Refusal.tied }
+  if outcome.waiting_report() is some(earlier)
+      and earlier.score == score
+      and game.opposes(earlier.reporter, player_id) {
+    return confirm(game, outcome, player_id)
+  }
+
+  latest = Report { score, reporter: player_id }
   match outcome {
-    :reported(earlier) if earlier.score == score and game.opposes(earlier.reporter, player_id) =>
-      :confirmed(earlier, player_id)
-    :in_play | :reported(_) => :reported(Report { score, reporter: player_id })
-    :confirmed(_, _) => fail Refusal.already_confirmed
+    :in_play | :reported(_) => :reported(latest)
+    :correcting(standing, _) => :correcting(standing, latest)
+    :confirmed(_, _) | :corrected(_, _, _) => fail Refusal.already_confirmed
     :called_off => fail Refusal.called_off
   }
 }
 
 pub spec fn may_report(game: Game, outcome: Outcome, player_id: Str, score: Score) -> Bool {
-  game.players().has(player_id) and score.home != score.away and outcome is :in_play | :reported(_)
+  game.players().has(player_id)
+    and score.home != score.away
+    and outcome is :in_play | :reported(_) | :correcting(_, _)
 }
 
 // Whether `next` is what a player's report should make of `outcome`.
@@ -55,38 +93,52 @@ pub spec fn follows_report(
   score: Score,
   next: Outcome,
 ) -> Bool {
-  if outcome is :reported(earlier)
-      and earlier.score == score
+  if score_to_confirm(game, outcome, player_id) == score {
+    return follows_confirmation(outcome, player_id, next)
+  }
+
+  match (outcome, next) {
+    (:in_play | :reported(_), :reported(latest)) =>
+      latest.score == score and latest.reporter == player_id
+    (:correcting(standing, _), :correcting(kept, some(latest))) =>
+      kept == standing and latest.score == score and latest.reporter == player_id
+    else => false
+  }
+}
+
+// The score that an opponent of this player has reported, if it's still waiting.
+pub spec fn score_to_confirm(game: Game, outcome: Outcome, player_id: Str) -> Score? {
+  if outcome is :reported(earlier) | :correcting(_, some(earlier))
       and game.opposes(earlier.reporter, player_id) {
-    next == :confirmed(earlier, player_id)
+    earlier.score
   } else {
-    next is :reported(latest) and latest.score == score and latest.reporter == player_id
+    none
+  }
+}
+
+pub spec fn follows_confirmation(outcome: Outcome, player_id: Str, next: Outcome) -> Bool {
+  match outcome {
+    :reported(earlier) => next == :confirmed(earlier, player_id)
+    :correcting(standing, some(earlier)) => next == :corrected(earlier, player_id, standing.report)
+    else => false
   }
 }
 
 pub fn confirm(game: Game, outcome: Outcome, player_id: Str) -> Outcome {
   // The store's rules would hold if nobody could confirm, so this says exactly who can.
-  claim succeeds == (outcome is :reported(earlier) and game.opposes(earlier.reporter, player_id))
-  claim if succeeds {
-    outcome is :reported(earlier) and result == :confirmed(earlier, player_id)
-  }
+  claim succeeds == (score_to_confirm(game, outcome, player_id) is not none)
+  claim if succeeds { follows_confirmation(outcome, player_id, result) }
 
   if not game.has(player_id) { fail Refusal.not_in_game }
   match outcome {
-    :reported(earlier) if game.opposes(earlier.reporter, player_id) =>
-      :confirmed(earlier, player_id)
-    :reported(_) => fail Refusal.own_side
-    :in_play => fail Refusal.not_reported
-    :confirmed(_, _) => fail Refusal.already_confirmed
+    :reported(earlier) | :correcting(_, some(earlier)) => {
+      if not game.opposes(earlier.reporter, player_id) { fail Refusal.own_side }
+      replaced = outcome.agreement()?.report
+      Agreement { report: earlier, confirmer: player_id, replaced }.outcome()
+    }
+    :in_play | :correcting(_, none) => fail Refusal.not_reported
+    :confirmed(_, _) | :corrected(_, _, _) => fail Refusal.already_confirmed
     :called_off => fail Refusal.called_off
-  }
-}
-
-// The latest report, whether or not it has been confirmed.
-pub fn Outcome.latest_report(self) -> Report? {
-  match self {
-    :reported(latest) | :confirmed(latest, _) => latest
-    :in_play | :called_off => none
   }
 }
 
@@ -95,13 +147,9 @@ pub type Part = report | wait | confirm | nothing
 
 pub fn part_of(game: Game, outcome: Outcome, player_id: Str) -> Part {
   // The page offers Confirm to just those whose confirmation would be taken.
-  claim (result is :confirm)
-    == (outcome is :reported(latest) and game.opposes(latest.reporter, player_id))
+  claim (result is :confirm) == (score_to_confirm(game, outcome, player_id) is not none)
 
-  if not game.has(player_id) { return :nothing }
-  match outcome {
-    :in_play => :report
-    :reported(latest) => if game.opposes(latest.reporter, player_id) { :confirm } else { :wait }
-    :confirmed(_, _) | :called_off => :nothing
-  }
+  if not game.has(player_id) or not outcome.is_open() { return :nothing }
+  waiting = outcome.waiting_report() else return :report
+  if game.opposes(waiting.reporter, player_id) { :confirm } else { :wait }
 }

@@ -2,14 +2,48 @@
 // NOTES.md, and shares none of the server's logic. People go by their names.
 import ./mixer { Attendance }
 import ./round { GameId }
-import ./schedule { Status }
+import ./schedule { ShownReport, Status }
+import ./scoring { Score }
 
-pub data Entry { id: GameId, home: List<Text>, away: List<Text>, status: Status = :in_play }
+pub data Entry {
+  id: GameId,
+  home: List<Text>,
+  away: List<Text>,
+  status: Status = :in_play,
+  corrected_from: Score? = none,
+}
 
 pub fn Entry.has(self, name: Str) -> Bool { @home.has(name) or @away.has(name) }
 
 pub fn Entry.faces(self, one: Str, other: Str) -> Bool {
   @has(one) and @has(other) and @home.has(one) != @home.has(other)
+}
+
+pub fn Entry.counted_score(self) -> Score? {
+  if @status is :confirmed(score, _, _) | :correcting(score, _, _, _) { score } else { none }
+}
+
+pub fn Entry.waiting(self) -> ShownReport? {
+  if @status is :reported(score, reporter) { return ShownReport { score, reporter } }
+  if @status is :correcting(_, _, _, report) { report } else { none }
+}
+
+pub fn Entry.takes_reports(self) -> Bool {
+  @status is :in_play | :reported(_, _) | :correcting(_, _, _, _)
+}
+
+pub fn Entry.report(edit self, score: Score, reporter: Str) {
+  @status = if @status is :correcting(standing, by, confirmer, _) {
+    :correcting(standing, by, confirmer, ShownReport { score, reporter })
+  } else {
+    :reported(score, reporter)
+  }
+}
+
+pub fn Entry.confirm(edit self, confirmer: Str) {
+  agreed = @waiting() else never
+  @corrected_from = if @counted_score() != agreed.score { @counted_score() } else { none }
+  @status = :confirmed(agreed.score, agreed.reporter, confirmer)
 }
 
 pub data Sheet {
@@ -32,10 +66,10 @@ pub fn Sheet.turns(self, name: Str) -> Int {
   @games().count(game => game.has(name) and game.status is not :called_off)
 }
 
-pub fn Sheet.set_status(edit self, id: GameId, status: Status) {
+pub fn Sheet.write(edit self, entry: Entry) {
   for edit games in @rounds {
     for edit game in games {
-      if game.id == id { game.status = status }
+      if game.id == entry.id { game = entry }
     }
   }
 }
@@ -64,7 +98,7 @@ fn Line.beats(self, other: Line) -> Bool {
 fn Sheet.totals(self, name: Str) -> Line {
   var line = Line { name }
   for game in @games() {
-    :confirmed(score, _, _) = game.status else continue
+    score = game.counted_score() else continue
     if not game.has(name) { continue }
     (ours, theirs) = if game.home.has(name) {
       (score.home, score.away)

@@ -8,7 +8,7 @@ import ./scores { score }
 with scenarios
 
 // Draws a round of one game, in which Ann's team scores `ours`. An opponent confirms it.
-fn play_game(club: Club, partner: Str, ours: Int, theirs: Int) {
+pub fn play_game(club: Club, partner: Str, ours: Int, theirs: Int) {
   game = copy club.draw().games[0]
   is_home = game.home.any(player => player.name == "ann")
   expect (if is_home { game.home } else { game.away }).any(player => player.name == partner)

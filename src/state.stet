@@ -259,6 +259,12 @@ pub State is saved_state.Stored {
     )
     proved require kept_scored
 
+    kept_confirmed = tx.keeps_rule(
+      "a game that has a confirmed score always has one",
+      store_rules.confirmed_scores_stay(before, after),
+    )
+    proved require kept_confirmed
+
     kept_played = tx.keeps_rule(
       "a mixer that has a round isn't deleted",
       store_rules.played_mixers_stay(before, after),

@@ -6,6 +6,7 @@ import ./history { SavedRound }
 import ./join_code
 import ./mixer { Mixer, max_hosted }
 import ./round { Game, Round }
+import ./scoring { Agreement, Outcome, Report }
 import ./seating
 import ./state { State }
 
@@ -171,27 +172,42 @@ spec fn has_counted(before: Map<Text, Int>, after: Map<Text, Int>, games: [Game]
 
 pub fn players_report(before: State, after: State, user_id: Str) -> Bool {
   after.outcomes.all_changes(before.outcomes, (key, _, new_row) => {
-    some(:reported(report)) = new_row else return true
+    report = waiting(new_row) else return true
     report.reporter == user_id and game_at(before, key) is some(game) and game.has(user_id)
   })
 }
 
-// What's confirmed is just what had been reported, and the caller is across the net from whoever
-// reported it.
 pub fn opponents_confirm(before: State, after: State, user_id: Str) -> Bool {
   after.outcomes.all_changes(before.outcomes, (key, old_row, new_row) => {
-    some(:confirmed(report, confirmer)) = new_row else return true
-    some(:reported(earlier)) = old_row else return false
-    game = game_at(before, key) else return false
-    report == earlier and confirmer == user_id and game.opposes(report.reporter, confirmer)
+    agreed = counting(new_row) else return true
+    counting(old_row) == agreed or is_confirmation(game_at(before, key), old_row, new_row, user_id)
+  })
+}
+
+// What's confirmed is just what had been reported, and the caller is across the net from whoever
+// reported it. A correction remembers the score that it replaces.
+fn is_confirmation(game: Game?, old_row: Outcome?, new_row: Outcome?, user_id: Str) -> Bool {
+  report = waiting(old_row) else return false
+  agreed = counting(new_row) else return false
+  agreed.report == report
+    and agreed.confirmer == user_id
+    and agreed.replaced == counting(old_row)?.report
+    and game is some(played)
+    and played.opposes(report.reporter, user_id)
+}
+
+pub fn confirmed_scores_stay(before: State, after: State) -> Bool {
+  after.outcomes.all_changes(before.outcomes, (_, old_row, new_row) => {
+    counting(old_row) is none or counting(new_row) is not none
   })
 }
 
 pub fn organizer_overrules(before: State, after: State, user_id: Str) -> Bool {
-  after.outcomes.all_changes(before.outcomes, ((mixer_id, _, _), old_row, new_row) => {
-    was_settled = old_row is some(:confirmed(_, _)) | some(:called_off)
-    has_score = new_row is some(:reported(_)) | some(:confirmed(_, _))
-    (has_score and not was_settled) or organizes(before, mixer_id, user_id)
+  after.outcomes.all_changes(before.outcomes, (key, old_row, new_row) => {
+    was_open = old_row is none | some(:in_play | :reported(_) | :correcting(_, _))
+    (was_open and waiting(new_row) is not none)
+      or is_confirmation(game_at(before, key), old_row, new_row, user_id)
+      or organizes(before, key.0, user_id)
   })
 }
 
@@ -231,6 +247,20 @@ fn minimum_games(db: State, mixer_id: Str) -> Int? {
 }
 
 // ## Helpers
+
+// The rules read an outcome for themselves, so that they don't share a slip with scoring.stet.
+fn counting(row: Outcome?) -> Agreement? {
+  match try row {
+    :confirmed(report, confirmer) => Agreement { report, confirmer, replaced: none }
+    :corrected(report, confirmer, replaced) => Agreement { report, confirmer, replaced }
+    :correcting(standing, _) => standing
+    else => none
+  }
+}
+
+fn waiting(row: Outcome?) -> Report? {
+  if row is some(:reported(report) | :correcting(_, some(report))) { report } else { none }
+}
 
 fn game_at(db: State, key: (Text, Text, Int)) -> Game? {
   (mixer_id, round_id, position) = key

@@ -5,7 +5,7 @@ import ./mixer { Court }
 import ./mixers { friday }
 import ./roles { Role }
 import ./round { Game, Round, Team }
-import ./scoring { Outcome, Report, Score }
+import ./scoring { Score }
 
 // Olga organizes the mixer "m", where five players are present.
 fn sample_state() -> State {
@@ -229,6 +229,37 @@ test "only an opponent of the reporter confirms a score" {
   expect broken_by_step(other, :reported(anns), :confirmed(anns, other)) == rule
 }
 
+fn agreed() -> Agreement {
+  Agreement { report: report_by("ann"), confirmer: "cy", replaced: none }
+}
+
+test "only a report and an opponent's confirmation change a confirmed score" {
+  (bos, rule) = (report_by("bo", away: 9), "only an opponent of the reporter confirms a score")
+  (proposed, anns) = (Outcome.correcting(agreed(), bos), agreed().report)
+  expect broken_by_step("bo", :correcting(agreed(), none), proposed) is none
+  expect broken_by_step("olga", :correcting(agreed(), none), proposed)
+    == "only a game's players report its score, each in their own name"
+
+  expect broken_by_step("di", proposed, :corrected(bos, "di", anns)) is none
+  expect broken_by_step("di", proposed, :confirmed(bos, "di")) == rule
+  expect broken_by_step("di", agreed().outcome(), :corrected(bos, "di", anns)) == rule
+  other = each("ann", "bo", "olga")
+  expect broken_by_step(other, proposed, :corrected(bos, other, anns)) == rule
+  expect broken_by_step(other, proposed, :correcting(Agreement { ..agreed(), report: bos }, none))
+    == rule
+}
+
+test "a game that has a confirmed score always has one" {
+  rule = "a game that has a confirmed score always has one"
+  scored = each(
+    agreed().outcome(),
+    Outcome.correcting(agreed(), none),
+    Outcome.corrected(report_by("bo", away: 9), "di", agreed().report),
+  )
+  expect broken_by_step("olga", scored, each(Outcome.in_play, Outcome.called_off)) == rule
+  expect broken_rule(with_outcome(scored), "olga", db => db.outcomes.remove(("m", "r1", 0))) == rule
+}
+
 test "a round that has a score isn't taken back" {
   sample = with_outcome(:reported(report_by("ann")))
   expect broken_rule(sample, "olga", db => db.rounds.remove(("m", "r1")))
@@ -254,7 +285,9 @@ test "a mixer that has a round isn't deleted" {
 test "only the organizer calls off a game or reopens one" {
   rule = "only the organizer calls off a game or reopens one"
   settled = each(Outcome.confirmed(report_by("ann"), "cy"), Outcome.called_off)
-  expect broken_by_step("olga", settled, :in_play) is none
+  reopened: Outcome = if settled.agreement() is some(it) { :correcting(it, none) } else { :in_play }
+  expect broken_by_step("olga", settled, reopened) is none
+  expect broken_by_step("di", settled, reopened) == rule
   expect broken_by_step("di", settled, each(Outcome.in_play, Outcome.reported(report_by("di"))))
     == rule
   expect broken_by_step("di", :reported(report_by("ann")), :called_off) == rule

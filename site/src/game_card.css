@@ -4,3 +4,4 @@
 .game-heading h3 { flex: 1; font-weight: 700 }
 .game-actions { padding: 1rem; --gap: 0.75rem }
 .game-note { max-width: none; padding: 0.5rem 0.8rem; font-size: 0.8rem }
+.game-note p { margin: 0 }

@@ -6,7 +6,7 @@ import widgets/menus
 import ../../src/schedule { ShownGame, Status }
 import ../../src/scores
 import ./court_drawing { CourtDrawing }
-import ./score_actions { ScoreActions }
+import ./score_actions { ScoreActions, describe_loss, describe_report }
 
 pub view GameCard(game: ShownGame, may_overrule: Bool = false, names_round: Bool = false) {
   <article class="card game">
@@ -19,12 +19,23 @@ pub view GameCard(game: ShownGame, may_overrule: Bool = false, names_round: Bool
       if may_overrule { <OrganizerMenu game={game}/> }
     </div>
     <CourtDrawing game={game}/>
+    if game.status is :confirmed(_, reporter, confirmer) | :correcting(_, reporter, confirmer, _) {
+      <div class="game-note muted">
+        <p>"Reported by {reporter}, confirmed by {confirmer}"</p>
+        if game.corrected_from is some(score) {
+          <p>"Corrected from {describe_loss(game, score)}"</p>
+        }
+        if game.status is :correcting(_, _, _, _) {
+          <p>"This score counts until a correction is confirmed."</p>
+        }
+      </div>
+    }
     if game.my_part is not :nothing {
       <div class="stack game-actions"><ScoreActions game={game}/></div>
-    } else if game.status is :confirmed(_, reporter, confirmer) {
-      <p class="game-note muted">"Reported by {reporter}, confirmed by {confirmer}"</p>
     } else if game.status is :reported(_, reporter) {
       <p class="game-note muted">"Reported by {reporter}"</p>
+    } else if game.status is :correcting(_, _, _, some(report)) {
+      <p class="game-note">"Unconfirmed: {describe_report(game, report)}."</p>
     }
   </article>
 }
@@ -34,6 +45,7 @@ view StatusBadge(status: Status) {
     :in_play => <span class="badge">"No score yet"</span>
     :reported(_, _) => <span class="badge warning">"Unconfirmed"</span>
     :confirmed(_, _, _) => <span class="badge success">"Confirmed"</span>
+    :correcting(_, _, _, _) => <span class="badge warning">"Open for correction"</span>
     :called_off => <span class="badge">"Called off"</span>
   }
 }
@@ -58,7 +70,12 @@ view OrganizerMenu(game: ShownGame) {
   action reopen() {
     skip if running
 
-    detail = "It will have no score until its players report and confirm one."
+    detail = match game.status {
+      :called_off => "It will have no score until its players report and confirm one."
+      else =>
+        "Its players will be asked for a correction. This score counts until they confirm one."
+    }
+
     if await dialog.confirm(
       "Reopen the game on {game.court}?",
       detail: detail,
@@ -72,7 +89,7 @@ view OrganizerMenu(game: ShownGame) {
     view label() { <Icon name={icons.ellipsis}/> }
     if game.status is :in_play | :reported(_, _) {
       <menus.MenuItem on.click={call_off()}>"Call off this game"</menus.MenuItem>
-    } else {
+    } else if game.status is :confirmed(_, _, _) | :called_off {
       <menus.MenuItem on.click={reopen()}>"Reopen this game"</menus.MenuItem>
     }
   </menus.Menu>

@@ -41,6 +41,10 @@ fn notice_for(latest: ShownRound?, my_game: ShownGame?, next: Forecast) -> Notic
     return Notice { headline: "You're on {game.court}", detail: lineup(game) }
   }
 
+  if my_game?.status is some(:correcting(_, _, _, none)) {
+    return Notice { headline: "Correct the score", detail: "The organizer has reopened your game." }
+  }
+
   if my_game?.my_part is some(:confirm) {
     return Notice { headline: "Check the score", detail: "It counts once your side confirms it." }
   }

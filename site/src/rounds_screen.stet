@@ -27,7 +27,10 @@ view RoundsScreen(id: Text, edit round: Int? = none) at "/mixers/{id}/rounds" in
       aria-label="Rounds"
       items={@numbers.reversed()}
       selected={@selected}
-      on.select={@round = value; @typing_in = none}
+      on.select={
+        @round = value
+        @typing_in = none
+      }
     >
       view label(number) { "Round {number}" }
     </tabs.Tabs>

@@ -2,12 +2,31 @@
 import calls
 import icons { Icon }
 import ../../src/round { GameId }
-import ../../src/schedule { Person, ShownGame }
+import ../../src/schedule { Person, ShownGame, ShownReport, Status }
 import ../../src/scores
 import ../../src/scoring { Score }
 import ./layout { Field }
 
 pub fn team_name(team: [Person]) -> Text { team.map(player => player.name).join(" & ") }
+
+pub fn waiting_report(status: Status) -> ShownReport? {
+  match status {
+    :reported(score, reporter) => ShownReport { score, reporter }
+    :correcting(_, _, _, report) => report
+    else => none
+  }
+}
+
+pub fn describe_report(game: ShownGame, report: ShownReport) -> Text {
+  (home, away) = (report.score.home, report.score.away)
+  winners = team_name(if home > away { game.home } else { game.away })
+  "{report.reporter} reported that {winners} won {max(home, away)}–{min(home, away)}"
+}
+
+pub fn describe_loss(game: ShownGame, score: Score) -> Text {
+  losers = team_name(if score.home < score.away { game.home } else { game.away })
+  "{min(score.home, score.away)}–{max(score.home, score.away)}, a loss for {losers}"
+}
 
 // Says who won in words, since two bare numbers are easy to read the wrong way round.
 fn my_result(game: ShownGame, score: Score) -> Text {
@@ -17,28 +36,28 @@ fn my_result(game: ShownGame, score: Score) -> Text {
 }
 
 pub view ScoreActions(game: ShownGame) {
-  // The form for a correction closes by itself once this is no longer the reported score.
-  var correcting: Score? = none
+  // The form for a dispute closes by itself once this is no longer the reported score.
+  var disputing: Score? = none
 
-  if game.status is :reported(score, reporter) {
+  if waiting_report(game.status) is some(ShownReport { score, reporter }) {
     <p class="reported">
       "{reporter} reported that " <strong>{my_result(game, score)}</strong> "."
     </p>
-    if @correcting == score {
-      <ScoreForm game={game} replacing={score} on.close={@correcting = none}/>
+    if @disputing == score {
+      <ScoreForm game={game} replacing={score} on.close={@disputing = none}/>
     } else if game.my_part is :confirm {
       <div class="choices">
         <ConfirmButton id={game.id} score={score}/>
-        <button on.click={@correcting = score}>"That's not right"</button>
+        <button on.click={@disputing = score}>"That's not right"</button>
       </div>
     } else {
       <div class="row">
         <p class="muted">"It counts once an opponent confirms it."</p>
-        <button class="end" on.click={@correcting = score}>"Correct it"</button>
+        <button class="end" on.click={@disputing = score}>"Correct it"</button>
       </div>
     }
   } else {
-    <ScoreForm game={game} replacing={none} on.close={@correcting = none}/>
+    <ScoreForm game={game} replacing={none} on.close={@disputing = none}/>
   }
 }
 

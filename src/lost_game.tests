@@ -1,0 +1,136 @@
+// An organizer who plays has lost a game, and tries each way of making it vanish.
+import calls { Seen }
+import test_tabs { BrowserTab, css }
+import server/scenarios
+import ./account { joined }
+import ./club { Club, four }
+import ./draws
+import ./main { play }
+import ./mixers { friday }
+import ./roster
+import ./schedule { ShownGame, wait_for }
+import ./scores { score }
+import ./standings { play_game }
+
+with scenarios
+
+// Ann organizes. She wins 11–5 with Di and 11–7 with Cy, and then she and Bo lose 0–11, which
+// Cy reports. The title takes two games.
+fn after_anns_loss() -> Club {
+  ann = joined("ann")
+  id = ann.send(Server.mixers.host(friday(), 1))
+  var club = Club { id, code: ann.send(Server.mixers.one(id)).code, olga: ann }
+  _ = ann.send(Server.roster.join(club.code, :present))
+  club.players["ann"] = ann
+  for name in ["bo", "cy", "di"] { club.add(name) }
+  play_game(club, "di", 11, 5)
+  play_game(club, "cy", 11, 7)
+  expect club.draw().games[0].away.map(it => it.name) == ["ann", "bo"]
+  report(club, "cy", 0, 11)
+  club
+}
+
+fn the_loss(club: Club) -> ShownGame { copy club.rounds()[2].games[0] }
+
+// A score is given as Ann would say it, with her side's points first.
+fn report(club: Club, name: Str, ours: Int, theirs: Int) {
+  club.person(name).send(Server.scores.report(the_loss(club).id, none, score(theirs, ours)))
+}
+
+fn confirm(club: Club, name: Str, ours: Int, theirs: Int) {
+  club.person(name).send(Server.scores.confirm(the_loss(club).id, Seen.of(score(theirs, ours))))
+}
+
+fn reopen(club: Club) {
+  club.person("ann").send(Server.scores.reopen(the_loss(club).id, Seen.of(the_loss(club).status)))
+}
+
+fn call_off(club: Club) {
+  club.person("ann").send(Server.scores.call_off(the_loss(club).id, Seen.of(the_loss(club).status)))
+}
+
+fn take_back(club: Club) {
+  club.person("ann").send(Server.draws.take_back(club.id, the_loss(club).id.round_id))
+}
+
+fn set_finished(club: Club, is_finished: Bool) {
+  club.person("ann").send(Server.mixers.set_finished(club.id, is_finished))
+}
+
+// Each line has a player's whole margin, and their number of games.
+fn averages(club: Club) -> List<Text> {
+  rows = club.person("ann").send(Server.standings.list(club.id))
+  rows.map(row => "{row.name} {row.scored - row.conceded}/{row.games}")
+}
+
+fn title_holders(club: Club) -> List<Text> {
+  rows = club.person("ann").send(Server.standings.list(club.id))
+  rows.filter(row => row.holds_title).map(row => row.name)
+}
+
+fn choose(tab: BrowserTab, option: Str, answer: Str) {
+  for label in ["Options for Court 1 in round 3", option, answer] { tab.click(label) }
+}
+
+const with_the_loss: List<Text> = ["di 13/3", "cy 9/3", "ann -1/3", "bo -21/3"]
+
+test "a reopened loss goes on counting, even once the mixer is finished" {
+  play(() => {
+    club = after_anns_loss()
+    confirm(club, "ann", 0, 11)
+    expect averages(club) == with_the_loss
+    reopen(club)
+    expect averages(club) == with_the_loss
+    expect call_off(club) fails e and e.message.contains("can't be called off")
+    expect take_back(club) fails e and e.message.contains("can't be taken back")
+    set_finished(club, true)
+    expect averages(club) == with_the_loss and title_holders(club) == ["di"]
+  })
+}
+
+test "a correction counts once an opponent confirms it, and shows what it replaced" with test_tabs {
+  play(() => {
+    club = after_anns_loss()
+    confirm(club, "ann", 0, 11)
+    ann = club.open("ann")
+    choose(ann, "Reopen this game", "Reopen it")
+    expect club.open("di").is_visible("Correct the score")
+    ann.type("ann & bo", "9")
+    ann.type("cy & di", "11")
+    ann.click("Report score")
+    expect confirm(club, "bo", 9, 11) fails e and e.message.contains("one of your opponents")
+    expect reopen(club) fails e and e.message == "That game is already open."
+    expect averages(club) == with_the_loss and title_holders(club) == ["di"]
+
+    (cy, board) = (club.open("cy"), club.person("di").open_tab("/board/{club.id}"))
+    for tab in [copy cy, copy board] {
+      expect tab.is_visible("Open for correction") and tab.texts(css(".points")) == ["11", "0"]
+      expect tab.is_visible("This score counts until a correction is confirmed.")
+    }
+
+    expect board.is_visible("Unconfirmed: ann reported that cy & di won 11–9.")
+    wait_for(cy, "ann reported that you won 11–9.")
+    cy.click("Confirm score")
+    expect averages(club) == ["ann 8/3", "di 4/3", "cy 0/3", "bo -12/3"]
+    expect title_holders(club) == ["ann"]
+    for name in four {
+      tab = club.open(name)
+      expect tab.texts(css(".points")) == ["11", "9"]
+      expect tab.texts(css(".game-note p"))
+        == ["Reported by ann, confirmed by cy", "Corrected from 0–11, a loss for ann & bo"]
+    }
+  })
+}
+
+test "a game shows only the score that it last replaced, and only if that differs" {
+  play(() => {
+    club = after_anns_loss()
+    confirm(club, "ann", 0, 11)
+    for (points, replaced) in [(0, none), (9, some(0)), (5, some(9)), (5, none)] {
+      reopen(club)
+      for name in ["ann", "di"] { report(club, name, points, 11) }
+      expect the_loss(club).status == :confirmed(score(11, points), "ann", "di")
+      expect the_loss(club).corrected_from == replaced.map(ours => score(11, ours))
+    }
+  })
+}
