@@ -97,6 +97,8 @@ fn played_mixer(name: Str, organizer: TestClient) -> Club {
   first = club.draw().games[0].id
   ann.send(Server.scores.report(first, none, score(11, 7)))
   bo.send(Server.scores.confirm(first, Seen.of(score(11, 7))))
+  organizer.send(Server.scores.reopen(first, Seen.of(club.first_game().status)))
+  organizer.send(Server.scores.cancel_correction(first, Seen.of(club.first_game().status)))
   ann.send(Server.scores.report(club.draw().games[0].id, none, score(3, 11)))
 
   third = club.draw().games[0].id

@@ -29,6 +29,7 @@ table Step    | weight: F64 {
   confirm     | 22.0
   call_off    | 4.0
   reopen      | 4.0
+  cancel      | 3.0
   mark        | 10.0
   leave       | 4.0
   rejoin      | 5.0
@@ -96,7 +97,8 @@ fn Evening.has_seen_everything(self) -> Bool {
 fn Evening.play_step(edit self) {
   step = @choose_step()
   if step is :mark | :leave and @sheet.players.size == 0 { return }
-  if step is :take_back | :report | :confirm | :call_off | :reopen and @sheet.rounds.is_empty() {
+  if step is :take_back | :report | :confirm | :call_off | :reopen | :cancel
+      and @sheet.rounds.is_empty() {
     return
   }
 
@@ -131,6 +133,7 @@ fn Evening.take_step(edit self, step: Step) -> Answer {
     :confirm => @confirm()
     :call_off => @call_off()
     :reopen => @reopen()
+    :cancel => @cancel_correction()
   }
 }
 
@@ -258,6 +261,19 @@ fn Evening.reopen(edit self) -> Answer {
   answer =
     @organize(Server.scores.reopen(game.id, Seen.of(game.status)), is_valid: reopened is not none)
   if answer is :taken and reopened is some(status) { @sheet.write(Entry { ..game, status }) }
+  answer
+}
+
+fn Evening.cancel_correction(edit self) -> Answer {
+  game = @some_game()
+  answer = @organize(
+    Server.scores.cancel_correction(game.id, Seen.of(game.status)),
+    is_valid: game.status is :correcting(_, _, _, _),
+  )
+  if answer is :taken and game.status is :correcting(final, reporter, confirmer, _) {
+    @sheet.write(Entry { ..game, status: :confirmed(final, reporter, confirmer) })
+  }
+
   answer
 }
 

@@ -1,5 +1,6 @@
 // An organizer who plays has lost a game, and tries each way of making it vanish.
 import calls { Seen }
+import tasks
 import test_tabs { BrowserTab, css }
 import server/scenarios
 import ./account { joined }
@@ -8,7 +9,7 @@ import ./draws
 import ./main { play }
 import ./mixers { friday }
 import ./roster
-import ./schedule { ShownGame, wait_for }
+import ./schedule { ShownGame, Status, wait_for }
 import ./scores { score }
 import ./standings { play_game }
 
@@ -132,5 +133,40 @@ test "a game shows only the score that it last replaced, and only if that differ
       expect the_loss(club).status == :confirmed(score(11, points), "ann", "di")
       expect the_loss(club).corrected_from == replaced.map(ours => score(11, ours))
     }
+  })
+}
+
+test "cancelling a correction drops its report, and leaves the game as it was" with test_tabs {
+  play(() => {
+    club = after_anns_loss()
+    confirm(club, "ann", 0, 11)
+    reopen(club)
+    report(club, "ann", 9, 11)
+    choose(club.open("ann"), "Cancel the correction", "Cancel it")
+    expect the_loss(club).status == :confirmed(score(11, 0), "cy", "ann")
+    expect the_loss(club).corrected_from is none
+    expect confirm(club, "cy", 9, 11) fails e and e.message.contains("already confirmed")
+    set_finished(club, true)
+    expect averages(club) == with_the_loss
+  })
+}
+
+test "if a correction is confirmed and cancelled at once, just one of those is taken" {
+  play(() => {
+    club = after_anns_loss()
+    confirm(club, "ann", 0, 11)
+    reopen(club)
+    report(club, "ann", 9, 11)
+    game = the_loss(club)
+    rivals = [
+      club.person("cy").new_call(Server.scores.confirm(game.id, Seen.of(score(11, 9)))),
+      club.person("ann").new_call(Server.scores.cancel_correction(game.id, Seen.of(game.status))),
+    ]
+    ends: [Status] = [:confirmed(score(11, 9), "ann", "cy"), :confirmed(score(11, 0), "cy", "ann")]
+    simulate(only: [], () => {
+      is_taken = tasks.map_index(2, i => rivals[i].send().status() == 200)
+      expect is_taken[0] != is_taken[1]
+      expect the_loss(club).status == ends[is_taken.find(true) else never]
+    })
   })
 }

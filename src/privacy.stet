@@ -38,6 +38,7 @@ pub type Call =
   | confirm(Seen<Score>)
   | call_off(Seen<Status>)
   | reopen(Seen<Status>)
+  | cancel_correction(Seen<Status>)
 
 // Whatever is in the mixer, and whether or not it exists, an outsider gets the same refusal. `id`
 // names the mixer, and the round and the game for the calls that take those.
@@ -86,5 +87,6 @@ fn make_call(edit db: State, edit tx: Tx, user: User, id: GameId, call: Call) {
     :confirm(seen) => scores.confirm(user, edit db, id, seen)
     :call_off(seen) => scores.call_off(user, edit db, id, seen)
     :reopen(seen) => scores.reopen(user, edit db, id, seen)
+    :cancel_correction(seen) => scores.cancel_correction(user, edit db, id, seen)
   }
 }

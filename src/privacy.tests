@@ -30,6 +30,7 @@ fn pry(outsider: TestClient, club: Club, first: GameId) {
   _ = outsider.post_call(Server.draws.draw(club.id, 2))
   _ = outsider.post_call(Server.scores.confirm(first, Seen.of(score(11, 7))))
   _ = outsider.post_call(Server.scores.reopen(first, Seen.of(settled)))
+  _ = outsider.post_call(Server.scores.cancel_correction(first, Seen.of(settled)))
   _ = outsider.post_call(Server.account.rename(Edit.of("mal", "di")))
 }
 

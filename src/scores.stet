@@ -4,7 +4,7 @@ import server/backend { User }
 import ./access
 import ./round { Game, GameId }
 import ./schedule { Status }
-import ./scoring { Score }
+import ./scoring { Outcome, Score }
 import ./state { State }
 
 // The game with that id, if the user belongs to its mixer and that hasn't finished.
@@ -71,9 +71,7 @@ export mutation confirm(user: User, edit db: State, id: GameId, seen: Seen<Score
 
 // This is for a game that can't be finished. It then counts for nobody.
 export mutation call_off(user: User, edit db: State, id: GameId, seen: Seen<Status>) {
-  _ = access.game(db, access.organizer(db, user, id.mixer_id).while_running(), id)
-  outcome = db.outcome_of(id)
-  seen.check_unchanged(schedule.status(db, outcome))
+  outcome = outcome_to_overrule(db, user, id, seen)
   if outcome.agreement() is not none {
     fail calls.invalid("That game has a confirmed score, so it can't be called off.")
   }
@@ -84,13 +82,25 @@ export mutation call_off(user: User, edit db: State, id: GameId, seen: Seen<Stat
 // The organizer can't set a score or clear one. A confirmed score stands until the game's players
 // have reported and confirmed another.
 export mutation reopen(user: User, edit db: State, id: GameId, seen: Seen<Status>) {
-  _ = access.game(db, access.organizer(db, user, id.mixer_id).while_running(), id)
-  outcome = db.outcome_of(id)
-  seen.check_unchanged(schedule.status(db, outcome))
+  outcome = outcome_to_overrule(db, user, id, seen)
   if outcome.is_open() { fail calls.invalid("That game is already open.") }
   if outcome.agreement() is some(standing) {
     db.outcomes.put(id.key(), :correcting(standing, none))
   } else {
     db.outcomes.remove(id.key())
   }
+}
+
+// This drops any new report, and leaves the game as it was before it was reopened.
+export mutation cancel_correction(user: User, edit db: State, id: GameId, seen: Seen<Status>) {
+  outcome = outcome_to_overrule(db, user, id, seen)
+  :correcting(standing, _) = outcome else fail calls.invalid("That game isn't open for correction.")
+  db.outcomes.put(id.key(), standing.outcome())
+}
+
+fn outcome_to_overrule(db: State, user: User, id: GameId, seen: Seen<Status>) -> Outcome {
+  _ = access.game(db, access.organizer(db, user, id.mixer_id).while_running(), id)
+  outcome = db.outcome_of(id)
+  seen.check_unchanged(schedule.status(db, outcome))
+  outcome
 }

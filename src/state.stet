@@ -248,7 +248,7 @@ pub State is saved_state.Stored {
     proved require kept_confirmations
 
     kept_settled = tx.keeps_rule(
-      "only the organizer calls off a game or reopens one",
+      "only the organizer calls off a game, reopens one or cancels a correction",
       store_rules.organizer_overrules(before, after, tx.user_id),
     )
     proved require kept_settled

@@ -282,12 +282,15 @@ test "a mixer that has a round isn't deleted" {
     == "a mixer that has a round isn't deleted"
 }
 
-test "only the organizer calls off a game or reopens one" {
-  rule = "only the organizer calls off a game or reopens one"
+test "only the organizer calls off a game, reopens one or cancels a correction" {
+  rule = "only the organizer calls off a game, reopens one or cancels a correction"
   settled = each(Outcome.confirmed(report_by("ann"), "cy"), Outcome.called_off)
   reopened: Outcome = if settled.agreement() is some(it) { :correcting(it, none) } else { :in_play }
   expect broken_by_step("olga", settled, reopened) is none
   expect broken_by_step("di", settled, reopened) == rule
+  proposed = Outcome.correcting(agreed(), report_by("bo", away: 9))
+  expect broken_by_step("olga", proposed, agreed().outcome()) is none
+  expect broken_by_step("cy", proposed, agreed().outcome()) == rule
   expect broken_by_step("di", settled, each(Outcome.in_play, Outcome.reported(report_by("di"))))
     == rule
   expect broken_by_step("di", :reported(report_by("ann")), :called_off) == rule

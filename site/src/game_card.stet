@@ -85,11 +85,26 @@ view OrganizerMenu(game: ShownGame) {
     }
   }
 
+  action cancel_correction() {
+    skip if running
+
+    if await dialog.confirm(
+      "Cancel the correction on {game.court}?",
+      detail: "The confirmed score stands, and any new report is dropped.",
+      accept: "Cancel it",
+      decline: "Keep it open",
+    ) {
+      await Server.scores.cancel_correction(game.id, @decision.seen)
+    }
+  }
+
   <menus.Menu class="ghost icon small" aria-label="Options for {game.court} in round {game.round}">
     view label() { <Icon name={icons.ellipsis}/> }
     if game.status is :in_play | :reported(_, _) {
       <menus.MenuItem on.click={call_off()}>"Call off this game"</menus.MenuItem>
-    } else if game.status is :confirmed(_, _, _) | :called_off {
+    } else if game.status is :correcting(_, _, _, _) {
+      <menus.MenuItem on.click={cancel_correction()}>"Cancel the correction"</menus.MenuItem>
+    } else {
       <menus.MenuItem on.click={reopen()}>"Reopen this game"</menus.MenuItem>
     }
   </menus.Menu>
