@@ -125,6 +125,11 @@ pub fn player_to_change(db: State, viewer: Viewer, player_id: Str) -> (Text, Tex
 
 pub fn rounds(db: State, viewer: Viewer) -> List<SavedRound> { db.rounds_of(viewer.mixer_id) }
 
+// This counts the draws that were taken back too.
+pub fn draws_made(db: State, viewer: Viewer) -> Int {
+  db.rounds.count_under(viewer.mixer_id) + viewer.mixer.rounds_taken_back
+}
+
 pub fn game(db: State, viewer: Viewer, id: GameId) -> Game {
   require id.mixer_id == viewer.mixer_id
 

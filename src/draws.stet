@@ -70,7 +70,7 @@ fn next_round(db: State, user: User, mixer_id: Str, number: Int) -> Round {
 
 // This is for when someone arrives or leaves just after a draw.
 export mutation take_back(user: User, edit db: State, mixer_id: Text, round_id: Text) {
-  _ = access.organizer(db, user, mixer_id).while_running()
+  var saved = access.organizer(db, user, mixer_id).while_running().mixer
   rounds = db.rounds_of(mixer_id)
   if rounds.last()?.id != round_id {
     fail calls.invalid("That isn't the latest round any more, so it can't be taken back.")
@@ -81,4 +81,6 @@ export mutation take_back(user: User, edit db: State, mixer_id: Text, round_id: 
   }
 
   db.remove_round(mixer_id, round_id)
+  saved.rounds_taken_back += 1
+  db.put_mixer(mixer_id, saved)
 }

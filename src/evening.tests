@@ -89,6 +89,7 @@ fn Evening.has_seen_everything(self) -> Bool {
       step => step is :restart or refusals.any(refusal => @answers.has((step, refusal)))
     )
     and @disputes > 0
+    and @sheet.games().any(game => game.is_off_for_good)
     and @sheet.games().any(game => game.corrected_from is not none)
     and @sheet.rounds.size >= 14
     and @sheet.lines(names).any(line => line.holds_title)
@@ -184,7 +185,7 @@ fn Evening.draw(edit self) -> Answer {
   if answer is :taken {
     drawn = @club.olga.send(Server.schedule.current(@club.id)).latest else never
     check_draw(drawn, @sheet)
-    @sheet.rounds.push(drawn.games.map(game => Entry { ..entry_of(game), status: :in_play }))
+    @sheet.add_round(drawn.games.map(game => Entry { ..entry_of(game), status: :in_play }))
   }
 
   answer
@@ -254,7 +255,7 @@ fn Evening.reopen(edit self) -> Answer {
   game = @one_of(@sheet.games().last_items(8))
   reopened: Status? = match game.status {
     :confirmed(final, reporter, confirmer) => :correcting(final, reporter, confirmer, none)
-    :called_off => :in_play
+    :called_off if not game.is_off_for_good => :in_play
     else => none
   }
 
@@ -350,6 +351,7 @@ fn entry_of(game: ShownGame) -> Entry {
     away: game.away.map(it => it.name),
     status: game.status,
     corrected_from: game.corrected_from,
+    is_off_for_good: game.is_off_for_good,
   }
 }
 

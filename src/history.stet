@@ -5,7 +5,9 @@ import ./scoring { Outcome }
 pub data SavedRound { id: Text, number: Int, drawn: Round, outcomes: List<Outcome> }
   where outcomes.size == drawn.games.size
 
-pub fn SavedRound.has_score(self) -> Bool { @outcomes.any(it => it is not :in_play | :called_off) }
+pub fn SavedRound.has_score(self) -> Bool {
+  @outcomes.any(it => it is not :in_play | :called_off | :called_off_at(_))
+}
 
 // A game counts from when it's drawn, so holding back a score gains nobody a seat.
 fn SavedRound.played_games(self) -> List<Game> {
@@ -15,7 +17,7 @@ fn SavedRound.played_games(self) -> List<Game> {
   for i, game in @drawn.games {
     invariant played == games_not_called_off(self, i)
 
-    if @outcomes[i] is not :called_off { played.push(game) }
+    if not @outcomes[i].is_called_off() { played.push(game) }
   }
 
   played
@@ -23,8 +25,11 @@ fn SavedRound.played_games(self) -> List<Game> {
 
 // Those of the round's first `count` games that weren't called off.
 pub spec fn games_not_called_off(saved: SavedRound, count: Int) -> [Game] {
-  range_list(0, count)
-    .flat_map(i => if saved.outcomes[i] is :called_off { [] } else { [saved.drawn.games[i]] })
+  range_list(0, count).flat_map(i => if saved.outcomes[i] is :called_off | :called_off_at(_) {
+    []
+  } else {
+    [saved.drawn.games[i]]
+  })
 }
 
 pub spec fn seats_in(games: [Game], id: Text) -> Int {

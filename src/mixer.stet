@@ -30,6 +30,7 @@ pub data Mixer {
   details: Details,
   courts: List<Court>,
   is_finished: Bool = false,
+  rounds_taken_back: Size = 0,
 }
 
 pub fn Mixer.open_courts(self) -> List<Text> {

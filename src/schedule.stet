@@ -27,6 +27,7 @@ pub data ShownGame {
   away: List<Person>,
   status: Status,
   corrected_from: Score?,
+  is_off_for_good: Bool,
   is_mine: Bool,
   my_part: Part,
 }
@@ -82,6 +83,8 @@ fn shown_game(db: State, viewer: Viewer, saved: SavedRound, position: Int) -> Sh
     away: game.away.players().map(id => person(db, viewer, id)),
     status: status(db, outcome),
     corrected_from: corrected_from(outcome),
+    is_off_for_good: outcome.is_called_off()
+      and outcome.is_off_for_good(saved.number, access.draws_made(db, viewer)),
     is_mine: game.has(viewer.id),
     my_part: if viewer.mixer.is_finished {
       :nothing
@@ -103,7 +106,7 @@ pub fn status(db: State, outcome: Outcome) -> Status {
       account.name_of(db, standing.confirmer),
       report.map(it => shown_report(db, it)),
     )
-    :called_off => :called_off
+    :called_off | :called_off_at(_) => :called_off
   }
 }
 

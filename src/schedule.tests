@@ -104,6 +104,23 @@ test "earlier rounds can be looked up, and the organizer can call off their game
   })
 }
 
+test "the organizer is told when calling off becomes final, and then isn't offered a way back"
+    with test_tabs {
+  play(() => {
+    club = club_of(four)
+    _ = club.draw()
+    tab = club.open("olga", "/rounds?round=1")
+    tab.click("Options for Court 1 in round 1")
+    tab.click("Call off this game")
+    expect tab.has_text(css("dialog"), "until the next draw. After that it's final")
+    tab.click("Call it off")
+    expect tab.is_visible("Options for Court 1 in round 1")
+    _ = club.draw()
+    wait_for(tab, "Round 2")
+    expect tab.is_visible("Called off") and not tab.is_visible("Options for Court 1 in round 1")
+  })
+}
+
 test "the big screen follows the play, and offers no form even to a player" with test_tabs {
   play(() => {
     club = club_of(five)

@@ -1,7 +1,7 @@
 // Reporting and confirming scores. scoring.stet says who may.
 import calls { Seen }
 import server/backend { User }
-import ./access
+import ./access { Viewer }
 import ./round { Game, GameId }
 import ./schedule { Status }
 import ./scoring { Outcome, Score }
@@ -71,19 +71,30 @@ export mutation confirm(user: User, edit db: State, id: GameId, seen: Seen<Score
 
 // This is for a game that can't be finished. It then counts for nobody.
 export mutation call_off(user: User, edit db: State, id: GameId, seen: Seen<Status>) {
-  outcome = outcome_to_overrule(db, user, id, seen)
+  viewer = access.organizer(db, user, id.mixer_id).while_running()
+  outcome = outcome_as_seen(db, viewer, id, seen)
   if outcome.agreement() is not none {
     fail calls.invalid("That game has a confirmed score, so it can't be called off.")
   }
 
-  db.outcomes.put(id.key(), :called_off)
+  // Calling it off again mustn't give it a new chance to be reopened.
+  if outcome.is_called_off() { return }
+  db.outcomes.put(id.key(), :called_off_at(access.draws_made(db, viewer)))
 }
 
 // The organizer can't set a score or clear one. A confirmed score stands until the game's players
 // have reported and confirmed another.
 export mutation reopen(user: User, edit db: State, id: GameId, seen: Seen<Status>) {
-  outcome = outcome_to_overrule(db, user, id, seen)
+  viewer = access.organizer(db, user, id.mixer_id).while_running()
+  outcome = outcome_as_seen(db, viewer, id, seen)
   if outcome.is_open() { fail calls.invalid("That game is already open.") }
+  round_number = db.round_number(id.mixer_id, id.round_id)
+  if outcome.is_off_for_good(round_number, access.draws_made(db, viewer)) {
+    fail calls.invalid(
+      "There's been a draw since that game was called off, so it can't be reopened."
+    )
+  }
+
   if outcome.agreement() is some(standing) {
     db.outcomes.put(id.key(), :correcting(standing, none))
   } else {
@@ -93,13 +104,16 @@ export mutation reopen(user: User, edit db: State, id: GameId, seen: Seen<Status
 
 // This drops any new report, and leaves the game as it was before it was reopened.
 export mutation cancel_correction(user: User, edit db: State, id: GameId, seen: Seen<Status>) {
-  outcome = outcome_to_overrule(db, user, id, seen)
+  viewer = access.organizer(db, user, id.mixer_id).while_running()
+  outcome = outcome_as_seen(db, viewer, id, seen)
   :correcting(standing, _) = outcome else fail calls.invalid("That game isn't open for correction.")
   db.outcomes.put(id.key(), standing.outcome())
 }
 
-fn outcome_to_overrule(db: State, user: User, id: GameId, seen: Seen<Status>) -> Outcome {
-  _ = access.game(db, access.organizer(db, user, id.mixer_id).while_running(), id)
+fn outcome_as_seen(db: State, viewer: Viewer, id: GameId, seen: Seen<Status>) -> Outcome {
+  require id.mixer_id == viewer.mixer_id
+
+  _ = access.game(db, viewer, id)
   outcome = db.outcome_of(id)
   seen.check_unchanged(schedule.status(db, outcome))
   outcome

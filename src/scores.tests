@@ -126,6 +126,31 @@ test "a game that's called off takes no score, and costs its players no turn" {
   })
 }
 
+test "calling off is final from the next draw, even if that's taken back" {
+  play(() => {
+    club = club_of(["ann", "bo", "cy", "di", "ed", "flo", "gus", "hal"], courts: 1)
+    (id, second) = (club.draw().games[0].id, club.draw())
+    calling_off = Server.scores.call_off(id, Seen.of(Status.in_play))
+    club.olga.send(calling_off)
+    seen = Seen.of(club.first_game().status)
+    reopening = Server.scores.reopen(id, seen)
+    club.olga.send(reopening)
+    club.olga.send(calling_off)
+
+    third = club.draw()
+    expect club.olga.send(reopening) fails e and e.message.contains("There's been a draw since")
+    for call in [
+      Server.draws.take_back(club.id, third.id),
+      Server.draws.take_back(club.id, second.id),
+      Server.scores.call_off(id, seen),
+    ] {
+      club.olga.send(call)
+      expect club.olga.send(reopening) fails e and e.message.contains("There's been a draw since")
+      expect club.first_game().is_off_for_good
+    }
+  })
+}
+
 test "the organizer reopens a wrong score, but not from a screen that's behind" {
   play(() => {
     club = club_of(four)

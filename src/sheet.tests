@@ -11,6 +11,7 @@ pub data Entry {
   away: List<Text>,
   status: Status = :in_play,
   corrected_from: Score? = none,
+  is_off_for_good: Bool = false,
 }
 
 pub fn Entry.has(self, name: Str) -> Bool { @home.has(name) or @away.has(name) }
@@ -64,6 +65,14 @@ pub fn Sheet.open_courts(self) -> List<Text> { @is_open.filter((_, is_open) => i
 
 pub fn Sheet.turns(self, name: Str) -> Int {
   @games().count(game => game.has(name) and game.status is not :called_off)
+}
+
+pub fn Sheet.add_round(edit self, drawn: List<Entry>) {
+  for game in @games() {
+    @write(Entry { ..game, is_off_for_good: game.status is :called_off })
+  }
+
+  @rounds.push(drawn)
 }
 
 pub fn Sheet.write(edit self, entry: Entry) {

@@ -113,6 +113,10 @@ pub fn State.rounds_of(self, mixer_id: Str) -> List<SavedRound> {
   })
 }
 
+pub fn State.round_number(self, mixer_id: Str, round_id: Str) -> Int {
+  @rounds.all().under(mixer_id).keys().count(key => key.1 <= round_id)
+}
+
 pub fn State.remove_round(edit self, mixer_id: Str, round_id: Str) {
   @rounds.remove((mixer_id, round_id))
   _ = @outcomes.remove_range(:under((mixer_id, round_id)))
@@ -276,5 +280,17 @@ pub State is saved_state.Stored {
       store_rules.finished_results_stand(before, after),
     )
     proved require kept_results
+
+    kept_draws = tx.keeps_rule(
+      "every draw is counted, even if it's taken back",
+      store_rules.draws_are_counted(before, after),
+    )
+    proved require kept_draws
+
+    kept_called_off = tx.keeps_rule(
+      "calling off is final from the next draw",
+      store_rules.calling_off_becomes_final(before, after),
+    )
+    proved require kept_called_off
   }
 }

@@ -150,7 +150,9 @@ fn count_round(edit played: Map<Text, Int>, saved: SavedRound) {
   for position, game in saved.drawn.games {
     invariant has_counted(old played, played, history.games_not_called_off(saved, position))
 
-    if saved.outcomes[position] is not :called_off { count_game(edit played, game) }
+    if saved.outcomes[position] is not :called_off | :called_off_at(_) {
+      count_game(edit played, game)
+    }
   }
 }
 
@@ -217,7 +219,7 @@ pub fn scored_rounds_stay(before: State, after: State) -> Bool {
     drawn = old_row else return true
     List
       .filled_by(drawn.games.size, position => before.outcomes.get((mixer_id, round_id, position)))
-      .all(outcome => outcome is none | some(:in_play) | some(:called_off))
+      .all(outcome => outcome is none | some(:in_play) | some(:called_off | :called_off_at(_)))
   })
 }
 
@@ -226,6 +228,40 @@ pub fn played_mixers_stay(before: State, after: State) -> Bool {
     before.mixers,
     (id, _, new_row) => new_row is not none or before.rounds.count_under(id) == 0,
   )
+}
+
+// ## Calling off
+
+// A mixer's count of draws goes up with each one, and never comes down.
+pub fn draws_are_counted(before: State, after: State) -> Bool {
+  after.rounds.all_changes(before.rounds, ((mixer_id, _), _, new_row) => {
+    draws_made(after, mixer_id) == draws_made(before, mixer_id) + Int(new_row is not none)
+  })
+    and after.mixers.all_changes(before.mixers, (id, _, new_row) => {
+      new_row is none or draws_made(after, id) >= draws_made(before, id)
+    })
+}
+
+// A game is called off at the current count, and once that has gone up, it only goes with its
+// round.
+pub fn calling_off_becomes_final(before: State, after: State) -> Bool {
+  after.outcomes.all_changes(before.outcomes, ((mixer_id, round_id, _), old_row, new_row) => {
+    if new_row is some(:called_off_at(draws)) and draws != draws_made(before, mixer_id) {
+      return false
+    }
+
+    draws_then = match old_row {
+      some(:called_off_at(draws)) => draws
+      some(:called_off) => before.round_number(mixer_id, round_id)
+      else => return true
+    }
+
+    draws_then >= draws_made(after, mixer_id) or not after.rounds.has((mixer_id, round_id))
+  })
+}
+
+fn draws_made(db: State, mixer_id: Str) -> Int {
+  db.rounds.count_under(mixer_id) + (saved_mixer(db, mixer_id)?.rounds_taken_back else 0)
 }
 
 // ## Finishing

@@ -128,6 +128,11 @@ fn after_one_round() -> State {
   sample
 }
 
+fn take_back(edit db: State, round_id: Str) {
+  db.remove_round("m", round_id)
+  db.put_mixer("m", Mixer { ..mixer_of("olga"), rounds_taken_back: 1 })
+}
+
 fn broken_by_draw(before: State, drawn: Round, user_id: Str = "olga") -> Text? {
   broken_rule(before, user_id, db => db.rounds.put(("m", "r2"), drawn))
 }
@@ -192,7 +197,7 @@ test "only a mixer's last round is drawn or taken back" {
   expect broken_rule(sample, "olga", db => db.rounds.put(("m", "r0"), fair)) == rule
   sample.rounds.put(("m", "r2"), fair)
   expect broken_rule(sample, "olga", db => db.remove_round("m", "r1")) == rule
-  expect broken_rule(sample, "olga", db => db.remove_round("m", "r2")) is none
+  expect broken_rule(sample, "olga", db => take_back(edit db, "r2")) is none
 }
 
 // ## Scores
@@ -270,7 +275,7 @@ test "a score on its last court keeps a round too, but a called-off game doesn't
   var sample = sample_state()
   sample.rounds.put(("m", "r1"), round_of(["ann bo cy di", "ed flo gus hal"]))
   sample.outcomes.put(("m", "r1", 0), :called_off)
-  expect broken_rule(sample, "olga", db => db.remove_round("m", "r1")) is none
+  expect broken_rule(sample, "olga", db => take_back(edit db, "r1")) is none
   sample.outcomes.put(("m", "r1", 1), :confirmed(report_by("ed"), "hal"))
   expect broken_rule(sample, "olga", db => db.remove_round("m", "r1"))
     == "a round that has a score isn't taken back"
@@ -306,4 +311,31 @@ test "a finished mixer's results don't change" {
   expect broken_rule(sample, "olga", db => db.outcomes.put(("m", "r1", 0), :called_off)) == rule
   finished.details.minimum_games = 1
   expect broken_rule(sample, "olga", db => db.put_mixer("m", finished)) == rule
+}
+
+// ## Calling off
+
+test "every draw is counted, even if it's taken back" {
+  var sample = after_one_round()
+  rule = "every draw is counted, even if it's taken back"
+  expect broken_rule(sample, "olga", db => db.remove_round("m", "r1")) == rule
+  take_back(edit sample, "r1")
+  expect broken_rule(sample, "olga", db => db.put_mixer("m", mixer_of("olga"))) == rule
+}
+
+test "calling off is final from the next draw" {
+  var sample = with_outcome(each(Outcome.called_off_at(1), Outcome.called_off))
+  (fair, rule) = (round_of(["ed ann bo cy"]), "calling off is final from the next draw")
+  key: (Text, Text, Int) = ("m", "r1", 0)
+  expect broken_by_step("olga", :in_play, :called_off_at(2)) == rule
+  expect broken_rule(sample, "olga", db => db.outcomes.remove(key)) is none
+  expect rule == broken_rule(sample, "olga", db => {
+    db.rounds.put(("m", "r2"), fair)
+    db.outcomes.remove(key)
+  })
+
+  sample.rounds.put(("m", "r2"), fair)
+  if each(false, true) { take_back(edit sample, "r2") }
+  expect broken_rule(sample, "olga", db => db.outcomes.remove(key)) == rule
+  expect broken_rule(sample, "olga", db => db.outcomes.put(key, :called_off_at(2))) == rule
 }

@@ -16,7 +16,7 @@ pub view GameCard(game: ShownGame, may_overrule: Bool = false, names_round: Bool
         {game.court}
       </h3>
       <StatusBadge status={game.status}/>
-      if may_overrule { <OrganizerMenu game={game}/> }
+      if may_overrule and not game.is_off_for_good { <OrganizerMenu game={game}/> }
     </div>
     <CourtDrawing game={game}/>
     if game.status is :confirmed(_, reporter, confirmer) | :correcting(_, reporter, confirmer, _) {
@@ -56,7 +56,8 @@ view OrganizerMenu(game: ShownGame) {
   action call_off() {
     skip if running
 
-    detail = "It won't count in the standings, or as a turn on court."
+    detail = "It won't count in the standings, or as a turn on court. "
+      + "You can reopen it until the next draw. After that it's final, even if the draw is taken back."
     if await dialog.confirm(
       "Call off the game on {game.court}?",
       detail: detail,
