@@ -103,7 +103,7 @@ fn played_mixer(name: Str, organizer: TestClient) -> Club {
 
   third = club.draw().games[0].id
   organizer.send(Server.scores.call_off(third, Seen.of(Status.in_play)))
-  organizer.send(Server.scores.reopen(third, Seen.of(Status.called_off)))
+  organizer.send(Server.scores.reopen(third, Seen.of(Status.called_off(none))))
   organizer.send(Server.draws.take_back(id, club.draw().id))
   club
 }

@@ -195,7 +195,7 @@ fn Evening.take_back(edit self) -> Answer {
   latest = @sheet.rounds.size - 1
   chosen = if @rng.chance(0.8) { latest } else { @rng.below(latest + 1) }
   games = copy @sheet.rounds[chosen]
-  is_valid = chosen == latest and games.all(game => game.status is :in_play | :called_off)
+  is_valid = chosen == latest and games.all(game => game.status is :in_play | :called_off(none))
   answer = @organize(Server.draws.take_back(@club.id, games[0].id.round_id), is_valid: is_valid)
   if answer is :taken { _ = @sheet.rounds.pop() }
   answer
@@ -247,7 +247,10 @@ fn Evening.call_off(edit self) -> Answer {
     Server.scores.call_off(game.id, Seen.of(game.status)),
     is_valid: game.counted_score() is none,
   )
-  if answer is :taken { @sheet.write(Entry { ..game, status: :called_off }) }
+  if answer is :taken and game.status is not :called_off(_) {
+    @sheet.write(Entry { ..game, status: :called_off(game.waiting()) })
+  }
+
   answer
 }
 
@@ -255,7 +258,9 @@ fn Evening.reopen(edit self) -> Answer {
   game = @one_of(@sheet.games().last_items(8))
   reopened: Status? = match game.status {
     :confirmed(final, reporter, confirmer) => :correcting(final, reporter, confirmer, none)
-    :called_off if not game.is_off_for_good => :in_play
+    :called_off(_) if game.is_off_for_good => none
+    :called_off(some(kept)) => :reported(kept.score, kept.reporter)
+    :called_off(none) => :in_play
     else => none
   }
 

@@ -6,7 +6,7 @@ pub data SavedRound { id: Text, number: Int, drawn: Round, outcomes: List<Outcom
   where outcomes.size == drawn.games.size
 
 pub fn SavedRound.has_score(self) -> Bool {
-  @outcomes.any(it => it is not :in_play | :called_off | :called_off_at(_))
+  @outcomes.any(it => it is not :in_play | :called_off | :called_off_at(_, none))
 }
 
 // A game counts from when it's drawn, so holding back a score gains nobody a seat.
@@ -25,7 +25,7 @@ fn SavedRound.played_games(self) -> List<Game> {
 
 // Those of the round's first `count` games that weren't called off.
 pub spec fn games_not_called_off(saved: SavedRound, count: Int) -> [Game] {
-  range_list(0, count).flat_map(i => if saved.outcomes[i] is :called_off | :called_off_at(_) {
+  range_list(0, count).flat_map(i => if saved.outcomes[i] is :called_off | :called_off_at(_, _) {
     []
   } else {
     [saved.drawn.games[i]]

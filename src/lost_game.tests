@@ -170,3 +170,23 @@ test "if a correction is confirmed and cancelled at once, just one of those is t
     })
   })
 }
+
+test "a called-off loss stays on show, and its report comes back when it's reopened"
+    with test_tabs {
+  play(() => {
+    club = after_anns_loss()
+    for _ in 0..2 { call_off(club) }
+    expect take_back(club) fails e and e.message.contains("can't be taken back")
+    expect not club.open("ann").is_visible("Take back round 3")
+    set_finished(club, true)
+    expect title_holders(club) == ["ann"] and averages(club)[0] == "ann 10/2"
+    expect club.open("di", "/rounds")
+      .is_visible("Called off after cy reported that cy & di won 11–0.")
+
+    set_finished(club, false)
+    choose(club.open("ann"), "Reopen this game", "Reopen it")
+    expect the_loss(club).status == :reported(score(11, 0), "cy")
+    confirm(club, "bo", 0, 11)
+    expect title_holders(club) == ["di"]
+  })
+}

@@ -17,7 +17,7 @@ pub type Status =
   | reported(score: Score, reporter: Text)
   | confirmed(score: Score, reporter: Text, confirmer: Text)
   | correcting(score: Score, reporter: Text, confirmer: Text, report: ShownReport?)
-  | called_off
+  | called_off(report: ShownReport?)
 
 pub data ShownGame {
   key id: GameId,
@@ -106,7 +106,8 @@ pub fn status(db: State, outcome: Outcome) -> Status {
       account.name_of(db, standing.confirmer),
       report.map(it => shown_report(db, it)),
     )
-    :called_off | :called_off_at(_) => :called_off
+    :called_off_at(_, report) => :called_off(report.map(it => shown_report(db, it)))
+    :called_off => :called_off(none)
   }
 }
 

@@ -69,7 +69,7 @@ export mutation confirm(user: User, edit db: State, id: GameId, seen: Seen<Score
   db.outcomes.put(id.key(), next)
 }
 
-// This is for a game that can't be finished. It then counts for nobody.
+// This is for a game that can't be finished. It then counts for nobody, but keeps any report.
 export mutation call_off(user: User, edit db: State, id: GameId, seen: Seen<Status>) {
   viewer = access.organizer(db, user, id.mixer_id).while_running()
   outcome = outcome_as_seen(db, viewer, id, seen)
@@ -79,7 +79,7 @@ export mutation call_off(user: User, edit db: State, id: GameId, seen: Seen<Stat
 
   // Calling it off again mustn't give it a new chance to be reopened.
   if outcome.is_called_off() { return }
-  db.outcomes.put(id.key(), :called_off_at(access.draws_made(db, viewer)))
+  db.outcomes.put(id.key(), :called_off_at(access.draws_made(db, viewer), outcome.waiting_report()))
 }
 
 // The organizer can't set a score or clear one. A confirmed score stands until the game's players
@@ -97,6 +97,8 @@ export mutation reopen(user: User, edit db: State, id: GameId, seen: Seen<Status
 
   if outcome.agreement() is some(standing) {
     db.outcomes.put(id.key(), :correcting(standing, none))
+  } else if outcome is :called_off_at(_, some(kept)) {
+    db.outcomes.put(id.key(), :reported(kept))
   } else {
     db.outcomes.remove(id.key())
   }

@@ -15,7 +15,7 @@ pub type Outcome =
   | confirmed(report: Report, confirmer: Text)
   | correcting(standing: Agreement, report: Report?)
   | corrected(report: Report, confirmer: Text, replaced: Report)
-  | called_off_at(draws_made: Int)
+  | called_off_at(draws_made: Int, report: Report?)
   // Only earlier releases saved this. It's taken to date from just after its own round's draw.
   | called_off
 
@@ -25,7 +25,7 @@ pub fn Outcome.agreement(self) -> Agreement? {
     :confirmed(agreed, confirmer) => Agreement { report: agreed, confirmer, replaced: none }
     :corrected(agreed, confirmer, replaced) => Agreement { report: agreed, confirmer, replaced }
     :correcting(standing, _) => standing
-    :in_play | :reported(_) | :called_off | :called_off_at(_) => none
+    :in_play | :reported(_) | :called_off | :called_off_at(_, _) => none
   }
 }
 
@@ -42,12 +42,12 @@ pub fn Outcome.waiting_report(self) -> Report? {
 // Whether the game takes reports.
 pub fn Outcome.is_open(self) -> Bool { self is :in_play | :reported(_) | :correcting(_, _) }
 
-pub fn Outcome.is_called_off(self) -> Bool { self is :called_off | :called_off_at(_) }
+pub fn Outcome.is_called_off(self) -> Bool { self is :called_off | :called_off_at(_, _) }
 
 // Whether a draw has seated people as if this game hadn't been played.
 pub fn Outcome.is_off_for_good(self, round_number: Int, draws_made: Int) -> Bool {
   match self {
-    :called_off_at(draws_then) => draws_then < draws_made
+    :called_off_at(draws_then, _) => draws_then < draws_made
     :called_off => round_number < draws_made
     else => false
   }
@@ -88,7 +88,7 @@ pub fn report(game: Game, outcome: Outcome, player_id: Str, score: Score) -> Out
     :in_play | :reported(_) => :reported(latest)
     :correcting(standing, _) => :correcting(standing, latest)
     :confirmed(_, _) | :corrected(_, _, _) => fail Refusal.already_confirmed
-    :called_off | :called_off_at(_) => fail Refusal.called_off
+    :called_off | :called_off_at(_, _) => fail Refusal.called_off
   }
 }
 
@@ -151,7 +151,7 @@ pub fn confirm(game: Game, outcome: Outcome, player_id: Str) -> Outcome {
     }
     :in_play | :correcting(_, none) => fail Refusal.not_reported
     :confirmed(_, _) | :corrected(_, _, _) => fail Refusal.already_confirmed
-    :called_off | :called_off_at(_) => fail Refusal.called_off
+    :called_off | :called_off_at(_, _) => fail Refusal.called_off
   }
 }
 

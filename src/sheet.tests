@@ -64,12 +64,12 @@ pub fn Sheet.present(self) -> List<Text> {
 pub fn Sheet.open_courts(self) -> List<Text> { @is_open.filter((_, is_open) => is_open).keys() }
 
 pub fn Sheet.turns(self, name: Str) -> Int {
-  @games().count(game => game.has(name) and game.status is not :called_off)
+  @games().count(game => game.has(name) and game.status is not :called_off(_))
 }
 
 pub fn Sheet.add_round(edit self, drawn: List<Entry>) {
   for game in @games() {
-    @write(Entry { ..game, is_off_for_good: game.status is :called_off })
+    @write(Entry { ..game, is_off_for_good: game.status is :called_off(_) })
   }
 
   @rounds.push(drawn)

@@ -269,6 +269,12 @@ pub State is saved_state.Stored {
     )
     proved require kept_confirmed
 
+    kept_reported = tx.keeps_rule(
+      "calling off or reopening a game keeps its report",
+      store_rules.reports_stay(before, after),
+    )
+    proved require kept_reported
+
     kept_played = tx.keeps_rule(
       "a mixer that has a round isn't deleted",
       store_rules.played_mixers_stay(before, after),

@@ -150,7 +150,7 @@ fn count_round(edit played: Map<Text, Int>, saved: SavedRound) {
   for position, game in saved.drawn.games {
     invariant has_counted(old played, played, history.games_not_called_off(saved, position))
 
-    if saved.outcomes[position] is not :called_off | :called_off_at(_) {
+    if saved.outcomes[position] is not :called_off | :called_off_at(_, _) {
       count_game(edit played, game)
     }
   }
@@ -173,9 +173,19 @@ spec fn has_counted(before: Map<Text, Int>, after: Map<Text, Int>, games: [Game]
 // ## Scores
 
 pub fn players_report(before: State, after: State, user_id: Str) -> Bool {
-  after.outcomes.all_changes(before.outcomes, (key, _, new_row) => {
-    report = waiting(new_row) else return true
-    report.reporter == user_id and game_at(before, key) is some(game) and game.has(user_id)
+  after.outcomes.all_changes(before.outcomes, (key, old_row, new_row) => {
+    report = unconfirmed(new_row) else return true
+    unconfirmed(old_row) == report
+      or (report.reporter == user_id and game_at(before, key) is some(game) and game.has(user_id))
+  })
+}
+
+pub fn reports_stay(before: State, after: State) -> Bool {
+  after.outcomes.all_changes(before.outcomes, (_, old_row, new_row) => match old_row {
+    some(:reported(report)) =>
+      unconfirmed(new_row) == report or new_row is some(:reported(_) | :confirmed(_, _))
+    some(:called_off_at(_, some(report))) => unconfirmed(new_row) == report
+    else => true
   })
 }
 
@@ -219,7 +229,7 @@ pub fn scored_rounds_stay(before: State, after: State) -> Bool {
     drawn = old_row else return true
     List
       .filled_by(drawn.games.size, position => before.outcomes.get((mixer_id, round_id, position)))
-      .all(outcome => outcome is none | some(:in_play) | some(:called_off | :called_off_at(_)))
+      .all(outcome => outcome is none | some(:in_play | :called_off | :called_off_at(_, none)))
   })
 }
 
@@ -246,12 +256,12 @@ pub fn draws_are_counted(before: State, after: State) -> Bool {
 // round.
 pub fn calling_off_becomes_final(before: State, after: State) -> Bool {
   after.outcomes.all_changes(before.outcomes, ((mixer_id, round_id, _), old_row, new_row) => {
-    if new_row is some(:called_off_at(draws)) and draws != draws_made(before, mixer_id) {
+    if new_row is some(:called_off_at(draws, _)) and draws != draws_made(before, mixer_id) {
       return false
     }
 
     draws_then = match old_row {
-      some(:called_off_at(draws)) => draws
+      some(:called_off_at(draws, _)) => draws
       some(:called_off) => before.round_number(mixer_id, round_id)
       else => return true
     }
@@ -296,6 +306,10 @@ fn counting(row: Outcome?) -> Agreement? {
 
 fn waiting(row: Outcome?) -> Report? {
   if row is some(:reported(report) | :correcting(_, some(report))) { report } else { none }
+}
+
+fn unconfirmed(row: Outcome?) -> Report? {
+  if row is some(:called_off_at(_, report)) { report } else { waiting(row) }
 }
 
 fn game_at(db: State, key: (Text, Text, Int)) -> Game? {

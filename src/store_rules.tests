@@ -315,6 +315,20 @@ test "a finished mixer's results don't change" {
 
 // ## Calling off
 
+test "calling off or reopening a game keeps its report" {
+  (anns, rule) = (report_by("ann"), "calling off or reopening a game keeps its report")
+  expect broken_by_step("olga", :reported(anns), :called_off_at(1, anns)) is none
+  expect broken_by_step("olga", :called_off_at(1, anns), :reported(anns)) is none
+  wiped = each(Outcome.in_play, Outcome.called_off_at(1, none))
+  expect broken_by_step("olga", :reported(anns), wiped) == rule
+  expect broken_by_step("olga", :called_off_at(1, anns), wiped) == rule
+
+  expect broken_by_step("olga", :in_play, :called_off_at(1, anns))
+    == "only a game's players report its score, each in their own name"
+  expect broken_rule(with_outcome(:called_off_at(1, anns)), "olga", db => take_back(edit db, "r1"))
+    == "a round that has a score isn't taken back"
+}
+
 test "every draw is counted, even if it's taken back" {
   var sample = after_one_round()
   rule = "every draw is counted, even if it's taken back"
@@ -324,10 +338,10 @@ test "every draw is counted, even if it's taken back" {
 }
 
 test "calling off is final from the next draw" {
-  var sample = with_outcome(each(Outcome.called_off_at(1), Outcome.called_off))
+  var sample = with_outcome(each(Outcome.called_off_at(1, none), Outcome.called_off))
   (fair, rule) = (round_of(["ed ann bo cy"]), "calling off is final from the next draw")
   key: (Text, Text, Int) = ("m", "r1", 0)
-  expect broken_by_step("olga", :in_play, :called_off_at(2)) == rule
+  expect broken_by_step("olga", :in_play, :called_off_at(2, none)) == rule
   expect broken_rule(sample, "olga", db => db.outcomes.remove(key)) is none
   expect rule == broken_rule(sample, "olga", db => {
     db.rounds.put(("m", "r2"), fair)
@@ -337,5 +351,5 @@ test "calling off is final from the next draw" {
   sample.rounds.put(("m", "r2"), fair)
   if each(false, true) { take_back(edit sample, "r2") }
   expect broken_rule(sample, "olga", db => db.outcomes.remove(key)) == rule
-  expect broken_rule(sample, "olga", db => db.outcomes.put(key, :called_off_at(2))) == rule
+  expect broken_rule(sample, "olga", db => db.outcomes.put(key, :called_off_at(2, none))) == rule
 }

@@ -5,7 +5,7 @@ import ../../src/scoring { Score }
 pub fn score_of(status: Status) -> Score? {
   match status {
     :reported(score, _) | :confirmed(score, _, _) | :correcting(score, _, _, _) => score
-    :in_play | :called_off => none
+    :in_play | :called_off(_) => none
   }
 }
 
@@ -13,7 +13,7 @@ pub view CourtDrawing(game: ShownGame) {
   live score = score_of(game.status)
   live is_confirmed = game.status is :confirmed(_, _, _) | :correcting(_, _, _, _)
 
-  <div class="court" class.called-off={game.status is :called_off}>
+  <div class="court" class.called-off={game.status is :called_off(_)}>
     <div class="lines">
       <Half
         team={game.home}

@@ -36,6 +36,8 @@ pub view GameCard(game: ShownGame, may_overrule: Bool = false, names_round: Bool
       <p class="game-note muted">"Reported by {reporter}"</p>
     } else if game.status is :correcting(_, _, _, some(report)) {
       <p class="game-note">"Unconfirmed: {describe_report(game, report)}."</p>
+    } else if game.status is :called_off(some(report)) {
+      <p class="game-note">"Called off after {describe_report(game, report)}."</p>
     }
   </article>
 }
@@ -46,7 +48,7 @@ view StatusBadge(status: Status) {
     :reported(_, _) => <span class="badge warning">"Unconfirmed"</span>
     :confirmed(_, _, _) => <span class="badge success">"Confirmed"</span>
     :correcting(_, _, _, _) => <span class="badge warning">"Open for correction"</span>
-    :called_off => <span class="badge">"Called off"</span>
+    :called_off(_) => <span class="badge">"Called off"</span>
   }
 }
 
@@ -72,7 +74,8 @@ view OrganizerMenu(game: ShownGame) {
     skip if running
 
     detail = match game.status {
-      :called_off => "It will have no score until its players report and confirm one."
+      :called_off(some(_)) => "Its report will come back, and count once an opponent confirms it."
+      :called_off(none) => "It will have no score until its players report and confirm one."
       else =>
         "Its players will be asked for a correction. This score counts until they confirm one."
     }

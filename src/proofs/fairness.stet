@@ -71,7 +71,7 @@ proof fn first_games_give_turns(
   claim history.seats_in(history.games_not_called_off(saved, count), id)
     == range_list(0, count).sum(position => {
       is_called_off =
-        db.outcomes.row((key.0, key.1, position)) is some(:called_off | :called_off_at(_))
+        db.outcomes.row((key.0, key.1, position)) is some(:called_off | :called_off_at(_, _))
       if is_called_off { 0 } else { history.seats_in([saved.drawn.games[position]], id) }
     })
 
