@@ -35,7 +35,7 @@ table Step    | weight: F64 {
   rejoin      | 5.0
   set_court   | 5.0
   set_minimum | 2.0
-  finish      | 2.0
+  finish      | 3.0
   restart     | 0.5
 }
 
@@ -131,10 +131,10 @@ fn Evening.take_step(edit self, step: Step) -> Answer {
     }
     :take_back => @take_back()
     :report => @report()
-    :confirm => @confirm()
-    :call_off => @call_off()
+    :confirm => @confirm(@some_game())
+    :call_off => @call_off(@some_game())
     :reopen => @reopen()
-    :cancel => @cancel_correction()
+    :cancel => @cancel_correction(@some_game())
   }
 }
 
@@ -225,8 +225,7 @@ fn Evening.report(edit self) -> Answer {
   answer
 }
 
-fn Evening.confirm(edit self) -> Answer {
-  var game = @some_game()
+fn Evening.confirm(edit self, take game: Entry) -> Answer {
   actor = @usually(@one_of(game.home + game.away))
   is_valid =
     not @sheet.is_finished and game.waiting() is some(theirs) and game.faces(theirs.reporter, actor)
@@ -241,8 +240,7 @@ fn Evening.confirm(edit self) -> Answer {
   answer
 }
 
-fn Evening.call_off(edit self) -> Answer {
-  game = @some_game()
+fn Evening.call_off(edit self, game: Entry) -> Answer {
   answer = @organize(
     Server.scores.call_off(game.id, Seen.of(game.status)),
     is_valid: game.counted_score() is none,
@@ -270,8 +268,7 @@ fn Evening.reopen(edit self) -> Answer {
   answer
 }
 
-fn Evening.cancel_correction(edit self) -> Answer {
-  game = @some_game()
+fn Evening.cancel_correction(edit self, game: Entry) -> Answer {
   answer = @organize(
     Server.scores.cancel_correction(game.id, Seen.of(game.status)),
     is_valid: game.status is :correcting(_, _, _, _),
@@ -339,12 +336,23 @@ fn Evening.set_minimum(edit self) -> Answer {
 
 // This reopens a mixer that has finished.
 fn Evening.finish(edit self) -> Answer {
+  if @rng.chance(0.7) { @chase_up_reports() }
+  is_valid = @sheet.is_finished or @sheet.games().all(game => game.waiting() is none)
   actor = @usually("olga")
   reply =
     @club.person(actor).post_call(Server.mixers.set_finished(@club.id, not @sheet.is_finished))
-  answer = expect_answer(reply, @due(actor, is_theirs: actor == "olga"))
+  answer = expect_answer(reply, @due(actor, is_theirs: actor == "olga", is_valid: is_valid))
   if answer is :taken { @sheet.is_finished = not @sheet.is_finished }
   answer
+}
+
+// Without this, a mixer would seldom get to finish.
+fn Evening.chase_up_reports(edit self) {
+  for game in @sheet.games().filter(game => game.waiting() is not none) {
+    if @confirm(game) is not :taken and @call_off(game) is not :taken {
+      _ = @cancel_correction(game)
+    }
+  }
 }
 
 // ## What the server shows

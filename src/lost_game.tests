@@ -2,7 +2,7 @@
 import calls { Seen }
 import tasks
 import test_tabs { BrowserTab, css }
-import server/scenarios
+import server/scenarios { wait }
 import ./account { joined }
 import ./club { Club, four }
 import ./draws
@@ -101,6 +101,10 @@ test "a correction counts once an opponent confirms it, and shows what it replac
     ann.click("Report score")
     expect confirm(club, "bo", 9, 11) fails e and e.message.contains("one of your opponents")
     expect reopen(club) fails e and e.message == "That game is already open."
+    expect set_finished(club, true) fails e and e.message.contains("waiting to be confirmed")
+    expect ann.texts(css(".waiting li")) == [
+      "Round 3 · Court 1 (correction): ann reported that cy & di won 11–9. cy or di must confirm.",
+    ]
     expect averages(club) == with_the_loss and title_holders(club) == ["di"]
 
     (cy, board) = (club.open("cy"), club.person("di").open_tab("/board/{club.id}"))
@@ -167,6 +171,43 @@ test "if a correction is confirmed and cancelled at once, just one of those is t
       is_taken = tasks.map_index(2, i => rivals[i].send().status() == 200)
       expect is_taken[0] != is_taken[1]
       expect the_loss(club).status == ends[is_taken.find(true) else never]
+    })
+  })
+}
+
+test "an unconfirmed loss holds up the finish, even from an earlier round" with test_tabs {
+  play(() => {
+    club = after_anns_loss()
+    _ = club.draw()
+    expect reopen(club) fails e and e.message == "That game is already open."
+    expect set_finished(club, true) fails e and e.message.contains("waiting to be confirmed")
+    ann = club.open("ann")
+    expect ann.is_disabled("Finish mixer")
+    expect ann.texts(css(".waiting li"))
+      == ["Round 3 · Court 1: cy reported that cy & di won 11–0. ann or bo must confirm."]
+
+    confirm(club, "bo", 0, 11)
+    wait(3s)
+    ann.click("Finish mixer")
+    expect ann.has_text(css("dialog"), "1 game has no confirmed score, and won't count.")
+    ann.click("Finish")
+    expect ann.is_visible("Champion") and ann.texts(css(".banner h2")) == ["di"]
+  })
+}
+
+test "if a report and the finish come at once, just one of them is taken" {
+  play(() => {
+    club = after_anns_loss()
+    confirm(club, "ann", 0, 11)
+    reopen(club)
+    rivals = [
+      club.person("bo").new_call(Server.scores.report(the_loss(club).id, none, score(11, 9))),
+      club.person("ann").new_call(Server.mixers.set_finished(club.id, true)),
+    ]
+    simulate(only: [], () => {
+      is_taken = tasks.map_index(2, i => rivals[i].send().status() == 200)
+      expect is_taken[0] != is_taken[1]
+      expect club.person("ann").send(Server.mixers.one(club.id)).is_finished == is_taken[1]
     })
   })
 }

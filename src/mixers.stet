@@ -93,6 +93,10 @@ export mutation update(
 
 export mutation set_finished(user: User, edit db: State, mixer_id: Text, is_finished: Bool) {
   viewer = access.organizer(db, user, mixer_id)
+  if is_finished and not viewer.mixer.is_finished and db.has_waiting_report(mixer_id) {
+    fail calls.invalid("The mixer can't finish while a score is waiting to be confirmed.")
+  }
+
   db.put_mixer(mixer_id, Mixer { ..viewer.mixer, is_finished })
 }
 

@@ -28,6 +28,7 @@ pub data ShownGame {
   status: Status,
   corrected_from: Score?,
   is_off_for_good: Bool,
+  confirmers: List<Person>,  // This is empty unless a report is waiting.
   is_mine: Bool,
   my_part: Part,
 }
@@ -85,6 +86,7 @@ fn shown_game(db: State, viewer: Viewer, saved: SavedRound, position: Int) -> Sh
     corrected_from: corrected_from(outcome),
     is_off_for_good: outcome.is_called_off()
       and outcome.is_off_for_good(saved.number, access.draws_made(db, viewer)),
+    confirmers: scoring.confirmers(game, outcome).map(id => person(db, viewer, id)),
     is_mine: game.has(viewer.id),
     my_part: if viewer.mixer.is_finished {
       :nothing

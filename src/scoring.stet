@@ -155,6 +155,16 @@ pub fn confirm(game: Game, outcome: Outcome, player_id: Str) -> Outcome {
   }
 }
 
+// The players across the net from a waiting report, either of whom can confirm it.
+pub fn confirmers(game: Game, outcome: Outcome) -> List<Text> {
+  claim every id: Text {
+    result.has(id) == (score_to_confirm(game, outcome, id) is not none)
+  }
+
+  waiting = outcome.waiting_report() else return []
+  game.players().filter(id => game.opposes(waiting.reporter, id))
+}
+
 // What a game's score needs from someone. They `wait` while their own side's report is unconfirmed.
 pub type Part = report | wait | confirm | nothing
 

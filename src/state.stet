@@ -92,6 +92,10 @@ pub fn State.outcome_of(self, id: GameId) -> Outcome {
   @outcomes.get(id.key()) else :in_play
 }
 
+pub fn State.has_waiting_report(self, mixer_id: Str) -> Bool {
+  @outcomes.all().under(mixer_id).values().any(outcome => outcome.waiting_report() is not none)
+}
+
 pub fn State.rounds_of(self, mixer_id: Str) -> List<SavedRound> {
   claim @has_rounds(mixer_id, result)
 
@@ -280,6 +284,12 @@ pub State is saved_state.Stored {
       store_rules.played_mixers_stay(before, after),
     )
     proved require kept_played
+
+    kept_finishing = tx.keeps_rule(
+      "a mixer doesn't finish while a report waits for confirmation",
+      store_rules.finishing_waits_for_reports(before, after),
+    )
+    proved require kept_finishing
 
     kept_results = tx.keeps_rule(
       "a finished mixer's results don't change",

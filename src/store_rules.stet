@@ -276,6 +276,13 @@ fn draws_made(db: State, mixer_id: Str) -> Int {
 
 // ## Finishing
 
+pub fn finishing_waits_for_reports(before: State, after: State) -> Bool {
+  after.mixers.all_changes(before.mixers, (id, _, _) => {
+    if is_finished(before, id) or not is_finished(after, id) { return true }
+    after.outcomes.all().under(id).values().all(outcome => waiting(outcome) is none)
+  })
+}
+
 pub fn finished_results_stand(before: State, after: State) -> Bool {
   after.rounds.all_changes(before.rounds, (key, _, _) => not is_finished(before, key.0))
     and after.outcomes.all_changes(before.outcomes, (key, _, _) => not is_finished(before, key.0))

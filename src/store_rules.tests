@@ -302,6 +302,29 @@ test "only the organizer calls off a game, reopens one or cancels a correction" 
   expect broken_rule(with_outcome(settled), "di", db => db.outcomes.remove(("m", "r1", 0))) == rule
 }
 
+test "a mixer doesn't finish while a report waits for confirmation" {
+  finished = Mixer { ..mixer_of("olga"), is_finished: true }
+  for outcome in [
+    Outcome.in_play,
+    :correcting(agreed(), none),
+    :called_off_at(1, report_by("bo")),
+  ] {
+    expect broken_rule(with_outcome(outcome), "olga", db => db.put_mixer("m", finished)) is none
+  }
+
+  var sample = with_outcome(
+    each(Outcome.reported(report_by("bo")), Outcome.correcting(agreed(), report_by("bo")))
+  )
+  if each(false, true) { sample.rounds.put(("m", "r2"), round_of(["ed ann bo cy"])) }
+  expect broken_rule(sample, "olga", db => db.put_mixer("m", finished))
+    == "a mixer doesn't finish while a report waits for confirmation"
+
+  // An earlier release allowed it.
+  sample.put_mixer("m", finished)
+  expect broken_rule(sample, "olga", db => db.put_mixer("m", Mixer { ..finished, code: "NEW" }))
+    is none
+}
+
 test "a finished mixer's results don't change" {
   var sample = after_one_round(), finished = Mixer { ..mixer_of("olga"), is_finished: true }
   sample.put_mixer("m", finished)

@@ -3,16 +3,16 @@ import icons { Icon }
 import router
 import widgets/dialog
 import ../../src/mixers { Overview }
-import ../../src/schedule { Current }
+import ../../src/schedule { Current, ShownGame }
 import ../../src/standings { Standing }
+import ./score_actions { describe_report, waiting_report }
 
 pub view FinishCard(overview: Overview, current: Current, rows: List<Standing>) {
+  live games = current.unsettled + (current.latest?.games else [])
+  live waiting = @games.filter(game => not game.confirmers.is_empty())
+
   fn finish() {
-    if await dialog.confirm(
-      "Finish the mixer?",
-      detail: warnings(current, rows),
-      accept: "Finish",
-    ) {
+    if await dialog.confirm("Finish the mixer?", detail: warnings(@games, rows), accept: "Finish") {
       await Server.mixers.set_finished(overview.id, true)
     }
   }
@@ -36,18 +36,40 @@ pub view FinishCard(overview: Overview, current: Current, rows: List<Standing>) 
     } else {
       <h2>"Done for the day?"</h2>
       <p class="muted">"Finishing locks the scores and awards the title."</p>
-      <button on.click={await finish()}><Icon name={icons.flag}/>"Finish mixer"</button>
+      <button disabled={not @waiting.is_empty()} on.click={await finish()}>
+        <Icon name={icons.flag}/>"Finish mixer"
+      </button>
+      if not @waiting.is_empty() {
+        <p>
+          "You can't finish while a score is waiting. Get it confirmed, call off its game, or cancel its correction."
+        </p>
+        <ul class="stack waiting">
+          for game in @waiting { <WaitingScore game={game}/> }
+        </ul>
+      }
     }
   </div>
 }
 
-fn warnings(current: Current, rows: [Standing]) -> Text {
+view WaitingScore(game: ShownGame) {
+  report = waiting_report(game.status) else return
+
+  <li>
+    <a href="/mixers/{game.id.mixer_id}/rounds?round={game.round}">
+      "Round {game.round} · {game.court}"
+    </a>
+    if game.status is :correcting(_, _, _, _) { " (correction)" }
+    ": {describe_report(game, report)}. "
+    <strong>"{game.confirmers.map(player => player.name).join(" or ")} must confirm."</strong>
+  </li>
+}
+
+fn warnings(games: [ShownGame], rows: [Standing]) -> Text {
   var sentences = List<Text>()
-  unsettled = current.unsettled.size
-    + (current.latest?.games.count(game => game.status is :in_play | :reported(_, _)) else 0)
-  if unsettled > 0 {
+  unscored = games.count(game => game.status is :in_play)
+  if unscored > 0 {
     sentences.push(
-      "{unsettled.with_noun("game has", "games have")} no confirmed score, and won't count."
+      "{unscored.with_noun("game has", "games have")} no confirmed score, and won't count."
     )
   }
 
