@@ -402,6 +402,7 @@ fn Evening.check_screens(self) {
     conceded: row.conceded,
     place: row.place,
     holds_title: row.holds_title,
+    scores_to_confirm: row.scores_to_confirm,
   })
 
   expect shown.sorted_by(it => it.name) == @sheet.lines(names)

@@ -179,6 +179,12 @@ test "an unconfirmed loss holds up the finish, even from an earlier round" with 
   play(() => {
     club = after_anns_loss()
     _ = club.draw()
+    tables = [club.open("di", "/standings"), club.person("di").open_tab("/board/{club.id}")]
+    for tab in tables {
+      expect tab.texts(css("td:has(.owes) a")) == ["ann", "bo"]
+      expect tab.texts(css(".owes")) == ["1 score to confirm", "1 score to confirm"]
+    }
+
     expect reopen(club) fails e and e.message == "That game is already open."
     expect set_finished(club, true) fails e and e.message.contains("waiting to be confirmed")
     ann = club.open("ann")
@@ -188,6 +194,7 @@ test "an unconfirmed loss holds up the finish, even from an earlier round" with 
 
     confirm(club, "bo", 0, 11)
     wait(3s)
+    expect tables.all(tab => tab.count(css(".owes")) == 0)
     ann.click("Finish mixer")
     expect ann.has_text(css("dialog"), "1 game has no confirmed score, and won't count.")
     ann.click("Finish")

@@ -93,6 +93,7 @@ pub data Line {
   conceded: Int = 0,
   place: Int? = none,
   holds_title: Bool = false,
+  scores_to_confirm: Int = 0,
 }
 
 // Equal fractions divide to the same float, and these are too small for unequal ones to.
@@ -107,6 +108,10 @@ fn Line.beats(self, other: Line) -> Bool {
 fn Sheet.totals(self, name: Str) -> Line {
   var line = Line { name }
   for game in @games() {
+    if game.waiting() is some(theirs) and game.faces(theirs.reporter, name) {
+      line.scores_to_confirm += 1
+    }
+
     score = game.counted_score() else continue
     if not game.has(name) { continue }
     (ours, theirs) = if game.home.has(name) {

@@ -3,7 +3,9 @@ import fields
 import server/backend { User }
 import ./access { Viewer }
 import ./account
+import ./history { SavedRound }
 import ./ranking { Tally }
+import ./scoring
 import ./state { State }
 
 // Someone who has no confirmed game has no `place` or `average` yet.
@@ -19,6 +21,7 @@ pub data Standing {
   conceded: Int,
   games_needed: Int,
   holds_title: Bool,
+  scores_to_confirm: Int,
 }
 
 pub Standing is fields.Fields
@@ -32,14 +35,26 @@ export query list(user: User, db: State, mixer_id: Text) -> List<Standing> {
   }
 
   viewer = access.viewer(db, user, mixer_id)
-  table_of(
-    db,
-    viewer,
-    ranking.tallies(access.players(db, viewer).keys(), access.rounds(db, viewer)),
-  )
+  rounds = access.rounds(db, viewer)
+  everyone = ranking.tallies(access.players(db, viewer).keys(), rounds)
+  table_of(db, viewer, everyone, confirmations_owed(rounds))
 }
 
-fn table_of(db: State, viewer: Viewer, everyone: [Tally]) -> List<Standing> {
+// By player. Someone who owes none is left out.
+fn confirmations_owed(rounds: [SavedRound]) -> Map<Text, Int> {
+  var owed = Map<Text, Int>()
+  for saved in rounds {
+    for position, game in saved.drawn.games {
+      for id in scoring.confirmers(game, saved.outcomes[position]) {
+        owed.get_or_insert(id, 0) += 1
+      }
+    }
+  }
+
+  owed
+}
+
+fn table_of(db: State, viewer: Viewer, everyone: [Tally], owed: Map<Text, Int>) -> List<Standing> {
   claim is_table_of(result, everyone, viewer.mixer.details.minimum_games)
 
   minimum = viewer.mixer.details.minimum_games
@@ -56,6 +71,7 @@ fn table_of(db: State, viewer: Viewer, everyone: [Tally]) -> List<Standing> {
     conceded: tally.conceded,
     games_needed: max(0, minimum - tally.games),
     holds_title: holders.has(tally),
+    scores_to_confirm: owed.get(tally.player_id) else 0,
   })
 
   prove every i, tally in everyone { is_line_of(standings[i], tally, everyone, minimum) }

@@ -50,6 +50,9 @@ view NameCell(mixer_id: Text, row: Standing) {
   if row.games_needed > 0 {
     <small class="short muted">"{row.games_needed.with_noun("game", "games")} short"</small>
   }
+  if row.scores_to_confirm > 0 {
+    <small class="owes">"{row.scores_to_confirm.with_noun("score", "scores")} to confirm"</small>
+  }
 }
 
 // The bar goes left or right from the middle, and the table's `widest` margin fills its half.
