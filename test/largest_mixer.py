@@ -95,6 +95,27 @@ def play():
     table = organizer.call("standings/list", mixer_id=mixer_id)
     assert [row["games"] for row in table] == [4 * COURTS * ROUNDS // PLAYERS] * PLAYERS
     print(f"The slowest draw took {slowest * 1000:.0f} ms.")
+    dispute_every_score(people, organizer, mixer_id, table)
+
+
+def dispute_every_score(people, organizer, mixer_id, table):
+    def games():
+        return [game for drawn in organizer.call("schedule/rounds", mixer_id=mixer_id) for game in drawn["games"]]
+
+    for game in games():
+        organizer.call("scores/reopen", id=game["id"], seen=game["status"])
+        reporter = people[game["away"][0]["name"]]
+        reporter.call("scores/report", id=game["id"], replacing=None, score={"home": 0, "away": 11})
+
+    assert "waiting" in organizer.refusal("mixers/set_finished", mixer_id=mixer_id, is_finished=True)
+    marked = organizer.call("standings/list", mixer_id=mixer_id)
+    assert sum(row["scores_to_confirm"] for row in marked) == 2 * COURTS * ROUNDS
+    assert [{**row, "scores_to_confirm": 0} for row in marked] == table
+
+    for game in games():
+        organizer.call("scores/cancel_correction", id=game["id"], seen=game["status"])
+    organizer.call("mixers/set_finished", mixer_id=mixer_id, is_finished=True)
+    assert organizer.call("standings/list", mixer_id=mixer_id) == table
 
 
 with open("server.log", "w") as log:
