@@ -76,10 +76,12 @@ export mutation take_back(user: User, edit db: State, mixer_id: Text, round_id: 
     fail calls.invalid("That isn't the latest round any more, so it can't be taken back.")
   }
 
-  if rounds[rounds.size - 1].has_score() {
+  if db.outcomes.all().under((mixer_id, round_id)).values().any(it => it.has_score()) {
     fail calls.invalid("That round already has a score, so it can't be taken back.")
   }
 
+  prove db.round_rows(mixer_id)[rounds.size - 1].0 == (mixer_id, round_id)
+  prove db.rounds.has((mixer_id, round_id))
   db.remove_round(mixer_id, round_id)
   saved.rounds_taken_back += 1
   db.put_mixer(mixer_id, saved)

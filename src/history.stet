@@ -5,9 +5,7 @@ import ./scoring { Outcome }
 pub data SavedRound { id: Text, number: Int, drawn: Round, outcomes: List<Outcome> }
   where outcomes.size == drawn.games.size
 
-pub fn SavedRound.has_score(self) -> Bool {
-  @outcomes.any(it => it is not :in_play | :called_off | :called_off_at(_, none))
-}
+pub fn SavedRound.has_score(self) -> Bool { @outcomes.any(it => it.has_score()) }
 
 // A game counts from when it's drawn, so holding back a score gains nobody a seat.
 fn SavedRound.played_games(self) -> List<Game> {

@@ -92,6 +92,12 @@ export mutation update(
 }
 
 export mutation set_finished(user: User, edit db: State, mixer_id: Text, is_finished: Bool) {
+  // The store's rule would hold if nobody could finish, so this says exactly when they can.
+  claim succeeds
+    == (old db.mixer_row(mixer_id) is some(found)
+      and found.organizer_id == user.id
+      and (found.is_finished or not is_finished or old db.nothing_waits(mixer_id)))
+
   viewer = access.organizer(db, user, mixer_id)
   if is_finished and not viewer.mixer.is_finished and db.has_waiting_report(mixer_id) {
     fail calls.invalid("The mixer can't finish while a score is waiting to be confirmed.")

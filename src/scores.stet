@@ -71,6 +71,8 @@ export mutation confirm(user: User, edit db: State, id: GameId, seen: Seen<Score
 
 // This is for a game that can't be finished. It then counts for nobody, but keeps any report.
 export mutation call_off(user: User, edit db: State, id: GameId, seen: Seen<Status>) {
+  claim db.outcomes.differs_only_at(old db.outcomes, id.key())
+
   viewer = access.organizer(db, user, id.mixer_id).while_running()
   outcome = outcome_as_seen(db, viewer, id, seen)
   if outcome.agreement() is not none {
@@ -85,6 +87,8 @@ export mutation call_off(user: User, edit db: State, id: GameId, seen: Seen<Stat
 // The organizer can't set a score or clear one. A confirmed score stands until the game's players
 // have reported and confirmed another.
 export mutation reopen(user: User, edit db: State, id: GameId, seen: Seen<Status>) {
+  claim db.outcomes.differs_only_at(old db.outcomes, id.key())
+
   viewer = access.organizer(db, user, id.mixer_id).while_running()
   outcome = outcome_as_seen(db, viewer, id, seen)
   if outcome.is_open() { fail calls.invalid("That game is already open.") }
@@ -106,6 +110,8 @@ export mutation reopen(user: User, edit db: State, id: GameId, seen: Seen<Status
 
 // This drops any new report, and leaves the game as it was before it was reopened.
 export mutation cancel_correction(user: User, edit db: State, id: GameId, seen: Seen<Status>) {
+  claim db.outcomes.differs_only_at(old db.outcomes, id.key())
+
   viewer = access.organizer(db, user, id.mixer_id).while_running()
   outcome = outcome_as_seen(db, viewer, id, seen)
   :correcting(standing, _) = outcome else fail calls.invalid("That game isn't open for correction.")

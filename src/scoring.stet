@@ -42,6 +42,11 @@ pub fn Outcome.waiting_report(self) -> Report? {
 // Whether the game takes reports.
 pub fn Outcome.is_open(self) -> Bool { self is :in_play | :reported(_) | :correcting(_, _) }
 
+// Whether anything has been reported, even if it doesn't count.
+pub fn Outcome.has_score(self) -> Bool {
+  self is not :in_play | :called_off | :called_off_at(_, none)
+}
+
 pub fn Outcome.is_called_off(self) -> Bool { self is :called_off | :called_off_at(_, _) }
 
 // Whether a draw has seated people as if this game hadn't been played.

@@ -93,6 +93,8 @@ pub fn State.outcome_of(self, id: GameId) -> Outcome {
 }
 
 pub fn State.has_waiting_report(self, mixer_id: Str) -> Bool {
+  claim result != @nothing_waits(mixer_id)
+
   @outcomes.all().under(mixer_id).values().any(outcome => outcome.waiting_report() is not none)
 }
 
@@ -131,6 +133,13 @@ pub fn State.remove_round(edit self, mixer_id: Str, round_id: Str) {
 
 pub spec fn State.is_present(self, mixer_id: Str, player_id: Str) -> Bool {
   @players.row((mixer_id, player_id)) is some(:present)
+}
+
+// Whether none of a mixer's games, in any round, has a report that's waiting for confirmation.
+pub spec fn State.nothing_waits(self, mixer_id: Str) -> Bool {
+  every key, outcome in @outcomes.contents() {
+    key.0 != mixer_id or outcome is not :reported(_) | :correcting(_, some(_))
+  }
 }
 
 // The earliest comes first.

@@ -278,9 +278,14 @@ fn draws_made(db: State, mixer_id: Str) -> Int {
 
 pub fn finishing_waits_for_reports(before: State, after: State) -> Bool {
   after.mixers.all_changes(before.mixers, (id, _, _) => {
-    if is_finished(before, id) or not is_finished(after, id) { return true }
-    after.outcomes.all().under(id).values().all(outcome => waiting(outcome) is none)
+    is_finished(before, id) or not is_finished(after, id) or nothing_waits(after, id)
   })
+}
+
+fn nothing_waits(db: State, mixer_id: Str) -> Bool {
+  claim result == db.nothing_waits(mixer_id)
+
+  db.outcomes.all().under(mixer_id).values().all(outcome => waiting(outcome) is none)
 }
 
 pub fn finished_results_stand(before: State, after: State) -> Bool {
