@@ -201,7 +201,8 @@ pub fn opponents_confirm(before: State, after: State, user_id: Str) -> Bool {
 fn is_confirmation(game: Game?, old_row: Outcome?, new_row: Outcome?, user_id: Str) -> Bool {
   report = waiting(old_row) else return false
   agreed = counting(new_row) else return false
-  agreed.report == report
+  new_row is not some(:correcting(_, _))
+    and agreed.report == report
     and agreed.confirmer == user_id
     and agreed.replaced == counting(old_row)?.report
     and game is some(played)

@@ -247,6 +247,8 @@ test "only a report and an opponent's confirmation change a confirmed score" {
 
   expect broken_by_step("di", proposed, :corrected(bos, "di", anns)) is none
   expect broken_by_step("di", proposed, :confirmed(bos, "di")) == rule
+  left_open = Outcome.correcting(Agreement { report: bos, confirmer: "di", replaced: anns }, none)
+  expect broken_by_step("di", proposed, left_open) == rule
   expect broken_by_step("di", agreed().outcome(), :corrected(bos, "di", anns)) == rule
   other = each("ann", "bo", "olga")
   expect broken_by_step(other, proposed, :corrected(bos, other, anns)) == rule
