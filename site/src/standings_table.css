@@ -3,7 +3,7 @@
 .place { font-weight: 800 }
 .crown { display: inline-flex; color: light-dark(#a16207, var(--ball)) }
 .short, .owes { display: block }
-.owes { color: light-dark(#9a3412, #fdba74); font-weight: 600 }
+.owes { color: light-dark(#9a3412, #fdba74); font-weight: 600; white-space: nowrap }
 
 .average { display: inline-flex; align-items: center; gap: 0.75rem }
 .average strong { min-width: 3.4em }
