@@ -146,6 +146,8 @@ test "cancelling a correction drops its report, and leaves the game as it was" w
     confirm(club, "ann", 0, 11)
     reopen(club)
     report(club, "ann", 9, 11)
+    cancelling = Server.scores.cancel_correction(the_loss(club).id, Seen.of(the_loss(club).status))
+    expect club.person("cy").send(cancelling) fails e and e.kind is :forbidden
     choose(club.open("ann"), "Cancel the correction", "Cancel it")
     expect the_loss(club).status == :confirmed(score(11, 0), "cy", "ann")
     expect the_loss(club).corrected_from is none
