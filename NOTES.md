@@ -44,7 +44,7 @@ None.
 - While reports wait, corrections' included, the organizer sees each one's round, court and score, and who must confirm it, even if they've left. A game with no score brings only a warning at the finish, and a correction with no report brings none.
 - The table marks each player whose side owes a confirmation, which doesn't affect their place. A mixer that an earlier release finished with a report waiting stays finished, and shows those marks.
 - A game that's called off with a report goes on showing the score and its reporter, and counts for nobody. Reopening it brings the report back, unconfirmed.
-- A called-off game, in any round, can be reopened until the next draw. It's then final, even if that draw is taken back. Calling it off again changes nothing. One that an earlier release called off is final once any later round has been drawn.
+- A called-off game, in any round, can be reopened until the next draw. It's then final, even if that draw is taken back. Calling it off again changes nothing. One that an earlier release called off is already final, unless it was in the latest round at the upgrade.
 - Players with the same average margin go by their share of wins, and then by their number of games. If they're still level, they share the place or the title.
 - Everyone with a confirmed game has a place in the table, so the player on top may be short of the minimum and not hold the title. If nobody has the minimum, there's no champion.
 - The organizer can change the minimum, from 1 to 60, until the mixer is finished.

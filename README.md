@@ -11,22 +11,26 @@ Create an account, and choose "Host a mixer". Running and testing need Node 22.1
 ## What's proved, and what's tested
 **Proved for every mutation,** and checked again as each change is saved:
 - A score is confirmed only by an opponent of its reporter, and only as it was reported.
-- Only a game's players report its score. Only the organizer calls a game off or reopens it.
+- Once a game has a confirmed score it always has one, and only a report and an opponent's confirmation change it. A correction remembers the score that it replaced.
+- Only a game's players report its score. Only the organizer calls a game off, reopens it or cancels a correction. Calling a game off or reopening it keeps its report.
+- No mixer becomes finished while a report waits for confirmation, in any round.
+- A game that a draw treated as called off never counts again. That's proved in three parts: a call-off records the number of draws so far, that number goes up with each draw and never down, and once it's higher the game can only go with its whole round.
 - Nobody is seated twice in a round.
 - No present player sits out while someone who has played more games is seated. A round seats only present players, and fills as many of the open courts as it can. That includes finding who is present, and counting their games from the saved rounds, as things stood when the change began. No change draws or takes back more than one of a mixer's rounds.
-- Only the organizer changes a mixer, draws a round or takes one back. Nobody edits a drawn round, takes back one that has a score, or deletes a mixer that has a round.
+- Only the organizer changes a mixer, draws a round or takes one back. Nobody edits a drawn round, takes back one that has a score (even a called-off one), or deletes a mixer that has a round.
 - People join by themselves, with the current code of a mixer that hasn't finished. Only they or the organizer mark or remove them.
 - While a mixer is finished, its rounds, scores and minimum don't change.
 - Nobody hosts another mixer once they have 2,000.
 
 **Proved of today's queries and mutations,** so a new one needs claims of its own:
 - The organizer's draw of the next round is taken whenever the mixer is running, four players are present, a court is open and there are fewer than 60 rounds. If a running mixer's next round can't be drawn, the forecast gives nobody a chance of a seat.
-- A report or a confirmation changes only its own game's score. While the mixer is running and the game isn't settled, any of its players who is still in the mixer can report a score that isn't a tie, and either opponent can confirm it. Neither is taken over a different score that they haven't seen. A report confirms an earlier one only if it's the same score, from an opponent. Otherwise it replaces it.
-- The table has one line for each player, and for each leaver who has a confirmed game. Each line's games, wins and points are those of that player's confirmed games.
+- A report or a confirmation changes only its own game's score. While the mixer is running and the game is unsettled or open for correction, any of its players who is still in the mixer can report a score that isn't a tie, and either opponent can confirm it. Neither is taken over a different score that they haven't seen. A report confirms an earlier one only if it's the same score, from an opponent. Otherwise it replaces it.
+- Calling off, reopening or cancelling a correction changes no other game. The organizer can finish whenever no report is waiting.
+- The table has one line for each player, and for each leaver who has a confirmed game. Each line's games, wins and points are those of that player's confirmed games, with the old score for one that's under correction.
 - Places go by average margin, then by share of wins, and then by number of games, and the table is in their order. The title goes to just those who have the minimum and aren't behind anyone else who has it, so there's a winner as soon as anyone qualifies.
 - Someone who is neither a mixer's organizer nor one of its players gets the same refusal from each call that takes its id, whatever is in it and whether or not it exists. It isn't in their list of mixers either. Those calls are listed by hand in src/privacy.stet.
 
-**Where the proofs stop.** They trust Stet's store, and that sign-in finds the right user. They end at what an export returns, and say nothing of a call that panics or of how long one takes. They don't stop an organizer from using their own powers unfairly, or a side from withholding a confirmation: see the open questions in NOTES.md. The first list is about changes, so it doesn't cover rows that an earlier release saved.
+**Where the proofs stop.** They trust Stet's store, and that sign-in finds the right user. They end at what an export returns, and say nothing of a call that panics or of how long one takes. They don't stop an organizer from changing the minimum, or from calling off a loss that isn't confirmed yet, though its report then stays on show. The first list is about changes, so it doesn't cover rows that an earlier release saved.
 
 **Checked as each change is saved, and tested:** nobody has the same partner in two rounds running, a new round comes after all the others, and only the latest is taken back.
 
@@ -34,9 +38,10 @@ Create an account, and choose "Host a mixer". Running and testing need Node 22.1
 - The choice of the least frequent partners: no other fair round in which everyone changes partner has fewer earlier partnerships, and a tie for a seat goes to whoever has waited longest. The method, Edmonds's blossom algorithm, is exact at every size. One slow model checks whole draws of up to 24 players, and another checks the method on made-up costs for up to 120. It looks at one round at a time.
 - That outsiders learn nothing by any other export, and that a code shows only the invitation. One test plays a mixer in two ways, and compares all that a stranger, a removed player, the admin and a visitor are sent. It varies the players, courts, rounds and scores, but not the details or the code.
 - That a good code lets someone in, that guessing codes is limited, and that marking, leaving and the organizer's other changes are taken and do what was asked. Random evenings mix these with scoring, and compare each answer, the schedule and the table with a score sheet.
-- The courts, teams and scores that the schedule shows, and that someone's own mixers are all in their list.
+- The table's marks for scores to confirm, and which of an earlier release's called-off games are final.
+- The courts, teams, scores and corrections that the schedule shows, and that someone's own mixers are all in their list.
 - The average that's printed in the table, and the rest of the forecast of who plays next.
-- Everything on the page, the accounts, and that only staff see email addresses.
+- Everything on the page, the accounts, and that only staff see email addresses. One test types scores at random amid draws and reports, and checks that each stays in its own game's form.
 
 ## The code
 NOTES.md has the rules and the open questions. In src/:
@@ -51,6 +56,8 @@ Accounts are confirmed by mail. An admin is optional, and looks after accounts o
 
 ## Putting it online
 Stet's pages are experimental, and `stet doc KNOWN.pages` lists their known bugs.
+
+Take a backup before you upgrade. A release from before corrections can't read the data once a confirmed game has been reopened or any game called off, and has to be told to drop a field once a round has been taken back.
 
 For a hosting service, run `stet release --verify --target x86_64-linux-gnu` and then `stet deploy docker`, which adds a Dockerfile and out/backup. Ship everything in out/, and give it these settings. `stet doc DEPLOY BACKUPS` has the rest.
 - HOST=0.0.0.0 serves other machines, and PORT is 8080 by default. HOSTS lists the names that people call it by, separated by commas, such as notes.example.com or a router's nas.lan or nas.fritz.box. The server refuses any other, apart from an address or a local name such as localhost.
