@@ -5,7 +5,7 @@ None.
 
 ## Rules that must always hold
 1. A score counts only once someone on the opposing side has confirmed it: never the reporter, the reporter's partner or anyone off that court.
-2. Only a game's players report its score, and nobody reports or confirms in another's name.
+2. Only a game's players report its score, and nobody reports or confirms in another's name. The one exception is that a guest scores on someone else's account.
 3. Only the organizer calls off a game, reopens one or cancels a correction.
 4. Nobody is on two courts in one round, or twice on one.
 5. No present player sits out while someone who has played more games is seated.
@@ -15,12 +15,15 @@ None.
 9. The title never goes to someone with fewer than the minimum number of games, or to someone with a worse average margin than another player who has enough. Once anyone has enough, someone holds it.
 10. Once a mixer is finished, its rounds, scores and minimum don't change unless the organizer reopens it.
 11. Only its organizer changes a mixer's details and courts.
-12. People join only by themselves, and only with the current code. Only they or the organizer mark them present or resting, or remove them.
+12. People join only by themselves, and only with the current code. Only they or the organizer mark them present or resting, or remove them. The one exception is that the organizer adds a guest.
 13. Only a mixer's organizer and players see it. Whoever has its code and an account sees its invitation, and can join.
 14. Only staff and admins see email addresses. They look after accounts, and have no special rights in a mixer.
 15. Once a game has a confirmed score it always has one, and only a report and an opponent's confirmation change it.
 16. No mixer becomes finished while a report waits for confirmation.
 17. A game that a draw treated as called off never counts again.
+18. Nothing is reported or confirmed in a guest's name without their current PIN, or on the account of someone across the net from them.
+19. Taking over a guest changes no score, place or count of games, and never puts anyone in a round twice.
+20. No PIN is ever shown or sent back to anyone.
 
 ## Other rules
 - Anyone with an account can host a mixer, and is its organizer. They may play in it too. If their account is disabled or lost, nobody else can draw or finish it.
@@ -51,4 +54,15 @@ None.
 - Someone who leaves or is removed can't see the mixer any more, unless they're its organizer. Their confirmed games stay in the table, and can win the title.
 - A mixer's day is only a label. Nothing opens or closes by the clock.
 - A mixer can be deleted only while it has no rounds. Nobody can join a finished one.
-- A mixer has at most 120 players, 24 courts and 60 rounds. An account hosts at most 2,000 mixers, counting finished ones.
+- A mixer has at most 120 players, guests included, 24 courts and 60 rounds. An account hosts at most 2,000 mixers, counting finished ones.
+
+## Guests
+- Until a mixer is finished, its organizer adds a guest with a name and a PIN of four digits. A guest starts present, belongs to that mixer alone, and is drawn and ranked like anyone. Players and the table mark them "Guest".
+- A guest's name is refused if a current player has it, ignoring case and outer spaces. An account with a guest's name can still join.
+- Only the organizer marks or removes a guest. A removed guest can't score. Adding their name again brings them back, present, with their games and their name as it was first spelled. That counts as a change of PIN.
+- A guest reports or confirms on the account of the organizer or a player, with their PIN each time, and the game shows whose account it was. An account that's across the net in that game is refused before the PIN is looked at, so that's no try.
+- Five wrong PINs in a row lock a guest's PIN, on any accounts and across restarts. A right one before that clears the count. Both hold even if the score is then refused. A PIN that isn't four digits is no try. A locked guest is still drawn.
+- The organizer can let a guest choose a new PIN, which unlocks it and ends the old one. Players shows everyone that a PIN is locked, and how often it has been changed.
+- A player with an account takes over a guest by typing their PIN, where wrong tries count too. The two become one player, with the account's name and status, even in earlier games and reports, and also after leaving and rejoining. Players shows "was Gus", the PIN stops working, and the name is free for a new guest.
+- Taking over is refused in a finished mixer, for a removed guest, and for an account that has taken over one of the mixer's guests or appears in any of its rounds, even on the bench.
+- The big screen shows up to 6 courts, 28 people on the bench and 32 lines of the table at once. Where there are more, it shows the next ones every 10 seconds.
