@@ -54,7 +54,7 @@ const only_for_admins = """
   """
 
 const only_for_organizers = """
-  /_calls/courts/* /_calls/draws/* /_calls/mixers/* /_calls/scores/*
+  /_calls/courts/* /_calls/draws/* /_calls/guests/* /_calls/mixers/* /_calls/scores/*
   except /_calls/mixers/mine /_calls/mixers/one /_calls/mixers/host
   /_calls/scores/report /_calls/scores/confirm
   """
@@ -105,5 +105,6 @@ fn played_mixer(name: Str, organizer: TestClient) -> Club {
   organizer.send(Server.scores.call_off(third, Seen.of(Status.in_play)))
   organizer.send(Server.scores.reopen(third, Seen.of(Status.called_off(none))))
   organizer.send(Server.draws.take_back(id, club.draw().id))
+  club.add_guest("gus-{name}", "0042")
   club
 }

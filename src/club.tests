@@ -3,9 +3,11 @@ import test_tabs { BrowserTab }
 import server/scenarios { TestClient }
 import ./account { joined }
 import ./draws
+import ./guest { Pin }
+import ./guests
 import ./mixer { Attendance }
 import ./mixers { friday }
-import ./roster
+import ./roster { Player }
 import ./schedule { ShownGame, ShownRound }
 
 pub const four: [Str] = ["ann", "bo", "cy", "di"]
@@ -27,6 +29,14 @@ pub fn Club.add(edit self, name: Str) {
   player = joined(name)
   _ = player.send(Server.roster.join(@code, :present))
   @players[name] = player
+}
+
+pub fn Club.add_guest(self, name: Str, pin: Pin) { @olga.send(Server.guests.add(@id, name, pin)) }
+
+// Returns the current player who has that name, whether or not they're a guest.
+pub fn Club.player(self, name: Str) -> Player {
+  @olga.send(Server.roster.list(@id)).first_where(it => it.name == name)
+    else panic("{name} isn't playing")
 }
 
 pub fn Club.person(self, name: Str) -> TestClient {

@@ -5,6 +5,8 @@ import ./access
 import ./courts
 import ./draws
 import ./forecast
+import ./guest { Pin }
+import ./guests
 import ./mixer { Attendance, CourtName, Details }
 import ./mixers { NewCode }
 import ./roster
@@ -13,7 +15,7 @@ import ./schedule { Status }
 import ./scores
 import ./scoring { Score }
 import ./standings
-import ./state { State }
+import ./state { State, UserName }
 
 // Each export that takes a mixer's id, with its other arguments. Add a case for each new one.
 pub type Call =
@@ -32,6 +34,7 @@ pub type Call =
   | remove_court(Text)
   | mark(player_id: Text, attendance: Attendance)
   | remove_player(Text)
+  | add_guest(name: UserName, pin: Pin)
   | draw(Int)
   | take_back
   | report(replacing: Score?, score: Score)
@@ -81,6 +84,7 @@ fn make_call(edit db: State, edit tx: Tx, user: User, id: GameId, call: Call) {
     :remove_court(name) => courts.remove(user, edit db, mixer_id, name)
     :mark(player_id, attendance) => roster.mark(user, edit db, mixer_id, player_id, attendance)
     :remove_player(player_id) => roster.remove(user, edit db, mixer_id, player_id)
+    :add_guest(name, pin) => guests.add(user, edit db, edit tx, mixer_id, name, pin)
     :draw(number) => draws.draw(user, edit db, edit tx, mixer_id, number)
     :take_back => draws.take_back(user, edit db, mixer_id, id.round_id)
     :report(replacing, score) => scores.report(user, edit db, id, replacing, score)

@@ -4,7 +4,6 @@ import fields
 import server/backend { After, Request, Tx, User }
 import server/private_rows { Private }
 import ./access { Invitation }
-import ./account
 import ./join_code
 import ./mixer { Attendance, max_players }
 import ./state { database, State }
@@ -14,6 +13,7 @@ pub data Player {
   name: Text,
   attendance: Attendance,
   is_me: Bool,
+  is_guest: Bool,
   may_mark: Bool,
   may_remove: Bool,
 }
@@ -24,9 +24,10 @@ export query list(user: User, db: State, mixer_id: Text) -> List<Player> {
   viewer = access.viewer(db, user, mixer_id)
   access.players(db, viewer).map((id, attendance) => Player {
     id,
-    name: account.name_of(db, id),
+    name: db.player_name(mixer_id, id),
     attendance,
     is_me: id == viewer.id,
+    is_guest: db.is_guest(mixer_id, id),
     may_mark: viewer.speaks_for(id) and not viewer.mixer.is_finished,
     may_remove: viewer.speaks_for(id),
   })
@@ -49,13 +50,16 @@ Joining is backend.Change {
     found = access.invitation(db, user, @attempt)
     if found.has_joined { return found.mixer_id }
     if found.is_finished { fail calls.invalid(access.has_finished) }
-    if db.players.count_under(found.mixer_id) >= max_players {
-      fail calls.invalid("This mixer is full, with {max_players} players.")
-    }
-
+    check_has_room(db, found.mixer_id)
     db.players.put((found.mixer_id, user.id), @attendance)
     db.codes_given.put((found.mixer_id, user.id), Private(user.id, join_code.plain(@attempt.code)))
     found.mixer_id
+  }
+}
+
+pub fn check_has_room(db: State, mixer_id: Str) {
+  if db.players.count_under(mixer_id) >= max_players {
+    fail calls.invalid("This mixer is full, with {max_players} players.")
   }
 }
 

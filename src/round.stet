@@ -1,4 +1,5 @@
-// A round as it was drawn. Players go by their user ids, and scores are kept apart from it.
+// A round as it was drawn. Players go by their ids as users or guests, and scores are kept apart
+// from it.
 
 pub data Team { first: Text, second: Text }
 

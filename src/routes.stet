@@ -6,6 +6,7 @@ import ./account_mail
 import ./courts
 import ./draws
 import ./forecast
+import ./guests
 import ./mixers
 import ./people
 import ./reset
@@ -35,6 +36,9 @@ pub fn add(edit router: backend.Router) {
   scores.add_routes(edit router)
   forecast.add_routes(edit router)
   standings.add_routes(edit router)
+
+  // These take a PIN, so no hash of a request is kept to recognize a repeat by.
+  router.with(http.Options { sensitive: true }, group => guests.add_routes(edit group))
   backend.add_sign_out(edit router, database)
   router.background(() => account_mail.send_codes(database))
   router.background(() => account_mail.send_links(database))

@@ -62,7 +62,7 @@ export query current(user: User, db: State, mixer_id: Text) -> Current {
 }
 
 pub fn person(db: State, viewer: Viewer, id: Str) -> Person {
-  Person { id, name: account.name_of(db, id), is_me: id == viewer.id }
+  Person { id, name: db.player_name(viewer.mixer_id, id), is_me: id == viewer.id }
 }
 
 fn shown_round(db: State, viewer: Viewer, saved: SavedRound) -> ShownRound {

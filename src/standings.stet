@@ -2,7 +2,6 @@
 import fields
 import server/backend { User }
 import ./access { Viewer }
-import ./account
 import ./history { SavedRound }
 import ./ranking { Tally }
 import ./scoring
@@ -13,6 +12,7 @@ pub data Standing {
   key player_id: Text,
   name: Text,
   is_me: Bool,
+  is_guest: Bool,
   place: Int?,
   average: F64?,
   games: Int,
@@ -61,8 +61,9 @@ fn table_of(db: State, viewer: Viewer, everyone: [Tally], owed: Map<Text, Int>) 
   holders = ranking.title_holders(everyone, minimum)
   standings = everyone.map(tally => Standing {
     player_id: tally.player_id,
-    name: account.name_of(db, tally.player_id),
+    name: db.player_name(viewer.mixer_id, tally.player_id),
     is_me: tally.player_id == viewer.id,
+    is_guest: db.is_guest(viewer.mixer_id, tally.player_id),
     place: if tally.games > 0 { ranking.place_of(tally, everyone) } else { none },
     average: if tally.games > 0 { F64(tally.margin()) / F64(tally.games) } else { none },
     games: tally.games,

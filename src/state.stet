@@ -4,6 +4,7 @@ import server/members
 import server/private_rows { Private }
 import server/saved_state
 import server/store
+import ./guest { Guest, PinHash }
 import ./history { SavedRound }
 import ./join_code
 import ./mixer { Attendance, Mixer }
@@ -23,13 +24,19 @@ pub type State {
   // By id, which is also the row's owner. A mixer says where people will be, so it's private.
   pub mixers: store.Table<Text, Private<Mixer>, store.InMemory, MixerIndexes> = store.Table(),
 
-  // By mixer and user.
+  // By mixer and player, who is a user or a guest.
   pub players: store.Table<(Text, Text), Attendance, store.InMemory, PlayerIndexes> = store.Table(),
 
   // The code that each player gave when they joined, under the same key. A rule can't see a
   // request, so this is how it knows that they had one. Those who joined before it was kept have no
   // row.
   pub codes_given: store.Table<(Text, Text), Private<Text>> = store.Table(),
+
+  // By mixer and id. A guest who is removed loses only their row in `players`.
+  pub guests: store.Table<(Text, Text), Guest> = store.Table(),
+
+  // Under the guest's key. Four digits are soon found from their hash, so that's private too.
+  pub pins: store.Table<(Text, Text), Private<PinHash>> = store.Table(),
 
   // By mixer and id. Later rounds have greater ids.
   pub rounds: store.Table<(Text, Text), Round> = store.Table(),
@@ -77,6 +84,14 @@ pub fn State.players_of(self, mixer_id: Str) -> Map<Text, Attendance> {
   }
 
   players
+}
+
+pub fn State.is_guest(self, mixer_id: Str, player_id: Str) -> Bool {
+  @guests.has((mixer_id, player_id))
+}
+
+pub fn State.player_name(self, mixer_id: Str, player_id: Str) -> Text {
+  @names.get(player_id) else @guests.get((mixer_id, player_id))?.name else ""
 }
 
 pub fn State.present_at(self, mixer_id: Str) -> List<Text> {
@@ -184,7 +199,16 @@ pub State is saved_state.Stored {
   // nothing is saved. `stet prove` shows that no mutation breaks one that has a `proved require`.
   fn rules(before: State, after: State, edit tx: saved_state.Tx) {
     // A new table won't compile until it's listed here, as a reminder to give it rules.
-    State { names: _, mixers: _, players: _, codes_given: _, rounds: _, outcomes: _ } = after
+    State {
+      names: _,
+      mixers: _,
+      players: _,
+      codes_given: _,
+      guests: _,
+      pins: _,
+      rounds: _,
+      outcomes: _,
+    } = after
 
     tx.guard_rule(
       "only staff can set someone else's name",
@@ -214,6 +238,12 @@ pub State is saved_state.Stored {
       store_rules.joining_takes_code(before, after),
     )
     proved require kept_codes
+
+    kept_guests = tx.keeps_rule(
+      "only the organizer adds a guest or gives one a PIN, and a new PIN shows",
+      store_rules.organizer_keeps_guests(before, after, tx.user_id),
+    )
+    proved require kept_guests
 
     kept_rounds = tx.keeps_rule(
       "only the organizer draws a round or takes it back, and nobody edits one",

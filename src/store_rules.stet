@@ -30,23 +30,46 @@ pub fn hosting_is_limited(before: State, after: State, user_id: Str) -> Bool {
 
 pub fn players_speak_for_themselves(before: State, after: State, user_id: Str) -> Bool {
   after.players.all_changes(before.players, ((mixer_id, player_id), old_row, _) => {
-    player_id == user_id or (old_row is not none and organizes(before, mixer_id, user_id))
+    player_id == user_id
+      or (organizes(before, mixer_id, user_id)
+        and (old_row is not none or after.is_guest(mixer_id, player_id)))
   })
 }
 
-// A player's code goes when they do, so that it can't be used to bring them back.
+// A player's code goes when they do, so that it can't be used to bring them back. A guest needs
+// none.
 pub fn joining_takes_code(before: State, after: State) -> Bool {
   after.players.all_changes(before.players, (key, old_row, new_row) => {
     if new_row is none { return not after.codes_given.has(key) }
     if old_row is not none { return true }
     found = saved_mixer(before, key.0) else return false
-    not found.is_finished and code_given(after, key) == join_code.plain(found.code)
+    not found.is_finished
+      and (after.is_guest(key.0, key.1) or code_given(after, key) == join_code.plain(found.code))
   })
 }
 
 fn code_given(db: State, key: (Text, Text)) -> Text? {
   stored = try db.codes_given.get(key)
   stored.read(private_rows.read_as(key.1))
+}
+
+// ## Guests
+
+pub fn organizer_keeps_guests(before: State, after: State, user_id: Str) -> Bool {
+  after.guests.all_changes(before.guests, ((mixer_id, _), _, new_row) => {
+    organizes(before, mixer_id, user_id) and (new_row is not none or not after.mixers.has(mixer_id))
+  })
+    and after.pins.all_changes(before.pins, (key, _, new_row) => {
+      if new_row is none { return not after.is_guest(key.0, key.1) }
+      organizes(before, key.0, user_id)
+        and (not before.guests.has(key) or has_new_pin(before, after, key))
+    })
+}
+
+fn has_new_pin(before: State, after: State, key: (Text, Text)) -> Bool {
+  before.guests.get(key) is some(was)
+    and after.guests.get(key) is some(now)
+    and now.pin_changes > was.pin_changes
 }
 
 // ## Rounds

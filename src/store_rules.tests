@@ -1,6 +1,7 @@
 // These tests break each rule on purpose. The mutations never do, so nothing else would notice if a
 // rule were weakened or removed.
 import server/saved_state
+import ./guest { Guest, Pin }
 import ./mixer { Court }
 import ./mixers { friday }
 import ./roles { Role }
@@ -377,4 +378,42 @@ test "calling off is final from the next draw" {
   if each(false, true) { take_back(edit sample, "r2") }
   expect broken_rule(sample, "olga", db => db.outcomes.remove(key)) == rule
   expect broken_rule(sample, "olga", db => db.outcomes.put(key, :called_off_at(2, none))) == rule
+}
+
+// ## Guests
+
+fn set_pin(edit db: State, pin: Pin) {
+  db.pins.put(("m", "gus"), Private("gus", guest.hash("gus", pin)))
+}
+
+fn add_gus(edit db: State) {
+  db.guests.put(("m", "gus"), Guest { name: "Gus" })
+  db.players.put(("m", "gus"), :present)
+  set_pin(edit db, "0042")
+}
+
+test "only the organizer adds a guest, and only until the mixer is finished" {
+  var sample = sample_state()
+  expect broken_rule(sample, "olga", add_gus) is none
+  expect broken_rule(sample, "ann", add_gus)
+    == "people join by themselves, and only they or the organizer mark or remove them"
+  sample.put_mixer("m", Mixer { ..mixer_of("olga"), is_finished: true })
+  expect broken_rule(sample, "olga", add_gus)
+    == "joining takes the current code of a mixer that hasn't finished"
+}
+
+fn renew_pin(edit db: State) {
+  set_pin(edit db, "5555")
+  db.guests.put(("m", "gus"), Guest { name: "Gus", pin_changes: 1 })
+}
+
+test "only the organizer gives a guest a PIN, and a new PIN shows" {
+  var sample = sample_state()
+  add_gus(edit sample)
+  rule = "only the organizer adds a guest or gives one a PIN, and a new PIN shows"
+  expect broken_rule(sample, "olga", renew_pin) is none
+  expect broken_rule(sample, "ann", renew_pin) == rule
+  expect broken_rule(sample, "olga", db => set_pin(edit db, "5555")) == rule
+  expect broken_rule(sample, "olga", db => db.pins.remove(("m", "gus"))) == rule
+  expect broken_rule(sample, "olga", db => db.guests.remove(("m", "gus"))) == rule
 }

@@ -7,6 +7,7 @@ import widgets/dialog
 import ../../src/mixers
 import ../../src/roster { Player }
 import ./attendance_switch { AttendanceSwitch }
+import ./guest_forms { AddGuestCard }
 import ./invite_card { InviteCard }
 import ./mixer_shell { MixerShell }
 
@@ -38,7 +39,7 @@ view PlayersScreen(id: Text) at "/mixers/{id}/players" in MixerShell {
       <data_table.Table table={@table} label="Players" empty="Nobody has joined yet." cards={false}>
         view cell(player, field) {
           match field {
-            "name" => <PlayerName name={player.name} is_me={player.is_me}/>
+            "name" => <PlayerName player={player}/>
             "attendance" => <AttendanceCell mixer_id={id} player={player}/>
             else => if player.may_remove {
               <RemoveButton mixer_id={id} player={player} is_finished={@mixer.is_finished}/>
@@ -48,15 +49,21 @@ view PlayersScreen(id: Text) at "/mixers/{id}/players" in MixerShell {
       </data_table.Table>
       if @table.page_count > 1 { <data_table.Footer table={@table}/> }
     </section>
-    if not @mixer.is_finished { <InviteCard mixer={@mixer}/> }
+    if not @mixer.is_finished {
+      <div class="stack">
+        if @mixer.is_organizer { <AddGuestCard mixer_id={id}/> }
+        <InviteCard mixer={@mixer}/>
+      </div>
+    }
   </div>
 }
 
-view PlayerName(name: Str, is_me: Bool) {
+view PlayerName(player: Player) {
   <span class="person">
-    <Avatar name={name} class="wide-only"/>
-    <span class="player-name">{name}</span>
-    if is_me { <span class="badge you">"You"</span> }
+    <Avatar name={player.name} class="wide-only"/>
+    <span class="player-name">{player.name}</span>
+    if player.is_guest { <span class="badge">"Guest"</span> }
+    if player.is_me { <span class="badge you">"You"</span> }
   </span>
 }
 
@@ -90,7 +97,9 @@ view RemoveButton(mixer_id: Text, player: Player, is_finished: Bool) {
   }
 
   fn remove() {
-    detail = if is_finished {
+    detail = if player.is_guest {
+      "Their games will still count. To bring them back, add a guest with the same name."
+    } else if is_finished {
       "Their games will still count. The mixer has finished, so they can't join again to see it."
     } else {
       "Their games will still count. To keep them from joining again, change the code."

@@ -45,6 +45,7 @@ view NameCell(mixer_id: Text, row: Standing) {
     if row.holds_title {
       <span class="crown" role="img" aria-label="Holds the title"><Icon name={icons.crown}/></span>
     }
+    if row.is_guest { <span class="badge">"Guest"</span> }
     if row.is_me { <span class="badge you">"You"</span> }
   </span>
   if row.games_needed > 0 {

@@ -1,0 +1,15 @@
+// A guest plays in one mixer with no account, and has a PIN in place of a password.
+import sha256
+import ./state { UserName }
+
+pub type Pin = Text
+  where it.size == 4 and it.bytes.all(byte => byte is '0'..='9'), "Enter a PIN of four digits."
+
+// What's saved in place of a PIN. It differs between two guests who chose the same one.
+pub type PinHash = [u8; 32]
+
+pub fn hash(guest_id: Str, pin: Pin) -> PinHash { sha256.hmac_bytes(guest_id, pin) }
+
+pub data Guest { name: UserName, pin_changes: Size = 0 }
+
+pub fn Guest.with_new_pin(self) -> Guest { Guest { ..self, pin_changes: @pin_changes + 1 } }
