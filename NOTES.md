@@ -1,7 +1,7 @@
 # Notes
 
 ## Open questions
-None.
+- Is "+6" a slip in cases 2 and 7 of the ticket on guests? They give that for one game of 11–6, which is a margin of 5, as its case 6 also counts it. The table shows +5 and −5.
 
 ## Rules that must always hold
 1. A score counts only once someone on the opposing side has confirmed it: never the reporter, the reporter's partner or anyone off that court.

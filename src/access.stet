@@ -4,10 +4,12 @@ import calls
 import server/backend { User }
 import server/private_rows
 import ./account
+import ./guest { Guest }
 import ./history { SavedRound }
 import ./join_code { Attempt }
 import ./mixer { Attendance, Details, Mixer }
 import ./round { Game, GameId }
+import ./scoring { Refusal }
 import ./state { State }
 
 // Someone who belongs to a mixer. Only this module can make one, so a query can't skip the check
@@ -119,6 +121,30 @@ pub fn player_to_change(db: State, viewer: Viewer, player_id: Str) -> (Text, Tex
   }
 
   (viewer.mixer_id, player_id)
+}
+
+// ## Guests
+
+pub fn current_guest(db: State, viewer: Viewer, guest_id: Str) -> Guest {
+  key: (Text, Text) = (viewer.mixer_id, guest_id)
+  if db.players.has(key) and db.guests.get(key) is some(found) { return found }
+  fail calls.not_found("That guest isn't in this mixer any more.")
+}
+
+pub fn Viewer.faces(self, played: Game, player_id: Str) -> Bool { played.opposes(player_id, @id) }
+
+// Returns a game that a guest may score on the viewer's account, once they've given their PIN.
+pub fn game_for_guest(db: State, viewer: Viewer, id: GameId, guest_id: Str) -> Game {
+  require id.mixer_id == viewer.mixer_id
+
+  found = game(db, viewer, id)
+  name = current_guest(db, viewer, guest_id).name
+  if not found.has(guest_id) { fail calls.invalid(Refusal.not_in_game.message) }
+  if viewer.faces(found, guest_id) {
+    fail calls.forbidden("{name} can't score on an opponent's phone. Borrow someone else's.")
+  }
+
+  found
 }
 
 // ## Rounds

@@ -13,6 +13,7 @@ import ./people { invited }
 import ./roster
 import ./schedule { Status }
 import ./scores { score }
+import ./guests
 
 // This fails if a user can see or change what's another's, or use what's only for staff. It finds
 // each export by itself. If the app is meant to share something, list that here.
@@ -56,7 +57,7 @@ const only_for_admins = """
 const only_for_organizers = """
   /_calls/courts/* /_calls/draws/* /_calls/guests/* /_calls/mixers/* /_calls/scores/*
   except /_calls/mixers/mine /_calls/mixers/one /_calls/mixers/host
-  /_calls/scores/report /_calls/scores/confirm
+  /_calls/scores/report /_calls/scores/confirm /_calls/guests/report /_calls/guests/confirm
   """
 
 // This is called for each of two users, on one server. If the test can't make an export work, it
@@ -104,7 +105,12 @@ fn played_mixer(name: Str, organizer: TestClient) -> Club {
   third = club.draw().games[0].id
   organizer.send(Server.scores.call_off(third, Seen.of(Status.in_play)))
   organizer.send(Server.scores.reopen(third, Seen.of(Status.called_off(none))))
+
+  for first_name in ["gus", "hal"] { club.add_guest("{first_name}-{name}", "0042") }
+  with_guests = copy club.draw().games[0]
+  [gus, hal] = ["gus", "hal"].map(it => club.player("{it}-{name}").id) else never
+  _ = organizer.send(Server.guests.report(with_guests.id, gus, none, score(11, 6), "0042"))
+  _ = organizer.send(Server.guests.confirm(with_guests.id, hal, Seen.of(score(11, 6)), "0042"))
   organizer.send(Server.draws.take_back(id, club.draw().id))
-  club.add_guest("gus-{name}", "0042")
   club
 }

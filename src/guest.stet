@@ -10,6 +10,10 @@ pub type PinHash = [u8; 32]
 
 pub fn hash(guest_id: Str, pin: Pin) -> PinHash { sha256.hmac_bytes(guest_id, pin) }
 
-pub data Guest { name: UserName, pin_changes: Size = 0 }
+pub const wrong_tries_to_lock = 5
 
-pub fn Guest.with_new_pin(self) -> Guest { Guest { ..self, pin_changes: @pin_changes + 1 } }
+pub data Guest { name: UserName, pin_changes: Size = 0, right_tries: Size = 0, wrong_in_a_row: Size = 0 }
+
+pub fn Guest.is_locked(self) -> Bool { @wrong_in_a_row >= wrong_tries_to_lock }
+
+pub fn Guest.with_new_pin(self) -> Guest { Guest { ..self, pin_changes: @pin_changes + 1, wrong_in_a_row: 0 } }

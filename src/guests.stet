@@ -1,11 +1,14 @@
 // Letting people play without an account.
-import calls
+import calls { Seen }
 import unicode
 import server/backend { Tx, User }
 import server/private_rows { Private }
 import ./access
-import ./guest { Guest, Pin }
+import ./guest { Guest, Pin, wrong_tries_to_lock }
 import ./roster
+import ./round { GameId }
+import ./scores
+import ./scoring { Score }
 import ./state { State, UserName }
 
 // A removed guest's name brings that guest back, with the new PIN.
@@ -38,4 +41,52 @@ fn guest_named(db: State, mixer_id: Str, name_key: Str) -> Text? {
   }
 
   none
+}
+
+// ## Scoring
+// A mutation that fails saves nothing, not even a try. So once one of these has looked at a PIN, it
+// returns its refusal, and returns none if it did what was asked.
+
+pub data Refused { message: Text }
+
+// This is `scores.report`, for a guest who has borrowed the user's phone.
+export mutation report(user: User, edit db: State, id: GameId, guest_id: Text, replacing: Score?, score: Score, pin: Pin) -> Refused? {
+  game = access.game_for_guest(db, access.viewer(db, user, id.mixer_id).while_running(), id, guest_id)
+  if try_pin(edit db, id.mixer_id, guest_id, pin) is some(refused) { return refused }
+  next = scores.after_report(game, db.outcome_of(id), guest_id, user.id, replacing, score) catch refusal {
+    return Refused { message: refusal.message }
+  }
+
+  db.outcomes.put(id.key(), next)
+  none
+}
+
+export mutation confirm(user: User, edit db: State, id: GameId, guest_id: Text, seen: Seen<Score>, pin: Pin) -> Refused? {
+  game = access.game_for_guest(db, access.viewer(db, user, id.mixer_id).while_running(), id, guest_id)
+  if try_pin(edit db, id.mixer_id, guest_id, pin) is some(refused) { return refused }
+  next = scores.after_confirmation(game, db.outcome_of(id), guest_id, user.id, seen) catch refusal {
+    return Refused { message: refusal.message }
+  }
+
+  db.outcomes.put(id.key(), next)
+  none
+}
+
+const is_locked = "Five wrong tries have locked this PIN. Ask the organizer for a new one."
+
+// Counts the try, and returns none if the PIN is right. A locked one isn't looked at.
+fn try_pin(edit db: State, mixer_id: Str, guest_id: Str, pin: Pin) -> Refused? {
+  key: (Text, Text) = (mixer_id, guest_id)
+  was = db.guests.get(key) else panic("the caller has found this guest")
+  if was.is_locked() { return Refused { message: is_locked } }
+  if db.pins.get(key) == Private(guest_id, guest.hash(guest_id, pin)) {
+    db.guests.put(key, Guest { ..was, right_tries: was.right_tries + 1, wrong_in_a_row: 0 })
+    return none
+  }
+
+  now = Guest { ..was, wrong_in_a_row: was.wrong_in_a_row + 1 }
+  db.guests.put(key, now)
+  if now.is_locked() { return Refused { message: is_locked } }
+  left = wrong_tries_to_lock - now.wrong_in_a_row
+  Refused { message: "That PIN is wrong. You have {left.with_noun("try", "tries")} left." }
 }

@@ -19,6 +19,9 @@ pub type Status =
   | correcting(score: Score, reporter: Text, confirmer: Text, report: ShownReport?)
   | called_off(report: ShownReport?)
 
+// Whose accounts guests used for the score that counts, and for a report that doesn't yet.
+pub data Phones { reporter: Text? = none, confirmer: Text? = none, unconfirmed: Text? = none }
+
 pub data ShownGame {
   key id: GameId,
   round: Int,
@@ -26,6 +29,7 @@ pub data ShownGame {
   home: List<Person>,
   away: List<Person>,
   status: Status,
+  phones: Phones,
   corrected_from: Score?,
   is_off_for_good: Bool,
   confirmers: List<Person>,  // This is empty unless a report is waiting.
@@ -82,7 +86,8 @@ fn shown_game(db: State, viewer: Viewer, saved: SavedRound, position: Int) -> Sh
     court: game.court,
     home: game.home.players().map(id => person(db, viewer, id)),
     away: game.away.players().map(id => person(db, viewer, id)),
-    status: status(db, outcome),
+    status: status(db, viewer.mixer_id, outcome),
+    phones: phones(db, outcome),
     corrected_from: corrected_from(outcome),
     is_off_for_good: outcome.is_called_off()
       and outcome.is_off_for_good(saved.number, access.draws_made(db, viewer)),
@@ -96,26 +101,34 @@ fn shown_game(db: State, viewer: Viewer, saved: SavedRound, position: Int) -> Sh
   }
 }
 
-pub fn status(db: State, outcome: Outcome) -> Status {
-  match outcome {
-    :in_play => :in_play
-    :reported(report) => :reported(report.score, account.name_of(db, report.reporter))
-    :confirmed(report, confirmer) | :corrected(report, confirmer, _) =>
-      :confirmed(report.score, account.name_of(db, report.reporter), account.name_of(db, confirmer))
-    :correcting(standing, report) => :correcting(
-      standing.report.score,
-      account.name_of(db, standing.report.reporter),
-      account.name_of(db, standing.confirmer),
-      report.map(it => shown_report(db, it)),
-    )
-    :called_off_at(_, report) => :called_off(report.map(it => shown_report(db, it)))
-    :called_off => :called_off(none)
+pub fn status(db: State, mixer_id: Str, outcome: Outcome) -> Status {
+  report = outcome.unconfirmed_report()
+    .map(it => ShownReport { score: it.score, reporter: db.player_name(mixer_id, it.reporter) })
+  if outcome.is_called_off() { return :called_off(report) }
+  if outcome.agreement() is some(agreed) {
+    reporter = db.player_name(mixer_id, agreed.report.reporter)
+    confirmer = db.player_name(mixer_id, agreed.confirmer)
+    if outcome.is_open() {
+      return :correcting(agreed.report.score, reporter, confirmer, report)
+    }
+
+    return :confirmed(agreed.report.score, reporter, confirmer)
+  }
+
+  waiting = report else return :in_play
+  :reported(waiting.score, waiting.reporter)
+}
+
+fn phones(db: State, outcome: Outcome) -> Phones {
+  agreed = outcome.agreement()
+  Phones {
+    reporter: owner_of(db, agreed?.report.phone),
+    confirmer: owner_of(db, agreed?.phone),
+    unconfirmed: owner_of(db, outcome.unconfirmed_report()?.phone),
   }
 }
 
-fn shown_report(db: State, report: Report) -> ShownReport {
-  ShownReport { score: report.score, reporter: account.name_of(db, report.reporter) }
-}
+fn owner_of(db: State, phone: Text?) -> Text? { account.name_of(db, try phone) }
 
 fn corrected_from(outcome: Outcome) -> Score? {
   agreed = try outcome.agreement()

@@ -8,7 +8,7 @@ import ./scoring { Outcome, Score }
 import ./state { State }
 
 // The game with that id, if the user belongs to its mixer and that hasn't finished.
-spec fn game_to_score(db: State, user_id: Str, id: GameId) -> Game? {
+pub spec fn game_to_score(db: State, user_id: Str, id: GameId) -> Game? {
   found = try db.mixer_row(id.mixer_id)
   if found.is_finished or not access.belongs(db, user_id, id.mixer_id) { return none }
   drawn = try db.rounds.row((id.mixer_id, id.round_id))
@@ -19,22 +19,35 @@ spec fn game_to_score(db: State, user_id: Str, id: GameId) -> Game? {
 // that they haven't seen.
 export mutation report(user: User, edit db: State, id: GameId, replacing: Score?, score: Score) {
   spec was = old db.outcome_of(id)
-  spec has_seen = was is not :reported(earlier) | :correcting(_, some(earlier))
-    or earlier.score == score
-    or replacing == earlier.score
   claim succeeds
     == (old game_to_score(db, user.id, id) is some(game)
       and scoring.may_report(game, was, user.id, score)
-      and has_seen)
+      and has_seen(was, replacing, score))
   claim if succeeds and old game_to_score(db, user.id, id) is some(game) {
-    scoring.follows_report(game, was, user.id, score, db.outcome_of(id))
+    scoring.follows_report(game, was, user.id, none, score, db.outcome_of(id))
   }
 
   claim db.outcomes.differs_only_at(old db.outcomes, id.key())
 
   game = access.game(db, access.viewer(db, user, id.mixer_id).while_running(), id)
-  outcome = db.outcome_of(id)
-  next = scoring.report(game, outcome, user.id, score) catch refusal {
+  db.outcomes.put(id.key(), after_report(game, db.outcome_of(id), user.id, none, replacing, score))
+}
+
+pub spec fn has_seen(was: Outcome, replacing: Score?, score: Score) -> Bool {
+  was is not :reported(earlier) | :correcting(_, some(earlier))
+    or earlier.score == score
+    or replacing == earlier.score
+}
+
+pub fn after_report(
+  game: Game,
+  outcome: Outcome,
+  player_id: Str,
+  phone: Text?,
+  replacing: Score?,
+  score: Score,
+) -> Outcome {
+  next = scoring.report(game, outcome, player_id, phone, score) catch refusal {
     fail calls.invalid(refusal.message)
   }
 
@@ -44,7 +57,7 @@ export mutation report(user: User, edit db: State, id: GameId, replacing: Score?
     fail calls.invalid("Someone has just reported a different score. Check theirs first.")
   }
 
-  db.outcomes.put(id.key(), next)
+  next
 }
 
 // `seen` is the score that the player was shown, so they can't confirm another that has replaced
@@ -55,18 +68,28 @@ export mutation confirm(user: User, edit db: State, id: GameId, seen: Seen<Score
     == (old game_to_score(db, user.id, id) is some(game)
       and scoring.score_to_confirm(game, was, user.id) == seen.value)
   claim if succeeds {
-    scoring.follows_confirmation(was, user.id, db.outcome_of(id))
+    scoring.follows_confirmation(was, user.id, none, db.outcome_of(id))
   }
 
   claim db.outcomes.differs_only_at(old db.outcomes, id.key())
 
   game = access.game(db, access.viewer(db, user, id.mixer_id).while_running(), id)
-  next = scoring.confirm(game, db.outcome_of(id), user.id) catch refusal {
+  db.outcomes.put(id.key(), after_confirmation(game, db.outcome_of(id), user.id, none, seen))
+}
+
+pub fn after_confirmation(
+  game: Game,
+  outcome: Outcome,
+  player_id: Str,
+  phone: Text?,
+  seen: Seen<Score>,
+) -> Outcome {
+  next = scoring.confirm(game, outcome, player_id, phone) catch refusal {
     fail calls.invalid(refusal.message)
   }
 
   if next.agreement() is some(agreed) { seen.check_unchanged(agreed.report.score) }
-  db.outcomes.put(id.key(), next)
+  next
 }
 
 // This is for a game that can't be finished. It then counts for nobody, but keeps any report.
@@ -123,6 +146,6 @@ fn outcome_as_seen(db: State, viewer: Viewer, id: GameId, seen: Seen<Status>) ->
 
   _ = access.game(db, viewer, id)
   outcome = db.outcome_of(id)
-  seen.check_unchanged(schedule.status(db, outcome))
+  seen.check_unchanged(schedule.status(db, id.mixer_id, outcome))
   outcome
 }

@@ -4,10 +4,12 @@ import ./round { Game }
 pub type Points = Int where 0 <= it <= 99, "Enter a score from 0 to 99."
 
 pub data Score { home: Points, away: Points }
-pub data Report { score: Score, reporter: Text } where score.home != score.away
+
+// A guest reports or confirms on someone else's account, which is the `phone`.
+pub data Report { score: Score, reporter: Text, phone: Text? = none } where score.home != score.away
 
 // A report that an opponent has confirmed. If it was a correction, it `replaced` another.
-pub data Agreement { report: Report, confirmer: Text, replaced: Report? }
+pub data Agreement { report: Report, confirmer: Text, replaced: Report?, phone: Text? = none }
 
 pub type Outcome =
   | in_play
@@ -15,6 +17,8 @@ pub type Outcome =
   | confirmed(report: Report, confirmer: Text)
   | correcting(standing: Agreement, report: Report?)
   | corrected(report: Report, confirmer: Text, replaced: Report)
+  // This stands for `confirmed` or `corrected`, which have no room for a phone.
+  | confirmed_by_guest(Agreement)
   | called_off_at(draws_made: Int, report: Report?)
   // Only earlier releases saved this. It's taken to date from just after its own round's draw.
   | called_off
@@ -24,12 +28,13 @@ pub fn Outcome.agreement(self) -> Agreement? {
   match self {
     :confirmed(agreed, confirmer) => Agreement { report: agreed, confirmer, replaced: none }
     :corrected(agreed, confirmer, replaced) => Agreement { report: agreed, confirmer, replaced }
-    :correcting(standing, _) => standing
+    :correcting(standing, _) | :confirmed_by_guest(standing) => standing
     :in_play | :reported(_) | :called_off | :called_off_at(_, _) => none
   }
 }
 
 pub fn Agreement.outcome(self) -> Outcome {
+  if @phone is not none { return :confirmed_by_guest(self) }
   replaced = @replaced else return :confirmed(@report, @confirmer)
   :corrected(@report, @confirmer, replaced)
 }
@@ -37,6 +42,11 @@ pub fn Agreement.outcome(self) -> Outcome {
 // The report that an opponent has yet to confirm.
 pub fn Outcome.waiting_report(self) -> Report? {
   if self is :reported(waiting) | :correcting(_, some(waiting)) { waiting } else { none }
+}
+
+// This is also one that was kept when its game was called off.
+pub fn Outcome.unconfirmed_report(self) -> Report? {
+  if self is :called_off_at(_, kept) { kept } else { @waiting_report() }
 }
 
 // Whether the game takes reports.
@@ -69,9 +79,9 @@ pub table Refusal   | message: Str {
 
 // A new report replaces one that hasn't been confirmed, which is also how a side disputes a score.
 // If both sides report the same score, the second has confirmed it.
-pub fn report(game: Game, outcome: Outcome, player_id: Str, score: Score) -> Outcome {
+pub fn report(game: Game, outcome: Outcome, player_id: Str, phone: Text?, score: Score) -> Outcome {
   claim succeeds == may_report(game, outcome, player_id, score)
-  claim if succeeds { follows_report(game, outcome, player_id, score, result) }
+  claim if succeeds { follows_report(game, outcome, player_id, phone, score, result) }
 
   // Nobody is held to a score that they didn't give, and one side can't settle a game by itself.
   claim if succeeds and result.agreement() != outcome.agreement() {
@@ -85,14 +95,14 @@ pub fn report(game: Game, outcome: Outcome, player_id: Str, score: Score) -> Out
   if outcome.waiting_report() is some(earlier)
       and earlier.score == score
       and game.opposes(earlier.reporter, player_id) {
-    return confirm(game, outcome, player_id)
+    return confirm(game, outcome, player_id, phone)
   }
 
-  latest = Report { score, reporter: player_id }
+  latest = Report { score, reporter: player_id, phone }
   match outcome {
     :in_play | :reported(_) => :reported(latest)
     :correcting(standing, _) => :correcting(standing, latest)
-    :confirmed(_, _) | :corrected(_, _, _) => fail Refusal.already_confirmed
+    :confirmed(_, _) | :corrected(_, _, _) | :confirmed_by_guest(_) => fail Refusal.already_confirmed
     :called_off | :called_off_at(_, _) => fail Refusal.called_off
   }
 }
@@ -108,18 +118,19 @@ pub spec fn follows_report(
   game: Game,
   outcome: Outcome,
   player_id: Str,
+  phone: Text?,
   score: Score,
   next: Outcome,
 ) -> Bool {
   if score_to_confirm(game, outcome, player_id) == score {
-    return follows_confirmation(outcome, player_id, next)
+    return follows_confirmation(outcome, player_id, phone, next)
   }
 
   match (outcome, next) {
     (:in_play | :reported(_), :reported(latest)) =>
-      latest.score == score and latest.reporter == player_id
+      latest.score == score and latest.reporter == player_id and latest.phone == phone
     (:correcting(standing, _), :correcting(kept, some(latest))) =>
-      kept == standing and latest.score == score and latest.reporter == player_id
+      kept == standing and latest.score == score and latest.reporter == player_id and latest.phone == phone
     else => false
   }
 }
@@ -134,7 +145,15 @@ pub spec fn score_to_confirm(game: Game, outcome: Outcome, player_id: Str) -> Sc
   }
 }
 
-pub spec fn follows_confirmation(outcome: Outcome, player_id: Str, next: Outcome) -> Bool {
+pub spec fn follows_confirmation(outcome: Outcome, player_id: Str, phone: Text?, next: Outcome) -> Bool {
+  if phone is not none {
+    return next is :confirmed_by_guest(agreed) and agreed.confirmer == player_id and agreed.phone == phone and match outcome {
+      :reported(earlier) => agreed.report == earlier and agreed.replaced is none
+      :correcting(standing, some(earlier)) => agreed.report == earlier and agreed.replaced == standing.report
+      else => false
+    }
+  }
+
   match outcome {
     :reported(earlier) => next == :confirmed(earlier, player_id)
     :correcting(standing, some(earlier)) => next == :corrected(earlier, player_id, standing.report)
@@ -142,20 +161,20 @@ pub spec fn follows_confirmation(outcome: Outcome, player_id: Str, next: Outcome
   }
 }
 
-pub fn confirm(game: Game, outcome: Outcome, player_id: Str) -> Outcome {
+pub fn confirm(game: Game, outcome: Outcome, player_id: Str, phone: Text?) -> Outcome {
   // The store's rules would hold if nobody could confirm, so this says exactly who can.
   claim succeeds == (score_to_confirm(game, outcome, player_id) is not none)
-  claim if succeeds { follows_confirmation(outcome, player_id, result) }
+  claim if succeeds { follows_confirmation(outcome, player_id, phone, result) }
 
   if not game.has(player_id) { fail Refusal.not_in_game }
   match outcome {
     :reported(earlier) | :correcting(_, some(earlier)) => {
       if not game.opposes(earlier.reporter, player_id) { fail Refusal.own_side }
       replaced = outcome.agreement()?.report
-      Agreement { report: earlier, confirmer: player_id, replaced }.outcome()
+      Agreement { report: earlier, confirmer: player_id, replaced, phone }.outcome()
     }
     :in_play | :correcting(_, none) => fail Refusal.not_reported
-    :confirmed(_, _) | :corrected(_, _, _) => fail Refusal.already_confirmed
+    :confirmed(_, _) | :corrected(_, _, _) | :confirmed_by_guest(_) => fail Refusal.already_confirmed
     :called_off | :called_off_at(_, _) => fail Refusal.called_off
   }
 }

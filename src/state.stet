@@ -245,6 +245,12 @@ pub State is saved_state.Stored {
     )
     proved require kept_guests
 
+    kept_wrong_pins = tx.keeps_rule(
+      "only a new PIN unlocks one, and only that or a right try clears its wrong ones",
+      store_rules.wrong_pins_are_kept(before, after),
+    )
+    proved require kept_wrong_pins
+
     kept_rounds = tx.keeps_rule(
       "only the organizer draws a round or takes it back, and nobody edits one",
       store_rules.organizer_draws_rounds(before, after, tx.user_id),

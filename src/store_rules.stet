@@ -2,6 +2,7 @@
 // whether the change kept one rule.
 import server/private_rows { Private }
 import ./fairness
+import ./guest { Guest }
 import ./history { SavedRound }
 import ./join_code
 import ./mixer { Mixer, max_hosted }
@@ -56,8 +57,13 @@ fn code_given(db: State, key: (Text, Text)) -> Text? {
 // ## Guests
 
 pub fn organizer_keeps_guests(before: State, after: State, user_id: Str) -> Bool {
-  after.guests.all_changes(before.guests, ((mixer_id, _), _, new_row) => {
-    organizes(before, mixer_id, user_id) and (new_row is not none or not after.mixers.has(mixer_id))
+  after.guests.all_changes(before.guests, ((mixer_id, _), old_row, new_row) => {
+    is_only_a_try = old_row is some(was)
+      and new_row is some(now)
+      and now == Guest { ..was, right_tries: now.right_tries, wrong_in_a_row: now.wrong_in_a_row }
+    is_only_a_try
+      or (organizes(before, mixer_id, user_id)
+        and (new_row is not none or not after.mixers.has(mixer_id)))
   })
     and after.pins.all_changes(before.pins, (key, _, new_row) => {
       if new_row is none { return not after.is_guest(key.0, key.1) }
@@ -70,6 +76,26 @@ fn has_new_pin(before: State, after: State, key: (Text, Text)) -> Bool {
   before.guests.get(key) is some(was)
     and after.guests.get(key) is some(now)
     and now.pin_changes > was.pin_changes
+}
+
+pub fn wrong_pins_are_kept(before: State, after: State) -> Bool {
+  after.guests.all_changes(before.guests, (key, old_row, new_row) => {
+    was = old_row else return true
+    now = new_row else return true
+    now.wrong_in_a_row >= was.wrong_in_a_row
+      or gave_pin(before, after, key)
+      or has_new_pin(before, after, key)
+  })
+}
+
+// A rule can't see a request, so it goes by the count of right tries. The guest has to be in the
+// mixer, and their PIN can't be locked.
+fn gave_pin(before: State, after: State, key: (Text, Text)) -> Bool {
+  before.players.has(key)
+    and before.guests.get(key) is some(was)
+    and was.wrong_in_a_row < 5
+    and after.guests.get(key) is some(now)
+    and now.right_tries > was.right_tries
 }
 
 // ## Rounds
@@ -199,14 +225,16 @@ pub fn players_report(before: State, after: State, user_id: Str) -> Bool {
   after.outcomes.all_changes(before.outcomes, (key, old_row, new_row) => {
     report = unconfirmed(new_row) else return true
     unconfirmed(old_row) == report
-      or (report.reporter == user_id and game_at(before, key) is some(game) and game.has(user_id))
+      or (game_at(before, key) is some(game)
+        and game.has(report.reporter)
+        and may_sign(before, after, key.0, game, report.reporter, report.phone, user_id))
   })
 }
 
 pub fn reports_stay(before: State, after: State) -> Bool {
   after.outcomes.all_changes(before.outcomes, (_, old_row, new_row) => match old_row {
-    some(:reported(report)) =>
-      unconfirmed(new_row) == report or new_row is some(:reported(_) | :confirmed(_, _))
+    some(:reported(report)) => unconfirmed(new_row) == report
+      or new_row is some(:reported(_) | :confirmed(_, _) | :confirmed_by_guest(_))
     some(:called_off_at(_, some(report))) => unconfirmed(new_row) == report
     else => true
   })
@@ -215,21 +243,45 @@ pub fn reports_stay(before: State, after: State) -> Bool {
 pub fn opponents_confirm(before: State, after: State, user_id: Str) -> Bool {
   after.outcomes.all_changes(before.outcomes, (key, old_row, new_row) => {
     agreed = counting(new_row) else return true
-    counting(old_row) == agreed or is_confirmation(game_at(before, key), old_row, new_row, user_id)
+    counting(old_row) == agreed or is_confirmation(before, after, key, old_row, new_row, user_id)
   })
 }
 
-// What's confirmed is just what had been reported, and the caller is across the net from whoever
+// What's confirmed is just what had been reported, and its confirmer is across the net from whoever
 // reported it. A correction remembers the score that it replaces.
-fn is_confirmation(game: Game?, old_row: Outcome?, new_row: Outcome?, user_id: Str) -> Bool {
+fn is_confirmation(
+  before: State,
+  after: State,
+  key: (Text, Text, Int),
+  old_row: Outcome?,
+  new_row: Outcome?,
+  user_id: Str,
+) -> Bool {
   report = waiting(old_row) else return false
   agreed = counting(new_row) else return false
   new_row is not some(:correcting(_, _))
     and agreed.report == report
-    and agreed.confirmer == user_id
     and agreed.replaced == counting(old_row)?.report
-    and game is some(played)
-    and played.opposes(report.reporter, user_id)
+    and game_at(before, key) is some(game)
+    and game.opposes(report.reporter, agreed.confirmer)
+    and may_sign(before, after, key.0, game, agreed.confirmer, agreed.phone, user_id)
+}
+
+// Whether the caller may report or confirm in this player's name. That's their own, or else a
+// guest's who has just typed their PIN, and isn't across the net from them.
+fn may_sign(
+  before: State,
+  after: State,
+  mixer_id: Str,
+  game: Game,
+  player_id: Str,
+  phone: Text?,
+  user_id: Str,
+) -> Bool {
+  if phone is none { return player_id == user_id }
+  phone == user_id
+    and not game.opposes(player_id, user_id)
+    and gave_pin(before, after, (mixer_id, player_id))
 }
 
 pub fn confirmed_scores_stay(before: State, after: State) -> Bool {
@@ -242,7 +294,7 @@ pub fn organizer_overrules(before: State, after: State, user_id: Str) -> Bool {
   after.outcomes.all_changes(before.outcomes, (key, old_row, new_row) => {
     was_open = old_row is none | some(:in_play | :reported(_) | :correcting(_, _))
     (was_open and waiting(new_row) is not none)
-      or is_confirmation(game_at(before, key), old_row, new_row, user_id)
+      or is_confirmation(before, after, key, old_row, new_row, user_id)
       or organizes(before, key.0, user_id)
   })
 }
@@ -335,7 +387,7 @@ fn counting(row: Outcome?) -> Agreement? {
   match try row {
     :confirmed(report, confirmer) => Agreement { report, confirmer, replaced: none }
     :corrected(report, confirmer, replaced) => Agreement { report, confirmer, replaced }
-    :correcting(standing, _) => standing
+    :correcting(standing, _) | :confirmed_by_guest(standing) => standing
     else => none
   }
 }

@@ -417,3 +417,62 @@ test "only the organizer gives a guest a PIN, and a new PIN shows" {
   expect broken_rule(sample, "olga", db => db.pins.remove(("m", "gus"))) == rule
   expect broken_rule(sample, "olga", db => db.guests.remove(("m", "gus"))) == rule
 }
+
+// Ann and Gus have been drawn against Cy and Di.
+fn with_gus_on_court(outcome: Outcome = :in_play) -> State {
+  var sample = sample_state()
+  add_gus(edit sample)
+  sample.rounds.put(("m", "r1"), round_of(["ann gus cy di"]))
+  sample.outcomes.put(("m", "r1", 0), outcome)
+  sample
+}
+
+fn put_gus(edit db: State, row: Guest) { db.guests.put(("m", "gus"), row) }
+
+fn broken_by_gus(before: State, user_id: Str, to: Outcome, right_tries: Size = 1) -> Text? {
+  broken_rule(before, user_id, db => {
+    put_gus(edit db, Guest { ..db.guests.get(("m", "gus")) else never, right_tries })
+    db.outcomes.put(("m", "r1", 0), to)
+  })
+}
+
+// Gus's report, or else his confirmation of Cy's.
+fn signed_by_gus(is_report: Bool, phone: Text?) -> Outcome {
+  if is_report { return :reported(Report { ..report_by("gus"), phone }) }
+  Agreement { report: report_by("cy"), confirmer: "gus", replaced: none, phone }.outcome()
+}
+
+test "a guest scores only with their PIN, on the caller's phone, and not on an opponent's" {
+  (is_report, rule) = each(
+    (true, "only a game's players report its score, each in their own name"),
+    (false, "only an opponent of the reporter confirms a score"),
+  )
+  var sample = with_gus_on_court(:reported(report_by("cy")))
+  lender = each("ann", "ed", "olga")
+  signed = signed_by_gus(is_report, lender)
+  expect broken_by_gus(sample, lender, signed) is none
+  expect broken_by_gus(sample, lender, signed, right_tries: 0) == rule
+  expect broken_by_gus(sample, lender, signed_by_gus(is_report, none)) == rule
+  expect broken_by_gus(sample, "di", signed) == rule
+  expect broken_by_gus(sample, "di", signed_by_gus(is_report, "di")) == rule
+
+  if each(false, true) {
+    sample.players.remove(("m", "gus"))
+  } else {
+    put_gus(edit sample, Guest { name: "Gus", wrong_in_a_row: 5 })
+  }
+
+  expect broken_by_gus(sample, lender, signed) == rule
+}
+
+test "only a new PIN unlocks one, and only that or a right try clears its wrong ones" {
+  rule = "only a new PIN unlocks one, and only that or a right try clears its wrong ones"
+  var sample = with_gus_on_court()
+  after_right_try = Guest { name: "Gus", right_tries: 1 }
+  put_gus(edit sample, Guest { name: "Gus", wrong_in_a_row: 4 })
+  expect broken_rule(sample, "ann", db => put_gus(edit db, after_right_try)) is none
+  expect broken_rule(sample, "olga", db => put_gus(edit db, Guest { name: "Gus" })) == rule
+  put_gus(edit sample, Guest { name: "Gus", wrong_in_a_row: 5 })
+  expect broken_rule(sample, "olga", db => put_gus(edit db, after_right_try)) == rule
+  expect broken_rule(sample, "olga", renew_pin) is none
+}

@@ -9,6 +9,13 @@ import ./court_drawing { CourtDrawing }
 import ./score_actions { ScoreActions, describe_loss, describe_report }
 
 pub view GameCard(game: ShownGame, may_overrule: Bool = false, names_round: Bool = false) {
+  // Whoever gave an unconfirmed report, unless the card says all there is to say of them elsewhere.
+  live last_reporter: Text? = match game.status {
+    :reported(_, name) if game.my_part is :nothing or game.phones.unconfirmed is not none => name
+    :correcting(_, _, _, report) | :called_off(report) if game.phones.unconfirmed is not none => report?.reporter
+    else => none
+  }
+
   <article class="card game">
     <div class="row game-heading">
       <h3>
@@ -21,7 +28,7 @@ pub view GameCard(game: ShownGame, may_overrule: Bool = false, names_round: Bool
     <CourtDrawing game={game}/>
     if game.status is :confirmed(_, reporter, confirmer) | :correcting(_, reporter, confirmer, _) {
       <div class="game-note muted">
-        <p>"Reported by {reporter}, confirmed by {confirmer}"</p>
+        <p>"Reported by {signed_by(reporter, game.phones.reporter)}, confirmed by {signed_by(confirmer, game.phones.confirmer)}"</p>
         if game.corrected_from is some(score) {
           <p>"Corrected from {describe_loss(game, score)}"</p>
         }
@@ -32,14 +39,20 @@ pub view GameCard(game: ShownGame, may_overrule: Bool = false, names_round: Bool
     }
     if game.my_part is not :nothing {
       <div class="stack game-actions"><ScoreActions game={game}/></div>
-    } else if game.status is :reported(_, reporter) {
-      <p class="game-note muted">"Reported by {reporter}"</p>
     } else if game.status is :correcting(_, _, _, some(report)) {
       <p class="game-note">"Unconfirmed: {describe_report(game, report)}."</p>
     } else if game.status is :called_off(some(report)) {
       <p class="game-note">"Called off after {describe_report(game, report)}."</p>
     }
+    if @last_reporter is some(reporter) {
+      <p class="game-note muted">"Reported by {signed_by(reporter, game.phones.unconfirmed)}"</p>
+    }
   </article>
+}
+
+fn signed_by(name: Str, phone: Text?) -> Text {
+  owner = phone else return name
+  "{name} on {owner}'s phone"
 }
 
 view StatusBadge(status: Status) {

@@ -1,0 +1,173 @@
+// Guests score on borrowed phones. Olga organizes and doesn't play, and the title takes two games.
+import calls { Seen }
+import tasks
+import test_tabs { css }
+import server/scenarios { kill, start }
+import ./club { Club, club_of }
+import ./guest { Pin }
+import ./guests { club_with_guests }
+import ./main { play }
+import ./mixers
+import ./roster
+import ./schedule { ShownGame }
+import ./scores { score }
+import ./scoring { Score }
+import ./standings
+
+with scenarios
+
+// Draws until Ann and Gus play Bo and Hal.
+pub fn before_the_game() -> Club {
+  club = club_with_guests()
+  for _ in 0..2 { _ = club.draw() }
+  expect sides(latest_game(club)) == (["Hal", "Bo"], ["Gus", "Ann"])
+  club
+}
+
+// A score in that game, with the points of Ann's side first.
+pub fn for_ann(ours: Int, theirs: Int) -> Score { score(theirs, ours) }
+
+pub fn latest_game(club: Club) -> ShownGame { copy (club.rounds().last() else never).games[0] }
+
+pub fn sides(game: ShownGame) -> (List<Text>, List<Text>) {
+  (game.home.map(it => it.name), game.away.map(it => it.name))
+}
+
+fn seat_of(game: ShownGame, name: Str) -> Text {
+  (game.home + game.away).first_where(it => it.name == name)?.id else panic("{name} isn't seated")
+}
+
+// These two act on the latest game. They return "taken", or else the refusal.
+pub fn report_as(club: Club, name: Str, on: Str, pin: Pin, final: Score) -> Text {
+  game = latest_game(club)
+  shown: Score? = if game.status is :reported(it, _) { it } else { none }
+  call = Server.guests.report(game.id, seat_of(game, name), shown, final, pin)
+  (club.person(on).send(call) catch refusal { return refusal.message })?.message else "taken"
+}
+
+pub fn confirm_as(club: Club, name: Str, on: Str, pin: Pin, final: Score) -> Text {
+  game = latest_game(club)
+  call = Server.guests.confirm(game.id, seat_of(game, name), Seen.of(final), pin)
+  (club.person(on).send(call) catch refusal { return refusal.message })?.message else "taken"
+}
+
+// Each line has a player's whole margin, and their number of games.
+pub fn averages(club: Club) -> List<Text> {
+  club.olga.send(Server.standings.list(club.id))
+    .map(row => "{row.name} {row.scored - row.conceded}/{row.games}")
+}
+
+pub const own_side = "Your side reported this score, so one of your opponents has to confirm it."
+pub const locked = "Five wrong tries have locked this PIN. Ask the organizer for a new one."
+const not_on_anns = "Hal can't score on an opponent's phone. Borrow someone else's."
+
+test "a guest's report shows whose phone it came from, and waits for an opponent" with test_tabs {
+  play(() => {
+    (club, final) = (before_the_game(), for_ann(11, 6))
+    expect report_as(club, "Gus", "Ann", "0042", final) == "taken"
+    for name in ["Ann", "Bo", "olga"] {
+      expect club.open(name).is_visible("Reported by Gus on Ann's phone")
+    }
+
+    expect club.person("Ann")
+        .send(Server.scores.confirm(latest_game(club).id, Seen.of(final))) fails e
+      and e.message == own_side
+    expect confirm_as(club, "Gus", "olga", "0042", final) == own_side
+    expect confirm_as(club, "Hal", "Ann", "7391", final) == not_on_anns
+    expect confirm_as(club, "Hal", "olga", "7391", for_ann(6, 11)).contains("has changed since")
+    tab = club.open("Bo", "/standings")
+    expect tab.texts(css("td:has(.owes) a")) == ["Hal", "Bo"]
+    expect tab.texts(css(".owes")) == ["1 score to confirm", "1 score to confirm"]
+    expect club.olga.send(Server.mixers.set_finished(club.id, true)) fails e
+      and e.message.contains("waiting to be confirmed")
+
+    expect confirm_as(club, "Hal", "olga", "7391", final) == "taken"
+    expect averages(club) == ["Gus 5/1", "Ann 5/1", "Hal -5/1", "Bo -5/1"]
+    expect club.open("Bo")
+      .is_visible("Reported by Gus on Ann's phone, confirmed by Hal on olga's phone")
+  })
+}
+
+test "an opponent's phone neither tells a PIN nor locks it, and guests correct a score"
+    with test_tabs {
+  play(() => {
+    club = before_the_game()
+    id = latest_game(club).id
+    club.person("Ann").send(Server.scores.report(id, none, for_ann(11, 6)))
+    for pin in ["7391", "0000", "1111", "2222", "3333", "4444"] {
+      expect report_as(club, "Hal", "Ann", pin, for_ann(11, 6)) == not_on_anns
+    }
+
+    expect report_as(club, "Hal", "Bo", "7391", for_ann(11, 6)) == "taken"
+    expect latest_game(club).status == :confirmed(for_ann(11, 6), "Ann", "Hal")
+    club.olga.send(Server.scores.reopen(id, Seen.of(latest_game(club).status)))
+    expect report_as(club, "Hal", "Bo", "7391", for_ann(11, 9)) == "taken"
+    expect club.open("olga", "/rounds").texts(css(".game-note p, p.game-note")) == [
+      "Reported by Ann, confirmed by Hal on Bo's phone",
+      "This score counts until a correction is confirmed.",
+      "Unconfirmed: Hal reported that Gus & Ann won 11–9.",
+      "Reported by Hal on Bo's phone",
+    ]
+
+    expect confirm_as(club, "Gus", "olga", "0042", for_ann(11, 9)) == "taken"
+    expect averages(club) == ["Gus 2/1", "Ann 2/1", "Hal -2/1", "Bo -2/1"]
+    expect club.open("Ann").texts(css(".game-note p")) == [
+      "Reported by Hal on Bo's phone, confirmed by Gus on olga's phone",
+      "Corrected from 6–11, a loss for Hal & Bo",
+    ]
+  })
+}
+
+test "of many wrong PINs that come at once, only five are looked at" {
+  play(() => {
+    club = before_the_game()
+    simulate(only: [], () => {
+      answers = tasks.map_index(
+        8,
+        i => report_as(club, "Gus", ["Ann", "olga"][i % 2], "100{i}", for_ann(11, 6)),
+      )
+      expect answers.count(answer => answer == locked) == 4
+      expect report_as(club, "Gus", "Ann", "0042", for_ann(11, 6)) == locked
+      expect report_as(club, "Hal", "Bo", "7391", for_ann(11, 6)) == "taken"
+    })
+  })
+}
+
+test "a try counts, right or wrong, even if its score is refused" {
+  play(() => {
+    club = before_the_game()
+    for _ in 0..4 { _ = report_as(club, "Gus", "Ann", "1111", for_ann(7, 7)) }
+    expect confirm_as(club, "Gus", "Ann", "1111", for_ann(11, 6)) == locked
+    for _ in 0..4 { _ = report_as(club, "Hal", "Bo", "1111", for_ann(11, 6)) }
+    expect report_as(club, "Hal", "Bo", "7391", for_ann(7, 7)).contains("can't end in a tie")
+    expect report_as(club, "Hal", "Bo", "0042", for_ann(11, 6))
+      == "That PIN is wrong. You have 4 tries left."
+  })
+}
+
+test "four guests play on the organizer's phone, and one of them is champion" with test_tabs {
+  play(() => {
+    club = club_of([], courts: 1)
+    for name in ["Gus", "Jo", "Ida", "Hal"] { club.add_guest(name, "0042") }
+    for (partner, final) in [("Hal", score(11, 5)), ("Ida", score(11, 7)), ("Jo", score(9, 11))] {
+      (home, away) = sides(club.draw().games[0])
+      (ours, theirs, as_seated) = if home.has("Gus") {
+        (home, away, final)
+      } else {
+        (away, home, score(final.away, final.home))
+      }
+
+      expect ours.has(partner)
+      expect report_as(club, "Gus", "olga", "0042", as_seated) == "taken"
+      expect confirm_as(club, theirs[0], "olga", "0042", as_seated) == "taken"
+    }
+
+    expect averages(club) == ["Gus 8/3", "Hal 4/3", "Ida 0/3", "Jo -12/3"]
+    _ = club.draw()
+    club.olga.send(Server.mixers.set_finished(club.id, true))
+    tab = club.open("olga")
+    expect tab.is_visible("Champion") and tab.texts(css(".banner h2")) == ["Gus"]
+    expect club.add_guest("Kim", "1234") fails e and e.message.contains("has finished")
+    expect report_as(club, "Gus", "olga", "0042", score(11, 5)).contains("has finished")
+  })
+}
