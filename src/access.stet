@@ -125,10 +125,13 @@ pub fn player_to_change(db: State, viewer: Viewer, player_id: Str) -> (Text, Tex
 
 // ## Guests
 
+pub fn guest_if_current(db: State, viewer: Viewer, guest_id: Str) -> Guest? {
+  found = try db.guests.get((viewer.mixer_id, guest_id))
+  if db.players.has((viewer.mixer_id, guest_id)) { found } else { none }
+}
+
 pub fn current_guest(db: State, viewer: Viewer, guest_id: Str) -> Guest {
-  key: (Text, Text) = (viewer.mixer_id, guest_id)
-  if db.players.has(key) and db.guests.get(key) is some(found) { return found }
-  fail calls.not_found("That guest isn't in this mixer any more.")
+  guest_if_current(db, viewer, guest_id) else fail calls.not_found("That guest isn't in this mixer any more.")
 }
 
 pub fn Viewer.faces(self, played: Game, player_id: Str) -> Bool { played.opposes(player_id, @id) }

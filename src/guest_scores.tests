@@ -1,15 +1,16 @@
 // Guests score on borrowed phones. Olga organizes and doesn't play, and the title takes two games.
 import calls { Seen }
 import tasks
-import test_tabs { css }
-import server/scenarios { kill, start }
+import test_server { NetworkMode }
+import test_tabs { BrowserTab, css }
+import server/scenarios { kill, start, wait }
 import ./club { Club, club_of }
 import ./guest { Pin }
 import ./guests { club_with_guests }
 import ./main { play }
 import ./mixers
 import ./roster
-import ./schedule { ShownGame }
+import ./schedule { ShownGame, wait_for }
 import ./scores { score }
 import ./scoring { Score }
 import ./standings
@@ -118,6 +119,48 @@ test "an opponent's phone neither tells a PIN nor locks it, and guests correct a
   })
 }
 
+test "five wrong PINs in a row lock one across a restart, until the guest chooses another"
+    with test_tabs {
+  play(() => {
+    club = before_the_game()
+    for left in ["4 tries", "3 tries", "2 tries", "1 try"] {
+      expect report_as(club, "Gus", "Ann", "1111", for_ann(11, 6))
+        == "That PIN is wrong. You have {left} left."
+    }
+
+    expect report_as(club, "Gus", "Ann", "0042", for_ann(11, 6)) == "taken"
+    for _ in 0..3 {
+      expect report_as(club, "Gus", "Ann", "2222", for_ann(11, 0)).contains("is wrong")
+    }
+
+    kill()
+    start([])
+    expect report_as(club, "Gus", "olga", "3333", for_ann(11, 0)).contains("1 try left")
+    for pin in ["4444", "0042"] {
+      expect report_as(club, "Gus", "olga", pin, for_ann(11, 0)) == locked
+    }
+
+    expect latest_game(club).status == :reported(for_ann(11, 6), "Gus")
+    bo = club.open("Bo", "/players")
+    expect bo.texts(css("td:has(.danger) :is(.player-name, .danger)")) == ["Gus", "PIN locked"]
+    expect not bo.is_visible("New PIN for Gus")
+    expect sides(club.draw().games[0]) == (["Ann", "Bo"], ["Gus", "Hal"])
+
+    olga = club.open("olga", "/players")
+    olga.click("New PIN for Gus")
+    olga.type("New four-digit PIN", "5555")
+    olga.click("Save PIN")
+    expect olga.count(css("dialog")) == 0
+    expect report_as(club, "Gus", "olga", "0042", score(11, 3)).contains("4 tries left")
+    expect report_as(club, "Gus", "olga", "5555", score(11, 3)) == "taken"
+    wait_for(bo, "PIN changed")
+    expect bo.texts(css("td:has(.warning) .player-name")) == ["Gus"]
+      and not bo.is_visible("PIN locked")
+    club.olga.send(Server.guests.set_pin(club.id, club.player("Gus").id, "5555"))
+    wait_for(bo, "PIN changed 2 times")
+  })
+}
+
 test "of many wrong PINs that come at once, only five are looked at" {
   play(() => {
     club = before_the_game()
@@ -169,5 +212,107 @@ test "four guests play on the organizer's phone, and one of them is champion" wi
     expect tab.is_visible("Champion") and tab.texts(css(".banner h2")) == ["Gus"]
     expect club.add_guest("Kim", "1234") fails e and e.message.contains("has finished")
     expect report_as(club, "Gus", "olga", "0042", score(11, 5)).contains("has finished")
+  })
+}
+
+// ## On the page
+
+fn type_report(tab: BrowserTab, ours: Int, theirs: Int, pin: Str) {
+  tab.type(css("dialog [name=away]"), "{ours}")
+  tab.type(css("dialog [name=home]"), "{theirs}")
+  tab.type("Your PIN", pin)
+}
+
+test "guests pick their names on borrowed phones, and are asked for their PINs each time"
+    with test_tabs {
+  play(() => {
+    club = before_the_game()
+    ann = club.open("Ann", "/rounds")
+    ann.click("Score as Hal")
+    expect ann.is_visible(not_on_anns) and not ann.is_visible("Your PIN")
+    ann.click("Close")
+    ann.click("Score as Gus")
+    expect ann.attribute("Your PIN", "type") == "password"
+    type_report(ann, 11, 6, "0024")
+    ann.click("Report with PIN")
+    expect ann.is_visible("That PIN is wrong. You have 4 tries left.")
+    expect ann.value("Your PIN") == "" and ann.is_focused("Your PIN")
+    wait(1s)
+    ann.type("Your PIN", "0042")
+    ann.click("Report with PIN")
+    expect ann.count(css("dialog")) == 0 and ann.is_visible("Reported by Gus on Ann's phone")
+    wait(1s)
+    ann.click("Score as Gus")
+    expect ann.value("Your PIN") == "" and not ann.is_visible("Confirm with PIN")
+
+    olga = club.open("olga", "/rounds")
+    olga.click("Score as Hal")
+    expect olga.is_visible("Gus reported that you lost 6–11.")
+    olga.click("Give another score")
+    type_report(olga, 11, 8, "7391")
+    olga.click("Report with PIN")
+    wait_for(ann, "Hal reported that you won 11–8.")
+    ann.type("Your PIN", "0042")
+    ann.click("Confirm with PIN")
+    expect ann.is_visible("Reported by Hal on olga's phone, confirmed by Gus on Ann's phone")
+    expect not ann.is_visible("Score as Gus") and averages(club)[0] == "Gus 3/1"
+  })
+}
+
+test "a guest's half-typed score outlasts a draw, but their PIN doesn't outlast another report"
+    with test_tabs {
+  play(() => {
+    var club = before_the_game()
+    id = latest_game(club).id
+    club.add("Cy")
+    club.mark("Cy", :resting)
+    cy = club.open("Cy")
+    cy.click("Score as Gus")
+    type_report(cy, 11, 6, "0042")
+    _ = club.draw()
+    wait_for(cy, "Round 3")
+    expect cy.is_focused("Your PIN")
+    cy.click("Report with PIN")
+    expect club.rounds()[1].games[0].status == :reported(for_ann(11, 6), "Gus")
+
+    cy.visit("/mixers/{club.id}/rounds?round=2")
+    cy.click("Score as Hal")
+    cy.type("Your PIN", "7391")
+    club.person("Ann").send(Server.scores.report(id, for_ann(11, 6), for_ann(11, 0)))
+    wait_for(cy, "Ann reported that you lost 0–11.")
+    expect cy.value("Your PIN") == "" and not cy.screen().contains("7391")
+    club.person("Bo").send(Server.scores.confirm(id, Seen.of(for_ann(11, 0))))
+    wait_for(cy, "There's nothing for Hal to report or confirm here any more.")
+  })
+}
+
+test "a PIN is tried once whatever the network does, and a lost answer isn't taken for a yes"
+    with test_tabs {
+  play(() => {
+    club = before_the_game()
+    tab = club.open("olga", "/rounds")
+    tab.click("Score as Gus")
+    is_right = each(false, true)
+    type_report(tab, 11, 6, if is_right { "0042" } else { "1111" })
+    (network, is_answered) = each(
+      (NetworkMode.lost_request(1), true),
+      (NetworkMode.repeat(5s), true),
+      (NetworkMode.lost_reply(1), false),
+    )
+    tab.set_network(network)
+    tab.click("Report with PIN")
+    wait(45s)
+    expect tab.is_visible("Reported by Gus on olga's phone") == is_right
+    expect tab.is_visible("That PIN is wrong. You have 4 tries left.")
+      == (is_answered and not is_right)
+    expect tab.has_text(css("body"), "The answer was lost.") == not is_answered
+    expect (tab.count(css("dialog")) == 0) == (is_answered and is_right)
+    left = if is_right { 4 } else { 3 }
+    expect report_as(club, "Gus", "Ann", "2222", for_ann(11, 6)).contains("{left} tries left")
+    if not is_right {
+      tab.type("Your PIN", "0042")
+      tab.click("Report with PIN")
+      expect tab.is_visible("Reported by Gus on olga's phone")
+    }
   })
 }

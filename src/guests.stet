@@ -30,9 +30,19 @@ export mutation add(
   roster.check_has_room(db, mixer_id)
   id = guest_named(db, mixer_id, name_key) else tx.new_id()
   saved = db.guests.get((mixer_id, id))?.with_new_pin() else Guest { name: unicode.trim(name) }
-  db.guests.put((mixer_id, id), saved)
-  db.pins.put((mixer_id, id), Private(id, guest.hash(id, pin)))
+  put_guest(edit db, mixer_id, id, saved, pin)
   db.players.put((mixer_id, id), :present)
+}
+
+// This unlocks the PIN. It's taken even if it's the old one, since a refusal would give that away.
+export mutation set_pin(user: User, edit db: State, mixer_id: Text, guest_id: Text, pin: Pin) {
+  found = access.current_guest(db, access.organizer(db, user, mixer_id), guest_id)
+  put_guest(edit db, mixer_id, guest_id, found.with_new_pin(), pin)
+}
+
+fn put_guest(edit db: State, mixer_id: Str, guest_id: Str, take row: Guest, pin: Pin) {
+  db.guests.put((mixer_id, guest_id), row)
+  db.pins.put((mixer_id, guest_id), Private(guest_id, guest.hash(guest_id, pin)))
 }
 
 fn guest_named(db: State, mixer_id: Str, name_key: Str) -> Text? {
@@ -50,10 +60,26 @@ fn guest_named(db: State, mixer_id: Str, name_key: Str) -> Text? {
 pub data Refused { message: Text }
 
 // This is `scores.report`, for a guest who has borrowed the user's phone.
-export mutation report(user: User, edit db: State, id: GameId, guest_id: Text, replacing: Score?, score: Score, pin: Pin) -> Refused? {
-  game = access.game_for_guest(db, access.viewer(db, user, id.mixer_id).while_running(), id, guest_id)
+export mutation report(
+  user: User,
+  edit db: State,
+  id: GameId,
+  guest_id: Text,
+  replacing: Score?,
+  score: Score,
+  pin: Pin,
+) -> Refused? {
+  game =
+    access.game_for_guest(db, access.viewer(db, user, id.mixer_id).while_running(), id, guest_id)
   if try_pin(edit db, id.mixer_id, guest_id, pin) is some(refused) { return refused }
-  next = scores.after_report(game, db.outcome_of(id), guest_id, user.id, replacing, score) catch refusal {
+  next = scores.after_report(
+    game,
+    db.outcome_of(id),
+    guest_id,
+    user.id,
+    replacing,
+    score,
+  ) catch refusal {
     return Refused { message: refusal.message }
   }
 
@@ -61,8 +87,16 @@ export mutation report(user: User, edit db: State, id: GameId, guest_id: Text, r
   none
 }
 
-export mutation confirm(user: User, edit db: State, id: GameId, guest_id: Text, seen: Seen<Score>, pin: Pin) -> Refused? {
-  game = access.game_for_guest(db, access.viewer(db, user, id.mixer_id).while_running(), id, guest_id)
+export mutation confirm(
+  user: User,
+  edit db: State,
+  id: GameId,
+  guest_id: Text,
+  seen: Seen<Score>,
+  pin: Pin,
+) -> Refused? {
+  game =
+    access.game_for_guest(db, access.viewer(db, user, id.mixer_id).while_running(), id, guest_id)
   if try_pin(edit db, id.mixer_id, guest_id, pin) is some(refused) { return refused }
   next = scores.after_confirmation(game, db.outcome_of(id), guest_id, user.id, seen) catch refusal {
     return Refused { message: refusal.message }

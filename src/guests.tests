@@ -71,17 +71,23 @@ test "a name that's taken or blank is refused, and so is any PIN but four digits
   })
 }
 
-test "only the organizer adds, marks or removes a guest, and an account may share a guest's name" {
+test "only the organizer looks after guests, and an account may share a guest's name" {
   play(() => {
     var club = club_with_guests()
     gus = club.player("Gus").id
     for call in [
       Server.guests.add(club.id, "Ida", "1234"),
       Server.roster.mark(club.id, gus, :resting),
+      Server.guests.set_pin(club.id, gus, "5555"),
       Server.roster.remove(club.id, gus),
     ] {
       expect club.person("Ann").send(call) fails e and e.kind is :forbidden
       club.olga.send(call)
+    }
+
+    for id in [gus, club.id_of("Ann")] {
+      expect club.olga.send(Server.guests.set_pin(club.id, id, "5555")) fails e
+        and e.kind is :not_found
     }
 
     club.add("Hal")
@@ -116,6 +122,7 @@ test "a removed guest's name brings them back, but only in their own mixer" {
 
     club.add_guest("hal", "2468")
     expect club.player("Hal").id == hal and club.player("Hal").attendance is :present
+    expect club.player("Hal").pin_changes == 1
     club.olga.send(Server.mixers.delete(club.id))
     expect other.player("Hal").is_guest
   })

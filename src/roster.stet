@@ -14,22 +14,31 @@ pub data Player {
   attendance: Attendance,
   is_me: Bool,
   is_guest: Bool,
+  is_pin_locked: Bool,
+  pin_changes: Int,
   may_mark: Bool,
   may_remove: Bool,
+  may_set_pin: Bool,
 }
 
 pub Player is fields.Fields
 
 export query list(user: User, db: State, mixer_id: Text) -> List<Player> {
   viewer = access.viewer(db, user, mixer_id)
-  access.players(db, viewer).map((id, attendance) => Player {
-    id,
-    name: db.player_name(mixer_id, id),
-    attendance,
-    is_me: id == viewer.id,
-    is_guest: db.is_guest(mixer_id, id),
-    may_mark: viewer.speaks_for(id) and not viewer.mixer.is_finished,
-    may_remove: viewer.speaks_for(id),
+  access.players(db, viewer).map((id, attendance) => {
+    as_guest = db.guests.get((mixer_id, id))
+    Player {
+      id,
+      name: db.player_name(mixer_id, id),
+      attendance,
+      is_me: id == viewer.id,
+      is_guest: as_guest is not none,
+      is_pin_locked: as_guest?.is_locked() else false,
+      pin_changes: as_guest?.pin_changes else 0,
+      may_mark: viewer.speaks_for(id) and not viewer.mixer.is_finished,
+      may_remove: viewer.speaks_for(id),
+      may_set_pin: as_guest is not none and viewer.is_organizer(),
+    }
   })
 }
 

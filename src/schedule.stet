@@ -3,7 +3,7 @@ import server/backend { User }
 import ./access { Viewer }
 import ./account
 import ./history { SavedRound }
-import ./round { GameId }
+import ./round { Game, GameId }
 import ./scoring { Outcome, Part, Report, Score }
 import ./state { State }
 
@@ -22,6 +22,9 @@ pub type Status =
 // Whose accounts guests used for the score that counts, and for a report that doesn't yet.
 pub data Phones { reporter: Text? = none, confirmer: Text? = none, unconfirmed: Text? = none }
 
+// A guest who has something to do about a game's score.
+pub data GuestSeat { key id: Text, name: Text, part: Part, is_my_opponent: Bool }
+
 pub data ShownGame {
   key id: GameId,
   round: Int,
@@ -35,6 +38,7 @@ pub data ShownGame {
   confirmers: List<Person>,  // This is empty unless a report is waiting.
   is_mine: Bool,
   my_part: Part,
+  guests: List<GuestSeat>,
 }
 
 pub data ShownRound { key id: Text, number: Int, games: List<ShownGame>, bench: List<Person> }
@@ -98,7 +102,16 @@ fn shown_game(db: State, viewer: Viewer, saved: SavedRound, position: Int) -> Sh
     } else {
       scoring.part_of(game, outcome, viewer.id)
     },
+    guests: guest_seats(db, viewer, game, outcome),
   }
+}
+
+fn guest_seats(db: State, viewer: Viewer, game: Game, outcome: Outcome) -> List<GuestSeat> {
+  if viewer.mixer.is_finished or not outcome.is_open() { return [] }
+  game.players().filter_map(id => {
+    found = try access.guest_if_current(db, viewer, id)
+    some(GuestSeat { id, name: found.name, part: scoring.part_of(game, outcome, id), is_my_opponent: viewer.faces(game, id) })
+  })
 }
 
 pub fn status(db: State, mixer_id: Str, outcome: Outcome) -> Status {

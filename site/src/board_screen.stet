@@ -35,7 +35,7 @@ view BoardScreen(id: Text) at "/board/{id}" in Layout {
         <TitleBanner overview={@overview} rows={@rows}/>
       } else if @current.latest is some(latest) {
         <div class="games">
-          for game in latest.games { <GameCard game={ShownGame { ..game, my_part: :nothing }}/> }
+          for game in latest.games { <GameCard game={ShownGame { ..game, my_part: :nothing, guests: [] }}/> }
         </div>
         <Bench bench={latest.bench}/>
       } else {

@@ -6,6 +6,7 @@ import widgets/menus
 import ../../src/schedule { ShownGame, Status }
 import ../../src/scores
 import ./court_drawing { CourtDrawing }
+import ./guest_scoring { GuestButtons }
 import ./score_actions { ScoreActions, describe_loss, describe_report }
 
 pub view GameCard(game: ShownGame, may_overrule: Bool = false, names_round: Bool = false) {
@@ -47,6 +48,7 @@ pub view GameCard(game: ShownGame, may_overrule: Bool = false, names_round: Bool
     if @last_reporter is some(reporter) {
       <p class="game-note muted">"Reported by {signed_by(reporter, game.phones.unconfirmed)}"</p>
     }
+    if not game.guests.is_empty() { <GuestButtons game={game}/> }
   </article>
 }
 

@@ -1,17 +1,32 @@
 // The forms on Players in which a guest types a PIN.
-import ../../src/guests
+import calls { CallError }
+import widgets/dialog
+import ../../src/guests { Refused }
+import ../../src/roster { Player }
 import ./layout { Field }
 
 // It's typed on someone else's phone, so the browser is told that it's no password to remember.
-pub view PinField(label: Str) {
+pub view PinField(label: Str, autofocus: Bool = false) {
   <Field
     label={label}
     name="pin"
     type="password"
     inputmode="numeric"
     autocomplete="one-time-code"
+    autofocus={autofocus}
     required
   />
+}
+
+// Makes a call that tries a PIN, and fails unless that did what was asked. The server doesn't
+// repeat such an answer, and the usual "That was saved" would be untrue of a wrong PIN.
+pub fn send_pin(call: fn() -> Refused? fails CallError) {
+  answer = await call() catch failure {
+    if failure.kind is not :uncertain { fail failure }
+    fail calls.invalid("The answer was lost. If nothing has changed, type your PIN again.")
+  }
+
+  if answer is some(refused) { fail calls.invalid(refused.message) }
 }
 
 pub view AddGuestCard(mixer_id: Text) {
@@ -32,4 +47,43 @@ pub view AddGuestCard(mixer_id: Text) {
     <PinField label="Their four-digit PIN"/>
     <button class="primary">"Add guest"</button>
   </form>
+}
+
+// This goes under a guest's name.
+pub view GuestDetails(mixer_id: Text, guest: Player) {
+  var is_choosing_pin = false
+
+  <div class="row guest-details">
+    if guest.is_pin_locked { <span class="badge danger">"PIN locked"</span> }
+    if guest.pin_changes == 1 {
+      <span class="badge warning">"PIN changed"</span>
+    } else if guest.pin_changes > 1 {
+      <span class="badge warning">"PIN changed {guest.pin_changes} times"</span>
+    }
+    if guest.may_set_pin {
+      <button class="link" aria-label="New PIN for {guest.name}" on.click={@is_choosing_pin = true}>"New PIN"</button>
+    }
+  </div>
+  if @is_choosing_pin {
+    <NewPinDialog mixer_id={mixer_id} guest={guest} on.close={@is_choosing_pin = false}/>
+  }
+}
+
+view NewPinDialog(mixer_id: Text, guest: Player, on.close) {
+  <dialog.Dialog aria-label="Choose a new PIN" on.close={on.close()}>
+    <form
+      on.submit={
+        await Server.guests.set_pin(mixer_id, guest.id, form)
+        on.close()
+      }
+    >
+      <h2>"Hand the phone to {guest.name}"</h2>
+      <p>"The old PIN will stop working, and everyone will see that it was changed."</p>
+      <PinField label="New four-digit PIN"/>
+      <footer>
+        <button class="primary">"Save PIN"</button>
+        <button type="button" on.click={on.close()}>"Cancel"</button>
+      </footer>
+    </form>
+  </dialog.Dialog>
 }

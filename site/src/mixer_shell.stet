@@ -5,6 +5,7 @@ import router
 import ../../src/account
 import ../../src/mixer { Details }
 import ../../src/mixers
+import ./guest_scoring { GuestDialog }
 import ./layout { AccountLink, Brand, Layout }
 
 pub view MixerShell(id: Text, children: view()) at "/mixers/{id}" in Layout {
@@ -55,6 +56,7 @@ pub view MixerShell(id: Text, children: view()) at "/mixers/{id}" in Layout {
       </header>
       children()
     </main>
+    <GuestDialog/>
   </div>
 }
 

@@ -7,7 +7,7 @@ import widgets/dialog
 import ../../src/mixers
 import ../../src/roster { Player }
 import ./attendance_switch { AttendanceSwitch }
-import ./guest_forms { AddGuestCard }
+import ./guest_forms { AddGuestCard, GuestDetails }
 import ./invite_card { InviteCard }
 import ./mixer_shell { MixerShell }
 
@@ -39,7 +39,10 @@ view PlayersScreen(id: Text) at "/mixers/{id}/players" in MixerShell {
       <data_table.Table table={@table} label="Players" empty="Nobody has joined yet." cards={false}>
         view cell(player, field) {
           match field {
-            "name" => <PlayerName player={player}/>
+            "name" => {
+              <PlayerName player={player}/>
+              if player.is_guest { <GuestDetails mixer_id={id} guest={player}/> }
+            }
             "attendance" => <AttendanceCell mixer_id={id} player={player}/>
             else => if player.may_remove {
               <RemoveButton mixer_id={id} player={player} is_finished={@mixer.is_finished}/>

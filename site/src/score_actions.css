@@ -3,5 +3,5 @@
 .choices button { min-height: 3rem; padding-inline: 0.5rem }
 .reported { font-size: 1.1rem }
 .score-form { max-width: none; gap: 0.75rem; text-align: center }
-.score-form :global(label) { font-size: 0.875rem }
-.score-form :global(input) { height: 3.5rem; font-size: 1.75rem; font-weight: 800; text-align: center }
+.score-fields :global(label) { font-size: 0.875rem }
+.score-fields :global(input) { height: 3.5rem; font-size: 1.75rem; font-weight: 800; text-align: center }

@@ -29,8 +29,7 @@ pub fn describe_loss(game: ShownGame, score: Score) -> Text {
 }
 
 // Says who won in words, since two bare numbers are easy to read the wrong way round.
-fn my_result(game: ShownGame, score: Score) -> Text {
-  is_home = game.home.any(player => player.is_me)
+pub fn describe_result(score: Score, is_home: Bool) -> Text {
   (ours, theirs) = if is_home { (score.home, score.away) } else { (score.away, score.home) }
   if ours > theirs { "you won {ours}–{theirs}" } else { "you lost {ours}–{theirs}" }
 }
@@ -41,7 +40,7 @@ pub view ScoreActions(game: ShownGame) {
 
   if waiting_report(game.status) is some(ShownReport { score, reporter }) {
     <p class="reported">
-      "{reporter} reported that " <strong>{my_result(game, score)}</strong> "."
+      "{reporter} reported that " <strong>{describe_result(score, game.home.any(player => player.is_me))}</strong> "."
     </p>
     if @disputing == score {
       <ScoreForm game={game} replacing={score} on.close={@disputing = none}/>
@@ -80,22 +79,7 @@ view ScoreForm(game: ShownGame, replacing: Score?, on.close) {
       on.close()
     }
   >
-    <div class="choices">
-      <Field
-        label={team_name(game.home)}
-        name="home"
-        inputmode="numeric"
-        autocomplete="off"
-        required
-      />
-      <Field
-        label={team_name(game.away)}
-        name="away"
-        inputmode="numeric"
-        autocomplete="off"
-        required
-      />
-    </div>
+    <ScoreFields game={game}/>
     <div class="choices">
       <button class="primary">"Report score"</button>
       if replacing is not none {
@@ -103,4 +87,23 @@ view ScoreForm(game: ShownGame, replacing: Score?, on.close) {
       }
     </div>
   </form>
+}
+
+pub view ScoreFields(game: ShownGame) {
+  <div class="choices score-fields">
+    <Field
+      label={team_name(game.home)}
+      name="home"
+      inputmode="numeric"
+      autocomplete="off"
+      required
+    />
+    <Field
+      label={team_name(game.away)}
+      name="away"
+      inputmode="numeric"
+      autocomplete="off"
+      required
+    />
+  </div>
 }

@@ -1,0 +1,112 @@
+// A guest borrows this phone, picks their name on their game, and scores it with their PIN.
+import calls { Seen }
+import router
+import widgets/dialog
+import ../../src/guest { Pin }
+import ../../src/guests
+import ../../src/schedule { GuestSeat, ShownGame }
+import ../../src/scoring { Score }
+import ./guest_forms { PinField, send_pin }
+import ./score_actions { ScoreFields, describe_result, waiting_report }
+
+data Borrower { game: ShownGame, seat: GuestSeat }
+
+// The dialog isn't drawn in the game's card, which a draw may take off the screen.
+var borrower: Borrower? = none
+
+pub view GuestButtons(game: ShownGame) {
+  <div class="row guest-buttons">
+    for seat in game.guests {
+      <button on.click={@borrower = Borrower { game, seat }}>"Score as {seat.name}"</button>
+    }
+  </div>
+}
+
+pub view GuestDialog() {
+  task close_on_leaving {
+    restart on router.url
+
+    @borrower = none
+  }
+
+  if @borrower is some(picked) {
+    <dialog.Dialog aria-label="Score as {picked.seat.name}" on.close={@borrower = none}>
+      <GuestGame picked={picked}/>
+    </dialog.Dialog>
+  }
+}
+
+// This follows the game, which someone else may score while the dialog is open.
+view GuestGame(picked: Borrower) {
+  live current = Server.schedule.current(picked.game.id.mixer_id)
+  live games = @current.map(it => it.unsettled + (it.latest?.games else [])) else [picked.game]
+
+  <div class="stack">
+    <hgroup>
+      <h2>"Score as {picked.seat.name}"</h2>
+      <p>"Round {picked.game.round} · {picked.game.court}"</p>
+    </hgroup>
+    if picked.seat.is_my_opponent {
+      <p>"{picked.seat.name} can't score on an opponent's phone. Borrow someone else's."</p>
+      <CloseButton label="Close"/>
+    } else if @games.first_where(it => it.id == picked.game.id) is some(game)
+        and game.guests.first_where(it => it.id == picked.seat.id) is some(seat) {
+      // What was typed goes when the reported score changes, so that nobody answers one unread.
+      <GuestForm key={"{waiting_score(game)?.home else 0}–{waiting_score(game)?.away else 0}"} game={game} seat={seat}/>
+    } else {
+      <p>"There's nothing for {picked.seat.name} to report or confirm here any more."</p>
+      <CloseButton label="Close"/>
+    }
+  </div>
+}
+
+fn waiting_score(game: ShownGame) -> Score? { waiting_report(game.status)?.score }
+
+view GuestForm(game: ShownGame, seat: GuestSeat) {
+  var is_disputing = false
+
+  // Each try gets a new field, so that no PIN is left in one for the phone's owner to use.
+  var tries = 0
+
+  fn report(score: Score, pin: Pin) {
+    @tries += 1
+    await send_pin(() => await Server.guests.report(game.id, seat.id, waiting_score(game), score, pin))
+    @borrower = none
+  }
+
+  fn confirm(score: Score, pin: Pin) {
+    @tries += 1
+    await send_pin(() => await Server.guests.confirm(game.id, seat.id, Seen.of(score), pin))
+    @borrower = none
+  }
+
+  if waiting_report(game.status) is some(waiting) {
+    <p>
+      "{waiting.reporter} reported that "
+      <strong>{describe_result(waiting.score, game.home.any(player => player.id == seat.id))}</strong>
+      "."
+      if seat.part is :wait { " It counts once an opponent confirms it, but you can replace it." }
+    </p>
+  }
+  if seat.part is :confirm and not @is_disputing and waiting_score(game) is some(score) {
+    <form on.submit={await confirm(score, form)}>
+      <PinField key={@tries} label="Your PIN" autofocus/>
+      <footer>
+        <button class="primary">"Confirm with PIN"</button>
+        <button type="button" on.click={@is_disputing = true}>"Give another score"</button>
+        <CloseButton label="Cancel"/>
+      </footer>
+    </form>
+  } else {
+    <form data-never-store="" on.submit={await report(form)}>
+      <ScoreFields game={game}/>
+      <PinField key={@tries} label="Your PIN" autofocus={@tries > 0}/>
+      <footer>
+        <button class="primary">"Report with PIN"</button>
+        <CloseButton label="Cancel"/>
+      </footer>
+    </form>
+  }
+}
+
+view CloseButton(label: Str) {<button type="button" on.click={@borrower = none}>{label}</button>}
