@@ -15,7 +15,12 @@ import ./state { State }
 // Someone who belongs to a mixer. Only this module can make one, so a query can't skip the check
 // and still read the mixer's own row. It could read its players, rounds and scores, which
 // privacy.tests looks for.
-pub check Viewer { pub readonly id: Text, pub readonly mixer_id: Text, pub readonly mixer: Mixer }
+pub check Viewer {
+  pub readonly id: Text,
+  pub readonly player_id: Text,
+  pub readonly mixer_id: Text,
+  pub readonly mixer: Mixer,
+}
 
 // A stranger can't tell a mixer that they aren't in from one that doesn't exist.
 const no_such_mixer = "That mixer doesn't exist, or you aren't in it."
@@ -23,22 +28,26 @@ const no_such_mixer = "That mixer doesn't exist, or you aren't in it."
 // Whether the user is a mixer's organizer or one of its players.
 pub spec fn belongs(db: State, user_id: Str, mixer_id: Str) -> Bool {
   db.mixer_row(mixer_id) is some(found)
-    and (found.organizer_id == user_id or db.players.has((mixer_id, user_id)))
+    and (found.organizer_id == user_id
+      or db.players.has((mixer_id, db.takeovers.row((mixer_id, user_id)) else user_id)))
 }
 
 pub fn viewer(db: State, user: User, mixer_id: Str) -> Viewer {
   claim succeeds == belongs(db, user.id, mixer_id)
   claim if succeeds {
-    result.id == user.id and result.mixer_id == mixer_id and db.mixer_row(mixer_id) == result.mixer
+    result.id == user.id
+      and result.player_id == db.player_id_of(mixer_id, user.id)
+      and result.mixer_id == mixer_id
+      and db.mixer_row(mixer_id) == result.mixer
   }
 
   stored = db.mixers.get(mixer_id) else fail calls.not_found(no_such_mixer)
   found = stored.read(private_rows.read_as(mixer_id)) else panic("a mixer owns its own row")
-  if found.organizer_id != user.id and not db.players.has((mixer_id, user.id)) {
+  if found.organizer_id != user.id and not db.has_joined(mixer_id, user.id) {
     fail calls.not_found(no_such_mixer)
   }
 
-  Viewer { id: user.id, mixer_id, mixer: found }
+  Viewer { id: user.id, player_id: db.player_id_of(mixer_id, user.id), mixer_id, mixer: found }
 }
 
 pub fn Viewer.is_organizer(self) -> Bool { @mixer.organizer_id == @id }
@@ -63,8 +72,12 @@ pub fn memberships(db: State, user: User) -> List<Viewer> {
   }
 
   var ids = db.players.all_with_key(it => it.user, user.id).keys().map(key => key.0)
+  for (id, _) in db.takeovers.all_with_key(it => it.user, user.id).keys() {
+    if db.has_joined(id, user.id) { ids.push(id) }
+  }
+
   for id in db.mixers.all_with_key(it => it.organizer, user.id).keys() {
-    if not db.players.has((id, user.id)) { ids.push(id) }
+    if not db.has_joined(id, user.id) { ids.push(id) }
   }
 
   ids.sorted().map(id => viewer(db, user, id))
@@ -95,20 +108,22 @@ pub fn invitation(db: State, user: User, attempt: Attempt) -> Invitation {
     details: found.details,
     organizer: account.name_of(db, found.organizer_id),
     is_finished: found.is_finished,
-    has_joined: db.players.has((mixer_id, user.id)),
+    has_joined: db.has_joined(mixer_id, user.id),
   }
 }
 
 // ## Players
 
-// Everyone who has joined, by user id.
+// Everyone who has joined, by player id.
 pub fn players(db: State, viewer: Viewer) -> Map<Text, Attendance> {
   db.players_of(viewer.mixer_id)
 }
 
 pub fn present(db: State, viewer: Viewer) -> List<Text> { db.present_at(viewer.mixer_id) }
 
-pub fn Viewer.speaks_for(self, player_id: Str) -> Bool { player_id == @id or @is_organizer() }
+pub fn Viewer.speaks_for(self, player_id: Str) -> Bool {
+  player_id == @player_id or @is_organizer()
+}
 
 // Returns the key of a player whom the viewer may mark or remove.
 pub fn player_to_change(db: State, viewer: Viewer, player_id: Str) -> (Text, Text) {
@@ -127,14 +142,21 @@ pub fn player_to_change(db: State, viewer: Viewer, player_id: Str) -> (Text, Tex
 
 pub fn guest_if_current(db: State, viewer: Viewer, guest_id: Str) -> Guest? {
   found = try db.guests.get((viewer.mixer_id, guest_id))
-  if db.players.has((viewer.mixer_id, guest_id)) { found } else { none }
+  if found.taken_over_by is none and db.players.has((viewer.mixer_id, guest_id)) {
+    found
+  } else {
+    none
+  }
 }
 
 pub fn current_guest(db: State, viewer: Viewer, guest_id: Str) -> Guest {
-  guest_if_current(db, viewer, guest_id) else fail calls.not_found("That guest isn't in this mixer any more.")
+  guest_if_current(db, viewer, guest_id)
+    else fail calls.not_found("That guest isn't in this mixer any more.")
 }
 
-pub fn Viewer.faces(self, played: Game, player_id: Str) -> Bool { played.opposes(player_id, @id) }
+pub fn Viewer.faces(self, played: Game, player_id: Str) -> Bool {
+  played.opposes(player_id, @player_id)
+}
 
 // Returns a game that a guest may score on the viewer's account, once they've given their PIN.
 pub fn game_for_guest(db: State, viewer: Viewer, id: GameId, guest_id: Str) -> Game {
@@ -148,6 +170,22 @@ pub fn game_for_guest(db: State, viewer: Viewer, id: GameId, guest_id: Str) -> G
   }
 
   found
+}
+
+// Returns what keeps the viewer from taking over a guest, if anything does.
+pub fn takeover_obstacle(db: State, viewer: Viewer) -> Text? {
+  key: (Text, Text) = (viewer.mixer_id, viewer.id)
+  if viewer.mixer.is_finished { return has_finished }
+  if db.takeovers.has(key) {
+    return "You've already taken over one of this mixer's guests."
+  }
+
+  if not db.players.has(key) { return "Join as a player before you take over a guest." }
+  if db.has_drawn(viewer.mixer_id, viewer.id) {
+    return "You've been in one of this mixer's rounds, so you can't take over a guest."
+  }
+
+  none
 }
 
 // ## Rounds

@@ -58,6 +58,7 @@ const only_for_organizers = """
   /_calls/courts/* /_calls/draws/* /_calls/guests/* /_calls/mixers/* /_calls/scores/*
   except /_calls/mixers/mine /_calls/mixers/one /_calls/mixers/host
   /_calls/scores/report /_calls/scores/confirm /_calls/guests/report /_calls/guests/confirm
+  /_calls/guests/take_over
   """
 
 // This is called for each of two users, on one server. If the test can't make an export work, it
@@ -71,7 +72,7 @@ fn set_up_users(name: Str) -> Customer {
   (player, removed) = (club.person("ann-{name}"), club.person("di-{name}"))
   removal = user.new_call(Server.roster.remove(club.id, club.id_of("di-{name}")))
   Customer {
-    people: [user, copy player, club.person("bo-{name}")],
+    people: [user, copy player, club.person("bo-{name}"), club.person("ed-{name}")],
     staff: [copy admin, copy clerk],  // They may see every user's data.
     staff_only: ["/_calls/people/*"],
     refused: [
@@ -112,6 +113,8 @@ fn played_mixer(name: Str, organizer: TestClient) -> Club {
   organizer.send(Server.guests.set_pin(id, gus, "0042"))
   _ = organizer.send(Server.guests.report(with_guests.id, gus, none, score(11, 6), "0042"))
   _ = organizer.send(Server.guests.confirm(with_guests.id, hal, Seen.of(score(11, 6)), "0042"))
+  club.add("ed-{name}")
+  _ = club.person("ed-{name}").send(Server.guests.take_over(id, gus, "0042"))
   organizer.send(Server.draws.take_back(id, club.draw().id))
   club
 }

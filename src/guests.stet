@@ -47,13 +47,14 @@ fn put_guest(edit db: State, mixer_id: Str, guest_id: Str, take row: Guest, pin:
 
 fn guest_named(db: State, mixer_id: Str, name_key: Str) -> Text? {
   for row in db.guests.all().under(mixer_id) {
-    if unicode.name_key(row.value().name) == name_key { return row.key().1 }
+    found = row.value()
+    if found.taken_over_by is none and unicode.name_key(found.name) == name_key { return row.key().1 }
   }
 
   none
 }
 
-// ## Scoring
+// ## Using a PIN
 // A mutation that fails saves nothing, not even a try. So once one of these has looked at a PIN, it
 // returns its refusal, and returns none if it did what was asked.
 
@@ -103,6 +104,25 @@ export mutation confirm(
   }
 
   db.outcomes.put(id.key(), next)
+  none
+}
+
+// The user and the guest become one player, who has the guest's id and the user's name and status.
+export mutation take_over(user: User, edit db: State, mixer_id: Text, guest_id: Text, pin: Pin) -> Refused? {
+  viewer = access.viewer(db, user, mixer_id)
+  if access.takeover_obstacle(db, viewer) is some(reason) { fail calls.invalid(reason) }
+  _ = access.current_guest(db, viewer, guest_id)
+  if try_pin(edit db, mixer_id, guest_id, pin) is some(refused) { return refused }
+
+  own_key: (Text, Text) = (mixer_id, user.id)
+  guest_key: (Text, Text) = (mixer_id, guest_id)
+  attendance = db.players.get(own_key) else panic("only a player takes over a guest")
+  db.players.put(guest_key, attendance)
+  db.players.remove(own_key)
+  db.codes_given.remove(own_key)
+  db.takeovers.put(own_key, guest_id)
+  _ = db.guests.update(guest_key, row => { row.taken_over_by = user.id })
+  db.pins.remove(guest_key)
   none
 }
 

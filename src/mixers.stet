@@ -32,8 +32,8 @@ fn overview(db: State, viewer: Viewer) -> Overview {
     organizer: account.name_of(db, viewer.mixer.organizer_id),
     is_finished: viewer.mixer.is_finished,
     is_organizer: viewer.is_organizer(),
-    my_id: viewer.id,
-    my_attendance: access.players(db, viewer).get(viewer.id),
+    my_id: viewer.player_id,
+    my_attendance: access.players(db, viewer).get(viewer.player_id),
   }
 }
 
@@ -117,6 +117,7 @@ export mutation delete(user: User, edit db: State, mixer_id: Text) {
   _ = db.codes_given.remove_range(:under(mixer_id))
   _ = db.guests.remove_range(:under(mixer_id))
   _ = db.pins.remove_range(:under(mixer_id))
+  _ = db.takeovers.remove_range(:under(mixer_id))
 }
 
 // The old code stops working, and those who have joined stay.

@@ -36,6 +36,7 @@ pub type Call =
   | remove_player(Text)
   | add_guest(name: UserName, pin: Pin)
   | set_pin(guest_id: Text, pin: Pin)
+  | take_over(guest_id: Text, pin: Pin)
   | draw(Int)
   | take_back
   | report(replacing: Score?, score: Score)
@@ -89,6 +90,7 @@ fn make_call(edit db: State, edit tx: Tx, user: User, id: GameId, call: Call) {
     :remove_player(player_id) => roster.remove(user, edit db, mixer_id, player_id)
     :add_guest(name, pin) => guests.add(user, edit db, edit tx, mixer_id, name, pin)
     :set_pin(guest_id, pin) => guests.set_pin(user, edit db, mixer_id, guest_id, pin)
+    :take_over(guest_id, pin) => _ = guests.take_over(user, edit db, mixer_id, guest_id, pin)
     :draw(number) => draws.draw(user, edit db, edit tx, mixer_id, number)
     :take_back => draws.take_back(user, edit db, mixer_id, id.round_id)
     :report(replacing, score) => scores.report(user, edit db, id, replacing, score)

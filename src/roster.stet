@@ -26,12 +26,12 @@ pub Player is fields.Fields
 export query list(user: User, db: State, mixer_id: Text) -> List<Player> {
   viewer = access.viewer(db, user, mixer_id)
   access.players(db, viewer).map((id, attendance) => {
-    as_guest = db.guests.get((mixer_id, id))
+    as_guest = access.guest_if_current(db, viewer, id)
     Player {
       id,
       name: db.player_name(mixer_id, id),
       attendance,
-      is_me: id == viewer.id,
+      is_me: id == viewer.player_id,
       is_guest: as_guest is not none,
       is_pin_locked: as_guest?.is_locked() else false,
       pin_changes: as_guest?.pin_changes else 0,
@@ -60,8 +60,9 @@ Joining is backend.Change {
     if found.has_joined { return found.mixer_id }
     if found.is_finished { fail calls.invalid(access.has_finished) }
     check_has_room(db, found.mixer_id)
-    db.players.put((found.mixer_id, user.id), @attendance)
-    db.codes_given.put((found.mixer_id, user.id), Private(user.id, join_code.plain(@attempt.code)))
+    id = db.player_id_of(found.mixer_id, user.id)
+    db.players.put((found.mixer_id, id), @attendance)
+    db.codes_given.put((found.mixer_id, id), Private(id, join_code.plain(@attempt.code)))
     found.mixer_id
   }
 }

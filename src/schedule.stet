@@ -70,7 +70,7 @@ export query current(user: User, db: State, mixer_id: Text) -> Current {
 }
 
 pub fn person(db: State, viewer: Viewer, id: Str) -> Person {
-  Person { id, name: db.player_name(viewer.mixer_id, id), is_me: id == viewer.id }
+  Person { id, name: db.player_name(viewer.mixer_id, id), is_me: id == viewer.player_id }
 }
 
 fn shown_round(db: State, viewer: Viewer, saved: SavedRound) -> ShownRound {
@@ -96,11 +96,11 @@ fn shown_game(db: State, viewer: Viewer, saved: SavedRound, position: Int) -> Sh
     is_off_for_good: outcome.is_called_off()
       and outcome.is_off_for_good(saved.number, access.draws_made(db, viewer)),
     confirmers: scoring.confirmers(game, outcome).map(id => person(db, viewer, id)),
-    is_mine: game.has(viewer.id),
+    is_mine: game.has(viewer.player_id),
     my_part: if viewer.mixer.is_finished {
       :nothing
     } else {
-      scoring.part_of(game, outcome, viewer.id)
+      scoring.part_of(game, outcome, viewer.player_id)
     },
     guests: guest_seats(db, viewer, game, outcome),
   }

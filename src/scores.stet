@@ -19,18 +19,20 @@ pub spec fn game_to_score(db: State, user_id: Str, id: GameId) -> Game? {
 // that they haven't seen.
 export mutation report(user: User, edit db: State, id: GameId, replacing: Score?, score: Score) {
   spec was = old db.outcome_of(id)
+  spec player_id = old db.player_id_of(id.mixer_id, user.id)
   claim succeeds
     == (old game_to_score(db, user.id, id) is some(game)
-      and scoring.may_report(game, was, user.id, score)
+      and scoring.may_report(game, was, player_id, score)
       and has_seen(was, replacing, score))
   claim if succeeds and old game_to_score(db, user.id, id) is some(game) {
-    scoring.follows_report(game, was, user.id, none, score, db.outcome_of(id))
+    scoring.follows_report(game, was, player_id, none, score, db.outcome_of(id))
   }
 
   claim db.outcomes.differs_only_at(old db.outcomes, id.key())
 
-  game = access.game(db, access.viewer(db, user, id.mixer_id).while_running(), id)
-  db.outcomes.put(id.key(), after_report(game, db.outcome_of(id), user.id, none, replacing, score))
+  viewer = access.viewer(db, user, id.mixer_id).while_running()
+  game = access.game(db, viewer, id)
+  db.outcomes.put(id.key(), after_report(game, db.outcome_of(id), viewer.player_id, none, replacing, score))
 }
 
 pub spec fn has_seen(was: Outcome, replacing: Score?, score: Score) -> Bool {
@@ -64,17 +66,19 @@ pub fn after_report(
 // it.
 export mutation confirm(user: User, edit db: State, id: GameId, seen: Seen<Score>) {
   spec was = old db.outcome_of(id)
+  spec player_id = old db.player_id_of(id.mixer_id, user.id)
   claim succeeds
     == (old game_to_score(db, user.id, id) is some(game)
-      and scoring.score_to_confirm(game, was, user.id) == seen.value)
+      and scoring.score_to_confirm(game, was, player_id) == seen.value)
   claim if succeeds {
-    scoring.follows_confirmation(was, user.id, none, db.outcome_of(id))
+    scoring.follows_confirmation(was, player_id, none, db.outcome_of(id))
   }
 
   claim db.outcomes.differs_only_at(old db.outcomes, id.key())
 
-  game = access.game(db, access.viewer(db, user, id.mixer_id).while_running(), id)
-  db.outcomes.put(id.key(), after_confirmation(game, db.outcome_of(id), user.id, none, seen))
+  viewer = access.viewer(db, user, id.mixer_id).while_running()
+  game = access.game(db, viewer, id)
+  db.outcomes.put(id.key(), after_confirmation(game, db.outcome_of(id), viewer.player_id, none, seen))
 }
 
 pub fn after_confirmation(

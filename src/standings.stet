@@ -62,7 +62,7 @@ fn table_of(db: State, viewer: Viewer, everyone: [Tally], owed: Map<Text, Int>) 
   standings = everyone.map(tally => Standing {
     player_id: tally.player_id,
     name: db.player_name(viewer.mixer_id, tally.player_id),
-    is_me: tally.player_id == viewer.id,
+    is_me: tally.player_id == viewer.player_id,
     is_guest: db.is_guest(viewer.mixer_id, tally.player_id),
     place: if tally.games > 0 { ranking.place_of(tally, everyone) } else { none },
     average: if tally.games > 0 { F64(tally.margin()) / F64(tally.games) } else { none },

@@ -38,6 +38,10 @@ pub type State {
   // Under the guest's key. Four digits are soon found from their hash, so that's private too.
   pub pins: store.Table<(Text, Text), Private<PinHash>> = store.Table(),
 
+  // By mixer and user, the guest whom they took over. They play under that guest's id from then on,
+  // so no round or score has to change.
+  pub takeovers: store.Table<(Text, Text), Text, store.InMemory, TakeoverIndexes> = store.Table(),
+
   // By mixer and id. Later rounds have greater ids.
   pub rounds: store.Table<(Text, Text), Round> = store.Table(),
 
@@ -58,6 +62,12 @@ pub data PlayerIndexes { user: store.Index<Text> }
 
 pub PlayerIndexes is store.Indexes<(Text, Text), Attendance> {
   fn add_keys(edit self, key: (Text, Text), _attendance: Attendance) { @user.add(key.1) }
+}
+
+pub data TakeoverIndexes { user: store.Index<Text> }
+
+pub TakeoverIndexes is store.Indexes<(Text, Text), Text> {
+  fn add_keys(edit self, key: (Text, Text), _guest_id: Text) { @user.add(key.1) }
 }
 
 pub State is store.Tables
@@ -86,12 +96,25 @@ pub fn State.players_of(self, mixer_id: Str) -> Map<Text, Attendance> {
   players
 }
 
+// The id that a user has among a mixer's players, and in its rounds and scores.
+pub fn State.player_id_of(self, mixer_id: Str, user_id: Str) -> Text {
+  @takeovers.get((mixer_id, user_id)) else user_id
+}
+
+pub fn State.has_joined(self, mixer_id: Str, user_id: Str) -> Bool {
+  @players.has((mixer_id, @player_id_of(mixer_id, user_id)))
+}
+
+// One who has been taken over isn't a guest any more.
 pub fn State.is_guest(self, mixer_id: Str, player_id: Str) -> Bool {
-  @guests.has((mixer_id, player_id))
+  @guests.get((mixer_id, player_id)) is some(found) and found.taken_over_by is none
 }
 
 pub fn State.player_name(self, mixer_id: Str, player_id: Str) -> Text {
-  @names.get(player_id) else @guests.get((mixer_id, player_id))?.name else ""
+  if @names.get(player_id) is some(name) { return name }
+  found = @guests.get((mixer_id, player_id)) else return ""
+  user_id = found.taken_over_by else return found.name
+  @names.get(user_id) else ""
 }
 
 pub fn State.present_at(self, mixer_id: Str) -> List<Text> {
@@ -132,6 +155,11 @@ pub fn State.rounds_of(self, mixer_id: Str) -> List<SavedRound> {
 
     SavedRound { id, number: i + 1, drawn, outcomes }
   })
+}
+
+// Whether any of a mixer's rounds has this player, on a court or on the bench.
+pub fn State.has_drawn(self, mixer_id: Str, player_id: Str) -> Bool {
+  @rounds.all().under(mixer_id).values().any(drawn => drawn.bench.has(player_id) or drawn.games.any(game => game.has(player_id)))
 }
 
 pub fn State.round_number(self, mixer_id: Str, round_id: Str) -> Int {
@@ -205,7 +233,7 @@ pub State is saved_state.Stored {
       players: _,
       codes_given: _,
       guests: _,
-      pins: _,
+      pins: _, takeovers: _,
       rounds: _,
       outcomes: _,
     } = after
@@ -250,6 +278,18 @@ pub State is saved_state.Stored {
       store_rules.wrong_pins_are_kept(before, after),
     )
     proved require kept_wrong_pins
+
+    kept_takeovers = tx.keeps_rule(
+      "a player takes over one guest, with their PIN, and for good",
+      store_rules.takeovers_take_pin(before, after, tx.user_id),
+    )
+    proved require kept_takeovers
+
+    kept_games = tx.keeps_rule(
+      "taking over a guest changes no round or score, and leaves one player",
+      store_rules.takeovers_keep_games(before, after),
+    )
+    proved require kept_games
 
     kept_rounds = tx.keeps_rule(
       "only the organizer draws a round or takes it back, and nobody edits one",

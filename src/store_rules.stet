@@ -2,7 +2,6 @@
 // whether the change kept one rule.
 import server/private_rows { Private }
 import ./fairness
-import ./guest { Guest }
 import ./history { SavedRound }
 import ./join_code
 import ./mixer { Mixer, max_hosted }
@@ -30,8 +29,9 @@ pub fn hosting_is_limited(before: State, after: State, user_id: Str) -> Bool {
 }
 
 pub fn players_speak_for_themselves(before: State, after: State, user_id: Str) -> Bool {
-  after.players.all_changes(before.players, ((mixer_id, player_id), old_row, _) => {
-    player_id == user_id
+  after.players.all_changes(before.players, ((mixer_id, player_id), old_row, new_row) => {
+    player_id == after.player_id_of(mixer_id, user_id)
+      or (player_id == user_id and new_row is none)
       or (organizes(before, mixer_id, user_id)
         and (old_row is not none or after.is_guest(mixer_id, player_id)))
   })
@@ -58,10 +58,11 @@ fn code_given(db: State, key: (Text, Text)) -> Text? {
 
 pub fn organizer_keeps_guests(before: State, after: State, user_id: Str) -> Bool {
   after.guests.all_changes(before.guests, ((mixer_id, _), old_row, new_row) => {
-    is_only_a_try = old_row is some(was)
+    is_only_used = old_row is some(was)
       and new_row is some(now)
-      and now == Guest { ..was, right_tries: now.right_tries, wrong_in_a_row: now.wrong_in_a_row }
-    is_only_a_try
+      and now.name == was.name
+      and now.pin_changes == was.pin_changes
+    is_only_used
       or (organizes(before, mixer_id, user_id)
         and (new_row is not none or not after.mixers.has(mixer_id)))
   })
@@ -88,11 +89,42 @@ pub fn wrong_pins_are_kept(before: State, after: State) -> Bool {
   })
 }
 
+// The guest's row and the takeover's name each other, and neither changes again.
+pub fn takeovers_take_pin(before: State, after: State, user_id: Str) -> Bool {
+  after.takeovers.all_changes(before.takeovers, (key, old_row, new_row) => {
+    guest_id = new_row else return not after.mixers.has(key.0)
+    old_row is none
+      and key.1 == user_id
+      and before.players.has(key)
+      and not is_finished(before, key.0)
+      and gave_pin(before, after, (key.0, guest_id))
+      and after.guests.get((key.0, guest_id))?.taken_over_by == user_id
+  })
+    and after.guests.all_changes(before.guests, ((mixer_id, guest_id), old_row, new_row) => {
+      now = new_row else return true
+      now.taken_over_by == old_row?.taken_over_by
+        or (not before.takeovers.has((mixer_id, user_id))
+          and after.takeovers.get((mixer_id, user_id)) == guest_id)
+    })
+}
+
+// The user's own id is in none of the rounds, and with no row in `players` it's never drawn.
+pub fn takeovers_keep_games(before: State, after: State) -> Bool {
+  after.takeovers.all_changes(before.takeovers, (key, _, new_row) => {
+    new_row is none
+      or (after.rounds.all_changes(before.rounds, (_, _, _) => false)
+        and after.outcomes.all_changes(before.outcomes, (_, _, _) => false)
+        and not before.has_drawn(key.0, key.1)
+        and not after.players.has(key))
+  })
+}
+
 // A rule can't see a request, so it goes by the count of right tries. The guest has to be in the
 // mixer, and their PIN can't be locked.
 fn gave_pin(before: State, after: State, key: (Text, Text)) -> Bool {
   before.players.has(key)
     and before.guests.get(key) is some(was)
+    and was.taken_over_by is none
     and was.wrong_in_a_row < 5
     and after.guests.get(key) is some(now)
     and now.right_tries > was.right_tries
@@ -278,9 +310,10 @@ fn may_sign(
   phone: Text?,
   user_id: Str,
 ) -> Bool {
-  if phone is none { return player_id == user_id }
+  own_id = before.player_id_of(mixer_id, user_id)
+  if phone is none { return player_id == own_id }
   phone == user_id
-    and not game.opposes(player_id, user_id)
+    and not game.opposes(player_id, own_id)
     and gave_pin(before, after, (mixer_id, player_id))
 }
 

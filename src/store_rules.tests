@@ -476,3 +476,51 @@ test "only a new PIN unlocks one, and only that or a right try clears its wrong 
   expect broken_rule(sample, "olga", db => put_gus(edit db, after_right_try)) == rule
   expect broken_rule(sample, "olga", renew_pin) is none
 }
+
+fn take_over_gus(edit db: State, user_id: Str = "ed", right_tries: Size = 1) {
+  put_gus(edit db, Guest { name: "Gus", right_tries, taken_over_by: user_id })
+  db.takeovers.put(("m", user_id), "gus")
+  db.players.remove(("m", user_id))
+}
+
+test "a player takes over one guest, with their PIN, and for good" {
+  var sample = with_gus_on_court()
+  rule = "a player takes over one guest, with their PIN, and for good"
+  expect broken_rule(sample, "ed", db => take_over_gus(edit db)) is none
+  expect broken_rule(sample, "ed", db => take_over_gus(edit db, right_tries: 0)) == rule
+  expect broken_rule(sample, "olga", db => take_over_gus(edit db)) == rule
+  expect broken_rule(sample, "mal", db => take_over_gus(edit db, user_id: "mal")) == rule
+  expect broken_rule(sample, "ed", db => put_gus(edit db, Guest {
+    name: "Gus",
+    taken_over_by: "ed",
+  })) == rule
+
+  take_over_gus(edit sample)
+  expect broken_rule(sample, "bo", db => take_over_gus(edit db, user_id: "bo", right_tries: 2))
+    == rule
+  expect broken_rule(sample, "ed", db => db.takeovers.remove(("m", "ed"))) == rule
+  expect broken_rule(sample, "olga", db => put_gus(edit db, Guest { name: "Gus" })) == rule
+}
+
+test "taking over a guest changes no round or score, and leaves one player" {
+  var sample = with_gus_on_court()
+  rule = "taking over a guest changes no round or score, and leaves one player"
+  expect broken_rule(sample, "cy", db => take_over_gus(edit db, user_id: "cy")) == rule
+  expect rule == broken_rule(sample, "ed", db => {
+    take_over_gus(edit db)
+    if each(false, true) {
+      db.outcomes.put(("m", "r1", 0), :reported(report_by("gus")))
+    } else {
+      db.rounds.put(("m", "r1"), round_of(["ann ed cy di"]))
+    }
+  })
+
+  expect rule == broken_rule(sample, "ed", db => {
+    take_over_gus(edit db)
+    db.players.put(("m", "ed"), :present)
+  })
+
+  take_over_gus(edit sample)
+  expect broken_rule(sample, "ed", db => db.players.put(("m", "ed"), :present))
+    == "people join by themselves, and only they or the organizer mark or remove them"
+}
