@@ -14,17 +14,20 @@ pub data Player {
   attendance: Attendance,
   is_me: Bool,
   is_guest: Bool,
+  former_name: Text?,  // This is the name of the guest whom they took over.
   is_pin_locked: Bool,
   pin_changes: Int,
   may_mark: Bool,
   may_remove: Bool,
   may_set_pin: Bool,
+  may_take_over: Bool,
 }
 
 pub Player is fields.Fields
 
 export query list(user: User, db: State, mixer_id: Text) -> List<Player> {
   viewer = access.viewer(db, user, mixer_id)
+  may_take_over = db.guests.count_under(mixer_id) > 0 and access.takeover_obstacle(db, viewer) is none
   access.players(db, viewer).map((id, attendance) => {
     as_guest = access.guest_if_current(db, viewer, id)
     Player {
@@ -33,11 +36,13 @@ export query list(user: User, db: State, mixer_id: Text) -> List<Player> {
       attendance,
       is_me: id == viewer.player_id,
       is_guest: as_guest is not none,
+      former_name: if as_guest is none { db.guests.get((mixer_id, id))?.name } else { none },
       is_pin_locked: as_guest?.is_locked() else false,
       pin_changes: as_guest?.pin_changes else 0,
       may_mark: viewer.speaks_for(id) and not viewer.mixer.is_finished,
       may_remove: viewer.speaks_for(id),
       may_set_pin: as_guest is not none and viewer.is_organizer(),
+      may_take_over: as_guest is not none and may_take_over,
     }
   })
 }

@@ -1,7 +1,8 @@
 // A guest comes back with an account, and takes over their own entry.
 import calls { Seen }
 import tasks
-import server/scenarios
+import test_tabs { css }
+import server/scenarios { wait }
 import ./club { Club }
 import ./guest { Pin }
 import ./guest_scores {
@@ -157,5 +158,31 @@ test "of two takeovers and a draw at once, nobody ends up in the round twice" {
       expect (drawn.games[0].home + drawn.games[0].away + drawn.bench).map(it => it.name).sorted()
         == club.olga.send(Server.roster.list(club.id)).map(it => it.name).sorted()
     })
+  })
+}
+
+test "a newcomer chooses their guest entry on Players, and then has its game" with test_tabs {
+  play(() => {
+    var club = before_the_game()
+    club.add("Gustavo")
+    tab = club.open("Gustavo", "/players")
+    tab.click("This is me, Gus")
+    tab.type("Your PIN", "7391")
+    tab.click("Take over")
+    expect tab.is_visible("That PIN is wrong. You have 4 tries left.")
+      and tab.value("Your PIN") == ""
+    wait(1s)
+    tab.type("Your PIN", "0042")
+    tab.click("Take over")
+    expect tab.count(css("dialog")) == 0 and not tab.is_visible("This is me, Hal")
+    expect tab.texts(css("td:has(.you) :is(.player-name, small, .badge)"))
+      == ["Gustavo", "was Gus", "You"]
+    ann = club.open("Ann", "/players")
+    expect ann.is_visible("was Gus") and not ann.is_visible("This is me, Hal")
+
+    tab.click("Play")
+    expect tab.is_visible("With Ann, against Hal & Bo") and tab.is_visible("Report score")
+    tab.click("Mark me resting")
+    expect club.player("Gustavo").attendance is :resting
   })
 }

@@ -1,6 +1,7 @@
 // The forms on Players in which a guest types a PIN.
 import calls { CallError }
 import widgets/dialog
+import ../../src/guest { Pin }
 import ../../src/guests { Refused }
 import ../../src/roster { Player }
 import ./layout { Field }
@@ -52,6 +53,7 @@ pub view AddGuestCard(mixer_id: Text) {
 // This goes under a guest's name.
 pub view GuestDetails(mixer_id: Text, guest: Player) {
   var is_choosing_pin = false
+  var is_taking_over = false
 
   <div class="row guest-details">
     if guest.is_pin_locked { <span class="badge danger">"PIN locked"</span> }
@@ -63,7 +65,13 @@ pub view GuestDetails(mixer_id: Text, guest: Player) {
     if guest.may_set_pin {
       <button class="link" aria-label="New PIN for {guest.name}" on.click={@is_choosing_pin = true}>"New PIN"</button>
     }
+    if guest.may_take_over {
+      <button class="link" aria-label="This is me, {guest.name}" on.click={@is_taking_over = true}>"This is me"</button>
+    }
   </div>
+  if @is_taking_over {
+    <TakeOverDialog mixer_id={mixer_id} guest={guest} on.close={@is_taking_over = false}/>
+  }
   if @is_choosing_pin {
     <NewPinDialog mixer_id={mixer_id} guest={guest} on.close={@is_choosing_pin = false}/>
   }
@@ -82,6 +90,28 @@ view NewPinDialog(mixer_id: Text, guest: Player, on.close) {
       <PinField label="New four-digit PIN"/>
       <footer>
         <button class="primary">"Save PIN"</button>
+        <button type="button" on.click={on.close()}>"Cancel"</button>
+      </footer>
+    </form>
+  </dialog.Dialog>
+}
+
+// Once it has worked there's no such guest, so the dialog goes by itself.
+view TakeOverDialog(mixer_id: Text, guest: Player, on.close) {
+  var tries = 0
+
+  fn take_over(pin: Pin) {
+    @tries += 1
+    await send_pin(() => await Server.guests.take_over(mixer_id, guest.id, pin))
+  }
+
+  <dialog.Dialog aria-label="Take over a guest" on.close={on.close()}>
+    <form on.submit={await take_over(form)}>
+      <h2>"Have you been playing as {guest.name}?"</h2>
+      <p>"Those games will be yours, under your own name, and the PIN will stop working. This can't be undone."</p>
+      <PinField key={@tries} label="Your PIN" autofocus/>
+      <footer>
+        <button class="primary">"Take over"</button>
         <button type="button" on.click={on.close()}>"Cancel"</button>
       </footer>
     </form>

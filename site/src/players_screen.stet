@@ -65,6 +65,7 @@ view PlayerName(player: Player) {
   <span class="person">
     <Avatar name={player.name} class="wide-only"/>
     <span class="player-name">{player.name}</span>
+    if player.former_name is some(name) { <small class="muted">"was {name}"</small> }
     if player.is_guest { <span class="badge">"Guest"</span> }
     if player.is_me { <span class="badge you">"You"</span> }
   </span>
