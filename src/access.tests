@@ -10,7 +10,9 @@ import ./main { play }
 import ./mixer { Details }
 import ./mixers { friday }
 import ./people { invited }
+import ./privacy { try_guest_calls }
 import ./roster
+import ./round { GameId }
 import ./schedule { Status }
 import ./scores { score }
 import ./guests
@@ -41,10 +43,11 @@ test "only staff can tell what a member's email address is" with scenarios {
       () => admin.post_call(Server.people.invite("Ann", "amy@example.com", :member)),
     )
 
-    // The test can't make up arguments for the last two of these.
+    // The test can't make up arguments for most of these.
     id = bo.send(Server.mixers.host(friday(), 1))
     _ = bo.send(Server.roster.join(bo.send(Server.mixers.one(id)).code, :present))
     _ = bo.send(Server.mixers.update(id, Edit.of(friday(), friday())))
+    try_guest_calls(bo, GameId { mixer_id: id, round_id: "", position: 0 }, "", "0042")
   })
 }
 

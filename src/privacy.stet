@@ -95,8 +95,10 @@ fn make_call(edit db: State, edit tx: Tx, user: User, id: GameId, call: Call) {
     :take_back => draws.take_back(user, edit db, mixer_id, id.round_id)
     :report(replacing, score) => scores.report(user, edit db, id, replacing, score)
     :confirm(seen) => scores.confirm(user, edit db, id, seen)
-    :report_as_guest(guest_id, replacing, score, pin) => _ = guests.report(user, edit db, id, guest_id, replacing, score, pin)
-    :confirm_as_guest(guest_id, seen, pin) => _ = guests.confirm(user, edit db, id, guest_id, seen, pin)
+    :report_as_guest(guest_id, replacing, score, pin) =>
+      _ = guests.report(user, edit db, id, guest_id, replacing, score, pin)
+    :confirm_as_guest(guest_id, seen, pin) =>
+      _ = guests.confirm(user, edit db, id, guest_id, seen, pin)
     :call_off(seen) => scores.call_off(user, edit db, id, seen)
     :reopen(seen) => scores.reopen(user, edit db, id, seen)
     :cancel_correction(seen) => scores.cancel_correction(user, edit db, id, seen)

@@ -4,6 +4,9 @@ import server/scenarios { Reply, TestClient, anonymous, checkpoint }
 import server/two_worlds
 import ./account { joined, mailed_code, signed_in }
 import ./club { Club, club_of, five }
+import ./guest { Pin }
+import ./guests
+import ./guest_scores { before_the_game, latest_game }
 import ./main { play }
 import ./mixers { friday }
 import ./people
@@ -18,12 +21,14 @@ fn play_on(club: Club, first: GameId) -> Reply {
   club.olga.send(Server.courts.add(club.id, "Hidden Hollow"))
   club.olga.send(Server.scores.call_off(club.draw().games[0].id, Seen.of(Status.in_play)))
   club.mark("cy", :resting)
+  club.olga.send(Server.guests.set_pin(club.id, club.player("Gus").id, "5555"))
+  club.add_guest("Hal", "7391")
   club.olga.post_call(Server.roster.remove(club.id, club.id_of("di")))
 }
 
 // These are writes whose arguments the test can't make up. The code is the one that's been
 // replaced.
-fn pry(outsider: TestClient, club: Club, first: GameId) {
+fn pry(outsider: TestClient, club: Club, first: GameId, gus: Str) {
   settled = Status.confirmed(score(11, 7), "ann", "bo")
   _ = outsider.post_call(Server.roster.join(club.code, :present))
   _ = outsider.post_call(Server.mixers.update(club.id, Edit.of(friday(), friday())))
@@ -32,6 +37,15 @@ fn pry(outsider: TestClient, club: Club, first: GameId) {
   _ = outsider.post_call(Server.scores.reopen(first, Seen.of(settled)))
   _ = outsider.post_call(Server.scores.cancel_correction(first, Seen.of(settled)))
   _ = outsider.post_call(Server.account.rename(Edit.of("mal", "di")))
+  try_guest_calls(outsider, first, gus, "5555")
+}
+
+pub fn try_guest_calls(caller: TestClient, game: GameId, guest_id: Str, pin: Pin) {
+  _ = caller.post_call(Server.guests.report(game, guest_id, none, score(11, 7), pin))
+  _ = caller.post_call(Server.guests.confirm(game, guest_id, Seen.of(score(11, 7)), pin))
+  _ = caller.post_call(Server.guests.take_over(game.mixer_id, guest_id, pin))
+  _ = caller.post_call(Server.guests.add(game.mixer_id, "Hal", pin))
+  _ = caller.post_call(Server.guests.set_pin(game.mixer_id, guest_id, pin))
 }
 
 // Choosing a password takes a link that was really mailed.
@@ -53,14 +67,47 @@ test "a stranger, a removed player and the admin can't tell what happens in a mi
       club.person("ann").send(Server.scores.report(first, none, score(11, 7)))
       club.olga.send(Server.roster.remove(club.id, club.id_of("ed")))
       club.olga.send(Server.mixers.replace_code(club.id))
+      club.add_guest("Gus", "0042")
+      gus = club.player("Gus").id
       outsiders = [joined("mal"), club.person("ed"), signed_in("admin"), anonymous()]
       _ = worlds.secretly(owner: club.olga, outsiders: outsiders, () => play_on(club, first))
 
       for i, outsider in outsiders {
-        pry(outsider, club, first)
+        pry(outsider, club, first, gus)
         accept_invitation(outsider, "guest{i}")
       }
     },
     except: ["POST /_calls/roster/join"],
+  )
+}
+
+// The test wants an owner who can tell the worlds apart. No PIN would show them, so an account
+// that's in no mixer changes its name too.
+fn choose_pin(club: Club, diary: TestClient, pin: Pin, note: Str) -> Reply {
+  club.olga.send(Server.guests.set_pin(club.id, club.player("Hal").id, pin))
+  diary.post_call(Server.account.rename(Edit.of("diary", note)))
+}
+
+// After the scene the outsiders are handed the PIN, which is meant to work for scoring. So those
+// two calls are made here instead: with the right PIN from across the net, and a wrong one from Bo.
+test "nobody can tell which PIN a guest has chosen, not even the organizer" {
+  set_time_limit(10m)
+  two_worlds.run(
+    play,
+    worlds => {
+      club = before_the_game()
+      (game, hal) = (latest_game(club).id, club.player("Hal").id)
+      diary = joined("diary")
+      _ = worlds.secretly_either(
+        owner: diary,
+        outsiders: [club.olga, club.person("Ann"), club.person("Bo")],
+        () => choose_pin(club, diary, "2468", "even"),
+        () => choose_pin(club, diary, "1357", "odd"),
+      )
+
+      try_guest_calls(club.person("Ann"), game, hal, "2468")
+      try_guest_calls(club.person("Bo"), game, hal, "0000")
+    },
+    except: ["POST /_calls/guests/report", "POST /_calls/guests/confirm"],
   )
 }
