@@ -110,7 +110,12 @@ fn guest_seats(db: State, viewer: Viewer, game: Game, outcome: Outcome) -> List<
   if viewer.mixer.is_finished or not outcome.is_open() { return [] }
   game.players().filter_map(id => {
     found = try access.guest_if_current(db, viewer, id)
-    some(GuestSeat { id, name: found.name, part: scoring.part_of(game, outcome, id), is_my_opponent: viewer.faces(game, id) })
+    some(GuestSeat {
+      id,
+      name: found.name,
+      part: scoring.part_of(game, outcome, id),
+      is_my_opponent: viewer.faces(game, id),
+    })
   })
 }
 

@@ -8,8 +8,10 @@ pub fn signed(average: F64?) -> Text {
   "{sign}{value.abs().to_fixed(2)}"
 }
 
-pub view StandingsTable(mixer_id: Text, rows: List<Standing>) {
-  var query = data_table.Query { page_size: 100 }
+// With a `page`, it's the caller who turns the pages, and there are no buttons for that.
+pub view StandingsTable(mixer_id: Text, rows: List<Standing>, page: Int? = none, page_size: Int = 100) {
+  var query = data_table.Query { page_size }
+  live paged_query = data_table.Query { ..@query, page: page else @query.page }
   live widest = rows.map(row => (row.average else 0.0).abs()).max_by(it => it) else 0.0
   live columns = [
     column("place", "#"),
@@ -20,7 +22,7 @@ pub view StandingsTable(mixer_id: Text, rows: List<Standing>) {
     column("scored", "Points"),
   ]
   live table =
-    data_table.table(rows, row => row.player_id, @columns, @query, on.query: @query = value)
+    data_table.table(rows, row => row.player_id, @columns, @paged_query, on.query: @query = value)
 
   <div class="standings">
     <data_table.Table table={@table} label="Standings" empty="Nobody has joined yet." cards={false}>
@@ -35,7 +37,7 @@ pub view StandingsTable(mixer_id: Text, rows: List<Standing>) {
         }
       }
     </data_table.Table>
-    if @table.page_count > 1 { <data_table.Footer table={@table}/> }
+    if page is none and @table.page_count > 1 { <data_table.Footer table={@table}/> }
   </div>
 }
 
