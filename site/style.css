@@ -55,6 +55,11 @@ td.wrap { min-width: 0 }
 .banner .trophy { width: 4rem; height: 4rem; color: var(--ball) }
 .banner .eyebrow { color: var(--ball) }
 
+/* A badge goes under a long name, so that it doesn't push a table's last column off a phone. */
+@media (max-width: 36rem) {
+  .person { flex-wrap: wrap; row-gap: 0 }
+}
+
 @media (min-width: 56rem) {
   .with-aside { grid-template-columns: minmax(0, 1fr) 20rem }
 }

@@ -48,7 +48,9 @@ fn put_guest(edit db: State, mixer_id: Str, guest_id: Str, take row: Guest, pin:
 fn guest_named(db: State, mixer_id: Str, name_key: Str) -> Text? {
   for row in db.guests.all().under(mixer_id) {
     found = row.value()
-    if found.taken_over_by is none and unicode.name_key(found.name) == name_key { return row.key().1 }
+    if found.taken_over_by is none and unicode.name_key(found.name) == name_key {
+      return row.key().1
+    }
   }
 
   none
@@ -108,7 +110,13 @@ export mutation confirm(
 }
 
 // The user and the guest become one player, who has the guest's id and the user's name and status.
-export mutation take_over(user: User, edit db: State, mixer_id: Text, guest_id: Text, pin: Pin) -> Refused? {
+export mutation take_over(
+  user: User,
+  edit db: State,
+  mixer_id: Text,
+  guest_id: Text,
+  pin: Pin,
+) -> Refused? {
   viewer = access.viewer(db, user, mixer_id)
   if access.takeover_obstacle(db, viewer) is some(reason) { fail calls.invalid(reason) }
   _ = access.current_guest(db, viewer, guest_id)

@@ -42,6 +42,17 @@ test "the organizer adds one guest after another, and they're marked as guests" 
   })
 }
 
+test "a guest's badge doesn't push Remove off a phone" with test_tabs {
+  play(() => {
+    club = club_of([])
+    club.add_guest("Alexandra Johnson", "0042")
+    tab = club.open("olga", "/players")
+    tab.resize(390, 800)
+    button = tab.bounding_box("Remove Alexandra Johnson")
+    expect button.x + button.width <= 390.0
+  })
+}
+
 test "a name that's taken or blank is refused, and so is any PIN but four digits" with test_tabs {
   play(() => {
     club = club_with_guests()
