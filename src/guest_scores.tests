@@ -280,7 +280,9 @@ test "a guest's half-typed score outlasts a draw, but their PIN doesn't outlast 
     cy.type("Your PIN", "7391")
     club.person("Ann").send(Server.scores.report(id, for_ann(11, 6), for_ann(11, 0)))
     wait_for(cy, "Ann reported that you lost 0–11.")
-    expect cy.value("Your PIN") == "" and not cy.screen().contains("7391")
+    expect cy.value("Your PIN") == ""
+      and not cy.is_focused("Your PIN")
+      and not cy.screen().contains("7391")
     club.person("Bo").send(Server.scores.confirm(id, Seen.of(for_ann(11, 0))))
     wait_for(cy, "There's nothing for Hal to report or confirm here any more.")
   })

@@ -90,7 +90,8 @@ view GuestForm(game: ShownGame, seat: GuestSeat) {
   }
   if seat.part is :confirm and not @is_disputing and waiting_score(game) is some(score) {
     <form on.submit={await confirm(score, form)}>
-      <PinField key={@tries} label="Your PIN" autofocus/>
+      // It doesn't take the focus as it appears, or a PIN that was meant for another score could land here.
+      <PinField key={@tries} label="Your PIN" autofocus={@tries > 0}/>
       <footer>
         <button class="primary">"Confirm with PIN"</button>
         <button type="button" on.click={@is_disputing = true}>"Give another score"</button>
