@@ -3,13 +3,16 @@
 import calls { Edit, ExportCall, Seen }
 import random { Rng }
 import server/scenarios { Reply, TestClient, kill, start }
+import ./account { joined }
 import ./club { Club, club_of }
+import ./guest { Pin }
+import ./guests { Refused }
 import ./main { play }
 import ./mixer { Attendance, Details }
 import ./mixers { friday }
-import ./schedule { ShownGame, ShownRound, Status }
+import ./schedule { Phones, ShownGame, ShownRound, Status }
 import ./scores { score }
-import ./sheet { Entry, Line, Sheet }
+import ./sheet { Entry, GuestLine, Line, Sheet }
 import ./roster
 import ./forecast
 import ./standings
@@ -21,6 +24,11 @@ with scenarios
 const names: [Str] = [
   "ann", "bo", "cy", "di", "ed", "flo", "gus", "hal", "ida", "jo", "kim", "lu", "max", "ned",
 ]
+
+// These start outside the mixer. The walk-ins are added as guests, and the latecomers have
+// accounts.
+const walk_ins: [Str] = ["pat", "quin", "ray", "sam", "tam"]
+const latecomers: [Str] = ["uma", "vic", "wes", "xia"]
 
 table Step    | weight: F64 {
   draw        | 6.0
@@ -37,6 +45,10 @@ table Step    | weight: F64 {
   set_minimum | 2.0
   finish      | 3.0
   restart     | 0.5
+  add_guest   | 4.0
+  set_pin     | 1.0
+  guess_pins  | 1.0
+  take_over   | 3.0
 }
 
 test "over a random evening, the server agrees with a score sheet" (seed: Int) {
@@ -79,26 +91,32 @@ fn begin_evening(seed: Int) -> Evening {
     minimum: 2,
   }
 
-  Evening { club: club_of(names, courts: 3), sheet: blank, rng: random.new(seed) }
+  var club = club_of(names, courts: 3)
+  for name in latecomers { club.players[name] = joined(name) }
+  Evening { club, sheet: blank, rng: random.new(seed) }
 }
 
 fn Evening.has_seen_everything(self) -> Bool {
   refusals = [Answer.not_found, :forbidden, :invalid]
   Step.all.all(step => @answers.has((step, :taken)))
     and Step.all.all(
-      step => step is :restart or refusals.any(refusal => @answers.has((step, refusal)))
+      step => step is :restart | :guess_pins
+        or refusals.any(refusal => @answers.has((step, refusal)))
     )
     and @disputes > 0
     and @sheet.games().any(game => game.is_off_for_good)
     and @sheet.games().any(game => game.corrected_from is not none)
+    and @sheet.games().any(game => game.phones.reporter is not none)
+    and @sheet.games().any(game => game.phones.confirmer is not none)
     and @sheet.rounds.size >= 14
-    and @sheet.lines(names).any(line => line.holds_title)
+    and @sheet.lines(names + walk_ins + latecomers).any(line => line.holds_title)
 }
 
 fn Evening.play_step(edit self) {
   step = @choose_step()
   if step is :mark | :leave and @sheet.players.size == 0 { return }
-  if step is :take_back | :report | :confirm | :call_off | :reopen | :cancel
+  if step is :set_pin | :guess_pins | :take_over and @sheet.guests.size == 0 { return }
+  if step is :guess_pins | :take_back | :report | :confirm | :call_off | :reopen | :cancel
       and @sheet.rounds.is_empty() {
     return
   }
@@ -135,6 +153,10 @@ fn Evening.take_step(edit self, step: Step) -> Answer {
     :call_off => @call_off(@some_game())
     :reopen => @reopen()
     :cancel => @cancel_correction(@some_game())
+    :add_guest => @add_guest()
+    :set_pin => @set_pin()
+    :guess_pins => @guess_pins()
+    :take_over => @take_over()
   }
 }
 
@@ -185,7 +207,10 @@ fn Evening.draw(edit self) -> Answer {
   if answer is :taken {
     drawn = @club.olga.send(Server.schedule.current(@club.id)).latest else never
     check_draw(drawn, @sheet)
-    @sheet.add_round(drawn.games.map(game => Entry { ..entry_of(game), status: :in_play }))
+    @sheet.add_round(
+      drawn.games.map(game => Entry { ..entry_of(game), status: :in_play }),
+      drawn.bench.map(it => it.name),
+    )
   }
 
   answer
@@ -197,7 +222,11 @@ fn Evening.take_back(edit self) -> Answer {
   games = copy @sheet.rounds[chosen]
   is_valid = chosen == latest and games.all(game => game.status is :in_play | :called_off(none))
   answer = @organize(Server.draws.take_back(@club.id, games[0].id.round_id), is_valid: is_valid)
-  if answer is :taken { _ = @sheet.rounds.pop() }
+  if answer is :taken {
+    _ = @sheet.rounds.pop()
+    _ = @sheet.benches.pop()
+  }
+
   answer
 }
 
@@ -209,15 +238,23 @@ fn Evening.report(edit self) -> Answer {
   actor = @usually(@one_of(game.home + game.away))
   final = @one_of([score(11, 9), score(9, 11), score(11, 5), score(9, 15)])
   is_valid = not @sheet.is_finished and game.has(actor) and game.takes_reports()
-  reply = @club.person(actor).post_call(Server.scores.report(game.id, game.waiting()?.score, final))
-  answer = expect_answer(reply, @due(actor, is_valid: is_valid))
+  (shown, phone) = (game.waiting()?.score, @phone_for(actor, game))
+  answer = if phone is some(lender) {
+    pin = @usual_pin(actor)
+    call = Server.guests.report(game.id, @id_of(actor), shown, final, pin)
+    @score_as_guest(call, game, actor, lender, pin, is_valid)
+  } else {
+    reply = @club.person(actor).post_call(Server.scores.report(game.id, shown, final))
+    expect_answer(reply, @due(actor, is_valid: is_valid))
+  }
+
   if answer is not :taken { return answer }
 
   is_reply = game.waiting() is some(theirs) and game.faces(theirs.reporter, actor)
   if is_reply and game.waiting()?.score == final {
-    game.confirm(actor)
+    game.confirm(actor, phone)
   } else {
-    game.report(final, actor)
+    game.report(final, actor, phone)
     @disputes += Int(is_reply)
   }
 
@@ -230,10 +267,18 @@ fn Evening.confirm(edit self, take game: Entry) -> Answer {
   is_valid =
     not @sheet.is_finished and game.waiting() is some(theirs) and game.faces(theirs.reporter, actor)
   seen = Seen.of(game.waiting()?.score else score(11, 9))
-  reply = @club.person(actor).post_call(Server.scores.confirm(game.id, seen))
-  answer = expect_answer(reply, @due(actor, is_valid: is_valid))
+  phone = @phone_for(actor, game)
+  answer = if phone is some(lender) {
+    pin = @usual_pin(actor)
+    call = Server.guests.confirm(game.id, @id_of(actor), seen, pin)
+    @score_as_guest(call, game, actor, lender, pin, is_valid)
+  } else {
+    reply = @club.person(actor).post_call(Server.scores.confirm(game.id, seen))
+    expect_answer(reply, @due(actor, is_valid: is_valid))
+  }
+
   if answer is :taken {
-    game.confirm(actor)
+    game.confirm(actor, phone)
     @sheet.write(game)
   }
 
@@ -274,7 +319,11 @@ fn Evening.cancel_correction(edit self, game: Entry) -> Answer {
     is_valid: game.status is :correcting(_, _, _, _),
   )
   if answer is :taken and game.status is :correcting(final, reporter, confirmer, _) {
-    @sheet.write(Entry { ..game, status: :confirmed(final, reporter, confirmer) })
+    @sheet.write(Entry {
+      ..game,
+      status: :confirmed(final, reporter, confirmer),
+      phones: Phones { ..game.phones, unconfirmed: none },
+    })
   }
 
   answer
@@ -286,9 +335,9 @@ fn Evening.some_player(edit self) -> Text { @one_of(@sheet.players.keys()) }
 
 fn Evening.mark(edit self) -> Answer {
   name = @some_player()
-  actor = @usually(@one_of([name, "olga"]))
+  actor = @usually(if @sheet.guests.has(name) { "olga" } else { @one_of([name, "olga"]) })
   attendance = if @rng.chance(0.75) { Attendance.present } else { :resting }
-  reply = @club.person(actor).post_call(Server.roster.mark(@club.id, @club.id_of(name), attendance))
+  reply = @club.person(actor).post_call(Server.roster.mark(@club.id, @id_of(name), attendance))
   is_theirs = actor == name or actor == "olga" or @sheet.is_finished
   answer = expect_answer(reply, @due(actor, is_theirs: is_theirs, is_valid: not @sheet.is_finished))
   if answer is :taken { @sheet.players[name] = attendance }
@@ -297,21 +346,120 @@ fn Evening.mark(edit self) -> Answer {
 
 fn Evening.leave(edit self) -> Answer {
   name = @some_player()
-  actor = @usually(@one_of([name, "olga"]))
-  reply = @club.person(actor).post_call(Server.roster.remove(@club.id, @club.id_of(name)))
+  actor = @usually(if @sheet.guests.has(name) { "olga" } else { @one_of([name, "olga"]) })
+  reply = @club.person(actor).post_call(Server.roster.remove(@club.id, @id_of(name)))
   answer = expect_answer(reply, @due(actor, is_theirs: actor == name or actor == "olga"))
   if answer is :taken { _ = @sheet.players.swap_remove(name) }
   answer
 }
 
 fn Evening.rejoin(edit self) -> Answer {
-  gone = names.filter(name => not @sheet.players.has(name))
+  accounts = names + latecomers.filter(name => @sheet.former_names.has(name))
+  gone = accounts.filter(name => not @sheet.players.has(name))
   name = @one_of(if gone.is_empty() { names } else { gone })
   reply = @club.person(name).post_call(Server.roster.join(@club.code, :present))
   answer =
     expect_answer(reply, if gone.has(name) and @sheet.is_finished { :invalid } else { :taken })
   if answer is :taken and gone.has(name) { @sheet.players[name] = :present }
   answer
+}
+
+// ## Guests
+
+fn Evening.id_of(self, name: Str) -> Text { @sheet.guests.get(name)?.id else @club.id_of(name) }
+
+fn Evening.some_pin(edit self) -> Pin { @one_of(["0042", "0420", "7391"]) }
+
+fn Evening.usual_pin(edit self, name: Str) -> Pin {
+  if @rng.chance(0.8) { @sheet.guests.get(name)?.pin else never } else { @some_pin() }
+}
+
+// It's none for someone who has an account. A guest often asks someone who is on their court.
+fn Evening.phone_for(edit self, name: Str, game: Entry) -> Text? {
+  if not @sheet.guests.has(name) { return none }
+  nearby = (game.home + game.away).filter(other => not @sheet.guests.has(other))
+  @usually(@one_of(nearby + [Text("olga")]))
+}
+
+// A refusal that comes after the PIN was looked at is returned, and here it counts as invalid.
+fn expect_pin_answer(reply: Reply, due: Answer, is_taken: Bool) -> Answer {
+  if expect_answer(reply, due) is not :taken { return due }
+  expect (reply.body == "null") == is_taken
+  if is_taken { :taken } else { :invalid }
+}
+
+fn Evening.score_as_guest(
+  edit self,
+  call: ExportCall<Refused?>,
+  game: Entry,
+  name: Str,
+  lender: Str,
+  pin: Str,
+  is_valid: Bool,
+) -> Answer {
+  var due = @due(lender, is_valid: not @sheet.is_finished)
+  if due is :taken and not @sheet.has_guest(name) { due = :not_found }
+  if due is :taken and game.faces(name, lender) { due = :forbidden }
+  is_right = due is :taken and @sheet.try_pin(name, pin)
+  expect_pin_answer(@club.person(lender).post_call(call), due, is_right and is_valid)
+}
+
+fn Evening.add_guest(edit self) -> Answer {
+  (name, pin) = (@one_of(walk_ins), @some_pin())
+  answer = @organize(Server.guests.add(@club.id, name, pin), is_valid: not @sheet.players.has(name))
+  if answer is not :taken { return answer }
+  @sheet.players[name] = :present
+  if @sheet.guests.has(name) {
+    @sheet.renew_pin(name, pin)
+  } else {
+    @sheet.guests[name] = GuestLine { id: @club.player(name).id, pin }
+  }
+
+  answer
+}
+
+fn Evening.set_pin(edit self) -> Answer {
+  (name, pin) = (@one_of(@sheet.guests.keys()), @some_pin())
+  actor = if @rng.chance(0.6) { "olga" } else { @one_of(names) }
+  var due = @due(actor, is_theirs: actor == "olga")
+  if due is :taken and not @sheet.has_guest(name) { due = :not_found }
+  if due is :taken { @sheet.renew_pin(name, pin) }
+  expect_answer(
+    @club.person(actor).post_call(Server.guests.set_pin(@club.id, @id_of(name), pin)),
+    due,
+  )
+}
+
+// Without this, a PIN would seldom get locked.
+fn Evening.guess_pins(edit self) -> Answer {
+  name = @one_of(@sheet.guests.keys())
+  game = @sheet.games().last_where(it => it.has(name)) else return :invalid
+  call = Server.guests.confirm(game.id, @id_of(name), Seen.of(score(11, 9)), "9999")
+  for _ in 0..3 + @rng.below(3) {
+    _ = @score_as_guest(call, game, name, @phone_for(name, game) else never, "9999", is_valid: true)
+  }
+
+  :taken
+}
+
+// A latecomer joins just before they try.
+fn Evening.take_over(edit self) -> Answer {
+  (name, actor) = (@one_of(@sheet.guests.keys()), @usually(@one_of(latecomers)))
+  if latecomers.has(actor) and not @sheet.players.has(actor) and not @sheet.is_finished {
+    attendance = @one_of(Attendance.all)
+    _ = @club.person(actor).send(Server.roster.join(@club.code, attendance))
+    @sheet.players[actor] = attendance
+  }
+
+  is_new =
+    @sheet.players.has(actor) and not @sheet.former_names.has(actor) and not @sheet.has_drawn(actor)
+  var due = @due(actor, is_valid: is_new and not @sheet.is_finished)
+  if due is :taken and not @sheet.has_guest(name) { due = :not_found }
+  pin = @usual_pin(name)
+  is_right = due is :taken and @sheet.try_pin(name, pin)
+  reply = @club.person(actor).post_call(Server.guests.take_over(@club.id, @id_of(name), pin))
+  if is_right { @sheet.take_over(name, actor) }
+  expect_pin_answer(reply, due, is_right)
 }
 
 // ## The organizer's settings
@@ -363,6 +511,7 @@ fn entry_of(game: ShownGame) -> Entry {
     home: game.home.map(it => it.name),
     away: game.away.map(it => it.name),
     status: game.status,
+    phones: game.phones,
     corrected_from: game.corrected_from,
     is_off_for_good: game.is_off_for_good,
   }
@@ -393,7 +542,18 @@ fn Evening.check_screens(self) {
   expect line.map(place => (place.person.name, place.games)).sorted()
     == @sheet.present().map(name => (name, @sheet.turns(name)))
 
+  players = @club.olga.send(Server.roster.list(@club.id))
+  expect players.size == @sheet.players.size
+  for player in players {
+    guest = @sheet.guests.get(player.name)
+    expect player.attendance == @sheet.players.get(player.name)
+    expect player.is_guest == (guest is not none) and player.is_pin_locked == (guest?.wrong == 5)
+    expect player.pin_changes == (guest?.pin_changes else 0)
+    expect player.former_name == @sheet.former_names.get(player.name)
+  }
+
   rows = @club.olga.send(Server.standings.list(@club.id))
+  expect rows.all(row => row.is_guest == @sheet.guests.has(row.name))
   shown = rows.map(row => Line {
     name: row.name,
     games: row.games,
@@ -405,7 +565,7 @@ fn Evening.check_screens(self) {
     scores_to_confirm: row.scores_to_confirm,
   })
 
-  expect shown.sorted_by(it => it.name) == @sheet.lines(names)
+  expect shown.sorted_by(it => it.name) == @sheet.lines(names + walk_ins + latecomers)
   expect shown == shown.sorted_by(it => it.place else 99)
   expect rows.map(row => row.average)
     == shown.map(it => if it.games > 0 { some(it.average()) } else { none })

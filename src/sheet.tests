@@ -2,7 +2,7 @@
 // NOTES.md, and shares none of the server's logic. People go by their names.
 import ./mixer { Attendance }
 import ./round { GameId }
-import ./schedule { ShownReport, Status }
+import ./schedule { Phones, ShownReport, Status }
 import ./scoring { Score }
 
 pub data Entry {
@@ -10,6 +10,7 @@ pub data Entry {
   home: List<Text>,
   away: List<Text>,
   status: Status = :in_play,
+  phones: Phones = Phones {},
   corrected_from: Score? = none,
   is_off_for_good: Bool = false,
 }
@@ -33,7 +34,8 @@ pub fn Entry.takes_reports(self) -> Bool {
   @status is :in_play | :reported(_, _) | :correcting(_, _, _, _)
 }
 
-pub fn Entry.report(edit self, score: Score, reporter: Str) {
+pub fn Entry.report(edit self, score: Score, reporter: Str, phone: Text?) {
+  @phones.unconfirmed = phone
   @status = if @status is :correcting(standing, by, confirmer, _) {
     :correcting(standing, by, confirmer, ShownReport { score, reporter })
   } else {
@@ -41,11 +43,14 @@ pub fn Entry.report(edit self, score: Score, reporter: Str) {
   }
 }
 
-pub fn Entry.confirm(edit self, confirmer: Str) {
+pub fn Entry.confirm(edit self, confirmer: Str, phone: Text?) {
+  @phones = Phones { reporter: @phones.unconfirmed, confirmer: phone }
   agreed = @waiting() else never
   @corrected_from = if @counted_score() != agreed.score { @counted_score() } else { none }
   @status = :confirmed(agreed.score, agreed.reporter, confirmer)
 }
+
+pub data GuestLine { id: Text, pin: Text, wrong: Int = 0, pin_changes: Int = 0 }
 
 pub data Sheet {
   players: Map<Text, Attendance>,
@@ -53,6 +58,9 @@ pub data Sheet {
   minimum: Int,
   is_finished: Bool = false,
   rounds: List<List<Entry>> = [],
+  benches: List<List<Text>> = [],
+  guests: Map<Text, GuestLine> = Map(),  // This has the removed ones too.
+  former_names: Map<Text, Text> = Map(),
 }
 
 pub fn Sheet.games(self) -> List<Entry> { @rounds.flat_map(games => games) }
@@ -67,12 +75,13 @@ pub fn Sheet.turns(self, name: Str) -> Int {
   @games().count(game => game.has(name) and game.status is not :called_off(_))
 }
 
-pub fn Sheet.add_round(edit self, drawn: List<Entry>) {
+pub fn Sheet.add_round(edit self, drawn: List<Entry>, bench: List<Text>) {
   for game in @games() {
     @write(Entry { ..game, is_off_for_good: game.status is :called_off(_) })
   }
 
   @rounds.push(drawn)
+  @benches.push(bench)
 }
 
 pub fn Sheet.write(edit self, entry: Entry) {
@@ -81,6 +90,53 @@ pub fn Sheet.write(edit self, entry: Entry) {
       if game.id == entry.id { game = entry }
     }
   }
+}
+
+// ## Guests
+
+pub fn Sheet.has_guest(self, name: Str) -> Bool { @guests.has(name) and @players.has(name) }
+
+pub fn Sheet.has_drawn(self, name: Str) -> Bool {
+  @games().any(game => game.has(name)) or @benches.any(bench => bench.has(name))
+}
+
+pub fn Sheet.try_pin(edit self, name: Str, pin: Str) -> Bool {
+  edit guest = @guests.get(name) else never
+  if guest.wrong == 5 { return false }
+  guest.wrong = if pin == guest.pin { 0 } else { guest.wrong + 1 }
+  pin == guest.pin
+}
+
+pub fn Sheet.renew_pin(edit self, name: Str, pin: Str) {
+  edit guest = @guests.get(name) else never
+  guest = GuestLine { id: guest.id, pin, pin_changes: guest.pin_changes + 1 }
+}
+
+// The guest's name is rubbed out everywhere, and the account's is written in.
+pub fn Sheet.take_over(edit self, guest: Str, account: Str) {
+  _ = @guests.swap_remove(guest)
+  _ = @players.swap_remove(guest)
+  @former_names[account] = guest
+  for game in @games() {
+    @write(Entry {
+      ..game,
+      home: game.home.map(name => renamed(name, guest, account)),
+      away: game.away.map(name => renamed(name, guest, account)),
+      status: match game.status {
+        :in_play => :in_play
+        :reported(score, by) => :reported(score, renamed(by, guest, account))
+        :confirmed(score, by, confirmer) => :confirmed(score, renamed(by, guest, account), renamed(confirmer, guest, account))
+        :correcting(score, by, confirmer, report) => :correcting(score, renamed(by, guest, account), renamed(confirmer, guest, account), renamed_report(report, guest, account))
+        :called_off(report) => :called_off(renamed_report(report, guest, account))
+      },
+    })
+  }
+}
+
+fn renamed(name: Str, from: Str, to: Str) -> Text { if name == from { to } else { name } }
+
+fn renamed_report(report: ShownReport?, from: Str, to: Str) -> ShownReport? {
+  report.map(it => ShownReport { ..it, reporter: renamed(it.reporter, from, to) })
 }
 
 // ## The table
