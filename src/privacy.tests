@@ -106,7 +106,8 @@ test "nobody can tell which PIN a guest has chosen, not even the organizer" {
       )
 
       try_guest_calls(club.person("Ann"), game, hal, "2468")
-      try_guest_calls(club.person("Bo"), game, hal, "0000")
+      pry(club.person("Bo"), club, game, hal)
+      accept_invitation(club.person("Bo"), "guest")
     },
     except: ["POST /_calls/guests/report", "POST /_calls/guests/confirm"],
   )
