@@ -28,7 +28,7 @@ fn play_on(club: Club, first: GameId) -> Reply {
 
 // These are writes whose arguments the test can't make up. The code is the one that's been
 // replaced.
-fn pry(outsider: TestClient, club: Club, first: GameId, gus: Str) {
+fn pry(outsider: TestClient, club: Club, first: GameId) {
   settled = Status.confirmed(score(11, 7), "ann", "bo")
   _ = outsider.post_call(Server.roster.join(club.code, :present))
   _ = outsider.post_call(Server.mixers.update(club.id, Edit.of(friday(), friday())))
@@ -37,7 +37,6 @@ fn pry(outsider: TestClient, club: Club, first: GameId, gus: Str) {
   _ = outsider.post_call(Server.scores.reopen(first, Seen.of(settled)))
   _ = outsider.post_call(Server.scores.cancel_correction(first, Seen.of(settled)))
   _ = outsider.post_call(Server.account.rename(Edit.of("mal", "di")))
-  try_guest_calls(outsider, first, gus, "5555")
 }
 
 pub fn try_guest_calls(caller: TestClient, game: GameId, guest_id: Str, pin: Pin) {
@@ -73,7 +72,8 @@ test "a stranger, a removed player and the admin can't tell what happens in a mi
       _ = worlds.secretly(owner: club.olga, outsiders: outsiders, () => play_on(club, first))
 
       for i, outsider in outsiders {
-        pry(outsider, club, first, gus)
+        pry(outsider, club, first)
+        try_guest_calls(outsider, first, gus, "5555")
         accept_invitation(outsider, "guest{i}")
       }
     },
@@ -106,8 +106,12 @@ test "nobody can tell which PIN a guest has chosen, not even the organizer" {
       )
 
       try_guest_calls(club.person("Ann"), game, hal, "2468")
-      pry(club.person("Bo"), club, game, hal)
-      accept_invitation(club.person("Bo"), "guest")
+      try_guest_calls(club.person("Bo"), game, hal, "0000")
+      for name in ["olga", "Ann", "Bo"] {
+        _ = club.person(name).post_call(Server.scores.report(game, none, score(11, 5)))
+        pry(club.person(name), club, game)
+        accept_invitation(club.person(name), "guest-{name.lower_ascii()}")
+      }
     },
     except: ["POST /_calls/guests/report", "POST /_calls/guests/confirm"],
   )
