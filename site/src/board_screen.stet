@@ -70,7 +70,12 @@ view BoardScreen(id: Text) at "/board/{id}" in Layout {
 view Courts(games: List<ShownGame>, turn: Int) {
   live part = part_for(turn, games.size, courts_at_once)
 
-  <div class="games courts" class.two={games.size == 2} class.four={games.size is 3 | 4} class.six={games.size > 4}>
+  <div
+    class="games courts"
+    class.two={games.size == 2}
+    class.four={games.size is 3 | 4}
+    class.six={games.size > 4}
+  >
     for game in games[@part.start..@part.end] {
       <GameCard game={ShownGame { ..game, my_part: :nothing, guests: [] }}/>
     }
@@ -81,13 +86,19 @@ view Courts(games: List<ShownGame>, turn: Int) {
 view Waiting(bench: List<Person>, turn: Int) {
   live part = part_for(turn, bench.size, bench_at_once)
 
-  <Bench bench={bench[@part.start..@part.end].map(it => Person { ..it, name: shortened(it.name) })}/>
+  <Bench
+    bench={bench[@part.start..@part.end].map(it => Person { ..it, name: shortened(it.name) })}
+  />
   <Caption what="Sitting out," part={@part}/>
 }
 
 // A few very long names would otherwise leave no room for the courts.
 fn shortened(name: Str) -> Text {
-  if name.char_count() <= 24 { name } else { "{name.chars.list()[..23].map(it => "{it}").join("")}…" }
+  if name.char_count() <= 24 {
+    name
+  } else {
+    "{name.chars.list()[..23].map(it => "{it}").join("")}…"
+  }
 }
 
 // The stretch of a list that's on the screen.

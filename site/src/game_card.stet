@@ -13,7 +13,8 @@ pub view GameCard(game: ShownGame, may_overrule: Bool = false, names_round: Bool
   // Whoever gave an unconfirmed report, unless the card says all there is to say of them elsewhere.
   live last_reporter: Text? = match game.status {
     :reported(_, name) if game.my_part is :nothing or game.phones.unconfirmed is not none => name
-    :correcting(_, _, _, report) | :called_off(report) if game.phones.unconfirmed is not none => report?.reporter
+    :correcting(_, _, _, report) | :called_off(report) if game.phones.unconfirmed is not none =>
+      report?.reporter
     else => none
   }
 
@@ -29,7 +30,9 @@ pub view GameCard(game: ShownGame, may_overrule: Bool = false, names_round: Bool
     <CourtDrawing game={game}/>
     if game.status is :confirmed(_, reporter, confirmer) | :correcting(_, reporter, confirmer, _) {
       <div class="game-note muted">
-        <p>"Reported by {signed_by(reporter, game.phones.reporter)}, confirmed by {signed_by(confirmer, game.phones.confirmer)}"</p>
+        <p>
+          "Reported by {signed_by(reporter, game.phones.reporter)}, confirmed by {signed_by(confirmer, game.phones.confirmer)}"
+        </p>
         if game.corrected_from is some(score) {
           <p>"Corrected from {describe_loss(game, score)}"</p>
         }

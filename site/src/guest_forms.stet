@@ -63,10 +63,14 @@ pub view GuestDetails(mixer_id: Text, guest: Player) {
       <span class="badge warning">"PIN changed {guest.pin_changes} times"</span>
     }
     if guest.may_set_pin {
-      <button class="link" aria-label="New PIN for {guest.name}" on.click={@is_choosing_pin = true}>"New PIN"</button>
+      <button class="link" aria-label="New PIN for {guest.name}" on.click={@is_choosing_pin = true}>
+        "New PIN"
+      </button>
     }
     if guest.may_take_over {
-      <button class="link" aria-label="This is me, {guest.name}" on.click={@is_taking_over = true}>"This is me"</button>
+      <button class="link" aria-label="This is me, {guest.name}" on.click={@is_taking_over = true}>
+        "This is me"
+      </button>
     }
   </div>
   if @is_taking_over {
@@ -108,7 +112,9 @@ view TakeOverDialog(mixer_id: Text, guest: Player, on.close) {
   <dialog.Dialog aria-label="Take over a guest" on.close={on.close()}>
     <form on.submit={await take_over(form)}>
       <h2>"Have you been playing as {guest.name}?"</h2>
-      <p>"Those games will be yours, under your own name, and the PIN will stop working. This can't be undone."</p>
+      <p>
+        "Those games will be yours, under your own name, and the PIN will stop working. This can't be undone."
+      </p>
       <PinField key={@tries} label="Your PIN" autofocus/>
       <footer>
         <button class="primary">"Take over"</button>

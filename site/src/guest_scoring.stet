@@ -52,7 +52,11 @@ view GuestGame(picked: Borrower) {
     } else if @games.first_where(it => it.id == picked.game.id) is some(game)
         and game.guests.first_where(it => it.id == picked.seat.id) is some(seat) {
       // What was typed goes when the reported score changes, so that nobody answers one unread.
-      <GuestForm key={"{waiting_score(game)?.home else 0}–{waiting_score(game)?.away else 0}"} game={game} seat={seat}/>
+      <GuestForm
+        key={"{waiting_score(game)?.home else 0}–{waiting_score(game)?.away else 0}"}
+        game={game}
+        seat={seat}
+      />
     } else {
       <p>"There's nothing for {picked.seat.name} to report or confirm here any more."</p>
       <CloseButton label="Close"/>
@@ -70,12 +74,16 @@ view GuestForm(game: ShownGame, seat: GuestSeat) {
 
   fn report(score: Score, pin: Pin) {
     @tries += 1
-    await send_pin(() => await Server.guests.report(game.id, seat.id, waiting_score(game), score, pin))
+    await send_pin(
+      () => await Server.guests.report(game.id, seat.id, waiting_score(game), score, pin)
+    )
     @borrower = none
   }
 
   fn confirm(score: Score, pin: Pin) {
     @tries += 1
+
+    // allow(unchecked-edit): this view starts over, with no PIN, when the reported score changes.
     await send_pin(() => await Server.guests.confirm(game.id, seat.id, Seen.of(score), pin))
     @borrower = none
   }
@@ -83,14 +91,20 @@ view GuestForm(game: ShownGame, seat: GuestSeat) {
   if waiting_report(game.status) is some(waiting) {
     <p>
       "{waiting.reporter} reported that "
-      <strong>{describe_result(waiting.score, game.home.any(player => player.id == seat.id))}</strong>
+      <strong>
+        {describe_result(waiting.score, game.home.any(player => player.id == seat.id))}
+      </strong>
       "."
-      if seat.part is :wait { " It counts once an opponent confirms it, but you can replace it." }
+      if seat.part is :wait {
+        " It counts once an opponent confirms it, but you can replace it."
+      }
     </p>
   }
   if seat.part is :confirm and not @is_disputing and waiting_score(game) is some(score) {
+    // allow(unchecked-edit): the field starts empty.
     <form on.submit={await confirm(score, form)}>
-      // It doesn't take the focus as it appears, or a PIN that was meant for another score could land here.
+      // It doesn't take the focus as it appears, or a PIN that was meant for another score could
+      // land here.
       <PinField key={@tries} label="Your PIN" autofocus={@tries > 0}/>
       <footer>
         <button class="primary">"Confirm with PIN"</button>
@@ -99,6 +113,7 @@ view GuestForm(game: ShownGame, seat: GuestSeat) {
       </footer>
     </form>
   } else {
+    // allow(unchecked-edit): the fields start empty.
     <form data-never-store="" on.submit={await report(form)}>
       <ScoreFields game={game}/>
       <PinField key={@tries} label="Your PIN" autofocus={@tries > 0}/>
@@ -110,4 +125,6 @@ view GuestForm(game: ShownGame, seat: GuestSeat) {
   }
 }
 
-view CloseButton(label: Str) {<button type="button" on.click={@borrower = none}>{label}</button>}
+view CloseButton(label: Str) {
+  <button type="button" on.click={@borrower = none}>{label}</button>
+}

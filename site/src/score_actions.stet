@@ -40,7 +40,8 @@ pub view ScoreActions(game: ShownGame) {
 
   if waiting_report(game.status) is some(ShownReport { score, reporter }) {
     <p class="reported">
-      "{reporter} reported that " <strong>{describe_result(score, game.home.any(player => player.is_me))}</strong> "."
+      "{reporter} reported that "
+      <strong>{describe_result(score, game.home.any(player => player.is_me))}</strong> "."
     </p>
     if @disputing == score {
       <ScoreForm game={game} replacing={score} on.close={@disputing = none}/>
@@ -71,6 +72,7 @@ view ConfirmButton(id: GameId, score: Score) {
 
 view ScoreForm(game: ShownGame, replacing: Score?, on.close) {
   // The device doesn't keep a half-typed score, which could come back in the next game's form.
+  // allow(unchecked-edit): the fields start empty.
   <form
     class="score-form"
     data-never-store=""

@@ -9,7 +9,12 @@ pub fn signed(average: F64?) -> Text {
 }
 
 // With a `page`, it's the caller who turns the pages, and there are no buttons for that.
-pub view StandingsTable(mixer_id: Text, rows: List<Standing>, page: Int? = none, page_size: Int = 100) {
+pub view StandingsTable(
+  mixer_id: Text,
+  rows: List<Standing>,
+  page: Int? = none,
+  page_size: Int = 100,
+) {
   var query = data_table.Query { page_size }
   live paged_query = data_table.Query { ..@query, page: page else @query.page }
   live widest = rows.map(row => (row.average else 0.0).abs()).max_by(it => it) else 0.0
