@@ -12,8 +12,16 @@ pub fn hash(guest_id: Str, pin: Pin) -> PinHash { sha256.hmac_bytes(guest_id, pi
 
 pub const wrong_tries_to_lock = 5
 
-pub data Guest { name: UserName, pin_changes: Size = 0, right_tries: Size = 0, wrong_in_a_row: Size = 0, taken_over_by: Text? = none }
+pub data Guest {
+  name: UserName,
+  pin_changes: Size = 0,
+  right_tries: Size = 0,
+  wrong_in_a_row: Size = 0,
+  taken_over_by: Text? = none,
+}
 
 pub fn Guest.is_locked(self) -> Bool { @wrong_in_a_row >= wrong_tries_to_lock }
 
-pub fn Guest.with_new_pin(self) -> Guest { Guest { ..self, pin_changes: @pin_changes + 1, wrong_in_a_row: 0 } }
+pub fn Guest.with_new_pin(self) -> Guest {
+  Guest { ..self, pin_changes: @pin_changes + 1, wrong_in_a_row: 0 }
+}

@@ -9,7 +9,6 @@ import ./guest { Pin }
 import ./guests { club_with_guests }
 import ./main { play }
 import ./mixers
-import ./roster
 import ./schedule { ShownGame, wait_for }
 import ./scores { score }
 import ./scoring { Score }

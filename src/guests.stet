@@ -6,7 +6,7 @@ import server/private_rows { Private }
 import ./access
 import ./guest { Guest, Pin, wrong_tries_to_lock }
 import ./roster
-import ./round { GameId }
+import ./round { Game, GameId }
 import ./scores
 import ./scoring { Score }
 import ./state { State, UserName }
@@ -28,14 +28,26 @@ export mutation add(
   }
 
   roster.check_has_room(db, mixer_id)
-  id = guest_named(db, mixer_id, name_key) else tx.new_id()
-  saved = db.guests.get((mixer_id, id))?.with_new_pin() else Guest { name: unicode.trim(name) }
-  put_guest(edit db, mixer_id, id, saved, pin)
-  db.players.put((mixer_id, id), :present)
+  if guest_named(db, mixer_id, name_key) is some((id, removed)) {
+    put_guest(edit db, mixer_id, id, removed.with_new_pin(), pin)
+    db.players.put((mixer_id, id), :present)
+  } else {
+    id = tx.new_id()
+    if db.guests.has((mixer_id, id)) { panic("an id is never given twice") }
+    put_guest(edit db, mixer_id, id, Guest { name: unicode.trim(name) }, pin)
+    db.players.put((mixer_id, id), :present)
+  }
 }
 
 // This unlocks the PIN. It's taken even if it's the old one, since a refusal would give that away.
 export mutation set_pin(user: User, edit db: State, mixer_id: Text, guest_id: Text, pin: Pin) {
+  claim if succeeds {
+    every typed: Pin {
+      opens(db, mixer_id, guest_id, typed)
+        == (guest.hash(guest_id, typed) == guest.hash(guest_id, pin))
+    }
+  }
+
   found = access.current_guest(db, access.organizer(db, user, mixer_id), guest_id)
   put_guest(edit db, mixer_id, guest_id, found.with_new_pin(), pin)
 }
@@ -45,11 +57,15 @@ fn put_guest(edit db: State, mixer_id: Str, guest_id: Str, take row: Guest, pin:
   db.pins.put((mixer_id, guest_id), Private(guest_id, guest.hash(guest_id, pin)))
 }
 
-fn guest_named(db: State, mixer_id: Str, name_key: Str) -> Text? {
+fn guest_named(db: State, mixer_id: Str, name_key: Str) -> (Text, Guest)? {
+  claim if result is some((id, found)) {
+    db.guests.row((mixer_id, id)) == found and found.taken_over_by is none
+  }
+
   for row in db.guests.all().under(mixer_id) {
     found = row.value()
     if found.taken_over_by is none and unicode.name_key(found.name) == name_key {
-      return row.key().1
+      return (row.key().1, found)
     }
   }
 
@@ -72,6 +88,23 @@ export mutation report(
   score: Score,
   pin: Pin,
 ) -> Refused? {
+  spec was = old db.outcome_of(id)
+  spec is_right = old opens(db, id.mixer_id, guest_id, pin)
+  claim succeeds == (old game_on_phone(db, user.id, id, guest_id) is not none)
+  claim if succeeds and old game_on_phone(db, user.id, id, guest_id) is some(game) {
+    if is_right
+        and scoring.may_report(game, was, guest_id, score)
+        and scores.has_seen(was, replacing, score) {
+      result is none
+        and scoring.follows_report(game, was, guest_id, user.id, score, db.outcome_of(id))
+    } else {
+      result is not none and db.outcome_of(id) == was
+    }
+  }
+
+  claim if succeeds { has_counted_try(old db, db, id.mixer_id, guest_id, is_right) }
+  claim db.outcomes.differs_only_at(old db.outcomes, id.key())
+
   game =
     access.game_for_guest(db, access.viewer(db, user, id.mixer_id).while_running(), id, guest_id)
   if try_pin(edit db, id.mixer_id, guest_id, pin) is some(refused) { return refused }
@@ -98,6 +131,20 @@ export mutation confirm(
   seen: Seen<Score>,
   pin: Pin,
 ) -> Refused? {
+  spec was = old db.outcome_of(id)
+  spec is_right = old opens(db, id.mixer_id, guest_id, pin)
+  claim succeeds == (old game_on_phone(db, user.id, id, guest_id) is not none)
+  claim if succeeds and old game_on_phone(db, user.id, id, guest_id) is some(game) {
+    if is_right and scoring.score_to_confirm(game, was, guest_id) == seen.value {
+      result is none and scoring.follows_confirmation(was, guest_id, user.id, db.outcome_of(id))
+    } else {
+      result is not none and db.outcome_of(id) == was
+    }
+  }
+
+  claim if succeeds { has_counted_try(old db, db, id.mixer_id, guest_id, is_right) }
+  claim db.outcomes.differs_only_at(old db.outcomes, id.key())
+
   game =
     access.game_for_guest(db, access.viewer(db, user, id.mixer_id).while_running(), id, guest_id)
   if try_pin(edit db, id.mixer_id, guest_id, pin) is some(refused) { return refused }
@@ -117,6 +164,18 @@ export mutation take_over(
   guest_id: Text,
   pin: Pin,
 ) -> Refused? {
+  spec is_right = old opens(db, mixer_id, guest_id, pin)
+  claim succeeds == old may_try_takeover(db, user.id, mixer_id, guest_id)
+  claim if succeeds {
+    (result is none) == is_right
+      and db.takeovers.row((mixer_id, user.id)) == (if is_right { some(guest_id) } else { none })
+  }
+
+  claim if succeeds { has_counted_try(old db, db, mixer_id, guest_id, is_right) }
+  claim if succeeds and is_right {
+    every typed: Pin { not opens(db, mixer_id, guest_id, typed) }
+  }
+
   viewer = access.viewer(db, user, mixer_id)
   if access.takeover_obstacle(db, viewer) is some(reason) { fail calls.invalid(reason) }
   _ = access.current_guest(db, viewer, guest_id)
@@ -151,4 +210,51 @@ fn try_pin(edit db: State, mixer_id: Str, guest_id: Str, pin: Pin) -> Refused? {
   if now.is_locked() { return Refused { message: is_locked } }
   left = wrong_tries_to_lock - now.wrong_in_a_row
   Refused { message: "That PIN is wrong. You have {left.with_noun("try", "tries")} left." }
+}
+
+// ## What the claims mean
+
+spec fn is_playing_guest(db: State, mixer_id: Str, guest_id: Str) -> Bool {
+  db.players.has((mixer_id, guest_id))
+    and db.guests.row((mixer_id, guest_id)) is some(found)
+    and found.taken_over_by is none
+}
+
+// Whether this is a guest's current PIN, and it isn't locked.
+spec fn opens(db: State, mixer_id: Str, guest_id: Str, pin: Pin) -> Bool {
+  db.guests.row((mixer_id, guest_id)) is some(found)
+    and found.wrong_in_a_row < 5
+    and db.pins.row((mixer_id, guest_id)) == Private(guest_id, guest.hash(guest_id, pin))
+}
+
+// The game with that id, if this guest is in it and the user may lend them a phone for it. That
+// doesn't depend on any PIN.
+spec fn game_on_phone(db: State, user_id: Str, id: GameId, guest_id: Str) -> Game? {
+  game = try scores.game_to_score(db, user_id, id)
+  lender = db.takeovers.row((id.mixer_id, user_id)) else user_id
+  may_lend = is_playing_guest(db, id.mixer_id, guest_id)
+    and game.players().has(guest_id)
+    and not game.opposes(guest_id, lender)
+  if may_lend { game } else { none }
+}
+
+spec fn has_counted_try(
+  before: State,
+  after: State,
+  mixer_id: Str,
+  guest_id: Str,
+  is_right: Bool,
+) -> Bool {
+  was = before.guests.row((mixer_id, guest_id)) else return false
+  now = after.guests.row((mixer_id, guest_id)) else return false
+  now.wrong_in_a_row == if is_right { 0 } else { was.wrong_in_a_row + Int(was.wrong_in_a_row < 5) }
+}
+
+spec fn may_try_takeover(db: State, user_id: Str, mixer_id: Str, guest_id: Str) -> Bool {
+  db.mixer_row(mixer_id) is some(found)
+    and not found.is_finished
+    and is_playing_guest(db, mixer_id, guest_id)
+    and db.players.has((mixer_id, user_id))
+    and not db.takeovers.has((mixer_id, user_id))
+    and db.never_drew(mixer_id, user_id)
 }

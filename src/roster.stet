@@ -27,7 +27,8 @@ pub Player is fields.Fields
 
 export query list(user: User, db: State, mixer_id: Text) -> List<Player> {
   viewer = access.viewer(db, user, mixer_id)
-  may_take_over = db.guests.count_under(mixer_id) > 0 and access.takeover_obstacle(db, viewer) is none
+  may_take_over =
+    db.guests.count_under(mixer_id) > 0 and access.takeover_obstacle(db, viewer) is none
   access.players(db, viewer).map((id, attendance) => {
     as_guest = access.guest_if_current(db, viewer, id)
     Player {

@@ -32,7 +32,10 @@ export mutation report(user: User, edit db: State, id: GameId, replacing: Score?
 
   viewer = access.viewer(db, user, id.mixer_id).while_running()
   game = access.game(db, viewer, id)
-  db.outcomes.put(id.key(), after_report(game, db.outcome_of(id), viewer.player_id, none, replacing, score))
+  db.outcomes.put(
+    id.key(),
+    after_report(game, db.outcome_of(id), viewer.player_id, none, replacing, score),
+  )
 }
 
 pub spec fn has_seen(was: Outcome, replacing: Score?, score: Score) -> Bool {
@@ -78,7 +81,10 @@ export mutation confirm(user: User, edit db: State, id: GameId, seen: Seen<Score
 
   viewer = access.viewer(db, user, id.mixer_id).while_running()
   game = access.game(db, viewer, id)
-  db.outcomes.put(id.key(), after_confirmation(game, db.outcome_of(id), viewer.player_id, none, seen))
+  db.outcomes.put(
+    id.key(),
+    after_confirmation(game, db.outcome_of(id), viewer.player_id, none, seen),
+  )
 }
 
 pub fn after_confirmation(

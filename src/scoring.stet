@@ -81,7 +81,9 @@ pub table Refusal   | message: Str {
 // If both sides report the same score, the second has confirmed it.
 pub fn report(game: Game, outcome: Outcome, player_id: Str, phone: Text?, score: Score) -> Outcome {
   claim succeeds == may_report(game, outcome, player_id, score)
-  claim if succeeds { follows_report(game, outcome, player_id, phone, score, result) }
+  claim if succeeds {
+    follows_report(game, outcome, player_id, phone, score, result)
+  }
 
   // Nobody is held to a score that they didn't give, and one side can't settle a game by itself.
   claim if succeeds and result.agreement() != outcome.agreement() {
@@ -102,7 +104,8 @@ pub fn report(game: Game, outcome: Outcome, player_id: Str, phone: Text?, score:
   match outcome {
     :in_play | :reported(_) => :reported(latest)
     :correcting(standing, _) => :correcting(standing, latest)
-    :confirmed(_, _) | :corrected(_, _, _) | :confirmed_by_guest(_) => fail Refusal.already_confirmed
+    :confirmed(_, _) | :corrected(_, _, _) | :confirmed_by_guest(_) =>
+      fail Refusal.already_confirmed
     :called_off | :called_off_at(_, _) => fail Refusal.called_off
   }
 }
@@ -129,8 +132,10 @@ pub spec fn follows_report(
   match (outcome, next) {
     (:in_play | :reported(_), :reported(latest)) =>
       latest.score == score and latest.reporter == player_id and latest.phone == phone
-    (:correcting(standing, _), :correcting(kept, some(latest))) =>
-      kept == standing and latest.score == score and latest.reporter == player_id and latest.phone == phone
+    (:correcting(standing, _), :correcting(kept, some(latest))) => kept == standing
+      and latest.score == score
+      and latest.reporter == player_id
+      and latest.phone == phone
     else => false
   }
 }
@@ -145,13 +150,22 @@ pub spec fn score_to_confirm(game: Game, outcome: Outcome, player_id: Str) -> Sc
   }
 }
 
-pub spec fn follows_confirmation(outcome: Outcome, player_id: Str, phone: Text?, next: Outcome) -> Bool {
+pub spec fn follows_confirmation(
+  outcome: Outcome,
+  player_id: Str,
+  phone: Text?,
+  next: Outcome,
+) -> Bool {
   if phone is not none {
-    return next is :confirmed_by_guest(agreed) and agreed.confirmer == player_id and agreed.phone == phone and match outcome {
-      :reported(earlier) => agreed.report == earlier and agreed.replaced is none
-      :correcting(standing, some(earlier)) => agreed.report == earlier and agreed.replaced == standing.report
-      else => false
-    }
+    return next is :confirmed_by_guest(agreed)
+      and agreed.confirmer == player_id
+      and agreed.phone == phone
+      and match outcome {
+        :reported(earlier) => agreed.report == earlier and agreed.replaced is none
+        :correcting(standing, some(earlier)) =>
+          agreed.report == earlier and agreed.replaced == standing.report
+        else => false
+      }
   }
 
   match outcome {
@@ -174,7 +188,8 @@ pub fn confirm(game: Game, outcome: Outcome, player_id: Str, phone: Text?) -> Ou
       Agreement { report: earlier, confirmer: player_id, replaced, phone }.outcome()
     }
     :in_play | :correcting(_, none) => fail Refusal.not_reported
-    :confirmed(_, _) | :corrected(_, _, _) | :confirmed_by_guest(_) => fail Refusal.already_confirmed
+    :confirmed(_, _) | :corrected(_, _, _) | :confirmed_by_guest(_) =>
+      fail Refusal.already_confirmed
     :called_off | :called_off_at(_, _) => fail Refusal.called_off
   }
 }

@@ -125,15 +125,23 @@ pub fn Sheet.take_over(edit self, guest: Str, account: Str) {
       status: match game.status {
         :in_play => :in_play
         :reported(score, by) => :reported(score, renamed(by, guest, account))
-        :confirmed(score, by, confirmer) => :confirmed(score, renamed(by, guest, account), renamed(confirmer, guest, account))
-        :correcting(score, by, confirmer, report) => :correcting(score, renamed(by, guest, account), renamed(confirmer, guest, account), renamed_report(report, guest, account))
+        :confirmed(score, by, confirmer) =>
+          :confirmed(score, renamed(by, guest, account), renamed(confirmer, guest, account))
+        :correcting(score, by, confirmer, report) => :correcting(
+          score,
+          renamed(by, guest, account),
+          renamed(confirmer, guest, account),
+          renamed_report(report, guest, account),
+        )
         :called_off(report) => :called_off(renamed_report(report, guest, account))
       },
     })
   }
 }
 
-fn renamed(name: Str, from: Str, to: Str) -> Text { if name == from { to } else { name } }
+fn renamed(name: Str, from: Str, to: Str) -> Text {
+  if name == from { to } else { name }
+}
 
 fn renamed_report(report: ShownReport?, from: Str, to: Str) -> ShownReport? {
   report.map(it => ShownReport { ..it, reporter: renamed(it.reporter, from, to) })

@@ -159,7 +159,12 @@ pub fn State.rounds_of(self, mixer_id: Str) -> List<SavedRound> {
 
 // Whether any of a mixer's rounds has this player, on a court or on the bench.
 pub fn State.has_drawn(self, mixer_id: Str, player_id: Str) -> Bool {
-  @rounds.all().under(mixer_id).values().any(drawn => drawn.bench.has(player_id) or drawn.games.any(game => game.has(player_id)))
+  claim result != @never_drew(mixer_id, player_id)
+
+  @rounds.all()
+    .under(mixer_id)
+    .values()
+    .any(drawn => drawn.bench.has(player_id) or drawn.games.any(game => game.has(player_id)))
 }
 
 pub fn State.round_number(self, mixer_id: Str, round_id: Str) -> Int {
@@ -182,6 +187,14 @@ pub spec fn State.is_present(self, mixer_id: Str, player_id: Str) -> Bool {
 pub spec fn State.nothing_waits(self, mixer_id: Str) -> Bool {
   every key, outcome in @outcomes.contents() {
     key.0 != mixer_id or outcome is not :reported(_) | :correcting(_, some(_))
+  }
+}
+
+pub spec fn State.never_drew(self, mixer_id: Str, player_id: Str) -> Bool {
+  every key, drawn in @rounds.contents() {
+    key.0 != mixer_id
+      or (not drawn.bench.has(player_id)
+        and every game in drawn.games { not game.players().has(player_id) })
   }
 }
 
@@ -233,7 +246,8 @@ pub State is saved_state.Stored {
       players: _,
       codes_given: _,
       guests: _,
-      pins: _, takeovers: _,
+      pins: _,
+      takeovers: _,
       rounds: _,
       outcomes: _,
     } = after
