@@ -1,5 +1,5 @@
 #!/usr/bin/env python3
-"""Plays the largest mixer on the built server, which starts with no data."""
+"""Plays the largest mixers, of accounts and then of guests, on the built server, which starts with no data."""
 import json
 import os
 import re
@@ -96,6 +96,7 @@ def play():
     assert [row["games"] for row in table] == [4 * COURTS * ROUNDS // PLAYERS] * PLAYERS
     print(f"The slowest draw took {slowest * 1000:.0f} ms.")
     dispute_every_score(people, organizer, mixer_id, table)
+    play_with_guests(organizer, players, details)
 
 
 def dispute_every_score(people, organizer, mixer_id, table):
@@ -116,6 +117,38 @@ def dispute_every_score(people, organizer, mixer_id, table):
         organizer.call("scores/cancel_correction", id=game["id"], seen=game["status"])
     organizer.call("mixers/set_finished", mixer_id=mixer_id, is_finished=True)
     assert organizer.call("standings/list", mixer_id=mixer_id) == table
+
+
+def play_with_guests(organizer, accounts, details):
+    mixer_id = organizer.call("mixers/host", details=details, court_count=COURTS)
+    for number in range(PLAYERS):
+        organizer.call("guests/add", mixer_id=mixer_id, name=f"Guest {number}", pin=f"{number:04}")
+    assert "is full" in organizer.refusal("guests/add", mixer_id=mixer_id, name="Extra", pin="0000")
+    pins = {row["id"]: row["name"].split()[1].zfill(4) for row in organizer.call("roster/list", mixer_id=mixer_id)}
+
+    for number in range(1, ROUNDS + 1):
+        organizer.call("draws/draw", mixer_id=mixer_id, number=number)
+        for game in organizer.call("schedule/current", mixer_id=mixer_id)["latest"]["games"]:
+            score = {"home": 11, "away": number % 10}
+            home, away = ({"id": game["id"], "guest_id": team[0]["id"], "pin": pins[team[0]["id"]]}
+                          for team in (game["home"], game["away"]))
+            assert organizer.call("guests/report", **home, replacing=None, score=score) is None
+            assert organizer.call("guests/confirm", **away, seen=score) is None
+
+    def results():
+        rows = organizer.call("standings/list", mixer_id=mixer_id)
+        return {row["player_id"]: {**row, "name": "", "is_guest": False} for row in rows}
+
+    # An account needs a free place to join, so one guest gives up theirs.
+    before = results()
+    assert [row["games"] for row in before.values()] == [4 * COURTS * ROUNDS // PLAYERS] * PLAYERS
+    organizer.call("roster/remove", mixer_id=mixer_id, player_id=pins.popitem()[0])
+    code = organizer.call("mixers/one", mixer_id=mixer_id)["code"]
+    for account, (guest_id, pin) in zip(accounts, pins.items()):
+        account.call("roster/join", code=code, attendance="present")
+        assert account.call("guests/take_over", mixer_id=mixer_id, guest_id=guest_id, pin=pin) is None
+    assert results() == before
+    assert not any(row["is_guest"] for row in organizer.call("roster/list", mixer_id=mixer_id))
 
 
 with open("server.log", "w") as log:
