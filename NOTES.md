@@ -2,6 +2,7 @@
 
 ## Open questions
 - Is "+6" a slip in cases 2 and 7 of the ticket on guests? They give that for one game of 11–6, which is a margin of 5, as its case 6 also counts it. The table shows +5 and −5.
+- Should a takeover be refused if it would put the account across the net from a guest who has already scored on it? The ticket doesn't list that, so it's allowed. The account wasn't an opponent at the time, and the game goes on showing whose phone it was.
 
 ## Rules that must always hold
 1. A score counts only once someone on the opposing side has confirmed it: never the reporter, the reporter's partner or anyone off that court.
@@ -60,7 +61,7 @@
 - Until a mixer is finished, its organizer adds a guest with a name and a PIN of four digits. A guest starts present, belongs to that mixer alone, and is drawn and ranked like anyone. Players and the table mark them "Guest".
 - A guest's name is refused if a current player has it, ignoring case and outer spaces. An account with a guest's name can still join.
 - Only the organizer marks or removes a guest. A removed guest can't score. Adding their name again brings them back, present, with their games and their name as it was first spelled. That counts as a change of PIN.
-- A guest reports or confirms on the account of the organizer or a player, with their PIN each time, and the game shows whose account it was. An account that's across the net in that game is refused before the PIN is looked at, so that's no try.
+- A guest reports or confirms on the account of the organizer or a player, with their PIN each time, and the game shows whose account it was. An account that's across the net in that game is refused before the PIN is looked at, so that's no try, and its page doesn't ask for one.
 - Five wrong PINs in a row lock a guest's PIN, on any accounts and across restarts. A right one before that clears the count. Both hold even if the score is then refused. A PIN that isn't four digits is no try. A locked guest is still drawn.
 - The organizer can let a guest choose a new PIN, which unlocks it and ends the old one. Players shows everyone that a PIN is locked, and how often it has been changed.
 - A player with an account takes over a guest by typing their PIN, where wrong tries count too. The two become one player, with the account's name and status, even in earlier games and reports, and also after leaving and rejoining. Players shows "was Gus", the PIN stops working, and the name is free for a new guest.
