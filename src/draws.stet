@@ -71,8 +71,7 @@ fn next_round(db: State, user: User, mixer_id: Str, number: Int) -> Round {
 // This is for when someone arrives or leaves just after a draw.
 export mutation take_back(user: User, edit db: State, mixer_id: Text, round_id: Text) {
   var saved = access.organizer(db, user, mixer_id).while_running().mixer
-  rounds = db.rounds_of(mixer_id)
-  if rounds.last()?.id != round_id {
+  if not is_latest(db, mixer_id, round_id) {
     fail calls.invalid("That isn't the latest round any more, so it can't be taken back.")
   }
 
@@ -80,9 +79,13 @@ export mutation take_back(user: User, edit db: State, mixer_id: Text, round_id: 
     fail calls.invalid("That round already has a score, so it can't be taken back.")
   }
 
-  prove db.round_rows(mixer_id)[rounds.size - 1].0 == (mixer_id, round_id)
-  prove db.rounds.has((mixer_id, round_id))
   db.remove_round(mixer_id, round_id)
   saved.rounds_taken_back += 1
   db.put_mixer(mixer_id, saved)
+}
+
+fn is_latest(db: State, mixer_id: Str, round_id: Str) -> Bool {
+  claim if result { db.rounds.has((mixer_id, round_id)) }
+
+  db.rounds.all().under(mixer_id).keys().last()?.1 == round_id
 }
