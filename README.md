@@ -13,7 +13,7 @@ The organizer adds a guest on Players, and the guest types a PIN of four digits.
 
 A PIN is all that stands for a guest, so choose one that opens nothing else.
 - **Someone who learns a PIN can report and confirm as that guest,** on the account of the organizer or any player who isn't across the net in that game. So an opponent who knows it can confirm their own report by borrowing a phone, or by joining with a second account. The game shows whose account was used. With an account that hasn't been in a round, they can also take over the guest, with their games and any title, and that can't be undone.
-- **An organizer can set any guest's PIN without knowing the old one,** and can then do all of that. If they type both sides' PINs, they can settle a game alone, unless they're playing in it. Players shows everyone that a PIN was changed, for as long as that guest is listed. Nothing shows who typed the first PIN, or whether a guest is a real person.
+- **An organizer can set any guest's PIN without knowing the old one,** and can then do all of that. So they can settle alone any game that has a guest on each side, and with another phone or account, their own game against a guest. Players shows everyone that a PIN was changed, for as long as that guest is listed. Nothing shows who typed the first PIN, or whether a guest is a real person.
 - **Anyone in the mixer can lock a PIN** with five wrong tries, and Players doesn't show who did. The organizer then lets the guest choose another.
 - **Whoever has the server's data or a backup can work the PINs out.** Only a hash of each is saved, but there are just 10,000 to try. A borrowed phone's owner could also record what's typed on it.
 
