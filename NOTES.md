@@ -1,8 +1,7 @@
 # Notes
 
 ## Open questions
-- Is "+6" a slip in cases 2 and 7 of the ticket on guests? They give that for one game of 11–6, which is a margin of 5, as its case 6 also counts it. The table shows +5 and −5.
-- Should a takeover be refused if it would put the account across the net from a guest who has already scored on it? The ticket doesn't list that, so it's allowed. The account wasn't an opponent at the time, and the game goes on showing whose phone it was.
+- Should a request for a game together ever come before rule 5 or rule 7? The ticket puts it before the draw's preferences only, so it waits for a round that keeps both rules. Two people who have just been partners therefore wait at least a round.
 
 ## Rules that must always hold
 1. A score counts only once someone on the opposing side has confirmed it: never the reporter, the reporter's partner or anyone off that court.
@@ -22,9 +21,12 @@
 15. Once a game has a confirmed score it always has one, and only a report and an opponent's confirmation change it.
 16. No mixer becomes finished while a report waits for confirmation.
 17. A game that a draw treated as called off never counts again.
-18. Nothing is reported or confirmed in a guest's name without their current PIN, or on the account of someone across the net from them.
+18. Nothing is reported or confirmed in a guest's name without their current PIN, or on the account of someone who is across the net from them at the time.
 19. Taking over a guest changes no score, place or count of games, and never puts anyone in a round twice.
 20. No PIN is ever shown or sent back to anyone.
+21. Only the organizer makes or withdraws a request for a game together.
+22. Making or withdrawing a request changes no round that's already drawn, and no score.
+23. With no request, a round is drawn just as it was before there were requests.
 
 ## Other rules
 - Anyone with an account can host a mixer, and is its organizer. They may play in it too. If their account is disabled or lost, nobody else can draw or finish it.
@@ -35,7 +37,7 @@
 - For seating, a game played is one that someone was drawn in and that isn't called off. For the standings and the minimum, it's one with a confirmed score.
 - A new partner comes before the least frequent partner. Someone who sat out may get their last partner again, if no other round has fewer repeats.
 - When players are level on games and there are seats for only some, the draw prefers those who make new teams, and then those who have waited longest. So someone can sit out twice running.
-- The draw looks for the fewest repeated partnerships over the whole round, and then, with those teams, for the fewest repeated opponents. It has no randomness, so drawing again with the same people gives the same round.
+- The draw looks for the fewest repeated partnerships over the whole round, and then, with those teams, for the fewest repeated opponents. It has no randomness, so drawing again with the same people and the same request gives the same round.
 - A latecomer starts at no games, and so plays every round until they've caught up.
 - Resting, leaving and changes to the courts take effect at the next draw.
 - The organizer can draw while scores are missing. Those can be settled until the mixer is finished.
@@ -66,4 +68,16 @@
 - The organizer can let a guest choose a new PIN, which unlocks it and ends the old one. Players shows everyone that a PIN is locked, and how often it has been changed.
 - A player with an account takes over a guest by typing their PIN, where wrong tries count too. The two become one player, with the account's name and status, even in earlier games and reports, and also after leaving and rejoining. Players shows "was Gus", the PIN stops working, and the name is free for a new guest.
 - Taking over is refused in a finished mixer, for a removed guest, and for an account that has taken over one of the mixer's guests or appears in any of its rounds, even on the bench.
+- An account that lent its phone to a guest may later take over that guest's opponent. The game goes on showing whose phone it was.
+- Each "Score as" button is under its guest's own half of the court.
 - The big screen shows up to 6 courts, 28 people on the bench and 32 lines of the table at once. Where there are more, it shows the next ones every 10 seconds.
+
+## A game together
+- Until a mixer is finished, its organizer can ask on Players for two different current players to be a team. They may be guests or resting. Everyone in the mixer sees the request there.
+- A mixer has one request at a time. A new one replaces it, and the organizer can withdraw it. It's dropped if either player leaves or is removed, and rejoining doesn't bring it back.
+- The draw makes the two a team at its first chance, which is a round where both are present, seating both leaves out nobody who has played fewer games, and nobody has to keep their last partner. That includes the other two on a single court. The least frequent partners and the longest wait then choose the rest of the round.
+- A round that gives them no such chance is drawn as if there were no request. The line for the next round ignores a request, so the two can be "Maybe" and still be seated for it.
+- A request is done once a round that's drawn after it has the two as a team. Their game is scored and counted like any other, and calling it off doesn't bring the request back.
+- Taking that round back does, unless either has left or been removed since, even if they're back, or another request has been made since, even if it was withdrawn.
+- A request follows a player through a takeover, and is dropped if its two players become one.
+- Finishing a mixer leaves its request on show, and the organizer can still withdraw it. Withdrawing is refused if the request has been replaced, dropped or done since they saw it.
