@@ -1,4 +1,6 @@
+import codec
 import random
+import sha256
 import ./history { SavedRound }
 import ./round { Round }
 import ./scoring { Outcome }
@@ -250,4 +252,24 @@ test "of two players who would make equally new teams, the one who has waited lo
   var present: List<Text> = ["a", "b", "c", "d", "e"], rng = random.new(each(1..=20))
   rng.shuffle(edit present)
   expect propose(present, 1, past).sorted() == ["a", "b", "c", "d"]
+}
+
+fn fingerprint(players: Int, courts: Size) -> Text {
+  var rng = random.new(players), past = History(), lineups = ""
+  for _ in 0..20 {
+    resting = rng.sample(names(players), rng.below(3))
+    drawn = play_round(names(players).filter(id => not resting.has(id)), courts, edit past)
+    lineups.add("{drawn.seated().join(" ")}, {drawn.bench.join(" ")}\n")
+  }
+
+  codec.hex(sha256.sha256(lineups)[..6])
+}
+
+// These were recorded before the draw knew of requests for a game together.
+test "with no request, the teams, courts and benches are just what they always were" {
+  expect fingerprint(6, 1) == "1880434d1079"
+  expect fingerprint(9, 2) == "0ca6d030971a"
+  expect fingerprint(14, 2) == "6e5f877a39d8"
+  expect fingerprint(23, 6) == "54f2e897687a"
+  expect fingerprint(50, 12) == "d211f093f8fe"
 }
