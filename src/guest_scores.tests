@@ -13,6 +13,7 @@ import ./schedule { ShownGame, wait_for }
 import ./scores { score }
 import ./scoring { Score }
 import ./standings
+import ./roster
 
 with scenarios
 
@@ -315,5 +316,34 @@ test "a PIN is tried once whatever the network does, and a lost answer isn't tak
       tab.click("Report with PIN")
       expect tab.is_visible("Reported by Gus on olga's phone")
     }
+  })
+}
+
+fn is_under_own_half(tab: BrowserTab, name: Str) -> Bool {
+  half = tab.bounding_box(css(".half:has([title={name}])"))
+  button = tab.bounding_box("Score as {name}")
+  button.y >= half.y + half.height
+    and button.x >= half.x - 2.0  // The court's line is 2 pixels wide.
+    and button.x + button.width <= half.x + half.width + 2.0
+}
+
+test "on a phone, each guest's button is under their own half of the court" with test_tabs {
+  set_time_limit(2m)
+  play(() => {
+    club = club_of([], courts: 1)
+    for name in ["Gus", "Ida", "Jo", "Hal"] { club.add_guest(name, "0042") }
+    _ = club.draw()
+    expect sides(latest_game(club)) == (["Gus", "Hal"], ["Ida", "Jo"])
+    tab = club.open("olga")
+    tab.resize(390, 800)
+    for name in ["Gus", "Hal", "Ida", "Jo"] { expect is_under_own_half(tab, name) }
+
+    // A side that has no buttons keeps its room.
+    for name in ["Gus", "Hal", "Ida"] {
+      club.olga.send(Server.roster.remove(club.id, club.player(name).id))
+    }
+
+    tab.reload()
+    expect not tab.is_visible("Score as Ida") and is_under_own_half(tab, "Jo")
   })
 }

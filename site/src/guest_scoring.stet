@@ -4,7 +4,7 @@ import router
 import widgets/dialog
 import ../../src/guest { Pin }
 import ../../src/guests
-import ../../src/schedule { GuestSeat, ShownGame }
+import ../../src/schedule { GuestSeat, Person, ShownGame }
 import ../../src/scoring { Score }
 import ./guest_forms { PinField, send_pin }
 import ./score_actions { ScoreFields, describe_result, waiting_report }
@@ -15,8 +15,16 @@ data Borrower { game: ShownGame, seat: GuestSeat }
 var borrower: Borrower? = none
 
 pub view GuestButtons(game: ShownGame) {
-  <div class="row guest-buttons">
-    for seat in game.guests {
+  <div class="guest-buttons">
+    <SideButtons game={game} team={game.home}/>
+    <SideButtons game={game} team={game.away}/>
+  </div>
+}
+
+// It's drawn even for a team with no guests, to keep the other's buttons on their side of the net.
+view SideButtons(game: ShownGame, team: List<Person>) {
+  <div class="stack">
+    for seat in game.guests if team.any(player => player.id == seat.id) {
       <button on.click={@borrower = Borrower { game, seat }}>"Score as {seat.name}"</button>
     }
   </div>
