@@ -111,6 +111,17 @@ test "the account keeps its status, owes the guest's confirmation, and frees the
   })
 }
 
+test "an account that lent its phone to a guest may take over that guest's opponent" {
+  play(() => {
+    var club = before_the_game()
+    club.add("Cy")
+    expect report_as(club, "Gus", "Cy", "0042", for_ann(11, 6)) == "taken"
+    expect take_over(club, "Cy", club.player("Hal").id, "7391") == "taken"
+    expect latest_game(club).phones.unconfirmed == "Cy"
+    expect report_as(club, "Gus", "Cy", "0042", for_ann(11, 7)).contains("an opponent's phone")
+  })
+}
+
 test "wrong tries at taking over count toward the same lock" {
   play(() => {
     var club = before_the_game()
