@@ -9,12 +9,18 @@ import ./seating
 const cost_of_same_partner = 1_000_000
 
 // Returns the players to seat, with each two being a team and each four a game. The same history
-// always gives the same answer, so drawing again is no way to fish for a better partner.
-pub fn propose(present: [Text], court_count: Size, past: History) -> List<Text> {
+// and request always give the same answer, so drawing again is no way to fish for a better partner.
+pub fn propose(
+  present: [Text],
+  court_count: Size,
+  past: History,
+  requested: Team? = none,
+) -> List<Text> {
   game_count = seating.game_count(present.size, court_count)
   if game_count == 0 { return [] }
 
-  teams = choose_teams(present, 4 * game_count, past)
+  seats = 4 * game_count
+  teams = teams_around(requested, present, seats, past) else choose_teams(present, seats, past)
   costs = teams.map(one => teams.map(other => times_met(one, other, past)))
   games = matching.improve(List.filled_by(game_count, i => (2 * i, 2 * i + 1)), costs, teams.size)
   games.flat_map(((home, away)) => teams[home].players() + teams[away].players())
@@ -36,6 +42,23 @@ pub fn sure_seats(line: [Text], seats: Size, past: History) -> Int {
 pub fn contenders(line: [Text], seats: Size, past: History) -> Int {
   last_in = line.get(seats - 1) else return 0
   line.count(id => past.games_of(id) <= past.games_of(last_in))
+}
+
+// The requested team, and the best choice for the other seats. It's none if the request has to
+// wait, which it does rather than take the seat of someone who has played less, or leave anyone
+// with their last partner.
+fn teams_around(requested: Team?, present: [Text], seats: Size, past: History) -> List<Team>? {
+  team = try requested
+  if not present.has(team.first) or not present.has(team.second) { return none }
+  others = present.filter(id => not team.has(id))
+  if waiting_line(others, past).get(seats - 2) is some(left_over)
+      and team.players().any(id => past.games_of(id) > past.games_of(left_over)) {
+    return none
+  }
+
+  var teams = choose_teams(others, seats - 2, past)
+  teams.insert(0, team)
+  if teams.any(it => past.just_partnered(it.first, it.second)) { none } else { teams }
 }
 
 fn choose_teams(present: [Text], seats: Size, past: History) -> List<Team> {

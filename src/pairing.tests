@@ -153,20 +153,40 @@ fn Model.fewest(edit self, free: Int, teams: Int) -> Int? {
   best
 }
 
-fn check_against_model(drawn: Round, present: [Text], courts: Int, earlier: [SavedRound]) {
-  teams = 2 * min(courts, present.size / 4)
-  var model = model_of(present, 2 * teams, earlier)
-  total = drawn.teams().sum(team => {
+// The same for the rest of a round that has this team. It's none if no fair round has it.
+fn Model.fewest_beside(edit self, team: Team, present: [Text], teams: Int) -> Int? {
+  (a, b) = (try present.find(team.first), try present.find(team.second))
+  if max(@games[a], @games[b]) > @cutoff or @repeats[a][b] is none { return none }
+  @fewest((1 << present.size) - 1 - (1 << a) - (1 << b), teams - 1)
+}
+
+// The round has to have any `requested` team, and only the rest of it has to be the best.
+fn check_against_model(
+  drawn: Round,
+  present: [Text],
+  courts: Int,
+  earlier: [SavedRound],
+  requested: Team? = none,
+) {
+  all_teams = 2 * min(courts, present.size / 4)
+  var model = model_of(present, 2 * all_teams, earlier)
+  set_aside = requested?.players() else []
+  chosen = drawn.teams().filter(team => team.players().sorted() != set_aside.sorted())
+  teams = all_teams - set_aside.size / 2
+  expect chosen.size == teams
+  total = chosen.sum(team => {
     (a, b) = (present.find(team.first) else never, present.find(team.second) else never)
     model.repeats[a][b] else panic("they kept a partner")
   })
 
-  expect model.fewest((1 << present.size) - 1, teams) == total
+  free = (1 << present.size) - 1 - set_aside.sum(id => bit_of(id, present))
+  expect model.fewest(free, teams) == total
 
   // Giving a seat to someone who has waited longer and has as many games would add a repeat.
-  seated = drawn.seated().sum(id => bit_of(id, present))
+  seated_ids = chosen.flat_map(team => team.players())
+  seated = seated_ids.sum(id => bit_of(id, present))
   for waiting in drawn.bench {
-    for id in drawn.seated() {
+    for id in seated_ids {
       ((games, since), (rival_games, rival_since)) =
         (record_of(waiting, earlier), record_of(id, earlier))
       if games != rival_games or since >= rival_since { continue }
@@ -272,4 +292,70 @@ test "with no request, the teams, courts and benches are just what they always w
   expect fingerprint(14, 2) == "6e5f877a39d8"
   expect fingerprint(23, 6) == "54f2e897687a"
   expect fingerprint(50, 12) == "d211f093f8fe"
+}
+
+// ## A game together
+
+fn draw_with(requested: Team?, present: [Text], courts: Size, past: History) -> Round {
+  seating.seat(
+    past.games_by(present),
+    names(courts),
+    propose(present, courts, past, requested: requested),
+  )
+}
+
+fn team_of(first: Str, second: Str) -> Team { Team { first, second } }
+
+test "a request is met just when a fair round allows, and the rest is still the best" (
+  players: Players,
+  courts: Courts,
+  seed: Int,
+) {
+  set_time_limit(2m)
+  var rng = random.new(seed), earlier = List<SavedRound>()
+  for number in 1..=15 {
+    resting = rng.sample(names(players), rng.below(3))
+    present = names(players).filter(id => not resting.has(id))
+    [first, second] = rng.sample(names(players), 2) else never
+    (team, past, teams) =
+      (team_of(first, second), History(earlier), 2 * min(courts, present.size / 4))
+    drawn = draw_with(team, present, courts, past)
+    var model = model_of(present, 2 * teams, earlier)
+    if model.fewest_beside(team, present, teams) is none {
+      expect drawn == draw_with(none, present, courts, past)
+    } else {
+      check_against_model(drawn, present, courts, earlier, requested: team)
+    }
+
+    outcomes = drawn.games.map(_ => if rng.chance(0.1) { Outcome.called_off } else { :in_play })
+    earlier.push(SavedRound { id: "", number, drawn, outcomes })
+  }
+}
+
+// Each lineup is a round of one game, in which the first two are partners.
+fn after_rounds(lineups: [Str]) -> History {
+  var past = History()
+  for lineup in lineups {
+    players = lineup.split(' ').map(id => Text(id))
+    drawn = seating.seat(past.games_by(players), ["Court"], players)
+    past.add_round(drawn, drawn.games)
+  }
+
+  past
+}
+
+test "a request waits rather than seat anyone ahead of someone who has played less" {
+  // Of "a" and "c", who are level, there's a seat for only one.
+  (past, present) =
+    (after_rounds(["a b c d"]), ["a", "b", "c", "d", "e", "f", "g"].map(id => Text(id)))
+  expect propose(present, 1, past, requested: team_of("a", "c")) == propose(present, 1, past)
+  expect propose(present, 1, past, requested: team_of("d", "g"))[..2] == ["d", "g"]
+}
+
+test "a request waits rather than leave its two, or the other two, with their last partner" {
+  (past, present) = (after_rounds(["a b c d"]), ["a", "b", "e", "f"].map(id => Text(id)))
+  team = each(team_of("b", "a"), team_of("e", "f"))
+  expect propose(present, 1, past, requested: team) == propose(present, 1, past)
+  expect propose(present, 1, after_rounds(["a b c d", "c w x y"]), requested: team)[..2]
+    == team.players()
 }
