@@ -125,7 +125,7 @@ pub fn Viewer.speaks_for(self, player_id: Str) -> Bool {
   player_id == @player_id or @is_organizer()
 }
 
-// Returns the key of a player whom the viewer may mark or remove.
+// Returns the key of a player whom the viewer may mark, remove or name in a request.
 pub fn player_to_change(db: State, viewer: Viewer, player_id: Str) -> (Text, Text) {
   if not viewer.speaks_for(player_id) {
     fail calls.forbidden("Only the organizer can do that for another player.")

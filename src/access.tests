@@ -59,7 +59,8 @@ const only_for_admins = """
 
 const only_for_organizers = """
   /_calls/courts/* /_calls/draws/* /_calls/guests/* /_calls/mixers/* /_calls/scores/*
-  except /_calls/mixers/mine /_calls/mixers/one /_calls/mixers/host
+  /_calls/requests/*
+  except /_calls/mixers/mine /_calls/mixers/one /_calls/mixers/host /_calls/requests/waiting
   /_calls/scores/report /_calls/scores/confirm /_calls/guests/report /_calls/guests/confirm
   /_calls/guests/take_over
   """
@@ -118,6 +119,9 @@ fn played_mixer(name: Str, organizer: TestClient) -> Club {
   _ = organizer.send(Server.guests.confirm(with_guests.id, hal, Seen.of(score(11, 6)), "0042"))
   club.add("ed-{name}")
   _ = club.person("ed-{name}").send(Server.guests.take_over(id, gus, "0042"))
+  club.ask("ann-{name}", "bo-{name}")
+  club.withdraw()
+  club.ask("ann-{name}", "bo-{name}")
   organizer.send(Server.draws.take_back(id, club.draw().id))
   club
 }

@@ -1,4 +1,5 @@
 // A mixer with people in it, for the scenes in other files.
+import calls { Seen }
 import test_tabs { BrowserTab }
 import server/scenarios { TestClient }
 import ./account { joined }
@@ -7,6 +8,7 @@ import ./guest { Pin }
 import ./guests
 import ./mixer { Attendance }
 import ./mixers { friday }
+import ./requests
 import ./roster { Player }
 import ./schedule { ShownGame, ShownRound }
 
@@ -66,3 +68,17 @@ pub fn Club.draw(self) -> ShownRound {
 }
 
 pub fn Club.first_game(self) -> ShownGame { copy @rounds()[0].games[0] }
+
+pub fn Club.ask(self, first: Str, second: Str) {
+  @olga.send(Server.requests.ask(@id, @player(first).id, @player(second).id))
+}
+
+pub fn Club.withdraw(self) {
+  shown = @olga.send(Server.requests.waiting(@id)) else panic("there's no request")
+  @olga.send(Server.requests.withdraw(@id, Seen.of(shown)))
+}
+
+// The request that's waiting, as in "Ann & Bo".
+pub fn Club.request(self) -> Text? {
+  @olga.send(Server.requests.waiting(@id)).map(it => "{it.first.name} & {it.second.name}")
+}

@@ -5,6 +5,7 @@ import server/backend { Tx, User }
 import server/private_rows { Private }
 import ./access
 import ./guest { Guest, Pin, wrong_tries_to_lock }
+import ./requests
 import ./roster
 import ./round { Game, GameId }
 import ./scores
@@ -190,6 +191,7 @@ export mutation take_over(
   db.takeovers.put(own_key, guest_id)
   _ = db.guests.update(guest_key, row => { row.taken_over_by = user.id })
   db.pins.remove(guest_key)
+  requests.follow_takeover(edit db, mixer_id, user.id, guest_id)
   none
 }
 

@@ -113,6 +113,7 @@ export mutation delete(user: User, edit db: State, mixer_id: Text) {
   }
 
   db.mixers.remove(mixer_id)
+  db.requests.remove(mixer_id)
   _ = db.players.remove_range(:under(mixer_id))
   _ = db.codes_given.remove_range(:under(mixer_id))
   _ = db.guests.remove_range(:under(mixer_id))

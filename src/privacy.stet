@@ -9,6 +9,7 @@ import ./guest { Pin }
 import ./guests
 import ./mixer { Attendance, CourtName, Details }
 import ./mixers { NewCode }
+import ./requests { ShownRequest }
 import ./roster
 import ./round { GameId }
 import ./schedule { Status }
@@ -37,6 +38,9 @@ pub type Call =
   | add_guest(name: UserName, pin: Pin)
   | set_pin(guest_id: Text, pin: Pin)
   | take_over(guest_id: Text, pin: Pin)
+  | request
+  | ask(first: Text, second: Text)
+  | withdraw(Seen<ShownRequest>)
   | draw(Int)
   | take_back
   | report(replacing: Score?, score: Score)
@@ -91,6 +95,9 @@ fn make_call(edit db: State, edit tx: Tx, user: User, id: GameId, call: Call) {
     :add_guest(name, pin) => guests.add(user, edit db, edit tx, mixer_id, name, pin)
     :set_pin(guest_id, pin) => guests.set_pin(user, edit db, mixer_id, guest_id, pin)
     :take_over(guest_id, pin) => _ = guests.take_over(user, edit db, mixer_id, guest_id, pin)
+    :request => _ = requests.waiting(user, db, mixer_id)
+    :ask(first, second) => requests.ask(user, edit db, mixer_id, first, second)
+    :withdraw(seen) => requests.withdraw(user, edit db, mixer_id, seen)
     :draw(number) => draws.draw(user, edit db, edit tx, mixer_id, number)
     :take_back => draws.take_back(user, edit db, mixer_id, id.round_id)
     :report(replacing, score) => scores.report(user, edit db, id, replacing, score)

@@ -11,6 +11,7 @@ import ./main { play }
 import ./mixers { friday }
 import ./people
 import ./reset
+import ./schedule { Person }
 import ./scores { score }
 
 with scenarios
@@ -23,6 +24,7 @@ fn play_on(club: Club, first: GameId) -> Reply {
   club.mark("cy", :resting)
   club.olga.send(Server.guests.set_pin(club.id, club.player("Gus").id, "5555"))
   club.add_guest("Hal", "7391")
+  club.ask("ann", "Hal")
   club.olga.post_call(Server.roster.remove(club.id, club.id_of("di")))
 }
 
@@ -33,10 +35,16 @@ fn pry(outsider: TestClient, club: Club, first: GameId) {
   _ = outsider.post_call(Server.roster.join(club.code, :present))
   _ = outsider.post_call(Server.mixers.update(club.id, Edit.of(friday(), friday())))
   _ = outsider.post_call(Server.draws.draw(club.id, 2))
+  _ = outsider.post_call(Server.requests.withdraw(club.id, Seen.of(made_up_request())))
   _ = outsider.post_call(Server.scores.confirm(first, Seen.of(score(11, 7))))
   _ = outsider.post_call(Server.scores.reopen(first, Seen.of(settled)))
   _ = outsider.post_call(Server.scores.cancel_correction(first, Seen.of(settled)))
   _ = outsider.post_call(Server.account.rename(Edit.of("mal", "di")))
+}
+
+fn made_up_request() -> ShownRequest {
+  ann = Person { id: "", name: "ann", is_me: false }
+  ShownRequest { first: ann, second: Person { ..ann, name: "Hal" } }
 }
 
 pub fn try_guest_calls(caller: TestClient, game: GameId, guest_id: Str, pin: Pin) {

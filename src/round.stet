@@ -6,6 +6,9 @@ pub data Team { first: Text, second: Text }
 pub fn Team.has(self, player_id: Str) -> Bool { @first == player_id or @second == player_id }
 pub fn Team.players(self) -> List<Text> { [@first, @second] }
 
+// The organizer has asked for these two to be a team.
+pub data TeamRequest { team: Team } where team.first != team.second
+
 pub data Game { court: Text, home: Team, away: Team }
 
 pub fn Game.players(self) -> List<Text> { [@home.first, @home.second, @away.first, @away.second] }

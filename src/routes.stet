@@ -9,6 +9,7 @@ import ./forecast
 import ./guests
 import ./mixers
 import ./people
+import ./requests
 import ./reset
 import ./roster
 import ./schedule
@@ -32,6 +33,7 @@ pub fn add(edit router: backend.Router) {
   roster.add_routes(edit router)
   courts.add_routes(edit router)
   draws.add_routes(edit router)
+  requests.add_routes(edit router)
   schedule.add_routes(edit router)
   scores.add_routes(edit router)
   forecast.add_routes(edit router)

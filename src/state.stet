@@ -9,7 +9,7 @@ import ./history { SavedRound }
 import ./join_code
 import ./mixer { Attendance, Mixer }
 import ./roles { Role }
-import ./round { GameId, Round }
+import ./round { GameId, Round, Team, TeamRequest }
 import ./scoring { Outcome }
 import ./store_rules
 
@@ -47,6 +47,9 @@ pub type State {
 
   // By `GameId.key`. A game that has no row is in play.
   pub outcomes: store.Table<(Text, Text, Int), Outcome> = store.Table(),
+
+  // By mixer, its latest request for a game together.
+  pub requests: store.Table<Text, TeamRequest> = store.Table(),
 }
 
 pub data MixerIndexes { organizer: store.Index<Text>, code: store.Index<Text> }
@@ -176,6 +179,9 @@ pub fn State.remove_round(edit self, mixer_id: Str, round_id: Str) {
   _ = @outcomes.remove_range(:under((mixer_id, round_id)))
 }
 
+// The two who are waiting for a game together.
+pub fn State.requested_team(self, mixer_id: Str) -> Team? { @requests.get(mixer_id)?.team }
+
 // ## What the rows say
 // Claims use these, which read the tables themselves, to judge the functions above.
 
@@ -250,6 +256,7 @@ pub State is saved_state.Stored {
       takeovers: _,
       rounds: _,
       outcomes: _,
+      requests: _,
     } = after
 
     tx.guard_rule(
@@ -407,5 +414,23 @@ pub State is saved_state.Stored {
       store_rules.calling_off_becomes_final(before, after),
     )
     proved require kept_called_off
+
+    kept_asking = tx.keeps_rule(
+      "only the organizer makes or withdraws a request",
+      store_rules.organizer_makes_requests(before, after, tx.user_id),
+    )
+    proved require kept_asking
+
+    kept_drawn = tx.keeps_rule(
+      "making or withdrawing a request changes no round or score",
+      store_rules.requests_keep_games(before, after),
+    )
+    proved require kept_drawn
+
+    kept_requested = tx.keeps_rule(
+      "a request is for players of a running mixer, and goes when either does",
+      store_rules.requests_name_players(before, after),
+    )
+    proved require kept_requested
   }
 }

@@ -383,6 +383,41 @@ fn draws_made(db: State, mixer_id: Str) -> Int {
   db.rounds.count_under(mixer_id) + (saved_mixer(db, mixer_id)?.rounds_taken_back else 0)
 }
 
+// ## Requests
+
+// Anyone else changes a request only by being in it, and leaving or taking over a guest.
+pub fn organizer_makes_requests(before: State, after: State, user_id: Str) -> Bool {
+  after.requests.all_changes(before.requests, (mixer_id, old_row, new_row) => {
+    if organizes(before, mixer_id, user_id) { return true }
+    was = old_row else return false
+    (old_id, new_id) =
+      (before.player_id_of(mixer_id, user_id), after.player_id_of(mixer_id, user_id))
+    if not was.team.has(old_id) or after.players.has((mixer_id, old_id)) { return false }
+    now = new_row else return was.team.has(new_id)
+    partner = if was.team.first == old_id { was.team.second } else { was.team.first }
+    now.team.has(new_id) and now.team.has(partner)
+  })
+}
+
+pub fn requests_keep_games(before: State, after: State) -> Bool {
+  after.requests.all_changes(before.requests, (_, _, _) => {
+    after.rounds.all_changes(before.rounds, (_, _, _) => false)
+      and after.outcomes.all_changes(before.outcomes, (_, _, _) => false)
+  })
+}
+
+pub fn requests_name_players(before: State, after: State) -> Bool {
+  after.requests.all_changes(before.requests, (mixer_id, old_row, new_row) => {
+    now = new_row else return true
+    not is_finished(before, mixer_id)
+      and now.team.players()
+        .all(id => after.players.has((mixer_id, id)) or old_row?.team.has(id) == true)
+  })
+    and after.players.all_changes(before.players, ((mixer_id, id), _, new_row) => {
+      new_row is not none or after.requests.get(mixer_id)?.team.has(id) != true
+    })
+}
+
 // ## Finishing
 
 pub fn finishing_waits_for_reports(before: State, after: State) -> Bool {

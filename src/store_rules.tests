@@ -5,7 +5,7 @@ import ./guest { Guest, Pin }
 import ./mixer { Court }
 import ./mixers { friday }
 import ./roles { Role }
-import ./round { Game, Round, Team }
+import ./round { Game, Round, Team, TeamRequest }
 import ./scoring { Score }
 
 // Olga organizes the mixer "m", where five players are present.
@@ -523,4 +523,66 @@ test "taking over a guest changes no round or score, and leaves one player" {
   take_over_gus(edit sample)
   expect broken_rule(sample, "ed", db => db.players.put(("m", "ed"), :present))
     == "people join by themselves, and only they or the organizer mark or remove them"
+}
+
+// ## Requests
+
+fn put_request(edit db: State, first: Str, second: Str) {
+  db.requests.put("m", TeamRequest { team: Team { first, second } })
+}
+
+fn leave(edit db: State, id: Str) {
+  db.players.remove(("m", id))
+  db.requests.remove("m")
+}
+
+test "only the organizer makes or withdraws a request" {
+  var sample = with_gus_on_court()
+  (rule, player) = ("only the organizer makes or withdraws a request", each("ann", "cy"))
+  expect broken_rule(sample, "olga", db => put_request(edit db, "ann", "ed")) is none
+  expect broken_rule(sample, player, db => put_request(edit db, "ann", "ed")) == rule
+
+  put_request(edit sample, "ann", "ed")
+  expect broken_rule(sample, "olga", db => db.requests.remove("m")) is none
+  expect broken_rule(sample, player, db => db.requests.remove("m")) == rule
+  expect broken_rule(sample, player, db => put_request(edit db, "ann", "cy")) == rule
+  expect broken_rule(sample, "ann", db => leave(edit db, "ann")) is none
+  expect broken_rule(sample, "cy", db => leave(edit db, "cy")) == rule
+}
+
+test "a takeover carries a request over, and does no more to it" {
+  var sample = with_gus_on_court()
+  put_request(edit sample, "ann", "ed")
+  partner = each(some("ann"), some("bo"), none)
+  broken = broken_rule(sample, "ed", db => {
+    take_over_gus(edit db)
+    if partner is some(id) { put_request(edit db, id, "gus") } else { db.requests.remove("m") }
+  })
+
+  expect broken
+    == if partner == "ann" { none } else { some("only the organizer makes or withdraws a request") }
+}
+
+test "making or withdrawing a request changes no round or score" {
+  var sample = after_one_round()
+  put_request(edit sample, "ann", "ed")
+  expect "making or withdrawing a request changes no round or score"
+    == broken_rule(sample, "olga", db => {
+      if each(false, true) { put_request(edit db, "ann", "cy") } else { db.requests.remove("m") }
+      if each(false, true) {
+        take_back(edit db, "r1")
+      } else {
+        db.outcomes.put(("m", "r1", 0), :called_off)
+      }
+    })
+}
+
+test "a request is for players of a running mixer, and goes when either does" {
+  var sample = sample_state()
+  rule = "a request is for players of a running mixer, and goes when either does"
+  expect broken_rule(sample, "olga", db => put_request(edit db, "ann", "flo")) == rule
+  put_request(edit sample, "ann", "bo")
+  expect broken_rule(sample, "olga", db => db.players.remove(("m", each("ann", "bo")))) == rule
+  sample.put_mixer("m", Mixer { ..mixer_of("olga"), is_finished: true })
+  expect broken_rule(sample, "olga", db => put_request(edit db, "ann", "cy")) == rule
 }
