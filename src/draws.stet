@@ -6,7 +6,7 @@ import ./fairness
 import ./history { History }
 import ./mixer { max_rounds }
 import ./pairing
-import ./round { Round }
+import ./round { Round, TeamRequest }
 import ./seating
 import ./state { State }
 
@@ -30,7 +30,12 @@ export mutation draw(user: User, edit db: State, edit tx: Tx, mixer_id: Text, nu
   }
 
   drawn = next_round(db, user, mixer_id, number)
-  db.rounds.insert((mixer_id, tx.new_id()), drawn)
+  round_id = tx.new_id()
+  if db.requested_team(mixer_id) is some(team) and drawn.has_team(team) {
+    db.requests.put(mixer_id, TeamRequest { team, met_in: round_id })
+  }
+
+  db.rounds.insert((mixer_id, round_id), drawn)
 }
 
 pub spec fn may_draw(db: State, user_id: Str, mixer_id: Str, number: Int) -> Bool {
@@ -62,7 +67,8 @@ fn next_round(db: State, user: User, mixer_id: Str, number: Int) -> Round {
 
   if obstacle(number, present.size, courts.size) is some(reason) { fail calls.invalid(reason) }
   played = past.games_by(present)
-  drawn = seating.seat(played, courts, pairing.propose(present, courts.size, past))
+  proposal = pairing.propose(present, courts.size, past, requested: db.requested_team(mixer_id))
+  drawn = seating.seat(played, courts, proposal)
   proof fairness.rounds_give_turns(db, mixer_id, rounds)
   proof fairness.counts_decide(db, mixer_id, played, drawn)
   drawn
@@ -82,6 +88,9 @@ export mutation take_back(user: User, edit db: State, mixer_id: Text, round_id: 
   db.remove_round(mixer_id, round_id)
   saved.rounds_taken_back += 1
   db.put_mixer(mixer_id, saved)
+  if db.requests.get(mixer_id) is some(found) and found.met_in == round_id {
+    db.requests.put(mixer_id, TeamRequest { team: found.team })
+  }
 }
 
 fn is_latest(db: State, mixer_id: Str, round_id: Str) -> Bool {

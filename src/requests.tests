@@ -1,10 +1,14 @@
 // The organizer asks for two players to have a game together. Olga organizes and doesn't play.
-import server/scenarios
+import tasks
+import server/scenarios { kill, start }
 import ./club { Club, club_of }
 import ./guests
 import ./main { play }
 import ./mixers
 import ./roster
+import ./schedule { ShownRound, Status }
+import ./scores { score }
+import ./draws
 
 with scenarios
 
@@ -84,5 +88,172 @@ test "a request follows a takeover, unless its two players become one" {
     expect club.request() == afterward
     gustavo.send(Server.roster.remove(club.id, club.id_of("Gustavo")))
     expect club.request() is none
+  })
+}
+
+// ## The draw
+
+fn teams_of(drawn: ShownRound) -> List<List<Text>> {
+  drawn.games.flat_map(game => [game.home, game.away].map(team => team.map(it => it.name).sorted()))
+}
+
+fn partner_of(name: Str, drawn: ShownRound) -> Text? {
+  team = try teams_of(drawn).first_where(it => it.has(name))
+  team.first_where(it => it != name)
+}
+
+fn take_back(club: Club, drawn: ShownRound) {
+  club.olga.send(Server.draws.take_back(club.id, drawn.id))
+}
+
+test "round 1 has any two of eight as a team, and their request is then done" {
+  set_time_limit(2m)
+  play(() => {
+    club = club_of(eight)
+    for first in eight {
+      for second in eight.filter(name => name != first) {
+        club.ask(first, second)
+        drawn = club.draw()
+        expect partner_of(first, drawn) == second and club.request() is none
+        take_back(club, drawn)
+      }
+    }
+  })
+}
+
+test "a request comes before the longest wait" {
+  play(() => {
+    club = club_of(eight[..6], courts: 1)
+    first = club.draw()
+    take_back(club, first)
+    [one, other] = first.bench.map(it => it.name) else never
+    club.ask(one, other)
+    again = club.draw()
+    expect partner_of(one, again) == other
+    expect again.bench.size == 2 and again.bench.all(it => partner_of(it.name, first) is not none)
+  })
+}
+
+test "a request comes before the least frequent partner, who is next" {
+  play(() => {
+    club = club_of(eight[..4], courts: 1)
+    (first, second) = (club.draw(), club.draw())
+    club.ask("Ann", partner_of("Ann", first) else never)
+    expect teams_of(club.draw()).sorted() == teams_of(first).sorted()
+    partners = [first, second, club.draw()].filter_map(drawn => partner_of("Ann", drawn))
+    expect partners.sorted() == ["Bo", "Cy", "Di"]
+  })
+}
+
+test "a request waits for a resting player, through a restart" {
+  play(() => {
+    var club = club_of(eight)
+    club.add("Ida")
+    club.mark("Bo", :resting)
+    club.ask("Ann", "Bo")
+    expect teams_of(club.draw()).flat_map(team => team).sorted()
+      == ["Ann", "Cy", "Di", "Ed", "Flo", "Gus", "Hal", "Ida"]
+    kill()
+    start([])
+    expect club.request() == "Ann & Bo"
+    club.mark("Bo", :present)
+    club.mark("Cy", :resting)
+    expect partner_of("Ann", club.draw()) == "Bo" and club.request() is none
+  })
+}
+
+test "two who have just been partners wait a round, and the rounds so far stay as they are" {
+  play(() => {
+    club = club_of(eight[..4], courts: 1)
+    first = club.draw()
+    club.person("Ann").send(Server.scores.report(first.games[0].id, none, score(11, 6)))
+    (partner, before) = (partner_of("Ann", first) else never, club.rounds())
+    club.ask("Ann", partner)
+    club.withdraw()
+    club.ask("Ann", partner)
+    expect club.rounds() == before
+    expect partner_of("Ann", club.draw()) != partner and club.request() == "Ann & {partner}"
+    expect partner_of("Ann", club.draw()) == partner and club.request() is none
+  })
+}
+
+test "taking their round back brings a request back, and calling off their game doesn't" {
+  play(() => {
+    club = club_of(eight.filter(name => name != "Gus"))
+    club.add_guest("Gus", "0042")
+    club.ask("Ann", "Gus")
+    first = club.draw()
+    expect partner_of("Ann", first) == "Gus" and club.request() is none
+    take_back(club, first)
+    expect club.request() == "Ann & Gus"
+
+    club.ask("Cy", "Di")
+    expect club.request() == "Cy & Di"
+    again = club.draw()
+    expect partner_of("Cy", again) == "Di"
+    game = again.games.first_where(it => (it.home + it.away).any(player => player.name == "Cy"))
+      else never
+    club.olga.send(Server.scores.call_off(game.id, Seen.of(Status.in_play)))
+    expect club.request() is none
+
+    take_back(club, club.draw())
+    expect club.request() is none
+    take_back(club, again)
+    expect club.request() == "Cy & Di"
+  })
+}
+
+test "it doesn't come back once another has been made, or either player has gone" {
+  play(() => {
+    club = club_of(eight)
+    club.ask("Ann", "Bo")
+    first = club.draw()
+    club.ask("Cy", "Di")
+    take_back(club, first)
+    expect club.request() == "Cy & Di"
+
+    again = club.draw()
+    if each(false, true) {
+      club.ask("Ed", "Flo")
+      club.withdraw()
+    } else {
+      club.person("Di").send(Server.roster.remove(club.id, club.id_of("Di")))
+      _ = club.person("Di").send(Server.roster.join(club.code, :present))
+    }
+
+    take_back(club, again)
+    expect club.request() is none
+  })
+}
+
+test "a request that's withdrawn leaves no trace on the draw" {
+  play(() => {
+    club = club_of(eight)
+    first = club.draw()
+    take_back(club, first)
+    expect partner_of("Ann", first) != "Bo"
+    club.ask("Ann", "Bo")
+    club.withdraw()
+    expect club.draw().games.map(game => (game.court, game.home, game.away))
+      == first.games.map(game => (game.court, game.home, game.away))
+  })
+}
+
+test "of a request, a draw and a player leaving at once, the request is met, waits or goes" {
+  play(() => {
+    club = club_of(eight[..5], courts: 1)
+    (ann, ed, does_leave) = (club.id_of("Ann"), club.id_of("Ed"), each(false, true))
+    simulate(only: [], () => {
+      _ = tasks.map_index(2 + Int(does_leave), i => match i {
+        0 => club.olga.post_call(Server.requests.ask(club.id, ann, ed))
+        1 => club.olga.post_call(Server.draws.draw(club.id, 1))
+        else => club.person("Ed").post_call(Server.roster.remove(club.id, ed))
+      })
+
+      drawn = copy club.rounds()[0]
+      expect (club.request() is none) == (does_leave or partner_of("Ann", drawn) == "Ed")
+      take_back(club, drawn)
+      expect (club.request() is none) == does_leave
+    })
   })
 }

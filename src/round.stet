@@ -6,8 +6,9 @@ pub data Team { first: Text, second: Text }
 pub fn Team.has(self, player_id: Str) -> Bool { @first == player_id or @second == player_id }
 pub fn Team.players(self) -> List<Text> { [@first, @second] }
 
-// The organizer has asked for these two to be a team.
-pub data TeamRequest { team: Team } where team.first != team.second
+// The organizer has asked for these two to be a team. `met_in` is the id of the round that made them
+// one, and it's kept in case that round is taken back.
+pub data TeamRequest { team: Team, met_in: Text? = none } where team.first != team.second
 
 pub data Game { court: Text, home: Team, away: Team }
 
@@ -35,6 +36,10 @@ pub fn Game.opposes(self, one: Str, other: Str) -> Bool {
 pub data Round { games: List<Game>, bench: List<Text> }
 
 pub fn Round.teams(self) -> List<Team> { @games.flat_map(game => [game.home, game.away]) }
+
+pub fn Round.has_team(self, wanted: Team) -> Bool {
+  @teams().any(team => team.has(wanted.first) and team.has(wanted.second))
+}
 
 pub fn Round.seated(self) -> List<Text> {
   // Every rule about seats goes by this list, so it mustn't miss one.

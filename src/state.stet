@@ -180,7 +180,10 @@ pub fn State.remove_round(edit self, mixer_id: Str, round_id: Str) {
 }
 
 // The two who are waiting for a game together.
-pub fn State.requested_team(self, mixer_id: Str) -> Team? { @requests.get(mixer_id)?.team }
+pub fn State.requested_team(self, mixer_id: Str) -> Team? {
+  found = try @requests.get(mixer_id)
+  if found.met_in is none { found.team } else { none }
+}
 
 // ## What the rows say
 // Claims use these, which read the tables themselves, to judge the functions above.
@@ -432,5 +435,11 @@ pub State is saved_state.Stored {
       store_rules.requests_name_players(before, after),
     )
     proved require kept_requested
+
+    kept_meeting = tx.keeps_rule(
+      "a request is done by a round that has its team, until that's taken back",
+      store_rules.rounds_meet_requests(before, after),
+    )
+    proved require kept_meeting
   }
 }

@@ -395,14 +395,18 @@ pub fn organizer_makes_requests(before: State, after: State, user_id: Str) -> Bo
     if not was.team.has(old_id) or after.players.has((mixer_id, old_id)) { return false }
     now = new_row else return was.team.has(new_id)
     partner = if was.team.first == old_id { was.team.second } else { was.team.first }
-    now.team.has(new_id) and now.team.has(partner)
+    now.team.has(new_id) and now.team.has(partner) and now.met_in == was.met_in
   })
 }
 
+// Drawing a round or taking one back changes a request too, as `rounds_meet_requests` says.
 pub fn requests_keep_games(before: State, after: State) -> Bool {
-  after.requests.all_changes(before.requests, (_, _, _) => {
-    after.rounds.all_changes(before.rounds, (_, _, _) => false)
-      and after.outcomes.all_changes(before.outcomes, (_, _, _) => false)
+  after.requests.all_changes(before.requests, (mixer_id, old_row, new_row) => {
+    is_by_round = old_row?.team == new_row?.team
+      and after.rounds.count_under(mixer_id) != before.rounds.count_under(mixer_id)
+    is_by_round
+      or (after.rounds.all_changes(before.rounds, (_, _, _) => false)
+        and after.outcomes.all_changes(before.outcomes, (_, _, _) => false))
   })
 }
 
@@ -415,6 +419,23 @@ pub fn requests_name_players(before: State, after: State) -> Bool {
   })
     and after.players.all_changes(before.players, ((mixer_id, id), _, new_row) => {
       new_row is not none or after.requests.get(mixer_id)?.team.has(id) != true
+    })
+}
+
+pub fn rounds_meet_requests(before: State, after: State) -> Bool {
+  after.rounds.all_changes(before.rounds, ((mixer_id, round_id), _, new_row) => {
+    was = before.requests.get(mixer_id) else return true
+    now = after.requests.get(mixer_id) else return false
+    match new_row {
+      some(drawn) if was.met_in is none and drawn.has_team(was.team) => now.met_in == round_id
+      none if was.met_in == round_id => now.met_in is none
+      else => now.met_in == was.met_in
+    }
+  })
+    and after.requests.all_changes(before.requests, (mixer_id, old_row, new_row) => {
+      round_id = new_row?.met_in else return true
+      old_row?.met_in == round_id
+        or (after.rounds.has((mixer_id, round_id)) and not before.rounds.has((mixer_id, round_id)))
     })
 }
 

@@ -527,8 +527,8 @@ test "taking over a guest changes no round or score, and leaves one player" {
 
 // ## Requests
 
-fn put_request(edit db: State, first: Str, second: Str) {
-  db.requests.put("m", TeamRequest { team: Team { first, second } })
+fn put_request(edit db: State, first: Str, second: Str, met_in: Text? = none) {
+  db.requests.put("m", TeamRequest { team: Team { first, second }, met_in })
 }
 
 fn leave(edit db: State, id: Str) {
@@ -585,4 +585,28 @@ test "a request is for players of a running mixer, and goes when either does" {
   expect broken_rule(sample, "olga", db => db.players.remove(("m", each("ann", "bo")))) == rule
   sample.put_mixer("m", Mixer { ..mixer_of("olga"), is_finished: true })
   expect broken_rule(sample, "olga", db => put_request(edit db, "ann", "cy")) == rule
+}
+
+fn draw_for_request(edit db: State, lineup: Str, met_in: Text?) {
+  db.rounds.put(("m", "r2"), round_of([lineup]))
+  put_request(edit db, "ann", "ed", met_in: met_in)
+}
+
+test "a request is done by a round that has its team, until that's taken back" {
+  var sample = after_one_round()
+  rule = "a request is done by a round that has its team, until that's taken back"
+  put_request(edit sample, "ann", "ed")
+  (together, apart) = (each("ann ed bo cy", "bo cy ed ann"), "ann cy ed bo")
+  expect broken_rule(sample, "olga", db => draw_for_request(edit db, together, "r2")) is none
+  expect broken_rule(sample, "olga", db => draw_for_request(edit db, together, none)) == rule
+  expect broken_rule(sample, "olga", db => draw_for_request(edit db, apart, none)) is none
+  expect broken_rule(sample, "olga", db => draw_for_request(edit db, apart, "r2")) == rule
+  expect broken_rule(sample, "olga", db => put_request(edit db, "ann", "ed", met_in: "r1")) == rule
+
+  draw_for_request(edit sample, together, "r2")
+  expect broken_rule(sample, "olga", db => take_back(edit db, "r2")) == rule
+  expect none == broken_rule(sample, "olga", db => {
+    take_back(edit db, "r2")
+    put_request(edit db, "ann", "ed")
+  })
 }
