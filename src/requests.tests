@@ -1,12 +1,13 @@
 // The organizer asks for two players to have a game together. Olga organizes and doesn't play.
 import tasks
-import server/scenarios { kill, start }
+import test_tabs { BrowserTab, css }
+import server/scenarios { becomes_true, kill, start, wait }
 import ./club { Club, club_of }
 import ./guests
 import ./main { play }
 import ./mixers
 import ./roster
-import ./schedule { ShownRound, Status }
+import ./schedule { ShownRound, Status, wait_for }
 import ./scores { score }
 import ./draws
 
@@ -255,5 +256,88 @@ test "of a request, a draw and a player leaving at once, the request is met, wai
       take_back(club, drawn)
       expect (club.request() is none) == does_leave
     })
+  })
+}
+
+// ## On Players
+
+fn ask_on(tab: BrowserTab, first: Str, second: Str) {
+  tab.click("Ask for a game together")
+  tab.type("Player", first)
+  tab.type("Partner", second)
+  tab.press("tab")  // This closes the list, which hangs over the buttons.
+  tab.click("Put them down")
+  wait(1s)
+}
+
+test "everyone sees the request on Players, until the round that meets it" with test_tabs {
+  play(() => {
+    club = club_of(eight)
+    (olga, cy) = (club.open("olga", "/players"), club.open("Cy", "/players"))
+    expect cy.count(css(".request")) == 0 and not cy.is_visible("Ask for a game together")
+    ask_on(olga, "Ann", "Bo")
+    expect olga.count(css("dialog")) == 0
+    wait_for(cy, "Ann and Bo are down for a game together")
+    expect olga.is_visible("Withdraw") and not cy.is_visible("Withdraw")
+
+    drawn = club.draw()
+    expect partner_of("Ann", drawn) == "Bo"
+    expect becomes_true(3s, () => cy.count(css(".request")) == 0)
+    take_back(club, drawn)
+    wait_for(cy, "Ann and Bo are down for a game together")
+  })
+}
+
+test "the organizer replaces and withdraws a request, and is told why one is refused"
+    with test_tabs {
+  play(() => {
+    club = club_of(eight[..4])
+    club.add_guest("Gus", "0042")
+    club.mark("Di", :resting)
+    club.ask("Ann", "Bo")
+    tab = club.open("olga", "/players")
+    for (second, reason) in [
+      ("Cy", "Choose two different players."),
+      ("Zed", "Choose one of the players."),
+    ] {
+      ask_on(tab, "Cy", second)
+      expect tab.is_visible(reason)
+      expect tab.has_text(css("dialog"), "This replaces the request for Ann and Bo.")
+      tab.click("Cancel")
+    }
+
+    tab.click("Ask for a game together")
+    for (field, name) in [("Player", "Gus"), ("Partner", "Di")] {
+      tab.click(field)
+      expect tab.texts(css("[role=option]")) == ["Ann", "Bo", "Cy", "Di", "Gus"]
+      tab.click(css("[role=option]", text: name))
+    }
+
+    tab.click("Put them down")
+    expect tab.texts(css(".request p")) == ["Gus and Di are down for a game together"]
+    club.olga.send(Server.mixers.set_finished(club.id, true))
+    expect becomes_true(3s, () => not tab.is_visible("Ask for a game together"))
+    tab.click("Withdraw")
+    expect tab.count(css(".request")) == 0 and club.request() is none
+  })
+}
+
+test "two players who have the same name can be asked for" with test_tabs {
+  play(() => {
+    var club = club_of([])
+    club.add_guest("Ann", "0042")
+    club.add("Ann")
+    tab = club.open("olga", "/players")
+    tab.click("Ask for a game together")
+    for (field, place) in [("Player", 2), ("Partner", 1)] {
+      tab.type(field, "an")
+      for _ in 0..place { tab.press("arrowdown") }
+      tab.press("enter")
+    }
+
+    tab.click("Put them down")
+    asked = club.olga.send(Server.requests.waiting(club.id)) else panic("there's no request")
+    expect [asked.second.id, asked.first.id]
+      == club.olga.send(Server.roster.list(club.id)).map(it => it.id)
   })
 }

@@ -96,5 +96,7 @@ export mutation remove(user: User, edit db: State, mixer_id: Text, player_id: Te
   key = access.player_to_change(db, access.viewer(db, user, mixer_id), player_id)
   db.players.remove(key)
   db.codes_given.remove(key)
-  if db.requests.get(mixer_id) is some(found) and found.team.has(player_id) { db.requests.remove(mixer_id) }
+  if db.requests.get(mixer_id) is some(found) and found.team.has(player_id) {
+    db.requests.remove(mixer_id)
+  }
 }

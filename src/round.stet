@@ -6,8 +6,8 @@ pub data Team { first: Text, second: Text }
 pub fn Team.has(self, player_id: Str) -> Bool { @first == player_id or @second == player_id }
 pub fn Team.players(self) -> List<Text> { [@first, @second] }
 
-// The organizer has asked for these two to be a team. `met_in` is the id of the round that made them
-// one, and it's kept in case that round is taken back.
+// The organizer has asked for these two to be a team. `met_in` is the id of the round that made
+// them one, and it's kept in case that round is taken back.
 pub data TeamRequest { team: Team, met_in: Text? = none } where team.first != team.second
 
 pub data Game { court: Text, home: Team, away: Team }

@@ -5,8 +5,10 @@ import router
 import extra/data_table
 import widgets/dialog
 import ../../src/mixers
+import ../../src/requests
 import ../../src/roster { Player }
 import ./attendance_switch { AttendanceSwitch }
+import ./game_together { GameTogether }
 import ./guest_forms { AddGuestCard, GuestDetails }
 import ./invite_card { InviteCard }
 import ./mixer_shell { MixerShell }
@@ -14,6 +16,7 @@ import ./mixer_shell { MixerShell }
 view PlayersScreen(id: Text) at "/mixers/{id}/players" in MixerShell {
   live mixer = await Server.mixers.one(id)
   live players = await Server.roster.list(id)
+  live request = await Server.requests.waiting(id)
   live present = @players.count(player => player.attendance is :present)
   var query = data_table.Query { page_size: 100 }
   live columns = [
@@ -36,6 +39,7 @@ view PlayersScreen(id: Text) at "/mixers/{id}/players" in MixerShell {
         <h2>"Players"</h2>
         <p>"{@present} present, {@players.size - @present} resting"</p>
       </hgroup>
+      <GameTogether mixer={@mixer} players={@players} request={@request}/>
       <data_table.Table table={@table} label="Players" empty="Nobody has joined yet." cards={false}>
         view cell(player, field) {
           match field {
