@@ -10,9 +10,11 @@ import ./guests { Refused }
 import ./main { play }
 import ./mixer { Attendance, Details }
 import ./mixers { friday }
+import ./privacy { made_up_request }
+import ./requests
 import ./schedule { Phones, ShownGame, ShownRound, Status }
 import ./scores { score }
-import ./sheet { Entry, GuestLine, Line, Sheet }
+import ./sheet { Entry, GuestLine, Line, RequestLine, Sheet }
 import ./roster
 import ./forecast
 import ./standings
@@ -49,6 +51,8 @@ table Step    | weight: F64 {
   set_pin     | 1.0
   guess_pins  | 1.0
   take_over   | 3.0
+  ask         | 5.0
+  withdraw    | 1.5
 }
 
 test "over a random evening, the server agrees with a score sheet" (seed: Int) {
@@ -82,6 +86,8 @@ data Evening {
   rng: Rng,
   answers: Set<(Step, Answer)> = Set(),
   disputes: Int = 0,
+  requests_met: Int = 0,
+  requests_put_off: Int = 0,
 }
 
 fn begin_evening(seed: Int) -> Evening {
@@ -104,6 +110,8 @@ fn Evening.has_seen_everything(self) -> Bool {
         or refusals.any(refusal => @answers.has((step, refusal)))
     )
     and @disputes > 0
+    and @requests_met > 0
+    and @requests_put_off > 0
     and @sheet.games().any(game => game.is_off_for_good)
     and @sheet.games().any(game => game.corrected_from is not none)
     and @sheet.games().any(game => game.phones.reporter is not none)
@@ -114,7 +122,7 @@ fn Evening.has_seen_everything(self) -> Bool {
 
 fn Evening.play_step(edit self) {
   step = @choose_step()
-  if step is :mark | :leave and @sheet.players.size == 0 { return }
+  if step is :mark | :leave | :ask and @sheet.players.size == 0 { return }
   if step is :set_pin | :guess_pins | :take_over and @sheet.guests.size == 0 { return }
   if step is :guess_pins | :take_back | :report | :confirm | :call_off | :reopen | :cancel
       and @sheet.rounds.is_empty() {
@@ -157,6 +165,8 @@ fn Evening.take_step(edit self, step: Step) -> Answer {
     :set_pin => @set_pin()
     :guess_pins => @guess_pins()
     :take_over => @take_over()
+    :ask => @ask()
+    :withdraw => @withdraw()
   }
 }
 
@@ -203,10 +213,21 @@ fn Evening.organize<T: Owned>(edit self, call: ExportCall<T>, is_valid: Bool = t
 fn Evening.draw(edit self) -> Answer {
   number = @sheet.rounds.size + 1
   is_valid = @sheet.present().size >= 4 and @sheet.open_courts().size > 0 and number <= 60
+  line = @club.olga.send(Server.forecast.next_round(@club.id)).line
   answer = @organize(Server.draws.draw(@club.id, number), is_valid: is_valid)
   if answer is :taken {
     drawn = @club.olga.send(Server.schedule.current(@club.id)).latest else never
     check_draw(drawn, @sheet)
+    for place in line {
+      expect place.chance != if drawn.bench.has(place.person) { :plays } else { :sits_out }
+    }
+
+    if @sheet.requested() is some(two) {
+      is_met = teams_in(drawn.games.map(entry_of)).has(two.sorted())
+      expect is_met == @sheet.has_chance(two)
+      if is_met { @requests_met += 1 } else { @requests_put_off += 1 }
+    }
+
     @sheet.add_round(
       drawn.games.map(game => Entry { ..entry_of(game), status: :in_play }),
       drawn.bench.map(it => it.name),
@@ -222,12 +243,26 @@ fn Evening.take_back(edit self) -> Answer {
   games = copy @sheet.rounds[chosen]
   is_valid = chosen == latest and games.all(game => game.status is :in_play | :called_off(none))
   answer = @organize(Server.draws.take_back(@club.id, games[0].id.round_id), is_valid: is_valid)
-  if answer is :taken {
-    _ = @sheet.rounds.pop()
-    _ = @sheet.benches.pop()
-  }
-
+  if answer is :taken { @sheet.take_back() }
   answer
+}
+
+// Now and then it's the same player twice.
+fn Evening.ask(edit self) -> Answer {
+  (first, second) = (@some_player(), @some_player())
+  call = Server.requests.ask(@club.id, @id_of(first), @id_of(second))
+  answer = @organize(call, is_valid: first != second)
+  if answer is :taken { @sheet.request = RequestLine { names: [first, second] } }
+  answer
+}
+
+fn Evening.withdraw(edit self) -> Answer {
+  shown = @club.olga.send(Server.requests.waiting(@club.id)) else made_up_request()
+  actor = @usually("olga")
+  reply = @club.person(actor).post_call(Server.requests.withdraw(@club.id, Seen.of(shown)))
+  due = @due(actor, is_theirs: actor == "olga", is_valid: @sheet.requested() is not none)
+  if due is :taken { @sheet.request = none }
+  expect_answer(reply, due)
 }
 
 // ## Scores
@@ -349,7 +384,7 @@ fn Evening.leave(edit self) -> Answer {
   actor = @usually(if @sheet.guests.has(name) { "olga" } else { @one_of([name, "olga"]) })
   reply = @club.person(actor).post_call(Server.roster.remove(@club.id, @id_of(name)))
   answer = expect_answer(reply, @due(actor, is_theirs: actor == name or actor == "olga"))
-  if answer is :taken { _ = @sheet.players.swap_remove(name) }
+  if answer is :taken { @sheet.remove_player(name) }
   answer
 }
 
@@ -537,6 +572,7 @@ fn teams_in(games: [Entry]) -> List<List<Text>> {
 
 fn Evening.check_screens(self) {
   expect @club.rounds().map(drawn => drawn.games.map(entry_of)) == @sheet.rounds
+  expect @club.request() == @sheet.requested().map(two => two.join(" & "))
 
   line = @club.olga.send(Server.forecast.next_round(@club.id)).line
   expect line.map(place => (place.person.name, place.games)).sorted()

@@ -42,7 +42,7 @@ fn pry(outsider: TestClient, club: Club, first: GameId) {
   _ = outsider.post_call(Server.account.rename(Edit.of("mal", "di")))
 }
 
-fn made_up_request() -> ShownRequest {
+pub fn made_up_request() -> ShownRequest {
   ann = Person { id: "", name: "ann", is_me: false }
   ShownRequest { first: ann, second: Person { ..ann, name: "Hal" } }
 }

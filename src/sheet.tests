@@ -52,6 +52,9 @@ pub fn Entry.confirm(edit self, confirmer: Str, phone: Text?) {
 
 pub data GuestLine { id: Text, pin: Text, wrong: Int = 0, pin_changes: Int = 0 }
 
+// It's crossed out with the number of the round that met it.
+pub data RequestLine { names: List<Text>, met_in: Int? = none }
+
 pub data Sheet {
   players: Map<Text, Attendance>,
   is_open: Map<Text, Bool>,  // by court
@@ -61,6 +64,7 @@ pub data Sheet {
   benches: List<List<Text>> = [],
   guests: Map<Text, GuestLine> = Map(),  // This has the removed ones too.
   former_names: Map<Text, Text> = Map(),
+  request: RequestLine? = none,
 }
 
 pub fn Sheet.games(self) -> List<Entry> { @rounds.flat_map(games => games) }
@@ -82,6 +86,20 @@ pub fn Sheet.add_round(edit self, drawn: List<Entry>, bench: List<Text>) {
 
   @rounds.push(drawn)
   @benches.push(bench)
+  if @requested() is some(names) and @were_just_partners(names) {
+    @request = RequestLine { names, met_in: @rounds.size }
+  }
+}
+
+pub fn Sheet.take_back(edit self) {
+  if edit @request is some(line) and line.met_in == @rounds.size { line.met_in = none }
+  _ = @rounds.pop()
+  _ = @benches.pop()
+}
+
+pub fn Sheet.remove_player(edit self, name: Str) {
+  _ = @players.swap_remove(name)
+  if @request is some(line) and line.names.has(name) { @request = none }
 }
 
 pub fn Sheet.write(edit self, entry: Entry) {
@@ -90,6 +108,36 @@ pub fn Sheet.write(edit self, entry: Entry) {
       if game.id == entry.id { game = entry }
     }
   }
+}
+
+// ## A game together
+
+pub fn Sheet.requested(self) -> List<Text>? {
+  if @request is some(line) and line.met_in is none { line.names } else { none }
+}
+
+pub fn Sheet.were_just_partners(self, names: [Text]) -> Bool {
+  @rounds.last_items(1)
+    .flat_map(games => games)
+    .any(game => [game.home, game.away].any(team => team.sorted() == names.sorted()))
+}
+
+// Whether the next round could have these two as a team, and keep the rules that must always hold.
+pub fn Sheet.has_chance(self, names: List<Text>) -> Bool {
+  present = @present()
+  if not names.all(name => present.has(name)) or @were_just_partners(names) { return false }
+  others = present.filter(name => not names.has(name)).sorted_by(name => @turns(name))
+  seats = 4 * min(@open_courts().size, present.size / 4)
+
+  // Six or more can always be given new partners.
+  if seats > 4 { return @is_fair(names + others[..seats - 2].list()) }
+  others.any(
+    a => others.any(b => a != b and not @were_just_partners([a, b]) and @is_fair(names + [a, b]))
+  )
+}
+
+fn Sheet.is_fair(self, seated: [Text]) -> Bool {
+  @present().all(out => seated.has(out) or seated.all(name => @turns(name) <= @turns(out)))
 }
 
 // ## Guests
@@ -117,6 +165,11 @@ pub fn Sheet.take_over(edit self, guest: Str, account: Str) {
   _ = @guests.swap_remove(guest)
   _ = @players.swap_remove(guest)
   @former_names[account] = guest
+  if edit @request is some(line) {
+    line.names = line.names.map(name => renamed(name, guest, account))
+  }
+
+  if @request is some(line) and line.names[0] == line.names[1] { @request = none }
   for game in @games() {
     @write(Entry {
       ..game,
