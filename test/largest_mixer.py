@@ -119,6 +119,21 @@ def dispute_every_score(people, organizer, mixer_id, table):
     assert organizer.call("standings/list", mixer_id=mixer_id) == table
 
 
+def draw_with_request(organizer, mixer_id, number):
+    # The first two in line sat out the last round, so nothing can keep them apart.
+    first, second = (place["person"] for place in organizer.call("forecast/next_round", mixer_id=mixer_id)["line"][:2])
+    organizer.call("requests/ask", mixer_id=mixer_id, first=second["id"], second=first["id"])
+    organizer.call("requests/withdraw", mixer_id=mixer_id, seen={"first": second, "second": first})
+    organizer.call("requests/ask", mixer_id=mixer_id, first=first["id"], second=second["id"])
+    start = time.monotonic()
+    organizer.call("draws/draw", mixer_id=mixer_id, number=number)
+    seconds = time.monotonic() - start
+    games = organizer.call("schedule/current", mixer_id=mixer_id)["latest"]["games"]
+    assert any(first in team and second in team for game in games for team in (game["home"], game["away"]))
+    assert organizer.call("requests/waiting", mixer_id=mixer_id) is None
+    return seconds
+
+
 def play_with_guests(organizer, accounts, details):
     mixer_id = organizer.call("mixers/host", details=details, court_count=COURTS)
     for number in range(PLAYERS):
@@ -126,14 +141,16 @@ def play_with_guests(organizer, accounts, details):
     assert "is full" in organizer.refusal("guests/add", mixer_id=mixer_id, name="Extra", pin="0000")
     pins = {row["id"]: row["name"].split()[1].zfill(4) for row in organizer.call("roster/list", mixer_id=mixer_id)}
 
+    slowest = 0
     for number in range(1, ROUNDS + 1):
-        organizer.call("draws/draw", mixer_id=mixer_id, number=number)
+        slowest = max(slowest, draw_with_request(organizer, mixer_id, number))
         for game in organizer.call("schedule/current", mixer_id=mixer_id)["latest"]["games"]:
             score = {"home": 11, "away": number % 10}
             home, away = ({"id": game["id"], "guest_id": team[0]["id"], "pin": pins[team[0]["id"]]}
                           for team in (game["home"], game["away"]))
             assert organizer.call("guests/report", **home, replacing=None, score=score) is None
             assert organizer.call("guests/confirm", **away, seen=score) is None
+    print(f"The slowest draw with a request took {slowest * 1000:.0f} ms.")
 
     def results():
         rows = organizer.call("standings/list", mixer_id=mixer_id)
