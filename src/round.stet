@@ -38,7 +38,17 @@ pub data Round { games: List<Game>, bench: List<Text> }
 pub fn Round.teams(self) -> List<Team> { @games.flat_map(game => [game.home, game.away]) }
 
 pub fn Round.has_team(self, wanted: Team) -> Bool {
-  @teams().any(team => team.has(wanted.first) and team.has(wanted.second))
+  // The draw and the store's rule both call this, so only this claim would notice a slip.
+  claim if wanted.first != wanted.second {
+    spec swapped = Team { first: wanted.second, second: wanted.first }
+    result == any game in @games {
+      [game.home, game.away].has(wanted) or [game.home, game.away].has(swapped)
+    }
+  }
+
+  @games.any(
+    game => [game.home, game.away].any(team => team.has(wanted.first) and team.has(wanted.second))
+  )
 }
 
 pub fn Round.seated(self) -> List<Text> {
