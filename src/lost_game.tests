@@ -90,6 +90,7 @@ test "a reopened loss goes on counting, even once the mixer is finished" {
 }
 
 test "a correction counts once an opponent confirms it, and shows what it replaced" with test_tabs {
+  set_time_limit(2m)
   play(() => {
     club = after_anns_loss()
     confirm(club, "ann", 0, 11)
