@@ -21,36 +21,52 @@ A PIN is all that stands for a guest, so choose one that opens nothing else.
 On Players, the organizer presses "Ask for a game together" and picks two players. They're a team in the first round that can seat both in their turn, with nobody keeping their last partner, so a request may wait through several draws. Everyone in the mixer sees it on Players until then.
 
 ## What's proved, and what's tested
-**Proved for every mutation,** and checked again as each change is saved:
-- A score is confirmed only by an opponent of its reporter, and only as it was reported.
-- Once a game has a confirmed score it always has one, and only a report and an opponent's confirmation change it. A correction remembers the score that it replaced.
-- Only a game's players report its score. Only the organizer calls a game off, reopens it or cancels a correction. Calling a game off or reopening it keeps its report.
-- No mixer becomes finished while a report waits for confirmation, in any round.
-- A game that a draw treated as called off never counts again. That's proved in three parts: a call-off records the number of draws so far, that number goes up with each draw and never down, and once it's higher the game can only go with its whole round.
-- Nobody is seated twice in a round.
-- No present player sits out while someone who has played more games is seated. A round seats only present players, and fills as many of the open courts as it can. That includes finding who is present, and counting their games from the saved rounds, as things stood when the change began. No change draws or takes back more than one of a mixer's rounds.
-- Only the organizer changes a mixer, draws a round or takes one back. Nobody edits a drawn round, takes back one that has a score (even a called-off one), or deletes a mixer that has a round.
-- People join by themselves, with the current code of a mixer that hasn't finished, unless they're a guest whom its organizer adds before it finishes. Only they or the organizer mark or remove them.
-- A report or a confirmation on someone else's account is a guest's, and records that account. The account isn't across the net from them, the guest hasn't been removed, locked or taken over, and the same change counts a right try at their PIN. That such a try had the right PIN is in the next list.
-- Only the organizer gives a guest a PIN, and each new one is counted. Only a new PIN unlocks one, and only that or a right try clears its wrong tries.
-- Taking over a guest changes no round or score. A player does it for themselves, once in a mixer, with a right try at the PIN, and only while the mixer is running and none of its rounds has them. They then play under the guest's id alone, so they can't be in a round twice.
-- Only the organizer makes or withdraws a request for a game together, and doing so changes no round or score. Anyone else changes one only by being in it, and leaving or taking over a guest.
-- A request is made only in a running mixer, for two different current players, and goes when either does. A draw marks it done just when that round has the two as a team, and taking that round back makes it wait again, if it hasn't been replaced or dropped. The rules on seats above hold with a request too.
-- While a mixer is finished, its rounds, scores and minimum don't change.
-- Nobody hosts another mixer once they have 2,000.
+Here a player is an account or a guest. Someone with two accounts, or who plays as a guest too, is two players, and whoever types a guest's PIN counts as that guest. The section on PINs above says what that allows.
 
-**Proved of today's queries and mutations,** so a new one needs claims of its own:
-- The organizer's draw of the next round is taken whenever the mixer is running, four players are present, a court is open and there are fewer than 60 rounds. If a running mixer's next round can't be drawn, the forecast gives nobody a chance of a seat.
-- A report or a confirmation changes only its own game's score. While the mixer is running and the game is unsettled or open for correction, any of its players who is still in the mixer can report a score that isn't a tie, and either opponent can confirm it. Neither is taken over a different score that they haven't seen. A report confirms an earlier one only if it's the same score, from an opponent. Otherwise it replaces it.
-- A guest's report or confirmation is taken just when an account's would be, if the PIN has the hash of their current one and isn't locked, and the phone is the organizer's or a player's who isn't across the net. Otherwise the game stays as it was. On an opponent's phone the call fails whatever the PIN, and so saves no try.
-- A takeover that's allowed is taken just when the PIN is right and isn't locked, and no PIN works for that guest afterward. There and in scoring, a wrong PIN adds one to the count, a right one clears it, and five lock it. After the organizer's "New PIN", only a PIN with the new one's hash works.
-- The organizer's request for any two different current players is taken while the mixer is running, and is then the one that waits. Making or withdrawing one changes nothing but that mixer's request.
-- Calling off, reopening or cancelling a correction changes no other game. The organizer can finish whenever no report is waiting.
+**Proved of every change to the data,** and checked again as it's saved:
+- Scores
+  - Only a game's players report its score. It's confirmed only by an opponent of the reporter, and only as it was reported.
+  - Once a game has a confirmed score it always has one, and only a new report and an opponent's confirmation change it. A correction remembers the score that it replaced.
+  - Only the organizer calls a game off, reopens it or cancels a correction. Calling a game off or reopening it keeps its report.
+  - A game that's called off never counts again once there's been another draw, even if that draw is taken back.
+  - A mixer can't be finished while a report waits for confirmation, in any round. While it's finished, its rounds, scores and minimum don't change.
+- Rounds
+  - No player is seated twice in a round. A round seats only present players, and fills as many of the open courts as it can.
+  - No present player sits out while someone who has played more games is seated. For this, a game counts once it's drawn, with or without a score, unless it's called off. The proof covers finding who is present and counting their games.
+  - Only the organizer draws a round or takes one back, and only one at a time. Nobody edits a drawn round, or takes back one that has a score, even in a game that was called off.
+- Mixers and joining
+  - Only the organizer changes a mixer's details, courts or code, or finishes, reopens or deletes it. Nobody deletes a mixer that has a round, or hosts more once they have 2,000.
+  - People join by themselves, with the current code, and only the organizer adds a guest. Neither happens in a finished mixer. That two different codes never pass for the same one is only tested.
+  - Only a player or the organizer marks that player present or resting, or removes them.
+- Guests
+  - Only a guest scores on someone else's account, and the game records whose it was. It's never an opponent's, and the guest can't have been removed, locked or taken over.
+  - Only the organizer gives a guest a PIN, and each new one is counted. Only a new PIN unlocks one, and only that or a right try clears its wrong tries.
+  - A player takes over a guest only for themselves, once in a mixer, while it's running and none of its rounds has them. That changes no round or score, and the two are one player from then on.
+  - Scoring as a guest and taking one over each need a try at the PIN that's counted as right. The next list says when one is.
+- A game together
+  - Only the organizer makes or withdraws a request, and doing so changes no round or score. Anyone else affects one only if they're in it, by leaving or by taking over a guest.
+  - A request is made only in a running mixer, for two different current players, and is dropped when either goes.
+  - A request is done just when a new round has the two as a team. Taking that round back makes it wait again, unless it has been replaced or dropped.
+  - The rules on rounds above hold with a request too. That the draw ever meets one is only tested.
+
+**Proved of the calls that the server has today,** so a new call needs claims of its own:
+- The organizer can draw the next round whenever the mixer is running, four players are present, a court is open and there are fewer than 60 rounds. A draw that left anyone with their last partner would still be refused as it's saved, and it's only tested that none does.
+- If a running mixer's next round can't be drawn, the line for it gives nobody a chance of a seat.
+- While a mixer is running and a game is unsettled or open for correction, any of its players who is still in the mixer can report a score that isn't a tie, and an opponent who is still in it can confirm that. Both are refused if a different score has come in that they haven't seen. Reporting the same score as an opponent confirms it, and any other report replaces the one that's waiting.
+- A guest can report or confirm just when an account could, if their PIN is right and isn't locked, and the phone is the organizer's or a player's who isn't across the net. Otherwise the game stays as it was. An opponent's phone is refused whatever the PIN, and that's no try.
+- A takeover that's allowed succeeds just when the PIN is right and isn't locked, and no PIN works for that guest afterward.
+- In scoring and in taking over, a wrong PIN adds one to the count, a right one clears it, and five in a row lock it. After the organizer's "New PIN", only the new one is right. PINs are compared by their hashes, and it's only tested that no two PINs share one.
+- While a mixer is running, the organizer can ask for any two different current players, and that becomes the request that waits. Making or withdrawing one changes nothing else.
+- Reporting, confirming, calling off, reopening or cancelling a correction changes no other game's score. The organizer is never refused a finish unless a report is waiting.
 - The table has one line for each player, and for each leaver who has a confirmed game. Each line's games, wins and points are those of that player's confirmed games, with the old score for one that's under correction.
 - Places go by average margin, then by share of wins, and then by number of games, and the table is in their order. The title goes to just those who have the minimum and aren't behind anyone else who has it, so there's a winner as soon as anyone qualifies.
 - Someone who is neither a mixer's organizer nor one of its players gets the same refusal from each call that takes its id, whatever is in it and whether or not it exists. It isn't in their list of mixers either. Those calls are listed by hand in src/privacy.stet.
 
-**Where the proofs stop.** They trust Stet's store, that sign-in finds the right user, and that no guest is given an account's id. They end at what an export returns, and say nothing of a call that panics or of how long one takes. They don't stop an organizer from changing the minimum, from choosing someone's partners by request, or from calling off a loss that isn't confirmed yet, though its report then stays on show. The first list is about changes, so it doesn't cover rows that an earlier release saved.
+**Where the proofs stop.**
+- They end at the server's answer, so they don't cover what the page shows. They say nothing of a call that panics, or of how long one takes.
+- They don't make anyone play fair. A losing side can refuse to confirm, and its loss then doesn't count. An organizer can change the minimum, choose someone's partners by request, or call off a loss that isn't confirmed yet, though its report stays on show.
+- They trust Stet's store, that sign-in finds the right user, and that no guest is given an account's id.
+- The first list is about changes, so it doesn't cover what an earlier release saved.
 
 **Checked as each change is saved, and tested:** nobody has the same partner in two rounds running, a new round comes after all the others, and only the latest is taken back.
 
@@ -60,7 +76,7 @@ On Players, the organizer presses "Ask for a game together" and picks two player
 - That a withdrawal is taken, and only for the request that was seen, that calling off the game or someone else's leaving doesn't change a request, and the names that it shows.
 - That outsiders learn nothing by any other export, and that a code shows only the invitation. One test plays a mixer in two ways, and compares all that a stranger, a removed player, the admin and a visitor are sent. It varies the players, courts, rounds, scores and request, but not the details or the code.
 - That no PIN is shown or sent back. One test gives a guest either of two PINs, and compares all that the organizer and the players are sent, including an opponent's refusal for the right one. Another checks that a guest's 10,000 possible PINs all have different hashes.
-- Adding a guest and bringing one back, the rule on their names, the limit of 120, and the names, phones and marks that are shown. That a takeover leaves the places as they were, and gives the player the account's name and status. The random evenings below have guests and requests too.
+- Adding a guest or bringing one back with the PIN that they typed, the rule on their names, the limit of 120, and the names, phones and marks that are shown. That a takeover leaves the places as they were, and gives the player the account's name and status. The random evenings below have guests and requests too.
 - That a good code lets someone in, that guessing codes is limited, and that marking, leaving and the organizer's other changes are taken and do what was asked. Random evenings mix these with scoring, and compare each answer, the schedule and the table with a score sheet.
 - The table's marks for scores to confirm, and which of an earlier release's called-off games are final.
 - The courts, teams, scores and corrections that the schedule shows, and that someone's own mixers are all in their list.
