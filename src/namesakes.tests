@@ -1,0 +1,80 @@
+// The organizer types the name of a guest who has been removed, and it may be someone else's too.
+import calls { Edit, Seen }
+import test_tabs { BrowserTab, css }
+import server/scenarios { wait }
+import ./club { Club, club_of }
+import ./guest { Pin }
+import ./main { play }
+import ./mixer { Details }
+import ./mixers { friday }
+import ./roster
+import ./scores { score }
+import ./standings
+
+with scenarios
+
+const is_it_sam = "Is this the Sam who has 2 confirmed games?"
+
+// Draws a round, and settles its game with this guest's points first.
+fn play_round(club: Club, name: Str, ours: Int, theirs: Int) {
+  game = copy club.draw().games[0]
+  (final, team, rivals) = if game.home.any(it => it.name == name) {
+    (score(ours, theirs), game.home, game.away)
+  } else {
+    (score(theirs, ours), game.away, game.home)
+  }
+
+  partner = team.first_where(it => it.name != name) else never
+  club.person(partner.name).send(Server.scores.report(game.id, none, final))
+  club.person(rivals[0].name).send(Server.scores.confirm(game.id, Seen.of(final)))
+}
+
+// The title takes three games. Sam wins two by 11–2, and is removed.
+fn after_sam_has_gone() -> Club {
+  club = club_of(["Ann", "Bo", "Cy"], courts: 1)
+  change = Edit.of(friday(), Details { ..friday(), minimum_games: 3 })
+  _ = club.olga.send(Server.mixers.update(club.id, change))
+  club.add_guest("Sam", "0042")
+  for _ in 0..2 { play_round(club, "Sam", 11, 2) }
+  club.olga.send(Server.roster.remove(club.id, club.player("Sam").id))
+  club
+}
+
+fn add_on(tab: BrowserTab, name: Str, pin: Pin) {
+  tab.type("Guest's name", name)
+  tab.type("Their four-digit PIN", pin)
+  tab.click("Add guest")
+}
+
+fn table_lines(club: Club) -> List<Text> {
+  club.olga.send(Server.standings.list(club.id)).map(row => {
+    title = if row.holds_title { ", title" } else { "" }
+    "{row.name} {(row.average else 0.0).to_fixed(2)} from {row.games}{title}"
+  })
+}
+
+test "a second Sam is asked for another name, and gets none of the first one's games"
+    with test_tabs {
+  play(() => {
+    club = after_sam_has_gone()
+    tab = club.open("olga", "/players")
+    add_on(tab, " sam ", "0042")
+    expect club.olga.send(Server.roster.list(club.id)).size == 3
+    expect tab.has_text(css("dialog"), is_it_sam)
+    tab.click("No, someone else")
+    expect tab.is_visible("Enter a name that tells the two apart, such as by adding an initial.")
+    expect tab.texts(css(".player-name")) == ["Ann", "Bo", "Cy"]
+
+    wait(1s)
+    add_on(tab, "Sam B", "0042")
+    expect tab.texts(css(".player-name")) == ["Ann", "Bo", "Cy", "Sam B"]
+    play_round(club, "Sam B", 9, 11)
+    expect table_lines(club) == [
+      "Sam 9.00 from 2",
+      "Bo 0.67 from 3, title",
+      "Cy 0.67 from 3, title",
+      "Sam B -2.00 from 1",
+      "Ann -6.67 from 3",
+    ]
+  })
+}
