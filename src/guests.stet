@@ -21,6 +21,9 @@ export mutation add(
   name: UserName,
   pin: Pin,
 ) {
+  // Games go by a player's id, so whoever is added has none of an earlier guest's.
+  claim every key, _ in old db.guests.contents() { db.players.row(key) == old db.players.row(key) }
+
   viewer = access.organizer(db, user, mixer_id).while_running()
   name_key = unicode.name_key(name)
   if access.players(db, viewer)
