@@ -154,6 +154,15 @@ pub fn current_guest(db: State, viewer: Viewer, guest_id: Str) -> Guest {
     else fail calls.not_found("That guest isn't in this mixer any more.")
 }
 
+pub fn removed_guest(db: State, viewer: Viewer, guest_id: Str) -> Guest {
+  key: (Text, Text) = (viewer.mixer_id, guest_id)
+  if db.guests.get(key) is some(found) and found.taken_over_by is none and not db.players.has(key) {
+    return found
+  }
+
+  fail calls.not_found("That guest has already been brought back.")
+}
+
 pub fn Viewer.faces(self, played: Game, player_id: Str) -> Bool {
   played.opposes(player_id, @player_id)
 }

@@ -122,6 +122,13 @@ fn played_mixer(name: Str, organizer: TestClient) -> Club {
   club.ask("ann-{name}", "bo-{name}")
   club.withdraw()
   club.ask("ann-{name}", "bo-{name}")
+  for first_name in ["ida", "jo"] {
+    club.add_guest("{first_name}-{name}", "0042")
+    organizer.send(Server.roster.remove(id, club.player("{first_name}-{name}").id))
+  }
+
+  club.bring_back("ida-{name}", "0042")
+  _ = organizer.send(Server.guests.removed(id, "jo-{name}"))
   organizer.send(Server.draws.take_back(id, club.draw().id))
   club
 }

@@ -35,6 +35,11 @@ pub fn Club.add(edit self, name: Str) {
 
 pub fn Club.add_guest(self, name: Str, pin: Pin) { @olga.send(Server.guests.add(@id, name, pin)) }
 
+pub fn Club.bring_back(self, name: Str, pin: Pin) {
+  removed = @olga.send(Server.guests.removed(@id, name))
+  @olga.send(Server.guests.bring_back(@id, removed.id, pin))
+}
+
 // Returns the current player who has that name, whether or not they're a guest.
 pub fn Club.player(self, name: Str) -> Player {
   @olga.send(Server.roster.list(@id)).first_where(it => it.name == name)

@@ -6,7 +6,7 @@ import server/scenarios { Reply, TestClient, kill, start }
 import ./account { joined }
 import ./club { Club, club_of }
 import ./guest { Pin }
-import ./guests { Refused }
+import ./guests { Refused, RemovedGuest }
 import ./main { play }
 import ./mixer { Attendance, Details }
 import ./mixers { friday }
@@ -48,6 +48,7 @@ table Step    | weight: F64 {
   finish      | 3.0
   restart     | 0.5
   add_guest   | 4.0
+  bring_back  | 3.0
   set_pin     | 1.0
   guess_pins  | 1.0
   take_over   | 3.0
@@ -123,7 +124,10 @@ fn Evening.has_seen_everything(self) -> Bool {
 fn Evening.play_step(edit self) {
   step = @choose_step()
   if step is :mark | :leave | :ask and @sheet.players.size == 0 { return }
-  if step is :set_pin | :guess_pins | :take_over and @sheet.guests.size == 0 { return }
+  if step is :bring_back | :set_pin | :guess_pins | :take_over and @sheet.guests.size == 0 {
+    return
+  }
+
   if step is :guess_pins | :take_back | :report | :confirm | :call_off | :reopen | :cancel
       and @sheet.rounds.is_empty() {
     return
@@ -162,6 +166,7 @@ fn Evening.take_step(edit self, step: Step) -> Answer {
     :reopen => @reopen()
     :cancel => @cancel_correction(@some_game())
     :add_guest => @add_guest()
+    :bring_back => @bring_back()
     :set_pin => @set_pin()
     :guess_pins => @guess_pins()
     :take_over => @take_over()
@@ -441,16 +446,37 @@ fn Evening.score_as_guest(
 
 fn Evening.add_guest(edit self) -> Answer {
   (name, pin) = (@one_of(walk_ins), @some_pin())
-  answer = @organize(Server.guests.add(@club.id, name, pin), is_valid: not @sheet.players.has(name))
-  if answer is not :taken { return answer }
-  @sheet.players[name] = :present
-  if @sheet.guests.has(name) {
-    @sheet.renew_pin(name, pin)
-  } else {
+  answer = @organize(Server.guests.add(@club.id, name, pin), is_valid: not @sheet.guests.has(name))
+  if answer is :taken {
+    @sheet.players[name] = :present
     @sheet.guests[name] = GuestLine { id: @club.player(name).id, pin }
   }
 
   answer
+}
+
+// Olga is told whom she'd be bringing back, and says that it's the same person.
+fn Evening.bring_back(edit self) -> Answer {
+  gone = @sheet.guests.keys().filter(name => not @sheet.players.has(name))
+  (name, pin) = (@one_of(if gone.is_empty() { @sheet.guests.keys() } else { gone }), @some_pin())
+  games = @sheet.games().count(game => game.has(name) and game.counted_score() is not none)
+  look_up = Server.guests.removed(@club.id, " {name.upper_ascii()}")
+  if gone.has(name) {
+    expect @club.olga.send(look_up) == RemovedGuest { id: @id_of(name), name, games }
+  } else {
+    expect @club.olga.send(look_up) fails e and e.kind is :not_found
+  }
+
+  actor = @usually("olga")
+  var due = @due(actor, is_theirs: actor == "olga", is_valid: not @sheet.is_finished)
+  if due is :taken and not gone.has(name) { due = :not_found }
+  reply = @club.person(actor).post_call(Server.guests.bring_back(@club.id, @id_of(name), pin))
+  if due is :taken {
+    @sheet.players[name] = :present
+    @sheet.renew_pin(name, pin)
+  }
+
+  expect_answer(reply, due)
 }
 
 fn Evening.set_pin(edit self) -> Answer {

@@ -3,8 +3,10 @@ import calls { Seen }
 import unicode
 import server/backend { Tx, User }
 import server/private_rows { Private }
-import ./access
+import ../share/refusals
+import ./access { Viewer }
 import ./guest { Guest, Pin, wrong_tries_to_lock }
+import ./ranking
 import ./requests
 import ./roster
 import ./round { Game, GameId }
@@ -12,7 +14,7 @@ import ./scores
 import ./scoring { Score }
 import ./state { State, UserName }
 
-// A removed guest's name brings that guest back, with the new PIN.
+// A name can't say who someone is, so a removed guest's is refused. They return by `bring_back`.
 export mutation add(
   user: User,
   edit db: State,
@@ -24,33 +26,61 @@ export mutation add(
   // Games go by a player's id, so whoever is added has none of an earlier guest's.
   claim every key, _ in old db.guests.contents() { db.players.row(key) == old db.players.row(key) }
 
+  check_has_place(db, access.organizer(db, user, mixer_id).while_running(), name)
+  if guest_named(db, mixer_id, name) is not none {
+    message = "A removed guest has that name. Enter one that tells the two apart."
+    fail calls.invalid(message, field: "name").with_code(refusals.removed_guests_name)
+  }
+
+  id = tx.new_id()
+  if db.guests.has((mixer_id, id)) { panic("an id is never given twice") }
+  put_guest(edit db, mixer_id, id, Guest { name: unicode.trim(name) }, pin)
+  db.players.put((mixer_id, id), :present)
+}
+
+// `games` counts their confirmed ones.
+pub data RemovedGuest { id: Text, name: Text, games: Int }
+
+export query removed(user: User, db: State, mixer_id: Text, name: UserName) -> RemovedGuest {
+  viewer = access.organizer(db, user, mixer_id)
+  id = guest_named(db, mixer_id, name) else fail calls.not_found("No guest has that name any more.")
+  found = access.removed_guest(db, viewer, id)
+  tally = ranking.tallies([id], access.rounds(db, viewer)).first_where(it => it.player_id == id)
+    else panic("each player who is asked for has a tally")
+  RemovedGuest { id, name: found.name, games: tally.games }
+}
+
+// The organizer has said that this is the same person. They get their games, and the new PIN.
+export mutation bring_back(user: User, edit db: State, mixer_id: Text, guest_id: Text, pin: Pin) {
+  claim if succeeds {
+    db.mixer_row(mixer_id)?.organizer_id == user.id
+      and db.is_guest(mixer_id, guest_id)
+      and db.is_present(mixer_id, guest_id)
+      and has_only_pin(db, mixer_id, guest_id, pin)
+  }
+
+  claim db.players.differs_only_at(old db.players, (mixer_id, guest_id))
+
   viewer = access.organizer(db, user, mixer_id).while_running()
+  found = access.removed_guest(db, viewer, guest_id)
+  check_has_place(db, viewer, found.name)
+  put_guest(edit db, mixer_id, guest_id, found.with_new_pin(), pin)
+  db.players.put((mixer_id, guest_id), :present)
+}
+
+fn check_has_place(db: State, viewer: Viewer, name: Str) {
   name_key = unicode.name_key(name)
   if access.players(db, viewer)
-      .any((id, _) => unicode.name_key(db.player_name(mixer_id, id)) == name_key) {
+      .any((id, _) => unicode.name_key(db.player_name(viewer.mixer_id, id)) == name_key) {
     fail calls.invalid("There's already a player with that name.", field: "name")
   }
 
-  roster.check_has_room(db, mixer_id)
-  if guest_named(db, mixer_id, name_key) is some((id, removed)) {
-    put_guest(edit db, mixer_id, id, removed.with_new_pin(), pin)
-    db.players.put((mixer_id, id), :present)
-  } else {
-    id = tx.new_id()
-    if db.guests.has((mixer_id, id)) { panic("an id is never given twice") }
-    put_guest(edit db, mixer_id, id, Guest { name: unicode.trim(name) }, pin)
-    db.players.put((mixer_id, id), :present)
-  }
+  roster.check_has_room(db, viewer.mixer_id)
 }
 
 // This unlocks the PIN. It's taken even if it's the old one, since a refusal would give that away.
 export mutation set_pin(user: User, edit db: State, mixer_id: Text, guest_id: Text, pin: Pin) {
-  claim if succeeds {
-    every typed: Pin {
-      opens(db, mixer_id, guest_id, typed)
-        == (guest.hash(guest_id, typed) == guest.hash(guest_id, pin))
-    }
-  }
+  claim if succeeds { has_only_pin(db, mixer_id, guest_id, pin) }
 
   found = access.current_guest(db, access.organizer(db, user, mixer_id), guest_id)
   put_guest(edit db, mixer_id, guest_id, found.with_new_pin(), pin)
@@ -61,15 +91,12 @@ fn put_guest(edit db: State, mixer_id: Str, guest_id: Str, take row: Guest, pin:
   db.pins.put((mixer_id, guest_id), Private(guest_id, guest.hash(guest_id, pin)))
 }
 
-fn guest_named(db: State, mixer_id: Str, name_key: Str) -> (Text, Guest)? {
-  claim if result is some((id, found)) {
-    db.guests.row((mixer_id, id)) == found and found.taken_over_by is none
-  }
-
+fn guest_named(db: State, mixer_id: Str, name: Str) -> Text? {
+  name_key = unicode.name_key(name)
   for row in db.guests.all().under(mixer_id) {
     found = row.value()
     if found.taken_over_by is none and unicode.name_key(found.name) == name_key {
-      return (row.key().1, found)
+      return row.key().1
     }
   }
 
@@ -230,6 +257,13 @@ spec fn opens(db: State, mixer_id: Str, guest_id: Str, pin: Pin) -> Bool {
   db.guests.row((mixer_id, guest_id)) is some(found)
     and found.wrong_in_a_row < 5
     and db.pins.row((mixer_id, guest_id)) == Private(guest_id, guest.hash(guest_id, pin))
+}
+
+spec fn has_only_pin(db: State, mixer_id: Str, guest_id: Str, pin: Pin) -> Bool {
+  every typed: Pin {
+    opens(db, mixer_id, guest_id, typed)
+      == (guest.hash(guest_id, typed) == guest.hash(guest_id, pin))
+  }
 }
 
 // The game with that id, if this guest is in it and the user may lend them a phone for it. That

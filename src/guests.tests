@@ -91,11 +91,15 @@ test "only the organizer looks after guests, and an account may share a guest's 
       Server.roster.mark(club.id, gus, :resting),
       Server.guests.set_pin(club.id, gus, "5555"),
       Server.roster.remove(club.id, gus),
+      Server.guests.bring_back(club.id, gus, "5555"),
+      Server.roster.remove(club.id, gus),
     ] {
       expect club.person("Ann").send(call) fails e and e.kind is :forbidden
       club.olga.send(call)
     }
 
+    expect club.person("Ann").send(Server.guests.removed(club.id, "Gus")) fails e
+      and e.kind is :forbidden
     for id in [gus, club.id_of("Ann")] {
       expect club.olga.send(Server.guests.set_pin(club.id, id, "5555")) fails e
         and e.kind is :not_found
@@ -121,17 +125,19 @@ test "guests count toward the 120, even when they're added all at once" {
   })
 }
 
-test "a removed guest's name brings them back, but only in their own mixer" {
+test "a removed guest can be brought back, but only in their own mixer" {
   play(() => {
     club = club_with_guests()
     hal = club.player("Hal").id
     club.olga.send(Server.roster.mark(club.id, hal, :resting))
     club.olga.send(Server.roster.remove(club.id, hal))
     other = Club { ..club, id: club.olga.send(Server.mixers.host(mixers.friday(), 1)) }
+    expect club.olga.send(Server.guests.bring_back(other.id, hal, "2468")) fails e
+      and e.kind is :not_found
     other.add_guest("Hal", "7391")
     expect other.player("Hal").id != hal
 
-    club.add_guest("hal", "2468")
+    club.bring_back("hal", "2468")
     expect club.player("Hal").id == hal and club.player("Hal").attendance is :present
     expect club.player("Hal").pin_changes == 1
     club.olga.send(Server.mixers.delete(club.id))

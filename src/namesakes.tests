@@ -1,9 +1,12 @@
 // The organizer types the name of a guest who has been removed, and it may be someone else's too.
 import calls { Edit, Seen }
+import tasks
 import test_tabs { BrowserTab, css }
 import server/scenarios { wait }
 import ./club { Club, club_of }
 import ./guest { Pin }
+import ./guest_scores { report_as }
+import ./guests
 import ./main { play }
 import ./mixer { Details }
 import ./mixers { friday }
@@ -62,7 +65,7 @@ test "a second Sam is asked for another name, and gets none of the first one's g
     expect club.olga.send(Server.roster.list(club.id)).size == 3
     expect tab.has_text(css("dialog"), is_it_sam)
     tab.click("No, someone else")
-    expect tab.is_visible("Enter a name that tells the two apart, such as by adding an initial.")
+    expect tab.is_visible("A removed guest has that name. Enter one that tells the two apart.")
     expect tab.texts(css(".player-name")) == ["Ann", "Bo", "Cy"]
 
     wait(1s)
@@ -76,5 +79,64 @@ test "a second Sam is asked for another name, and gets none of the first one's g
       "Sam B -2.00 from 1",
       "Ann -6.67 from 3",
     ]
+  })
+}
+
+test "the same Sam comes back with his games and the new PIN, whatever the network does"
+    with test_tabs {
+  play(() => {
+    club = after_sam_has_gone()
+    tab = club.open("olga", "/players")
+    add_on(tab, " sam ", "7391")
+    expect tab.has_text(css("dialog"), is_it_sam)
+    tab.set_network(each(:ok, :lost_request(1), :lost_reply(1), :repeat(5s)))
+    tab.click("Yes, same person")
+    wait(45s)
+    expect tab.texts(css(".player-name")) == ["Ann", "Bo", "Cy", "Sam"]
+    expect tab.is_visible("4 present, 0 resting") and tab.is_visible("PIN changed")
+    expect tab.value("Guest's name") == "" and tab.value("Their four-digit PIN") == ""
+    expect table_lines(club)[0] == "Sam 9.00 from 2"
+
+    _ = club.draw()
+    expect report_as(club, "Sam", "olga", "0042", score(11, 9)).contains("is wrong")
+    expect report_as(club, "Sam", "olga", "7391", score(11, 9)) == "taken"
+  })
+}
+
+test "a key that's pressed as the question appears doesn't say yes" with test_tabs {
+  play(() => {
+    club = after_sam_has_gone()
+    tab = club.open("olga", "/players")
+    add_on(tab, "Sam", "7391")
+    wait(1s)
+    tab.press(each("enter", "escape"))
+    expect tab.count(css("dialog")) == 0 and tab.texts(css(".player-name")) == ["Ann", "Bo", "Cy"]
+  })
+}
+
+test "nobody comes back under a name that an account has taken, before the question or during it"
+    with test_tabs {
+  play(() => {
+    var club = after_sam_has_gone()
+    (tab, is_during) = (club.open("olga", "/players"), each(false, true))
+    if is_during { add_on(tab, "Sam", "7391") }
+    club.add("SAM")
+    wait(2s)
+    if is_during { tab.click("Yes, same person") } else { add_on(tab, "Sam", "7391") }
+    expect tab.is_visible("There's already a player with that name.")
+    expect tab.texts(css(".player-name")) == ["Ann", "Bo", "Cy", "SAM"]
+  })
+}
+
+test "of two answers at once, one brings the guest back and the other changes nothing" {
+  play(() => {
+    club = club_of([])
+    club.add_guest("Sam", "0042")
+    sam = club.player("Sam").id
+    club.olga.send(Server.roster.remove(club.id, sam))
+    replies =
+      tasks.map_index(2, _ => club.olga.post_call(Server.guests.bring_back(club.id, sam, "7391")))
+    expect replies.count(reply => reply.contains("already been brought back")) == 1
+    expect club.player("Sam").pin_changes == 1
   })
 }

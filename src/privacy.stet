@@ -36,6 +36,8 @@ pub type Call =
   | mark(player_id: Text, attendance: Attendance)
   | remove_player(Text)
   | add_guest(name: UserName, pin: Pin)
+  | removed_guest(UserName)
+  | bring_back(guest_id: Text, pin: Pin)
   | set_pin(guest_id: Text, pin: Pin)
   | take_over(guest_id: Text, pin: Pin)
   | request
@@ -93,6 +95,8 @@ fn make_call(edit db: State, edit tx: Tx, user: User, id: GameId, call: Call) {
     :mark(player_id, attendance) => roster.mark(user, edit db, mixer_id, player_id, attendance)
     :remove_player(player_id) => roster.remove(user, edit db, mixer_id, player_id)
     :add_guest(name, pin) => guests.add(user, edit db, edit tx, mixer_id, name, pin)
+    :removed_guest(name) => _ = guests.removed(user, db, mixer_id, name)
+    :bring_back(guest_id, pin) => guests.bring_back(user, edit db, mixer_id, guest_id, pin)
     :set_pin(guest_id, pin) => guests.set_pin(user, edit db, mixer_id, guest_id, pin)
     :take_over(guest_id, pin) => _ = guests.take_over(user, edit db, mixer_id, guest_id, pin)
     :request => _ = requests.waiting(user, db, mixer_id)

@@ -52,6 +52,7 @@ pub fn try_guest_calls(caller: TestClient, game: GameId, guest_id: Str, pin: Pin
   _ = caller.post_call(Server.guests.confirm(game, guest_id, Seen.of(score(11, 7)), pin))
   _ = caller.post_call(Server.guests.take_over(game.mixer_id, guest_id, pin))
   _ = caller.post_call(Server.guests.add(game.mixer_id, "Hal", pin))
+  _ = caller.post_call(Server.guests.bring_back(game.mixer_id, guest_id, pin))
   _ = caller.post_call(Server.guests.set_pin(game.mixer_id, guest_id, pin))
 }
 

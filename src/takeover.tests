@@ -83,7 +83,7 @@ test "a report stays with its side through a takeover, and a removed guest comes
 
     club.olga.send(Server.roster.remove(club.id, hal))
     expect confirm_as(club, "Hal", "Bo", "7391", final) == no_such_guest
-    club.add_guest("hal", "2468")
+    club.bring_back("hal", "2468")
     expect confirm_as(club, "Hal", "Bo", "7391", final).contains("is wrong")
     expect confirm_as(club, "Hal", "Bo", "2468", final) == "taken"
     expect averages(club) == ["Gustavo 5/1", "Ann 5/1", "Hal -5/1", "Bo -5/1"]

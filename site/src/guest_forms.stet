@@ -1,8 +1,10 @@
 // The forms on Players in which a guest types a PIN.
 import calls { CallError }
 import widgets/dialog
+import ../../share/refusals
+import ../../src/account { UserName }
 import ../../src/guest { Pin }
-import ../../src/guests { Refused }
+import ../../src/guests { Refused, RemovedGuest }
 import ../../src/roster { Player }
 import ./layout { Field }
 
@@ -31,11 +33,20 @@ pub fn send_pin(call: fn() -> Refused? fails CallError) {
 }
 
 pub view AddGuestCard(mixer_id: Text) {
+  fn add(name: UserName, pin: Pin) {
+    await Server.guests.add(mixer_id, name, pin) catch refusal {
+      if refusal.code != refusals.removed_guests_name { fail refusal }
+      removed = await Server.guests.removed(mixer_id, name)
+      if not await is_same_person(removed) { fail refusal }
+      await Server.guests.bring_back(mixer_id, removed.id, pin)
+    }
+  }
+
   <form
     class="card"
     data-never-store=""
     on.submit={
-      await Server.guests.add(mixer_id, form)
+      await add(form)
       form.reset()
       Window.focus("guest-name")
     }
@@ -48,6 +59,16 @@ pub view AddGuestCard(mixer_id: Text) {
     <PinField label="Their four-digit PIN"/>
     <button class="primary">"Add guest"</button>
   </form>
+}
+
+fn is_same_person(removed: RemovedGuest) -> Bool {
+  games = removed.games.with_noun("confirmed game", "confirmed games")
+  await dialog.confirm(
+    "Is this the {removed.name} who has {games}?",
+    detail: "A guest of that name was removed. If it's the same person, they come back with their games and this PIN.",
+    accept: "Yes, same person",
+    decline: "No, someone else",
+  )
 }
 
 // This goes under a guest's name.
