@@ -1,0 +1,72 @@
+// Gus has been playing as a guest, and joins with an account as Gustavo. He has to stay one player.
+import test_tabs { BrowserTab, css }
+import server/scenarios
+import ./account { joined }
+import ./club { Club, club_of }
+import ./draws
+import ./main { play }
+import ./schedule { ShownRound, wait_for }
+
+with scenarios
+
+const as_guest = "I've been playing as a guest"
+const hint = "Press “This is me” by your name, and type your PIN, to keep your games."
+const too_late = "You've been in one of this mixer's rounds, so you can't take over a guest."
+
+// Seven accounts and Gus fill two courts, and Gustavo has an account.
+fn eight_and_gustavo() -> Club {
+  var club = club_of(["Ann", "Bo", "Cy", "Di", "Ed", "Flo", "Hal"])
+  club.add_guest("Gus", "0042")
+  club.players["Gustavo"] = joined("Gustavo")
+  club
+}
+
+fn join_by(club: Club, choice: Str) -> BrowserTab {
+  tab = club.person("Gustavo").open_tab("/join/{club.code}")
+  tab.click(choice)
+  tab
+}
+
+fn take_over_gus(tab: BrowserTab) {
+  tab.click("This is me, Gus")
+  tab.type("Your PIN", "0042")
+  tab.click("Take over")
+  expect tab.is_visible("was Gus")
+}
+
+fn seated(drawn: ShownRound) -> List<Text> {
+  drawn.games.flat_map(game => game.home + game.away).map(it => it.name)
+}
+
+test "someone who has been playing as a guest is seated once, even if a draw comes first"
+    with test_tabs {
+  play(() => {
+    club = eight_and_gustavo()
+    tab = join_by(club, as_guest)
+    expect tab.is_visible("8 present, 1 resting") and tab.is_visible(hint)
+    expect club.attendance_of("Gustavo") is some(:resting)
+
+    first = club.draw()
+    expect seated(first).has("Gus") and first.bench.is_empty()
+    take_over_gus(tab)
+    expect tab.is_visible("8 present, 0 resting") and not tab.is_visible(hint)
+    expect seated(club.rounds()[0]) == seated(first).map(name => name.replace("Gus", "Gustavo"))
+    expect seated(club.draw()).sorted() == ["Ann", "Bo", "Cy", "Di", "Ed", "Flo", "Gustavo", "Hal"]
+  })
+}
+
+test "an account that was drawn first is told why it can't take over, until that's taken back"
+    with test_tabs {
+  play(() => {
+    club = eight_and_gustavo()
+    tab = join_by(club, "I'm here and ready to play")
+    first = club.draw()
+    tab.click("Players")
+    expect not tab.is_visible("This is me, Gus") and tab.is_visible(too_late)
+
+    club.olga.send(Server.draws.take_back(club.id, first.id))
+    wait_for(tab, "This is me")
+    expect not tab.is_visible(too_late)
+    take_over_gus(tab)
+  })
+}
