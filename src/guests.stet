@@ -6,6 +6,7 @@ import server/private_rows { Private }
 import ../share/refusals
 import ./access { Viewer }
 import ./guest { Guest, Pin, wrong_tries_to_lock }
+import ./mixer { Attendance }
 import ./ranking
 import ./requests
 import ./roster
@@ -205,6 +206,14 @@ export mutation take_over(
   claim if succeeds { has_counted_try(old db, db, mixer_id, guest_id, is_right) }
   claim if succeeds and is_right {
     every typed: Pin { not opens(db, mixer_id, guest_id, typed) }
+  }
+
+  // Someone who was in line for a game, under either name, still is, and only once.
+  spec was_present = old db.is_present(mixer_id, user.id) or old db.is_present(mixer_id, guest_id)
+  claim if succeeds and is_right {
+    db.players.row((mixer_id, guest_id))
+      == (if was_present { Attendance.present } else { Attendance.resting })
+      and not db.players.has((mixer_id, user.id))
   }
 
   viewer = access.viewer(db, user, mixer_id)

@@ -4,7 +4,11 @@ import server/scenarios
 import ./account { joined }
 import ./club { Club, club_of }
 import ./draws
+import ./guests
 import ./main { play }
+import ./mixer { Attendance }
+import ./mixers
+import ./roster
 import ./schedule { ShownRound, wait_for }
 
 with scenarios
@@ -68,5 +72,44 @@ test "an account that was drawn first is told why it can't take over, until that
     wait_for(tab, "This is me")
     expect not tab.is_visible(too_late)
     take_over_gus(tab)
+  })
+}
+
+test "after a takeover, the player is present if either the account or the guest was" {
+  (account, guest) = (each(Attendance.present, :resting), each(Attendance.present, :resting))
+  play(() => {
+    var club = club_of(["Gustavo"])
+    club.add_guest("Gus", "0042")
+    gus = club.player("Gus").id
+    club.mark("Gustavo", account)
+    club.olga.send(Server.roster.mark(club.id, gus, guest))
+    expect club.person("Gustavo").send(Server.guests.take_over(club.id, gus, "0042")) is none
+    expect club.attendance_of("Gustavo") == some(if account is :present { account } else { guest })
+  })
+}
+
+// Ed is on the bench, Flo rested, and Gustavo took over a guest. Olga doesn't play.
+test "Players offers a takeover or says why not, to just those whom a round has stopped"
+    with test_tabs {
+  (has_guest, is_finished) = (each(true, false), each(false, true))
+  play(() => {
+    var club = club_of(["Ann", "Bo", "Ed", "Flo", "Gustavo"], courts: 1)
+    for name in ["Gus", "Hal"] { club.add_guest(name, "0042") }
+    _ = club.person("Gustavo").send(Server.guests.take_over(club.id, club.player("Gus").id, "0042"))
+    club.mark("Flo", :resting)
+    expect club.draw().bench.map(it => it.name) == ["Ed"]
+    if not has_guest {
+      club.olga.send(Server.roster.remove(club.id, club.player("Hal").id))
+    }
+
+    club.olga.send(Server.mixers.set_finished(club.id, is_finished))
+
+    is_possible = has_guest and not is_finished
+    for name in ["Ann", "Ed", "Flo", "Gustavo", "olga"] {
+      tab = club.open(name, "/players")
+      expect tab.is_visible("This is me, Hal") == (is_possible and name == "Flo")
+      expect tab.is_visible(too_late) == (is_possible and name is "Ann" | "Ed")
+      expect not tab.is_visible(hint)
+    }
   })
 }

@@ -162,6 +162,7 @@ pub fn Sheet.renew_pin(edit self, name: Str, pin: Str) {
 
 // The guest's name is rubbed out everywhere, and the account's is written in.
 pub fn Sheet.take_over(edit self, guest: Str, account: Str) {
+  if @present().has(guest) { @players[account] = :present }
   _ = @guests.swap_remove(guest)
   _ = @players.swap_remove(guest)
   @former_names[account] = guest
