@@ -68,8 +68,9 @@
 - A guest reports or confirms on the account of the organizer or a player, with their PIN each time, and the game shows whose account it was. An account that's across the net in that game is refused before the PIN is looked at, so that's no try, and its page doesn't ask for one.
 - Five wrong PINs in a row lock a guest's PIN, on any accounts and across restarts. A right one before that clears the count. Both hold even if the score is then refused. A PIN that isn't four digits is no try. A locked guest is still drawn.
 - The organizer can let a guest choose a new PIN, which unlocks it and ends the old one. Players shows everyone that a PIN is locked, and how often it has been changed.
-- A player with an account takes over a guest by typing their PIN, where wrong tries count too. The two become one player, with the account's name and status, even in earlier games and reports, and also after leaving and rejoining. Players shows "was Gus", the PIN stops working, and the name is free for a new guest.
-- Taking over is refused in a finished mixer, for a removed guest, and for an account that has taken over one of the mixer's guests or appears in any of its rounds, even on the bench.
+- A player with an account takes over a guest by typing their PIN, where wrong tries count too. The two become one player, with the account's name, even in earlier games and reports, and also after leaving and rejoining. They're present if either was, and otherwise resting. Players shows "was Gus", the PIN stops working, and the name is free for a new guest.
+- Taking over is refused in a finished mixer, for a removed guest, and for an account that has taken over one of the mixer's guests or appears in any of its rounds, even on the bench. While there are guests, Players says so to an account that's stopped only by a round.
+- Every running mixer's invitation offers "I've been playing as a guest", whether or not it has guests. That joins as resting, and opens Players, which says to press "This is me" until they have. Like any join, it needs a free place among the 120.
 - An account that lent its phone to a guest may later take over that guest's opponent. The game goes on showing whose phone it was.
 - Each "Score as" button is under its guest's own half of the court.
 - The big screen shows up to 6 courts, 28 people on the bench and 32 lines of the table at once. Where there are more, it shows the next ones every 10 seconds.

@@ -9,7 +9,9 @@ A web app for a pickleball doubles mixer, in which partners change every round a
 Create an account, and choose "Host a mixer". Running and testing need Node 22.15 or later, and the tests need Chromium and Python 3 too.
 
 ## Guests and their PINs
-The organizer adds a guest on Players, and the guest types a PIN of four digits. To report or confirm, the guest borrows a phone that isn't an opponent's, presses "Score as" and their name on their game, and types the PIN. A guest who later joins with an account presses "This is me" on Players, before the next draw, to keep their games.
+The organizer adds a guest on Players, and the guest types a PIN of four digits. To report or confirm, the guest borrows a phone that isn't an opponent's, presses "Score as" and their name on their game, and types the PIN. A guest who later makes an account chooses "I've been playing as a guest" on the invitation, and then presses "This is me" on Players, to keep their games. They rest until then, so a draw in between seats only the guest.
+
+**Someone who joins in the ordinary way is a second player until they take over,** and can be put on two courts. If their account is drawn first, even to the bench, that round has to be taken back before they can take over. A round that has a score can't be, and their games then stay split between two lines of the table.
 
 A PIN is all that stands for a guest, so choose one that opens nothing else.
 - **Someone who learns a PIN can report and confirm as that guest,** on the account of the organizer or any player who isn't across the net in that game. So an opponent who knows it can confirm their own report by borrowing a phone, or by joining with a second account. The game shows whose account was used. With an account that hasn't been in a round, they can also take over the guest, with their games and any title, and that can't be undone.

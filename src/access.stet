@@ -181,19 +181,21 @@ pub fn game_for_guest(db: State, viewer: Viewer, id: GameId, guest_id: Str) -> G
   found
 }
 
-// Returns what keeps the viewer from taking over a guest, if anything does.
-pub fn takeover_obstacle(db: State, viewer: Viewer) -> Text? {
+pub table TakeoverObstacle | message: Str {
+  finished                 | has_finished
+  taken_one                | "You've already taken over one of this mixer's guests."
+  not_a_player             | "Join as a player before you take over a guest."
+  drawn                    | "You've been in one of this mixer's rounds, so you can't take over a guest."
+}
+
+// Returns what keeps the viewer from taking over a guest, if anything does. It's `drawn` only if
+// nothing else would.
+pub fn takeover_obstacle(db: State, viewer: Viewer) -> TakeoverObstacle? {
   key: (Text, Text) = (viewer.mixer_id, viewer.id)
-  if viewer.mixer.is_finished { return has_finished }
-  if db.takeovers.has(key) {
-    return "You've already taken over one of this mixer's guests."
-  }
-
-  if not db.players.has(key) { return "Join as a player before you take over a guest." }
-  if db.has_drawn(viewer.mixer_id, viewer.id) {
-    return "You've been in one of this mixer's rounds, so you can't take over a guest."
-  }
-
+  if viewer.mixer.is_finished { return :finished }
+  if db.takeovers.has(key) { return :taken_one }
+  if not db.players.has(key) { return :not_a_player }
+  if db.has_drawn(viewer.mixer_id, viewer.id) { return :drawn }
   none
 }
 

@@ -188,7 +188,7 @@ export mutation confirm(
   none
 }
 
-// The user and the guest become one player, who has the guest's id and the user's name and status.
+// The user and the guest become one player, who has the guest's id and the user's name.
 export mutation take_over(
   user: User,
   edit db: State,
@@ -208,23 +208,24 @@ export mutation take_over(
     every typed: Pin { not opens(db, mixer_id, guest_id, typed) }
   }
 
-  // Someone who was in line for a game, under either name, still is, and only once.
+  // Someone who was in line for a game, under either name, still is, and only once. No guest
+  // is given an account's id, but the prover can't know that.
   spec was_present = old db.is_present(mixer_id, user.id) or old db.is_present(mixer_id, guest_id)
-  claim if succeeds and is_right {
+  claim if succeeds and is_right and guest_id != user.id {
     db.players.row((mixer_id, guest_id))
-      == (if was_present { Attendance.present } else { Attendance.resting })
+        == (if was_present { Attendance.present } else { Attendance.resting })
       and not db.players.has((mixer_id, user.id))
   }
 
   viewer = access.viewer(db, user, mixer_id)
-  if access.takeover_obstacle(db, viewer) is some(reason) { fail calls.invalid(reason) }
+  if access.takeover_obstacle(db, viewer) is some(obstacle) { fail calls.invalid(obstacle.message) }
   _ = access.current_guest(db, viewer, guest_id)
   if try_pin(edit db, mixer_id, guest_id, pin) is some(refused) { return refused }
 
   own_key: (Text, Text) = (mixer_id, user.id)
   guest_key: (Text, Text) = (mixer_id, guest_id)
   attendance = db.players.get(own_key) else panic("only a player takes over a guest")
-  db.players.put(guest_key, attendance)
+  if attendance is :present { db.players.put(guest_key, :present) }
   db.players.remove(own_key)
   db.codes_given.remove(own_key)
   db.takeovers.put(own_key, guest_id)

@@ -14,7 +14,10 @@ import ./schedule { ShownRound, wait_for }
 with scenarios
 
 const as_guest = "I've been playing as a guest"
-const hint = "Press “This is me” by your name, and type your PIN, to keep your games."
+
+const hint =
+  "Press “This is me” by your name to keep your games. If it isn't here, ask the organizer."
+
 const too_late = "You've been in one of this mixer's rounds, so you can't take over a guest."
 
 // Seven accounts and Gus fill two courts, and Gustavo has an account.
@@ -72,6 +75,21 @@ test "an account that was drawn first is told why it can't take over, until that
     wait_for(tab, "This is me")
     expect not tab.is_visible(too_late)
     take_over_gus(tab)
+  })
+}
+
+test "the invitation is the same with guests or none, and offers no choice once it's finished"
+    with test_tabs {
+  play(() => {
+    (club, gustavo) = (club_of([]), joined("Gustavo"))
+    tab = gustavo.open_tab("/join/{club.code}")
+    before = tab.screen()
+    club.add_guest("Gus", "0042")
+    tab.reload()
+    expect tab.screen() == before and tab.is_visible(as_guest)
+    club.olga.send(Server.mixers.set_finished(club.id, true))
+    tab.reload()
+    expect not tab.is_visible(as_guest)
   })
 }
 

@@ -21,14 +21,19 @@ pub data Player {
   may_remove: Bool,
   may_set_pin: Bool,
   may_take_over: Bool,
+  is_too_late_to_take_over: Bool,  // The viewer could, if they hadn't been in a round.
 }
 
 pub Player is fields.Fields
 
 export query list(user: User, db: State, mixer_id: Text) -> List<Player> {
   viewer = access.viewer(db, user, mixer_id)
-  may_take_over =
-    db.guests.count_under(mixer_id) > 0 and access.takeover_obstacle(db, viewer) is none
+  obstacle = if db.guests.count_under(mixer_id) > 0 {
+    access.takeover_obstacle(db, viewer)
+  } else {
+    none
+  }
+
   access.players(db, viewer).map((id, attendance) => {
     as_guest = access.guest_if_current(db, viewer, id)
     Player {
@@ -43,7 +48,8 @@ export query list(user: User, db: State, mixer_id: Text) -> List<Player> {
       may_mark: viewer.speaks_for(id) and not viewer.mixer.is_finished,
       may_remove: viewer.speaks_for(id),
       may_set_pin: as_guest is not none and viewer.is_organizer(),
-      may_take_over: as_guest is not none and may_take_over,
+      may_take_over: as_guest is not none and obstacle is none,
+      is_too_late_to_take_over: as_guest is not none and obstacle is some(:drawn),
     }
   })
 }

@@ -91,7 +91,7 @@ test "a report stays with its side through a takeover, and a removed guest comes
   })
 }
 
-test "the account keeps its status, owes the guest's confirmation, and frees the guest's name" {
+test "a resting account takes the guest's status, owes the guest's confirmation, and frees the guest's name" {
   play(() => {
     var club = before_the_game()
     (id, gus) = (latest_game(club).id, club.player("Gus").id)
@@ -99,7 +99,7 @@ test "the account keeps its status, owes the guest's confirmation, and frees the
     club.add("Gustavo")
     club.mark("Gustavo", :resting)
     expect take_over(club, "Gustavo", gus, "0042") == "taken"
-    expect club.attendance_of("Gustavo") is some(:resting)
+    expect club.attendance_of("Gustavo") is some(:present)
     expect latest_game(club).confirmers.map(it => it.name) == ["Gustavo", "Ann"]
     club.person("Gustavo").send(Server.scores.confirm(id, Seen.of(for_ann(11, 6))))
     expect club.olga.send(Server.guests.set_pin(club.id, gus, "5555")) fails e

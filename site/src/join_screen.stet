@@ -35,6 +35,12 @@ view JoinScreen(code: Text) at "/join/{code}" in HomeShell {
     router.replace("/mixers/{id}")
   }
 
+  // They rest until they've taken over their guest, so that no draw seats them as two players.
+  fn join_as_former_guest() {
+    id = await Server.roster.join(code, :resting)
+    router.replace("/mixers/{id}/players?was_guest=true")
+  }
+
   <title>"Join {@invitation.details.title}"</title>
   <div class="card stack invitation">
     <img src="/ball.svg" alt="" width="64" height="64"/>
@@ -50,6 +56,7 @@ view JoinScreen(code: Text) at "/join/{code}" in HomeShell {
     } else {
       <button class="primary" on.click={await join(:present)}>"I'm here and ready to play"</button>
       <button on.click={await join(:resting)}>"Join, and check in later"</button>
+      <button on.click={await join_as_former_guest()}>"I've been playing as a guest"</button>
     }
   </div>
 }

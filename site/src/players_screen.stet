@@ -13,7 +13,7 @@ import ./guest_forms { AddGuestCard, GuestDetails }
 import ./invite_card { InviteCard }
 import ./mixer_shell { MixerShell }
 
-view PlayersScreen(id: Text) at "/mixers/{id}/players" in MixerShell {
+view PlayersScreen(id: Text, was_guest: Bool = false) at "/mixers/{id}/players" in MixerShell {
   live mixer = await Server.mixers.one(id)
   live players = await Server.roster.list(id)
   live request = await Server.requests.waiting(id)
@@ -39,6 +39,7 @@ view PlayersScreen(id: Text) at "/mixers/{id}/players" in MixerShell {
         <h2>"Players"</h2>
         <p>"{@present} present, {@players.size - @present} resting"</p>
       </hgroup>
+      if not @mixer.is_finished { <TakeoverNote players={@players} was_guest={was_guest}/> }
       <GameTogether mixer={@mixer} players={@players} request={@request}/>
       <data_table.Table table={@table} label="Players" empty="Nobody has joined yet." cards={false}>
         view cell(player, field) {
@@ -63,6 +64,18 @@ view PlayersScreen(id: Text) at "/mixers/{id}/players" in MixerShell {
       </div>
     }
   </div>
+}
+
+view TakeoverNote(players: List<Player>, was_guest: Bool) {
+  if players.any(it => it.is_too_late_to_take_over) {
+    <p class="muted">
+      "You've been in one of this mixer's rounds, so you can't take over a guest."
+    </p>
+  } else if was_guest and players.any(it => it.is_me and it.former_name is none) {
+    <p class="alert primary">
+      "Press “This is me” by your name to keep your games. If it isn't here, ask the organizer."
+    </p>
+  }
 }
 
 view PlayerName(player: Player) {
