@@ -74,7 +74,7 @@ fn set_up_users(name: Str) -> Customer {
     (invited("clerk-{name}", :staff), invited("left-{name}", :staff))
   club = played_mixer(name, user)
   (player, removed) = (club.person("ann-{name}"), club.person("di-{name}"))
-  removal = user.new_call(Server.roster.remove(club.id, club.id_of("di-{name}")))
+  removal = user.new_call(Server.roster.remove(club.id, club.id_of("di-{name}"), :account))
   Customer {
     people: [user, copy player, club.person("bo-{name}"), club.person("ed-{name}")],
     staff: [copy admin, copy clerk],  // They may see every user's data.
@@ -124,7 +124,7 @@ fn played_mixer(name: Str, organizer: TestClient) -> Club {
   club.ask("ann-{name}", "bo-{name}")
   for first_name in ["ida", "jo"] {
     club.add_guest("{first_name}-{name}", "0042")
-    organizer.send(Server.roster.remove(id, club.player("{first_name}-{name}").id))
+    organizer.send(Server.roster.remove(id, club.player("{first_name}-{name}").id, :guest))
   }
 
   club.bring_back("ida-{name}", "0042")

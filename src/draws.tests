@@ -80,7 +80,7 @@ test "only the organizer draws, or takes a round back, and only the latest" {
 test "neither a removed player nor the site's admin can draw" {
   play(() => {
     club = club_of(five)
-    club.olga.send(Server.roster.remove(club.id, club.id_of("ed")))
+    club.olga.send(Server.roster.remove(club.id, club.id_of("ed"), :account))
     for outsider in [club.person("ed"), signed_in("admin")] {
       expect outsider.send(Server.draws.draw(club.id, 1)) fails e and e.kind is :not_found
     }

@@ -15,7 +15,7 @@ import ./requests
 import ./schedule { Phones, ShownGame, ShownRound, Status }
 import ./scores { score }
 import ./sheet { Entry, GuestLine, Line, RequestLine, Sheet }
-import ./roster
+import ./roster { PlayerKind }
 import ./forecast
 import ./standings
 import ./draws
@@ -387,8 +387,13 @@ fn Evening.mark(edit self) -> Answer {
 fn Evening.leave(edit self) -> Answer {
   name = @some_player()
   actor = @usually(if @sheet.guests.has(name) { "olga" } else { @one_of([name, "olga"]) })
-  reply = @club.person(actor).post_call(Server.roster.remove(@club.id, @id_of(name)))
-  answer = expect_answer(reply, @due(actor, is_theirs: actor == name or actor == "olga"))
+
+  // The page may still show them as the guest whom they took over.
+  is_out_of_date = @sheet.former_names.has(name) and @rng.chance(0.5)
+  kind: PlayerKind = if @sheet.guests.has(name) or is_out_of_date { :guest } else { :account }
+  reply = @club.person(actor).post_call(Server.roster.remove(@club.id, @id_of(name), kind))
+  due = @due(actor, is_theirs: actor == name or actor == "olga", is_valid: not is_out_of_date)
+  answer = expect_answer(reply, due)
   if answer is :taken { @sheet.remove_player(name) }
   answer
 }

@@ -340,7 +340,7 @@ test "on a phone, each guest's button is under their own half of the court" with
 
     // A side that has no buttons keeps its room.
     for name in ["Gus", "Hal", "Ida"] {
-      club.olga.send(Server.roster.remove(club.id, club.player(name).id))
+      club.olga.send(Server.roster.remove(club.id, club.player(name).id, :guest))
     }
 
     tab.reload()

@@ -90,9 +90,9 @@ test "only the organizer looks after guests, and an account may share a guest's 
       Server.guests.add(club.id, "Ida", "1234"),
       Server.roster.mark(club.id, gus, :resting),
       Server.guests.set_pin(club.id, gus, "5555"),
-      Server.roster.remove(club.id, gus),
+      Server.roster.remove(club.id, gus, :guest),
       Server.guests.bring_back(club.id, gus, "5555"),
-      Server.roster.remove(club.id, gus),
+      Server.roster.remove(club.id, gus, :guest),
     ] {
       expect club.person("Ann").send(call) fails e and e.kind is :forbidden
       club.olga.send(call)
@@ -130,7 +130,7 @@ test "a removed guest can be brought back, but only in their own mixer" {
     club = club_with_guests()
     hal = club.player("Hal").id
     club.olga.send(Server.roster.mark(club.id, hal, :resting))
-    club.olga.send(Server.roster.remove(club.id, hal))
+    club.olga.send(Server.roster.remove(club.id, hal, :guest))
     other = Club { ..club, id: club.olga.send(Server.mixers.host(mixers.friday(), 1)) }
     expect club.olga.send(Server.guests.bring_back(other.id, hal, "2468")) fails e
       and e.kind is :not_found

@@ -39,7 +39,7 @@ fn after_sam_has_gone() -> Club {
   _ = club.olga.send(Server.mixers.update(club.id, change))
   club.add_guest("Sam", "0042")
   for _ in 0..2 { play_round(club, "Sam", 11, 2) }
-  club.olga.send(Server.roster.remove(club.id, club.player("Sam").id))
+  club.olga.send(Server.roster.remove(club.id, club.player("Sam").id, :guest))
   club
 }
 
@@ -133,7 +133,7 @@ test "of two answers at once, one brings the guest back and the other changes no
     club = club_of([])
     club.add_guest("Sam", "0042")
     sam = club.player("Sam").id
-    club.olga.send(Server.roster.remove(club.id, sam))
+    club.olga.send(Server.roster.remove(club.id, sam, :guest))
     replies =
       tasks.map_index(2, _ => club.olga.post_call(Server.guests.bring_back(club.id, sam, "7391")))
     expect replies.count(reply => reply.contains("already been brought back")) == 1

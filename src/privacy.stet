@@ -10,7 +10,7 @@ import ./guests
 import ./mixer { Attendance, CourtName, Details }
 import ./mixers { NewCode }
 import ./requests { ShownRequest }
-import ./roster
+import ./roster { PlayerKind }
 import ./round { GameId }
 import ./schedule { Status }
 import ./scores
@@ -34,7 +34,7 @@ pub type Call =
   | set_court_open(name: Text, is_open: Bool)
   | remove_court(Text)
   | mark(player_id: Text, attendance: Attendance)
-  | remove_player(Text)
+  | remove_player(player_id: Text, agreed_to: PlayerKind)
   | add_guest(name: UserName, pin: Pin)
   | removed_guest(UserName)
   | bring_back(guest_id: Text, pin: Pin)
@@ -93,7 +93,7 @@ fn make_call(edit db: State, edit tx: Tx, user: User, id: GameId, call: Call) {
     :set_court_open(name, is_open) => courts.set_open(user, edit db, mixer_id, name, is_open)
     :remove_court(name) => courts.remove(user, edit db, mixer_id, name)
     :mark(player_id, attendance) => roster.mark(user, edit db, mixer_id, player_id, attendance)
-    :remove_player(player_id) => roster.remove(user, edit db, mixer_id, player_id)
+    :remove_player(player_id, kind) => roster.remove(user, edit db, mixer_id, player_id, kind)
     :add_guest(name, pin) => guests.add(user, edit db, edit tx, mixer_id, name, pin)
     :removed_guest(name) => _ = guests.removed(user, db, mixer_id, name)
     :bring_back(guest_id, pin) => guests.bring_back(user, edit db, mixer_id, guest_id, pin)

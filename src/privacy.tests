@@ -25,7 +25,7 @@ fn play_on(club: Club, first: GameId) -> Reply {
   club.olga.send(Server.guests.set_pin(club.id, club.player("Gus").id, "5555"))
   club.add_guest("Hal", "7391")
   club.ask("ann", "Hal")
-  club.olga.post_call(Server.roster.remove(club.id, club.id_of("di")))
+  club.olga.post_call(Server.roster.remove(club.id, club.id_of("di"), :account))
 }
 
 // These are writes whose arguments the test can't make up. The code is the one that's been
@@ -73,7 +73,7 @@ test "a stranger, a removed player and the admin can't tell what happens in a mi
       club = club_of(five)
       first = club.draw().games[0].id
       club.person("ann").send(Server.scores.report(first, none, score(11, 7)))
-      club.olga.send(Server.roster.remove(club.id, club.id_of("ed")))
+      club.olga.send(Server.roster.remove(club.id, club.id_of("ed"), :account))
       club.olga.send(Server.mixers.replace_code(club.id))
       club.add_guest("Gus", "0042")
       gus = club.player("Gus").id

@@ -19,7 +19,7 @@ test "only the organizer asks or withdraws, for two current players, until the m
   play(() => {
     club = club_of(eight[..4])
     [ann, bo, cy, di] = eight[..4].map(name => club.id_of(name)) else never
-    club.person("Di").send(Server.roster.remove(club.id, di))
+    club.person("Di").send(Server.roster.remove(club.id, di, :account))
     expect club.ask("Ann", "Ann") fails e and e.message == "Choose two different players."
     for (first, second) in [(ann, di), (di, ann), (ann, club.id_of("olga"))] {
       expect club.olga.send(Server.requests.ask(club.id, first, second)) fails e
@@ -47,12 +47,12 @@ test "a request is dropped when either player goes, and rejoining doesn't bring 
   play(() => {
     club = club_of(eight[..4])
     club.ask("Ann", "Bo")
-    club.person("Cy").send(Server.roster.remove(club.id, club.id_of("Cy")))
+    club.person("Cy").send(Server.roster.remove(club.id, club.id_of("Cy"), :account))
     club.mark("Ann", :resting)
     expect club.request() == "Ann & Bo"
 
     (actor, leaver) = each(("Bo", "Bo"), ("olga", "Ann"))
-    club.person(actor).send(Server.roster.remove(club.id, club.id_of(leaver)))
+    club.person(actor).send(Server.roster.remove(club.id, club.id_of(leaver), :account))
     _ = club.person(leaver).send(Server.roster.join(club.code, :present))
     expect club.request() is none
   })
@@ -87,7 +87,7 @@ test "a request follows a takeover, unless its two players become one" {
     gustavo = club.person("Gustavo")
     expect gustavo.send(Server.guests.take_over(club.id, club.player("Gus").id, "0042")) is none
     expect club.request() == afterward
-    gustavo.send(Server.roster.remove(club.id, club.id_of("Gustavo")))
+    gustavo.send(Server.roster.remove(club.id, club.id_of("Gustavo"), :account))
     expect club.request() is none
   })
 }
@@ -218,7 +218,7 @@ test "it doesn't come back once another has been made, or either player has gone
       club.ask("Ed", "Flo")
       club.withdraw()
     } else {
-      club.person("Di").send(Server.roster.remove(club.id, club.id_of("Di")))
+      club.person("Di").send(Server.roster.remove(club.id, club.id_of("Di"), :account))
       _ = club.person("Di").send(Server.roster.join(club.code, :present))
     }
 
@@ -248,7 +248,7 @@ test "of a request, a draw and a player leaving at once, the request is met, wai
       _ = tasks.map_index(2 + Int(does_leave), i => match i {
         0 => club.olga.post_call(Server.requests.ask(club.id, ann, ed))
         1 => club.olga.post_call(Server.draws.draw(club.id, 1))
-        else => club.person("Ed").post_call(Server.roster.remove(club.id, ed))
+        else => club.person("Ed").post_call(Server.roster.remove(club.id, ed, :account))
       })
 
       drawn = copy club.rounds()[0]

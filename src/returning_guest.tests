@@ -117,7 +117,7 @@ test "Players offers a takeover or says why not, to just those whom a round has 
     club.mark("Flo", :resting)
     expect club.draw().bench.map(it => it.name) == ["Ed"]
     if not has_guest {
-      club.olga.send(Server.roster.remove(club.id, club.player("Hal").id))
+      club.olga.send(Server.roster.remove(club.id, club.player("Hal").id, :guest))
     }
 
     club.olga.send(Server.mixers.set_finished(club.id, is_finished))

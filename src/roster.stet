@@ -97,8 +97,31 @@ export mutation mark(
   db.players.put(key, attendance)
 }
 
-// The games that they've played stay, since those are their partners' and opponents' too.
-export mutation remove(user: User, edit db: State, mixer_id: Text, player_id: Text) {
+pub type PlayerKind = account | guest
+
+// The games that they've played stay, since those are their partners' and opponents' too. An
+// account that takes over a guest gets their id, so the caller also says which they agreed to.
+export mutation remove(
+  user: User,
+  edit db: State,
+  mixer_id: Text,
+  player_id: Text,
+  agreed_to: PlayerKind,
+) {
+  // Agreeing to remove a guest never removes an account.
+  claim if agreed_to is :guest {
+    every key, _ in old db.players.contents() {
+      db.players.has(key) or (old db.guests.row(key) is some(found) and found.taken_over_by is none)
+    }
+  }
+
+  // Nothing else stops the organizer from removing a player.
+  claim if old db.mixer_row(mixer_id)?.organizer_id == user.id
+      and old db.players.has((mixer_id, player_id))
+      and (agreed_to is :account or old db.is_guest(mixer_id, player_id)) {
+    succeeds and not db.players.has((mixer_id, player_id))
+  }
+
   key = access.player_to_change(db, access.viewer(db, user, mixer_id), player_id)
   db.players.remove(key)
   db.codes_given.remove(key)

@@ -89,7 +89,7 @@ test "a removed player is shut out, and a new code keeps them from joining again
   play(() => {
     club = club_of(["ann", "bo"])
     (ann, tab) = (club.person("ann"), club.open("olga", "/players"))
-    expect ann.send(Server.roster.remove(club.id, club.id_of("bo"))) fails e
+    expect ann.send(Server.roster.remove(club.id, club.id_of("bo"), :account)) fails e
       and e.kind is :forbidden
     expect ann.send(Server.mixers.replace_code(club.id)) fails e and e.kind is :forbidden
 

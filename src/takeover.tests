@@ -56,7 +56,7 @@ test "the two become one player, who has the guest's games and partners even aft
     expect sides(club.draw().games[0]).1 == ["Gustavo", "Hal"]
 
     expect gustavo.send(Server.mixers.mine()).size == 1
-    gustavo.send(Server.roster.remove(club.id, club.id_of("Gustavo")))
+    gustavo.send(Server.roster.remove(club.id, club.id_of("Gustavo"), :account))
     expect gustavo.send(Server.standings.list(club.id)) fails e and e.kind is :not_found
     expect gustavo.send(Server.mixers.mine()).is_empty() and averages(club) == lines
     for _ in 0..2 { _ = gustavo.send(Server.roster.join(club.code, :present)) }
@@ -81,7 +81,7 @@ test "a report stays with its side through a takeover, and a removed guest comes
     expect report_as(club, "Gustavo", "Ann", "0042", for_ann(11, 0)) == no_such_guest
     expect confirm_as(club, "Hal", "Gustavo", "7391", final).contains("an opponent's phone")
 
-    club.olga.send(Server.roster.remove(club.id, hal))
+    club.olga.send(Server.roster.remove(club.id, hal, :guest))
     expect confirm_as(club, "Hal", "Bo", "7391", final) == no_such_guest
     club.bring_back("hal", "2468")
     expect confirm_as(club, "Hal", "Bo", "7391", final).contains("is wrong")
@@ -105,7 +105,7 @@ test "a resting account takes the guest's status, owes the guest's confirmation,
     expect club.olga.send(Server.guests.set_pin(club.id, gus, "5555")) fails e
       and e.message == no_such_guest
 
-    club.olga.send(Server.roster.remove(club.id, gus))
+    club.olga.send(Server.roster.remove(club.id, gus, :account))
     club.add_guest("Gus", "1234")
     expect averages(club) == ["Ann 5/1", "Gustavo 5/1", "Hal -5/1", "Bo -5/1", "Gus 0/0"]
   })
@@ -145,7 +145,7 @@ test "it's refused from the bench, to a non-player, for a removed guest and in a
     (gus, hal) = (club.player("Gus").id, club.player("Hal").id)
     expect take_over(club, "Cy", gus, "0042") == has_been_drawn
     expect take_over(club, "olga", gus, "0042").contains("Join as a player")
-    club.olga.send(Server.roster.remove(club.id, hal))
+    club.olga.send(Server.roster.remove(club.id, hal, :guest))
     expect take_over(club, "Di", hal, "7391") == no_such_guest
     club.olga.send(Server.mixers.set_finished(club.id, true))
     expect take_over(club, "Di", gus, "0042").contains("has finished")

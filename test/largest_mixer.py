@@ -159,7 +159,7 @@ def play_with_guests(organizer, accounts, details):
     # An account needs a free place to join, so one guest gives up theirs.
     before = results()
     assert [row["games"] for row in before.values()] == [4 * COURTS * ROUNDS // PLAYERS] * PLAYERS
-    organizer.call("roster/remove", mixer_id=mixer_id, player_id=pins.popitem()[0])
+    organizer.call("roster/remove", mixer_id=mixer_id, player_id=pins.popitem()[0], agreed_to="guest")
     code = organizer.call("mixers/one", mixer_id=mixer_id)["code"]
     for account, (guest_id, pin) in zip(accounts, pins.items()):
         account.call("roster/join", code=code, attendance="present")

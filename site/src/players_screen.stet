@@ -6,7 +6,7 @@ import extra/data_table
 import widgets/dialog
 import ../../src/mixers
 import ../../src/requests
-import ../../src/roster { Player }
+import ../../src/roster { Player, PlayerKind }
 import ./attendance_switch { AttendanceSwitch }
 import ./game_together { GameTogether }
 import ./guest_forms { AddGuestCard, GuestDetails }
@@ -112,12 +112,14 @@ view RemoveButton(mixer_id: Text, player: Player, is_finished: Bool) {
     }
 
     if await dialog.confirm("Leave this mixer?", detail: detail, accept: "Leave") {
-      await Server.roster.remove(mixer_id, player.id)
+      await Server.roster.remove(mixer_id, player.id, :account)
       router.push("/")
     }
   }
 
   fn remove() {
+    // `player` may change while the question is open.
+    kind: PlayerKind = if player.is_guest { :guest } else { :account }
     detail = if player.is_guest {
       "Their games will still count. To bring them back, add a guest with the same name."
     } else if is_finished {
@@ -132,7 +134,7 @@ view RemoveButton(mixer_id: Text, player: Player, is_finished: Bool) {
       accept: "Remove",
       is_destructive: true,
     ) {
-      await Server.roster.remove(mixer_id, player.id)
+      await Server.roster.remove(mixer_id, player.id, kind)
     }
   }
 
