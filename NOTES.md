@@ -28,6 +28,7 @@
 22. Making or withdrawing a request changes no round that's already drawn, and no score.
 23. With no request, a round is drawn just as it was before there were requests.
 24. A guest gets a removed guest's games only when the organizer has said that they're the same person.
+25. Agreeing to remove a guest never removes an account.
 
 ## Other rules
 - Anyone with an account can host a mixer, and is its organizer. They may play in it too. If their account is disabled or lost, nobody else can draw or finish it.
@@ -63,7 +64,7 @@
 ## Guests
 - Until a mixer is finished, its organizer adds a guest with a name and a PIN of four digits. A guest starts present, belongs to that mixer alone, and is drawn and ranked like anyone. Players and the table mark them "Guest".
 - A guest's name is refused if a current player has it, ignoring case and outer spaces. An account with a guest's name can still join.
-- Only the organizer marks or removes a guest. A removed guest can't score.
+- Only the organizer marks or removes a guest. A removed guest can't score. If a guest is taken over before the organizer agrees to remove them, nobody is removed, and the organizer is told who they are now.
 - Adding a removed guest's name saves nothing, and asks the organizer whether it's the same person, giving that guest's name and number of confirmed games. Yes brings them back, present, with their games and their name as it was first spelled. That counts as a change of PIN. No, or closing the question, adds nobody and asks for a name that tells the two apart.
 - A guest reports or confirms on the account of the organizer or a player, with their PIN each time, and the game shows whose account it was. An account that's across the net in that game is refused before the PIN is looked at, so that's no try, and its page doesn't ask for one.
 - Five wrong PINs in a row lock a guest's PIN, on any accounts and across restarts. A right one before that clears the count. Both hold even if the score is then refused. A PIN that isn't four digits is no try. A locked guest is still drawn.

@@ -110,6 +110,7 @@ fn Evening.has_seen_everything(self) -> Bool {
       step => step is :restart | :guess_pins
         or refusals.any(refusal => @answers.has((step, refusal)))
     )
+    and @answers.has((:leave, :invalid))
     and @disputes > 0
     and @requests_met > 0
     and @requests_put_off > 0
@@ -138,9 +139,11 @@ fn Evening.play_step(edit self) {
   @check_screens()
 }
 
-// A finished mixer is soon reopened, since it refuses nearly everything.
+// A finished mixer is soon reopened, since it refuses nearly everything. It's the only one that
+// refuses a rejoin, so that's tried more often.
 fn Evening.choose_step(edit self) -> Step {
   if @sheet.is_finished and @rng.chance(0.2) { return :finish }
+  if @sheet.is_finished and @rng.chance(0.2) { return :rejoin }
   if @sheet.is_finished { return Step.all[@rng.below(Step.all.size)] }
   Step.all[@rng.weighted(Step.all.map(step => step.weight)) else never]
 }

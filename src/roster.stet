@@ -123,6 +123,12 @@ export mutation remove(
   }
 
   key = access.player_to_change(db, access.viewer(db, user, mixer_id), player_id)
+  if agreed_to is :guest and not db.is_guest(mixer_id, player_id) {
+    was = db.guests.get(key) else fail calls.invalid("That player isn't a guest.")
+    now = db.player_name(mixer_id, player_id)
+    fail calls.invalid("{was.name} is now {now}, who has an account, so nobody was removed.")
+  }
+
   db.players.remove(key)
   db.codes_given.remove(key)
   if db.requests.get(mixer_id) is some(found) and found.team.has(player_id) {

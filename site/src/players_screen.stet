@@ -18,7 +18,9 @@ view PlayersScreen(id: Text, was_guest: Bool = false) at "/mixers/{id}/players" 
   live players = await Server.roster.list(id)
   live request = await Server.requests.waiting(id)
   live present = @players.count(player => player.attendance is :present)
-  var query = data_table.Query { page_size: 100 }
+
+  // The largest mixer fits on one page, since a row that left it would take its question along.
+  var query = data_table.Query { page_size: 120 }
   live columns = [
     data_table.column("name", "Player", cell_class: "wrap"),
     data_table.column("attendance", "Status"),
@@ -55,7 +57,6 @@ view PlayersScreen(id: Text, was_guest: Bool = false) at "/mixers/{id}/players" 
           }
         }
       </data_table.Table>
-      if @table.page_count > 1 { <data_table.Footer table={@table}/> }
     </section>
     if not @mixer.is_finished {
       <div class="stack">
