@@ -43,3 +43,60 @@ test "on a phone, Rounds names the round that a link led to, and so does calling
     expect tab.is_visible("Call off the game on Court 1 in round 1?")
   })
 }
+
+test "the shown round's number is in view at any width, wherever its tab is" with test_tabs {
+  set_time_limit(2m)
+  play(() => {
+    club = after_rounds(12)
+    tab = club.open("olga")
+    for (width, height) in [(320, 568), (390, 800), (667, 375), (820, 1180), (1280, 800)] {
+      for number in [1, 7, 12] {
+        tab.resize(width, height)
+        tab.visit("/mixers/{club.id}/rounds?round={number}")
+        expect is_in_view(tab, css("[aria-selected=true]", text: "Round {number}"), width, height)
+
+        // A window can also be turned, or made narrower, once the screen is there.
+        tab.resize(320, 568)
+        expect is_in_view(tab, css("h3", text: "Round {number} · Court 1"), 320, 568)
+      }
+    }
+  })
+}
+
+test "a game's round is in view with it, however far down the screen it is" with test_tabs {
+  play(() => {
+    club = club_of([], courts: 6)
+    for i in 0..24 { club.add_guest("Guest {i}", "0042") }
+    for _ in 0..2 { _ = club.draw() }
+    tab = club.open("olga", "/rounds?round=1")
+    tab.resize(390, 800)
+    tab.click("Options for Court 6 in round 1")
+    expect is_in_view(tab, css("h3", text: "Round 1 · Court 6"), 390, 800)
+  })
+}
+
+test "each of the organizer's questions about a game names its round and its court" with test_tabs {
+  screen = each("", "/rounds?round=2")
+  play(() => {
+    club = club_of(four, courts: 1)
+    _ = club.draw()
+    id = club.draw().games[0].id
+    tab = club.open("olga", screen)
+    decide(tab, "Call off this game", "Call off the game", "Call it off")
+    decide(tab, "Reopen this game", "Reopen the game", "Reopen it")
+    for name in four {
+      _ = club.person(name).post_call(Server.scores.report(id, none, score(11, 7)))
+    }
+
+    tab.reload()
+    decide(tab, "Reopen this game", "Reopen the game", "Reopen it")
+    decide(tab, "Cancel the correction", "Cancel the correction", "Cancel it")
+  })
+}
+
+fn decide(tab: BrowserTab, choice: Str, question: Str, accept: Str) {
+  tab.click("Options for Court 1 in round 2")
+  tab.click(choice)
+  expect tab.is_visible("{question} on Court 1 in round 2?")
+  tab.click(accept)
+}
