@@ -45,6 +45,7 @@
 - The organizer can draw while scores are missing. Those can be settled until the mixer is finished.
 - A score is two different numbers from 0 to 99, so games can go to 11, 15 or 21, or be timed.
 - A half-typed score stays in its own game's form through a draw, and the Rounds screen stays on its round until it's reported. It's dropped by a reload, by leaving the screen, or by someone else's report.
+- On Rounds, each game's heading names its round, so that it's in view at any width. The questions for calling off, reopening and cancelling a correction name the court and the round.
 - Until a score is confirmed, any of the game's players can replace it, and the side across from them then has to confirm the new one. Reporting the same score as an opponent confirms it.
 - Reopening a confirmed game asks its players for a correction. The old score counts until they report and confirm one, even if the mixer is finished meanwhile. Cancelling drops any new report, and leaves the game as it was.
 - A corrected game shows the score that it last replaced, if that differs. So a correction that repeats the score shows none, even after an earlier one did.

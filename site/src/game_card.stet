@@ -72,6 +72,7 @@ view StatusBadge(status: Status) {
 
 view OrganizerMenu(game: ShownGame) {
   live decision = calls.deciding_on(game.status)
+  live place = "{game.court} in round {game.round}"
 
   action call_off() {
     skip if running
@@ -79,7 +80,7 @@ view OrganizerMenu(game: ShownGame) {
     detail = "It won't count in the standings, or as a turn on court. "
       + "You can reopen it until the next draw. After that it's final, even if the draw is taken back."
     if await dialog.confirm(
-      "Call off the game on {game.court}?",
+      "Call off the game on {@place}?",
       detail: detail,
       accept: "Call it off",
       is_destructive: true,
@@ -98,11 +99,7 @@ view OrganizerMenu(game: ShownGame) {
         "Its players will be asked for a correction. This score counts until they confirm one."
     }
 
-    if await dialog.confirm(
-      "Reopen the game on {game.court}?",
-      detail: detail,
-      accept: "Reopen it",
-    ) {
+    if await dialog.confirm("Reopen the game on {@place}?", detail: detail, accept: "Reopen it") {
       await Server.scores.reopen(game.id, @decision.seen)
     }
   }
@@ -111,7 +108,7 @@ view OrganizerMenu(game: ShownGame) {
     skip if running
 
     if await dialog.confirm(
-      "Cancel the correction on {game.court}?",
+      "Cancel the correction on {@place}?",
       detail: "The confirmed score stands, and any new report is dropped.",
       accept: "Cancel it",
       decline: "Keep it open",
@@ -120,7 +117,7 @@ view OrganizerMenu(game: ShownGame) {
     }
   }
 
-  <menus.Menu class="ghost icon small" aria-label="Options for {game.court} in round {game.round}">
+  <menus.Menu class="ghost icon small" aria-label="Options for {@place}">
     view label() { <Icon name={icons.ellipsis}/> }
     if game.status is :in_play | :reported(_, _) {
       <menus.MenuItem on.click={call_off()}>"Call off this game"</menus.MenuItem>

@@ -21,6 +21,11 @@ view RoundsScreen(id: Text, edit round: Int? = none) at "/mixers/{id}/rounds" in
     @rounds.size
   }
 
+  // An address can name a round whose tab is off the edge.
+  task reveal_tab {
+    if @round is some(number) and @numbers.has(number) { Window.scroll_into_view("round-{number}") }
+  }
+
   if @rounds.get(@selected - 1) is some(shown) {
     <tabs.Tabs
       id="rounds"
@@ -32,7 +37,7 @@ view RoundsScreen(id: Text, edit round: Int? = none) at "/mixers/{id}/rounds" in
         @typing_in = none
       }
     >
-      view label(number) { "Round {number}" }
+      view label(number) { <span id="round-{number}">"Round {number}"</span> }
     </tabs.Tabs>
     <tabs.Panel id="rounds" class="stack">
       <div class="games">
@@ -41,6 +46,7 @@ view RoundsScreen(id: Text, edit round: Int? = none) at "/mixers/{id}/rounds" in
             <GameCard
               game={game}
               may_overrule={@overview.is_organizer and not @overview.is_finished}
+              names_round
             />
           </div>
         }
