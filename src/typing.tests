@@ -1,11 +1,15 @@
 // Bo types scores while the mixer goes on around him. Each box has to hold just what he typed for
 // its own game, and the one that he's in has to keep the focus.
+import calls { Edit }
 import random
-import test_tabs
+import test_tabs { css }
 import server/scenarios { wait }
-import ./club { club_of, five }
+import ./account
+import ./club { Club, club_of, five }
 import ./draws
+import ./guests
 import ./main { play }
+import ./roster
 import ./round { GameId }
 import ./schedule { ShownRound }
 import ./scores { score }
@@ -80,5 +84,54 @@ fn boxes_of(drawn: ShownRound) -> List<ScoreBox> {
   [game.home, game.away].map(team => ScoreBox {
     game: game.id,
     label: team.map(it => it.name).join(" & "),
+  })
+}
+
+// ## Changes to other players
+
+type Change = take_over | remove | rename
+
+// Ann, Bo, Cy and the guest Gus are in round 1, and Ed has joined since.
+fn in_round_one() -> Club {
+  var club = club_of(["Ann", "Bo", "Cy"], courts: 1)
+  club.add_guest("Gus", "0042")
+  _ = club.draw()
+  club.add("Ed")
+  club
+}
+
+fn make_change(edit club: Club, change: Change) {
+  match change {
+    :take_over => {
+      club.add("Gustavo")
+      call = Server.guests.take_over(club.id, club.player("Gus").id, "0042")
+      expect club.person("Gustavo").send(call) is none
+    }
+    :remove => club.olga.send(Server.roster.remove(club.id, club.player("Gus").id, :guest))
+    :rename => _ = club.person("Bo").send(Server.account.rename(Edit.of("Bo", "Bob")))
+  }
+
+  wait(3s)
+}
+
+test "Rounds keeps a half-typed score through a draw, though one of its game's players has changed"
+    with test_tabs {
+  (change, is_draw_first) = (each(Change.take_over, :remove, :rename), each(false, true))
+  play(() => {
+    var club = in_round_one()
+    tab = club.open("Ann", "/rounds")
+    (home, away) = (css("[name=home]"), css("[name=away]"))
+    tab.type(home, "11")
+    tab.type(away, "6")
+    if not is_draw_first { make_change(edit club, change) }
+    _ = club.draw()
+    wait(3s)
+    if is_draw_first { make_change(edit club, change) }
+
+    expect tab.texts(css("[aria-selected=true]")) == ["Round 1"]
+    expect tab.value(home) == "11" and tab.value(away) == "6"
+    tab.click("Report score")
+    expect club.first_game().status == :reported(score(11, 6), "Ann")
+    expect tab.texts(css("[aria-selected=true]")) == ["Round 2"]
   })
 }
