@@ -1,17 +1,17 @@
 // Bo types scores while the mixer goes on around him. Each box has to hold just what he typed for
 // its own game, and the one that he's in has to keep the focus.
-import calls { Edit }
+import calls { Edit, Seen }
 import random
-import test_tabs { css }
+import test_tabs { BrowserTab, css }
 import server/scenarios { wait }
 import ./account
 import ./club { Club, club_of, five }
 import ./draws
-import ./guests
+import ./guests { club_with_guests }
 import ./main { play }
 import ./roster
 import ./round { GameId }
-import ./schedule { ShownRound }
+import ./schedule { ShownReport, ShownRound }
 import ./scores { score }
 
 with scenarios
@@ -89,7 +89,7 @@ fn boxes_of(drawn: ShownRound) -> List<ScoreBox> {
 
 // ## Changes to other players
 
-type Change = take_over | remove | rename
+type Change = rest | rename | new_pin | remove | bring_back | take_over | account_leaves
 
 // Ann, Bo, Cy and the guest Gus are in round 1, and Ed has joined since.
 fn in_round_one() -> Club {
@@ -108,6 +108,11 @@ fn make_change(edit club: Club, change: Change) {
       expect club.person("Gustavo").send(call) is none
     }
     :remove => club.olga.send(Server.roster.remove(club.id, club.player("Gus").id, :guest))
+    :bring_back => club.bring_back("Gus", "0042")
+    :new_pin => club.olga.send(Server.guests.set_pin(club.id, club.player("Gus").id, "0042"))
+    :rest => club.mark("Bo", :resting)
+    :account_leaves =>
+      club.person("Bo").send(Server.roster.remove(club.id, club.id_of("Bo"), :account))
     :rename => _ = club.person("Bo").send(Server.account.rename(Edit.of("Bo", "Bob")))
   }
 
@@ -134,4 +139,61 @@ test "Rounds keeps a half-typed score through a draw, though one of its game's p
     expect club.first_game().status == :reported(score(11, 6), "Ann")
     expect tab.texts(css("[aria-selected=true]")) == ["Round 2"]
   })
+}
+
+type Form = first_report | dispute | correction | for_guest
+
+// Ann and Hal play Bo and Gus. Those two go through every change, on each screen that has the game.
+test "no change to another player loses a half-typed score, in any form on any screen"
+    with test_tabs {
+  set_time_limit(5m)
+  form = each(Form.first_report, :dispute, :correction, :for_guest)
+  screen = each("", "/rounds", "/standings/ANN", "/standings/BO", "/standings/GUS")
+  is_draw_first = each(true, false)
+  play(() => {
+    var club = club_with_guests()
+    id = club.draw().games[0].id
+    for name in ["Ed", "Flo"] { club.add(name) }
+    if form is :dispute | :correction {
+      club.person("Bo").send(Server.scores.report(id, none, score(11, 3)))
+    }
+
+    if form is :correction {
+      club.person("Ann").send(Server.scores.confirm(id, Seen.of(score(11, 3))))
+      club.olga.send(Server.scores.reopen(id, Seen.of(club.first_game().status)))
+    }
+
+    var address = Text(screen)
+    for name in ["Ann", "Bo", "Gus"] {
+      address = address.replace(name.upper_ascii(), club.player(name).id)
+    }
+
+    tab = club.open("Ann", address)
+    if form is :dispute { tab.click("That's not right") }
+    if form is :for_guest { tab.click("Score as Hal") }
+    place = if form is :for_guest { "dialog" } else { "article" }
+    tab.type(css("{place} [name=home]"), "11")
+    tab.click(css("{place} [name=away]"))
+    tab.type(css("{place} [name=away]"), "6")
+
+    if is_draw_first { _ = club.draw() }
+    for change in Change.all {
+      make_change(edit club, change)
+      expect_typing(tab)
+    }
+
+    if not is_draw_first { _ = club.draw() }
+    wait(3s)
+    expect_typing(tab)
+    if form is :for_guest { tab.type("Your PIN", "7391") }
+    tab.press("enter")
+    expect club.first_game().status is :reported(final, _)
+        | :correcting(_, _, _, some(ShownReport { score: final, .. }))
+      and final == score(11, 6)
+  })
+}
+
+fn expect_typing(tab: BrowserTab) {
+  expect tab.count(css("[name=away]:focus")) == 1
+  expect tab.value(css("form:has(:focus) [name=home]")) == "11" and tab.value(css(":focus")) == "6"
 }
