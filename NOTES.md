@@ -29,6 +29,7 @@
 23. With no request, a round is drawn just as it was before there were requests.
 24. A guest gets a removed guest's games only when the organizer has said that they're the same person.
 25. Agreeing to remove a guest never removes an account.
+26. No change to another player loses a half-typed score.
 
 ## Other rules
 - Anyone with an account can host a mixer, and is its organizer. They may play in it too. If their account is disabled or lost, nobody else can draw or finish it.
@@ -44,7 +45,7 @@
 - Resting, leaving and changes to the courts take effect at the next draw.
 - The organizer can draw while scores are missing. Those can be settled until the mixer is finished.
 - A score is two different numbers from 0 to 99, so games can go to 11, 15 or 21, or be timed.
-- A half-typed score stays in its own game's form through a draw, and the Rounds screen stays on its round until it's reported. It's dropped by a reload, by leaving the screen, or by someone else's report.
+- A half-typed score stays in its own game's form through a draw and any change to other players, and the Rounds screen stays on its round until it's reported. It's dropped by a reload, by leaving the screen, or by someone else's report.
 - On Rounds, each game's heading names its round, so that it's in view at any width. The questions for calling off, reopening and cancelling a correction name the court and the round.
 - Until a score is confirmed, any of the game's players can replace it, and the side across from them then has to confirm the new one. Reporting the same score as an opponent confirms it.
 - Reopening a confirmed game asks its players for a correction. The old score counts until they report and confirm one, even if the mixer is finished meanwhile. Cancelling drops any new report, and leaves the game as it was.
@@ -57,7 +58,7 @@
 - Players with the same average margin go by their share of wins, and then by their number of games. If they're still level, they share the place or the title.
 - Everyone with a confirmed game has a place in the table, so the player on top may be short of the minimum and not hold the title. If nobody has the minimum, there's no champion.
 - The organizer can change the minimum, from 1 to 60, until the mixer is finished.
-- Someone who leaves or is removed can't see the mixer any more, unless they're its organizer. Their confirmed games stay in the table, and can win the title.
+- Someone who leaves or is removed can't see the mixer any more, unless they're its organizer. Their confirmed games stay in the table, and can win the title. Their own screen under Standings still lists their games, even if none is confirmed.
 - A mixer's day is only a label. Nothing opens or closes by the clock.
 - A mixer can be deleted only while it has no rounds. Nobody can join a finished one.
 - A mixer has at most 120 players, guests included, 24 courts and 60 rounds. An account hosts at most 2,000 mixers, counting finished ones.

@@ -141,6 +141,22 @@ test "Rounds keeps a half-typed score through a draw, though one of its game's p
   })
 }
 
+test "Rounds doesn't go back to a game that was typed in, once it's been scored" with test_tabs {
+  play(() => {
+    club = in_round_one()
+    (tab, game) = (club.open("Ann", "/rounds"), club.first_game())
+    tab.type(css("[name=home]"), "11")
+    _ = club.draw()
+    for name in ["Bo", "Cy", "Ann"] {
+      _ = club.person(name).post_call(Server.scores.report(game.id, none, score(11, 6)))
+    }
+
+    club.olga.send(Server.scores.reopen(game.id, Seen.of(club.first_game().status)))
+    wait(3s)
+    expect tab.texts(css("[aria-selected=true]")) == ["Round 2"]
+  })
+}
+
 type Form = first_report | dispute | correction | for_guest
 
 // Ann and Hal play Bo and Gus. Those two go through every change, on each screen that has the game.

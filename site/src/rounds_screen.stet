@@ -3,8 +3,10 @@ import locale
 import widgets/tabs
 import ../../src/mixers
 import ../../src/schedule { Person, ShownGame }
+import ./court_drawing { score_of }
 import ./game_card { GameCard }
 import ./mixer_shell { MixerShell }
+import ./score_actions { waiting_report }
 
 view RoundsScreen(id: Text, edit round: Int? = none) at "/mixers/{id}/rounds" in MixerShell {
   live overview = await Server.mixers.one(id)
@@ -13,7 +15,8 @@ view RoundsScreen(id: Text, edit round: Int? = none) at "/mixers/{id}/rounds" in
 
   // A draw doesn't turn the page on someone who has begun to type a score.
   var typing_in: ShownGame? = none
-  live selected = if @typing_in is some(game) and @rounds.any(it => it.games.has(game)) {
+  live selected = if @typing_in is some(game)
+      and @rounds.any(it => it.games.any(now => has_same_form(game, now))) {
     game.round
   } else if @round is some(number) and @numbers.has(number) {
     number
@@ -56,6 +59,14 @@ view RoundsScreen(id: Text, edit round: Int? = none) at "/mixers/{id}/rounds" in
   } else {
     <p class="empty">"No rounds have been drawn yet."</p>
   }
+}
+
+// A form lasts until its game is scored, called off or closed, whoever its players are by then.
+fn has_same_form(was: ShownGame, now: ShownGame) -> Bool {
+  now.id == was.id
+    and now.my_part is not :nothing
+    and score_of(now.status) == score_of(was.status)
+    and waiting_report(now.status)?.score == waiting_report(was.status)?.score
 }
 
 pub view Bench(bench: List<Person>) {

@@ -69,10 +69,12 @@ view PlayerScreen(id: Text, player_id: Text) at "/mixers/{id}/standings/{player_
     if @games.is_empty() {
       <p class="empty">"They haven't been drawn in a game yet."</p>
     }
-    <div class="games">
-      for game in @games { <GameCard game={game} names_round/> }
-    </div>
   } else {
     <p class="empty">"That player isn't in this mixer."</p>
   }
+
+  // These stay if the player is removed, since someone may be typing a score in one.
+  <div class="games">
+    for game in @games { <GameCard game={game} names_round/> }
+  </div>
 }
