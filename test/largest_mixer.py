@@ -41,8 +41,8 @@ class Person:
         self.call("account/join", **self.account, code=None)
 
     def enter_mailed_code(self):
-        # With SMTP=log, the server prints each mail.
-        mail = re.compile(re.escape(self.account["email"]) + r".*\n.* mail: +([\w-]+)\n")
+        # With SMTP=log, the server prints each mail. Another core's line may come in the middle of one.
+        mail = re.compile(re.escape(self.account["email"]) + r".*\n(?:(?!.* mail: ).*\n)*.* mail: +([\w-]+)\n")
         code = wait_for(lambda: mail.search(open("server.log").read()))[1]
         self.call("account/join", **self.account, code=code)
 
@@ -134,6 +134,20 @@ def draw_with_request(organizer, mixer_id, number):
     return seconds
 
 
+def remove_and_bring_back(organizer, mixer_id, pins):
+    slowest = 0
+    for guest_id, pin in pins.items():
+        name = f"Guest {int(pin)}"
+        organizer.call("roster/remove", mixer_id=mixer_id, player_id=guest_id, agreed_to="guest")
+        start = time.monotonic()
+        assert "A removed guest" in organizer.refusal("guests/add", mixer_id=mixer_id, name=name, pin=pin)
+        removed = organizer.call("guests/removed", mixer_id=mixer_id, name=name)
+        assert removed == {"id": guest_id, "name": name, "games": 4 * COURTS * ROUNDS // PLAYERS}
+        organizer.call("guests/bring_back", mixer_id=mixer_id, guest_id=guest_id, pin=pin)
+        slowest = max(slowest, time.monotonic() - start)
+    print(f"The slowest return of a guest took {slowest * 1000:.0f} ms.")
+
+
 def play_with_guests(organizer, accounts, details):
     mixer_id = organizer.call("mixers/host", details=details, court_count=COURTS)
     for number in range(PLAYERS):
@@ -156,14 +170,18 @@ def play_with_guests(organizer, accounts, details):
         rows = organizer.call("standings/list", mixer_id=mixer_id)
         return {row["player_id"]: {**row, "name": "", "is_guest": False} for row in rows}
 
-    # An account needs a free place to join, so one guest gives up theirs.
     before = results()
     assert [row["games"] for row in before.values()] == [4 * COURTS * ROUNDS // PLAYERS] * PLAYERS
+    remove_and_bring_back(organizer, mixer_id, pins)
+
+    # An account needs a free place to join, so one guest gives up theirs.
     organizer.call("roster/remove", mixer_id=mixer_id, player_id=pins.popitem()[0], agreed_to="guest")
     code = organizer.call("mixers/one", mixer_id=mixer_id)["code"]
     for account, (guest_id, pin) in zip(accounts, pins.items()):
         account.call("roster/join", code=code, attendance="present")
         assert account.call("guests/take_over", mixer_id=mixer_id, guest_id=guest_id, pin=pin) is None
+        refusal = organizer.refusal("roster/remove", mixer_id=mixer_id, player_id=guest_id, agreed_to="guest")
+        assert f"is now {account.account['name']}" in refusal
     assert results() == before
     assert not any(row["is_guest"] for row in organizer.call("roster/list", mixer_id=mixer_id))
 
