@@ -1,7 +1,7 @@
 # Notes
 
 ## Open questions
-- Should a request for a game together ever come before rule 5 or rule 7? The ticket puts it before the draw's preferences only, so it waits for a round that keeps both rules. Two people who have just been partners therefore wait at least a round.
+None.
 
 ## Rules that must always hold
 1. A score counts only once someone on the opposing side has confirmed it: never the reporter, the reporter's partner or anyone off that court.
@@ -82,6 +82,7 @@
 - Until a mixer is finished, its organizer can ask on Players for two different current players to be a team. They may be guests or resting. Everyone in the mixer sees the request there.
 - A mixer has one request at a time. A new one replaces it, and the organizer can withdraw it. It's dropped if either player leaves or is removed, and rejoining doesn't bring it back.
 - The draw makes the two a team at its first chance, which is a round where both are present, seating both leaves out nobody who has played fewer games, and nobody has to keep their last partner. That includes the other two on a single court. The least frequent partners and the longest wait then choose the rest of the round.
+- A request never comes before fair seating or a change of partner, but waits. So two people who have just been partners wait at least a round.
 - A round that gives them no such chance is drawn as if there were no request. The line for the next round ignores a request, so the two can be "Maybe" and still be seated for it.
 - A request is done once a round that's drawn after it has the two as a team. Their game is scored and counted like any other, and calling it off doesn't bring the request back.
 - Taking that round back does, unless either has left or been removed since, even if they're back, or another request has been made since, even if it was withdrawn.

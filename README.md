@@ -9,7 +9,7 @@ A web app for a pickleball doubles mixer, in which partners change every round a
 Create an account, and choose "Host a mixer". Running and testing need Node 22.15 or later, and the tests need Chromium and Python 3 too.
 
 ## Guests and their PINs
-The organizer adds a guest on Players, and the guest types a PIN of four digits. To report or confirm, the guest borrows a phone that isn't an opponent's, presses "Score as" and their name on their game, and types the PIN. A guest who later makes an account chooses "I've been playing as a guest" on the invitation, and then presses "This is me" on Players, to keep their games. They rest until then, so a draw in between seats only the guest.
+The organizer adds a guest on Players, and the guest types a PIN of four digits. If the name is a removed guest's, the organizer is asked whether it's the same person, and only a yes gives them those games. To report or confirm, the guest borrows a phone that isn't an opponent's, presses "Score as" and their name on their game, and types the PIN. A guest who later makes an account chooses "I've been playing as a guest" on the invitation, and then presses "This is me" on Players, to keep their games. They rest until then, so a draw in between seats only the guest.
 
 **Someone who joins in the ordinary way is a second player until they take over,** and can be put on two courts. If their account is drawn first, even to the bench, that round has to be taken back before they can take over. A round that has a score can't be, and their games then stay split between two lines of the table.
 
@@ -57,6 +57,9 @@ Here a player is an account or a guest. Someone with two accounts, or who plays 
 - While a mixer is running and a game is unsettled or open for correction, any of its players who is still in the mixer can report a score that isn't a tie, and an opponent who is still in it can confirm that. Both are refused if a different score has come in that they haven't seen. Reporting the same score as an opponent confirms it, and any other report replaces the one that's waiting.
 - A guest can report or confirm just when an account could, if their PIN is right and isn't locked, and the phone is the organizer's or a player's who isn't across the net. Otherwise the game stays as it was. An opponent's phone is refused whatever the PIN, and that's no try.
 - A takeover that's allowed succeeds just when the PIN is right and isn't locked, and no PIN works for that guest afterward.
+- After a takeover, the player is present if either the account or the guest was, and otherwise resting.
+- Adding a guest never brings back a removed one, whatever the name. Bringing one back is a call of its own, which only the organizer can make. It makes just that guest present, with only the new PIN. That the page asks first, and the number of games in its question, are only tested.
+- A removal that was agreed for a guest never removes an account, and nothing else stops the organizer from removing a player. That the page says which was agreed is only tested.
 - In scoring and in taking over, a wrong PIN adds one to the count, a right one clears it, and five in a row lock it. After the organizer's "New PIN", only the new one is right. PINs are compared by their hashes, and it's only tested that no two PINs share one.
 - While a mixer is running, the organizer can ask for any two different current players, and that becomes the request that waits. Making or withdrawing one changes nothing else.
 - Reporting, confirming, calling off, reopening or cancelling a correction changes no other game's score. The organizer is never refused a finish unless a report is waiting.
@@ -78,12 +81,12 @@ Here a player is an account or a guest. Someone with two accounts, or who plays 
 - That a withdrawal is taken, and only for the request that was seen, that calling off the game or someone else's leaving doesn't change a request, and the names that it shows.
 - That outsiders learn nothing by any other export, and that a code shows only the invitation. One test plays a mixer in two ways, and compares all that a stranger, a removed player, the admin and a visitor are sent. It varies the players, courts, rounds, scores and request, but not the details or the code.
 - That no PIN is shown or sent back. One test gives a guest either of two PINs, and compares all that the organizer and the players are sent, including an opponent's refusal for the right one. Another checks that a guest's 10,000 possible PINs all have different hashes.
-- Adding a guest or bringing one back with the PIN that they typed, the rule on their names, the limit of 120, and the names, phones and marks that are shown. That a takeover leaves the places as they were, and gives the player the account's name and status. The random evenings below have guests and requests too.
+- That a guest can be added, with the PIN that they typed, or brought back. Also the rule on their names, the limit of 120, and the names, phones and marks that are shown. That a takeover leaves the places as they were, and gives the player the account's name. Who is offered a takeover, and who is told why not. The random evenings below have guests and requests too.
 - That a good code lets someone in, that guessing codes is limited, and that marking, leaving and the organizer's other changes are taken and do what was asked. Random evenings mix these with scoring, and compare each answer, the schedule and the table with a score sheet.
 - The table's marks for scores to confirm, and which of an earlier release's called-off games are final.
 - The courts, teams, scores and corrections that the schedule shows, and that someone's own mixers are all in their list.
 - The average that's printed in the table, and the rest of the forecast of who plays next.
-- Everything on the page, the accounts, and that only staff see email addresses. One test types scores at random amid draws and reports, and checks that each stays in its own game's form. Others measure the big screen at 1920 by 1080, with 32 and 120 players whose names have ten letters. A name that's too long for its place there ends in "…".
+- Everything on the page, the accounts, and that only staff see email addresses. One test types scores at random amid draws and reports, and checks that each stays in its own game's form. Another puts other players through each kind of change while a score is half typed, in each form and on each screen. Others check that the shown round's number is in view from 320 to 1280 pixels wide, and measure the big screen at 1920 by 1080, with 32 and 120 players whose names have ten letters. A name that's too long for its place there ends in "…".
 
 ## The code
 NOTES.md has the rules and the open questions. In src/:
