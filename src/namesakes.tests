@@ -17,6 +17,7 @@ import ./standings
 with scenarios
 
 const is_it_sam = "Is this the Sam who has 2 confirmed games?"
+const tell_them_apart = "A removed guest has that name. Enter one that tells the two apart."
 
 // Draws a round, and settles its game with this guest's points first.
 fn play_round(club: Club, name: Str, ours: Int, theirs: Int) {
@@ -49,6 +50,11 @@ fn add_on(tab: BrowserTab, name: Str, pin: Pin) {
   tab.click("Add guest")
 }
 
+// Every notice, and every reason that a form gives.
+pub fn messages(tab: BrowserTab) -> List<Text> {
+  tab.texts(css("#notices, .form-error, .field-error"))
+}
+
 fn table_lines(club: Club) -> List<Text> {
   club.olga.send(Server.standings.list(club.id)).map(row => {
     title = if row.holds_title { ", title" } else { "" }
@@ -65,7 +71,7 @@ test "a second Sam is asked for another name, and gets none of the first one's g
     expect club.olga.send(Server.roster.list(club.id)).size == 3
     expect tab.has_text(css("dialog"), is_it_sam)
     tab.click("No, someone else")
-    expect tab.is_visible("A removed guest has that name. Enter one that tells the two apart.")
+    expect tab.is_visible(tell_them_apart)
     expect tab.texts(css(".player-name")) == ["Ann", "Bo", "Cy"]
 
     wait(1s)
@@ -103,6 +109,41 @@ test "the same Sam comes back with his games and the new PIN, whatever the netwo
   })
 }
 
+test "a guest who is brought back looks like one who was added, with no warning" with test_tabs {
+  width = each(390, 1280)
+  play(() => {
+    tab = after_sam_has_gone().open("olga", "/players")
+    tab.resize(width, 800)
+    add_on(tab, " sam ", "7391")
+    expect messages(tab) == []
+    tab.click("Yes, same person")
+    expect tab.texts(css(".player-name")) == ["Ann", "Bo", "Cy", "Sam"]
+    expect tab.value("Guest's name") == "" and tab.value("Their four-digit PIN") == ""
+    expect tab.is_focused("Guest's name") and messages(tab) == []
+    wait(1m)
+    expect messages(tab) == []
+    tab.click("Play")
+    expect messages(tab) == []
+  })
+}
+
+test "a no keeps the name and asks for another, and a later yes leaves no message" with test_tabs {
+  play(() => {
+    tab = after_sam_has_gone().open("olga", "/players")
+    add_on(tab, " sam ", "7391")
+    if each(true, false) { tab.click("No, someone else") } else { tab.press("escape") }
+    expect tab.texts(css(".player-name")) == ["Ann", "Bo", "Cy"]
+    expect tab.value("Guest's name") == " sam " and tab.is_focused("Guest's name")
+    expect messages(tab) == [tell_them_apart]
+
+    wait(1s)
+    tab.click("Add guest")
+    tab.click("Yes, same person")
+    expect tab.texts(css(".player-name")) == ["Ann", "Bo", "Cy", "Sam"]
+    expect tab.is_visible("PIN changed") and messages(tab) == []
+  })
+}
+
 test "a key that's pressed as the question appears doesn't say yes" with test_tabs {
   play(() => {
     club = after_sam_has_gone()
@@ -123,7 +164,8 @@ test "nobody comes back under a name that an account has taken, before the quest
     club.add("SAM")
     wait(2s)
     if is_during { tab.click("Yes, same person") } else { add_on(tab, "Sam", "7391") }
-    expect tab.is_visible("There's already a player with that name.")
+    expect messages(tab) == ["There's already a player with that name."]
+    expect tab.value("Guest's name") == "Sam"
     expect tab.texts(css(".player-name")) == ["Ann", "Bo", "Cy", "SAM"]
   })
 }
