@@ -32,23 +32,42 @@ pub fn send_pin(call: fn() -> Refused? fails CallError) {
   if answer is some(refused) { fail calls.invalid(refused.message) }
 }
 
+// `refusal` is what the form says if they aren't the same person.
+data Namesake { removed: RemovedGuest, refusal: CallError }
+
 pub view AddGuestCard(mixer_id: Text) {
-  fn add(name: UserName, pin: Pin) {
+  var asking: Namesake? = none
+
+  // Returns whether anyone was added. Stet takes a form for unsaved if any call of its last submit
+  // was refused, so the answer about a namesake has to be a submit of its own.
+  fn add(name: UserName, pin: Pin, is_same_person: Bool?) -> Bool {
+    if @asking.take() is some(namesake) {
+      if is_same_person != true {
+        Window.focus("guest-name")
+        fail namesake.refusal
+      }
+
+      await Server.guests.bring_back(mixer_id, namesake.removed.id, pin)
+      return true
+    }
+
     await Server.guests.add(mixer_id, name, pin) catch refusal {
       if refusal.code != refusals.removed_guests_name { fail refusal }
-      removed = await Server.guests.removed(mixer_id, name)
-      if not await is_same_person(removed) { fail refusal }
-      await Server.guests.bring_back(mixer_id, removed.id, pin)
+      @asking = Namesake { removed: await Server.guests.removed(mixer_id, name), refusal }
+      return false
     }
+
+    true
   }
 
   <form
     class="card"
     data-never-store=""
     on.submit={
-      await add(form)
-      form.reset()
-      Window.focus("guest-name")
+      if await add(form) {
+        form.reset()
+        Window.focus("guest-name")
+      }
     }
   >
     <hgroup>
@@ -58,17 +77,25 @@ pub view AddGuestCard(mixer_id: Text) {
     <Field label="Guest's name" id="guest-name" name="name" autocomplete="off" required/>
     <PinField label="Their four-digit PIN"/>
     <button class="primary">"Add guest"</button>
+    if @asking is some(Namesake { removed, .. }) {
+      games = removed.games.with_noun("confirmed game", "confirmed games")
+      <dialog
+        role="alertdialog"
+        aria-labelledby="namesake-question"
+        aria-describedby="namesake-detail"
+        on.cancel={form.submit()}
+      >
+        <h2 id="namesake-question">"Is this the {removed.name} who has {games}?"</h2>
+        <p id="namesake-detail">
+          "A guest of that name was removed. If it's the same person, they come back with their games and this PIN."
+        </p>
+        <footer>
+          <button name="is_same_person" value="false">"No, someone else"</button>
+          <button name="is_same_person" value="true" class="primary">"Yes, same person"</button>
+        </footer>
+      </dialog>
+    }
   </form>
-}
-
-fn is_same_person(removed: RemovedGuest) -> Bool {
-  games = removed.games.with_noun("confirmed game", "confirmed games")
-  await dialog.confirm(
-    "Is this the {removed.name} who has {games}?",
-    detail: "A guest of that name was removed. If it's the same person, they come back with their games and this PIN.",
-    accept: "Yes, same person",
-    decline: "No, someone else",
-  )
 }
 
 // This goes under a guest's name.
