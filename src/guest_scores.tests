@@ -8,6 +8,7 @@ import ./club { Club, club_of }
 import ./guest { Pin }
 import ./guests { club_with_guests }
 import ./main { play }
+import ./namesakes { messages }
 import ./mixers
 import ./schedule { ShownGame, wait_for }
 import ./scores { score }
@@ -307,7 +308,7 @@ test "a PIN is tried once whatever the network does, and a lost answer isn't tak
     expect tab.is_visible("Reported by Gus on olga's phone") == is_right
     expect tab.is_visible("That PIN is wrong. You have 4 tries left.")
       == (is_answered and not is_right)
-    expect tab.has_text(css("body"), "The answer was lost.") == not is_answered
+    expect tab.has_text(css("body"), "The answer was lost.") == (not is_answered and not is_right)
     expect (tab.count(css("dialog")) == 0) == (is_answered and is_right)
     left = if is_right { 4 } else { 3 }
     expect report_as(club, "Gus", "Ann", "2222", for_ann(11, 6)).contains("{left} tries left")
@@ -316,6 +317,32 @@ test "a PIN is tried once whatever the network does, and a lost answer isn't tak
       tab.click("Report with PIN")
       expect tab.is_visible("Reported by Gus on olga's phone")
     }
+  })
+}
+
+test "a wrong PIN whose answer is lost is never said to be saved, whatever happens next"
+    with test_tabs {
+  (is_takeover, is_overtaken) = (each(false, true), each(false, true))
+  play(() => {
+    var club = before_the_game()
+    club.add("Cy")
+    tab = club.open("Cy", if is_takeover { "/players" } else { "/rounds" })
+    tab.click(if is_takeover { "This is me, Gus" } else { "Score as Gus" })
+    if is_takeover { tab.type("Your PIN", "1111") } else { type_report(tab, 11, 6, "1111") }
+    tab.set_network(:lost_reply(1))
+    tab.press_in("Your PIN", "enter")
+    wait(45s)
+    expect messages(tab) == ["The answer was lost. If nothing has changed, type your PIN again."]
+
+    if is_overtaken {
+      club.person("Bo").send(Server.scores.report(latest_game(club).id, none, for_ann(3, 11)))
+      wait(3s)
+      expect is_takeover or tab.has_text(css("dialog"), "Bo reported that you lost 3–11.")
+    }
+
+    tab.click(if is_overtaken and not is_takeover { "Close" } else { "Cancel" })
+    wait(3s)
+    expect messages(tab) == []
   })
 }
 

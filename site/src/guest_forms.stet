@@ -5,6 +5,7 @@ import ../../share/refusals
 import ../../src/account { UserName }
 import ../../src/guest { Pin }
 import ../../src/guests { Refused, RemovedGuest }
+import ../../src/mixers
 import ../../src/roster { Player }
 import ./layout { Field }
 
@@ -21,15 +22,18 @@ pub view PinField(label: Str, autofocus: Bool = false) {
   />
 }
 
-// Makes a call that tries a PIN, and fails unless that did what was asked. The server doesn't
-// repeat such an answer, and the usual "That was saved" would be untrue of a wrong PIN.
-pub fn send_pin(call: fn() -> Refused? fails CallError) {
+pub const answer_lost = "The answer was lost. If nothing has changed, type your PIN again."
+
+// Makes a call that tries a PIN, and fails if it's refused. The server doesn't repeat such an answer,
+// so this returns false if it's lost. The usual "That was saved" would be untrue of a wrong PIN.
+pub fn send_pin(call: fn() -> Refused? fails CallError) -> Bool {
   answer = await call() catch failure {
     if failure.kind is not :uncertain { fail failure }
-    fail calls.invalid("The answer was lost. If nothing has changed, type your PIN again.")
+    return false
   }
 
   if answer is some(refused) { fail calls.invalid(refused.message) }
+  true
 }
 
 // `refusal` is what the form says if they aren't the same person.
@@ -154,7 +158,8 @@ view TakeOverDialog(mixer_id: Text, guest: Player, on.close) {
 
   fn take_over(pin: Pin) {
     @tries += 1
-    await send_pin(() => await Server.guests.take_over(mixer_id, guest.id, pin))
+    if await send_pin(() => await Server.guests.take_over(mixer_id, guest.id, pin)) { return }
+    if (await Server.mixers.one(mixer_id)).my_id != guest.id { fail calls.invalid(answer_lost) }
   }
 
   <dialog.Dialog aria-label="Take over a guest" on.close={on.close()}>

@@ -1,12 +1,12 @@
 // A guest borrows this phone, picks their name on their game, and scores it with their PIN.
-import calls { Seen }
+import calls { CallError, Seen }
 import router
 import widgets/dialog
 import ../../src/guest { Pin }
-import ../../src/guests
+import ../../src/guests { Refused }
 import ../../src/schedule { GuestSeat, Person, ShownGame }
 import ../../src/scoring { Score }
-import ./guest_forms { PinField, send_pin }
+import ./guest_forms { PinField, answer_lost, send_pin }
 import ./score_actions { ScoreFields, describe_result, waiting_report }
 
 data Borrower { game: ShownGame, seat: GuestSeat }
@@ -48,6 +48,12 @@ pub view GuestDialog() {
 view GuestGame(picked: Borrower) {
   live current = Server.schedule.current(picked.game.id.mixer_id)
   live games = @current.map(it => it.unsettled + (it.latest?.games else [])) else [picked.game]
+  live latest = seated(@games, picked)
+
+  // The game as it was when a PIN was sent, until that's answered. If the answer is lost, the game
+  // shows what came of it. Its form is then only hidden, as Stet would call a removed one unsaved.
+  var unanswered: Borrower? = none
+  live has_moved_on = @unanswered is some(sent) and @latest?.game.status != sent.game.status
 
   <div class="stack">
     <hgroup>
@@ -57,45 +63,37 @@ view GuestGame(picked: Borrower) {
     if picked.seat.is_my_opponent {
       <p>"{picked.seat.name} can't score on an opponent's phone. Borrow someone else's."</p>
       <CloseButton label="Close"/>
-    } else if @games.first_where(it => it.id == picked.game.id) is some(game)
-        and game.guests.first_where(it => it.id == picked.seat.id) is some(seat) {
-      // What was typed goes when the reported score changes, so that nobody answers one unread.
-      <GuestForm
-        key={"{waiting_score(game)?.home else 0}–{waiting_score(game)?.away else 0}"}
-        game={game}
-        seat={seat}
-      />
+      return
+    }
+    if @latest is some(Borrower { game, seat }) {
+      <WaitingReport game={game} seat={seat}/>
     } else {
       <p>"There's nothing for {picked.seat.name} to report or confirm here any more."</p>
-      <CloseButton label="Close"/>
     }
+    shown = if @unanswered is none { @latest } else { @unanswered }
+    if shown is some(Borrower { game, seat }) {
+      <div class="stack" hidden={@has_moved_on}>
+        // What was typed goes when the reported score changes, so that nobody answers one unread.
+        <GuestForm
+          key={"{waiting_score(game)?.home else 0}–{waiting_score(game)?.away else 0}"}
+          game={game}
+          seat={seat}
+          unanswered={edit @unanswered}
+        />
+      </div>
+    }
+    if @latest is none or @has_moved_on { <CloseButton label="Close"/> }
   </div>
+}
+
+fn seated(games: [ShownGame], picked: Borrower) -> Borrower? {
+  game = try games.first_where(it => it.id == picked.game.id)
+  Borrower { game, seat: try game.guests.first_where(it => it.id == picked.seat.id) }
 }
 
 fn waiting_score(game: ShownGame) -> Score? { waiting_report(game.status)?.score }
 
-view GuestForm(game: ShownGame, seat: GuestSeat) {
-  var is_disputing = false
-
-  // Each try gets a new field, so that no PIN is left in one for the phone's owner to use.
-  var tries = 0
-
-  fn report(score: Score, pin: Pin) {
-    @tries += 1
-    await send_pin(
-      () => await Server.guests.report(game.id, seat.id, waiting_score(game), score, pin)
-    )
-    @borrower = none
-  }
-
-  fn confirm(score: Score, pin: Pin) {
-    @tries += 1
-
-    // allow(unchecked-edit): this view starts over, with no PIN, when the reported score changes.
-    await send_pin(() => await Server.guests.confirm(game.id, seat.id, Seen.of(score), pin))
-    @borrower = none
-  }
-
+view WaitingReport(game: ShownGame, seat: GuestSeat) {
   if waiting_report(game.status) is some(waiting) {
     <p>
       "{waiting.reporter} reported that "
@@ -108,6 +106,36 @@ view GuestForm(game: ShownGame, seat: GuestSeat) {
       }
     </p>
   }
+}
+
+view GuestForm(game: ShownGame, seat: GuestSeat, edit unanswered: Borrower?) {
+  var is_disputing = false
+
+  // Each try gets a new field, so that no PIN is left in one for the phone's owner to use.
+  var tries = 0
+  var is_answer_lost = false
+
+  fn send(call: fn() -> Refused? fails CallError) {
+    @tries += 1
+    @is_answer_lost = false
+    @unanswered = Borrower { game, seat }
+    is_taken = await send_pin(call) catch refusal {
+      @unanswered = none
+      fail refusal
+    }
+
+    if is_taken { @borrower = none } else { @is_answer_lost = true }
+  }
+
+  fn report(score: Score, pin: Pin) {
+    await send(() => await Server.guests.report(game.id, seat.id, waiting_score(game), score, pin))
+  }
+
+  fn confirm(score: Score, pin: Pin) {
+    // allow(unchecked-edit): this view starts over, with no PIN, when the reported score changes.
+    await send(() => await Server.guests.confirm(game.id, seat.id, Seen.of(score), pin))
+  }
+
   if seat.part is :confirm and not @is_disputing and waiting_score(game) is some(score) {
     // allow(unchecked-edit): the field starts empty.
     <form on.submit={await confirm(score, form)}>
@@ -131,6 +159,7 @@ view GuestForm(game: ShownGame, seat: GuestSeat) {
       </footer>
     </form>
   }
+  if @is_answer_lost { <p class="form-error" role="alert">{answer_lost}</p> }
 }
 
 view CloseButton(label: Str) {
