@@ -15,14 +15,14 @@ with scenarios
 const gus_is_gustavo = "Gus is now Gustavo, who has an account, so nobody was removed."
 
 // Gus has played in round 1, and Gustavo has just joined.
-fn before_the_takeover() -> Club {
+pub fn before_the_takeover() -> Club {
   var club = club_with_guests()
   _ = club.draw()
   club.add("Gustavo")
   club
 }
 
-fn take_over_gus(club: Club) {
+pub fn take_over_gus(club: Club) {
   call = Server.guests.take_over(club.id, club.player("Gus").id, "0042")
   expect club.person("Gustavo").send(call) is none
 }
