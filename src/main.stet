@@ -17,6 +17,7 @@ import ./people
 import ./privacy  // so that a release proves it
 import ./routes
 import ./state { database }
+import ./still_here  // so that a release proves it
 
 // Only these can look inside a saved mixer. This doesn't cover a copy of one.
 claim never uses private_rows.read_as except [access.viewer, access.invitation, state.State.rules]

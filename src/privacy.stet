@@ -76,7 +76,7 @@ pub fn outsider_learns_nothing(
   proof_only(access.belongs(before, user.id, id.mixer_id))
 }
 
-fn make_call(edit db: State, edit tx: Tx, user: User, id: GameId, call: Call) {
+pub fn make_call(edit db: State, edit tx: Tx, user: User, id: GameId, call: Call) {
   mixer_id = id.mixer_id
   match call {
     :overview => _ = mixers.one(user, db, mixer_id)

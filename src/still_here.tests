@@ -1,15 +1,22 @@
 // Olga acts on a player from a page that hasn't heard of a takeover.
+import calls { Seen }
+import tasks
 import test_tabs { BrowserTab, css }
 import server/scenarios { wait }
 import ./club { Club }
+import ./guests
 import ./main { play }
 import ./namesakes { messages }
 import ./removal { before_the_takeover, take_over_gus }
+import ./requests
 import ./roster
+import ./scores { score }
 
 with scenarios
 
 const has_gone = "That player isn't in this mixer any more."
+const guest_gone = "That guest isn't in this mixer any more."
+const is_gustavo = "Gus is now Gustavo, who has an account, so nothing was changed."
 const try_again = "Gustavo has taken over Gus, so nothing was changed. You can try again."
 
 type Act = remove | mark | ask
@@ -76,5 +83,60 @@ test "she's told that he has gone if he has left, whether or not he took over Gu
     })
 
     expect is_told(tab, has_gone)
+  })
+}
+
+// What someone is told by each call that names this account, and then by each that names this
+// guest.
+fn refusals(club: Club, name: Str, account_id: Str, guest_id: Str) -> List<Text> {
+  (caller, game, ann) = (club.person(name), club.first_game().id, club.id_of("Ann"))
+  [
+    caller.post_call(Server.roster.mark(club.id, account_id, :resting)),
+    caller.post_call(Server.roster.remove(club.id, account_id, :account)),
+    caller.post_call(Server.requests.ask(club.id, account_id, ann)),
+    caller.post_call(Server.requests.ask(club.id, ann, account_id)),
+    caller.post_call(Server.guests.set_pin(club.id, guest_id, "5555")),
+    caller.post_call(Server.guests.report(game, guest_id, none, score(11, 6), "0042")),
+    caller.post_call(Server.guests.confirm(game, guest_id, Seen.of(score(11, 6)), "0042")),
+  ].map(reply => reply.text_at("message"))
+}
+
+test "only the organizer hears of the takeover, by any call, and only while he's in the mixer" {
+  (has_left, has_rejoined) = each((false, false), (true, false), (true, true))
+  play(() => {
+    club = before_the_takeover()
+    (gustavo, account, gus) = (club.person("Gustavo"), club.id_of("Gustavo"), club.player("Gus").id)
+    take_over_gus(club)
+    if has_left { gustavo.send(Server.roster.remove(club.id, gus, :account)) }
+    if has_rejoined { _ = gustavo.send(Server.roster.join(club.code, :present)) }
+
+    is_here = has_rejoined or not has_left
+    (of_account, of_guest) = if is_here { (try_again, is_gustavo) } else { (has_gone, guest_gone) }
+    expect refusals(club, "olga", account, gus)
+      == List.filled(4, Text(of_account)) + List.filled(3, Text(of_guest))
+    for name in ["Ann", "Gustavo"] {
+      if name == "Gustavo" and not is_here { continue }
+      expect refusals(club, name, account, gus)
+        == List.filled(2, Text("Only the organizer can do that for another player."))
+          + List.filled(3, Text("Only the organizer can do that."))
+          + List.filled(2, Text(guest_gone))
+    }
+  })
+}
+
+test "of removing the account and a takeover at once, he either goes or she's told why not" {
+  play(() => {
+    club = before_the_takeover()
+    (account, gus) = (club.id_of("Gustavo"), club.player("Gus").id)
+    simulate(only: [], () => {
+      replies = tasks.map_index(2, i => if i == 0 {
+        club.olga.post_call(Server.roster.remove(club.id, account, :account))
+      } else {
+        club.person("Gustavo").post_call(Server.guests.take_over(club.id, gus, "0042"))
+      })
+
+      is_here = club.olga.send(Server.roster.list(club.id)).any(it => it.name == "Gustavo")
+      expect if is_here { replies[0].contains(try_again) } else { replies[0].status() == 200 }
+    })
   })
 }
