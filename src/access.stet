@@ -131,11 +131,17 @@ pub fn player_to_change(db: State, viewer: Viewer, player_id: Str) -> (Text, Tex
     fail calls.forbidden("Only the organizer can do that for another player.")
   }
 
-  if not db.players.has((viewer.mixer_id, player_id)) {
+  key: (Text, Text) = (viewer.mixer_id, player_id)
+  if db.players.has(key) { return key }
+  if not db.has_joined(viewer.mixer_id, player_id) {
     fail calls.not_found("That player isn't in this mixer any more.")
   }
 
-  (viewer.mixer_id, player_id)
+  // They now play under a guest's id. Only the organizer speaks for their old one.
+  guest_id = db.player_id_of(viewer.mixer_id, player_id)
+  was = db.guests.get((viewer.mixer_id, guest_id)) else panic("a takeover keeps its guest's row")
+  name = db.player_name(viewer.mixer_id, guest_id)
+  fail calls.invalid("{name} has taken over {was.name}, so nothing was changed. You can try again.")
 }
 
 // ## Guests
@@ -150,8 +156,15 @@ pub fn guest_if_current(db: State, viewer: Viewer, guest_id: Str) -> Guest? {
 }
 
 pub fn current_guest(db: State, viewer: Viewer, guest_id: Str) -> Guest {
-  guest_if_current(db, viewer, guest_id)
-    else fail calls.not_found("That guest isn't in this mixer any more.")
+  if guest_if_current(db, viewer, guest_id) is some(found) { return found }
+  if not viewer.is_organizer() or not db.has_joined(viewer.mixer_id, guest_id) {
+    fail calls.not_found("That guest isn't in this mixer any more.")
+  }
+
+  was = db.guests.get((viewer.mixer_id, guest_id))
+    else fail calls.invalid("That player isn't a guest.")
+  name = db.player_name(viewer.mixer_id, guest_id)
+  fail calls.invalid("{was.name} is now {name}, who has an account, so nothing was changed.")
 }
 
 pub fn removed_guest(db: State, viewer: Viewer, guest_id: Str) -> Guest {

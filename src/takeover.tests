@@ -103,7 +103,7 @@ test "a resting account takes the guest's status, owes the guest's confirmation,
     expect latest_game(club).confirmers.map(it => it.name) == ["Gustavo", "Ann"]
     club.person("Gustavo").send(Server.scores.confirm(id, Seen.of(for_ann(11, 6))))
     expect club.olga.send(Server.guests.set_pin(club.id, gus, "5555")) fails e
-      and e.message == no_such_guest
+      and e.message == "Gus is now Gustavo, who has an account, so nothing was changed."
 
     club.olga.send(Server.roster.remove(club.id, gus, :account))
     club.add_guest("Gus", "1234")

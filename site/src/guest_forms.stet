@@ -24,8 +24,9 @@ pub view PinField(label: Str, autofocus: Bool = false) {
 
 pub const answer_lost = "The answer was lost. If nothing has changed, type your PIN again."
 
-// Makes a call that tries a PIN, and fails if it's refused. The server doesn't repeat such an answer,
-// so this returns false if it's lost. The usual "That was saved" would be untrue of a wrong PIN.
+// Makes a call that tries a PIN, and fails if it's refused. The server doesn't repeat such an
+// answer, so this returns false if it's lost. The usual "That was saved" would be untrue of a wrong
+// PIN.
 pub fn send_pin(call: fn() -> Refused? fails CallError) -> Bool {
   answer = await call() catch failure {
     if failure.kind is not :uncertain { fail failure }
