@@ -72,6 +72,29 @@ test "she's told that Gustavo has taken over Gus, nothing changes, and trying ag
   })
 }
 
+test "a request can be tried again just as it stands, however she picked him" with test_tabs {
+  is_typed = each(true, false)
+  play(() => {
+    club = before_the_takeover()
+    tab = club.open("olga", "/players")
+    tab.click("Ask for a game together")
+    for (field, name) in [("Player", "Ann"), ("Partner", "Gustavo")] {
+      tab.click(field)
+      if is_typed { tab.type(field, name) } else { tab.click(css("[role=option]", text: name)) }
+    }
+
+    tab.press("tab")
+    tab.set_network(:offline)
+    tab.click("Put them down")
+    take_over_gus(club)
+    tab.set_network(:ok)
+    wait(10s)
+    expect is_told(tab, try_again)
+    tab.click("Put them down")
+    expect club.request() == "Ann & Gustavo" and messages(tab) == []
+  })
+}
+
 test "she's told that he has gone if he has left, whether or not he took over Gus first"
     with test_tabs {
   (act, takes_over) = (each(Act.remove, :mark, :ask), each(false, true))
@@ -116,6 +139,7 @@ test "only the organizer hears of the takeover, by any call, and only while he's
       == List.filled(4, Text(of_account)) + List.filled(3, Text(of_guest))
     for name in ["Ann", "Gustavo"] {
       if name == "Gustavo" and not is_here { continue }
+      expect not club.person(name).post_call(Server.roster.list(club.id)).contains(account)
       expect refusals(club, name, account, gus)
         == List.filled(2, Text("Only the organizer can do that for another player."))
           + List.filled(3, Text("Only the organizer can do that."))

@@ -44,11 +44,17 @@ view AskDialog(mixer_id: Text, players: List<Player>, replacing: ShownRequest?, 
     .sorted_by(it => text_search.fold(it.name))
     .map(it => Option { value: it.id, label: it.name })
 
+  // A field keeps the id that was picked, even once that player has taken over a guest.
+  fn ask(first: Text, second: Text) {
+    ids = [first, second].map(id => players.first_where(it => it.former_id == id)?.id else id)
+    await Server.requests.ask(mixer_id, ids[0], ids[1])
+  }
+
   <dialog.Dialog aria-label="A game together" on.close={on.close()}>
     // allow(unchecked-edit): the fields start empty.
     <form
       on.submit={
-        await Server.requests.ask(mixer_id, form)
+        await ask(form)
         on.close()
       }
     >
