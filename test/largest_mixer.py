@@ -179,8 +179,18 @@ def play_with_guests(organizer, accounts, details):
     code = organizer.call("mixers/one", mixer_id=mixer_id)["code"]
     for account, (guest_id, pin) in zip(accounts, pins.items()):
         account.call("roster/join", code=code, attendance="present")
+        old_id = account.call("mixers/one", mixer_id=mixer_id)["my_id"]
         assert account.call("guests/take_over", mixer_id=mixer_id, guest_id=guest_id, pin=pin) is None
         refusal = organizer.refusal("roster/remove", mixer_id=mixer_id, player_id=guest_id, agreed_to="guest")
+        assert f"is now {account.account['name']}" in refusal
+        for export, arguments in [
+            ("roster/remove", {"player_id": old_id, "agreed_to": "account"}),
+            ("roster/mark", {"player_id": old_id, "attendance": "resting"}),
+            ("requests/ask", {"first": guest_id, "second": old_id}),
+        ]:
+            refusal = organizer.refusal(export, mixer_id=mixer_id, **arguments)
+            assert f"{account.account['name']} has taken over Guest {int(pin)}," in refusal
+        refusal = organizer.refusal("guests/set_pin", mixer_id=mixer_id, guest_id=guest_id, pin=pin)
         assert f"is now {account.account['name']}" in refusal
     assert results() == before
     assert not any(row["is_guest"] for row in organizer.call("roster/list", mixer_id=mixer_id))
