@@ -1,7 +1,7 @@
 # Notes
 
 ## Open questions
-None.
+1. Rule 27 can't be kept where no answer reaches the page and it has no way to find out. So after a lost reply, the account forms, such as "Change password", still say that it may or may not have been saved. Is that acceptable?
 
 ## Rules that must always hold
 1. A score counts only once someone on the opposing side has confirmed it: never the reporter, the reporter's partner or anyone off that court.
@@ -30,6 +30,8 @@ None.
 24. A guest gets a removed guest's games only when the organizer has said that they're the same person.
 25. Agreeing to remove a guest never removes an account.
 26. No change to another player loses a half-typed score.
+27. Once something that was typed has been saved, the page doesn't say that it may not have been.
+28. The organizer is never told that a current player isn't in the mixer.
 
 ## Other rules
 - Anyone with an account can host a mixer, and is its organizer. They may play in it too. If their account is disabled or lost, nobody else can draw or finish it.
@@ -67,11 +69,13 @@ None.
 - Until a mixer is finished, its organizer adds a guest with a name and a PIN of four digits. A guest starts present, belongs to that mixer alone, and is drawn and ranked like anyone. Players and the table mark them "Guest".
 - A guest's name is refused if a current player has it, ignoring case and outer spaces. An account with a guest's name can still join.
 - Only the organizer marks or removes a guest. A removed guest can't score. If a guest is taken over before the organizer agrees to remove them, nobody is removed, and the organizer is told who they are now.
-- Adding a removed guest's name saves nothing, and asks the organizer whether it's the same person, giving that guest's name and number of confirmed games. Yes brings them back, present, with their games and their name as it was first spelled. That counts as a change of PIN. No, or closing the question, adds nobody and asks for a name that tells the two apart.
+- Adding a removed guest's name saves nothing, and asks the organizer whether it's the same person, giving that guest's name and number of confirmed games. Yes brings them back, present, with their games and their name as it was first spelled. That counts as a change of PIN, and the form is then empty and ready for the next name, as after any guest. No, or closing the question, adds nobody, keeps the name and asks for one that tells the two apart. No guest comes back under a name that a current player has.
 - A guest reports or confirms on the account of the organizer or a player, with their PIN each time, and the game shows whose account it was. An account that's across the net in that game is refused before the PIN is looked at, so that's no try, and its page doesn't ask for one.
 - Five wrong PINs in a row lock a guest's PIN, on any accounts and across restarts. A right one before that clears the count. Both hold even if the score is then refused. A PIN that isn't four digits is no try. A locked guest is still drawn.
+- If the answer to a PIN is lost and nothing has changed, the page asks for it again. If the game has changed, the guest's dialog shows how it stands instead, and a takeover that worked is said to be saved.
 - The organizer can let a guest choose a new PIN, which unlocks it and ends the old one. Players shows everyone that a PIN is locked, and how often it has been changed.
 - A player with an account takes over a guest by typing their PIN, where wrong tries count too. The two become one player, with the account's name, even in earlier games and reports, and also after leaving and rejoining. They're present if either was, and otherwise resting. Players shows "was Gus", the PIN stops working, and the name is free for a new guest.
+- If the organizer marks, removes or asks for an account from a page that hasn't heard of its takeover, nothing changes. They're told who has taken over whom, and to try again. If they give a new PIN to a guest who has been taken over, or score as one, they're told who that guest is now. Nobody else is told either, and "isn't in this mixer any more" is kept for a player who has left or been removed.
 - Taking over is refused in a finished mixer, for a removed guest, and for an account that has taken over one of the mixer's guests or appears in any of its rounds, even on the bench. While there are guests, Players says so to an account that's stopped only by a round.
 - Every running mixer's invitation offers "I've been playing as a guest", whether or not it has guests. That joins as resting, and opens Players, which says to press "This is me" until they have. Like any join, it needs a free place among the 120.
 - An account that lent its phone to a guest may later take over that guest's opponent. The game goes on showing whose phone it was.

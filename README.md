@@ -60,6 +60,7 @@ Here a player is an account or a guest. Someone with two accounts, or who plays 
 - After a takeover, the player is present if either the account or the guest was, and otherwise resting.
 - Adding a guest never brings back a removed one, whatever the name. Bringing one back is a call of its own, which only the organizer can make. It makes just that guest present, with only the new PIN. That the page asks first, and the number of games in its question, are only tested.
 - A removal that was agreed for a guest never removes an account, and nothing else stops the organizer from removing a player. That the page says which was agreed is only tested.
+- No call tells the organizer "That player isn't in this mixer any more", or the same of a guest, unless someone whom it names has gone. After a takeover, the account's id and the guest's both count as that player. What the organizer is told instead, and that nobody else is, are only tested.
 - In scoring and in taking over, a wrong PIN adds one to the count, a right one clears it, and five in a row lock it. After the organizer's "New PIN", only the new one is right. PINs are compared by their hashes, and it's only tested that no two PINs share one.
 - While a mixer is running, the organizer can ask for any two different current players, and that becomes the request that waits. Making or withdrawing one changes nothing else.
 - Reporting, confirming, calling off, reopening or cancelling a correction changes no other game's score. The organizer is never refused a finish unless a report is waiting.
@@ -86,16 +87,16 @@ Here a player is an account or a guest. Someone with two accounts, or who plays 
 - The table's marks for scores to confirm, and which of an earlier release's called-off games are final.
 - The courts, teams, scores and corrections that the schedule shows, and that someone's own mixers are all in their list.
 - The average that's printed in the table, and the rest of the forecast of who plays next.
-- Everything on the page, the accounts, and that only staff see email addresses. One test types scores at random amid draws and reports, and checks that each stays in its own game's form. Another puts other players through each kind of change while a score is half typed, in each form and on each screen. Others check that the shown round's number is in view from 320 to 1280 pixels wide, and measure the big screen at 1920 by 1080, with 32 and 120 players whose names have ten letters. A name that's too long for its place there ends in "…".
+- Everything on the page, the accounts, and that only staff see email addresses. One test types scores at random amid draws and reports, and checks that each stays in its own game's form. Another puts other players through each kind of change while a score is half typed, in each form and on each screen. A third saves with each form that a signed-in person has, with a reply that's on time, late or lost, and checks that no message doubts it. The one exception is a new password whose reply is lost. Others check that the shown round's number is in view from 320 to 1280 pixels wide, and measure the big screen at 1920 by 1080, with 32 and 120 players whose names have ten letters. A name that's too long for its place there ends in "…".
 
 ## The code
 NOTES.md has the rules and the open questions. In src/:
 - state, store_rules and access say what's saved, how it may change and who may see it.
 - seating, pairing, matching, blossom, scoring and ranking are the game's logic, as plain functions.
 - mixers, roster, guests, courts, requests, draws, scores, schedule, forecast and standings are what the page, in site/, calls.
-- fairness and privacy state two of the rules for the prover, and proofs/ has the lemmas. None of that runs.
+- fairness, privacy and still_here state three of the rules for the prover, and proofs/ has the lemmas. None of that runs.
 
-The page uses Stet's look, data_table, dialog, toasts, tabs, menus, combobox, icons and avatar. A mixer's sections are links and not tabs, so that each has an address and they sit along the bottom of a phone.
+The page uses Stet's look, data_table, dialog, toasts, tabs, menus, combobox, icons and avatar. A mixer's sections are links and not tabs, so that each has an address and they sit along the bottom of a phone. The question about a removed guest's name is a plain `<dialog>` and not the widget, since each answer, and Escape, has to submit the form around it.
 
 Accounts are confirmed by mail. An admin is optional, and looks after accounts only. Admins give roles, and can demote or disable each other. Staff can invite members and disable them.
 
