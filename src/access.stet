@@ -162,7 +162,7 @@ pub fn current_guest(db: State, viewer: Viewer, guest_id: Str) -> Guest {
   }
 
   was = db.guests.get((viewer.mixer_id, guest_id))
-    else fail calls.invalid("That player isn't a guest.")
+    else fail calls.not_found("That player isn't a guest.")
   name = db.player_name(viewer.mixer_id, guest_id)
   fail calls.invalid("{was.name} is now {name}, who has an account, so nothing was changed.")
 }

@@ -15,7 +15,7 @@ pub data Player {
   is_me: Bool,
   is_guest: Bool,
   former_name: Text?,  // This is the name of the guest whom they took over.
-  former_id: Text?,  // This is the id that they had until then. Only the organizer is sent it.
+  former_id: Text?,    // This is the id that they had until then. Only the organizer is sent it.
   is_pin_locked: Bool,
   pin_changes: Int,
   may_mark: Bool,
@@ -44,7 +44,11 @@ export query list(user: User, db: State, mixer_id: Text) -> List<Player> {
       is_me: id == viewer.player_id,
       is_guest: as_guest is not none,
       former_name: if as_guest is none { db.guests.get((mixer_id, id))?.name } else { none },
-      former_id: if viewer.is_organizer() { db.guests.get((mixer_id, id))?.taken_over_by } else { none },
+      former_id: if viewer.is_organizer() {
+        db.guests.get((mixer_id, id))?.taken_over_by
+      } else {
+        none
+      },
       is_pin_locked: as_guest?.is_locked() else false,
       pin_changes: as_guest?.pin_changes else 0,
       may_mark: viewer.speaks_for(id) and not viewer.mixer.is_finished,
