@@ -114,7 +114,7 @@ fn played_mixer(name: Str, organizer: TestClient) -> Club {
   for first_name in ["gus", "hal"] { club.add_guest("{first_name}-{name}", "0042") }
   with_guests = copy club.draw().games[0]
   [gus, hal] = ["gus", "hal"].map(it => club.player("{it}-{name}").id) else never
-  organizer.send(Server.guests.set_pin(id, gus, "0042"))
+  organizer.send(Server.guests.set_pin(id, hal, "0042"))
   _ = organizer.send(Server.guests.report(with_guests.id, gus, none, score(11, 6), "0042"))
   _ = organizer.send(Server.guests.confirm(with_guests.id, hal, Seen.of(score(11, 6)), "0042"))
   club.add("ed-{name}")
