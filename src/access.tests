@@ -3,19 +3,18 @@ import server/access_test { Customer }
 import server/scenarios { TestClient, anonymous }
 import server/two_worlds
 import ./account { joined, signed_in }
-import ./club { Club, four }
+import ./club { Club, four, friday, score, try_guest_calls }
 import ./courts
 import ./draws
+import ./guests
 import ./main { play }
 import ./mixer { Details }
-import ./mixers { friday }
+import ./mixers
 import ./people { invited }
-import ./privacy { try_guest_calls }
 import ./roster
 import ./round { GameId }
 import ./schedule { Status }
-import ./scores { score }
-import ./guests
+import ./scores
 
 // This fails if a user can see or change what's another's, or use what's only for staff. It finds
 // each export by itself. If the app is meant to share something, list that here.

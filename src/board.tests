@@ -2,11 +2,11 @@
 import calls { Seen }
 import test_tabs { BoundingBox, BrowserTab, css }
 import server/scenarios { wait }
-import ./club { Club, club_of }
+import ./club { Club, club_of, score }
 import ./guests
 import ./main { play }
 import ./schedule { ShownGame, ShownRound }
-import ./scores { score }
+import ./scores
 
 with scenarios, test_tabs
 

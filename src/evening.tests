@@ -4,22 +4,21 @@ import calls { Edit, ExportCall, Seen }
 import random { Rng }
 import server/scenarios { Reply, TestClient, kill, start }
 import ./account { joined }
-import ./club { Club, club_of }
+import ./club { Club, club_of, friday, made_up_request, score }
+import ./courts
+import ./draws
+import ./forecast
 import ./guest { Pin }
 import ./guests { Refused, RemovedGuest }
 import ./main { play }
 import ./mixer { Attendance, Details }
-import ./mixers { friday }
-import ./privacy { made_up_request }
+import ./mixers
 import ./requests
-import ./schedule { Phones, ShownGame, ShownRound, Status }
-import ./scores { score }
-import ./sheet { Entry, GuestLine, Line, RequestLine, Sheet }
 import ./roster { PlayerKind }
-import ./forecast
+import ./schedule { Phones, ShownGame, ShownRound, Status }
+import ./scores
+import ./sheet { Entry, GuestLine, Line, RequestLine, Sheet }
 import ./standings
-import ./draws
-import ./courts
 
 with scenarios
 

@@ -1,10 +1,8 @@
 // The Play screen, which tells each person where they stand.
 import test_tabs { css }
 import server/scenarios
-import ./club { club_of, five, four }
+import ./club { club_of, five, four, report_on, score, wait_for }
 import ./main { play }
-import ./schedule { report_on, wait_for }
-import ./scores { score }
 
 with scenarios
 

@@ -4,63 +4,18 @@ import tasks
 import test_server { NetworkMode }
 import test_tabs { BrowserTab, css }
 import server/scenarios { kill, start, wait }
-import ./club { Club, club_of }
-import ./guest { Pin }
-import ./guests { club_with_guests }
+import ./club {
+  averages, before_the_game, club_of, confirm_as, for_ann, latest_game, locked, messages, own_side,
+  report_as, score, sides, wait_for,
+}
+import ./guests
 import ./main { play }
-import ./namesakes { messages }
 import ./mixers
-import ./schedule { ShownGame, wait_for }
-import ./scores { score }
-import ./scoring { Score }
-import ./standings
 import ./roster
+import ./scores
 
 with scenarios
 
-// Draws until Ann and Gus play Bo and Hal.
-pub fn before_the_game() -> Club {
-  club = club_with_guests()
-  for _ in 0..2 { _ = club.draw() }
-  expect sides(latest_game(club)) == (["Hal", "Bo"], ["Gus", "Ann"])
-  club
-}
-
-// A score in that game, with the points of Ann's side first.
-pub fn for_ann(ours: Int, theirs: Int) -> Score { score(theirs, ours) }
-
-pub fn latest_game(club: Club) -> ShownGame { copy (club.rounds().last() else never).games[0] }
-
-pub fn sides(game: ShownGame) -> (List<Text>, List<Text>) {
-  (game.home.map(it => it.name), game.away.map(it => it.name))
-}
-
-fn seat_of(game: ShownGame, name: Str) -> Text {
-  (game.home + game.away).first_where(it => it.name == name)?.id else panic("{name} isn't seated")
-}
-
-// These two act on the latest game. They return "taken", or else the refusal.
-pub fn report_as(club: Club, name: Str, on: Str, pin: Pin, final: Score) -> Text {
-  game = latest_game(club)
-  shown: Score? = if game.status is :reported(it, _) { it } else { none }
-  call = Server.guests.report(game.id, seat_of(game, name), shown, final, pin)
-  (club.person(on).send(call) catch refusal { return refusal.message })?.message else "taken"
-}
-
-pub fn confirm_as(club: Club, name: Str, on: Str, pin: Pin, final: Score) -> Text {
-  game = latest_game(club)
-  call = Server.guests.confirm(game.id, seat_of(game, name), Seen.of(final), pin)
-  (club.person(on).send(call) catch refusal { return refusal.message })?.message else "taken"
-}
-
-// Each line has a player's whole margin, and their number of games.
-pub fn averages(club: Club) -> List<Text> {
-  club.olga.send(Server.standings.list(club.id))
-    .map(row => "{row.name} {row.scored - row.conceded}/{row.games}")
-}
-
-pub const own_side = "Your side reported this score, so one of your opponents has to confirm it."
-pub const locked = "Five wrong tries have locked this PIN. Ask the organizer for a new one."
 const not_on_anns = "Hal can't score on an opponent's phone. Borrow someone else's."
 
 test "a guest's report shows whose phone it came from, and waits for an opponent" with test_tabs {

@@ -2,19 +2,11 @@ import tasks
 import test_tabs { css }
 import server/scenarios { wait }
 import ./account { joined }
-import ./club { Club, club_of }
+import ./club { Club, club_of, club_with_guests, friday }
 import ./main { play }
 import ./mixers
 
 with scenarios
-
-// Ann and Bo have accounts, and Gus and Hal are guests. There's one court.
-pub fn club_with_guests() -> Club {
-  club = club_of(["Ann", "Bo"], courts: 1)
-  club.add_guest("Gus", "0042")
-  club.add_guest("Hal", "7391")
-  club
-}
 
 test "the organizer adds one guest after another, and they're marked as guests" with test_tabs {
   play(() => {
@@ -131,7 +123,7 @@ test "a removed guest can be brought back, but only in their own mixer" {
     hal = club.player("Hal").id
     club.olga.send(Server.roster.mark(club.id, hal, :resting))
     club.olga.send(Server.roster.remove(club.id, hal, :guest))
-    other = Club { ..club, id: club.olga.send(Server.mixers.host(mixers.friday(), 1)) }
+    other = Club { ..club, id: club.olga.send(Server.mixers.host(friday(), 1)) }
     expect club.olga.send(Server.guests.bring_back(other.id, hal, "2468")) fails e
       and e.kind is :not_found
     other.add_guest("Hal", "7391")

@@ -4,14 +4,14 @@ import tasks
 import test_tabs { BrowserTab, css }
 import server/scenarios { wait }
 import ./account { joined }
-import ./club { Club, four }
+import ./club { Club, four, friday, play_game, score, wait_for }
 import ./draws
 import ./main { play }
-import ./mixers { friday }
+import ./mixers
 import ./roster
-import ./schedule { ShownGame, Status, wait_for }
-import ./scores { score }
-import ./standings { play_game }
+import ./schedule { ShownGame, Status }
+import ./scores
+import ./standings
 
 with scenarios
 

@@ -4,19 +4,13 @@ import test_tabs { css }
 import time
 import server/scenarios
 import ./account { joined }
-import ./club { club_of, four }
+import ./club { after_three_games, club_of, four, friday, score }
 import ./courts
 import ./draws
 import ./main { play }
 import ./roster
 import ./schedule { Status }
-import ./scores { score }
-import ./standings { after_three_games }
-
-pub fn friday() -> Details {
-  day = time.Date.parse("2027-03-05") else never
-  Details { title: "Friday Dinks", venue: "Riverside Park", day, minimum_games: 2 }
-}
+import ./scores
 
 test "an organizer's mixers are listed, latest first, and for nobody else"
     with scenarios, test_tabs {

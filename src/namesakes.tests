@@ -3,15 +3,14 @@ import calls { Edit, Seen }
 import tasks
 import test_tabs { BrowserTab, css }
 import server/scenarios { wait }
-import ./club { Club, club_of }
+import ./club { Club, club_of, friday, messages, report_as, score }
 import ./guest { Pin }
-import ./guest_scores { report_as }
 import ./guests
 import ./main { play }
 import ./mixer { Details }
-import ./mixers { friday }
+import ./mixers
 import ./roster
-import ./scores { score }
+import ./scores
 import ./standings
 
 with scenarios
@@ -48,11 +47,6 @@ fn add_on(tab: BrowserTab, name: Str, pin: Pin) {
   tab.type("Guest's name", name)
   tab.type("Their four-digit PIN", pin)
   tab.click("Add guest")
-}
-
-// Every notice, and every reason that a form gives.
-pub fn messages(tab: BrowserTab) -> List<Text> {
-  tab.texts(css("#notices, .form-error, .field-error"))
 }
 
 fn table_lines(club: Club) -> List<Text> {

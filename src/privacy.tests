@@ -3,16 +3,18 @@
 import server/scenarios { Reply, TestClient, anonymous, checkpoint }
 import server/two_worlds
 import ./account { joined, mailed_code, signed_in }
-import ./club { Club, club_of, five }
+import ./club {
+  Club, before_the_game, club_of, five, friday, latest_game, made_up_request, score,
+  try_guest_calls,
+}
 import ./guest { Pin }
 import ./guests
-import ./guest_scores { before_the_game, latest_game }
 import ./main { play }
-import ./mixers { friday }
+import ./mixers
 import ./people
 import ./reset
 import ./schedule { Person }
-import ./scores { score }
+import ./scores
 
 with scenarios
 
@@ -40,20 +42,6 @@ fn pry(outsider: TestClient, club: Club, first: GameId) {
   _ = outsider.post_call(Server.scores.reopen(first, Seen.of(settled)))
   _ = outsider.post_call(Server.scores.cancel_correction(first, Seen.of(settled)))
   _ = outsider.post_call(Server.account.rename(Edit.of("mal", "di")))
-}
-
-pub fn made_up_request() -> ShownRequest {
-  ann = Person { id: "", name: "ann", is_me: false }
-  ShownRequest { first: ann, second: Person { ..ann, name: "Hal" } }
-}
-
-pub fn try_guest_calls(caller: TestClient, game: GameId, guest_id: Str, pin: Pin) {
-  _ = caller.post_call(Server.guests.report(game, guest_id, none, score(11, 7), pin))
-  _ = caller.post_call(Server.guests.confirm(game, guest_id, Seen.of(score(11, 7)), pin))
-  _ = caller.post_call(Server.guests.take_over(game.mixer_id, guest_id, pin))
-  _ = caller.post_call(Server.guests.add(game.mixer_id, "Hal", pin))
-  _ = caller.post_call(Server.guests.bring_back(game.mixer_id, guest_id, pin))
-  _ = caller.post_call(Server.guests.set_pin(game.mixer_id, guest_id, pin))
 }
 
 // Choosing a password takes a link that was really mailed.

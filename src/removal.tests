@@ -4,8 +4,8 @@ import tasks
 import test_tabs { css }
 import server/scenarios { wait }
 import ./account
-import ./club { Club }
-import ./guests { club_with_guests }
+import ./club { before_the_takeover, take_over_gus }
+import ./guests
 import ./main { play }
 import ./mixer { max_players }
 import ./roster
@@ -13,19 +13,6 @@ import ./roster
 with scenarios
 
 const gus_is_gustavo = "Gus is now Gustavo, who has an account, so nobody was removed."
-
-// Gus has played in round 1, and Gustavo has just joined.
-pub fn before_the_takeover() -> Club {
-  var club = club_with_guests()
-  _ = club.draw()
-  club.add("Gustavo")
-  club
-}
-
-pub fn take_over_gus(club: Club) {
-  call = Server.guests.take_over(club.id, club.player("Gus").id, "0042")
-  expect club.person("Gustavo").send(call) is none
-}
 
 test "agreeing to remove Gus doesn't remove the account that has taken him over" with test_tabs {
   has_heard = each(true, false)

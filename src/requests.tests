@@ -2,14 +2,14 @@
 import tasks
 import test_tabs { BrowserTab, css }
 import server/scenarios { becomes_true, kill, start, wait }
-import ./club { Club, club_of }
+import ./club { Club, club_of, score, wait_for }
+import ./draws
 import ./guests
 import ./main { play }
 import ./mixers
 import ./roster
-import ./schedule { ShownRound, Status, wait_for }
-import ./scores { score }
-import ./draws
+import ./schedule { ShownRound, Status }
+import ./scores
 
 with scenarios
 

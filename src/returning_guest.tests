@@ -2,14 +2,14 @@
 import test_tabs { BrowserTab, css }
 import server/scenarios
 import ./account { joined }
-import ./club { Club, club_of }
+import ./club { Club, club_of, wait_for }
 import ./draws
 import ./guests
 import ./main { play }
 import ./mixer { Attendance }
 import ./mixers
 import ./roster
-import ./schedule { ShownRound, wait_for }
+import ./schedule { ShownRound }
 
 with scenarios
 

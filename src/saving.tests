@@ -4,12 +4,10 @@ import test_server { NetworkMode }
 import test_tabs { BrowserTab, css }
 import server/scenarios { wait }
 import ./account { signed_in }
-import ./club { Club }
-import ./guests { club_with_guests }
+import ./club { Club, club_with_guests, messages, score }
 import ./main { play }
-import ./namesakes { messages }
 import ./roster
-import ./scores { score }
+import ./scores
 
 with scenarios
 

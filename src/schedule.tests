@@ -1,24 +1,11 @@
 // The games as each person's page shows them.
 import test_tabs { BrowserTab, css }
 import server/scenarios { becomes_true, wait }
-import ./club { club_of, five, four }
+import ./club { club_of, five, four, report_on, score, wait_for }
 import ./main { play }
-import ./scores { score }
+import ./scores
 
 with scenarios
-
-// Reports the first game of `four` or `five`.
-pub fn report_on(tab: BrowserTab, home: Str, away: Str) {
-  tab.type("ann & di", home)
-  tab.type("bo & cy", away)
-  tab.click("Report score")
-}
-
-// The page ignores a click on a button that has only just appeared, so this waits a little longer.
-pub fn wait_for(tab: BrowserTab, text: Str) {
-  expect becomes_true(3s, () => tab.has_text(css("body"), text))
-  wait(1s)
-}
 
 test "a score is reported, disputed and confirmed, and each side reads it as theirs"
     with test_tabs {

@@ -1,16 +1,12 @@
 import tasks
 import server/scenarios
 import ./account { joined }
-import ./club { club_of, five, four }
+import ./club { club_of, five, four, score }
 import ./draws
 import ./main { play }
 import ./schedule { ShownReport }
 
 with scenarios
-
-// In a first round of `four`, Ann and Di are at home to Bo and Cy. With `five`, Ed sits out.
-
-pub fn score(home: Int, away: Int) -> Score { Score { home, away } }
 
 test "only an opponent of the reporter can confirm a score" {
   play(() => {

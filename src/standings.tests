@@ -1,34 +1,11 @@
 import test_tabs { css }
 import server/scenarios
-import ./club { Club, club_of, four }
+import ./club { after_three_games, club_of, four, play_game, score }
 import ./main { play }
 import ./roster
-import ./scores { score }
+import ./scores
 
 with scenarios
-
-// Draws a round of one game, in which Ann's team scores `ours`. An opponent confirms it.
-pub fn play_game(club: Club, partner: Str, ours: Int, theirs: Int) {
-  game = copy club.draw().games[0]
-  is_home = game.home.any(player => player.name == "ann")
-  expect (if is_home { game.home } else { game.away }).any(player => player.name == partner)
-  final = if is_home { score(ours, theirs) } else { score(theirs, ours) }
-  for player in [game.home[0], game.away[0]] {
-    club.person(player.name).send(Server.scores.report(game.id, none, final))
-  }
-}
-
-// Ann and Di beat Bo and Cy 11–7, and Ann and Cy lose 9–11 to Bo and Di. Ed then takes Di's place,
-// and he and Cy beat Ann and Bo 11–2. The title takes two games.
-pub fn after_three_games() -> Club {
-  var club = club_of(four)
-  play_game(club, "di", 11, 7)
-  play_game(club, "cy", 9, 11)
-  club.add("ed")
-  club.mark("di", :resting)
-  play_game(club, "bo", 2, 11)
-  club
-}
 
 test "the table goes by average margin, and a latecomer on top doesn't hold the title"
     with test_tabs {

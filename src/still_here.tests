@@ -3,14 +3,11 @@ import calls { Seen }
 import tasks
 import test_tabs { BrowserTab, css }
 import server/scenarios { wait }
-import ./club { Club }
+import ./club { Club, before_the_takeover, messages, score, take_over_gus }
 import ./guests
 import ./main { play }
-import ./namesakes { messages }
-import ./removal { before_the_takeover, take_over_gus }
 import ./requests
 import ./roster
-import ./scores { score }
 
 with scenarios
 

@@ -1,9 +1,9 @@
 // These tests break each rule on purpose. The mutations never do, so nothing else would notice if a
 // rule were weakened or removed.
 import server/saved_state
+import ./club { friday }
 import ./guest { Guest, Pin }
 import ./mixer { Court }
-import ./mixers { friday }
 import ./roles { Role }
 import ./round { Game, Round, Team, TeamRequest }
 import ./scoring { Score }

@@ -3,16 +3,16 @@ import calls { Seen }
 import tasks
 import test_tabs { css }
 import server/scenarios { wait }
-import ./club { Club }
-import ./guest { Pin }
-import ./guest_scores {
-  averages, before_the_game, confirm_as, for_ann, latest_game, locked, own_side, report_as, sides,
+import ./club {
+  Club, averages, before_the_game, club_with_guests, confirm_as, for_ann, latest_game, locked,
+  own_side, report_as, score, sides,
 }
-import ./guests { club_with_guests }
+import ./guest { Pin }
+import ./guests
 import ./main { play }
 import ./mixers
 import ./roster
-import ./scores { score }
+import ./scores
 import ./standings
 
 with scenarios

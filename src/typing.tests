@@ -5,14 +5,14 @@ import random
 import test_tabs { BrowserTab, css }
 import server/scenarios { wait }
 import ./account
-import ./club { Club, club_of, five }
+import ./club { Club, club_of, club_with_guests, five, score }
 import ./draws
-import ./guests { club_with_guests }
+import ./guests
 import ./main { play }
 import ./roster
 import ./round { GameId }
 import ./schedule { ShownReport, ShownRound }
-import ./scores { score }
+import ./scores
 
 with scenarios
 

@@ -1,9 +1,9 @@
 // Every round has a Court 1, so the page has to say which round it means.
 import test_tabs { BrowserTab, css }
 import server/scenarios
-import ./club { Club, club_of, four }
+import ./club { Club, club_of, four, score }
 import ./main { play }
-import ./scores { score }
+import ./scores
 
 with scenarios
 
