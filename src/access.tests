@@ -3,7 +3,7 @@ import server/access_test { Customer }
 import server/scenarios { TestClient, anonymous }
 import server/two_worlds
 import ./account { joined, signed_in }
-import ./club { Club, four, friday, score, try_guest_calls }
+import ./club { Club, club_of, four, friday, score, try_guest_calls }
 import ./courts
 import ./draws
 import ./guests
@@ -67,12 +67,12 @@ const only_for_organizers = """
 // This is called for each of two users, on one server. If the test can't make an export work, it
 // prints a line to add here, and a release waits for that.
 fn set_up_users(name: Str) -> Customer {
-  (user, signed_out, admin) = (joined(name), joined("old-{name}"), signed_in("admin"))
+  (signed_out, admin) = (joined("old-{name}"), signed_in("admin"))
   expect signed_out.post("/_calls/sign_out", "").status() == 204
   ((clerk, _), (leaver, leaver_id)) =
     (invited("clerk-{name}", :staff), invited("left-{name}", :staff))
-  club = played_mixer(name, user)
-  (player, removed) = (club.person("ann-{name}"), club.person("di-{name}"))
+  club = played_mixer(name)
+  (user, player, removed) = (club.person(name), club.person("ann-{name}"), club.person("di-{name}"))
   removal = user.new_call(Server.roster.remove(club.id, club.id_of("di-{name}"), :account))
   Customer {
     people: [user, copy player, club.person("bo-{name}"), club.person("ed-{name}")],
@@ -91,9 +91,10 @@ fn set_up_users(name: Str) -> Customer {
 }
 
 // Takes a mixer through each kind of change, and leaves a game at each stage.
-fn played_mixer(name: Str, organizer: TestClient) -> Club {
-  id = organizer.send(Server.mixers.host(Details { ..friday(), title: "{name}'s mixer" }, 1))
-  var club = Club { id, code: organizer.send(Server.mixers.one(id)).code, olga: organizer }
+fn played_mixer(name: Str) -> Club {
+  details = Details { ..friday(), title: "{name}'s mixer" }
+  var club = club_of([], courts: 1, host: name, details: details)
+  (id, organizer) = (copy club.id, club.person(name))
   for first_name in four { club.add("{first_name}-{name}") }
   (ann, bo) = (club.person("ann-{name}"), club.person("bo-{name}"))
   club.mark("ann-{name}", :present)

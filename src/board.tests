@@ -23,7 +23,7 @@ fn drawn_club(players: Int, courts: Int) -> Club {
 }
 
 fn open_tv(club: Club) -> BrowserTab {
-  tv = club.olga.open_tab("/board/{club.id}")
+  tv = club.organizer.open_tab("/board/{club.id}")
   tv.resize(1920, 1080)
   tv
 }
@@ -61,8 +61,9 @@ fn expect_all_at_once(tv: BrowserTab, drawn: ShownRound) {
 }
 
 fn report(club: Club, game: ShownGame, guest_id: Str, points: Int) {
-  expect club.olga.send(Server.guests.report(game.id, guest_id, none, score(11, points), "0042"))
-    is none
+  expect club.organizer.send(
+    Server.guests.report(game.id, guest_id, none, score(11, points), "0042")
+  ) is none
 }
 
 // This gives a game's card, and its players' lines, all the notes that they can have.
@@ -70,7 +71,7 @@ fn correct_twice(club: Club, game: ShownGame) {
   for points in [6, 9] {
     for team in [game.home[..], game.away[..]] { report(club, game, team[0].id, points) }
     status = club.rounds()[0].games[game.id.position].status
-    club.olga.send(Server.scores.reopen(game.id, Seen.of(status)))
+    club.organizer.send(Server.scores.reopen(game.id, Seen.of(status)))
   }
 
   report(club, game, game.away[0].id, 4)

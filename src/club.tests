@@ -27,39 +27,47 @@ pub fn friday() -> Details {
   Details { title: "Friday Dinks", venue: "Riverside Park", day, minimum_games: 2 }
 }
 
-// Olga is the organizer, and doesn't play.
-pub data Club { id: Text, code: Text, olga: TestClient, players: Map<Text, TestClient> = Map() }
+// `accounts` goes by name, and has the organizer's too.
+pub data Club { id: Text, code: Text, organizer: TestClient, accounts: Map<Text, TestClient> }
 
-// Everyone who is named joins as present.
-pub fn club_of(names: [Str], courts: Int = 2) -> Club {
-  olga = joined("olga")
-  id = olga.send(Server.mixers.host(friday(), courts))
-  var club = Club { id, code: olga.send(Server.mixers.one(id)).code, olga }
+// Everyone in `names` joins as present. The organizer plays only if they're one of them.
+pub fn club_of(
+  names: [Str],
+  courts: Int = 2,
+  host: Str = "olga",
+  details: Details = friday(),
+) -> Club {
+  organizer = joined(host)
+  id = organizer.send(Server.mixers.host(details, courts))
+  code = organizer.send(Server.mixers.one(id)).code
+  var club = Club { id, code, organizer, accounts: Map() }
+  club.accounts[host] = club.organizer
   for name in names { club.add(name) }
   club
 }
 
 pub fn Club.add(edit self, name: Str) {
-  player = joined(name)
-  _ = player.send(Server.roster.join(@code, :present))
-  @players[name] = player
+  if not @accounts.has(name) { @accounts[name] = joined(name) }
+  _ = @person(name).send(Server.roster.join(@code, :present))
 }
 
-pub fn Club.add_guest(self, name: Str, pin: Pin) { @olga.send(Server.guests.add(@id, name, pin)) }
+pub fn Club.add_guest(self, name: Str, pin: Pin) {
+  @organizer.send(Server.guests.add(@id, name, pin))
+}
 
 pub fn Club.bring_back(self, name: Str, pin: Pin) {
-  removed = @olga.send(Server.guests.removed(@id, name))
-  @olga.send(Server.guests.bring_back(@id, removed.id, pin))
+  removed = @organizer.send(Server.guests.removed(@id, name))
+  @organizer.send(Server.guests.bring_back(@id, removed.id, pin))
 }
 
 // Returns the current player who has that name, whether or not they're a guest.
 pub fn Club.player(self, name: Str) -> Player {
-  @olga.send(Server.roster.list(@id)).first_where(it => it.name == name)
+  @organizer.send(Server.roster.list(@id)).first_where(it => it.name == name)
     else panic("{name} isn't playing")
 }
 
 pub fn Club.person(self, name: Str) -> TestClient {
-  if name == "olga" { @olga } else { @players.get(name) else panic("{name} hasn't joined") }
+  @accounts.get(name) else panic("{name} has no account")
 }
 
 pub fn Club.id_of(self, name: Str) -> Text { @person(name).send(Server.mixers.one(@id)).my_id }
@@ -76,28 +84,28 @@ pub fn Club.open(self, name: Str, screen: Str = "") -> BrowserTab {
   @person(name).open_tab("/mixers/{@id}{screen}")
 }
 
-pub fn Club.rounds(self) -> List<ShownRound> { @olga.send(Server.schedule.rounds(@id)) }
+pub fn Club.rounds(self) -> List<ShownRound> { @organizer.send(Server.schedule.rounds(@id)) }
 
 pub fn Club.draw(self) -> ShownRound {
   count = @rounds().size
-  @olga.send(Server.draws.draw(@id, count + 1))
+  @organizer.send(Server.draws.draw(@id, count + 1))
   copy @rounds()[count]
 }
 
 pub fn Club.first_game(self) -> ShownGame { copy @rounds()[0].games[0] }
 
 pub fn Club.ask(self, first: Str, second: Str) {
-  @olga.send(Server.requests.ask(@id, @player(first).id, @player(second).id))
+  @organizer.send(Server.requests.ask(@id, @player(first).id, @player(second).id))
 }
 
 pub fn Club.withdraw(self) {
-  shown = @olga.send(Server.requests.waiting(@id)) else panic("there's no request")
-  @olga.send(Server.requests.withdraw(@id, Seen.of(shown)))
+  shown = @organizer.send(Server.requests.waiting(@id)) else panic("there's no request")
+  @organizer.send(Server.requests.withdraw(@id, Seen.of(shown)))
 }
 
 // The request that's waiting, as in "Ann & Bo".
 pub fn Club.request(self) -> Text? {
-  @olga.send(Server.requests.waiting(@id)).map(it => "{it.first.name} & {it.second.name}")
+  @organizer.send(Server.requests.waiting(@id)).map(it => "{it.first.name} & {it.second.name}")
 }
 
 // ## Scores
@@ -114,7 +122,7 @@ pub fn sides(game: ShownGame) -> (List<Text>, List<Text>) {
 
 // Each line has a player's whole margin, and their number of games.
 pub fn averages(club: Club) -> List<Text> {
-  club.olga.send(Server.standings.list(club.id))
+  club.organizer.send(Server.standings.list(club.id))
     .map(row => "{row.name} {row.scored - row.conceded}/{row.games}")
 }
 

@@ -45,8 +45,9 @@ test "a player isn't offered the setup, and can't change the courts" with test_t
 test "courts that are added at once are all kept, up to the limit" {
   play(() => {
     club = club_of([])
-    replies = tasks.map_index(23, i => club.olga.post_call(Server.courts.add(club.id, "Extra {i}")))
+    replies =
+      tasks.map_index(23, i => club.organizer.post_call(Server.courts.add(club.id, "Extra {i}")))
     expect replies.count(reply => reply.contains("A mixer can have up to 24 courts.")) == 1
-    expect club.olga.send(Server.mixers.one(club.id)).courts.size == 24
+    expect club.organizer.send(Server.mixers.one(club.id)).courts.size == 24
   })
 }

@@ -31,9 +31,9 @@ test "a draw needs four present players and an open court, and skips a closed on
     expect club.draw() fails e
       and e.message == "It takes four players who are present to make a game."
     club.mark("di", :present)
-    club.olga.send(Server.courts.set_open(club.id, "Court 1", false))
+    club.organizer.send(Server.courts.set_open(club.id, "Court 1", false))
     expect club.draw().games[0].court == "Court 2"
-    club.olga.send(Server.courts.remove(club.id, "Court 2"))
+    club.organizer.send(Server.courts.remove(club.id, "Court 2"))
     expect club.draw() fails e and e.message == "No court is open."
   })
 }
@@ -41,7 +41,7 @@ test "a draw needs four present players and an open court, and skips a closed on
 test "three devices that draw at once make one round" {
   play(() => {
     club = club_of(four)
-    replies = tasks.map_index(3, _ => club.olga.post_call(Server.draws.draw(club.id, 1)))
+    replies = tasks.map_index(3, _ => club.organizer.post_call(Server.draws.draw(club.id, 1)))
     expect replies.count(reply => reply.contains("Round 2 is next.")) == 2
     expect club.rounds().size == 1
   })
@@ -50,7 +50,7 @@ test "three devices that draw at once make one round" {
 test "a draw lasts through a restart, and isn't made twice when it's sent again" {
   play(() => {
     club = club_of(five)
-    same_call = club.olga.with_header("idempotency-key", "first-draw")
+    same_call = club.organizer.with_header("idempotency-key", "first-draw")
     same_call.send(Server.draws.draw(club.id, 1))
     drawn = club.rounds()
     kill()
@@ -66,13 +66,13 @@ test "only the organizer draws, or takes a round back, and only the latest" {
     (first, second, ann) = (club.draw(), club.draw(), club.person("ann"))
     expect ann.send(Server.draws.draw(club.id, 3)) fails e and e.kind is :forbidden
     expect ann.send(Server.draws.take_back(club.id, second.id)) fails e and e.kind is :forbidden
-    expect club.olga.send(Server.draws.take_back(club.id, first.id)) fails e
+    expect club.organizer.send(Server.draws.take_back(club.id, first.id)) fails e
       and e.message.contains("isn't the latest round")
 
-    club.olga.send(Server.draws.take_back(club.id, second.id))
+    club.organizer.send(Server.draws.take_back(club.id, second.id))
     again = club.draw()
     expect again.number == 2 and again.games[0].home == second.games[0].home
-    expect club.olga.send(Server.draws.take_back(club.id, second.id)) fails e
+    expect club.organizer.send(Server.draws.take_back(club.id, second.id)) fails e
       and e.message.contains("isn't the latest round")
   })
 }
@@ -80,7 +80,7 @@ test "only the organizer draws, or takes a round back, and only the latest" {
 test "neither a removed player nor the site's admin can draw" {
   play(() => {
     club = club_of(five)
-    club.olga.send(Server.roster.remove(club.id, club.id_of("ed"), :account))
+    club.organizer.send(Server.roster.remove(club.id, club.id_of("ed"), :account))
     for outsider in [club.person("ed"), signed_in("admin")] {
       expect outsider.send(Server.draws.draw(club.id, 1)) fails e and e.kind is :not_found
     }

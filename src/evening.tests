@@ -98,7 +98,7 @@ fn begin_evening(seed: Int) -> Evening {
   }
 
   var club = club_of(names, courts: 3)
-  for name in latecomers { club.players[name] = joined(name) }
+  for name in latecomers { club.accounts[name] = joined(name) }
   Evening { club, sheet: blank, rng: random.new(seed) }
 }
 
@@ -220,10 +220,10 @@ fn Evening.organize<T: Owned>(edit self, call: ExportCall<T>, is_valid: Bool = t
 fn Evening.draw(edit self) -> Answer {
   number = @sheet.rounds.size + 1
   is_valid = @sheet.present().size >= 4 and @sheet.open_courts().size > 0 and number <= 60
-  line = @club.olga.send(Server.forecast.next_round(@club.id)).line
+  line = @club.organizer.send(Server.forecast.next_round(@club.id)).line
   answer = @organize(Server.draws.draw(@club.id, number), is_valid: is_valid)
   if answer is :taken {
-    drawn = @club.olga.send(Server.schedule.current(@club.id)).latest else never
+    drawn = @club.organizer.send(Server.schedule.current(@club.id)).latest else never
     check_draw(drawn, @sheet)
     for place in line {
       expect place.chance != if drawn.bench.has(place.person) { :plays } else { :sits_out }
@@ -264,7 +264,7 @@ fn Evening.ask(edit self) -> Answer {
 }
 
 fn Evening.withdraw(edit self) -> Answer {
-  shown = @club.olga.send(Server.requests.waiting(@club.id)) else made_up_request()
+  shown = @club.organizer.send(Server.requests.waiting(@club.id)) else made_up_request()
   actor = @usually("olga")
   reply = @club.person(actor).post_call(Server.requests.withdraw(@club.id, Seen.of(shown)))
   due = @due(actor, is_theirs: actor == "olga", is_valid: @sheet.requested() is not none)
@@ -469,9 +469,9 @@ fn Evening.bring_back(edit self) -> Answer {
   games = @sheet.games().count(game => game.has(name) and game.counted_score() is not none)
   look_up = Server.guests.removed(@club.id, " {name.upper_ascii()}")
   if gone.has(name) {
-    expect @club.olga.send(look_up) == RemovedGuest { id: @id_of(name), name, games }
+    expect @club.organizer.send(look_up) == RemovedGuest { id: @id_of(name), name, games }
   } else {
-    expect @club.olga.send(look_up) fails e and e.kind is :not_found
+    expect @club.organizer.send(look_up) fails e and e.kind is :not_found
   }
 
   actor = @usually("olga")
@@ -607,11 +607,11 @@ fn Evening.check_screens(self) {
   expect @club.rounds().map(drawn => drawn.games.map(entry_of)) == @sheet.rounds
   expect @club.request() == @sheet.requested().map(two => two.join(" & "))
 
-  line = @club.olga.send(Server.forecast.next_round(@club.id)).line
+  line = @club.organizer.send(Server.forecast.next_round(@club.id)).line
   expect line.map(place => (place.person.name, place.games)).sorted()
     == @sheet.present().map(name => (name, @sheet.turns(name)))
 
-  players = @club.olga.send(Server.roster.list(@club.id))
+  players = @club.organizer.send(Server.roster.list(@club.id))
   expect players.size == @sheet.players.size
   for player in players {
     guest = @sheet.guests.get(player.name)
@@ -621,7 +621,7 @@ fn Evening.check_screens(self) {
     expect player.former_name == @sheet.former_names.get(player.name)
   }
 
-  rows = @club.olga.send(Server.standings.list(@club.id))
+  rows = @club.organizer.send(Server.standings.list(@club.id))
   expect rows.all(row => row.is_guest == @sheet.guests.has(row.name))
   shown = rows.map(row => Line {
     name: row.name,

@@ -119,7 +119,7 @@ test "after the last round that a mixer can have, nobody is promised another" wi
   set_time_limit(2m)
   play(() => {
     club = club_of(five)
-    for number in 1..60 { club.olga.send(Server.draws.draw(club.id, number)) }
+    for number in 1..60 { club.organizer.send(Server.draws.draw(club.id, number)) }
     tab = club.open(club.draw().bench[0].name)
     expect not tab.has_text(css(".banner"), "play in round 61")
     expect tab.is_visible("A mixer can have up to 60 rounds.")

@@ -35,7 +35,7 @@ test "a guest's report shows whose phone it came from, and waits for an opponent
     tab = club.open("Bo", "/standings")
     expect tab.texts(css("td:has(.owes) a")) == ["Hal", "Bo"]
     expect tab.texts(css(".owes")) == ["1 score to confirm", "1 score to confirm"]
-    expect club.olga.send(Server.mixers.set_finished(club.id, true)) fails e
+    expect club.organizer.send(Server.mixers.set_finished(club.id, true)) fails e
       and e.message.contains("waiting to be confirmed")
 
     expect confirm_as(club, "Hal", "olga", "7391", final) == "taken"
@@ -57,7 +57,7 @@ test "an opponent's phone neither tells a PIN nor locks it, and guests correct a
 
     expect report_as(club, "Hal", "Bo", "7391", for_ann(11, 6)) == "taken"
     expect latest_game(club).status == :confirmed(for_ann(11, 6), "Ann", "Hal")
-    club.olga.send(Server.scores.reopen(id, Seen.of(latest_game(club).status)))
+    club.organizer.send(Server.scores.reopen(id, Seen.of(latest_game(club).status)))
     expect report_as(club, "Hal", "Bo", "7391", for_ann(11, 9)) == "taken"
     expect club.open("olga", "/rounds").texts(css(".game-note p, p.game-note")) == [
       "Reported by Ann, confirmed by Hal on Bo's phone",
@@ -112,7 +112,7 @@ test "five wrong PINs in a row lock one across a restart, until the guest choose
     wait_for(bo, "PIN changed")
     expect bo.texts(css("td:has(.warning) .player-name")) == ["Gus"]
       and not bo.is_visible("PIN locked")
-    club.olga.send(Server.guests.set_pin(club.id, club.player("Gus").id, "5555"))
+    club.organizer.send(Server.guests.set_pin(club.id, club.player("Gus").id, "5555"))
     wait_for(bo, "PIN changed 2 times")
   })
 }
@@ -163,7 +163,7 @@ test "four guests play on the organizer's phone, and one of them is champion" wi
 
     expect averages(club) == ["Gus 8/3", "Hal 4/3", "Ida 0/3", "Jo -12/3"]
     _ = club.draw()
-    club.olga.send(Server.mixers.set_finished(club.id, true))
+    club.organizer.send(Server.mixers.set_finished(club.id, true))
     tab = club.open("olga")
     expect tab.is_visible("Champion") and tab.texts(css(".banner h2")) == ["Gus"]
     expect club.add_guest("Kim", "1234") fails e and e.message.contains("has finished")
@@ -322,7 +322,7 @@ test "on a phone, each guest's button is under their own half of the court" with
 
     // A side that has no buttons keeps its room.
     for name in ["Gus", "Hal", "Ida"] {
-      club.olga.send(Server.roster.remove(club.id, club.player(name).id, :guest))
+      club.organizer.send(Server.roster.remove(club.id, club.player(name).id, :guest))
     }
 
     tab.reload()

@@ -66,11 +66,11 @@ test "a name that's taken or blank is refused, and so is any PIN but four digits
 
       // The server doesn't rely on the page for that, and doesn't quote the PIN.
       body = "\{\"mixer_id\":\"{club.id}\",\"name\":\"{name}\",\"pin\":\"{pin}\"}"
-      reply = club.olga.post("/_calls/guests/add", body)
+      reply = club.organizer.post("/_calls/guests/add", body)
       expect reply.text_at("kind") == "invalid" and not reply.contains(pin)
     }
 
-    expect club.olga.send(Server.roster.list(club.id)).size == 4
+    expect club.organizer.send(Server.roster.list(club.id)).size == 4
   })
 }
 
@@ -87,18 +87,18 @@ test "only the organizer looks after guests, and an account may share a guest's 
       Server.roster.remove(club.id, gus, :guest),
     ] {
       expect club.person("Ann").send(call) fails e and e.kind is :forbidden
-      club.olga.send(call)
+      club.organizer.send(call)
     }
 
     expect club.person("Ann").send(Server.guests.removed(club.id, "Gus")) fails e
       and e.kind is :forbidden
     for id in [gus, club.id_of("Ann")] {
-      expect club.olga.send(Server.guests.set_pin(club.id, id, "5555")) fails e
+      expect club.organizer.send(Server.guests.set_pin(club.id, id, "5555")) fails e
         and e.kind is :not_found
     }
 
     club.add("Hal")
-    expect club.olga.send(Server.roster.list(club.id)).map(it => (it.name, it.is_guest))
+    expect club.organizer.send(Server.roster.list(club.id)).map(it => (it.name, it.is_guest))
       == [("Hal", true), ("Ida", true), ("Ann", false), ("Bo", false), ("Hal", false)]
   })
 }
@@ -108,7 +108,7 @@ test "guests count toward the 120, even when they're added all at once" {
     club = club_with_guests()
     replies = tasks.map_index(
       118,
-      i => club.olga.post_call(Server.guests.add(club.id, "Guest {i}", "1234")),
+      i => club.organizer.post_call(Server.guests.add(club.id, "Guest {i}", "1234")),
     )
     full = "This mixer is full, with 120 players."
     expect replies.count(reply => reply.status() == 200) == 116
@@ -121,10 +121,10 @@ test "a removed guest can be brought back, but only in their own mixer" {
   play(() => {
     club = club_with_guests()
     hal = club.player("Hal").id
-    club.olga.send(Server.roster.mark(club.id, hal, :resting))
-    club.olga.send(Server.roster.remove(club.id, hal, :guest))
-    other = Club { ..club, id: club.olga.send(Server.mixers.host(friday(), 1)) }
-    expect club.olga.send(Server.guests.bring_back(other.id, hal, "2468")) fails e
+    club.organizer.send(Server.roster.mark(club.id, hal, :resting))
+    club.organizer.send(Server.roster.remove(club.id, hal, :guest))
+    other = Club { ..club, id: club.organizer.send(Server.mixers.host(friday(), 1)) }
+    expect club.organizer.send(Server.guests.bring_back(other.id, hal, "2468")) fails e
       and e.kind is :not_found
     other.add_guest("Hal", "7391")
     expect other.player("Hal").id != hal
@@ -132,7 +132,7 @@ test "a removed guest can be brought back, but only in their own mixer" {
     club.bring_back("hal", "2468")
     expect club.player("Hal").id == hal and club.player("Hal").attendance is :present
     expect club.player("Hal").pin_changes == 1
-    club.olga.send(Server.mixers.delete(club.id))
+    club.organizer.send(Server.mixers.delete(club.id))
     expect other.player("Hal").is_guest
   })
 }

@@ -3,12 +3,10 @@ import calls { Seen }
 import tasks
 import test_tabs { BrowserTab, css }
 import server/scenarios { wait }
-import ./account { joined }
-import ./club { Club, four, friday, play_game, score, wait_for }
+import ./club { Club, club_of, four, play_game, score, wait_for }
 import ./draws
 import ./main { play }
 import ./mixers
-import ./roster
 import ./schedule { ShownGame, Status }
 import ./scores
 import ./standings
@@ -18,12 +16,7 @@ with scenarios
 // Ann organizes. She wins 11–5 with Di and 11–7 with Cy, and then she and Bo lose 0–11, which
 // Cy reports. The title takes two games.
 fn after_anns_loss() -> Club {
-  ann = joined("ann")
-  id = ann.send(Server.mixers.host(friday(), 1))
-  var club = Club { id, code: ann.send(Server.mixers.one(id)).code, olga: ann }
-  _ = ann.send(Server.roster.join(club.code, :present))
-  club.players["ann"] = ann
-  for name in ["bo", "cy", "di"] { club.add(name) }
+  club = club_of(four, courts: 1, host: "ann")
   play_game(club, "di", 11, 5)
   play_game(club, "cy", 11, 7)
   expect club.draw().games[0].away.map(it => it.name) == ["ann", "bo"]

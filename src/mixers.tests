@@ -47,8 +47,8 @@ test "only the organizer edits the details, and not from a form that's behind"
     tab.type("Games needed to qualify for the title", "3")
     tab.click("Save")
     expect tab.texts(css("h1")) == ["Saturday Dinks"]
-    expect club.olga.send(rename) fails e and e.code == "changed_elsewhere"
-    expect club.olga.send(Server.mixers.one(club.id)).details.minimum_games == 3
+    expect club.organizer.send(rename) fails e and e.code == "changed_elsewhere"
+    expect club.organizer.send(Server.mixers.one(club.id)).details.minimum_games == 3
   })
 }
 
@@ -69,7 +69,7 @@ test "finishing awards the title and locks the mixer, until it's reopened"
     expect ed.send(reporting) fails e and e.message == access.has_finished
     expect joined("flo").send(Server.roster.join(club.code, :present)) fails e
       and e.message == access.has_finished
-    expect club.olga.send(Server.mixers.update(club.id, Edit.of(friday(), friday()))) fails e
+    expect club.organizer.send(Server.mixers.update(club.id, Edit.of(friday(), friday()))) fails e
       and e.message == access.has_finished
     for call in [
       Server.scores.confirm(id, Seen.of(score(11, 0))),
@@ -81,7 +81,7 @@ test "finishing awards the title and locks the mixer, until it's reopened"
       Server.courts.add(club.id, "Court 3"),
       Server.mixers.delete(club.id),
     ] {
-      expect club.olga.send(call) fails e and e.message == access.has_finished
+      expect club.organizer.send(call) fails e and e.message == access.has_finished
     }
 
     tab.click("Reopen mixer")
@@ -93,9 +93,9 @@ test "a mixer whose day has passed still takes scores, and can't be deleted" wit
   play(() => {
     club = club_of(four)
     last_year = Details { ..friday(), day: time.Date.parse("2026-03-06") else never }
-    _ = club.olga.send(Server.mixers.update(club.id, Edit.of(friday(), last_year)))
+    _ = club.organizer.send(Server.mixers.update(club.id, Edit.of(friday(), last_year)))
     club.person("ann").send(Server.scores.report(club.draw().games[0].id, none, score(11, 0)))
-    expect club.olga.send(Server.mixers.delete(club.id)) fails e
+    expect club.organizer.send(Server.mixers.delete(club.id)) fails e
       and e.message.contains("Play has begun")
   })
 }

@@ -8,7 +8,6 @@ import ./guest { Pin }
 import ./guests
 import ./main { play }
 import ./mixer { Details }
-import ./mixers
 import ./roster
 import ./scores
 import ./standings
@@ -34,12 +33,10 @@ fn play_round(club: Club, name: Str, ours: Int, theirs: Int) {
 
 // The title takes three games. Sam wins two by 11–2, and is removed.
 fn after_sam_has_gone() -> Club {
-  club = club_of(["Ann", "Bo", "Cy"], courts: 1)
-  change = Edit.of(friday(), Details { ..friday(), minimum_games: 3 })
-  _ = club.olga.send(Server.mixers.update(club.id, change))
+  club = club_of(["Ann", "Bo", "Cy"], courts: 1, details: Details { ..friday(), minimum_games: 3 })
   club.add_guest("Sam", "0042")
   for _ in 0..2 { play_round(club, "Sam", 11, 2) }
-  club.olga.send(Server.roster.remove(club.id, club.player("Sam").id, :guest))
+  club.organizer.send(Server.roster.remove(club.id, club.player("Sam").id, :guest))
   club
 }
 
@@ -50,7 +47,7 @@ fn add_on(tab: BrowserTab, name: Str, pin: Pin) {
 }
 
 fn table_lines(club: Club) -> List<Text> {
-  club.olga.send(Server.standings.list(club.id)).map(row => {
+  club.organizer.send(Server.standings.list(club.id)).map(row => {
     title = if row.holds_title { ", title" } else { "" }
     "{row.name} {(row.average else 0.0).to_fixed(2)} from {row.games}{title}"
   })
@@ -62,7 +59,7 @@ test "a second Sam is asked for another name, and gets none of the first one's g
     club = after_sam_has_gone()
     tab = club.open("olga", "/players")
     add_on(tab, " sam ", "0042")
-    expect club.olga.send(Server.roster.list(club.id)).size == 3
+    expect club.organizer.send(Server.roster.list(club.id)).size == 3
     expect tab.has_text(css("dialog"), is_it_sam)
     tab.click("No, someone else")
     expect tab.is_visible(tell_them_apart)
@@ -169,9 +166,11 @@ test "of two answers at once, one brings the guest back and the other changes no
     club = club_of([])
     club.add_guest("Sam", "0042")
     sam = club.player("Sam").id
-    club.olga.send(Server.roster.remove(club.id, sam, :guest))
-    replies =
-      tasks.map_index(2, _ => club.olga.post_call(Server.guests.bring_back(club.id, sam, "7391")))
+    club.organizer.send(Server.roster.remove(club.id, sam, :guest))
+    replies = tasks.map_index(
+      2,
+      _ => club.organizer.post_call(Server.guests.bring_back(club.id, sam, "7391")),
+    )
     expect replies.count(reply => reply.contains("already been brought back")) == 1
     expect club.player("Sam").pin_changes == 1
   })

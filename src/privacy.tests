@@ -21,13 +21,13 @@ with scenarios
 // Changes each kind of thing that an invitation doesn't show.
 fn play_on(club: Club, first: GameId) -> Reply {
   club.person("bo").send(Server.scores.confirm(first, Seen.of(score(11, 7))))
-  club.olga.send(Server.courts.add(club.id, "Hidden Hollow"))
-  club.olga.send(Server.scores.call_off(club.draw().games[0].id, Seen.of(Status.in_play)))
+  club.organizer.send(Server.courts.add(club.id, "Hidden Hollow"))
+  club.organizer.send(Server.scores.call_off(club.draw().games[0].id, Seen.of(Status.in_play)))
   club.mark("cy", :resting)
-  club.olga.send(Server.guests.set_pin(club.id, club.player("Gus").id, "5555"))
+  club.organizer.send(Server.guests.set_pin(club.id, club.player("Gus").id, "5555"))
   club.add_guest("Hal", "7391")
   club.ask("ann", "Hal")
-  club.olga.post_call(Server.roster.remove(club.id, club.id_of("di"), :account))
+  club.organizer.post_call(Server.roster.remove(club.id, club.id_of("di"), :account))
 }
 
 // These are writes whose arguments the test can't make up. The code is the one that's been
@@ -61,12 +61,12 @@ test "a stranger, a removed player and the admin can't tell what happens in a mi
       club = club_of(five)
       first = club.draw().games[0].id
       club.person("ann").send(Server.scores.report(first, none, score(11, 7)))
-      club.olga.send(Server.roster.remove(club.id, club.id_of("ed"), :account))
-      club.olga.send(Server.mixers.replace_code(club.id))
+      club.organizer.send(Server.roster.remove(club.id, club.id_of("ed"), :account))
+      club.organizer.send(Server.mixers.replace_code(club.id))
       club.add_guest("Gus", "0042")
       gus = club.player("Gus").id
       outsiders = [joined("mal"), club.person("ed"), signed_in("admin"), anonymous()]
-      _ = worlds.secretly(owner: club.olga, outsiders: outsiders, () => play_on(club, first))
+      _ = worlds.secretly(owner: club.organizer, outsiders: outsiders, () => play_on(club, first))
 
       for i, outsider in outsiders {
         pry(outsider, club, first)
@@ -81,7 +81,7 @@ test "a stranger, a removed player and the admin can't tell what happens in a mi
 // The test wants an owner who can tell the worlds apart. No PIN would show them, so an account
 // that's in no mixer changes its name too.
 fn choose_pin(club: Club, diary: TestClient, pin: Pin, note: Str) -> Reply {
-  club.olga.send(Server.guests.set_pin(club.id, club.player("Hal").id, pin))
+  club.organizer.send(Server.guests.set_pin(club.id, club.player("Hal").id, pin))
   diary.post_call(Server.account.rename(Edit.of("diary", note)))
 }
 
@@ -97,7 +97,7 @@ test "nobody can tell which PIN a guest has chosen, not even the organizer" {
       diary = joined("diary")
       _ = worlds.secretly_either(
         owner: diary,
-        outsiders: [club.olga, club.person("Ann"), club.person("Bo")],
+        outsiders: [club.organizer, club.person("Ann"), club.person("Bo")],
         () => choose_pin(club, diary, "2468", "even"),
         () => choose_pin(club, diary, "1357", "odd"),
       )

@@ -70,7 +70,7 @@ test "of a removal and a takeover at once, only one is taken, and the account st
     gus = club.player("Gus").id
     simulate(only: [], () => {
       replies = tasks.map_index(2, i => if i == 0 {
-        club.olga.post_call(Server.roster.remove(club.id, gus, :guest))
+        club.organizer.post_call(Server.roster.remove(club.id, gus, :guest))
       } else {
         club.person("Gustavo").post_call(Server.guests.take_over(club.id, gus, "0042"))
       })

@@ -22,7 +22,7 @@ test "only the organizer asks or withdraws, for two current players, until the m
     club.person("Di").send(Server.roster.remove(club.id, di, :account))
     expect club.ask("Ann", "Ann") fails e and e.message == "Choose two different players."
     for (first, second) in [(ann, di), (di, ann), (ann, club.id_of("olga"))] {
-      expect club.olga.send(Server.requests.ask(club.id, first, second)) fails e
+      expect club.organizer.send(Server.requests.ask(club.id, first, second)) fails e
         and e.message == "That player isn't in this mixer any more."
     }
 
@@ -34,8 +34,8 @@ test "only the organizer asks or withdraws, for two current players, until the m
     shown = as_ann.send(Server.requests.waiting(club.id)) else never
     expect as_ann.send(Server.requests.withdraw(club.id, Seen.of(shown))) fails e
       and e.kind is :forbidden
-    club.olga.send(Server.mixers.set_finished(club.id, true))
-    expect club.olga.send(Server.requests.ask(club.id, ann, cy)) fails e
+    club.organizer.send(Server.mixers.set_finished(club.id, true))
+    expect club.organizer.send(Server.requests.ask(club.id, ann, cy)) fails e
       and e.message.contains("has finished")
     expect club.request() == "Ann & Bo"
     club.withdraw()
@@ -62,13 +62,13 @@ test "a new request replaces the old one, and a late withdrawal doesn't take it 
   play(() => {
     club = club_of(eight[..4])
     club.ask("Ann", "Bo")
-    seen = Seen.of(club.olga.send(Server.requests.waiting(club.id)) else never)
+    seen = Seen.of(club.organizer.send(Server.requests.waiting(club.id)) else never)
     club.ask("Cy", "Di")
-    expect club.olga.send(Server.requests.withdraw(club.id, seen)) fails e
+    expect club.organizer.send(Server.requests.withdraw(club.id, seen)) fails e
       and e.code == "changed_elsewhere"
     expect club.request() == "Cy & Di"
     club.withdraw()
-    expect club.olga.send(Server.requests.withdraw(club.id, seen)) fails e
+    expect club.organizer.send(Server.requests.withdraw(club.id, seen)) fails e
       and e.message == "That request isn't waiting any more."
   })
 }
@@ -104,7 +104,7 @@ fn partner_of(name: Str, drawn: ShownRound) -> Text? {
 }
 
 fn take_back(club: Club, drawn: ShownRound) {
-  club.olga.send(Server.draws.take_back(club.id, drawn.id))
+  club.organizer.send(Server.draws.take_back(club.id, drawn.id))
 }
 
 test "round 1 has any two of eight as a team, and their request is then done" {
@@ -194,7 +194,7 @@ test "taking their round back brings a request back, and calling off their game 
     expect partner_of("Cy", again) == "Di"
     game = again.games.first_where(it => (it.home + it.away).any(player => player.name == "Cy"))
       else never
-    club.olga.send(Server.scores.call_off(game.id, Seen.of(Status.in_play)))
+    club.organizer.send(Server.scores.call_off(game.id, Seen.of(Status.in_play)))
     expect club.request() is none
 
     take_back(club, club.draw())
@@ -246,8 +246,8 @@ test "of a request, a draw and a player leaving at once, the request is met, wai
     (ann, ed, does_leave) = (club.id_of("Ann"), club.id_of("Ed"), each(false, true))
     simulate(only: [], () => {
       _ = tasks.map_index(2 + Int(does_leave), i => match i {
-        0 => club.olga.post_call(Server.requests.ask(club.id, ann, ed))
-        1 => club.olga.post_call(Server.draws.draw(club.id, 1))
+        0 => club.organizer.post_call(Server.requests.ask(club.id, ann, ed))
+        1 => club.organizer.post_call(Server.draws.draw(club.id, 1))
         else => club.person("Ed").post_call(Server.roster.remove(club.id, ed, :account))
       })
 
@@ -315,7 +315,7 @@ test "the organizer replaces and withdraws a request, and is told why one is ref
 
     tab.click("Put them down")
     expect tab.texts(css(".request p")) == ["Gus and Di are down for a game together"]
-    club.olga.send(Server.mixers.set_finished(club.id, true))
+    club.organizer.send(Server.mixers.set_finished(club.id, true))
     expect becomes_true(3s, () => not tab.is_visible("Ask for a game together"))
     tab.click("Withdraw")
     expect tab.count(css(".request")) == 0 and club.request() is none
@@ -336,8 +336,8 @@ test "two players who have the same name can be asked for" with test_tabs {
     }
 
     tab.click("Put them down")
-    asked = club.olga.send(Server.requests.waiting(club.id)) else panic("there's no request")
+    asked = club.organizer.send(Server.requests.waiting(club.id)) else panic("there's no request")
     expect [asked.second.id, asked.first.id]
-      == club.olga.send(Server.roster.list(club.id)).map(it => it.id)
+      == club.organizer.send(Server.roster.list(club.id)).map(it => it.id)
   })
 }

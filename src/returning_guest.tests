@@ -24,7 +24,7 @@ const too_late = "You've been in one of this mixer's rounds, so you can't take o
 fn eight_and_gustavo() -> Club {
   var club = club_of(["Ann", "Bo", "Cy", "Di", "Ed", "Flo", "Hal"])
   club.add_guest("Gus", "0042")
-  club.players["Gustavo"] = joined("Gustavo")
+  club.accounts["Gustavo"] = joined("Gustavo")
   club
 }
 
@@ -71,7 +71,7 @@ test "an account that was drawn first is told why it can't take over, until that
     tab.click("Players")
     expect not tab.is_visible("This is me, Gus") and tab.is_visible(too_late)
 
-    club.olga.send(Server.draws.take_back(club.id, first.id))
+    club.organizer.send(Server.draws.take_back(club.id, first.id))
     wait_for(tab, "This is me")
     expect not tab.is_visible(too_late)
     take_over_gus(tab)
@@ -87,7 +87,7 @@ test "the invitation is the same with guests or none, and offers no choice once 
     club.add_guest("Gus", "0042")
     tab.reload()
     expect tab.screen() == before and tab.is_visible(as_guest)
-    club.olga.send(Server.mixers.set_finished(club.id, true))
+    club.organizer.send(Server.mixers.set_finished(club.id, true))
     tab.reload()
     expect not tab.is_visible(as_guest)
   })
@@ -100,7 +100,7 @@ test "after a takeover, the player is present if either the account or the guest
     club.add_guest("Gus", "0042")
     gus = club.player("Gus").id
     club.mark("Gustavo", account)
-    club.olga.send(Server.roster.mark(club.id, gus, guest))
+    club.organizer.send(Server.roster.mark(club.id, gus, guest))
     expect club.person("Gustavo").send(Server.guests.take_over(club.id, gus, "0042")) is none
     expect club.attendance_of("Gustavo") == some(if account is :present { account } else { guest })
   })
@@ -117,10 +117,10 @@ test "Players offers a takeover or says why not, to just those whom a round has 
     club.mark("Flo", :resting)
     expect club.draw().bench.map(it => it.name) == ["Ed"]
     if not has_guest {
-      club.olga.send(Server.roster.remove(club.id, club.player("Hal").id, :guest))
+      club.organizer.send(Server.roster.remove(club.id, club.player("Hal").id, :guest))
     }
 
-    club.olga.send(Server.mixers.set_finished(club.id, is_finished))
+    club.organizer.send(Server.mixers.set_finished(club.id, is_finished))
 
     is_possible = has_guest and not is_finished
     for name in ["Ann", "Ed", "Flo", "Gustavo", "olga"] {

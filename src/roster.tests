@@ -44,7 +44,7 @@ test "an organizer can play too, and their mixer is listed once" with test_tabs 
     club = club_of([])
     club.open("olga").click("I'm playing too")
     expect club.attendance_of("olga") is some(:present)
-    expect club.olga.send(Server.mixers.mine()).size == 1
+    expect club.organizer.send(Server.mixers.mine()).size == 1
   })
 }
 
@@ -63,10 +63,10 @@ test "only the organizer marks someone else, and a stranger can't mark their way
     rest_ann = Server.roster.mark(club.id, club.id_of("ann"), :resting)
     expect club.person("bo").send(rest_ann) fails e and e.kind is :forbidden
     expect mal.send(rest_ann) fails e and e.kind is :not_found
-    club.olga.send(rest_ann)
+    club.organizer.send(rest_ann)
     expect club.attendance_of("ann") is some(:resting)
 
-    expect club.olga.send(Server.roster.mark(club.id, "nobody", :present)) fails e
+    expect club.organizer.send(Server.roster.mark(club.id, "nobody", :present)) fails e
       and e.kind is :not_found
     expect mal.send(Server.mixers.one(club.id)) fails e and e.kind is :not_found
     expect anonymous().send(Server.roster.invitation(club.code)) fails e and e.kind is :signed_out
@@ -120,7 +120,7 @@ test "a player changes the name that the others see" with test_tabs {
     tab.click("Your account")
     tab.type("The name that other players see", "Ann W.")
     tab.click("Save name")
-    expect club.olga.send(Server.roster.list(club.id))[0].name == "Ann W."
+    expect club.organizer.send(Server.roster.list(club.id))[0].name == "Ann W."
   })
 }
 
@@ -162,14 +162,14 @@ test "someone who keeps guessing codes is stopped for a while, and nobody else i
 test "whoever leaves, or removes a player, is told whether there's a way back" with test_tabs {
   play(() => {
     (club, is_finished) = (club_of(["ann"]), each(false, true))
-    club.olga.send(Server.mixers.set_finished(club.id, is_finished))
+    club.organizer.send(Server.mixers.set_finished(club.id, is_finished))
     (name, button, accept) =
       each(("ann", "Leave this mixer", "Leave"), ("olga", "Remove ann", "Remove"))
     tab = club.open(name, "/players")
     tab.click(button)
     is_warned = tab.has_text(css("dialog"), "can't join again")
     tab.click(accept)
-    expect club.olga.send(Server.roster.list(club.id)).is_empty()
+    expect club.organizer.send(Server.roster.list(club.id)).is_empty()
 
     rejoining = club.person("ann").post_call(Server.roster.join(club.code, :present))
     expect is_warned == (rejoining.status() != 200)

@@ -102,7 +102,7 @@ fn open_form(edit club: Club, form: Form) -> Entry {
       result: "Remove Ida",
     }
     :returning_guest => {
-      club.olga.send(Server.roster.remove(club.id, club.player("Gus").id, :guest))
+      club.organizer.send(Server.roster.remove(club.id, club.player("Gus").id, :guest))
       Entry {
         tab: club.open("olga", "/players"),
         fields: [("Their four-digit PIN", "1234"), ("Guest's name", "Gus")],
@@ -167,21 +167,25 @@ fn open_form(edit club: Club, form: Form) -> Entry {
       result: "Remove Annex",
     }
     :details | :new_mixer => Entry {
-      tab: if form is :details { club.open("olga", "/setup") } else { club.olga.open_tab("/host") },
+      tab: if form is :details {
+        club.open("olga", "/setup")
+      } else {
+        club.organizer.open_tab("/host")
+      },
       fields: [("Name", "Late Dinks")],
       mistake: " ",
       presses: [if form is :details { "Save" } else { "Create mixer" }],
       result: "Late Dinks Mar",
     }
     :name => Entry {
-      tab: club.olga.open_tab("/account"),
+      tab: club.organizer.open_tab("/account"),
       fields: [("The name that other players see", "Zed")],
       mistake: " ",
       presses: ["Save name"],
       result: "[Your account: Z]",
     }
     :password => Entry {
-      tab: club.olga.open_tab("/account"),
+      tab: club.organizer.open_tab("/account"),
       fields: [("New password", "another-password"), ("Current password", "a-password")],
       mistake: "a-wrong-one",
       presses: ["Change password"],

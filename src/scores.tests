@@ -95,7 +95,7 @@ test "a late score doesn't land on a new draw, and a round with a score isn't ta
   play(() => {
     club = club_of(four)
     old_id = club.draw().games[0].id
-    club.olga.send(Server.draws.take_back(club.id, old_id.round_id))
+    club.organizer.send(Server.draws.take_back(club.id, old_id.round_id))
     id = club.draw().games[0].id
     for wrong_id in [old_id, GameId { ..id, position: 1 }, GameId { ..id, position: -1 }] {
       expect club.person("ann").send(Server.scores.report(wrong_id, none, score(11, 7))) fails e
@@ -103,7 +103,7 @@ test "a late score doesn't land on a new draw, and a round with a score isn't ta
     }
 
     club.person("ann").send(Server.scores.report(id, none, score(11, 7)))
-    expect club.olga.send(Server.draws.take_back(club.id, id.round_id)) fails e
+    expect club.organizer.send(Server.draws.take_back(club.id, id.round_id)) fails e
       and e.message == "That round already has a score, so it can't be taken back."
   })
 }
@@ -115,7 +115,7 @@ test "a game that's called off takes no score, and costs its players no turn" {
     id = second.games[0].id
     calling_off = Server.scores.call_off(id, Seen.of(Status.in_play))
     expect club.person("ed").send(calling_off) fails e and e.kind is :forbidden
-    club.olga.send(calling_off)
+    club.organizer.send(calling_off)
     expect club.person("ed").send(Server.scores.report(id, none, score(11, 0))) fails e
       and e.message == "The organizer has called that game off."
     expect club.draw().bench.map(it => it.name) == ["ann", "bo", "cy", "di"]
@@ -127,21 +127,23 @@ test "calling off is final from the next draw, even if that's taken back" {
     club = club_of(["ann", "bo", "cy", "di", "ed", "flo", "gus", "hal"], courts: 1)
     (id, second) = (club.draw().games[0].id, club.draw())
     calling_off = Server.scores.call_off(id, Seen.of(Status.in_play))
-    club.olga.send(calling_off)
+    club.organizer.send(calling_off)
     seen = Seen.of(club.first_game().status)
     reopening = Server.scores.reopen(id, seen)
-    club.olga.send(reopening)
-    club.olga.send(calling_off)
+    club.organizer.send(reopening)
+    club.organizer.send(calling_off)
 
     third = club.draw()
-    expect club.olga.send(reopening) fails e and e.message.contains("There's been a draw since")
+    expect club.organizer.send(reopening) fails e
+      and e.message.contains("There's been a draw since")
     for call in [
       Server.draws.take_back(club.id, third.id),
       Server.draws.take_back(club.id, second.id),
       Server.scores.call_off(id, seen),
     ] {
-      club.olga.send(call)
-      expect club.olga.send(reopening) fails e and e.message.contains("There's been a draw since")
+      club.organizer.send(call)
+      expect club.organizer.send(reopening) fails e
+        and e.message.contains("There's been a draw since")
       expect club.first_game().is_off_for_good
     }
   })
@@ -157,14 +159,14 @@ test "the organizer reopens a wrong score, but not from a screen that's behind" 
 
     (stale, current) = (Seen.of(Status.in_play), Seen.of(club.first_game().status))
     for call in [Server.scores.call_off(id, stale), Server.scores.reopen(id, stale)] {
-      expect club.olga.send(call) fails e and e.code == "changed_elsewhere"
+      expect club.organizer.send(call) fails e and e.code == "changed_elsewhere"
     }
 
-    expect club.olga.send(Server.scores.call_off(id, current)) fails e
+    expect club.organizer.send(Server.scores.call_off(id, current)) fails e
       and e.message.contains("can't be called off")
     expect club.person("ann").send(Server.scores.reopen(id, current)) fails e
       and e.kind is :forbidden
-    club.olga.send(Server.scores.reopen(id, current))
+    club.organizer.send(Server.scores.reopen(id, current))
     club.person("ann").send(Server.scores.report(id, none, score(11, 7)))
     expect club.first_game().status
       == :correcting(score(1, 7), "ann", "bo", ShownReport { score: score(11, 7), reporter: "ann" })

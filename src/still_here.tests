@@ -151,12 +151,12 @@ test "of removing the account and a takeover at once, he either goes or she's to
     (account, gus) = (club.id_of("Gustavo"), club.player("Gus").id)
     simulate(only: [], () => {
       replies = tasks.map_index(2, i => if i == 0 {
-        club.olga.post_call(Server.roster.remove(club.id, account, :account))
+        club.organizer.post_call(Server.roster.remove(club.id, account, :account))
       } else {
         club.person("Gustavo").post_call(Server.guests.take_over(club.id, gus, "0042"))
       })
 
-      is_here = club.olga.send(Server.roster.list(club.id)).any(it => it.name == "Gustavo")
+      is_here = club.organizer.send(Server.roster.list(club.id)).any(it => it.name == "Gustavo")
       expect if is_here { replies[0].contains(try_again) } else { replies[0].status() == 200 }
     })
   })

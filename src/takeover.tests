@@ -44,7 +44,7 @@ test "the two become one player, who has the guest's games and partners even aft
     club = after_two_wins()
     (gustavo, hal) = (club.person("Gustavo"), club.player("Hal").id)
     expect take_over(club, "Gustavo", club.player("Gus").id, "0042") == "taken"
-    expect club.olga.send(Server.roster.list(club.id)).map(it => it.name)
+    expect club.organizer.send(Server.roster.list(club.id)).map(it => it.name)
       == ["Gustavo", "Hal", "Ann", "Bo"]
     lines: List<Text> = ["Gustavo 8/2", "Bo 2/2", "Ann -2/2", "Hal -8/2"]
     expect averages(club) == lines
@@ -81,7 +81,7 @@ test "a report stays with its side through a takeover, and a removed guest comes
     expect report_as(club, "Gustavo", "Ann", "0042", for_ann(11, 0)) == no_such_guest
     expect confirm_as(club, "Hal", "Gustavo", "7391", final).contains("an opponent's phone")
 
-    club.olga.send(Server.roster.remove(club.id, hal, :guest))
+    club.organizer.send(Server.roster.remove(club.id, hal, :guest))
     expect confirm_as(club, "Hal", "Bo", "7391", final) == no_such_guest
     club.bring_back("hal", "2468")
     expect confirm_as(club, "Hal", "Bo", "7391", final).contains("is wrong")
@@ -102,10 +102,10 @@ test "a resting account takes the guest's status, owes the guest's confirmation,
     expect club.attendance_of("Gustavo") is some(:present)
     expect latest_game(club).confirmers.map(it => it.name) == ["Gustavo", "Ann"]
     club.person("Gustavo").send(Server.scores.confirm(id, Seen.of(for_ann(11, 6))))
-    expect club.olga.send(Server.guests.set_pin(club.id, gus, "5555")) fails e
+    expect club.organizer.send(Server.guests.set_pin(club.id, gus, "5555")) fails e
       and e.message == "Gus is now Gustavo, who has an account, so nothing was changed."
 
-    club.olga.send(Server.roster.remove(club.id, gus, :account))
+    club.organizer.send(Server.roster.remove(club.id, gus, :account))
     club.add_guest("Gus", "1234")
     expect averages(club) == ["Ann 5/1", "Gustavo 5/1", "Hal -5/1", "Bo -5/1", "Gus 0/0"]
   })
@@ -145,9 +145,9 @@ test "it's refused from the bench, to a non-player, for a removed guest and in a
     (gus, hal) = (club.player("Gus").id, club.player("Hal").id)
     expect take_over(club, "Cy", gus, "0042") == has_been_drawn
     expect take_over(club, "olga", gus, "0042").contains("Join as a player")
-    club.olga.send(Server.roster.remove(club.id, hal, :guest))
+    club.organizer.send(Server.roster.remove(club.id, hal, :guest))
     expect take_over(club, "Di", hal, "7391") == no_such_guest
-    club.olga.send(Server.mixers.set_finished(club.id, true))
+    club.organizer.send(Server.mixers.set_finished(club.id, true))
     expect take_over(club, "Di", gus, "0042").contains("has finished")
   })
 }
@@ -167,7 +167,7 @@ test "of two takeovers and a draw at once, nobody ends up in the round twice" {
       expect answers.count(it => it == "taken") <= 1
       drawn = copy club.rounds()[0]
       expect (drawn.games[0].home + drawn.games[0].away + drawn.bench).map(it => it.name).sorted()
-        == club.olga.send(Server.roster.list(club.id)).map(it => it.name).sorted()
+        == club.organizer.send(Server.roster.list(club.id)).map(it => it.name).sorted()
     })
   })
 }

@@ -46,7 +46,7 @@ test "a score's boxes keep what was typed for their game, on every screen" (seed
         // No team repeats in four rounds, so a label names just one box.
         :draw => if rounds.size < 4 { boxes += boxes_of(club.draw()) }
         :take_back => if rounds is [_, .., last] and last.games[0].status is :in_play {
-          club.olga.send(Server.draws.take_back(club.id, last.id))
+          club.organizer.send(Server.draws.take_back(club.id, last.id))
           boxes.retain(box => box.game.round_id != last.id)
         }
         :hear_report => {
@@ -107,9 +107,9 @@ fn make_change(edit club: Club, change: Change) {
       call = Server.guests.take_over(club.id, club.player("Gus").id, "0042")
       expect club.person("Gustavo").send(call) is none
     }
-    :remove => club.olga.send(Server.roster.remove(club.id, club.player("Gus").id, :guest))
+    :remove => club.organizer.send(Server.roster.remove(club.id, club.player("Gus").id, :guest))
     :bring_back => club.bring_back("Gus", "0042")
-    :new_pin => club.olga.send(Server.guests.set_pin(club.id, club.player("Gus").id, "0042"))
+    :new_pin => club.organizer.send(Server.guests.set_pin(club.id, club.player("Gus").id, "0042"))
     :rest => club.mark("Bo", :resting)
     :account_leaves =>
       club.person("Bo").send(Server.roster.remove(club.id, club.id_of("Bo"), :account))
@@ -151,7 +151,7 @@ test "Rounds doesn't go back to a game that was typed in, once it's been scored"
       _ = club.person(name).post_call(Server.scores.report(game.id, none, score(11, 6)))
     }
 
-    club.olga.send(Server.scores.reopen(game.id, Seen.of(club.first_game().status)))
+    club.organizer.send(Server.scores.reopen(game.id, Seen.of(club.first_game().status)))
     wait(3s)
     expect tab.texts(css("[aria-selected=true]")) == ["Round 2"]
   })
@@ -176,7 +176,7 @@ test "no change to another player loses a half-typed score, in any form on any s
 
     if form is :correction {
       club.person("Ann").send(Server.scores.confirm(id, Seen.of(score(11, 3))))
-      club.olga.send(Server.scores.reopen(id, Seen.of(club.first_game().status)))
+      club.organizer.send(Server.scores.reopen(id, Seen.of(club.first_game().status)))
     }
 
     var address = Text(screen)
