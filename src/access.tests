@@ -5,7 +5,6 @@ import server/two_worlds
 import ./account { joined, signed_in }
 import ./club { Club, club_of, four, friday, score, try_guest_calls }
 import ./courts
-import ./draws
 import ./guests
 import ./main { play }
 import ./mixer { Details }
@@ -73,7 +72,7 @@ fn set_up_users(name: Str) -> Customer {
     (invited("clerk-{name}", :staff), invited("left-{name}", :staff))
   club = played_mixer(name)
   (user, player, removed) = (club.person(name), club.person("ann-{name}"), club.person("di-{name}"))
-  removal = user.new_call(Server.roster.remove(club.id, club.id_of("di-{name}"), :account))
+  removal = user.new_call(club.removal_of("di-{name}"))
   Customer {
     people: [user, copy player, club.person("bo-{name}"), club.person("ed-{name}")],
     staff: [copy admin, copy clerk],  // They may see every user's data.
@@ -118,17 +117,17 @@ fn played_mixer(name: Str) -> Club {
   _ = organizer.send(Server.guests.report(with_guests.id, gus, none, score(11, 6), "0042"))
   _ = organizer.send(Server.guests.confirm(with_guests.id, hal, Seen.of(score(11, 6)), "0042"))
   club.add("ed-{name}")
-  _ = club.person("ed-{name}").send(Server.guests.take_over(id, gus, "0042"))
+  _ = club.take_over("ed-{name}", gus, "0042")
   club.ask("ann-{name}", "bo-{name}")
   club.withdraw()
   club.ask("ann-{name}", "bo-{name}")
   for first_name in ["ida", "jo"] {
     club.add_guest("{first_name}-{name}", "0042")
-    organizer.send(Server.roster.remove(id, club.player("{first_name}-{name}").id, :guest))
+    club.remove("{first_name}-{name}")
   }
 
   club.bring_back("ida-{name}", "0042")
   _ = organizer.send(Server.guests.removed(id, "jo-{name}"))
-  organizer.send(Server.draws.take_back(id, club.draw().id))
+  club.take_back(club.draw().id)
   club
 }

@@ -1,6 +1,6 @@
 // A mixer with people in it, and every helper that the scenes of several files share. Accounts come
 // from account.tests.
-import calls { Seen }
+import calls { ExportCall, Seen }
 import test_tabs { BrowserTab, css }
 import time
 import server/scenarios { TestClient, becomes_true, wait }
@@ -60,11 +60,21 @@ pub fn Club.bring_back(self, name: Str, pin: Pin) {
   @organizer.send(Server.guests.bring_back(@id, removed.id, pin))
 }
 
+pub fn Club.players(self) -> List<Player> { @organizer.send(Server.roster.list(@id)) }
+
 // Returns the current player who has that name, whether or not they're a guest.
 pub fn Club.player(self, name: Str) -> Player {
-  @organizer.send(Server.roster.list(@id)).first_where(it => it.name == name)
-    else panic("{name} isn't playing")
+  @players().first_where(it => it.name == name) else panic("{name} isn't playing")
 }
+
+// The call that removes this account, or else this guest, to be sent later or by someone else.
+pub fn Club.removal_of(self, name: Str) -> ExportCall<()> {
+  if @accounts.has(name) { return Server.roster.remove(@id, @id_of(name), :account) }
+  Server.roster.remove(@id, @player(name).id, :guest)
+}
+
+pub fn Club.remove(self, name: Str) { @organizer.send(@removal_of(name)) }
+pub fn Club.leave(self, name: Str) { @person(name).send(@removal_of(name)) }
 
 pub fn Club.person(self, name: Str) -> TestClient {
   @accounts.get(name) else panic("{name} has no account")
@@ -90,6 +100,10 @@ pub fn Club.draw(self) -> ShownRound {
   count = @rounds().size
   @organizer.send(Server.draws.draw(@id, count + 1))
   copy @rounds()[count]
+}
+
+pub fn Club.take_back(self, round_id: Str) {
+  @organizer.send(Server.draws.take_back(@id, round_id))
 }
 
 pub fn Club.first_game(self) -> ShownGame { copy @rounds()[0].games[0] }
@@ -159,9 +173,14 @@ pub fn confirm_as(club: Club, name: Str, on: Str, pin: Pin, final: Score) -> Tex
   (club.person(on).send(call) catch refusal { return refusal.message })?.message else "taken"
 }
 
-pub fn take_over_gus(club: Club) {
-  call = Server.guests.take_over(club.id, club.player("Gus").id, "0042")
-  expect club.person("Gustavo").send(call) is none
+// It returns "taken", or else the refusal.
+pub fn Club.take_over(self, name: Str, guest_id: Str, pin: Pin) -> Text {
+  call = Server.guests.take_over(@id, guest_id, pin)
+  (@person(name).send(call) catch refusal { return refusal.message })?.message else "taken"
+}
+
+pub fn Club.take_over_gus(self) {
+  expect @take_over("Gustavo", @player("Gus").id, "0042") == "taken"
 }
 
 // ## Mixers that are under way

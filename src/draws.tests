@@ -4,7 +4,6 @@ import ./account { signed_in }
 import ./club { club_of, five, four }
 import ./courts
 import ./main { play }
-import ./roster
 
 with scenarios
 
@@ -66,21 +65,19 @@ test "only the organizer draws, or takes a round back, and only the latest" {
     (first, second, ann) = (club.draw(), club.draw(), club.person("ann"))
     expect ann.send(Server.draws.draw(club.id, 3)) fails e and e.kind is :forbidden
     expect ann.send(Server.draws.take_back(club.id, second.id)) fails e and e.kind is :forbidden
-    expect club.organizer.send(Server.draws.take_back(club.id, first.id)) fails e
-      and e.message.contains("isn't the latest round")
+    expect club.take_back(first.id) fails e and e.message.contains("isn't the latest round")
 
-    club.organizer.send(Server.draws.take_back(club.id, second.id))
+    club.take_back(second.id)
     again = club.draw()
     expect again.number == 2 and again.games[0].home == second.games[0].home
-    expect club.organizer.send(Server.draws.take_back(club.id, second.id)) fails e
-      and e.message.contains("isn't the latest round")
+    expect club.take_back(second.id) fails e and e.message.contains("isn't the latest round")
   })
 }
 
 test "neither a removed player nor the site's admin can draw" {
   play(() => {
     club = club_of(five)
-    club.organizer.send(Server.roster.remove(club.id, club.id_of("ed"), :account))
+    club.remove("ed")
     for outsider in [club.person("ed"), signed_in("admin")] {
       expect outsider.send(Server.draws.draw(club.id, 1)) fails e and e.kind is :not_found
     }

@@ -611,7 +611,7 @@ fn Evening.check_screens(self) {
   expect line.map(place => (place.person.name, place.games)).sorted()
     == @sheet.present().map(name => (name, @sheet.turns(name)))
 
-  players = @club.organizer.send(Server.roster.list(@club.id))
+  players = @club.players()
   expect players.size == @sheet.players.size
   for player in players {
     guest = @sheet.guests.get(player.name)

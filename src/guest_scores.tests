@@ -11,7 +11,6 @@ import ./club {
 import ./guests
 import ./main { play }
 import ./mixers
-import ./roster
 import ./scores
 
 with scenarios
@@ -321,9 +320,7 @@ test "on a phone, each guest's button is under their own half of the court" with
     for name in ["Gus", "Hal", "Ida", "Jo"] { expect is_under_own_half(tab, name) }
 
     // A side that has no buttons keeps its room.
-    for name in ["Gus", "Hal", "Ida"] {
-      club.organizer.send(Server.roster.remove(club.id, club.player(name).id, :guest))
-    }
+    for name in ["Gus", "Hal", "Ida"] { club.remove(name) }
 
     tab.reload()
     expect not tab.is_visible("Score as Ida") and is_under_own_half(tab, "Jo")

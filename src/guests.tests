@@ -70,21 +70,21 @@ test "a name that's taken or blank is refused, and so is any PIN but four digits
       expect reply.text_at("kind") == "invalid" and not reply.contains(pin)
     }
 
-    expect club.organizer.send(Server.roster.list(club.id)).size == 4
+    expect club.players().size == 4
   })
 }
 
 test "only the organizer looks after guests, and an account may share a guest's name" {
   play(() => {
     var club = club_with_guests()
-    gus = club.player("Gus").id
+    (gus, removal) = (club.player("Gus").id, club.removal_of("Gus"))
     for call in [
       Server.guests.add(club.id, "Ida", "1234"),
       Server.roster.mark(club.id, gus, :resting),
       Server.guests.set_pin(club.id, gus, "5555"),
-      Server.roster.remove(club.id, gus, :guest),
+      removal,
       Server.guests.bring_back(club.id, gus, "5555"),
-      Server.roster.remove(club.id, gus, :guest),
+      removal,
     ] {
       expect club.person("Ann").send(call) fails e and e.kind is :forbidden
       club.organizer.send(call)
@@ -98,7 +98,7 @@ test "only the organizer looks after guests, and an account may share a guest's 
     }
 
     club.add("Hal")
-    expect club.organizer.send(Server.roster.list(club.id)).map(it => (it.name, it.is_guest))
+    expect club.players().map(it => (it.name, it.is_guest))
       == [("Hal", true), ("Ida", true), ("Ann", false), ("Bo", false), ("Hal", false)]
   })
 }
@@ -122,7 +122,7 @@ test "a removed guest can be brought back, but only in their own mixer" {
     club = club_with_guests()
     hal = club.player("Hal").id
     club.organizer.send(Server.roster.mark(club.id, hal, :resting))
-    club.organizer.send(Server.roster.remove(club.id, hal, :guest))
+    club.remove("Hal")
     other = Club { ..club, id: club.organizer.send(Server.mixers.host(friday(), 1)) }
     expect club.organizer.send(Server.guests.bring_back(other.id, hal, "2468")) fails e
       and e.kind is :not_found

@@ -4,7 +4,6 @@ import tasks
 import test_tabs { BrowserTab, css }
 import server/scenarios { wait }
 import ./club { Club, club_of, four, play_game, score, wait_for }
-import ./draws
 import ./main { play }
 import ./mixers
 import ./schedule { ShownGame, Status }
@@ -43,10 +42,6 @@ fn call_off(club: Club) {
   club.person("ann").send(Server.scores.call_off(the_loss(club).id, Seen.of(the_loss(club).status)))
 }
 
-fn take_back(club: Club) {
-  club.person("ann").send(Server.draws.take_back(club.id, the_loss(club).id.round_id))
-}
-
 fn set_finished(club: Club, is_finished: Bool) {
   club.person("ann").send(Server.mixers.set_finished(club.id, is_finished))
 }
@@ -76,7 +71,8 @@ test "a reopened loss goes on counting, even once the mixer is finished" {
     reopen(club)
     expect averages(club) == with_the_loss
     expect call_off(club) fails e and e.message.contains("can't be called off")
-    expect take_back(club) fails e and e.message.contains("can't be taken back")
+    expect club.take_back(the_loss(club).id.round_id) fails e
+      and e.message.contains("can't be taken back")
     set_finished(club, true)
     expect averages(club) == with_the_loss and title_holders(club) == ["di"]
   })
@@ -220,7 +216,8 @@ test "a called-off loss stays on show, and its report comes back when it's reope
   play(() => {
     club = after_anns_loss()
     for _ in 0..2 { call_off(club) }
-    expect take_back(club) fails e and e.message.contains("can't be taken back")
+    expect club.take_back(the_loss(club).id.round_id) fails e
+      and e.message.contains("can't be taken back")
     expect not club.open("ann").is_visible("Take back round 3")
     set_finished(club, true)
     expect title_holders(club) == ["ann"] and averages(club)[0] == "ann 10/2"

@@ -8,7 +8,6 @@ import ./guest { Pin }
 import ./guests
 import ./main { play }
 import ./mixer { Details }
-import ./roster
 import ./scores
 import ./standings
 
@@ -36,7 +35,7 @@ fn after_sam_has_gone() -> Club {
   club = club_of(["Ann", "Bo", "Cy"], courts: 1, details: Details { ..friday(), minimum_games: 3 })
   club.add_guest("Sam", "0042")
   for _ in 0..2 { play_round(club, "Sam", 11, 2) }
-  club.organizer.send(Server.roster.remove(club.id, club.player("Sam").id, :guest))
+  club.remove("Sam")
   club
 }
 
@@ -59,7 +58,7 @@ test "a second Sam is asked for another name, and gets none of the first one's g
     club = after_sam_has_gone()
     tab = club.open("olga", "/players")
     add_on(tab, " sam ", "0042")
-    expect club.organizer.send(Server.roster.list(club.id)).size == 3
+    expect club.players().size == 3
     expect tab.has_text(css("dialog"), is_it_sam)
     tab.click("No, someone else")
     expect tab.is_visible(tell_them_apart)
@@ -166,7 +165,7 @@ test "of two answers at once, one brings the guest back and the other changes no
     club = club_of([])
     club.add_guest("Sam", "0042")
     sam = club.player("Sam").id
-    club.organizer.send(Server.roster.remove(club.id, sam, :guest))
+    club.remove("Sam")
     replies = tasks.map_index(
       2,
       _ => club.organizer.post_call(Server.guests.bring_back(club.id, sam, "7391")),

@@ -27,7 +27,7 @@ fn play_on(club: Club, first: GameId) -> Reply {
   club.organizer.send(Server.guests.set_pin(club.id, club.player("Gus").id, "5555"))
   club.add_guest("Hal", "7391")
   club.ask("ann", "Hal")
-  club.organizer.post_call(Server.roster.remove(club.id, club.id_of("di"), :account))
+  club.organizer.post_call(club.removal_of("di"))
 }
 
 // These are writes whose arguments the test can't make up. The code is the one that's been
@@ -61,7 +61,7 @@ test "a stranger, a removed player and the admin can't tell what happens in a mi
       club = club_of(five)
       first = club.draw().games[0].id
       club.person("ann").send(Server.scores.report(first, none, score(11, 7)))
-      club.organizer.send(Server.roster.remove(club.id, club.id_of("ed"), :account))
+      club.remove("ed")
       club.organizer.send(Server.mixers.replace_code(club.id))
       club.add_guest("Gus", "0042")
       gus = club.player("Gus").id

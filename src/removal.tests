@@ -4,11 +4,10 @@ import tasks
 import test_tabs { css }
 import server/scenarios { wait }
 import ./account
-import ./club { before_the_takeover, take_over_gus }
+import ./club { before_the_takeover }
 import ./guests
 import ./main { play }
 import ./mixer { max_players }
-import ./roster
 
 with scenarios
 
@@ -21,7 +20,7 @@ test "agreeing to remove Gus doesn't remove the account that has taken him over"
     tab = club.open("olga", "/players")
     tab.click("Remove Gus")
     if not has_heard { tab.set_network(:offline) }
-    take_over_gus(club)
+    club.take_over_gus()
     wait(3s)
     expect tab.has_text(css("table"), "was Gus") == has_heard
     tab.set_network(:ok)
@@ -39,7 +38,7 @@ test "an account that only changes its name meanwhile is still removed" with tes
   name = each("Ann", "Gustavo")
   play(() => {
     club = before_the_takeover()
-    take_over_gus(club)
+    club.take_over_gus()
     tab = club.open("olga", "/players")
     tab.click("Remove {name}")
     _ = club.person(name).send(Server.account.rename(Edit.of(name, "Zed")))
@@ -57,7 +56,7 @@ test "she's told even if the takeover moves his row to the end of the largest mi
     tab = club.open("olga", "/players")
     expect tab.count(css(".player-name")) == max_players
     tab.click("Remove Gus")
-    take_over_gus(club)
+    club.take_over_gus()
     wait(3s)
     tab.click("Remove")
     expect club.attendance_of("Gustavo") is some(:present) and tab.is_visible(gus_is_gustavo)
@@ -67,10 +66,10 @@ test "she's told even if the takeover moves his row to the end of the largest mi
 test "of a removal and a takeover at once, only one is taken, and the account stays" {
   play(() => {
     club = before_the_takeover()
-    gus = club.player("Gus").id
+    (gus, removal) = (club.player("Gus").id, club.removal_of("Gus"))
     simulate(only: [], () => {
       replies = tasks.map_index(2, i => if i == 0 {
-        club.organizer.post_call(Server.roster.remove(club.id, gus, :guest))
+        club.organizer.post_call(removal)
       } else {
         club.person("Gustavo").post_call(Server.guests.take_over(club.id, gus, "0042"))
       })
@@ -87,7 +86,7 @@ test "a question about the account goes when it takes over a guest, and nobody i
     club = before_the_takeover()
     tab = club.open("olga", "/players")
     tab.click("Remove Gustavo")
-    take_over_gus(club)
+    club.take_over_gus()
     wait(3s)
     expect tab.count(css("dialog")) == 0 and club.attendance_of("Gustavo") is some(:present)
   })

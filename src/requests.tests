@@ -2,12 +2,10 @@
 import tasks
 import test_tabs { BrowserTab, css }
 import server/scenarios { becomes_true, kill, start, wait }
-import ./club { Club, club_of, score, wait_for }
+import ./club { club_of, score, wait_for }
 import ./draws
-import ./guests
 import ./main { play }
 import ./mixers
-import ./roster
 import ./schedule { ShownRound, Status }
 import ./scores
 
@@ -19,7 +17,7 @@ test "only the organizer asks or withdraws, for two current players, until the m
   play(() => {
     club = club_of(eight[..4])
     [ann, bo, cy, di] = eight[..4].map(name => club.id_of(name)) else never
-    club.person("Di").send(Server.roster.remove(club.id, di, :account))
+    club.leave("Di")
     expect club.ask("Ann", "Ann") fails e and e.message == "Choose two different players."
     for (first, second) in [(ann, di), (di, ann), (ann, club.id_of("olga"))] {
       expect club.organizer.send(Server.requests.ask(club.id, first, second)) fails e
@@ -45,15 +43,15 @@ test "only the organizer asks or withdraws, for two current players, until the m
 
 test "a request is dropped when either player goes, and rejoining doesn't bring it back" {
   play(() => {
-    club = club_of(eight[..4])
+    var club = club_of(eight[..4])
     club.ask("Ann", "Bo")
-    club.person("Cy").send(Server.roster.remove(club.id, club.id_of("Cy"), :account))
+    club.leave("Cy")
     club.mark("Ann", :resting)
     expect club.request() == "Ann & Bo"
 
     (actor, leaver) = each(("Bo", "Bo"), ("olga", "Ann"))
-    club.person(actor).send(Server.roster.remove(club.id, club.id_of(leaver), :account))
-    _ = club.person(leaver).send(Server.roster.join(club.code, :present))
+    club.person(actor).send(club.removal_of(leaver))
+    club.add(leaver)
     expect club.request() is none
   })
 }
@@ -84,10 +82,9 @@ test "a request follows a takeover, unless its two players become one" {
       ("Gus", "Gustavo", none),
     )
     club.ask(first, second)
-    gustavo = club.person("Gustavo")
-    expect gustavo.send(Server.guests.take_over(club.id, club.player("Gus").id, "0042")) is none
+    club.take_over_gus()
     expect club.request() == afterward
-    gustavo.send(Server.roster.remove(club.id, club.id_of("Gustavo"), :account))
+    club.leave("Gustavo")
     expect club.request() is none
   })
 }
@@ -103,10 +100,6 @@ fn partner_of(name: Str, drawn: ShownRound) -> Text? {
   team.first_where(it => it != name)
 }
 
-fn take_back(club: Club, drawn: ShownRound) {
-  club.organizer.send(Server.draws.take_back(club.id, drawn.id))
-}
-
 test "round 1 has any two of eight as a team, and their request is then done" {
   set_time_limit(2m)
   play(() => {
@@ -116,7 +109,7 @@ test "round 1 has any two of eight as a team, and their request is then done" {
         club.ask(first, second)
         drawn = club.draw()
         expect partner_of(first, drawn) == second and club.request() is none
-        take_back(club, drawn)
+        club.take_back(drawn.id)
       }
     }
   })
@@ -126,7 +119,7 @@ test "a request comes before the longest wait" {
   play(() => {
     club = club_of(eight[..6], courts: 1)
     first = club.draw()
-    take_back(club, first)
+    club.take_back(first.id)
     [one, other] = first.bench.map(it => it.name) else never
     club.ask(one, other)
     again = club.draw()
@@ -185,7 +178,7 @@ test "taking their round back brings a request back, and calling off their game 
     club.ask("Ann", "Gus")
     first = club.draw()
     expect partner_of("Ann", first) == "Gus" and club.request() is none
-    take_back(club, first)
+    club.take_back(first.id)
     expect club.request() == "Ann & Gus"
 
     club.ask("Cy", "Di")
@@ -197,20 +190,20 @@ test "taking their round back brings a request back, and calling off their game 
     club.organizer.send(Server.scores.call_off(game.id, Seen.of(Status.in_play)))
     expect club.request() is none
 
-    take_back(club, club.draw())
+    club.take_back(club.draw().id)
     expect club.request() is none
-    take_back(club, again)
+    club.take_back(again.id)
     expect club.request() == "Cy & Di"
   })
 }
 
 test "it doesn't come back once another has been made, or either player has gone" {
   play(() => {
-    club = club_of(eight)
+    var club = club_of(eight)
     club.ask("Ann", "Bo")
     first = club.draw()
     club.ask("Cy", "Di")
-    take_back(club, first)
+    club.take_back(first.id)
     expect club.request() == "Cy & Di"
 
     again = club.draw()
@@ -218,11 +211,11 @@ test "it doesn't come back once another has been made, or either player has gone
       club.ask("Ed", "Flo")
       club.withdraw()
     } else {
-      club.person("Di").send(Server.roster.remove(club.id, club.id_of("Di"), :account))
-      _ = club.person("Di").send(Server.roster.join(club.code, :present))
+      club.leave("Di")
+      club.add("Di")
     }
 
-    take_back(club, again)
+    club.take_back(again.id)
     expect club.request() is none
   })
 }
@@ -231,7 +224,7 @@ test "a request that's withdrawn leaves no trace on the draw" {
   play(() => {
     club = club_of(eight)
     first = club.draw()
-    take_back(club, first)
+    club.take_back(first.id)
     expect partner_of("Ann", first) != "Bo"
     club.ask("Ann", "Bo")
     club.withdraw()
@@ -244,16 +237,17 @@ test "of a request, a draw and a player leaving at once, the request is met, wai
   play(() => {
     club = club_of(eight[..5], courts: 1)
     (ann, ed, does_leave) = (club.id_of("Ann"), club.id_of("Ed"), each(false, true))
+    leaving = club.removal_of("Ed")
     simulate(only: [], () => {
       _ = tasks.map_index(2 + Int(does_leave), i => match i {
         0 => club.organizer.post_call(Server.requests.ask(club.id, ann, ed))
         1 => club.organizer.post_call(Server.draws.draw(club.id, 1))
-        else => club.person("Ed").post_call(Server.roster.remove(club.id, ed, :account))
+        else => club.person("Ed").post_call(leaving)
       })
 
       drawn = copy club.rounds()[0]
       expect (club.request() is none) == (does_leave or partner_of("Ann", drawn) == "Ed")
-      take_back(club, drawn)
+      club.take_back(drawn.id)
       expect (club.request() is none) == does_leave
     })
   })
@@ -283,7 +277,7 @@ test "everyone sees the request on Players, until the round that meets it" with 
     drawn = club.draw()
     expect partner_of("Ann", drawn) == "Bo"
     expect becomes_true(3s, () => cy.count(css(".request")) == 0)
-    take_back(club, drawn)
+    club.take_back(drawn.id)
     wait_for(cy, "Ann and Bo are down for a game together")
   })
 }
@@ -337,7 +331,6 @@ test "two players who have the same name can be asked for" with test_tabs {
 
     tab.click("Put them down")
     asked = club.organizer.send(Server.requests.waiting(club.id)) else panic("there's no request")
-    expect [asked.second.id, asked.first.id]
-      == club.organizer.send(Server.roster.list(club.id)).map(it => it.id)
+    expect [asked.second.id, asked.first.id] == club.players().map(it => it.id)
   })
 }

@@ -3,8 +3,6 @@ import test_tabs { BrowserTab, css }
 import server/scenarios
 import ./account { joined }
 import ./club { Club, club_of, wait_for }
-import ./draws
-import ./guests
 import ./main { play }
 import ./mixer { Attendance }
 import ./mixers
@@ -34,7 +32,7 @@ fn join_by(club: Club, choice: Str) -> BrowserTab {
   tab
 }
 
-fn take_over_gus(tab: BrowserTab) {
+fn press_this_is_me(tab: BrowserTab) {
   tab.click("This is me, Gus")
   tab.type("Your PIN", "0042")
   tab.click("Take over")
@@ -55,7 +53,7 @@ test "someone who has been playing as a guest is seated once, even if a draw com
 
     first = club.draw()
     expect seated(first).has("Gus") and first.bench.is_empty()
-    take_over_gus(tab)
+    press_this_is_me(tab)
     expect tab.is_visible("8 present, 0 resting") and not tab.is_visible(hint)
     expect seated(club.rounds()[0]) == seated(first).map(name => name.replace("Gus", "Gustavo"))
     expect seated(club.draw()).sorted() == ["Ann", "Bo", "Cy", "Di", "Ed", "Flo", "Gustavo", "Hal"]
@@ -71,10 +69,10 @@ test "an account that was drawn first is told why it can't take over, until that
     tab.click("Players")
     expect not tab.is_visible("This is me, Gus") and tab.is_visible(too_late)
 
-    club.organizer.send(Server.draws.take_back(club.id, first.id))
+    club.take_back(first.id)
     wait_for(tab, "This is me")
     expect not tab.is_visible(too_late)
-    take_over_gus(tab)
+    press_this_is_me(tab)
   })
 }
 
@@ -101,7 +99,7 @@ test "after a takeover, the player is present if either the account or the guest
     gus = club.player("Gus").id
     club.mark("Gustavo", account)
     club.organizer.send(Server.roster.mark(club.id, gus, guest))
-    expect club.person("Gustavo").send(Server.guests.take_over(club.id, gus, "0042")) is none
+    club.take_over_gus()
     expect club.attendance_of("Gustavo") == some(if account is :present { account } else { guest })
   })
 }
@@ -113,12 +111,10 @@ test "Players offers a takeover or says why not, to just those whom a round has 
   play(() => {
     var club = club_of(["Ann", "Bo", "Ed", "Flo", "Gustavo"], courts: 1)
     for name in ["Gus", "Hal"] { club.add_guest(name, "0042") }
-    _ = club.person("Gustavo").send(Server.guests.take_over(club.id, club.player("Gus").id, "0042"))
+    club.take_over_gus()
     club.mark("Flo", :resting)
     expect club.draw().bench.map(it => it.name) == ["Ed"]
-    if not has_guest {
-      club.organizer.send(Server.roster.remove(club.id, club.player("Hal").id, :guest))
-    }
+    if not has_guest { club.remove("Hal") }
 
     club.organizer.send(Server.mixers.set_finished(club.id, is_finished))
 

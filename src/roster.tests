@@ -89,8 +89,7 @@ test "a removed player is shut out, and a new code keeps them from joining again
   play(() => {
     club = club_of(["ann", "bo"])
     (ann, tab) = (club.person("ann"), club.open("olga", "/players"))
-    expect ann.send(Server.roster.remove(club.id, club.id_of("bo"), :account)) fails e
-      and e.kind is :forbidden
+    expect ann.send(club.removal_of("bo")) fails e and e.kind is :forbidden
     expect ann.send(Server.mixers.replace_code(club.id)) fails e and e.kind is :forbidden
 
     tab.click("Remove ann")
@@ -120,7 +119,7 @@ test "a player changes the name that the others see" with test_tabs {
     tab.click("Your account")
     tab.type("The name that other players see", "Ann W.")
     tab.click("Save name")
-    expect club.organizer.send(Server.roster.list(club.id))[0].name == "Ann W."
+    expect club.players()[0].name == "Ann W."
   })
 }
 
@@ -169,7 +168,7 @@ test "whoever leaves, or removes a player, is told whether there's a way back" w
     tab.click(button)
     is_warned = tab.has_text(css("dialog"), "can't join again")
     tab.click(accept)
-    expect club.organizer.send(Server.roster.list(club.id)).is_empty()
+    expect club.players().is_empty()
 
     rejoining = club.person("ann").post_call(Server.roster.join(club.code, :present))
     expect is_warned == (rejoining.status() != 200)

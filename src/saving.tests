@@ -6,7 +6,6 @@ import server/scenarios { wait }
 import ./account { signed_in }
 import ./club { Club, club_with_guests, messages, score }
 import ./main { play }
-import ./roster
 import ./scores
 
 with scenarios
@@ -102,7 +101,7 @@ fn open_form(edit club: Club, form: Form) -> Entry {
       result: "Remove Ida",
     }
     :returning_guest => {
-      club.organizer.send(Server.roster.remove(club.id, club.player("Gus").id, :guest))
+      club.remove("Gus")
       Entry {
         tab: club.open("olga", "/players"),
         fields: [("Their four-digit PIN", "1234"), ("Guest's name", "Gus")],

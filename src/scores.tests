@@ -95,7 +95,7 @@ test "a late score doesn't land on a new draw, and a round with a score isn't ta
   play(() => {
     club = club_of(four)
     old_id = club.draw().games[0].id
-    club.organizer.send(Server.draws.take_back(club.id, old_id.round_id))
+    club.take_back(old_id.round_id)
     id = club.draw().games[0].id
     for wrong_id in [old_id, GameId { ..id, position: 1 }, GameId { ..id, position: -1 }] {
       expect club.person("ann").send(Server.scores.report(wrong_id, none, score(11, 7))) fails e
@@ -103,7 +103,7 @@ test "a late score doesn't land on a new draw, and a round with a score isn't ta
     }
 
     club.person("ann").send(Server.scores.report(id, none, score(11, 7)))
-    expect club.organizer.send(Server.draws.take_back(club.id, id.round_id)) fails e
+    expect club.take_back(id.round_id) fails e
       and e.message == "That round already has a score, so it can't be taken back."
   })
 }

@@ -2,7 +2,6 @@ import test_tabs { css }
 import server/scenarios
 import ./club { after_three_games, club_of, four, play_game, score }
 import ./main { play }
-import ./roster
 import ./scores
 
 with scenarios
@@ -13,7 +12,7 @@ test "the table goes by average margin, and a latecomer on top doesn't hold the 
     var club = after_three_games()
     club.person("ann").send(Server.scores.report(club.draw().games[0].id, none, score(11, 0)))
     club.add("flo")
-    club.organizer.send(Server.roster.remove(club.id, club.id_of("bo"), :account))
+    club.remove("bo")
 
     tab = club.open("cy", "/standings")
     expect tab.texts(css("tbody a")) == ["ed", "di", "cy", "ann", "bo", "flo"]

@@ -3,7 +3,7 @@ import calls { Seen }
 import tasks
 import test_tabs { BrowserTab, css }
 import server/scenarios { wait }
-import ./club { Club, before_the_takeover, messages, score, take_over_gus }
+import ./club { Club, before_the_takeover, messages, score }
 import ./guests
 import ./main { play }
 import ./requests
@@ -55,7 +55,7 @@ test "she's told that Gustavo has taken over Gus, nothing changes, and trying ag
   act = each(Act.remove, :mark, :ask)
   play(() => {
     club = before_the_takeover()
-    tab = act_offline(club, act, () => take_over_gus(club))
+    tab = act_offline(club, act, () => club.take_over_gus())
     expect is_told(tab, try_again)
     expect club.attendance_of("Gustavo") is some(:present) and club.request() is none
 
@@ -83,7 +83,7 @@ test "a request can be tried again just as it stands, however she picked him" wi
     tab.press("tab")
     tab.set_network(:offline)
     tab.click("Put them down")
-    take_over_gus(club)
+    club.take_over_gus()
     tab.set_network(:ok)
     wait(10s)
     expect is_told(tab, try_again)
@@ -98,8 +98,8 @@ test "she's told that he has gone if he has left, whether or not he took over Gu
   play(() => {
     club = before_the_takeover()
     tab = act_offline(club, act, () => {
-      if takes_over { take_over_gus(club) }
-      club.person("Gustavo").send(Server.roster.remove(club.id, club.id_of("Gustavo"), :account))
+      if takes_over { club.take_over_gus() }
+      club.leave("Gustavo")
     })
 
     expect is_told(tab, has_gone)
@@ -124,11 +124,11 @@ fn refusals(club: Club, name: Str, account_id: Str, guest_id: Str) -> List<Text>
 test "only the organizer hears of the takeover, by any call, and only while he's in the mixer" {
   (has_left, has_rejoined) = each((false, false), (true, false), (true, true))
   play(() => {
-    club = before_the_takeover()
-    (gustavo, account, gus) = (club.person("Gustavo"), club.id_of("Gustavo"), club.player("Gus").id)
-    take_over_gus(club)
-    if has_left { gustavo.send(Server.roster.remove(club.id, gus, :account)) }
-    if has_rejoined { _ = gustavo.send(Server.roster.join(club.code, :present)) }
+    var club = before_the_takeover()
+    (account, gus) = (club.id_of("Gustavo"), club.player("Gus").id)
+    club.take_over_gus()
+    if has_left { club.leave("Gustavo") }
+    if has_rejoined { club.add("Gustavo") }
 
     is_here = has_rejoined or not has_left
     (of_account, of_guest) = if is_here { (try_again, is_gustavo) } else { (has_gone, guest_gone) }
@@ -148,15 +148,15 @@ test "only the organizer hears of the takeover, by any call, and only while he's
 test "of removing the account and a takeover at once, he either goes or she's told why not" {
   play(() => {
     club = before_the_takeover()
-    (account, gus) = (club.id_of("Gustavo"), club.player("Gus").id)
+    (removal, gus) = (club.removal_of("Gustavo"), club.player("Gus").id)
     simulate(only: [], () => {
       replies = tasks.map_index(2, i => if i == 0 {
-        club.organizer.post_call(Server.roster.remove(club.id, account, :account))
+        club.organizer.post_call(removal)
       } else {
         club.person("Gustavo").post_call(Server.guests.take_over(club.id, gus, "0042"))
       })
 
-      is_here = club.organizer.send(Server.roster.list(club.id)).any(it => it.name == "Gustavo")
+      is_here = club.players().any(it => it.name == "Gustavo")
       expect if is_here { replies[0].contains(try_again) } else { replies[0].status() == 200 }
     })
   })

@@ -7,7 +7,6 @@ import ./club {
   Club, averages, before_the_game, club_with_guests, confirm_as, for_ann, latest_game, locked,
   own_side, report_as, score, sides,
 }
-import ./guest { Pin }
 import ./guests
 import ./main { play }
 import ./mixers
@@ -19,12 +18,6 @@ with scenarios
 
 const no_such_guest = "That guest isn't in this mixer any more."
 const has_been_drawn = "You've been in one of this mixer's rounds, so you can't take over a guest."
-
-// It returns "taken", or else the refusal.
-fn take_over(club: Club, name: Str, guest_id: Str, pin: Pin) -> Text {
-  call = Server.guests.take_over(club.id, guest_id, pin)
-  (club.person(name).send(call) catch refusal { return refusal.message })?.message else "taken"
-}
 
 // Gus wins 11–6 with Bo and 11–8 with Ann, and then Gustavo joins.
 fn after_two_wins() -> Club {
@@ -43,25 +36,24 @@ test "the two become one player, who has the guest's games and partners even aft
   play(() => {
     club = after_two_wins()
     (gustavo, hal) = (club.person("Gustavo"), club.player("Hal").id)
-    expect take_over(club, "Gustavo", club.player("Gus").id, "0042") == "taken"
-    expect club.organizer.send(Server.roster.list(club.id)).map(it => it.name)
-      == ["Gustavo", "Hal", "Ann", "Bo"]
+    club.take_over_gus()
+    expect club.players().map(it => it.name) == ["Gustavo", "Hal", "Ann", "Bo"]
     lines: List<Text> = ["Gustavo 8/2", "Bo 2/2", "Ann -2/2", "Hal -8/2"]
     expect averages(club) == lines
     best = copy gustavo.send(Server.standings.list(club.id))[0]
     expect best.holds_title and best.is_me and not best.is_guest and best.average == 4.0
 
-    expect take_over(club, "Gustavo", hal, "7391").contains("already taken over")
-    expect take_over(club, "Ann", hal, "7391") == has_been_drawn
+    expect club.take_over("Gustavo", hal, "7391").contains("already taken over")
+    expect club.take_over("Ann", hal, "7391") == has_been_drawn
     expect sides(club.draw().games[0]).1 == ["Gustavo", "Hal"]
 
     expect gustavo.send(Server.mixers.mine()).size == 1
-    gustavo.send(Server.roster.remove(club.id, club.id_of("Gustavo"), :account))
+    club.leave("Gustavo")
     expect gustavo.send(Server.standings.list(club.id)) fails e and e.kind is :not_found
     expect gustavo.send(Server.mixers.mine()).is_empty() and averages(club) == lines
     for _ in 0..2 { _ = gustavo.send(Server.roster.join(club.code, :present)) }
     expect averages(club) == lines and club.player("Gustavo").attendance is :present
-    expect take_over(club, "Gustavo", hal, "7391").contains("already taken over")
+    expect club.take_over("Gustavo", hal, "7391").contains("already taken over")
   })
 }
 
@@ -71,7 +63,7 @@ test "a report stays with its side through a takeover, and a removed guest comes
     (final, hal) = (for_ann(11, 6), club.player("Hal").id)
     expect report_as(club, "Gus", "Ann", "0042", final) == "taken"
     club.add("Gustavo")
-    expect take_over(club, "Gustavo", club.player("Gus").id, "0042") == "taken"
+    club.take_over_gus()
     for name in ["Gustavo", "Ann"] {
       expect club.person(name)
           .send(Server.scores.confirm(latest_game(club).id, Seen.of(final))) fails e
@@ -81,7 +73,7 @@ test "a report stays with its side through a takeover, and a removed guest comes
     expect report_as(club, "Gustavo", "Ann", "0042", for_ann(11, 0)) == no_such_guest
     expect confirm_as(club, "Hal", "Gustavo", "7391", final).contains("an opponent's phone")
 
-    club.organizer.send(Server.roster.remove(club.id, hal, :guest))
+    club.remove("Hal")
     expect confirm_as(club, "Hal", "Bo", "7391", final) == no_such_guest
     club.bring_back("hal", "2468")
     expect confirm_as(club, "Hal", "Bo", "7391", final).contains("is wrong")
@@ -98,14 +90,14 @@ test "a resting account takes the guest's status, owes the guest's confirmation,
     club.person("Bo").send(Server.scores.report(id, none, for_ann(11, 6)))
     club.add("Gustavo")
     club.mark("Gustavo", :resting)
-    expect take_over(club, "Gustavo", gus, "0042") == "taken"
+    club.take_over_gus()
     expect club.attendance_of("Gustavo") is some(:present)
     expect latest_game(club).confirmers.map(it => it.name) == ["Gustavo", "Ann"]
     club.person("Gustavo").send(Server.scores.confirm(id, Seen.of(for_ann(11, 6))))
     expect club.organizer.send(Server.guests.set_pin(club.id, gus, "5555")) fails e
       and e.message == "Gus is now Gustavo, who has an account, so nothing was changed."
 
-    club.organizer.send(Server.roster.remove(club.id, gus, :account))
+    club.remove("Gustavo")
     club.add_guest("Gus", "1234")
     expect averages(club) == ["Ann 5/1", "Gustavo 5/1", "Hal -5/1", "Bo -5/1", "Gus 0/0"]
   })
@@ -116,7 +108,7 @@ test "an account that lent its phone to a guest may take over that guest's oppon
     var club = before_the_game()
     club.add("Cy")
     expect report_as(club, "Gus", "Cy", "0042", for_ann(11, 6)) == "taken"
-    expect take_over(club, "Cy", club.player("Hal").id, "7391") == "taken"
+    expect club.take_over("Cy", club.player("Hal").id, "7391") == "taken"
     expect latest_game(club).phones.unconfirmed == "Cy"
     expect report_as(club, "Gus", "Cy", "0042", for_ann(11, 7)).contains("an opponent's phone")
   })
@@ -128,11 +120,11 @@ test "wrong tries at taking over count toward the same lock" {
     club.add("Mal")
     gus = club.player("Gus").id
     for _ in 0..4 {
-      expect take_over(club, "Mal", gus, "1111").contains("is wrong")
+      expect club.take_over("Mal", gus, "1111").contains("is wrong")
     }
 
     expect report_as(club, "Gus", "Ann", "2222", for_ann(11, 6)) == locked
-    expect take_over(club, "Mal", gus, "0042") == locked
+    expect club.take_over("Mal", gus, "0042") == locked
   })
 }
 
@@ -143,12 +135,12 @@ test "it's refused from the bench, to a non-player, for a removed guest and in a
     expect club.draw().bench.map(it => it.name) == ["Cy"]
     club.add("Di")
     (gus, hal) = (club.player("Gus").id, club.player("Hal").id)
-    expect take_over(club, "Cy", gus, "0042") == has_been_drawn
-    expect take_over(club, "olga", gus, "0042").contains("Join as a player")
-    club.organizer.send(Server.roster.remove(club.id, hal, :guest))
-    expect take_over(club, "Di", hal, "7391") == no_such_guest
+    expect club.take_over("Cy", gus, "0042") == has_been_drawn
+    expect club.take_over("olga", gus, "0042").contains("Join as a player")
+    club.remove("Hal")
+    expect club.take_over("Di", hal, "7391") == no_such_guest
     club.organizer.send(Server.mixers.set_finished(club.id, true))
-    expect take_over(club, "Di", gus, "0042").contains("has finished")
+    expect club.take_over("Di", gus, "0042").contains("has finished")
   })
 }
 
@@ -159,15 +151,15 @@ test "of two takeovers and a draw at once, nobody ends up in the round twice" {
     gus = club.player("Gus").id
     simulate(only: [], () => {
       answers = tasks.map_index(3, i => match i {
-        0 => take_over(club, "Cy", gus, "0042")
-        1 => take_over(club, "Di", gus, "0042")
+        0 => club.take_over("Cy", gus, "0042")
+        1 => club.take_over("Di", gus, "0042")
         else => "round {club.draw().number}"
       })
 
       expect answers.count(it => it == "taken") <= 1
       drawn = copy club.rounds()[0]
       expect (drawn.games[0].home + drawn.games[0].away + drawn.bench).map(it => it.name).sorted()
-        == club.organizer.send(Server.roster.list(club.id)).map(it => it.name).sorted()
+        == club.players().map(it => it.name).sorted()
     })
   })
 }

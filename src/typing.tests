@@ -6,10 +6,8 @@ import test_tabs { BrowserTab, css }
 import server/scenarios { wait }
 import ./account
 import ./club { Club, club_of, club_with_guests, five, score }
-import ./draws
 import ./guests
 import ./main { play }
-import ./roster
 import ./round { GameId }
 import ./schedule { ShownReport, ShownRound }
 import ./scores
@@ -46,7 +44,7 @@ test "a score's boxes keep what was typed for their game, on every screen" (seed
         // No team repeats in four rounds, so a label names just one box.
         :draw => if rounds.size < 4 { boxes += boxes_of(club.draw()) }
         :take_back => if rounds is [_, .., last] and last.games[0].status is :in_play {
-          club.organizer.send(Server.draws.take_back(club.id, last.id))
+          club.take_back(last.id)
           boxes.retain(box => box.game.round_id != last.id)
         }
         :hear_report => {
@@ -104,15 +102,13 @@ fn make_change(edit club: Club, change: Change) {
   match change {
     :take_over => {
       club.add("Gustavo")
-      call = Server.guests.take_over(club.id, club.player("Gus").id, "0042")
-      expect club.person("Gustavo").send(call) is none
+      club.take_over_gus()
     }
-    :remove => club.organizer.send(Server.roster.remove(club.id, club.player("Gus").id, :guest))
+    :remove => club.remove("Gus")
     :bring_back => club.bring_back("Gus", "0042")
     :new_pin => club.organizer.send(Server.guests.set_pin(club.id, club.player("Gus").id, "0042"))
     :rest => club.mark("Bo", :resting)
-    :account_leaves =>
-      club.person("Bo").send(Server.roster.remove(club.id, club.id_of("Bo"), :account))
+    :account_leaves => club.leave("Bo")
     :rename => _ = club.person("Bo").send(Server.account.rename(Edit.of("Bo", "Bob")))
   }
 
