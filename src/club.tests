@@ -7,7 +7,7 @@ import server/scenarios { TestClient, becomes_true, wait }
 import ./account { joined }
 import ./draws
 import ./guest { Pin }
-import ./guests
+import ./guests { Refused }
 import ./mixer { Attendance, Details }
 import ./mixers
 import ./requests { ShownRequest }
@@ -46,18 +46,15 @@ pub fn club_of(
   club
 }
 
+pub fn Club.person(self, name: Str) -> TestClient {
+  @accounts.get(name) else panic("{name} has no account")
+}
+
+// ## Players
+
 pub fn Club.add(edit self, name: Str) {
   if not @accounts.has(name) { @accounts[name] = joined(name) }
   _ = @person(name).send(Server.roster.join(@code, :present))
-}
-
-pub fn Club.add_guest(self, name: Str, pin: Pin) {
-  @organizer.send(Server.guests.add(@id, name, pin))
-}
-
-pub fn Club.bring_back(self, name: Str, pin: Pin) {
-  removed = @organizer.send(Server.guests.removed(@id, name))
-  @organizer.send(Server.guests.bring_back(@id, removed.id, pin))
 }
 
 pub fn Club.players(self) -> List<Player> { @organizer.send(Server.roster.list(@id)) }
@@ -76,10 +73,6 @@ pub fn Club.removal_of(self, name: Str) -> ExportCall<()> {
 pub fn Club.remove(self, name: Str) { @organizer.send(@removal_of(name)) }
 pub fn Club.leave(self, name: Str) { @person(name).send(@removal_of(name)) }
 
-pub fn Club.person(self, name: Str) -> TestClient {
-  @accounts.get(name) else panic("{name} has no account")
-}
-
 pub fn Club.id_of(self, name: Str) -> Text { @person(name).send(Server.mixers.one(@id)).my_id }
 
 pub fn Club.attendance_of(self, name: Str) -> Attendance? {
@@ -90,9 +83,7 @@ pub fn Club.mark(self, name: Str, attendance: Attendance) {
   @person(name).send(Server.roster.mark(@id, @id_of(name), attendance))
 }
 
-pub fn Club.open(self, name: Str, screen: Str = "") -> BrowserTab {
-  @person(name).open_tab("/mixers/{@id}{screen}")
-}
+// ## Rounds
 
 pub fn Club.rounds(self) -> List<ShownRound> { @organizer.send(Server.schedule.rounds(@id)) }
 
@@ -108,6 +99,14 @@ pub fn Club.take_back(self, round_id: Str) {
 
 pub fn Club.first_game(self) -> ShownGame { copy @rounds()[0].games[0] }
 
+pub fn Club.latest_game(self) -> ShownGame { copy (@rounds().last() else never).games[0] }
+
+pub fn sides(game: ShownGame) -> (List<Text>, List<Text>) {
+  (game.home.map(it => it.name), game.away.map(it => it.name))
+}
+
+// ## A game together
+
 pub fn Club.ask(self, first: Str, second: Str) {
   @organizer.send(Server.requests.ask(@id, @player(first).id, @player(second).id))
 }
@@ -122,61 +121,84 @@ pub fn Club.request(self) -> Text? {
   @organizer.send(Server.requests.waiting(@id)).map(it => "{it.first.name} & {it.second.name}")
 }
 
-// ## Scores
+// ## Scores and the table
 
 pub fn score(home: Int, away: Int) -> Score { Score { home, away } }
 
 pub const own_side = "Your side reported this score, so one of your opponents has to confirm it."
 
-pub fn latest_game(club: Club) -> ShownGame { copy (club.rounds().last() else never).games[0] }
-
-pub fn sides(game: ShownGame) -> (List<Text>, List<Text>) {
-  (game.home.map(it => it.name), game.away.map(it => it.name))
-}
-
-// Each line has a player's whole margin, and their number of games.
-pub fn averages(club: Club) -> List<Text> {
-  club.organizer.send(Server.standings.list(club.id))
-    .map(row => "{row.name} {row.scored - row.conceded}/{row.games}")
-}
-
-// Draws a round of one game, in which Ann's team scores `ours`. An opponent confirms it.
-pub fn play_game(club: Club, partner: Str, ours: Int, theirs: Int) {
-  game = copy club.draw().games[0]
-  is_home = game.home.any(player => player.name == "ann")
-  expect (if is_home { game.home } else { game.away }).any(player => player.name == partner)
-  final = if is_home { score(ours, theirs) } else { score(theirs, ours) }
-  for player in [game.home[0], game.away[0]] {
-    club.person(player.name).send(Server.scores.report(game.id, none, final))
+// Draws a round of one game, which `team` has to have one side of, and settles it with their points
+// first. An account on each side does the reporting and the confirming.
+pub fn Club.play_round(self, team: [Str], ours: Int, theirs: Int) {
+  game = copy @draw().games[0]
+  (home, away) = sides(game)
+  (own, rivals, final) = if home.has(team[0]) {
+    (home, away, score(ours, theirs))
+  } else {
+    (away, home, score(theirs, ours))
   }
+
+  expect team.all(name => own.has(name))
+  reporter = own.first_where(name => @accounts.has(name)) else never
+  confirmer = rivals.first_where(name => @accounts.has(name)) else never
+  @person(reporter).send(Server.scores.report(game.id, none, final))
+  @person(confirmer).send(Server.scores.confirm(game.id, Seen.of(final)))
+}
+
+pub fn Club.set_finished(self, is_finished: Bool) {
+  @organizer.send(Server.mixers.set_finished(@id, is_finished))
+}
+
+// Each line has a player's whole margin over their number of games, as in "Gus 8/3". That has to be
+// the average that the table gives.
+pub fn Club.averages(self) -> List<Text> {
+  @organizer.send(Server.standings.list(@id)).map(row => {
+    margin = row.scored - row.conceded
+    expect row.average == if row.games > 0 { some(F64(margin) / F64(row.games)) } else { none }
+    "{row.name} {margin}/{row.games}"
+  })
+}
+
+pub fn Club.title_holders(self) -> List<Text> {
+  @organizer.send(Server.standings.list(@id)).filter(row => row.holds_title).map(row => row.name)
 }
 
 // ## Guests
 
 pub const locked = "Five wrong tries have locked this PIN. Ask the organizer for a new one."
 
+pub fn Club.add_guest(self, name: Str, pin: Pin) {
+  @organizer.send(Server.guests.add(@id, name, pin))
+}
+
+pub fn Club.bring_back(self, name: Str, pin: Pin) {
+  removed = @organizer.send(Server.guests.removed(@id, name))
+  @organizer.send(Server.guests.bring_back(@id, removed.id, pin))
+}
+
 fn seat_of(game: ShownGame, name: Str) -> Text {
   (game.home + game.away).first_where(it => it.name == name)?.id else panic("{name} isn't seated")
 }
 
-// These two act on the latest game. They return "taken", or else the refusal.
-pub fn report_as(club: Club, name: Str, on: Str, pin: Pin, final: Score) -> Text {
-  game = latest_game(club)
-  shown: Score? = if game.status is :reported(it, _) { it } else { none }
-  call = Server.guests.report(game.id, seat_of(game, name), shown, final, pin)
-  (club.person(on).send(call) catch refusal { return refusal.message })?.message else "taken"
-}
-
-pub fn confirm_as(club: Club, name: Str, on: Str, pin: Pin, final: Score) -> Text {
-  game = latest_game(club)
-  call = Server.guests.confirm(game.id, seat_of(game, name), Seen.of(final), pin)
-  (club.person(on).send(call) catch refusal { return refusal.message })?.message else "taken"
-}
-
-// It returns "taken", or else the refusal.
-pub fn Club.take_over(self, name: Str, guest_id: Str, pin: Pin) -> Text {
-  call = Server.guests.take_over(@id, guest_id, pin)
+// Sends a call that tries a PIN from this person's phone. It returns "taken", or else the refusal.
+fn Club.answer_to(self, name: Str, call: ExportCall<Refused?>) -> Text {
   (@person(name).send(call) catch refusal { return refusal.message })?.message else "taken"
+}
+
+// These two act on the latest game.
+pub fn Club.report_as(self, name: Str, on: Str, pin: Pin, final: Score) -> Text {
+  game = @latest_game()
+  shown: Score? = if game.status is :reported(it, _) { it } else { none }
+  @answer_to(on, Server.guests.report(game.id, seat_of(game, name), shown, final, pin))
+}
+
+pub fn Club.confirm_as(self, name: Str, on: Str, pin: Pin, final: Score) -> Text {
+  game = @latest_game()
+  @answer_to(on, Server.guests.confirm(game.id, seat_of(game, name), Seen.of(final), pin))
+}
+
+pub fn Club.take_over(self, name: Str, guest_id: Str, pin: Pin) -> Text {
+  @answer_to(name, Server.guests.take_over(@id, guest_id, pin))
 }
 
 pub fn Club.take_over_gus(self) {
@@ -189,11 +211,11 @@ pub fn Club.take_over_gus(self) {
 // and he and Cy beat Ann and Bo 11–2. The title takes two games.
 pub fn after_three_games() -> Club {
   var club = club_of(four)
-  play_game(club, "di", 11, 7)
-  play_game(club, "cy", 9, 11)
+  club.play_round(["ann", "di"], 11, 7)
+  club.play_round(["ann", "cy"], 9, 11)
   club.add("ed")
   club.mark("di", :resting)
-  play_game(club, "bo", 2, 11)
+  club.play_round(["ann", "bo"], 2, 11)
   club
 }
 
@@ -209,7 +231,7 @@ pub fn club_with_guests() -> Club {
 pub fn before_the_game() -> Club {
   club = club_with_guests()
   for _ in 0..2 { _ = club.draw() }
-  expect sides(latest_game(club)) == (["Hal", "Bo"], ["Gus", "Ann"])
+  expect sides(club.latest_game()) == (["Hal", "Bo"], ["Gus", "Ann"])
   club
 }
 
@@ -225,6 +247,10 @@ pub fn before_the_takeover() -> Club {
 }
 
 // ## On the page
+
+pub fn Club.open(self, name: Str, screen: Str = "") -> BrowserTab {
+  @person(name).open_tab("/mixers/{@id}{screen}")
+}
 
 // The page ignores a click on a button that has only just appeared, so this waits a little longer.
 pub fn wait_for(tab: BrowserTab, text: Str) {

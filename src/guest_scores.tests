@@ -5,8 +5,7 @@ import test_server { NetworkMode }
 import test_tabs { BrowserTab, css }
 import server/scenarios { kill, start, wait }
 import ./club {
-  averages, before_the_game, club_of, confirm_as, for_ann, latest_game, locked, messages, own_side,
-  report_as, score, sides, wait_for,
+  before_the_game, club_of, for_ann, locked, messages, own_side, score, sides, wait_for,
 }
 import ./guests
 import ./main { play }
@@ -20,25 +19,24 @@ const not_on_anns = "Hal can't score on an opponent's phone. Borrow someone else
 test "a guest's report shows whose phone it came from, and waits for an opponent" with test_tabs {
   play(() => {
     (club, final) = (before_the_game(), for_ann(11, 6))
-    expect report_as(club, "Gus", "Ann", "0042", final) == "taken"
+    expect club.report_as("Gus", "Ann", "0042", final) == "taken"
     for name in ["Ann", "Bo", "olga"] {
       expect club.open(name).is_visible("Reported by Gus on Ann's phone")
     }
 
     expect club.person("Ann")
-        .send(Server.scores.confirm(latest_game(club).id, Seen.of(final))) fails e
+        .send(Server.scores.confirm(club.latest_game().id, Seen.of(final))) fails e
       and e.message == own_side
-    expect confirm_as(club, "Gus", "olga", "0042", final) == own_side
-    expect confirm_as(club, "Hal", "Ann", "7391", final) == not_on_anns
-    expect confirm_as(club, "Hal", "olga", "7391", for_ann(6, 11)).contains("has changed since")
+    expect club.confirm_as("Gus", "olga", "0042", final) == own_side
+    expect club.confirm_as("Hal", "Ann", "7391", final) == not_on_anns
+    expect club.confirm_as("Hal", "olga", "7391", for_ann(6, 11)).contains("has changed since")
     tab = club.open("Bo", "/standings")
     expect tab.texts(css("td:has(.owes) a")) == ["Hal", "Bo"]
     expect tab.texts(css(".owes")) == ["1 score to confirm", "1 score to confirm"]
-    expect club.organizer.send(Server.mixers.set_finished(club.id, true)) fails e
-      and e.message.contains("waiting to be confirmed")
+    expect club.set_finished(true) fails e and e.message.contains("waiting to be confirmed")
 
-    expect confirm_as(club, "Hal", "olga", "7391", final) == "taken"
-    expect averages(club) == ["Gus 5/1", "Ann 5/1", "Hal -5/1", "Bo -5/1"]
+    expect club.confirm_as("Hal", "olga", "7391", final) == "taken"
+    expect club.averages() == ["Gus 5/1", "Ann 5/1", "Hal -5/1", "Bo -5/1"]
     expect club.open("Bo")
       .is_visible("Reported by Gus on Ann's phone, confirmed by Hal on olga's phone")
   })
@@ -48,16 +46,16 @@ test "an opponent's phone neither tells a PIN nor locks it, and guests correct a
     with test_tabs {
   play(() => {
     club = before_the_game()
-    id = latest_game(club).id
+    id = club.latest_game().id
     club.person("Ann").send(Server.scores.report(id, none, for_ann(11, 6)))
     for pin in ["7391", "0000", "1111", "2222", "3333", "4444"] {
-      expect report_as(club, "Hal", "Ann", pin, for_ann(11, 6)) == not_on_anns
+      expect club.report_as("Hal", "Ann", pin, for_ann(11, 6)) == not_on_anns
     }
 
-    expect report_as(club, "Hal", "Bo", "7391", for_ann(11, 6)) == "taken"
-    expect latest_game(club).status == :confirmed(for_ann(11, 6), "Ann", "Hal")
-    club.organizer.send(Server.scores.reopen(id, Seen.of(latest_game(club).status)))
-    expect report_as(club, "Hal", "Bo", "7391", for_ann(11, 9)) == "taken"
+    expect club.report_as("Hal", "Bo", "7391", for_ann(11, 6)) == "taken"
+    expect club.latest_game().status == :confirmed(for_ann(11, 6), "Ann", "Hal")
+    club.organizer.send(Server.scores.reopen(id, Seen.of(club.latest_game().status)))
+    expect club.report_as("Hal", "Bo", "7391", for_ann(11, 9)) == "taken"
     expect club.open("olga", "/rounds").texts(css(".game-note p, p.game-note")) == [
       "Reported by Ann, confirmed by Hal on Bo's phone",
       "This score counts until a correction is confirmed.",
@@ -65,8 +63,8 @@ test "an opponent's phone neither tells a PIN nor locks it, and guests correct a
       "Reported by Hal on Bo's phone",
     ]
 
-    expect confirm_as(club, "Gus", "olga", "0042", for_ann(11, 9)) == "taken"
-    expect averages(club) == ["Gus 2/1", "Ann 2/1", "Hal -2/1", "Bo -2/1"]
+    expect club.confirm_as("Gus", "olga", "0042", for_ann(11, 9)) == "taken"
+    expect club.averages() == ["Gus 2/1", "Ann 2/1", "Hal -2/1", "Bo -2/1"]
     expect club.open("Ann").texts(css(".game-note p")) == [
       "Reported by Hal on Bo's phone, confirmed by Gus on olga's phone",
       "Corrected from 6–11, a loss for Hal & Bo",
@@ -79,23 +77,23 @@ test "five wrong PINs in a row lock one across a restart, until the guest choose
   play(() => {
     club = before_the_game()
     for left in ["4 tries", "3 tries", "2 tries", "1 try"] {
-      expect report_as(club, "Gus", "Ann", "1111", for_ann(11, 6))
+      expect club.report_as("Gus", "Ann", "1111", for_ann(11, 6))
         == "That PIN is wrong. You have {left} left."
     }
 
-    expect report_as(club, "Gus", "Ann", "0042", for_ann(11, 6)) == "taken"
+    expect club.report_as("Gus", "Ann", "0042", for_ann(11, 6)) == "taken"
     for _ in 0..3 {
-      expect report_as(club, "Gus", "Ann", "2222", for_ann(11, 0)).contains("is wrong")
+      expect club.report_as("Gus", "Ann", "2222", for_ann(11, 0)).contains("is wrong")
     }
 
     kill()
     start([])
-    expect report_as(club, "Gus", "olga", "3333", for_ann(11, 0)).contains("1 try left")
+    expect club.report_as("Gus", "olga", "3333", for_ann(11, 0)).contains("1 try left")
     for pin in ["4444", "0042"] {
-      expect report_as(club, "Gus", "olga", pin, for_ann(11, 0)) == locked
+      expect club.report_as("Gus", "olga", pin, for_ann(11, 0)) == locked
     }
 
-    expect latest_game(club).status == :reported(for_ann(11, 6), "Gus")
+    expect club.latest_game().status == :reported(for_ann(11, 6), "Gus")
     bo = club.open("Bo", "/players")
     expect bo.texts(css("td:has(.danger) :is(.player-name, .danger)")) == ["Gus", "PIN locked"]
     expect not bo.is_visible("New PIN for Gus")
@@ -106,8 +104,8 @@ test "five wrong PINs in a row lock one across a restart, until the guest choose
     olga.type("New four-digit PIN", "5555")
     olga.click("Save PIN")
     expect olga.count(css("dialog")) == 0
-    expect report_as(club, "Gus", "olga", "0042", score(11, 3)).contains("4 tries left")
-    expect report_as(club, "Gus", "olga", "5555", score(11, 3)) == "taken"
+    expect club.report_as("Gus", "olga", "0042", score(11, 3)).contains("4 tries left")
+    expect club.report_as("Gus", "olga", "5555", score(11, 3)) == "taken"
     wait_for(bo, "PIN changed")
     expect bo.texts(css("td:has(.warning) .player-name")) == ["Gus"]
       and not bo.is_visible("PIN locked")
@@ -122,11 +120,11 @@ test "of many wrong PINs that come at once, only five are looked at" {
     simulate(only: [], () => {
       answers = tasks.map_index(
         8,
-        i => report_as(club, "Gus", ["Ann", "olga"][i % 2], "100{i}", for_ann(11, 6)),
+        i => club.report_as("Gus", ["Ann", "olga"][i % 2], "100{i}", for_ann(11, 6)),
       )
       expect answers.count(answer => answer == locked) == 4
-      expect report_as(club, "Gus", "Ann", "0042", for_ann(11, 6)) == locked
-      expect report_as(club, "Hal", "Bo", "7391", for_ann(11, 6)) == "taken"
+      expect club.report_as("Gus", "Ann", "0042", for_ann(11, 6)) == locked
+      expect club.report_as("Hal", "Bo", "7391", for_ann(11, 6)) == "taken"
     })
   })
 }
@@ -134,11 +132,11 @@ test "of many wrong PINs that come at once, only five are looked at" {
 test "a try counts, right or wrong, even if its score is refused" {
   play(() => {
     club = before_the_game()
-    for _ in 0..4 { _ = report_as(club, "Gus", "Ann", "1111", for_ann(7, 7)) }
-    expect confirm_as(club, "Gus", "Ann", "1111", for_ann(11, 6)) == locked
-    for _ in 0..4 { _ = report_as(club, "Hal", "Bo", "1111", for_ann(11, 6)) }
-    expect report_as(club, "Hal", "Bo", "7391", for_ann(7, 7)).contains("can't end in a tie")
-    expect report_as(club, "Hal", "Bo", "0042", for_ann(11, 6))
+    for _ in 0..4 { _ = club.report_as("Gus", "Ann", "1111", for_ann(7, 7)) }
+    expect club.confirm_as("Gus", "Ann", "1111", for_ann(11, 6)) == locked
+    for _ in 0..4 { _ = club.report_as("Hal", "Bo", "1111", for_ann(11, 6)) }
+    expect club.report_as("Hal", "Bo", "7391", for_ann(7, 7)).contains("can't end in a tie")
+    expect club.report_as("Hal", "Bo", "0042", for_ann(11, 6))
       == "That PIN is wrong. You have 4 tries left."
   })
 }
@@ -156,17 +154,17 @@ test "four guests play on the organizer's phone, and one of them is champion" wi
       }
 
       expect ours.has(partner)
-      expect report_as(club, "Gus", "olga", "0042", as_seated) == "taken"
-      expect confirm_as(club, theirs[0], "olga", "0042", as_seated) == "taken"
+      expect club.report_as("Gus", "olga", "0042", as_seated) == "taken"
+      expect club.confirm_as(theirs[0], "olga", "0042", as_seated) == "taken"
     }
 
-    expect averages(club) == ["Gus 8/3", "Hal 4/3", "Ida 0/3", "Jo -12/3"]
+    expect club.averages() == ["Gus 8/3", "Hal 4/3", "Ida 0/3", "Jo -12/3"]
     _ = club.draw()
-    club.organizer.send(Server.mixers.set_finished(club.id, true))
+    club.set_finished(true)
     tab = club.open("olga")
     expect tab.is_visible("Champion") and tab.texts(css(".banner h2")) == ["Gus"]
     expect club.add_guest("Kim", "1234") fails e and e.message.contains("has finished")
-    expect report_as(club, "Gus", "olga", "0042", score(11, 5)).contains("has finished")
+    expect club.report_as("Gus", "olga", "0042", score(11, 5)).contains("has finished")
   })
 }
 
@@ -210,7 +208,7 @@ test "guests pick their names on borrowed phones, and are asked for their PINs e
     ann.type("Your PIN", "0042")
     ann.click("Confirm with PIN")
     expect ann.is_visible("Reported by Hal on olga's phone, confirmed by Gus on Ann's phone")
-    expect not ann.is_visible("Score as Gus") and averages(club)[0] == "Gus 3/1"
+    expect not ann.is_visible("Score as Gus") and club.averages()[0] == "Gus 3/1"
   })
 }
 
@@ -218,7 +216,7 @@ test "a guest's half-typed score outlasts a draw, but their PIN doesn't outlast 
     with test_tabs {
   play(() => {
     var club = before_the_game()
-    id = latest_game(club).id
+    id = club.latest_game().id
     club.add("Cy")
     club.mark("Cy", :resting)
     cy = club.open("Cy")
@@ -265,7 +263,7 @@ test "a PIN is tried once whatever the network does, and a lost answer isn't tak
     expect tab.has_text(css("body"), "The answer was lost.") == (not is_answered and not is_right)
     expect (tab.count(css("dialog")) == 0) == (is_answered and is_right)
     left = if is_right { 4 } else { 3 }
-    expect report_as(club, "Gus", "Ann", "2222", for_ann(11, 6)).contains("{left} tries left")
+    expect club.report_as("Gus", "Ann", "2222", for_ann(11, 6)).contains("{left} tries left")
     if not is_right {
       tab.type("Your PIN", "0042")
       tab.click("Report with PIN")
@@ -289,7 +287,7 @@ test "a wrong PIN whose answer is lost is never said to be saved, whatever happe
     expect messages(tab) == ["The answer was lost. If nothing has changed, type your PIN again."]
 
     if is_overtaken {
-      club.person("Bo").send(Server.scores.report(latest_game(club).id, none, for_ann(3, 11)))
+      club.person("Bo").send(Server.scores.report(club.latest_game().id, none, for_ann(3, 11)))
       wait(3s)
       expect is_takeover or tab.has_text(css("dialog"), "Bo reported that you lost 3–11.")
     }
@@ -314,7 +312,7 @@ test "on a phone, each guest's button is under their own half of the court" with
     club = club_of([], courts: 1)
     for name in ["Gus", "Ida", "Jo", "Hal"] { club.add_guest(name, "0042") }
     _ = club.draw()
-    expect sides(latest_game(club)) == (["Gus", "Hal"], ["Ida", "Jo"])
+    expect sides(club.latest_game()) == (["Gus", "Hal"], ["Ida", "Jo"])
     tab = club.open("olga")
     tab.resize(390, 800)
     for name in ["Gus", "Hal", "Ida", "Jo"] { expect is_under_own_half(tab, name) }

@@ -3,7 +3,7 @@ import calls { Seen }
 import tasks
 import test_tabs { BrowserTab, css }
 import server/scenarios { wait }
-import ./club { Club, club_of, four, play_game, score, wait_for }
+import ./club { Club, club_of, four, score, wait_for }
 import ./main { play }
 import ./mixers
 import ./schedule { ShownGame, Status }
@@ -16,8 +16,8 @@ with scenarios
 // Cy reports. The title takes two games.
 fn after_anns_loss() -> Club {
   club = club_of(four, courts: 1, host: "ann")
-  play_game(club, "di", 11, 5)
-  play_game(club, "cy", 11, 7)
+  club.play_round(["ann", "di"], 11, 5)
+  club.play_round(["ann", "cy"], 11, 7)
   expect club.draw().games[0].away.map(it => it.name) == ["ann", "bo"]
   report(club, "cy", 0, 11)
   club
@@ -42,21 +42,6 @@ fn call_off(club: Club) {
   club.person("ann").send(Server.scores.call_off(the_loss(club).id, Seen.of(the_loss(club).status)))
 }
 
-fn set_finished(club: Club, is_finished: Bool) {
-  club.person("ann").send(Server.mixers.set_finished(club.id, is_finished))
-}
-
-// Each line has a player's whole margin, and their number of games.
-fn averages(club: Club) -> List<Text> {
-  rows = club.person("ann").send(Server.standings.list(club.id))
-  rows.map(row => "{row.name} {row.scored - row.conceded}/{row.games}")
-}
-
-fn title_holders(club: Club) -> List<Text> {
-  rows = club.person("ann").send(Server.standings.list(club.id))
-  rows.filter(row => row.holds_title).map(row => row.name)
-}
-
 fn choose(tab: BrowserTab, option: Str, answer: Str) {
   for label in ["Options for Court 1 in round 3", option, answer] { tab.click(label) }
 }
@@ -67,14 +52,14 @@ test "a reopened loss goes on counting, even once the mixer is finished" {
   play(() => {
     club = after_anns_loss()
     confirm(club, "ann", 0, 11)
-    expect averages(club) == with_the_loss
+    expect club.averages() == with_the_loss
     reopen(club)
-    expect averages(club) == with_the_loss
+    expect club.averages() == with_the_loss
     expect call_off(club) fails e and e.message.contains("can't be called off")
     expect club.take_back(the_loss(club).id.round_id) fails e
       and e.message.contains("can't be taken back")
-    set_finished(club, true)
-    expect averages(club) == with_the_loss and title_holders(club) == ["di"]
+    club.set_finished(true)
+    expect club.averages() == with_the_loss and club.title_holders() == ["di"]
   })
 }
 
@@ -91,11 +76,11 @@ test "a correction counts once an opponent confirms it, and shows what it replac
     ann.click("Report score")
     expect confirm(club, "bo", 9, 11) fails e and e.message.contains("one of your opponents")
     expect reopen(club) fails e and e.message == "That game is already open."
-    expect set_finished(club, true) fails e and e.message.contains("waiting to be confirmed")
+    expect club.set_finished(true) fails e and e.message.contains("waiting to be confirmed")
     expect ann.texts(css(".waiting li")) == [
       "Round 3 · Court 1 (correction): ann reported that cy & di won 11–9. cy or di must confirm.",
     ]
-    expect averages(club) == with_the_loss and title_holders(club) == ["di"]
+    expect club.averages() == with_the_loss and club.title_holders() == ["di"]
 
     (cy, board) = (club.open("cy"), club.person("di").open_tab("/board/{club.id}"))
     for tab in [copy cy, copy board] {
@@ -106,8 +91,8 @@ test "a correction counts once an opponent confirms it, and shows what it replac
     expect board.is_visible("Unconfirmed: ann reported that cy & di won 11–9.")
     wait_for(cy, "ann reported that you won 11–9.")
     cy.click("Confirm score")
-    expect averages(club) == ["ann 8/3", "di 4/3", "cy 0/3", "bo -12/3"]
-    expect title_holders(club) == ["ann"]
+    expect club.averages() == ["ann 8/3", "di 4/3", "cy 0/3", "bo -12/3"]
+    expect club.title_holders() == ["ann"]
     for name in four {
       tab = club.open(name)
       expect tab.texts(css(".points")) == ["11", "9"]
@@ -142,8 +127,8 @@ test "cancelling a correction drops its report, and leaves the game as it was" w
     expect the_loss(club).status == :confirmed(score(11, 0), "cy", "ann")
     expect the_loss(club).corrected_from is none
     expect confirm(club, "cy", 9, 11) fails e and e.message.contains("already confirmed")
-    set_finished(club, true)
-    expect averages(club) == with_the_loss
+    club.set_finished(true)
+    expect club.averages() == with_the_loss
   })
 }
 
@@ -178,7 +163,7 @@ test "an unconfirmed loss holds up the finish, even from an earlier round" with 
     }
 
     expect reopen(club) fails e and e.message == "That game is already open."
-    expect set_finished(club, true) fails e and e.message.contains("waiting to be confirmed")
+    expect club.set_finished(true) fails e and e.message.contains("waiting to be confirmed")
     ann = club.open("ann")
     expect ann.is_disabled("Finish mixer")
     expect ann.texts(css(".waiting li"))
@@ -219,15 +204,15 @@ test "a called-off loss stays on show, and its report comes back when it's reope
     expect club.take_back(the_loss(club).id.round_id) fails e
       and e.message.contains("can't be taken back")
     expect not club.open("ann").is_visible("Take back round 3")
-    set_finished(club, true)
-    expect title_holders(club) == ["ann"] and averages(club)[0] == "ann 10/2"
+    club.set_finished(true)
+    expect club.title_holders() == ["ann"] and club.averages()[0] == "ann 10/2"
     expect club.open("di", "/rounds")
       .is_visible("Called off after cy reported that cy & di won 11–0.")
 
-    set_finished(club, false)
+    club.set_finished(false)
     choose(club.open("ann"), "Reopen this game", "Reopen it")
     expect the_loss(club).status == :reported(score(11, 0), "cy")
     confirm(club, "bo", 0, 11)
-    expect title_holders(club) == ["di"]
+    expect club.title_holders() == ["di"]
   })
 }

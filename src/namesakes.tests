@@ -3,7 +3,7 @@ import calls { Edit, Seen }
 import tasks
 import test_tabs { BrowserTab, css }
 import server/scenarios { wait }
-import ./club { Club, club_of, friday, messages, report_as, score }
+import ./club { Club, club_of, friday, messages, score }
 import ./guest { Pin }
 import ./guests
 import ./main { play }
@@ -16,25 +16,11 @@ with scenarios
 const is_it_sam = "Is this the Sam who has 2 confirmed games?"
 const tell_them_apart = "A removed guest has that name. Enter one that tells the two apart."
 
-// Draws a round, and settles its game with this guest's points first.
-fn play_round(club: Club, name: Str, ours: Int, theirs: Int) {
-  game = copy club.draw().games[0]
-  (final, team, rivals) = if game.home.any(it => it.name == name) {
-    (score(ours, theirs), game.home, game.away)
-  } else {
-    (score(theirs, ours), game.away, game.home)
-  }
-
-  partner = team.first_where(it => it.name != name) else never
-  club.person(partner.name).send(Server.scores.report(game.id, none, final))
-  club.person(rivals[0].name).send(Server.scores.confirm(game.id, Seen.of(final)))
-}
-
 // The title takes three games. Sam wins two by 11–2, and is removed.
 fn after_sam_has_gone() -> Club {
   club = club_of(["Ann", "Bo", "Cy"], courts: 1, details: Details { ..friday(), minimum_games: 3 })
   club.add_guest("Sam", "0042")
-  for _ in 0..2 { play_round(club, "Sam", 11, 2) }
+  for _ in 0..2 { club.play_round(["Sam"], 11, 2) }
   club.remove("Sam")
   club
 }
@@ -43,13 +29,6 @@ fn add_on(tab: BrowserTab, name: Str, pin: Pin) {
   tab.type("Guest's name", name)
   tab.type("Their four-digit PIN", pin)
   tab.click("Add guest")
-}
-
-fn table_lines(club: Club) -> List<Text> {
-  club.organizer.send(Server.standings.list(club.id)).map(row => {
-    title = if row.holds_title { ", title" } else { "" }
-    "{row.name} {(row.average else 0.0).to_fixed(2)} from {row.games}{title}"
-  })
 }
 
 test "a second Sam is asked for another name, and gets none of the first one's games"
@@ -67,14 +46,9 @@ test "a second Sam is asked for another name, and gets none of the first one's g
     wait(1s)
     add_on(tab, "Sam B", "0042")
     expect tab.texts(css(".player-name")) == ["Ann", "Bo", "Cy", "Sam B"]
-    play_round(club, "Sam B", 9, 11)
-    expect table_lines(club) == [
-      "Sam 9.00 from 2",
-      "Bo 0.67 from 3, title",
-      "Cy 0.67 from 3, title",
-      "Sam B -2.00 from 1",
-      "Ann -6.67 from 3",
-    ]
+    club.play_round(["Sam B"], 9, 11)
+    expect club.averages() == ["Sam 18/2", "Bo 2/3", "Cy 2/3", "Sam B -2/1", "Ann -20/3"]
+    expect club.title_holders() == ["Bo", "Cy"]
   })
 }
 
@@ -91,11 +65,11 @@ test "the same Sam comes back with his games and the new PIN, whatever the netwo
     expect tab.texts(css(".player-name")) == ["Ann", "Bo", "Cy", "Sam"]
     expect tab.is_visible("4 present, 0 resting") and tab.is_visible("PIN changed")
     expect tab.value("Guest's name") == "" and tab.value("Their four-digit PIN") == ""
-    expect table_lines(club)[0] == "Sam 9.00 from 2"
+    expect club.averages()[0] == "Sam 18/2" and club.title_holders().is_empty()
 
     _ = club.draw()
-    expect report_as(club, "Sam", "olga", "0042", score(11, 9)).contains("is wrong")
-    expect report_as(club, "Sam", "olga", "7391", score(11, 9)) == "taken"
+    expect club.report_as("Sam", "olga", "0042", score(11, 9)).contains("is wrong")
+    expect club.report_as("Sam", "olga", "7391", score(11, 9)) == "taken"
   })
 }
 

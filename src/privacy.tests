@@ -3,10 +3,7 @@
 import server/scenarios { Reply, TestClient, anonymous, checkpoint }
 import server/two_worlds
 import ./account { joined, mailed_code, signed_in }
-import ./club {
-  Club, before_the_game, club_of, five, friday, latest_game, made_up_request, score,
-  try_guest_calls,
-}
+import ./club { Club, before_the_game, club_of, five, friday, made_up_request, score, try_guest_calls }
 import ./guest { Pin }
 import ./guests
 import ./main { play }
@@ -93,7 +90,7 @@ test "nobody can tell which PIN a guest has chosen, not even the organizer" {
     play,
     worlds => {
       club = before_the_game()
-      (game, hal) = (latest_game(club).id, club.player("Hal").id)
+      (game, hal) = (club.latest_game().id, club.player("Hal").id)
       diary = joined("diary")
       _ = worlds.secretly_either(
         owner: diary,

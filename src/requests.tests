@@ -32,7 +32,7 @@ test "only the organizer asks or withdraws, for two current players, until the m
     shown = as_ann.send(Server.requests.waiting(club.id)) else never
     expect as_ann.send(Server.requests.withdraw(club.id, Seen.of(shown))) fails e
       and e.kind is :forbidden
-    club.organizer.send(Server.mixers.set_finished(club.id, true))
+    club.set_finished(true)
     expect club.organizer.send(Server.requests.ask(club.id, ann, cy)) fails e
       and e.message.contains("has finished")
     expect club.request() == "Ann & Bo"
@@ -309,7 +309,7 @@ test "the organizer replaces and withdraws a request, and is told why one is ref
 
     tab.click("Put them down")
     expect tab.texts(css(".request p")) == ["Gus and Di are down for a game together"]
-    club.organizer.send(Server.mixers.set_finished(club.id, true))
+    club.set_finished(true)
     expect becomes_true(3s, () => not tab.is_visible("Ask for a game together"))
     tab.click("Withdraw")
     expect tab.count(css(".request")) == 0 and club.request() is none

@@ -85,7 +85,7 @@ test "the invitation is the same with guests or none, and offers no choice once 
     club.add_guest("Gus", "0042")
     tab.reload()
     expect tab.screen() == before and tab.is_visible(as_guest)
-    club.organizer.send(Server.mixers.set_finished(club.id, true))
+    club.set_finished(true)
     tab.reload()
     expect not tab.is_visible(as_guest)
   })
@@ -116,7 +116,7 @@ test "Players offers a takeover or says why not, to just those whom a round has 
     expect club.draw().bench.map(it => it.name) == ["Ed"]
     if not has_guest { club.remove("Hal") }
 
-    club.organizer.send(Server.mixers.set_finished(club.id, is_finished))
+    club.set_finished(is_finished)
 
     is_possible = has_guest and not is_finished
     for name in ["Ann", "Ed", "Flo", "Gustavo", "olga"] {

@@ -161,7 +161,7 @@ test "someone who keeps guessing codes is stopped for a while, and nobody else i
 test "whoever leaves, or removes a player, is told whether there's a way back" with test_tabs {
   play(() => {
     (club, is_finished) = (club_of(["ann"]), each(false, true))
-    club.organizer.send(Server.mixers.set_finished(club.id, is_finished))
+    club.set_finished(is_finished)
     (name, button, accept) =
       each(("ann", "Leave this mixer", "Leave"), ("olga", "Remove ann", "Remove"))
     tab = club.open(name, "/players")

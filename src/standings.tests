@@ -1,6 +1,6 @@
 import test_tabs { css }
 import server/scenarios
-import ./club { after_three_games, club_of, four, play_game, score }
+import ./club { after_three_games, club_of, four, score }
 import ./main { play }
 import ./scores
 
@@ -42,7 +42,7 @@ test "the table goes by average margin, and a latecomer on top doesn't hold the 
 test "nobody leads until someone has played the minimum" with test_tabs {
   play(() => {
     club = club_of(four)
-    play_game(club, "di", 11, 7)
+    club.play_round(["ann", "di"], 11, 7)
     tab = club.open("ann", "/standings")
     expect tab.texts(css(".place")) == ["1", "1", "3", "3"]
     expect tab.is_visible("Nobody has qualified") and tab.is_visible("It takes 2 confirmed games.")

@@ -3,10 +3,7 @@ import calls { Seen }
 import tasks
 import test_tabs { css }
 import server/scenarios { wait }
-import ./club {
-  Club, averages, before_the_game, club_with_guests, confirm_as, for_ann, latest_game, locked,
-  own_side, report_as, score, sides,
-}
+import ./club { Club, before_the_game, club_with_guests, for_ann, locked, own_side, score, sides }
 import ./guests
 import ./main { play }
 import ./mixers
@@ -24,8 +21,8 @@ fn after_two_wins() -> Club {
   var club = club_with_guests()
   for final in [score(11, 6), for_ann(11, 8)] {
     _ = club.draw()
-    expect report_as(club, "Gus", "olga", "0042", final) == "taken"
-    expect confirm_as(club, "Hal", "olga", "7391", final) == "taken"
+    expect club.report_as("Gus", "olga", "0042", final) == "taken"
+    expect club.confirm_as("Hal", "olga", "7391", final) == "taken"
   }
 
   club.add("Gustavo")
@@ -39,7 +36,7 @@ test "the two become one player, who has the guest's games and partners even aft
     club.take_over_gus()
     expect club.players().map(it => it.name) == ["Gustavo", "Hal", "Ann", "Bo"]
     lines: List<Text> = ["Gustavo 8/2", "Bo 2/2", "Ann -2/2", "Hal -8/2"]
-    expect averages(club) == lines
+    expect club.averages() == lines
     best = copy gustavo.send(Server.standings.list(club.id))[0]
     expect best.holds_title and best.is_me and not best.is_guest and best.average == 4.0
 
@@ -50,9 +47,9 @@ test "the two become one player, who has the guest's games and partners even aft
     expect gustavo.send(Server.mixers.mine()).size == 1
     club.leave("Gustavo")
     expect gustavo.send(Server.standings.list(club.id)) fails e and e.kind is :not_found
-    expect gustavo.send(Server.mixers.mine()).is_empty() and averages(club) == lines
+    expect gustavo.send(Server.mixers.mine()).is_empty() and club.averages() == lines
     for _ in 0..2 { _ = gustavo.send(Server.roster.join(club.code, :present)) }
-    expect averages(club) == lines and club.player("Gustavo").attendance is :present
+    expect club.averages() == lines and club.player("Gustavo").attendance is :present
     expect club.take_over("Gustavo", hal, "7391").contains("already taken over")
   })
 }
@@ -61,45 +58,45 @@ test "a report stays with its side through a takeover, and a removed guest comes
   play(() => {
     var club = before_the_game()
     (final, hal) = (for_ann(11, 6), club.player("Hal").id)
-    expect report_as(club, "Gus", "Ann", "0042", final) == "taken"
+    expect club.report_as("Gus", "Ann", "0042", final) == "taken"
     club.add("Gustavo")
     club.take_over_gus()
     for name in ["Gustavo", "Ann"] {
       expect club.person(name)
-          .send(Server.scores.confirm(latest_game(club).id, Seen.of(final))) fails e
+          .send(Server.scores.confirm(club.latest_game().id, Seen.of(final))) fails e
         and e.message == own_side
     }
 
-    expect report_as(club, "Gustavo", "Ann", "0042", for_ann(11, 0)) == no_such_guest
-    expect confirm_as(club, "Hal", "Gustavo", "7391", final).contains("an opponent's phone")
+    expect club.report_as("Gustavo", "Ann", "0042", for_ann(11, 0)) == no_such_guest
+    expect club.confirm_as("Hal", "Gustavo", "7391", final).contains("an opponent's phone")
 
     club.remove("Hal")
-    expect confirm_as(club, "Hal", "Bo", "7391", final) == no_such_guest
+    expect club.confirm_as("Hal", "Bo", "7391", final) == no_such_guest
     club.bring_back("hal", "2468")
-    expect confirm_as(club, "Hal", "Bo", "7391", final).contains("is wrong")
-    expect confirm_as(club, "Hal", "Bo", "2468", final) == "taken"
-    expect averages(club) == ["Gustavo 5/1", "Ann 5/1", "Hal -5/1", "Bo -5/1"]
-    expect latest_game(club).status == :confirmed(final, "Gustavo", "Hal")
+    expect club.confirm_as("Hal", "Bo", "7391", final).contains("is wrong")
+    expect club.confirm_as("Hal", "Bo", "2468", final) == "taken"
+    expect club.averages() == ["Gustavo 5/1", "Ann 5/1", "Hal -5/1", "Bo -5/1"]
+    expect club.latest_game().status == :confirmed(final, "Gustavo", "Hal")
   })
 }
 
 test "a resting account takes the guest's status, owes the guest's confirmation, and frees the guest's name" {
   play(() => {
     var club = before_the_game()
-    (id, gus) = (latest_game(club).id, club.player("Gus").id)
+    (id, gus) = (club.latest_game().id, club.player("Gus").id)
     club.person("Bo").send(Server.scores.report(id, none, for_ann(11, 6)))
     club.add("Gustavo")
     club.mark("Gustavo", :resting)
     club.take_over_gus()
     expect club.attendance_of("Gustavo") is some(:present)
-    expect latest_game(club).confirmers.map(it => it.name) == ["Gustavo", "Ann"]
+    expect club.latest_game().confirmers.map(it => it.name) == ["Gustavo", "Ann"]
     club.person("Gustavo").send(Server.scores.confirm(id, Seen.of(for_ann(11, 6))))
     expect club.organizer.send(Server.guests.set_pin(club.id, gus, "5555")) fails e
       and e.message == "Gus is now Gustavo, who has an account, so nothing was changed."
 
     club.remove("Gustavo")
     club.add_guest("Gus", "1234")
-    expect averages(club) == ["Ann 5/1", "Gustavo 5/1", "Hal -5/1", "Bo -5/1", "Gus 0/0"]
+    expect club.averages() == ["Ann 5/1", "Gustavo 5/1", "Hal -5/1", "Bo -5/1", "Gus 0/0"]
   })
 }
 
@@ -107,10 +104,10 @@ test "an account that lent its phone to a guest may take over that guest's oppon
   play(() => {
     var club = before_the_game()
     club.add("Cy")
-    expect report_as(club, "Gus", "Cy", "0042", for_ann(11, 6)) == "taken"
+    expect club.report_as("Gus", "Cy", "0042", for_ann(11, 6)) == "taken"
     expect club.take_over("Cy", club.player("Hal").id, "7391") == "taken"
-    expect latest_game(club).phones.unconfirmed == "Cy"
-    expect report_as(club, "Gus", "Cy", "0042", for_ann(11, 7)).contains("an opponent's phone")
+    expect club.latest_game().phones.unconfirmed == "Cy"
+    expect club.report_as("Gus", "Cy", "0042", for_ann(11, 7)).contains("an opponent's phone")
   })
 }
 
@@ -123,7 +120,7 @@ test "wrong tries at taking over count toward the same lock" {
       expect club.take_over("Mal", gus, "1111").contains("is wrong")
     }
 
-    expect report_as(club, "Gus", "Ann", "2222", for_ann(11, 6)) == locked
+    expect club.report_as("Gus", "Ann", "2222", for_ann(11, 6)) == locked
     expect club.take_over("Mal", gus, "0042") == locked
   })
 }
@@ -139,7 +136,7 @@ test "it's refused from the bench, to a non-player, for a removed guest and in a
     expect club.take_over("olga", gus, "0042").contains("Join as a player")
     club.remove("Hal")
     expect club.take_over("Di", hal, "7391") == no_such_guest
-    club.organizer.send(Server.mixers.set_finished(club.id, true))
+    club.set_finished(true)
     expect club.take_over("Di", gus, "0042").contains("has finished")
   })
 }
