@@ -1,14 +1,37 @@
-// The big screen, on a TV of 1920 by 1080 that nobody touches.
+// The big screen.
 import calls { Seen }
 import test_tabs { BoundingBox, BrowserTab, css }
 import server/scenarios { wait }
-import ./club { Club, club_of, score }
+import ./club { Club, club_of, five, score, wait_for }
 import ./guests
 import ./main { play }
 import ./schedule { ShownGame, ShownRound }
 import ./scores
 
 with scenarios, test_tabs
+
+test "the big screen follows the play, and offers no form even to a player" {
+  play(() => {
+    club = club_of(five)
+    tab = club.open("ann")
+    tab.click("Big screen")
+    expect tab.is_visible("Join with {club.code}")
+    id = club.draw().games[0].id
+    wait_for(tab, "Friday Dinks · Round 1")
+    expect tab.texts(css(".seat")) == ["ann", "di", "bo", "cy"]
+      and tab.is_visible("Sitting out: ed")
+    expect not tab.is_visible("Report score")
+
+    for name in ["di", "cy"] {
+      club.person(name).send(Server.scores.report(id, none, score(5, 11)))
+    }
+
+    wait_for(tab, "+6.00")
+    expect tab.texts(css("tbody a")) == ["bo", "cy", "ann", "di", "ed"]
+  })
+}
+
+// ## On a TV of 1920 by 1080 that nobody touches
 
 // Each has ten letters, and wide ones.
 fn name_for(number: Int) -> Text {

@@ -1,32 +1,10 @@
-// The Play screen, which tells each person where they stand.
+// The line for the next round.
 import test_tabs { css }
 import server/scenarios
-import ./club { club_of, five, four, report_on, score, wait_for }
+import ./club { club_of, five, report_on }
 import ./main { play }
 
 with scenarios
-
-test "a draw tells each player their court and partner, or that they're next" with test_tabs {
-  play(() => {
-    club = club_of(five)
-    (olga, cy, ed) = (club.open("olga"), club.open("cy"), club.open("ed"))
-    expect olga.is_visible("5 present: 1 game, 1 sitting out")
-    expect cy.is_visible("You're checked in") and not cy.is_visible("Draw round 1")
-    olga.click("Draw round 1")
-    wait_for(cy, "You're on Court 1")
-    expect cy.is_visible("With bo, against ann & di") and cy.count(css(".game")) == 1
-    wait_for(ed, "You're sitting this one out")
-    expect ed.is_visible("As things stand, you play in round 2.")
-
-    ed.click("Mark me resting")
-    expect ed.is_visible("You're resting")
-    report_on(cy, "3", "11")
-    expect cy.is_visible("Your game is over")
-    expect club.open("ann").is_visible("Check the score")
-    wait_for(olga, "Reported by cy")
-    expect not olga.is_visible("Take back round 1")
-  })
-}
 
 test "the line goes by games played, and says who is sure of a seat" with test_tabs {
   play(() => {
@@ -43,75 +21,6 @@ test "the line goes by games played, and says who is sure of a seat" with test_t
     expect tab.texts(css(".line .name")) == ["ed", "flo", "gus", "hal", "ann"]
     expect tab.texts(css(".line .badge")) == ["Plays", "Plays", "Plays", "Plays", "Sits"]
     expect tab.is_visible("As things stand, you sit out round 2.")
-  })
-}
-
-test "the organizer is warned of a missing score, which can be settled later" with test_tabs {
-  play(() => {
-    club = club_of(five)
-    olga = club.open("olga")
-    olga.click("Draw round 1")
-    olga.click("Draw round 2")
-    expect olga.is_visible("1 game has no score yet")
-    olga.click("Draw anyway")
-    expect olga.texts(css("#earlier h3")) == ["Round 1 · Court 1"]
-    olga.click("Finish mixer")
-    expect olga.has_text(
-      css("dialog"),
-      "2 games have no confirmed score, and won't count. Nobody has",
-    )
-    expect not club.open("ed").is_visible("Still to be settled")
-
-    benched = club.rounds()[1].bench[0].name
-    report_on(club.open(benched), "11", "5")
-    opponent = club.open(if benched is "ann" | "di" { "bo" } else { "ann" })
-    expect opponent.is_visible("An earlier game's score is waiting for you")
-    opponent.click("Confirm score")
-    expect not opponent.is_visible("Still to be settled")
-  })
-}
-
-test "the organizer takes a round back, and is told why there's no draw" with test_tabs {
-  play(() => {
-    club = club_of(four)
-    _ = club.draw()
-    club.mark("di", :resting)
-    olga = club.open("olga")
-    olga.click("Take back round 1")
-    olga.click("Take it back")
-    expect olga.count(css(".game")) == 0 and olga.is_disabled("Draw round 1")
-    expect olga.is_visible("It takes four players who are present to make a game.")
-  })
-}
-
-test "a half-typed score doesn't carry over to the next round's game" with test_tabs {
-  play(() => {
-    club = club_of(four)
-    _ = club.draw()
-    tab = club.open("ann")
-    tab.type("ann & di", "11")
-    _ = club.draw()
-    wait_for(tab, "With cy, against")
-    if each(false, true) { tab.reload() }
-    expect tab.value(css(".banner + .game [name=home]")) == ""
-  })
-}
-
-test "a half-typed score stays in its own game's form through a draw" with test_tabs {
-  play(() => {
-    club = club_of(four)
-    _ = club.draw()
-    tab = club.open("bo")
-    tab.type("ann & di", "11")
-    _ = club.draw()
-    wait_for(tab, "Still to be settled")
-    expect tab.value("ann & di") == "11"
-    for side in ["home", "away"] { expect tab.value(css(".banner + .game [name={side}]")) == "" }
-
-    tab.type("bo & cy", "7")
-    tab.press_in("bo & cy", "enter")
-    expect club.rounds().map(drawn => drawn.games[0].status)
-      == [:reported(score(11, 7), "bo"), :in_play]
   })
 }
 

@@ -9,7 +9,6 @@ import ./club {
 }
 import ./guests
 import ./main { play }
-import ./mixers
 import ./scores
 
 with scenarios

@@ -8,7 +8,6 @@ import ./main { play }
 import ./mixers
 import ./schedule { ShownGame, Status }
 import ./scores
-import ./standings
 
 with scenarios
 

@@ -8,8 +8,6 @@ import ./guest { Pin }
 import ./guests
 import ./main { play }
 import ./mixer { Details }
-import ./scores
-import ./standings
 
 with scenarios
 

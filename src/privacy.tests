@@ -3,7 +3,9 @@
 import server/scenarios { Reply, TestClient, anonymous, checkpoint }
 import server/two_worlds
 import ./account { joined, mailed_code, signed_in }
-import ./club { Club, before_the_game, club_of, five, friday, made_up_request, score, try_guest_calls }
+import ./club {
+  Club, before_the_game, club_of, five, friday, made_up_request, score, try_guest_calls,
+}
 import ./guest { Pin }
 import ./guests
 import ./main { play }

@@ -5,7 +5,6 @@ import server/scenarios { becomes_true, kill, start, wait }
 import ./club { club_of, score, wait_for }
 import ./draws
 import ./main { play }
-import ./mixers
 import ./schedule { ShownRound, Status }
 import ./scores
 

@@ -5,7 +5,6 @@ import ./account { joined }
 import ./club { Club, club_of, wait_for }
 import ./main { play }
 import ./mixer { Attendance }
-import ./mixers
 import ./roster
 import ./schedule { ShownRound }
 

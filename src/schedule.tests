@@ -1,7 +1,7 @@
 // The games as each person's page shows them.
 import test_tabs { BrowserTab, css }
 import server/scenarios { becomes_true, wait }
-import ./club { club_of, five, four, report_on, score, wait_for }
+import ./club { club_of, four, report_on, score, wait_for }
 import ./main { play }
 import ./scores
 
@@ -67,64 +67,5 @@ test "a score that changes on the screen takes a second press to confirm" with t
     expect tab.has_text(css("body"), "has changed since") and tab.is_visible("Unconfirmed")
     tab.click("Confirm score")
     expect tab.is_visible("Confirmed")
-  })
-}
-
-test "earlier rounds can be looked up, and the organizer can call off their games" with test_tabs {
-  play(() => {
-    club = club_of(five)
-    expect club.open("ed", "/rounds").is_visible("No rounds have been drawn yet.")
-    (_, second) = (club.draw(), club.draw())
-    tab = club.open("olga", "/rounds")
-    expect tab.is_visible("Sitting out: {second.bench[0].name}")
-    tab.click("Round 1")
-    expect tab.is_visible("Sitting out: ed") and not tab.is_visible("Report score")
-    tab.click("Options for Court 1 in round 1")
-    tab.click("Call off this game")
-    tab.click("Call it off")
-    expect tab.is_visible("Called off")
-    tab.click("Options for Court 1 in round 1")
-    tab.click("Reopen this game")
-    tab.click("Reopen it")
-    expect tab.is_visible("No score yet")
-    expect not club.open("ann", "/rounds").is_visible("Options for Court 1 in round 2")
-  })
-}
-
-test "the organizer is told when calling off becomes final, and then isn't offered a way back"
-    with test_tabs {
-  play(() => {
-    club = club_of(four)
-    _ = club.draw()
-    tab = club.open("olga", "/rounds?round=1")
-    tab.click("Options for Court 1 in round 1")
-    tab.click("Call off this game")
-    expect tab.has_text(css("dialog"), "until the next draw. After that it's final")
-    tab.click("Call it off")
-    expect tab.is_visible("Options for Court 1 in round 1")
-    _ = club.draw()
-    wait_for(tab, "Round 2")
-    expect tab.is_visible("Called off") and not tab.is_visible("Options for Court 1 in round 1")
-  })
-}
-
-test "the big screen follows the play, and offers no form even to a player" with test_tabs {
-  play(() => {
-    club = club_of(five)
-    tab = club.open("ann")
-    tab.click("Big screen")
-    expect tab.is_visible("Join with {club.code}")
-    id = club.draw().games[0].id
-    wait_for(tab, "Friday Dinks · Round 1")
-    expect tab.texts(css(".seat")) == ["ann", "di", "bo", "cy"]
-      and tab.is_visible("Sitting out: ed")
-    expect not tab.is_visible("Report score")
-
-    for name in ["di", "cy"] {
-      club.person(name).send(Server.scores.report(id, none, score(5, 11)))
-    }
-
-    wait_for(tab, "+6.00")
-    expect tab.texts(css("tbody a")) == ["bo", "cy", "ann", "di", "ed"]
   })
 }

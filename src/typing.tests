@@ -1,11 +1,10 @@
-// Bo types scores while the mixer goes on around him. Each box has to hold just what he typed for
-// its own game, and the one that he's in has to keep the focus.
+// A score is half typed while the mixer goes on.
 import calls { Edit, Seen }
 import random
 import test_tabs { BrowserTab, css }
 import server/scenarios { wait }
 import ./account
-import ./club { Club, club_of, club_with_guests, five, score }
+import ./club { Club, club_of, club_with_guests, five, four, score, wait_for }
 import ./guests
 import ./main { play }
 import ./round { GameId }
@@ -13,6 +12,41 @@ import ./schedule { ShownReport, ShownRound }
 import ./scores
 
 with scenarios
+
+test "a half-typed score doesn't carry over to the next round's game" with test_tabs {
+  play(() => {
+    club = club_of(four)
+    _ = club.draw()
+    tab = club.open("ann")
+    tab.type("ann & di", "11")
+    _ = club.draw()
+    wait_for(tab, "With cy, against")
+    if each(false, true) { tab.reload() }
+    expect tab.value(css(".banner + .game [name=home]")) == ""
+  })
+}
+
+test "a half-typed score stays in its own game's form through a draw" with test_tabs {
+  play(() => {
+    club = club_of(four)
+    _ = club.draw()
+    tab = club.open("bo")
+    tab.type("ann & di", "11")
+    _ = club.draw()
+    wait_for(tab, "Still to be settled")
+    expect tab.value("ann & di") == "11"
+    for side in ["home", "away"] { expect tab.value(css(".banner + .game [name={side}]")) == "" }
+
+    tab.type("bo & cy", "7")
+    tab.press_in("bo & cy", "enter")
+    expect club.rounds().map(drawn => drawn.games[0].status)
+      == [:reported(score(11, 7), "bo"), :in_play]
+  })
+}
+
+// ## Typing at random
+// Each box has to hold just what Bo typed for its own game, and the one that he's in has to keep
+// the focus.
 
 table Move    | weight: F64 {
   type_points | 4.0

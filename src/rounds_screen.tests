@@ -1,11 +1,52 @@
-// Every round has a Court 1, so the page has to say which round it means.
+// The Rounds screen. typing.tests has what it does with a half-typed score.
 import test_tabs { BrowserTab, css }
 import server/scenarios
-import ./club { Club, club_of, four, score }
+import ./club { Club, club_of, five, four, score, wait_for }
 import ./main { play }
 import ./scores
 
 with scenarios
+
+test "earlier rounds can be looked up, and the organizer can call off their games" with test_tabs {
+  play(() => {
+    club = club_of(five)
+    expect club.open("ed", "/rounds").is_visible("No rounds have been drawn yet.")
+    (_, second) = (club.draw(), club.draw())
+    tab = club.open("olga", "/rounds")
+    expect tab.is_visible("Sitting out: {second.bench[0].name}")
+    tab.click("Round 1")
+    expect tab.is_visible("Sitting out: ed") and not tab.is_visible("Report score")
+    tab.click("Options for Court 1 in round 1")
+    tab.click("Call off this game")
+    tab.click("Call it off")
+    expect tab.is_visible("Called off")
+    tab.click("Options for Court 1 in round 1")
+    tab.click("Reopen this game")
+    tab.click("Reopen it")
+    expect tab.is_visible("No score yet")
+    expect not club.open("ann", "/rounds").is_visible("Options for Court 1 in round 2")
+  })
+}
+
+test "the organizer is told when calling off becomes final, and then isn't offered a way back"
+    with test_tabs {
+  play(() => {
+    club = club_of(four)
+    _ = club.draw()
+    tab = club.open("olga", "/rounds?round=1")
+    tab.click("Options for Court 1 in round 1")
+    tab.click("Call off this game")
+    expect tab.has_text(css("dialog"), "until the next draw. After that it's final")
+    tab.click("Call it off")
+    expect tab.is_visible("Options for Court 1 in round 1")
+    _ = club.draw()
+    wait_for(tab, "Round 2")
+    expect tab.is_visible("Called off") and not tab.is_visible("Options for Court 1 in round 1")
+  })
+}
+
+// ## Naming the round
+// Every round has a Court 1, so the page has to say which round it means.
 
 // There's one court, and round 1's report is waiting.
 fn after_rounds(count: Int) -> Club {
