@@ -93,8 +93,7 @@ fn report(club: Club, game: ShownGame, guest_id: Str, points: Int) {
 fn correct_twice(club: Club, game: ShownGame) {
   for points in [6, 9] {
     for team in [game.home[..], game.away[..]] { report(club, game, team[0].id, points) }
-    status = club.rounds()[0].games[game.id.position].status
-    club.organizer.send(Server.scores.reopen(game.id, Seen.of(status)))
+    club.reopen(club.rounds()[0].games[game.id.position])
   }
 
   report(club, game, game.away[0].id, 4)

@@ -127,6 +127,22 @@ pub fn score(home: Int, away: Int) -> Score { Score { home, away } }
 
 pub const own_side = "Your side reported this score, so one of your opponents has to confirm it."
 
+pub fn Club.report(self, name: Str, game: ShownGame, final: Score) {
+  @person(name).send(Server.scores.report(game.id, none, final))
+}
+
+pub fn Club.confirm(self, name: Str, game: ShownGame, final: Score) {
+  @person(name).send(Server.scores.confirm(game.id, Seen.of(final)))
+}
+
+pub fn Club.reopen(self, game: ShownGame) {
+  @organizer.send(Server.scores.reopen(game.id, Seen.of(game.status)))
+}
+
+pub fn Club.call_off(self, game: ShownGame) {
+  @organizer.send(Server.scores.call_off(game.id, Seen.of(game.status)))
+}
+
 // Draws a round of one game, which `team` has to have one side of, and settles it with their points
 // first. An account on each side does the reporting and the confirming.
 pub fn Club.play_round(self, team: [Str], ours: Int, theirs: Int) {
@@ -141,8 +157,8 @@ pub fn Club.play_round(self, team: [Str], ours: Int, theirs: Int) {
   expect team.all(name => own.has(name))
   reporter = own.first_where(name => @accounts.has(name)) else never
   confirmer = rivals.first_where(name => @accounts.has(name)) else never
-  @person(reporter).send(Server.scores.report(game.id, none, final))
-  @person(confirmer).send(Server.scores.confirm(game.id, Seen.of(final)))
+  @report(reporter, game, final)
+  @confirm(confirmer, game, final)
 }
 
 pub fn Club.set_finished(self, is_finished: Bool) {
@@ -219,6 +235,19 @@ pub fn after_three_games() -> Club {
   club
 }
 
+// Ann organizes. She wins 11–5 with Di and 11–7 with Cy, and then she and Bo lose 0–11, which
+// Cy reports. The title takes two games.
+pub fn after_anns_loss() -> Club {
+  club = club_of(four, courts: 1, host: "ann")
+  club.play_round(["ann", "di"], 11, 5)
+  club.play_round(["ann", "cy"], 11, 7)
+  expect club.draw().games[0].away.map(it => it.name) == ["ann", "bo"]
+  club.report("cy", club.anns_loss(), for_ann(0, 11))
+  club
+}
+
+pub fn Club.anns_loss(self) -> ShownGame { copy @rounds()[2].games[0] }
+
 // Ann and Bo have accounts, and Gus and Hal are guests. There's one court.
 pub fn club_with_guests() -> Club {
   club = club_of(["Ann", "Bo"], courts: 1)
@@ -235,7 +264,7 @@ pub fn before_the_game() -> Club {
   club
 }
 
-// A score in that game, with the points of Ann's side first.
+// A score in that game or in `anns_loss`, with the points of Ann's side first.
 pub fn for_ann(ours: Int, theirs: Int) -> Score { score(theirs, ours) }
 
 // Gus has played in round 1, and Gustavo has just joined.

@@ -53,7 +53,7 @@ test "an opponent's phone neither tells a PIN nor locks it, and guests correct a
 
     expect club.report_as("Hal", "Bo", "7391", for_ann(11, 6)) == "taken"
     expect club.latest_game().status == :confirmed(for_ann(11, 6), "Ann", "Hal")
-    club.organizer.send(Server.scores.reopen(id, Seen.of(club.latest_game().status)))
+    club.reopen(club.latest_game())
     expect club.report_as("Hal", "Bo", "7391", for_ann(11, 9)) == "taken"
     expect club.open("olga", "/rounds").texts(css(".game-note p, p.game-note")) == [
       "Reported by Ann, confirmed by Hal on Bo's phone",

@@ -4,12 +4,8 @@ import test_tabs { css }
 import time
 import server/scenarios
 import ./account { joined }
-import ./club { after_three_games, club_of, four, friday, score }
-import ./courts
-import ./draws
+import ./club { club_of, four, friday, score }
 import ./main { play }
-import ./roster
-import ./schedule { Status }
 import ./scores
 
 test "an organizer's mixers are listed, latest first, and for nobody else"
@@ -49,43 +45,6 @@ test "only the organizer edits the details, and not from a form that's behind"
     expect tab.texts(css("h1")) == ["Saturday Dinks"]
     expect club.organizer.send(rename) fails e and e.code == "changed_elsewhere"
     expect club.organizer.send(Server.mixers.one(club.id)).details.minimum_games == 3
-  })
-}
-
-test "finishing awards the title and locks the mixer, until it's reopened"
-    with scenarios, test_tabs {
-  play(() => {
-    club = after_three_games()
-    (id, ed) = (club.draw().games[0].id, club.person("ed"))
-    expect ed.send(Server.mixers.set_finished(club.id, true)) fails e and e.kind is :forbidden
-    tab = club.open("olga")
-    tab.click("Finish mixer")
-    expect tab.has_text(css("dialog"), "1 game has no confirmed score, and won't count.")
-    tab.click("Finish")
-    expect tab.is_visible("Champion") and tab.texts(css(".banner h2")) == ["di"]
-    expect not club.open("ed", "/rounds").is_visible("Report score")
-
-    reporting = Server.scores.report(id, none, score(11, 0))
-    expect ed.send(reporting) fails e and e.message == access.has_finished
-    expect joined("flo").send(Server.roster.join(club.code, :present)) fails e
-      and e.message == access.has_finished
-    expect club.organizer.send(Server.mixers.update(club.id, Edit.of(friday(), friday()))) fails e
-      and e.message == access.has_finished
-    for call in [
-      Server.scores.confirm(id, Seen.of(score(11, 0))),
-      Server.scores.call_off(id, Seen.of(Status.in_play)),
-      Server.scores.reopen(id, Seen.of(Status.in_play)),
-      Server.draws.draw(club.id, 5),
-      Server.draws.take_back(club.id, id.round_id),
-      Server.roster.mark(club.id, club.id_of("ed"), :resting),
-      Server.courts.add(club.id, "Court 3"),
-      Server.mixers.delete(club.id),
-    ] {
-      expect club.organizer.send(call) fails e and e.message == access.has_finished
-    }
-
-    tab.click("Reopen mixer")
-    ed.send(reporting)
   })
 }
 

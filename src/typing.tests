@@ -181,7 +181,7 @@ test "Rounds doesn't go back to a game that was typed in, once it's been scored"
       _ = club.person(name).post_call(Server.scores.report(game.id, none, score(11, 6)))
     }
 
-    club.organizer.send(Server.scores.reopen(game.id, Seen.of(club.first_game().status)))
+    club.reopen(club.first_game())
     wait(3s)
     expect tab.texts(css("[aria-selected=true]")) == ["Round 2"]
   })
@@ -206,7 +206,7 @@ test "no change to another player loses a half-typed score, in any form on any s
 
     if form is :correction {
       club.person("Ann").send(Server.scores.confirm(id, Seen.of(score(11, 3))))
-      club.organizer.send(Server.scores.reopen(id, Seen.of(club.first_game().status)))
+      club.reopen(club.first_game())
     }
 
     var address = Text(screen)
