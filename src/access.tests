@@ -1,6 +1,6 @@
 import calls { Edit, Seen }
 import server/access_test { Customer }
-import server/scenarios { TestClient, anonymous }
+import server/scenarios { anonymous }
 import server/two_worlds
 import ./account { joined, signed_in }
 import ./club { Club, club_of, four, friday, score, try_guest_calls }

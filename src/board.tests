@@ -1,5 +1,5 @@
 // The big screen.
-import calls { Seen }
+import calls
 import test_tabs { BoundingBox, BrowserTab, css }
 import server/scenarios { wait }
 import ./club { Club, club_of, five, score, wait_for }

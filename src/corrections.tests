@@ -3,10 +3,10 @@
 import calls { Seen }
 import tasks
 import test_tabs { BrowserTab, css }
-import server/scenarios { wait }
+import server/scenarios
 import ./club { after_anns_loss, for_ann, four, score, wait_for }
 import ./main { play }
-import ./schedule { ShownGame, Status }
+import ./schedule { Status }
 import ./scores
 
 with scenarios

@@ -2,7 +2,7 @@
 // refused, and what the schedule and the table should then show.
 import calls { Edit, ExportCall, Seen }
 import random { Rng }
-import server/scenarios { Reply, TestClient, kill, start }
+import server/scenarios { Reply, kill, start }
 import ./account { joined }
 import ./club { Club, club_of, friday, made_up_request, score }
 import ./courts

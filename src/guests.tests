@@ -2,9 +2,8 @@ import tasks
 import test_tabs { css }
 import server/scenarios { wait }
 import ./account { joined }
-import ./club { Club, club_of, club_with_guests, friday }
+import ./club { club_of, club_with_guests }
 import ./main { play }
-import ./mixers
 
 with scenarios
 
@@ -114,26 +113,6 @@ test "guests count toward the 120, even when they're added all at once" {
     expect replies.count(reply => reply.status() == 200) == 116
     expect replies.count(reply => reply.contains(full)) == 2
     expect joined("Ida").send(Server.roster.join(club.code, :present)) fails e and e.message == full
-  })
-}
-
-test "a removed guest can be brought back, but only in their own mixer" {
-  play(() => {
-    club = club_with_guests()
-    hal = club.player("Hal").id
-    club.organizer.send(Server.roster.mark(club.id, hal, :resting))
-    club.remove("Hal")
-    other = Club { ..club, id: club.organizer.send(Server.mixers.host(friday(), 1)) }
-    expect club.organizer.send(Server.guests.bring_back(other.id, hal, "2468")) fails e
-      and e.kind is :not_found
-    other.add_guest("Hal", "7391")
-    expect other.player("Hal").id != hal
-
-    club.bring_back("hal", "2468")
-    expect club.player("Hal").id == hal and club.player("Hal").attendance is :present
-    expect club.player("Hal").pin_changes == 1
-    club.organizer.send(Server.mixers.delete(club.id))
-    expect other.player("Hal").is_guest
   })
 }
 

@@ -1,4 +1,4 @@
-import calls { Seen }
+import calls
 import tasks
 import test_tabs { css }
 import time

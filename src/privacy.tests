@@ -12,7 +12,7 @@ import ./main { play }
 import ./mixers
 import ./people
 import ./reset
-import ./schedule { Person }
+import ./schedule
 import ./scores
 
 with scenarios

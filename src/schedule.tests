@@ -1,6 +1,6 @@
 // The games as each person's page shows them.
-import test_tabs { BrowserTab, css }
-import server/scenarios { becomes_true, wait }
+import test_tabs { css }
+import server/scenarios { wait }
 import ./club { club_of, four, report_on, score, wait_for }
 import ./main { play }
 import ./scores

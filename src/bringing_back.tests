@@ -1,13 +1,15 @@
-// The organizer types the name of a guest who has been removed, and it may be someone else's too.
-import calls { Edit, Seen }
+// Bringing back a removed guest. The organizer types their name, which may be someone else's too.
+import calls
 import tasks
 import test_tabs { BrowserTab, css }
 import server/scenarios { wait }
-import ./club { Club, club_of, friday, messages, score }
+import ./club { Club, club_of, club_with_guests, friday, messages, score }
 import ./guest { Pin }
 import ./guests
 import ./main { play }
 import ./mixer { Details }
+import ./roster
+import ./mixers
 
 with scenarios
 
@@ -144,5 +146,25 @@ test "of two answers at once, one brings the guest back and the other changes no
     )
     expect replies.count(reply => reply.contains("already been brought back")) == 1
     expect club.player("Sam").pin_changes == 1
+  })
+}
+
+test "a removed guest can be brought back, but only in their own mixer" {
+  play(() => {
+    club = club_with_guests()
+    hal = club.player("Hal").id
+    club.organizer.send(Server.roster.mark(club.id, hal, :resting))
+    club.remove("Hal")
+    other = Club { ..club, id: club.organizer.send(Server.mixers.host(friday(), 1)) }
+    expect club.organizer.send(Server.guests.bring_back(other.id, hal, "2468")) fails e
+      and e.kind is :not_found
+    other.add_guest("Hal", "7391")
+    expect other.player("Hal").id != hal
+
+    club.bring_back("hal", "2468")
+    expect club.player("Hal").id == hal and club.player("Hal").attendance is :present
+    expect club.player("Hal").pin_changes == 1
+    club.organizer.send(Server.mixers.delete(club.id))
+    expect other.player("Hal").is_guest
   })
 }
