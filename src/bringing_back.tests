@@ -8,8 +8,8 @@ import ./guest { Pin }
 import ./guests
 import ./main { play }
 import ./mixer { Details }
-import ./roster
 import ./mixers
+import ./roster
 
 with scenarios
 
@@ -105,6 +105,24 @@ test "a no keeps the name and asks for another, and a later yes leaves no messag
     tab.click("Yes, same person")
     expect tab.texts(css(".player-name")) == ["Ann", "Bo", "Cy", "Sam"]
     expect tab.is_visible("PIN changed") and messages(tab) == []
+  })
+}
+
+test "after Escape, another name is added with the PIN that was already typed" with test_tabs {
+  play(() => {
+    club = club_of(["Ann", "Bo", "Cy"], courts: 1)
+    club.add_guest("Sam", "0042")
+    club.play_round(["Sam"], 11, 6)
+    club.remove("Sam")
+    tab = club.open("olga", "/players")
+    add_on(tab, "Sam", "0042")
+    expect tab.is_visible("Is this the Sam who has 1 confirmed game?")
+    tab.press("escape")
+    wait(1s)
+    tab.type("Guest's name", "Sam B")
+    tab.click("Add guest")
+    expect tab.texts(css(".player-name")) == ["Ann", "Bo", "Cy", "Sam B"] and messages(tab) == []
+    expect club.averages().filter(line => line.starts_with("Sam")) == ["Sam 5/1", "Sam B 0/0"]
   })
 }
 

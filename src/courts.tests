@@ -1,7 +1,7 @@
 import tasks
 import test_tabs { css }
 import server/scenarios
-import ./club { club_of }
+import ./club { club_of, score, sides }
 import ./main { play }
 import ./mixers
 
@@ -22,6 +22,25 @@ test "the organizer adds, closes and removes courts" with test_tabs {
     expect tab.texts(css(".list small")) == ["Closed", "Open"]
     expect tab.is_checked("By the fence is open") and not tab.is_checked("Court 2 is open")
     expect tab.has_text(css("main"), "1 open, with room for 4 players.")
+  })
+}
+
+test "a removed court's game keeps its name and takes its score, and the next round has the new one"
+    with test_tabs {
+  play(() => {
+    club = club_of(["Ann", "Bo", "Cy", "Di", "Ed", "Flo", "Gus", "Hal"])
+    (home, away) = sides(club.draw().games[0])
+    tab = club.open("olga", "/setup")
+    tab.click("Remove Court 1")
+    tab.type("New court", "Annex")
+    tab.click("Add court")
+
+    club.report(home[0], club.first_game(), score(11, 6))
+    club.confirm(away[0], club.first_game(), score(11, 6))
+    tab.click("Rounds")
+    expect tab.texts(css(".game h3")) == ["Round 1 · Court 1", "Round 1 · Court 2"]
+    expect tab.texts(css(".game .badge")) == ["Confirmed", "No score yet"]
+    expect club.draw().games.map(game => game.court) == ["Court 2", "Annex"]
   })
 }
 

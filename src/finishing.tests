@@ -5,10 +5,13 @@ import test_tabs { css }
 import server/scenarios { wait }
 import ./access
 import ./account { joined }
-import ./club { after_anns_loss, after_three_games, for_ann, friday, score }
+import ./club {
+  Club, after_anns_loss, after_three_games, club_of, for_ann, friday, score, wait_for,
+}
 import ./courts
 import ./draws
 import ./main { play }
+import ./mixer { Details, MinimumGames }
 import ./mixers
 import ./roster
 import ./schedule { Status }
@@ -49,6 +52,43 @@ test "finishing awards the title and locks the mixer, until it's reopened" with 
 
     tab.click("Reopen mixer")
     ed.send(reporting)
+  })
+}
+
+// Ann and Di win the only game 11–6, and Olga finishes.
+fn finished_after_one_game(minimum_games: MinimumGames) -> Club {
+  details = Details { ..friday(), minimum_games }
+  club = club_of(["Ann", "Bo", "Cy", "Di"], courts: 1, details: details)
+  club.play_round(["Ann", "Di"], 11, 6)
+  club.set_finished(true)
+  club
+}
+
+test "two who are level are joint champions, on Standings and on the big screen" with test_tabs {
+  play(() => {
+    club = finished_after_one_game(1)
+    for tab in [club.open("olga", "/standings"), club.organizer.open_tab("/board/{club.id}")] {
+      expect tab.texts(css(".banner :is(p, h2)"))
+        == ["Joint champions", "Ann and Di", "+5.00 points a game, over 1 game"]
+      expect tab.texts(css(".place")) == ["1", "1", "3", "3"]
+    }
+  })
+}
+
+test "nobody is champion short of the minimum, and lowering it shows with no reload"
+    with test_tabs {
+  play(() => {
+    club = finished_after_one_game(2)
+    tab = club.open("Bo", "/standings")
+    expect tab.texts(css(".banner :is(p, h2)"))
+      == ["Finished", "Nobody has qualified", "It takes 2 confirmed games."]
+
+    olga = club.open("olga", "/setup")
+    olga.click("Reopen mixer")
+    olga.type("Games needed to qualify for the title", "1")
+    olga.click("Save")
+    wait_for(tab, "Ann and Di")
+    expect tab.texts(css(".banner :is(.eyebrow, h2)")) == ["Leading for the title", "Ann and Di"]
   })
 }
 

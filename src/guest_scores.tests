@@ -5,7 +5,8 @@ import test_server { NetworkMode }
 import test_tabs { BrowserTab, css }
 import server/scenarios { kill, start, wait }
 import ./club {
-  before_the_game, club_of, for_ann, locked, messages, own_side, score, sides, wait_for,
+  before_the_game, club_of, club_with_guests, for_ann, locked, messages, own_side, score, sides,
+  wait_for,
 }
 import ./guests
 import ./main { play }
@@ -208,6 +209,33 @@ test "guests pick their names on borrowed phones, and are asked for their PINs e
     ann.click("Confirm with PIN")
     expect ann.is_visible("Reported by Hal on olga's phone, confirmed by Gus on Ann's phone")
     expect not ann.is_visible("Score as Gus") and club.averages()[0] == "Gus 3/1"
+  })
+}
+
+test "a PIN that isn't four digits doesn't use up a guest's last try" with test_tabs {
+  play(() => {
+    club = club_with_guests()
+    _ = club.draw()
+    tab = club.open("olga")
+    tab.click("Score as Gus")
+    for left in ["4 tries", "3 tries", "2 tries", "1 try"] {
+      type_report(tab, 6, 11, "1111")
+      tab.click("Report with PIN")
+      expect messages(tab) == ["That PIN is wrong. You have {left} left."]
+      wait(1s)
+    }
+
+    for typed in ["12a4", "123"] {
+      tab.type("Your PIN", typed)
+      tab.click("Report with PIN")
+      expect tab.is_visible("Enter a PIN of four digits.")
+      wait(1s)
+    }
+
+    tab.type("Your PIN", "0042")
+    tab.click("Report with PIN")
+    expect tab.is_visible("Reported by Gus on olga's phone")
+    expect club.first_game().status == :reported(score(11, 6), "Gus")
   })
 }
 

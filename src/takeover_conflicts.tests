@@ -96,6 +96,22 @@ test "a request can be tried again just as it stands, however she picked him" wi
   })
 }
 
+test "a new PIN that arrives after the takeover closes its dialog, and she's told who Gus is now"
+    with test_tabs {
+  play(() => {
+    club = before_the_takeover()
+    tab = club.open("olga", "/players")
+    tab.click("New PIN for Gus")
+    tab.type("New four-digit PIN", "7391")
+    tab.set_network(:offline)
+    tab.click("Save PIN")
+    club.take_over_gus()
+    tab.set_network(:ok)
+    wait(10s)
+    expect tab.count(css("dialog")) == 0 and is_told(tab, is_gustavo)
+  })
+}
+
 test "she's told that he has gone if he has left, whether or not he took over Gus first"
     with test_tabs {
   (act, takes_over) = (each(Act.remove, :mark, :ask), each(false, true))
