@@ -4,7 +4,7 @@ import calls
 import server/backend { User }
 import server/private_rows
 import ./account
-import ./guest { Guest }
+import ./guest { Guest, Takeover }
 import ./history { SavedRound }
 import ./join_code { Attempt }
 import ./mixer { Attendance, Details, Mixer }
@@ -139,41 +139,32 @@ pub fn player_to_change(db: State, viewer: Viewer, player_id: Str) -> (Text, Tex
 
   // They now play under a guest's id. Only the organizer speaks for their old one.
   guest_id = db.player_id_of(viewer.mixer_id, player_id)
-  was = db.guests.get((viewer.mixer_id, guest_id)) else panic("a takeover keeps its guest's row")
-  name = db.player_name(viewer.mixer_id, guest_id)
-  fail calls.invalid("{name} has taken over {was.name}, so nothing was changed. You can try again.")
+  :taken_over(Takeover { guest_name, user_name, .. }) =
+    db.guest_status(viewer.mixer_id, guest_id) else panic("a takeover keeps its guest's row")
+  fail calls.invalid(
+    "{user_name} has taken over {guest_name}, so nothing was changed. You can try again."
+  )
 }
 
 // ## Guests
 
-pub fn guest_if_current(db: State, viewer: Viewer, guest_id: Str) -> Guest? {
-  found = try db.guests.get((viewer.mixer_id, guest_id))
-  if found.taken_over_by is none and db.players.has((viewer.mixer_id, guest_id)) {
-    found
-  } else {
-    none
-  }
-}
-
 pub fn current_guest(db: State, viewer: Viewer, guest_id: Str) -> Guest {
-  if guest_if_current(db, viewer, guest_id) is some(found) { return found }
+  status = db.guest_status(viewer.mixer_id, guest_id)
+  if status is :current(found) { return found }
+
+  // Only the organizer is told more, and only of someone who is still a player.
   if not viewer.is_organizer() or not db.has_joined(viewer.mixer_id, guest_id) {
     fail calls.not_found("That guest isn't in this mixer any more.")
   }
 
-  was = db.guests.get((viewer.mixer_id, guest_id))
-    else fail calls.not_found("That player isn't a guest.")
-  name = db.player_name(viewer.mixer_id, guest_id)
-  fail calls.invalid("{was.name} is now {name}, who has an account, so nothing was changed.")
+  :taken_over(takeover) = status else fail calls.not_found("That player isn't a guest.")
+  fail calls.invalid("{takeover.news()}, so nothing was changed.")
 }
 
 pub fn removed_guest(db: State, viewer: Viewer, guest_id: Str) -> Guest {
-  key: (Text, Text) = (viewer.mixer_id, guest_id)
-  if db.guests.get(key) is some(found) and found.taken_over_by is none and not db.players.has(key) {
-    return found
-  }
-
-  fail calls.not_found("That guest has already been brought back.")
+  :removed(found) = db.guest_status(viewer.mixer_id, guest_id)
+    else fail calls.not_found("That guest has already been brought back.")
+  found
 }
 
 pub fn Viewer.faces(self, played: Game, player_id: Str) -> Bool {

@@ -25,3 +25,12 @@ pub fn Guest.is_locked(self) -> Bool { @wrong_in_a_row >= wrong_tries_to_lock }
 pub fn Guest.with_new_pin(self) -> Guest {
   Guest { ..self, pin_changes: @pin_changes + 1, wrong_in_a_row: 0 }
 }
+
+// What has become of whoever has a player's id. Someone who was `taken_over` has an account now, so
+// they aren't a guest any more, whether or not they're still in the mixer.
+pub type GuestStatus = never_a_guest | current(Guest) | removed(Guest) | taken_over(Takeover)
+
+pub data Takeover { guest_name: Text, user_id: Text, user_name: Text }
+
+// This begins a refusal to someone who still takes them for a guest.
+pub fn Takeover.news(self) -> Text { "{@guest_name} is now {@user_name}, who has an account" }

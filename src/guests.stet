@@ -92,11 +92,12 @@ fn put_guest(edit db: State, mixer_id: Str, guest_id: Str, take row: Guest, pin:
   db.pins.put((mixer_id, guest_id), Private(guest_id, guest.hash(guest_id, pin)))
 }
 
+// Returns the id of the current or removed guest who has that name. A takeover frees it.
 fn guest_named(db: State, mixer_id: Str, name: Str) -> Text? {
   name_key = unicode.name_key(name)
   for row in db.guests.all().under(mixer_id) {
-    found = row.value()
-    if found.taken_over_by is none and unicode.name_key(found.name) == name_key {
+    if unicode.name_key(row.value().name) == name_key
+        and db.guest_status(mixer_id, row.key().1) is :current(_) | :removed(_) {
       return row.key().1
     }
   }

@@ -4,6 +4,7 @@ import fields
 import server/backend { After, Request, Tx, User }
 import server/private_rows { Private }
 import ./access { Invitation }
+import ./guest { Guest, Takeover }
 import ./join_code
 import ./mixer { Attendance, max_players }
 import ./state { database, State }
@@ -36,19 +37,17 @@ export query list(user: User, db: State, mixer_id: Text) -> List<Player> {
   }
 
   access.players(db, viewer).map((id, attendance) => {
-    as_guest = access.guest_if_current(db, viewer, id)
+    status = db.guest_status(mixer_id, id)
+    as_guest: Guest? = if status is :current(found) { found } else { none }
+    takeover: Takeover? = if status is :taken_over(found) { found } else { none }
     Player {
       id,
       name: db.player_name(mixer_id, id),
       attendance,
       is_me: id == viewer.player_id,
       is_guest: as_guest is not none,
-      former_name: if as_guest is none { db.guests.get((mixer_id, id))?.name } else { none },
-      former_id: if viewer.is_organizer() {
-        db.guests.get((mixer_id, id))?.taken_over_by
-      } else {
-        none
-      },
+      former_name: takeover?.guest_name,
+      former_id: if viewer.is_organizer() { takeover?.user_id } else { none },
       is_pin_locked: as_guest?.is_locked() else false,
       pin_changes: as_guest?.pin_changes else 0,
       may_mark: viewer.speaks_for(id) and not viewer.mixer.is_finished,
@@ -129,10 +128,12 @@ export mutation remove(
   }
 
   key = access.player_to_change(db, access.viewer(db, user, mixer_id), player_id)
-  if agreed_to is :guest and not db.is_guest(mixer_id, player_id) {
-    was = db.guests.get(key) else fail calls.invalid("That player isn't a guest.")
-    now = db.player_name(mixer_id, player_id)
-    fail calls.invalid("{was.name} is now {now}, who has an account, so nobody was removed.")
+  if agreed_to is :guest {
+    match db.guest_status(mixer_id, player_id) {
+      :current(_) | :removed(_) => {}
+      :never_a_guest => fail calls.invalid("That player isn't a guest.")
+      :taken_over(takeover) => fail calls.invalid("{takeover.news()}, so nobody was removed.")
+    }
   }
 
   db.players.remove(key)

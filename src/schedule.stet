@@ -109,7 +109,7 @@ fn shown_game(db: State, viewer: Viewer, saved: SavedRound, position: Int) -> Sh
 fn guest_seats(db: State, viewer: Viewer, game: Game, outcome: Outcome) -> List<GuestSeat> {
   if viewer.mixer.is_finished or not outcome.is_open() { return [] }
   game.players().filter_map(id => {
-    found = try access.guest_if_current(db, viewer, id)
+    :current(found) = db.guest_status(viewer.mixer_id, id) else return none
     some(GuestSeat {
       id,
       name: found.name,

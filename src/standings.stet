@@ -63,7 +63,7 @@ fn table_of(db: State, viewer: Viewer, everyone: [Tally], owed: Map<Text, Int>) 
     player_id: tally.player_id,
     name: db.player_name(viewer.mixer_id, tally.player_id),
     is_me: tally.player_id == viewer.player_id,
-    is_guest: db.is_guest(viewer.mixer_id, tally.player_id),
+    is_guest: db.guest_status(viewer.mixer_id, tally.player_id) is :current(_) | :removed(_),
     place: if tally.games > 0 { ranking.place_of(tally, everyone) } else { none },
     average: if tally.games > 0 { F64(tally.margin()) / F64(tally.games) } else { none },
     games: tally.games,

@@ -4,7 +4,7 @@ import server/members
 import server/private_rows { Private }
 import server/saved_state
 import server/store
-import ./guest { Guest, PinHash }
+import ./guest { Guest, GuestStatus, PinHash, Takeover }
 import ./history { SavedRound }
 import ./join_code
 import ./mixer { Attendance, Mixer }
@@ -108,9 +108,14 @@ pub fn State.has_joined(self, mixer_id: Str, user_id: Str) -> Bool {
   @players.has((mixer_id, @player_id_of(mixer_id, user_id)))
 }
 
-// One who has been taken over isn't a guest any more.
-pub fn State.is_guest(self, mixer_id: Str, player_id: Str) -> Bool {
-  @guests.get((mixer_id, player_id)) is some(found) and found.taken_over_by is none
+pub fn State.guest_status(self, mixer_id: Str, player_id: Str) -> GuestStatus {
+  found = @guests.get((mixer_id, player_id)) else return :never_a_guest
+  if found.taken_over_by is some(user_id) {
+    user_name = @names.get(user_id) else ""
+    return :taken_over(Takeover { guest_name: found.name, user_id, user_name })
+  }
+
+  if @players.has((mixer_id, player_id)) { :current(found) } else { :removed(found) }
 }
 
 pub fn State.player_name(self, mixer_id: Str, player_id: Str) -> Text {
@@ -190,6 +195,11 @@ pub fn State.requested_team(self, mixer_id: Str) -> Team? {
 
 pub spec fn State.is_present(self, mixer_id: Str, player_id: Str) -> Bool {
   @players.row((mixer_id, player_id)) is some(:present)
+}
+
+// One who has been removed is still a guest, and one who has been taken over isn't.
+pub spec fn State.is_guest(self, mixer_id: Str, player_id: Str) -> Bool {
+  @guests.row((mixer_id, player_id)) is some(found) and found.taken_over_by is none
 }
 
 // Whether none of a mixer's games, in any round, has a report that's waiting for confirmation.

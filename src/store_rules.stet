@@ -33,7 +33,7 @@ pub fn players_speak_for_themselves(before: State, after: State, user_id: Str) -
     player_id == after.player_id_of(mixer_id, user_id)
       or (player_id == user_id and new_row is none)
       or (organizes(before, mixer_id, user_id)
-        and (old_row is not none or after.is_guest(mixer_id, player_id)))
+        and (old_row is not none or is_guest(after, mixer_id, player_id)))
   })
 }
 
@@ -45,7 +45,7 @@ pub fn joining_takes_code(before: State, after: State) -> Bool {
     if old_row is not none { return true }
     found = saved_mixer(before, key.0) else return false
     not found.is_finished
-      and (after.is_guest(key.0, key.1) or code_given(after, key) == join_code.plain(found.code))
+      and (is_guest(after, key.0, key.1) or code_given(after, key) == join_code.plain(found.code))
   })
 }
 
@@ -67,7 +67,7 @@ pub fn organizer_keeps_guests(before: State, after: State, user_id: Str) -> Bool
         and (new_row is not none or not after.mixers.has(mixer_id)))
   })
     and after.pins.all_changes(before.pins, (key, _, new_row) => {
-      if new_row is none { return not after.is_guest(key.0, key.1) }
+      if new_row is none { return not is_guest(after, key.0, key.1) }
       organizes(before, key.0, user_id)
         and (not before.guests.has(key) or has_new_pin(before, after, key))
     })
@@ -487,6 +487,11 @@ fn waiting(row: Outcome?) -> Report? {
 
 fn unconfirmed(row: Outcome?) -> Report? {
   if row is some(:called_off_at(_, report)) { report } else { waiting(row) }
+}
+
+// The rules tell a guest for themselves too, and don't ask `State.guest_status`.
+fn is_guest(db: State, mixer_id: Str, player_id: Str) -> Bool {
+  db.guests.get((mixer_id, player_id)) is some(found) and found.taken_over_by is none
 }
 
 fn game_at(db: State, key: (Text, Text, Int)) -> Game? {
