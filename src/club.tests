@@ -57,7 +57,7 @@ pub fn Club.add(edit self, name: Str) {
   _ = @person(name).send(Server.roster.join(@code, :present))
 }
 
-pub fn Club.players(self) -> List<Player> { @organizer.send(Server.roster.list(@id)) }
+pub fn Club.players(self) -> List<Player> { @organizer.send(Server.roster.list(@id)).players }
 
 // Returns the current player who has that name, whether or not they're a guest.
 pub fn Club.player(self, name: Str) -> Player {

@@ -3,7 +3,7 @@ import calls
 import fields
 import server/backend { After, Request, Tx, User }
 import server/private_rows { Private }
-import ./access { Invitation }
+import ./access { Invitation, Viewer }
 import ./guest { Guest, Takeover }
 import ./join_code
 import ./mixer { Attendance, max_players }
@@ -22,41 +22,49 @@ pub data Player {
   may_mark: Bool,
   may_remove: Bool,
   may_set_pin: Bool,
-  may_take_over: Bool,
-  is_too_late_to_take_over: Bool,  // The viewer could, if they hadn't been in a round.
 }
 
 pub Player is fields.Fields
 
-export query list(user: User, db: State, mixer_id: Text) -> List<Player> {
+// Whether the viewer may take over a guest. It's `too_late` if only being in a round stops them.
+pub type TakeoverOffer = open | too_late | closed
+
+pub data Roster { players: List<Player>, takeover_offer: TakeoverOffer }
+
+export query list(user: User, db: State, mixer_id: Text) -> Roster {
   viewer = access.viewer(db, user, mixer_id)
-  obstacle = if db.guests.count_under(mixer_id) > 0 {
-    access.takeover_obstacle(db, viewer)
-  } else {
-    none
+  players =
+    access.players(db, viewer).map((id, attendance) => shown_player(db, viewer, id, attendance))
+
+  // With no guest there's nobody to take over, which saves looking through every round.
+  if not players.any(it => it.is_guest) { return Roster { players, takeover_offer: :closed } }
+  takeover_offer: TakeoverOffer = match access.takeover_obstacle(db, viewer) {
+    none => :open
+    some(:drawn) => :too_late
+    some(_) => :closed
   }
 
-  access.players(db, viewer).map((id, attendance) => {
-    status = db.guest_status(mixer_id, id)
-    as_guest: Guest? = if status is :current(found) { found } else { none }
-    takeover: Takeover? = if status is :taken_over(found) { found } else { none }
-    Player {
-      id,
-      name: db.player_name(mixer_id, id),
-      attendance,
-      is_me: id == viewer.player_id,
-      is_guest: as_guest is not none,
-      former_name: takeover?.guest_name,
-      former_id: if viewer.is_organizer() { takeover?.user_id } else { none },
-      is_pin_locked: as_guest?.is_locked() else false,
-      pin_changes: as_guest?.pin_changes else 0,
-      may_mark: viewer.speaks_for(id) and not viewer.mixer.is_finished,
-      may_remove: viewer.speaks_for(id),
-      may_set_pin: as_guest is not none and viewer.is_organizer(),
-      may_take_over: as_guest is not none and obstacle is none,
-      is_too_late_to_take_over: as_guest is not none and obstacle is some(:drawn),
-    }
-  })
+  Roster { players, takeover_offer }
+}
+
+fn shown_player(db: State, viewer: Viewer, id: Str, attendance: Attendance) -> Player {
+  status = db.guest_status(viewer.mixer_id, id)
+  as_guest: Guest? = if status is :current(found) { found } else { none }
+  takeover: Takeover? = if status is :taken_over(found) { found } else { none }
+  Player {
+    id,
+    name: db.player_name(viewer.mixer_id, id),
+    attendance,
+    is_me: id == viewer.player_id,
+    is_guest: as_guest is not none,
+    former_name: takeover?.guest_name,
+    former_id: if viewer.is_organizer() { takeover?.user_id } else { none },
+    is_pin_locked: as_guest?.is_locked() else false,
+    pin_changes: as_guest?.pin_changes else 0,
+    may_mark: viewer.speaks_for(id) and not viewer.mixer.is_finished,
+    may_remove: viewer.speaks_for(id),
+    may_set_pin: as_guest is not none and viewer.is_organizer(),
+  }
 }
 
 export query invitation(user: User, request: Request, code: Text) -> Invitation {

@@ -153,7 +153,8 @@ def play_with_guests(organizer, accounts, details):
     for number in range(PLAYERS):
         organizer.call("guests/add", mixer_id=mixer_id, name=f"Guest {number}", pin=f"{number:04}")
     assert "is full" in organizer.refusal("guests/add", mixer_id=mixer_id, name="Extra", pin="0000")
-    pins = {row["id"]: row["name"].split()[1].zfill(4) for row in organizer.call("roster/list", mixer_id=mixer_id)}
+    guests = organizer.call("roster/list", mixer_id=mixer_id)["players"]
+    pins = {row["id"]: row["name"].split()[1].zfill(4) for row in guests}
 
     slowest = 0
     for number in range(1, ROUNDS + 1):
@@ -193,7 +194,7 @@ def play_with_guests(organizer, accounts, details):
         refusal = organizer.refusal("guests/set_pin", mixer_id=mixer_id, guest_id=guest_id, pin=pin)
         assert f"is now {account.account['name']}" in refusal
     assert results() == before
-    assert not any(row["is_guest"] for row in organizer.call("roster/list", mixer_id=mixer_id))
+    assert not any(row["is_guest"] for row in organizer.call("roster/list", mixer_id=mixer_id)["players"])
 
 
 with open("server.log", "w") as log:

@@ -104,7 +104,7 @@ pub view AddGuestCard(mixer_id: Text) {
 }
 
 // This goes under a guest's name.
-pub view GuestDetails(mixer_id: Text, guest: Player) {
+pub view GuestDetails(mixer_id: Text, guest: Player, may_take_over: Bool) {
   var is_choosing_pin = false
   var is_taking_over = false
 
@@ -120,7 +120,7 @@ pub view GuestDetails(mixer_id: Text, guest: Player) {
         "New PIN"
       </button>
     }
-    if guest.may_take_over {
+    if may_take_over {
       <button class="link" aria-label="This is me, {guest.name}" on.click={@is_taking_over = true}>
         "This is me"
       </button>

@@ -6,7 +6,7 @@ import extra/data_table
 import widgets/dialog
 import ../../src/mixers
 import ../../src/requests
-import ../../src/roster { Player, PlayerKind }
+import ../../src/roster { Player, PlayerKind, Roster }
 import ./attendance_switch { AttendanceSwitch }
 import ./game_together { GameTogether }
 import ./guest_forms { AddGuestCard, GuestDetails }
@@ -15,8 +15,9 @@ import ./mixer_shell { MixerShell }
 
 view PlayersScreen(id: Text, was_guest: Bool = false) at "/mixers/{id}/players" in MixerShell {
   live mixer = await Server.mixers.one(id)
-  live players = await Server.roster.list(id)
+  live roster = await Server.roster.list(id)
   live request = await Server.requests.waiting(id)
+  live players = @roster.players
   live present = @players.count(player => player.attendance is :present)
 
   // The largest mixer fits on one page, since a row that left it would take its question along.
@@ -41,14 +42,20 @@ view PlayersScreen(id: Text, was_guest: Bool = false) at "/mixers/{id}/players" 
         <h2>"Players"</h2>
         <p>"{@present} present, {@players.size - @present} resting"</p>
       </hgroup>
-      if not @mixer.is_finished { <TakeoverNote players={@players} was_guest={was_guest}/> }
+      if not @mixer.is_finished { <TakeoverNote roster={@roster} was_guest={was_guest}/> }
       <GameTogether mixer={@mixer} players={@players} request={@request}/>
       <data_table.Table table={@table} label="Players" empty="Nobody has joined yet." cards={false}>
         view cell(player, field) {
           match field {
             "name" => {
               <PlayerName player={player}/>
-              if player.is_guest { <GuestDetails mixer_id={id} guest={player}/> }
+              if player.is_guest {
+                <GuestDetails
+                  mixer_id={id}
+                  guest={player}
+                  may_take_over={@roster.takeover_offer is :open}
+                />
+              }
             }
             "attendance" => <AttendanceCell mixer_id={id} player={player}/>
             else => if player.may_remove {
@@ -67,12 +74,12 @@ view PlayersScreen(id: Text, was_guest: Bool = false) at "/mixers/{id}/players" 
   </div>
 }
 
-view TakeoverNote(players: List<Player>, was_guest: Bool) {
-  if players.any(it => it.is_too_late_to_take_over) {
+view TakeoverNote(roster: Roster, was_guest: Bool) {
+  if roster.takeover_offer is :too_late {
     <p class="muted">
       "You've been in one of this mixer's rounds, so you can't take over a guest."
     </p>
-  } else if was_guest and players.any(it => it.is_me and it.former_name is none) {
+  } else if was_guest and roster.players.any(it => it.is_me and it.former_name is none) {
     <p class="alert primary">
       "Press “This is me” by your name to keep your games. If it isn't here, ask the organizer."
     </p>
