@@ -5,11 +5,13 @@ import server/two_worlds
 import ./account { joined, signed_in }
 import ./club { Club, club_of, four, friday, score, try_guest_calls }
 import ./courts
+import ./guest_scores
 import ./guests
 import ./main { play }
 import ./mixer { Details }
 import ./mixers
 import ./people { invited }
+import ./pins
 import ./roster
 import ./round { GameId }
 import ./schedule { Status }
@@ -57,10 +59,10 @@ const only_for_admins = """
 
 const only_for_organizers = """
   /_calls/courts/* /_calls/draws/* /_calls/guests/* /_calls/mixers/* /_calls/scores/*
-  /_calls/requests/*
+  /_calls/requests/* /_calls/pins/* /_calls/guest_scores/* /_calls/takeover/*
   except /_calls/mixers/mine /_calls/mixers/one /_calls/mixers/host /_calls/requests/waiting
-  /_calls/scores/report /_calls/scores/confirm /_calls/guests/report /_calls/guests/confirm
-  /_calls/guests/take_over
+  /_calls/scores/report /_calls/scores/confirm /_calls/guest_scores/report
+  /_calls/guest_scores/confirm /_calls/takeover/take_over
   """
 
 // This is called for each of two users, on one server. If the test can't make an export work, it
@@ -113,9 +115,11 @@ fn played_mixer(name: Str) -> Club {
   for first_name in ["gus", "hal"] { club.add_guest("{first_name}-{name}", "0042") }
   with_guests = copy club.draw().games[0]
   [gus, hal] = ["gus", "hal"].map(it => club.player("{it}-{name}").id) else never
-  organizer.send(Server.guests.set_pin(id, hal, "0042"))
-  _ = organizer.send(Server.guests.report(with_guests.id, gus, none, score(11, 6), "0042"))
-  _ = organizer.send(Server.guests.confirm(with_guests.id, hal, Seen.of(score(11, 6)), "0042"))
+  organizer.send(Server.pins.set_pin(id, hal, "0042"))
+  _ = organizer.send(Server.guest_scores.report(with_guests.id, gus, none, score(11, 6), "0042"))
+  _ = organizer.send(
+    Server.guest_scores.confirm(with_guests.id, hal, Seen.of(score(11, 6)), "0042")
+  )
   club.add("ed-{name}")
   _ = club.take_over("ed-{name}", gus, "0042")
   club.ask("ann-{name}", "bo-{name}")

@@ -3,7 +3,7 @@ import calls
 import test_tabs { BoundingBox, BrowserTab, css }
 import server/scenarios { wait }
 import ./club { Club, club_of, five, score, wait_for }
-import ./guests
+import ./guest_scores
 import ./main { play }
 import ./schedule { ShownGame, ShownRound }
 import ./scores
@@ -85,7 +85,7 @@ fn expect_all_at_once(tv: BrowserTab, drawn: ShownRound) {
 
 fn report(club: Club, game: ShownGame, guest_id: Str, points: Int) {
   expect club.organizer.send(
-    Server.guests.report(game.id, guest_id, none, score(11, points), "0042")
+    Server.guest_scores.report(game.id, guest_id, none, score(11, points), "0042")
   ) is none
 }
 

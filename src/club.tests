@@ -7,9 +7,11 @@ import server/scenarios { TestClient, becomes_true, wait }
 import ./account { joined }
 import ./draws
 import ./guest { Pin }
-import ./guests { Refused }
+import ./guest_scores
+import ./guests
 import ./mixer { Attendance, Details }
 import ./mixers
+import ./pins { Refused }
 import ./requests { ShownRequest }
 import ./roster { Player }
 import ./round { GameId }
@@ -17,6 +19,7 @@ import ./schedule { Person, ShownGame, ShownRound }
 import ./scores
 import ./scoring { Score }
 import ./standings
+import ./takeover
 
 // In a first round of `four`, Ann and Di are at home to Bo and Cy. With `five`, Ed sits out.
 pub const four: [Str] = ["ann", "bo", "cy", "di"]
@@ -205,16 +208,16 @@ fn Club.answer_to(self, name: Str, call: ExportCall<Refused?>) -> Text {
 pub fn Club.report_as(self, name: Str, on: Str, pin: Pin, final: Score) -> Text {
   game = @latest_game()
   shown: Score? = if game.status is :reported(it, _) { it } else { none }
-  @answer_to(on, Server.guests.report(game.id, seat_of(game, name), shown, final, pin))
+  @answer_to(on, Server.guest_scores.report(game.id, seat_of(game, name), shown, final, pin))
 }
 
 pub fn Club.confirm_as(self, name: Str, on: Str, pin: Pin, final: Score) -> Text {
   game = @latest_game()
-  @answer_to(on, Server.guests.confirm(game.id, seat_of(game, name), Seen.of(final), pin))
+  @answer_to(on, Server.guest_scores.confirm(game.id, seat_of(game, name), Seen.of(final), pin))
 }
 
 pub fn Club.take_over(self, name: Str, guest_id: Str, pin: Pin) -> Text {
-  @answer_to(name, Server.guests.take_over(@id, guest_id, pin))
+  @answer_to(name, Server.takeover.take_over(@id, guest_id, pin))
 }
 
 pub fn Club.take_over_gus(self) {
@@ -307,10 +310,10 @@ pub fn made_up_request() -> ShownRequest {
 }
 
 pub fn try_guest_calls(caller: TestClient, game: GameId, guest_id: Str, pin: Pin) {
-  _ = caller.post_call(Server.guests.report(game, guest_id, none, score(11, 7), pin))
-  _ = caller.post_call(Server.guests.confirm(game, guest_id, Seen.of(score(11, 7)), pin))
-  _ = caller.post_call(Server.guests.take_over(game.mixer_id, guest_id, pin))
+  _ = caller.post_call(Server.guest_scores.report(game, guest_id, none, score(11, 7), pin))
+  _ = caller.post_call(Server.guest_scores.confirm(game, guest_id, Seen.of(score(11, 7)), pin))
+  _ = caller.post_call(Server.takeover.take_over(game.mixer_id, guest_id, pin))
   _ = caller.post_call(Server.guests.add(game.mixer_id, "Hal", pin))
   _ = caller.post_call(Server.guests.bring_back(game.mixer_id, guest_id, pin))
-  _ = caller.post_call(Server.guests.set_pin(game.mixer_id, guest_id, pin))
+  _ = caller.post_call(Server.pins.set_pin(game.mixer_id, guest_id, pin))
 }

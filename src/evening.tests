@@ -9,16 +9,19 @@ import ./courts
 import ./draws
 import ./forecast
 import ./guest { Pin }
-import ./guests { Refused, RemovedGuest }
+import ./guest_scores
+import ./guests { RemovedGuest }
 import ./main { play }
 import ./mixer { Attendance, Details }
 import ./mixers
+import ./pins { Refused }
 import ./requests
 import ./roster { PlayerKind }
 import ./schedule { Phones, ShownGame, ShownRound, Status }
 import ./scores
 import ./sheet { Entry, GuestLine, Line, RequestLine, Sheet }
 import ./standings
+import ./takeover
 
 with scenarios
 
@@ -283,7 +286,7 @@ fn Evening.report(edit self) -> Answer {
   (shown, phone) = (game.waiting()?.score, @phone_for(actor, game))
   answer = if phone is some(lender) {
     pin = @usual_pin(actor)
-    call = Server.guests.report(game.id, @id_of(actor), shown, final, pin)
+    call = Server.guest_scores.report(game.id, @id_of(actor), shown, final, pin)
     @score_as_guest(call, game, actor, lender, pin, is_valid)
   } else {
     reply = @club.person(actor).post_call(Server.scores.report(game.id, shown, final))
@@ -312,7 +315,7 @@ fn Evening.confirm(edit self, take game: Entry) -> Answer {
   phone = @phone_for(actor, game)
   answer = if phone is some(lender) {
     pin = @usual_pin(actor)
-    call = Server.guests.confirm(game.id, @id_of(actor), seen, pin)
+    call = Server.guest_scores.confirm(game.id, @id_of(actor), seen, pin)
     @score_as_guest(call, game, actor, lender, pin, is_valid)
   } else {
     reply = @club.person(actor).post_call(Server.scores.confirm(game.id, seen))
@@ -493,7 +496,7 @@ fn Evening.set_pin(edit self) -> Answer {
   if due is :taken and not @sheet.has_guest(name) { due = :not_found }
   if due is :taken { @sheet.renew_pin(name, pin) }
   expect_answer(
-    @club.person(actor).post_call(Server.guests.set_pin(@club.id, @id_of(name), pin)),
+    @club.person(actor).post_call(Server.pins.set_pin(@club.id, @id_of(name), pin)),
     due,
   )
 }
@@ -502,7 +505,7 @@ fn Evening.set_pin(edit self) -> Answer {
 fn Evening.guess_pins(edit self) -> Answer {
   name = @one_of(@sheet.guests.keys())
   game = @sheet.games().last_where(it => it.has(name)) else return :invalid
-  call = Server.guests.confirm(game.id, @id_of(name), Seen.of(score(11, 9)), "9999")
+  call = Server.guest_scores.confirm(game.id, @id_of(name), Seen.of(score(11, 9)), "9999")
   for _ in 0..3 + @rng.below(3) {
     _ = @score_as_guest(call, game, name, @phone_for(name, game) else never, "9999", is_valid: true)
   }
@@ -525,7 +528,7 @@ fn Evening.take_over(edit self) -> Answer {
   if due is :taken and not @sheet.has_guest(name) { due = :not_found }
   pin = @usual_pin(name)
   is_right = due is :taken and @sheet.try_pin(name, pin)
-  reply = @club.person(actor).post_call(Server.guests.take_over(@club.id, @id_of(name), pin))
+  reply = @club.person(actor).post_call(Server.takeover.take_over(@club.id, @id_of(name), pin))
   if is_right { @sheet.take_over(name, actor) }
   expect_pin_answer(reply, due, is_right)
 }

@@ -8,8 +8,8 @@ import ./club {
   before_the_game, club_of, club_with_guests, for_ann, locked, messages, own_side, score, sides,
   wait_for,
 }
-import ./guests
 import ./main { play }
+import ./pins
 import ./scores
 
 with scenarios
@@ -109,7 +109,7 @@ test "five wrong PINs in a row lock one across a restart, until the guest choose
     wait_for(bo, "PIN changed")
     expect bo.texts(css("td:has(.warning) .player-name")) == ["Gus"]
       and not bo.is_visible("PIN locked")
-    club.organizer.send(Server.guests.set_pin(club.id, club.player("Gus").id, "5555"))
+    club.organizer.send(Server.pins.set_pin(club.id, club.player("Gus").id, "5555"))
     wait_for(bo, "PIN changed 2 times")
   })
 }

@@ -4,6 +4,7 @@ import server/scenarios { wait }
 import ./account { joined }
 import ./club { club_of, club_with_guests }
 import ./main { play }
+import ./pins
 
 with scenarios
 
@@ -80,7 +81,7 @@ test "only the organizer looks after guests, and an account may share a guest's 
     for call in [
       Server.guests.add(club.id, "Ida", "1234"),
       Server.roster.mark(club.id, gus, :resting),
-      Server.guests.set_pin(club.id, gus, "5555"),
+      Server.pins.set_pin(club.id, gus, "5555"),
       removal,
       Server.guests.bring_back(club.id, gus, "5555"),
       removal,
@@ -92,7 +93,7 @@ test "only the organizer looks after guests, and an account may share a guest's 
     expect club.person("Ann").send(Server.guests.removed(club.id, "Gus")) fails e
       and e.kind is :forbidden
     for id in [gus, club.id_of("Ann")] {
-      expect club.organizer.send(Server.guests.set_pin(club.id, id, "5555")) fails e
+      expect club.organizer.send(Server.pins.set_pin(club.id, id, "5555")) fails e
         and e.kind is :not_found
     }
 

@@ -6,9 +6,11 @@ import ./courts
 import ./draws
 import ./forecast
 import ./guest { Pin }
+import ./guest_scores
 import ./guests
 import ./mixer { Attendance, CourtName, Details }
 import ./mixers { NewCode }
+import ./pins
 import ./requests { ShownRequest }
 import ./roster { PlayerKind }
 import ./round { GameId }
@@ -17,6 +19,7 @@ import ./scores
 import ./scoring { Score }
 import ./standings
 import ./state { State, UserName }
+import ./takeover
 
 // Each export that takes a mixer's id, with its other arguments. Add a case for each new one.
 pub type Call =
@@ -97,8 +100,8 @@ pub fn make_call(edit db: State, edit tx: Tx, user: User, id: GameId, call: Call
     :add_guest(name, pin) => guests.add(user, edit db, edit tx, mixer_id, name, pin)
     :removed_guest(name) => _ = guests.removed(user, db, mixer_id, name)
     :bring_back(guest_id, pin) => guests.bring_back(user, edit db, mixer_id, guest_id, pin)
-    :set_pin(guest_id, pin) => guests.set_pin(user, edit db, mixer_id, guest_id, pin)
-    :take_over(guest_id, pin) => _ = guests.take_over(user, edit db, mixer_id, guest_id, pin)
+    :set_pin(guest_id, pin) => pins.set_pin(user, edit db, mixer_id, guest_id, pin)
+    :take_over(guest_id, pin) => _ = takeover.take_over(user, edit db, mixer_id, guest_id, pin)
     :request => _ = requests.waiting(user, db, mixer_id)
     :ask(first, second) => requests.ask(user, edit db, mixer_id, first, second)
     :withdraw(seen) => requests.withdraw(user, edit db, mixer_id, seen)
@@ -107,9 +110,9 @@ pub fn make_call(edit db: State, edit tx: Tx, user: User, id: GameId, call: Call
     :report(replacing, score) => scores.report(user, edit db, id, replacing, score)
     :confirm(seen) => scores.confirm(user, edit db, id, seen)
     :report_as_guest(guest_id, replacing, score, pin) =>
-      _ = guests.report(user, edit db, id, guest_id, replacing, score, pin)
+      _ = guest_scores.report(user, edit db, id, guest_id, replacing, score, pin)
     :confirm_as_guest(guest_id, seen, pin) =>
-      _ = guests.confirm(user, edit db, id, guest_id, seen, pin)
+      _ = guest_scores.confirm(user, edit db, id, guest_id, seen, pin)
     :call_off(seen) => scores.call_off(user, edit db, id, seen)
     :reopen(seen) => scores.reopen(user, edit db, id, seen)
     :cancel_correction(seen) => scores.cancel_correction(user, edit db, id, seen)

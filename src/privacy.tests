@@ -7,12 +7,11 @@ import ./club {
   Club, before_the_game, club_of, five, friday, made_up_request, score, try_guest_calls,
 }
 import ./guest { Pin }
-import ./guests
 import ./main { play }
 import ./mixers
 import ./people
+import ./pins
 import ./reset
-import ./schedule
 import ./scores
 
 with scenarios
@@ -23,7 +22,7 @@ fn play_on(club: Club, first: GameId) -> Reply {
   club.organizer.send(Server.courts.add(club.id, "Hidden Hollow"))
   club.organizer.send(Server.scores.call_off(club.draw().games[0].id, Seen.of(Status.in_play)))
   club.mark("cy", :resting)
-  club.organizer.send(Server.guests.set_pin(club.id, club.player("Gus").id, "5555"))
+  club.organizer.send(Server.pins.set_pin(club.id, club.player("Gus").id, "5555"))
   club.add_guest("Hal", "7391")
   club.ask("ann", "Hal")
   club.organizer.post_call(club.removal_of("di"))
@@ -80,7 +79,7 @@ test "a stranger, a removed player and the admin can't tell what happens in a mi
 // The test wants an owner who can tell the worlds apart. No PIN would show them, so an account
 // that's in no mixer changes its name too.
 fn choose_pin(club: Club, diary: TestClient, pin: Pin, note: Str) -> Reply {
-  club.organizer.send(Server.guests.set_pin(club.id, club.player("Hal").id, pin))
+  club.organizer.send(Server.pins.set_pin(club.id, club.player("Hal").id, pin))
   diary.post_call(Server.account.rename(Edit.of("diary", note)))
 }
 
@@ -109,6 +108,6 @@ test "nobody can tell which PIN a guest has chosen, not even the organizer" {
         accept_invitation(club.person(name), "guest-{name.lower_ascii()}")
       }
     },
-    except: ["POST /_calls/guests/report", "POST /_calls/guests/confirm"],
+    except: ["POST /_calls/guest_scores/report", "POST /_calls/guest_scores/confirm"],
   )
 }

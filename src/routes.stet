@@ -6,9 +6,11 @@ import ./account_mail
 import ./courts
 import ./draws
 import ./forecast
+import ./guest_scores
 import ./guests
 import ./mixers
 import ./people
+import ./pins
 import ./requests
 import ./reset
 import ./roster
@@ -16,6 +18,7 @@ import ./schedule
 import ./scores
 import ./standings
 import ./state { database }
+import ./takeover
 
 // To keep one user from filling the server, add `calls_per_tenant` (`stet doc OVERLOAD`).
 pub fn config() -> http.Config {
@@ -40,7 +43,13 @@ pub fn add(edit router: backend.Router) {
   standings.add_routes(edit router)
 
   // These take a PIN, so no hash of a request is kept to recognize a repeat by.
-  router.with(http.Options { sensitive: true }, group => guests.add_routes(edit group))
+  router.with(http.Options { sensitive: true }, group => {
+    guests.add_routes(edit group)
+    pins.add_routes(edit group)
+    guest_scores.add_routes(edit group)
+    takeover.add_routes(edit group)
+  })
+
   backend.add_sign_out(edit router, database)
   router.background(() => account_mail.send_codes(database))
   router.background(() => account_mail.send_links(database))

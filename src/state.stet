@@ -202,6 +202,10 @@ pub spec fn State.is_guest(self, mixer_id: Str, player_id: Str) -> Bool {
   @guests.row((mixer_id, player_id)) is some(found) and found.taken_over_by is none
 }
 
+pub spec fn State.is_current_guest(self, mixer_id: Str, player_id: Str) -> Bool {
+  @players.has((mixer_id, player_id)) and @is_guest(mixer_id, player_id)
+}
+
 // Whether none of a mixer's games, in any round, has a report that's waiting for confirmation.
 pub spec fn State.nothing_waits(self, mixer_id: Str) -> Bool {
   every key, outcome in @outcomes.contents() {

@@ -8,10 +8,10 @@ import ./club {
   Club, before_the_game, club_of, club_with_guests, for_ann, locked, own_side, score, sides,
   wait_for,
 }
-import ./guests
 import ./main { play }
 import ./mixer { Attendance }
 import ./mixers
+import ./pins
 import ./roster
 import ./schedule { ShownRound }
 import ./scores
@@ -97,7 +97,7 @@ test "a resting account takes the guest's status, owes the guest's confirmation,
     expect club.attendance_of("Gustavo") is some(:present)
     expect club.latest_game().confirmers.map(it => it.name) == ["Gustavo", "Ann"]
     club.person("Gustavo").send(Server.scores.confirm(id, Seen.of(for_ann(11, 6))))
-    expect club.organizer.send(Server.guests.set_pin(club.id, gus, "5555")) fails e
+    expect club.organizer.send(Server.pins.set_pin(club.id, gus, "5555")) fails e
       and e.message == "Gus is now Gustavo, who has an account, so nothing was changed."
 
     club.remove("Gustavo")

@@ -5,11 +5,13 @@ import test_tabs { BrowserTab, css }
 import server/scenarios { wait }
 import ./account
 import ./club { Club, before_the_takeover, messages, score }
-import ./guests
+import ./guest_scores
 import ./main { play }
 import ./mixer { max_players }
+import ./pins
 import ./requests
 import ./roster
+import ./takeover
 
 with scenarios
 
@@ -135,9 +137,9 @@ fn refusals(club: Club, name: Str, account_id: Str, guest_id: Str) -> List<Text>
     caller.post_call(Server.roster.remove(club.id, account_id, :account)),
     caller.post_call(Server.requests.ask(club.id, account_id, ann)),
     caller.post_call(Server.requests.ask(club.id, ann, account_id)),
-    caller.post_call(Server.guests.set_pin(club.id, guest_id, "5555")),
-    caller.post_call(Server.guests.report(game, guest_id, none, score(11, 6), "0042")),
-    caller.post_call(Server.guests.confirm(game, guest_id, Seen.of(score(11, 6)), "0042")),
+    caller.post_call(Server.pins.set_pin(club.id, guest_id, "5555")),
+    caller.post_call(Server.guest_scores.report(game, guest_id, none, score(11, 6), "0042")),
+    caller.post_call(Server.guest_scores.confirm(game, guest_id, Seen.of(score(11, 6)), "0042")),
   ].map(reply => reply.text_at("message"))
 }
 
@@ -173,7 +175,7 @@ test "of removing the account and a takeover at once, he either goes or she's to
       replies = tasks.map_index(2, i => if i == 0 {
         club.organizer.post_call(removal)
       } else {
-        club.person("Gustavo").post_call(Server.guests.take_over(club.id, gus, "0042"))
+        club.person("Gustavo").post_call(Server.takeover.take_over(club.id, gus, "0042"))
       })
 
       is_here = club.players().any(it => it.name == "Gustavo")
@@ -244,7 +246,7 @@ test "of a removal and a takeover at once, only one is taken, and the account st
       replies = tasks.map_index(2, i => if i == 0 {
         club.organizer.post_call(removal)
       } else {
-        club.person("Gustavo").post_call(Server.guests.take_over(club.id, gus, "0042"))
+        club.person("Gustavo").post_call(Server.takeover.take_over(club.id, gus, "0042"))
       })
 
       expect replies.count(reply => reply.status() == 200) == 1

@@ -5,8 +5,8 @@ import test_tabs { BrowserTab, css }
 import server/scenarios { wait }
 import ./account
 import ./club { Club, club_of, club_with_guests, five, four, score, wait_for }
-import ./guests
 import ./main { play }
+import ./pins
 import ./round { GameId }
 import ./schedule { ShownReport, ShownRound }
 import ./scores
@@ -140,7 +140,7 @@ fn make_change(edit club: Club, change: Change) {
     }
     :remove => club.remove("Gus")
     :bring_back => club.bring_back("Gus", "0042")
-    :new_pin => club.organizer.send(Server.guests.set_pin(club.id, club.player("Gus").id, "0042"))
+    :new_pin => club.organizer.send(Server.pins.set_pin(club.id, club.player("Gus").id, "0042"))
     :rest => club.mark("Bo", :resting)
     :account_leaves => club.leave("Bo")
     :rename => _ = club.person("Bo").send(Server.account.rename(Edit.of("Bo", "Bob")))

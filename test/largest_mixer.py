@@ -163,8 +163,8 @@ def play_with_guests(organizer, accounts, details):
             score = {"home": 11, "away": number % 10}
             home, away = ({"id": game["id"], "guest_id": team[0]["id"], "pin": pins[team[0]["id"]]}
                           for team in (game["home"], game["away"]))
-            assert organizer.call("guests/report", **home, replacing=None, score=score) is None
-            assert organizer.call("guests/confirm", **away, seen=score) is None
+            assert organizer.call("guest_scores/report", **home, replacing=None, score=score) is None
+            assert organizer.call("guest_scores/confirm", **away, seen=score) is None
     print(f"The slowest draw with a request took {slowest * 1000:.0f} ms.")
 
     def results():
@@ -181,7 +181,7 @@ def play_with_guests(organizer, accounts, details):
     for account, (guest_id, pin) in zip(accounts, pins.items()):
         account.call("roster/join", code=code, attendance="present")
         old_id = account.call("mixers/one", mixer_id=mixer_id)["my_id"]
-        assert account.call("guests/take_over", mixer_id=mixer_id, guest_id=guest_id, pin=pin) is None
+        assert account.call("takeover/take_over", mixer_id=mixer_id, guest_id=guest_id, pin=pin) is None
         refusal = organizer.refusal("roster/remove", mixer_id=mixer_id, player_id=guest_id, agreed_to="guest")
         assert f"is now {account.account['name']}" in refusal
         for export, arguments in [
@@ -191,7 +191,7 @@ def play_with_guests(organizer, accounts, details):
         ]:
             refusal = organizer.refusal(export, mixer_id=mixer_id, **arguments)
             assert f"{account.account['name']} has taken over Guest {int(pin)}," in refusal
-        refusal = organizer.refusal("guests/set_pin", mixer_id=mixer_id, guest_id=guest_id, pin=pin)
+        refusal = organizer.refusal("pins/set_pin", mixer_id=mixer_id, guest_id=guest_id, pin=pin)
         assert f"is now {account.account['name']}" in refusal
     assert results() == before
     assert not any(row["is_guest"] for row in organizer.call("roster/list", mixer_id=mixer_id)["players"])

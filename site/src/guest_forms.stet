@@ -4,9 +4,11 @@ import widgets/dialog
 import ../../share/refusals
 import ../../src/account { UserName }
 import ../../src/guest { Pin }
-import ../../src/guests { Refused, RemovedGuest }
+import ../../src/guests { RemovedGuest }
 import ../../src/mixers
+import ../../src/pins { Refused }
 import ../../src/roster { Player }
+import ../../src/takeover
 import ./layout { Field }
 
 // It's typed on someone else's phone, so the browser is told that it's no password to remember.
@@ -138,7 +140,7 @@ view NewPinDialog(mixer_id: Text, guest: Player, on.close) {
   <dialog.Dialog aria-label="Choose a new PIN" on.close={on.close()}>
     <form
       on.submit={
-        await Server.guests.set_pin(mixer_id, guest.id, form)
+        await Server.pins.set_pin(mixer_id, guest.id, form)
         on.close()
       }
     >
@@ -159,7 +161,7 @@ view TakeOverDialog(mixer_id: Text, guest: Player, on.close) {
 
   fn take_over(pin: Pin) {
     @tries += 1
-    if await send_pin(() => await Server.guests.take_over(mixer_id, guest.id, pin)) { return }
+    if await send_pin(() => await Server.takeover.take_over(mixer_id, guest.id, pin)) { return }
     if (await Server.mixers.one(mixer_id)).my_id != guest.id { fail calls.invalid(answer_lost) }
   }
 

@@ -3,7 +3,8 @@ import calls { CallError, Seen }
 import router
 import widgets/dialog
 import ../../src/guest { Pin }
-import ../../src/guests { Refused }
+import ../../src/guest_scores
+import ../../src/pins { Refused }
 import ../../src/schedule { GuestSeat, Person, ShownGame }
 import ../../src/scoring { Score }
 import ./guest_forms { PinField, answer_lost, send_pin }
@@ -128,12 +129,14 @@ view GuestForm(game: ShownGame, seat: GuestSeat, edit unanswered: Borrower?) {
   }
 
   fn report(score: Score, pin: Pin) {
-    await send(() => await Server.guests.report(game.id, seat.id, waiting_score(game), score, pin))
+    await send(
+      () => await Server.guest_scores.report(game.id, seat.id, waiting_score(game), score, pin)
+    )
   }
 
   fn confirm(score: Score, pin: Pin) {
     // allow(unchecked-edit): this view starts over, with no PIN, when the reported score changes.
-    await send(() => await Server.guests.confirm(game.id, seat.id, Seen.of(score), pin))
+    await send(() => await Server.guest_scores.confirm(game.id, seat.id, Seen.of(score), pin))
   }
 
   if seat.part is :confirm and not @is_disputing and waiting_score(game) is some(score) {
