@@ -302,6 +302,13 @@ pub fn report_on(tab: BrowserTab, home: Str, away: Str) {
   tab.click("Report score")
 }
 
+// Fills in a guest's dialog.
+pub fn type_report(tab: BrowserTab, final: Score, pin: Str) {
+  tab.type(css("dialog [name=away]"), "{final.away}")
+  tab.type(css("dialog [name=home]"), "{final.home}")
+  tab.type("Your PIN", pin)
+}
+
 // ## Calls whose arguments a test of every route can't make up
 
 pub fn made_up_request() -> ShownRequest {

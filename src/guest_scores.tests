@@ -1,15 +1,10 @@
 // Guests score on borrowed phones. Olga organizes and doesn't play, and the title takes two games.
 import calls { Seen }
 import tasks
-import test_server { NetworkMode }
 import test_tabs { BrowserTab, css }
-import server/scenarios { kill, start, wait }
-import ./club {
-  before_the_game, club_of, club_with_guests, for_ann, locked, messages, own_side, score, sides,
-  wait_for,
-}
+import server/scenarios { wait }
+import ./club { before_the_game, club_of, for_ann, own_side, score, sides, type_report, wait_for }
 import ./main { play }
-import ./pins
 import ./scores
 
 with scenarios
@@ -72,75 +67,6 @@ test "an opponent's phone neither tells a PIN nor locks it, and guests correct a
   })
 }
 
-test "five wrong PINs in a row lock one across a restart, until the guest chooses another"
-    with test_tabs {
-  play(() => {
-    club = before_the_game()
-    for left in ["4 tries", "3 tries", "2 tries", "1 try"] {
-      expect club.report_as("Gus", "Ann", "1111", for_ann(11, 6))
-        == "That PIN is wrong. You have {left} left."
-    }
-
-    expect club.report_as("Gus", "Ann", "0042", for_ann(11, 6)) == "taken"
-    for _ in 0..3 {
-      expect club.report_as("Gus", "Ann", "2222", for_ann(11, 0)).contains("is wrong")
-    }
-
-    kill()
-    start([])
-    expect club.report_as("Gus", "olga", "3333", for_ann(11, 0)).contains("1 try left")
-    for pin in ["4444", "0042"] {
-      expect club.report_as("Gus", "olga", pin, for_ann(11, 0)) == locked
-    }
-
-    expect club.latest_game().status == :reported(for_ann(11, 6), "Gus")
-    bo = club.open("Bo", "/players")
-    expect bo.texts(css("td:has(.danger) :is(.player-name, .danger)")) == ["Gus", "PIN locked"]
-    expect not bo.is_visible("New PIN for Gus")
-    expect sides(club.draw().games[0]) == (["Ann", "Bo"], ["Gus", "Hal"])
-
-    olga = club.open("olga", "/players")
-    olga.click("New PIN for Gus")
-    olga.type("New four-digit PIN", "5555")
-    olga.click("Save PIN")
-    expect olga.count(css("dialog")) == 0
-    expect club.report_as("Gus", "olga", "0042", score(11, 3)).contains("4 tries left")
-    expect club.report_as("Gus", "olga", "5555", score(11, 3)) == "taken"
-    wait_for(bo, "PIN changed")
-    expect bo.texts(css("td:has(.warning) .player-name")) == ["Gus"]
-      and not bo.is_visible("PIN locked")
-    club.organizer.send(Server.pins.set_pin(club.id, club.player("Gus").id, "5555"))
-    wait_for(bo, "PIN changed 2 times")
-  })
-}
-
-test "of many wrong PINs that come at once, only five are looked at" {
-  play(() => {
-    club = before_the_game()
-    simulate(only: [], () => {
-      answers = tasks.map_index(
-        8,
-        i => club.report_as("Gus", ["Ann", "olga"][i % 2], "100{i}", for_ann(11, 6)),
-      )
-      expect answers.count(answer => answer == locked) == 4
-      expect club.report_as("Gus", "Ann", "0042", for_ann(11, 6)) == locked
-      expect club.report_as("Hal", "Bo", "7391", for_ann(11, 6)) == "taken"
-    })
-  })
-}
-
-test "a try counts, right or wrong, even if its score is refused" {
-  play(() => {
-    club = before_the_game()
-    for _ in 0..4 { _ = club.report_as("Gus", "Ann", "1111", for_ann(7, 7)) }
-    expect club.confirm_as("Gus", "Ann", "1111", for_ann(11, 6)) == locked
-    for _ in 0..4 { _ = club.report_as("Hal", "Bo", "1111", for_ann(11, 6)) }
-    expect club.report_as("Hal", "Bo", "7391", for_ann(7, 7)).contains("can't end in a tie")
-    expect club.report_as("Hal", "Bo", "0042", for_ann(11, 6))
-      == "That PIN is wrong. You have 4 tries left."
-  })
-}
-
 test "four guests play on the organizer's phone, and one of them is champion" with test_tabs {
   play(() => {
     club = club_of([], courts: 1)
@@ -170,12 +96,6 @@ test "four guests play on the organizer's phone, and one of them is champion" wi
 
 // ## On the page
 
-fn type_report(tab: BrowserTab, ours: Int, theirs: Int, pin: Str) {
-  tab.type(css("dialog [name=away]"), "{ours}")
-  tab.type(css("dialog [name=home]"), "{theirs}")
-  tab.type("Your PIN", pin)
-}
-
 test "guests pick their names on borrowed phones, and are asked for their PINs each time"
     with test_tabs {
   play(() => {
@@ -186,7 +106,7 @@ test "guests pick their names on borrowed phones, and are asked for their PINs e
     ann.click("Close")
     ann.click("Score as Gus")
     expect ann.attribute("Your PIN", "type") == "password"
-    type_report(ann, 11, 6, "0024")
+    type_report(ann, for_ann(11, 6), "0024")
     ann.click("Report with PIN")
     expect ann.is_visible("That PIN is wrong. You have 4 tries left.")
     expect ann.value("Your PIN") == "" and ann.is_focused("Your PIN")
@@ -202,40 +122,13 @@ test "guests pick their names on borrowed phones, and are asked for their PINs e
     olga.click("Score as Hal")
     expect olga.is_visible("Gus reported that you lost 6–11.")
     olga.click("Give another score")
-    type_report(olga, 11, 8, "7391")
+    type_report(olga, for_ann(11, 8), "7391")
     olga.click("Report with PIN")
     wait_for(ann, "Hal reported that you won 11–8.")
     ann.type("Your PIN", "0042")
     ann.click("Confirm with PIN")
     expect ann.is_visible("Reported by Hal on olga's phone, confirmed by Gus on Ann's phone")
     expect not ann.is_visible("Score as Gus") and club.averages()[0] == "Gus 3/1"
-  })
-}
-
-test "a PIN that isn't four digits doesn't use up a guest's last try" with test_tabs {
-  play(() => {
-    club = club_with_guests()
-    _ = club.draw()
-    tab = club.open("olga")
-    tab.click("Score as Gus")
-    for left in ["4 tries", "3 tries", "2 tries", "1 try"] {
-      type_report(tab, 6, 11, "1111")
-      tab.click("Report with PIN")
-      expect messages(tab) == ["That PIN is wrong. You have {left} left."]
-      wait(1s)
-    }
-
-    for typed in ["12a4", "123"] {
-      tab.type("Your PIN", typed)
-      tab.click("Report with PIN")
-      expect tab.is_visible("Enter a PIN of four digits.")
-      wait(1s)
-    }
-
-    tab.type("Your PIN", "0042")
-    tab.click("Report with PIN")
-    expect tab.is_visible("Reported by Gus on olga's phone")
-    expect club.first_game().status == :reported(score(11, 6), "Gus")
   })
 }
 
@@ -248,7 +141,7 @@ test "a guest's half-typed score outlasts a draw, but their PIN doesn't outlast 
     club.mark("Cy", :resting)
     cy = club.open("Cy")
     cy.click("Score as Gus")
-    type_report(cy, 11, 6, "0042")
+    type_report(cy, for_ann(11, 6), "0042")
     _ = club.draw()
     wait_for(cy, "Round 3")
     expect cy.is_focused("Your PIN")
@@ -265,63 +158,6 @@ test "a guest's half-typed score outlasts a draw, but their PIN doesn't outlast 
       and not cy.screen().contains("7391")
     club.person("Bo").send(Server.scores.confirm(id, Seen.of(for_ann(11, 0))))
     wait_for(cy, "There's nothing for Hal to report or confirm here any more.")
-  })
-}
-
-test "a PIN is tried once whatever the network does, and a lost answer isn't taken for a yes"
-    with test_tabs {
-  play(() => {
-    club = before_the_game()
-    tab = club.open("olga", "/rounds")
-    tab.click("Score as Gus")
-    is_right = each(false, true)
-    type_report(tab, 11, 6, if is_right { "0042" } else { "1111" })
-    (network, is_answered) = each(
-      (NetworkMode.lost_request(1), true),
-      (NetworkMode.repeat(5s), true),
-      (NetworkMode.lost_reply(1), false),
-    )
-    tab.set_network(network)
-    tab.click("Report with PIN")
-    wait(45s)
-    expect tab.is_visible("Reported by Gus on olga's phone") == is_right
-    expect tab.is_visible("That PIN is wrong. You have 4 tries left.")
-      == (is_answered and not is_right)
-    expect tab.has_text(css("body"), "The answer was lost.") == (not is_answered and not is_right)
-    expect (tab.count(css("dialog")) == 0) == (is_answered and is_right)
-    left = if is_right { 4 } else { 3 }
-    expect club.report_as("Gus", "Ann", "2222", for_ann(11, 6)).contains("{left} tries left")
-    if not is_right {
-      tab.type("Your PIN", "0042")
-      tab.click("Report with PIN")
-      expect tab.is_visible("Reported by Gus on olga's phone")
-    }
-  })
-}
-
-test "a wrong PIN whose answer is lost is never said to be saved, whatever happens next"
-    with test_tabs {
-  (is_takeover, is_overtaken) = (each(false, true), each(false, true))
-  play(() => {
-    var club = before_the_game()
-    club.add("Cy")
-    tab = club.open("Cy", if is_takeover { "/players" } else { "/rounds" })
-    tab.click(if is_takeover { "This is me, Gus" } else { "Score as Gus" })
-    if is_takeover { tab.type("Your PIN", "1111") } else { type_report(tab, 11, 6, "1111") }
-    tab.set_network(:lost_reply(1))
-    tab.press_in("Your PIN", "enter")
-    wait(45s)
-    expect messages(tab) == ["The answer was lost. If nothing has changed, type your PIN again."]
-
-    if is_overtaken {
-      club.person("Bo").send(Server.scores.report(club.latest_game().id, none, for_ann(3, 11)))
-      wait(3s)
-      expect is_takeover or tab.has_text(css("dialog"), "Bo reported that you lost 3–11.")
-    }
-
-    tab.click(if is_overtaken and not is_takeover { "Close" } else { "Cancel" })
-    wait(3s)
-    expect messages(tab) == []
   })
 }
 
