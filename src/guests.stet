@@ -30,7 +30,8 @@ export mutation add(
 
   id = tx.new_id()
   if db.guests.has((mixer_id, id)) { panic("an id is never given twice") }
-  put_guest(edit db, mixer_id, id, Guest { name: unicode.trim(name) }, pin)
+  trimmed = UserName.of(unicode.trim(name)) else panic("trimming takes only blanks from a name")
+  put_guest(edit db, mixer_id, id, Guest { name: trimmed }, pin)
   db.players.put((mixer_id, id), :present)
 }
 

@@ -74,6 +74,13 @@ test "a name that's taken or blank is refused, and so is any PIN but four digits
   })
 }
 
+test "whatever trimming takes from a name is blank, so it can't leave a blank name" {
+  for number in 0..=0x10ffff {
+    letter = "{Char.of(number) else continue}"
+    expect unicode.trim(letter) == letter or letter.is_blank()
+  }
+}
+
 test "only the organizer looks after guests, and an account may share a guest's name" {
   play(() => {
     var club = club_with_guests()
