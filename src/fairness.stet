@@ -14,8 +14,7 @@ pub spec fn turns(db: State, mixer_id: Str, player_id: Text) -> Int {
 
 spec fn turns_in_round(db: State, key: (Text, Text), drawn: Round, player_id: Text) -> Int {
   range_list(0, drawn.games.size).sum(position => {
-    is_called_off =
-      db.outcomes.row((key.0, key.1, position)) is some(:called_off | :called_off_at(_, _))
+    is_called_off = db.is_called_off(key.0, key.1, position)
     if is_called_off { 0 } else { history.seats_in([drawn.games[position]], player_id) }
   })
 }

@@ -50,7 +50,7 @@ export mutation report(
     return Refused { message: refusal.message }
   }
 
-  db.outcomes.put(id.key(), next)
+  db.put_outcome(id, next)
   none
 }
 
@@ -83,7 +83,7 @@ export mutation confirm(
     return Refused { message: refusal.message }
   }
 
-  db.outcomes.put(id.key(), next)
+  db.put_outcome(id, next)
   none
 }
 

@@ -23,11 +23,8 @@ fn SavedRound.played_games(self) -> List<Game> {
 
 // Those of the round's first `count` games that weren't called off.
 pub spec fn games_not_called_off(saved: SavedRound, count: Int) -> [Game] {
-  range_list(0, count).flat_map(i => if saved.outcomes[i] is :called_off | :called_off_at(_, _) {
-    []
-  } else {
-    [saved.drawn.games[i]]
-  })
+  range_list(0, count)
+    .flat_map(i => if saved.outcomes[i] is :called_off(_, _) { [] } else { [saved.drawn.games[i]] })
 }
 
 pub spec fn seats_in(games: [Game], id: Text) -> Int {

@@ -107,7 +107,7 @@ fn model_of(present: [Text], seats: Int, rounds: [SavedRound]) -> Model {
   var played = List<Team>()
   for saved in rounds {
     for i, game in saved.drawn.games {
-      if saved.outcomes[i] is not :called_off { played.extend([game.home, game.away]) }
+      if saved.outcomes[i] is not :called_off(_, _) { played.extend([game.home, game.away]) }
     }
   }
 
@@ -201,7 +201,7 @@ fn bit_of(id: Text, present: [Text]) -> Int { 1 << (present.find(id) else never)
 fn record_of(id: Str, rounds: [SavedRound]) -> (Int, Int) {
   own = rounds.filter(saved => {
     saved.drawn.games.find_where(game => game.has(id)) is some(i)
-      and saved.outcomes[i] is not :called_off
+      and saved.outcomes[i] is not :called_off(_, _)
   })
 
   (own.size, own.last()?.number else 0)
@@ -217,7 +217,12 @@ fn check_evening(players: Int, courts: Size, rounds: Int, seed: Int, check_from:
     past = History(earlier)
     drawn = seating.seat(past.games_by(present), names(courts), propose(present, courts, past))
     if number >= check_from { check_against_model(drawn, present, courts, earlier) }
-    outcomes = drawn.games.map(_ => if rng.chance(0.1) { Outcome.called_off } else { :in_play })
+    outcomes = drawn.games.map(_ => if rng.chance(0.1) {
+      Outcome.called_off(number, none)
+    } else {
+      :in_play
+    })
+
     earlier.push(SavedRound { id: "", number, drawn, outcomes })
   }
 }
@@ -327,7 +332,12 @@ test "a request is met just when a fair round allows, and the rest is still the 
       check_against_model(drawn, present, courts, earlier, requested: team)
     }
 
-    outcomes = drawn.games.map(_ => if rng.chance(0.1) { Outcome.called_off } else { :in_play })
+    outcomes = drawn.games.map(_ => if rng.chance(0.1) {
+      Outcome.called_off(number, none)
+    } else {
+      :in_play
+    })
+
     earlier.push(SavedRound { id: "", number, drawn, outcomes })
   }
 }

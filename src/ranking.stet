@@ -147,8 +147,7 @@ spec fn results_before(saved: SavedRound, end: Int) -> [Result] {
 
 spec fn results_in(game: Game, outcome: Outcome) -> [Result] {
   score = match outcome {
-    :confirmed(report, _) | :corrected(report, _, _) => report.score
-    :correcting(standing, _) | :confirmed_by_guest(standing) => standing.report.score
+    :confirmed(agreed) | :correcting(agreed, _) => agreed.report.score
     else => return []
   }
 

@@ -1,5 +1,5 @@
 import ./round { Game, Round }
-import ./scoring { Outcome, Report, Score }
+import ./scoring { Agreement, Outcome, Report, Score }
 
 fn tally(player_id: Str, games: Size, wins: Size, margin: Int) -> Tally {
   Tally { player_id, games, wins, scored: max(margin, 0), conceded: max(-margin, 0) }
@@ -21,11 +21,11 @@ test "only confirmed games are added up, even for someone who has left" {
   won = Report { score: Score { home: 11, away: 4 }, reporter: "a" }
   lost = Report { score: Score { home: 9, away: 11 }, reporter: "a" }
   outcomes: [Outcome] = [
-    :confirmed(won, "c"),
+    :confirmed(Agreement { report: won, confirmer: "c", replaced: none }),
     :reported(won),
     :in_play,
-    :called_off,
-    :confirmed(lost, "d"),
+    :called_off(1, none),
+    :confirmed(Agreement { report: lost, confirmer: "d", replaced: none }),
   ]
   rounds = outcomes.map(outcome => SavedRound {
     id: "",

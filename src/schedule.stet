@@ -120,21 +120,24 @@ fn guest_seats(db: State, viewer: Viewer, game: Game, outcome: Outcome) -> List<
 }
 
 pub fn status(db: State, mixer_id: Str, outcome: Outcome) -> Status {
-  report = outcome.unconfirmed_report()
-    .map(it => ShownReport { score: it.score, reporter: db.player_name(mixer_id, it.reporter) })
-  if outcome.is_called_off() { return :called_off(report) }
-  if outcome.agreement() is some(agreed) {
-    reporter = db.player_name(mixer_id, agreed.report.reporter)
-    confirmer = db.player_name(mixer_id, agreed.confirmer)
-    if outcome.is_open() {
-      return :correcting(agreed.report.score, reporter, confirmer, report)
+  match outcome {
+    :in_play => :in_play
+    :reported(waiting) => :reported(waiting.score, db.player_name(mixer_id, waiting.reporter))
+    :confirmed(agreed) | :correcting(agreed, _) => {
+      reporter = db.player_name(mixer_id, agreed.report.reporter)
+      confirmer = db.player_name(mixer_id, agreed.confirmer)
+      if outcome is :correcting(_, report) {
+        :correcting(agreed.report.score, reporter, confirmer, shown_report(db, mixer_id, report))
+      } else {
+        :confirmed(agreed.report.score, reporter, confirmer)
+      }
     }
-
-    return :confirmed(agreed.report.score, reporter, confirmer)
+    :called_off(_, kept) => :called_off(shown_report(db, mixer_id, kept))
   }
+}
 
-  waiting = report else return :in_play
-  :reported(waiting.score, waiting.reporter)
+fn shown_report(db: State, mixer_id: Str, report: Report?) -> ShownReport? {
+  report.map(it => ShownReport { score: it.score, reporter: db.player_name(mixer_id, it.reporter) })
 }
 
 fn phones(db: State, outcome: Outcome) -> Phones {

@@ -32,8 +32,8 @@ export mutation report(user: User, edit db: State, id: GameId, replacing: Score?
 
   viewer = access.viewer(db, user, id.mixer_id).while_running()
   game = access.game(db, viewer, id)
-  db.outcomes.put(
-    id.key(),
+  db.put_outcome(
+    id,
     after_report(game, db.outcome_of(id), viewer.player_id, none, replacing, score),
   )
 }
@@ -81,10 +81,7 @@ export mutation confirm(user: User, edit db: State, id: GameId, seen: Seen<Score
 
   viewer = access.viewer(db, user, id.mixer_id).while_running()
   game = access.game(db, viewer, id)
-  db.outcomes.put(
-    id.key(),
-    after_confirmation(game, db.outcome_of(id), viewer.player_id, none, seen),
-  )
+  db.put_outcome(id, after_confirmation(game, db.outcome_of(id), viewer.player_id, none, seen))
 }
 
 pub fn after_confirmation(
@@ -114,7 +111,7 @@ export mutation call_off(user: User, edit db: State, id: GameId, seen: Seen<Stat
 
   // Calling it off again mustn't give it a new chance to be reopened.
   if outcome.is_called_off() { return }
-  db.outcomes.put(id.key(), :called_off_at(access.draws_made(db, viewer), outcome.waiting_report()))
+  db.put_outcome(id, :called_off(access.draws_made(db, viewer), outcome.waiting_report()))
 }
 
 // The organizer can't set a score or clear one. A confirmed score stands until the game's players
@@ -132,12 +129,10 @@ export mutation reopen(user: User, edit db: State, id: GameId, seen: Seen<Status
     )
   }
 
-  if outcome.agreement() is some(standing) {
-    db.outcomes.put(id.key(), :correcting(standing, none))
-  } else if outcome is :called_off_at(_, some(kept)) {
-    db.outcomes.put(id.key(), :reported(kept))
-  } else {
-    db.outcomes.remove(id.key())
+  match outcome {
+    :confirmed(standing) => db.put_outcome(id, :correcting(standing, none))
+    :called_off(_, some(kept)) => db.put_outcome(id, :reported(kept))
+    else => db.outcomes.remove(id.key())
   }
 }
 
@@ -148,7 +143,7 @@ export mutation cancel_correction(user: User, edit db: State, id: GameId, seen: 
   viewer = access.organizer(db, user, id.mixer_id).while_running()
   outcome = outcome_as_seen(db, viewer, id, seen)
   :correcting(standing, _) = outcome else fail calls.invalid("That game isn't open for correction.")
-  db.outcomes.put(id.key(), standing.outcome())
+  db.put_outcome(id, :confirmed(standing))
 }
 
 fn outcome_as_seen(db: State, viewer: Viewer, id: GameId, seen: Seen<Status>) -> Outcome {

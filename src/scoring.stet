@@ -14,29 +14,14 @@ pub data Agreement { report: Report, confirmer: Text, replaced: Report?, phone: 
 pub type Outcome =
   | in_play
   | reported(Report)
-  | confirmed(report: Report, confirmer: Text)
+  | confirmed(Agreement)
   | correcting(standing: Agreement, report: Report?)
-  | corrected(report: Report, confirmer: Text, replaced: Report)
-  // This stands for `confirmed` or `corrected`, which have no room for a phone.
-  | confirmed_by_guest(Agreement)
-  | called_off_at(draws_made: Int, report: Report?)
-  // Only earlier releases saved this. It's taken to date from just after its own round's draw.
-  | called_off
+  // `draws_made` is the mixer's count at the time, or none if that wasn't recorded.
+  | called_off(draws_made: Int?, report: Report?)
 
 // The score that counts.
 pub fn Outcome.agreement(self) -> Agreement? {
-  match self {
-    :confirmed(agreed, confirmer) => Agreement { report: agreed, confirmer, replaced: none }
-    :corrected(agreed, confirmer, replaced) => Agreement { report: agreed, confirmer, replaced }
-    :correcting(standing, _) | :confirmed_by_guest(standing) => standing
-    :in_play | :reported(_) | :called_off | :called_off_at(_, _) => none
-  }
-}
-
-pub fn Agreement.outcome(self) -> Outcome {
-  if @phone is not none { return :confirmed_by_guest(self) }
-  replaced = @replaced else return :confirmed(@report, @confirmer)
-  :corrected(@report, @confirmer, replaced)
+  if self is :confirmed(agreed) | :correcting(agreed, _) { agreed } else { none }
 }
 
 // The report that an opponent has yet to confirm.
@@ -46,26 +31,21 @@ pub fn Outcome.waiting_report(self) -> Report? {
 
 // This is also one that was kept when its game was called off.
 pub fn Outcome.unconfirmed_report(self) -> Report? {
-  if self is :called_off_at(_, kept) { kept } else { @waiting_report() }
+  if self is :called_off(_, kept) { kept } else { @waiting_report() }
 }
 
 // Whether the game takes reports.
 pub fn Outcome.is_open(self) -> Bool { self is :in_play | :reported(_) | :correcting(_, _) }
 
 // Whether anything has been reported, even if it doesn't count.
-pub fn Outcome.has_score(self) -> Bool {
-  self is not :in_play | :called_off | :called_off_at(_, none)
-}
+pub fn Outcome.has_score(self) -> Bool { self is not :in_play | :called_off(_, none) }
 
-pub fn Outcome.is_called_off(self) -> Bool { self is :called_off | :called_off_at(_, _) }
+pub fn Outcome.is_called_off(self) -> Bool { self is :called_off(_, _) }
 
-// Whether a draw has seated people as if this game hadn't been played.
+// Whether a draw has seated people as if this game hadn't been played. With no count, it's taken to
+// have been called off just after its own round's draw.
 pub fn Outcome.is_off_for_good(self, round_number: Int, draws_made: Int) -> Bool {
-  match self {
-    :called_off_at(draws_then, _) => draws_then < draws_made
-    :called_off => round_number < draws_made
-    else => false
-  }
+  self is :called_off(draws_then, _) and (draws_then else round_number) < draws_made
 }
 
 pub table Refusal   | message: Str {
@@ -104,9 +84,8 @@ pub fn report(game: Game, outcome: Outcome, player_id: Str, phone: Text?, score:
   match outcome {
     :in_play | :reported(_) => :reported(latest)
     :correcting(standing, _) => :correcting(standing, latest)
-    :confirmed(_, _) | :corrected(_, _, _) | :confirmed_by_guest(_) =>
-      fail Refusal.already_confirmed
-    :called_off | :called_off_at(_, _) => fail Refusal.called_off
+    :confirmed(_) => fail Refusal.already_confirmed
+    :called_off(_, _) => fail Refusal.called_off
   }
 }
 
@@ -156,23 +135,15 @@ pub spec fn follows_confirmation(
   phone: Text?,
   next: Outcome,
 ) -> Bool {
-  if phone is not none {
-    return next is :confirmed_by_guest(agreed)
-      and agreed.confirmer == player_id
-      and agreed.phone == phone
-      and match outcome {
-        :reported(earlier) => agreed.report == earlier and agreed.replaced is none
-        :correcting(standing, some(earlier)) =>
-          agreed.report == earlier and agreed.replaced == standing.report
-        else => false
-      }
-  }
-
-  match outcome {
-    :reported(earlier) => next == :confirmed(earlier, player_id)
-    :correcting(standing, some(earlier)) => next == :corrected(earlier, player_id, standing.report)
-    else => false
-  }
+  next is :confirmed(agreed)
+    and agreed.confirmer == player_id
+    and agreed.phone == phone
+    and match outcome {
+      :reported(earlier) => agreed.report == earlier and agreed.replaced is none
+      :correcting(standing, some(earlier)) =>
+        agreed.report == earlier and agreed.replaced == standing.report
+      else => false
+    }
 }
 
 pub fn confirm(game: Game, outcome: Outcome, player_id: Str, phone: Text?) -> Outcome {
@@ -185,12 +156,11 @@ pub fn confirm(game: Game, outcome: Outcome, player_id: Str, phone: Text?) -> Ou
     :reported(earlier) | :correcting(_, some(earlier)) => {
       if not game.opposes(earlier.reporter, player_id) { fail Refusal.own_side }
       replaced = outcome.agreement()?.report
-      Agreement { report: earlier, confirmer: player_id, replaced, phone }.outcome()
+      :confirmed(Agreement { report: earlier, confirmer: player_id, replaced, phone })
     }
     :in_play | :correcting(_, none) => fail Refusal.not_reported
-    :confirmed(_, _) | :corrected(_, _, _) | :confirmed_by_guest(_) =>
-      fail Refusal.already_confirmed
-    :called_off | :called_off_at(_, _) => fail Refusal.called_off
+    :confirmed(_) => fail Refusal.already_confirmed
+    :called_off(_, _) => fail Refusal.called_off
   }
 }
 

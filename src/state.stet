@@ -10,6 +10,7 @@ import ./join_code
 import ./mixer { Attendance, Mixer }
 import ./roles { Role }
 import ./round { GameId, Round, Team, TeamRequest }
+import ./saved_outcome { SavedOutcome }
 import ./scoring { Outcome }
 import ./store_rules
 
@@ -46,7 +47,7 @@ pub type State {
   pub rounds: store.Table<(Text, Text), Round> = store.Table(),
 
   // By `GameId.key`. A game that has no row is in play.
-  pub outcomes: store.Table<(Text, Text, Int), Outcome> = store.Table(),
+  pub outcomes: store.Table<(Text, Text, Int), SavedOutcome> = store.Table(),
 
   // By mixer, its latest request for a game together.
   pub requests: store.Table<Text, TeamRequest> = store.Table(),
@@ -133,15 +134,22 @@ pub fn State.present_at(self, mixer_id: Str) -> List<Text> {
 }
 
 pub fn State.outcome_of(self, id: GameId) -> Outcome {
-  claim result == (@outcomes.row((id.mixer_id, id.round_id, id.position)) else :in_play)
+  claim result == (@outcomes.row((id.mixer_id, id.round_id, id.position))?.outcome() else :in_play)
 
-  @outcomes.get(id.key()) else :in_play
+  saved = @outcomes.get(id.key()) else return :in_play
+  saved.outcome()
+}
+
+pub fn State.put_outcome(edit self, id: GameId, take outcome: Outcome) {
+  proved require outcome is not :called_off(none, _)
+
+  @outcomes.put(id.key(), SavedOutcome(outcome))
 }
 
 pub fn State.has_waiting_report(self, mixer_id: Str) -> Bool {
   claim result != @nothing_waits(mixer_id)
 
-  @outcomes.all().under(mixer_id).values().any(outcome => outcome.waiting_report() is not none)
+  @outcomes.all().under(mixer_id).any(row => row.value().outcome().waiting_report() is not none)
 }
 
 pub fn State.rounds_of(self, mixer_id: Str) -> List<SavedRound> {
@@ -206,6 +214,10 @@ pub spec fn State.is_current_guest(self, mixer_id: Str, player_id: Str) -> Bool 
   @players.has((mixer_id, player_id)) and @is_guest(mixer_id, player_id)
 }
 
+pub spec fn State.is_called_off(self, mixer_id: Str, round_id: Str, position: Int) -> Bool {
+  @outcomes.row((mixer_id, round_id, position)) is some(:called_off | :called_off_at(_, _))
+}
+
 // Whether none of a mixer's games, in any round, has a report that's waiting for confirmation.
 pub spec fn State.nothing_waits(self, mixer_id: Str) -> Bool {
   every key, outcome in @outcomes.contents() {
@@ -234,7 +246,7 @@ pub spec fn State.has_rounds(self, mixer_id: Str, rounds: [SavedRound]) -> Bool 
       and saved.id == rows[i].0.1
       and saved.drawn == rows[i].1
       and every position, outcome in saved.outcomes {
-        outcome == (@outcomes.row((mixer_id, saved.id, position)) else :in_play)
+        outcome == (@outcomes.row((mixer_id, saved.id, position))?.outcome() else :in_play)
       }
   }
 }

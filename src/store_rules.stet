@@ -6,7 +6,8 @@ import ./history { SavedRound }
 import ./join_code
 import ./mixer { Mixer, max_hosted }
 import ./round { Game, Round }
-import ./scoring { Agreement, Outcome, Report }
+import ./saved_outcome { SavedOutcome }
+import ./scoring { Agreement, Report }
 import ./seating
 import ./state { State }
 
@@ -231,9 +232,7 @@ fn count_round(edit played: Map<Text, Int>, saved: SavedRound) {
   for position, game in saved.drawn.games {
     invariant has_counted(old played, played, history.games_not_called_off(saved, position))
 
-    if saved.outcomes[position] is not :called_off | :called_off_at(_, _) {
-      count_game(edit played, game)
-    }
+    if saved.outcomes[position] is not :called_off(_, _) { count_game(edit played, game) }
   }
 }
 
@@ -285,8 +284,8 @@ fn is_confirmation(
   before: State,
   after: State,
   key: (Text, Text, Int),
-  old_row: Outcome?,
-  new_row: Outcome?,
+  old_row: SavedOutcome?,
+  new_row: SavedOutcome?,
   user_id: Str,
 ) -> Bool {
   report = waiting(old_row) else return false
@@ -471,8 +470,9 @@ fn minimum_games(db: State, mixer_id: Str) -> Int? {
 
 // ## Helpers
 
-// The rules read an outcome for themselves, so that they don't share a slip with scoring.stet.
-fn counting(row: Outcome?) -> Agreement? {
+// The rules read a saved outcome for themselves, so that they don't share a slip with
+// saved_outcome.stet or scoring.stet.
+fn counting(row: SavedOutcome?) -> Agreement? {
   match try row {
     :confirmed(report, confirmer) => Agreement { report, confirmer, replaced: none }
     :corrected(report, confirmer, replaced) => Agreement { report, confirmer, replaced }
@@ -481,12 +481,20 @@ fn counting(row: Outcome?) -> Agreement? {
   }
 }
 
-fn waiting(row: Outcome?) -> Report? {
+fn waiting(row: SavedOutcome?) -> Report? {
   if row is some(:reported(report) | :correcting(_, some(report))) { report } else { none }
 }
 
-fn unconfirmed(row: Outcome?) -> Report? {
+fn unconfirmed(row: SavedOutcome?) -> Report? {
   if row is some(:called_off_at(_, report)) { report } else { waiting(row) }
+}
+
+// So they also show that each saved shape means the same to the rest of the program.
+pub proof fn outcomes_are_read_alike(row: SavedOutcome) {
+  claim row.outcome().agreement() == counting(row)
+  claim row.outcome().waiting_report() == waiting(row)
+  claim row.outcome().unconfirmed_report() == unconfirmed(row)
+  claim row.outcome().is_open() == (row is :in_play | :reported(_) | :correcting(_, _))
 }
 
 // The rules tell a guest for themselves too, and don't ask `State.guest_status`.

@@ -207,13 +207,13 @@ fn report_by(reporter: Str, away: Int = 7) -> Report {
   Report { score: Score { home: 11, away }, reporter }
 }
 
-fn with_outcome(outcome: Outcome) -> State {
+fn with_outcome(outcome: SavedOutcome) -> State {
   var sample = after_one_round()
   sample.outcomes.put(("m", "r1", 0), outcome)
   sample
 }
 
-fn broken_by_step(user_id: Str, from: Outcome, to: Outcome) -> Text? {
+fn broken_by_step(user_id: Str, from: SavedOutcome, to: SavedOutcome) -> Text? {
   broken_rule(with_outcome(from), user_id, db => db.outcomes.put(("m", "r1", 0), to))
 }
 
@@ -241,16 +241,18 @@ fn agreed() -> Agreement {
 
 test "only a report and an opponent's confirmation change a confirmed score" {
   (bos, rule) = (report_by("bo", away: 9), "only an opponent of the reporter confirms a score")
-  (proposed, anns) = (Outcome.correcting(agreed(), bos), agreed().report)
+  (proposed, anns) = (SavedOutcome.correcting(agreed(), bos), agreed().report)
   expect broken_by_step("bo", :correcting(agreed(), none), proposed) is none
   expect broken_by_step("olga", :correcting(agreed(), none), proposed)
     == "only a game's players report its score, each in their own name"
 
   expect broken_by_step("di", proposed, :corrected(bos, "di", anns)) is none
   expect broken_by_step("di", proposed, :confirmed(bos, "di")) == rule
-  left_open = Outcome.correcting(Agreement { report: bos, confirmer: "di", replaced: anns }, none)
+  left_open =
+    SavedOutcome.correcting(Agreement { report: bos, confirmer: "di", replaced: anns }, none)
   expect broken_by_step("di", proposed, left_open) == rule
-  expect broken_by_step("di", agreed().outcome(), :corrected(bos, "di", anns)) == rule
+  expect broken_by_step("di", SavedOutcome(:confirmed(agreed())), :corrected(bos, "di", anns))
+    == rule
   other = each("ann", "bo", "olga")
   expect broken_by_step(other, proposed, :corrected(bos, other, anns)) == rule
   expect broken_by_step(other, proposed, :correcting(Agreement { ..agreed(), report: bos }, none))
@@ -260,11 +262,11 @@ test "only a report and an opponent's confirmation change a confirmed score" {
 test "a game that has a confirmed score always has one" {
   rule = "a game that has a confirmed score always has one"
   scored = each(
-    agreed().outcome(),
-    Outcome.correcting(agreed(), none),
-    Outcome.corrected(report_by("bo", away: 9), "di", agreed().report),
+    SavedOutcome(:confirmed(agreed())),
+    SavedOutcome.correcting(agreed(), none),
+    SavedOutcome.corrected(report_by("bo", away: 9), "di", agreed().report),
   )
-  expect broken_by_step("olga", scored, each(Outcome.in_play, Outcome.called_off)) == rule
+  expect broken_by_step("olga", scored, each(SavedOutcome.in_play, SavedOutcome.called_off)) == rule
   expect broken_rule(with_outcome(scored), "olga", db => db.outcomes.remove(("m", "r1", 0))) == rule
 }
 
@@ -292,15 +294,23 @@ test "a mixer that has a round isn't deleted" {
 
 test "only the organizer calls off a game, reopens one or cancels a correction" {
   rule = "only the organizer calls off a game, reopens one or cancels a correction"
-  settled = each(Outcome.confirmed(report_by("ann"), "cy"), Outcome.called_off)
-  reopened: Outcome = if settled.agreement() is some(it) { :correcting(it, none) } else { :in_play }
+  settled = each(SavedOutcome.confirmed(report_by("ann"), "cy"), SavedOutcome.called_off)
+  reopened: SavedOutcome = if settled.outcome().agreement() is some(it) {
+    :correcting(it, none)
+  } else {
+    :in_play
+  }
+
   expect broken_by_step("olga", settled, reopened) is none
   expect broken_by_step("di", settled, reopened) == rule
-  proposed = Outcome.correcting(agreed(), report_by("bo", away: 9))
-  expect broken_by_step("olga", proposed, agreed().outcome()) is none
-  expect broken_by_step("cy", proposed, agreed().outcome()) == rule
-  expect broken_by_step("di", settled, each(Outcome.in_play, Outcome.reported(report_by("di"))))
-    == rule
+  proposed = SavedOutcome.correcting(agreed(), report_by("bo", away: 9))
+  expect broken_by_step("olga", proposed, SavedOutcome(:confirmed(agreed()))) is none
+  expect broken_by_step("cy", proposed, SavedOutcome(:confirmed(agreed()))) == rule
+  expect broken_by_step(
+    "di",
+    settled,
+    each(SavedOutcome.in_play, SavedOutcome.reported(report_by("di"))),
+  ) == rule
   expect broken_by_step("di", :reported(report_by("ann")), :called_off) == rule
   expect broken_rule(with_outcome(settled), "di", db => db.outcomes.remove(("m", "r1", 0))) == rule
 }
@@ -308,7 +318,7 @@ test "only the organizer calls off a game, reopens one or cancels a correction" 
 test "a mixer doesn't finish while a report waits for confirmation" {
   finished = Mixer { ..mixer_of("olga"), is_finished: true }
   for outcome in [
-    Outcome.in_play,
+    SavedOutcome.in_play,
     :correcting(agreed(), none),
     :called_off_at(1, report_by("bo")),
   ] {
@@ -316,7 +326,7 @@ test "a mixer doesn't finish while a report waits for confirmation" {
   }
 
   var sample = with_outcome(
-    each(Outcome.reported(report_by("bo")), Outcome.correcting(agreed(), report_by("bo")))
+    each(SavedOutcome.reported(report_by("bo")), SavedOutcome.correcting(agreed(), report_by("bo")))
   )
   if each(false, true) { sample.rounds.put(("m", "r2"), round_of(["ed ann bo cy"])) }
   expect broken_rule(sample, "olga", db => db.put_mixer("m", finished))
@@ -345,7 +355,7 @@ test "calling off or reopening a game keeps its report" {
   (anns, rule) = (report_by("ann"), "calling off or reopening a game keeps its report")
   expect broken_by_step("olga", :reported(anns), :called_off_at(1, anns)) is none
   expect broken_by_step("olga", :called_off_at(1, anns), :reported(anns)) is none
-  wiped = each(Outcome.in_play, Outcome.called_off_at(1, none))
+  wiped = each(SavedOutcome.in_play, SavedOutcome.called_off_at(1, none))
   expect broken_by_step("olga", :reported(anns), wiped) == rule
   expect broken_by_step("olga", :called_off_at(1, anns), wiped) == rule
 
@@ -364,7 +374,7 @@ test "every draw is counted, even if it's taken back" {
 }
 
 test "calling off is final from the next draw" {
-  var sample = with_outcome(each(Outcome.called_off_at(1, none), Outcome.called_off))
+  var sample = with_outcome(each(SavedOutcome.called_off_at(1, none), SavedOutcome.called_off))
   (fair, rule) = (round_of(["ed ann bo cy"]), "calling off is final from the next draw")
   key: (Text, Text, Int) = ("m", "r1", 0)
   expect broken_by_step("olga", :in_play, :called_off_at(2, none)) == rule
@@ -419,7 +429,7 @@ test "only the organizer gives a guest a PIN, and a new PIN shows" {
 }
 
 // Ann and Gus have been drawn against Cy and Di.
-fn with_gus_on_court(outcome: Outcome = :in_play) -> State {
+fn with_gus_on_court(outcome: SavedOutcome = :in_play) -> State {
   var sample = sample_state()
   add_gus(edit sample)
   sample.rounds.put(("m", "r1"), round_of(["ann gus cy di"]))
@@ -429,7 +439,7 @@ fn with_gus_on_court(outcome: Outcome = :in_play) -> State {
 
 fn put_gus(edit db: State, row: Guest) { db.guests.put(("m", "gus"), row) }
 
-fn broken_by_gus(before: State, user_id: Str, to: Outcome, right_tries: Size = 1) -> Text? {
+fn broken_by_gus(before: State, user_id: Str, to: SavedOutcome, right_tries: Size = 1) -> Text? {
   broken_rule(before, user_id, db => {
     put_gus(edit db, Guest { ..db.guests.get(("m", "gus")) else never, right_tries })
     db.outcomes.put(("m", "r1", 0), to)
@@ -437,9 +447,14 @@ fn broken_by_gus(before: State, user_id: Str, to: Outcome, right_tries: Size = 1
 }
 
 // Gus's report, or else his confirmation of Cy's.
-fn signed_by_gus(is_report: Bool, phone: Text?) -> Outcome {
+fn signed_by_gus(is_report: Bool, phone: Text?) -> SavedOutcome {
   if is_report { return :reported(Report { ..report_by("gus"), phone }) }
-  Agreement { report: report_by("cy"), confirmer: "gus", replaced: none, phone }.outcome()
+  SavedOutcome(:confirmed(Agreement {
+    report: report_by("cy"),
+    confirmer: "gus",
+    replaced: none,
+    phone,
+  }))
 }
 
 test "a guest scores only with their PIN, on the caller's phone, and not on an opponent's" {

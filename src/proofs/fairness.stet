@@ -65,13 +65,12 @@ proof fn first_games_give_turns(
 ) {
   require 0 <= count <= saved.outcomes.size
   require every position, outcome in saved.outcomes {
-    outcome == (db.outcomes.row((key.0, key.1, position)) else :in_play)
+    outcome == (db.outcomes.row((key.0, key.1, position))?.outcome() else :in_play)
   }
 
   claim history.seats_in(history.games_not_called_off(saved, count), id)
     == range_list(0, count).sum(position => {
-      is_called_off =
-        db.outcomes.row((key.0, key.1, position)) is some(:called_off | :called_off_at(_, _))
+      is_called_off = db.is_called_off(key.0, key.1, position)
       if is_called_off { 0 } else { history.seats_in([saved.drawn.games[position]], id) }
     })
 
