@@ -66,7 +66,7 @@ Here a player is an account or a guest. Someone with two accounts, or who plays 
 - Reporting, confirming, calling off, reopening or cancelling a correction changes no other game's score. The organizer is never refused a finish unless a report is waiting.
 - The table has one line for each player, and for each leaver who has a confirmed game. Each line's games, wins and points are those of that player's confirmed games, with the old score for one that's under correction.
 - Places go by average margin, then by share of wins, and then by number of games, and the table is in their order. The title goes to just those who have the minimum and aren't behind anyone else who has it, so there's a winner as soon as anyone qualifies.
-- Someone who is neither a mixer's organizer nor one of its players gets the same refusal from each call that takes its id, whatever is in it and whether or not it exists. It isn't in their list of mixers either. Those calls are listed by hand in src/privacy.stet.
+- Someone who is neither a mixer's organizer nor one of its players gets the same refusal from each call that takes its id, whatever is in it and whether or not it exists. It isn't in their list of mixers either. Those calls are listed by hand in src/mixer_calls.stet.
 
 **Where the proofs stop.**
 - They end at the server's answer, so they don't cover what the page shows. They say nothing of a call that panics, or of how long one takes.
@@ -94,7 +94,7 @@ NOTES.md has the rules and the open questions. In src/:
 - state, store_rules and access say what's saved, how it may change and who may see it.
 - seating, pairing, matching, blossom, scoring and ranking are the game's logic, as plain functions.
 - mixers, roster, guests, courts, requests, draws, scores, schedule, forecast and standings are what the page, in site/, calls.
-- fairness, privacy and still_here state three of the rules for the prover, and proofs/ has the lemmas. None of that runs.
+- fairness, privacy and gone_means_gone state three of the rules for the prover, and proofs/ has the lemmas. None of that runs.
 
 The page uses Stet's look, data_table, dialog, toasts, tabs, menus, combobox, icons and avatar. A mixer's sections are links and not tabs, so that each has an address and they sit along the bottom of a phone. The question about a removed guest's name is a plain `<dialog>` and not the widget, since each answer, and Escape, has to submit the form around it.
 

@@ -13,11 +13,11 @@ import server/http
 import server/private_rows
 import server/saved_state
 import ./access
+import ./gone_means_gone  // so that a release proves it
 import ./people
 import ./privacy  // so that a release proves it
 import ./routes
 import ./state { database }
-import ./still_here  // so that a release proves it
 
 // Only these can look inside a saved mixer. This doesn't cover a copy of one.
 claim never uses private_rows.read_as except [access.viewer, access.invitation, state.State.rules]

@@ -1,17 +1,23 @@
 // This plays a scene twice, changing only what's in a mixer, and fails if an outsider is sent
 // anything different. Unlike the proof, it finds each export by itself, so it covers new ones too.
+import calls { Edit, Seen }
 import server/scenarios { Reply, TestClient, anonymous, checkpoint }
 import server/two_worlds
 import ./account { joined, mailed_code, signed_in }
 import ./club {
   Club, before_the_game, club_of, five, friday, made_up_request, score, try_guest_calls,
 }
+import ./courts
+import ./draws
 import ./guest { Pin }
 import ./main { play }
 import ./mixers
 import ./people
 import ./pins
+import ./requests
 import ./reset
+import ./roster
+import ./schedule { Status }
 import ./scores
 
 with scenarios

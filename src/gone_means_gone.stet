@@ -1,7 +1,7 @@
 // Proves that an organizer is never told that a current player has gone. Nothing calls this code.
 import calls { CallError }
 import server/backend { Tx, User }
-import ./privacy { Call }
+import ./mixer_calls { Call, make_call }
 import ./round { GameId }
 import ./state { State }
 
@@ -15,7 +15,7 @@ pub fn organizer_is_told_who_has_gone(
   claim result
 
   before = copy db
-  privacy.make_call(edit db, edit tx, user, id, call) catch refusal {
+  make_call(edit db, edit tx, user, id, call) catch refusal {
     return proof_only(
       before.mixer_row(id.mixer_id)?.organizer_id != user.id
         or not (refusal is CallError(sent) and says_gone(sent))
