@@ -3,6 +3,7 @@
 import calls
 import server/backend { User }
 import server/private_rows
+import ../share/refusals
 import ./account
 import ./guest { Guest, Takeover }
 import ./history { SavedRound }
@@ -178,9 +179,7 @@ pub fn game_for_guest(db: State, viewer: Viewer, id: GameId, guest_id: Str) -> G
   found = game(db, viewer, id)
   name = current_guest(db, viewer, guest_id).name
   if not found.has(guest_id) { fail calls.invalid(Refusal.not_in_game.message) }
-  if viewer.faces(found, guest_id) {
-    fail calls.forbidden("{name} can't score on an opponent's phone. Borrow someone else's.")
-  }
+  if viewer.faces(found, guest_id) { fail calls.forbidden(refusals.opponents_phone(name)) }
 
   found
 }
@@ -189,7 +188,7 @@ pub table TakeoverObstacle | message: Str {
   finished                 | has_finished
   taken_one                | "You've already taken over one of this mixer's guests."
   not_a_player             | "Join as a player before you take over a guest."
-  drawn                    | "You've been in one of this mixer's rounds, so you can't take over a guest."
+  drawn                    | refusals.too_late_to_take_over
 }
 
 // Returns what keeps the viewer from taking over a guest, if anything does. It's `drawn` only if

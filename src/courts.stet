@@ -3,8 +3,9 @@
 import calls
 import unicode
 import server/backend { User }
+import ../share/limits { max_courts }
 import ./access
-import ./mixer { Court, CourtName, max_courts }
+import ./mixer { Court, CourtName }
 import ./state { State }
 
 export mutation add(user: User, edit db: State, mixer_id: Text, name: CourtName) {

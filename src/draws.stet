@@ -1,10 +1,10 @@
 // Drawing the next round, and taking one back.
 import calls
 import server/backend { Tx, User }
+import ../share/limits { max_rounds }
 import ./access
 import ./fairness
 import ./history { History }
-import ./mixer { max_rounds }
 import ./pairing
 import ./round { Round, TeamRequest }
 import ./seating

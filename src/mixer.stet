@@ -1,11 +1,6 @@
 // A mixer is one session of play, such as a club's Friday night.
 import time
 
-// These keep a draw quick, and are well above what a club needs.
-pub const max_players = 120
-pub const max_courts = 24
-pub const max_rounds = 60
-
 // This keeps one account from filling the server, and allows a mixer a day for five years.
 pub const max_hosted = 2000
 

@@ -3,10 +3,11 @@ import calls
 import fields
 import server/backend { After, Request, Tx, User }
 import server/private_rows { Private }
+import ../share/limits { max_players }
 import ./access { Invitation, Viewer }
 import ./guest { Guest, Takeover }
 import ./join_code
-import ./mixer { Attendance, max_players }
+import ./mixer { Attendance }
 import ./state { database, State }
 
 pub data Player {

@@ -3,11 +3,11 @@ import calls { Edit, Seen }
 import tasks
 import test_tabs { BrowserTab, css }
 import server/scenarios { wait }
+import ../share/limits { max_players }
 import ./account
 import ./club { Club, before_the_takeover, messages, score }
 import ./guest_scores
 import ./main { play }
-import ./mixer { max_players }
 import ./pins
 import ./requests
 import ./roster

@@ -2,6 +2,7 @@
 import calls { CallError, Seen }
 import router
 import widgets/dialog
+import ../../share/refusals
 import ../../src/guest { Pin }
 import ../../src/guest_scores
 import ../../src/pins { Refused }
@@ -62,7 +63,7 @@ view GuestGame(picked: Borrower) {
       <p>"Round {picked.game.round} · {picked.game.court}"</p>
     </hgroup>
     if picked.seat.is_my_opponent {
-      <p>"{picked.seat.name} can't score on an opponent's phone. Borrow someone else's."</p>
+      <p>{refusals.opponents_phone(picked.seat.name)}</p>
       <CloseButton label="Close"/>
       return
     }

@@ -4,6 +4,8 @@ import icons { Icon }
 import router
 import extra/data_table
 import widgets/dialog
+import ../../share/limits { max_players }
+import ../../share/refusals
 import ../../src/mixers
 import ../../src/requests
 import ../../src/roster { Player, PlayerKind, Roster }
@@ -21,7 +23,7 @@ view PlayersScreen(id: Text, was_guest: Bool = false) at "/mixers/{id}/players" 
   live present = @players.count(player => player.attendance is :present)
 
   // The largest mixer fits on one page, since a row that left it would take its question along.
-  var query = data_table.Query { page_size: 120 }
+  var query = data_table.Query { page_size: max_players }
   live columns = [
     data_table.column("name", "Player", cell_class: "wrap"),
     data_table.column("attendance", "Status"),
@@ -76,9 +78,7 @@ view PlayersScreen(id: Text, was_guest: Bool = false) at "/mixers/{id}/players" 
 
 view TakeoverNote(roster: Roster, was_guest: Bool) {
   if roster.takeover_offer is :too_late {
-    <p class="muted">
-      "You've been in one of this mixer's rounds, so you can't take over a guest."
-    </p>
+    <p class="muted">{refusals.too_late_to_take_over}</p>
   } else if was_guest and roster.players.any(it => it.is_me and it.former_name is none) {
     <p class="alert primary">
       "Press “This is me” by your name to keep your games. If it isn't here, ask the organizer."
