@@ -1,5 +1,5 @@
-// Who may see and do what. Queries and mutations get their rows from these functions, and don't
-// test the user themselves.
+// Who may see and do what. A query or a mutation about a mixer first asks here for a Viewer, which
+// refuses anyone who doesn't belong. It may then read that mixer's other tables for itself.
 import calls
 import server/backend { User }
 import server/private_rows

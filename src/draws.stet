@@ -21,7 +21,7 @@ pub fn obstacle(number: Int, present: Size, open_courts: Size) -> Text? {
   none
 }
 
-// `number` is the round that the organizer was offered, so a second device or a late request can't
+// `number` is the round that the organizer was offered, so a second device or a late call can't
 // draw an extra one.
 export mutation draw(user: User, edit db: State, edit tx: Tx, mixer_id: Text, number: Int) {
   claim succeeds == old may_draw(db, user.id, mixer_id, number)

@@ -42,7 +42,7 @@ pub fn add(edit router: backend.Router) {
   forecast.add_routes(edit router)
   standings.add_routes(edit router)
 
-  // These take a PIN, so no hash of a request is kept to recognize a repeat by.
+  // These take a PIN, so no hash of a call is kept to recognize a repeat by.
   router.with(http.Options { sensitive: true }, group => {
     guests.add_routes(edit group)
     pins.add_routes(edit group)

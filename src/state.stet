@@ -28,9 +28,9 @@ pub type State {
   // By mixer and player, who is a user or a guest.
   pub players: store.Table<(Text, Text), Attendance, store.InMemory, PlayerIndexes> = store.Table(),
 
-  // The code that each player gave when they joined, under the same key. A rule can't see a
-  // request, so this is how it knows that they had one. Those who joined before it was kept have no
-  // row.
+  // The code that each player gave when they joined, under the same key. A rule sees only what's
+  // saved, and not a call's arguments, so this is how it knows that they had one. Those who joined
+  // before it was kept have no row.
   pub codes_given: store.Table<(Text, Text), Private<Text>> = store.Table(),
 
   // By mixer and id. A guest who is removed loses only their row in `players`.

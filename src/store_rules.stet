@@ -120,8 +120,8 @@ pub fn takeovers_keep_games(before: State, after: State) -> Bool {
   })
 }
 
-// A rule can't see a request, so it goes by the count of right tries. The guest has to be in the
-// mixer, and their PIN can't be locked.
+// A rule can't see the PIN that was typed, so it goes by the count of right tries. The guest has to
+// be in the mixer, and their PIN can't be locked.
 fn gave_pin(before: State, after: State, key: (Text, Text)) -> Bool {
   before.players.has(key)
     and before.guests.get(key) is some(was)

@@ -2,6 +2,7 @@
 import editing { Draft }
 import widgets/toasts
 import ../../src/account
+import ../../src/state { UserName }
 import ./layout { Field, HomeShell }
 
 view AccountScreen() at "/account" in HomeShell {
@@ -45,7 +46,7 @@ view AccountScreen() at "/account" in HomeShell {
   </form>
 }
 
-view NameForm(name: account.UserName) {
+view NameForm(name: UserName) {
   var draft = Draft.of(name)
 
   <form

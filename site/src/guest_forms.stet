@@ -2,12 +2,12 @@
 import calls { CallError }
 import widgets/dialog
 import ../../share/refusals
-import ../../src/account { UserName }
 import ../../src/guest { Pin }
 import ../../src/guests { RemovedGuest }
 import ../../src/mixers
 import ../../src/pins { Refused }
 import ../../src/roster { Player }
+import ../../src/state { UserName }
 import ../../src/takeover
 import ./layout { Field }
 
