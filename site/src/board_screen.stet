@@ -2,11 +2,11 @@
 import ../../src/mixers
 import ../../src/schedule { Person, ShownGame }
 import ../../src/standings { Standing }
+import ./bench { Bench }
 import ./game_card { GameCard }
 import ./layout { Layout }
-import ./rounds_screen { Bench }
-import ./standings_screen { TitleBanner }
 import ./standings_table { StandingsTable }
+import ./title_banner { TitleBanner }
 
 // This much fits at once, and the rest is shown in turn. A full mixer takes at most five turns.
 const courts_at_once = 6

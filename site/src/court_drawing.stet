@@ -1,13 +1,6 @@
 // A game drawn as its court from above, with a name in each service box and the score by the net.
-import ../../src/schedule { Person, ShownGame, Status }
-import ../../src/scoring { Score }
-
-pub fn score_of(status: Status) -> Score? {
-  match status {
-    :reported(score, _) | :confirmed(score, _, _) | :correcting(score, _, _, _) => score
-    :in_play | :called_off(_) => none
-  }
-}
+import ../../src/schedule { Person, ShownGame }
+import ./games { score_of }
 
 pub view CourtDrawing(game: ShownGame) {
   live score = score_of(game.status)

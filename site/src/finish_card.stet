@@ -5,10 +5,10 @@ import widgets/dialog
 import ../../src/mixers { Overview }
 import ../../src/schedule { Current, ShownGame }
 import ../../src/standings { Standing }
-import ./score_actions { describe_report, waiting_report }
+import ./games { current_games, describe_report, waiting_report }
 
 pub view FinishCard(overview: Overview, current: Current, rows: List<Standing>) {
-  live games = current.unsettled + (current.latest?.games else [])
+  live games = current_games(current)
   live waiting = @games.filter(game => not game.confirmers.is_empty())
 
   fn finish() {

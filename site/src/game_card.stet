@@ -6,8 +6,9 @@ import widgets/menus
 import ../../src/schedule { ShownGame, Status }
 import ../../src/scores
 import ./court_drawing { CourtDrawing }
+import ./games { describe_loss, describe_report }
 import ./guest_scoring { GuestButtons }
-import ./score_actions { ScoreActions, describe_loss, describe_report }
+import ./score_actions { ScoreActions }
 
 pub view GameCard(game: ShownGame, may_overrule: Bool = false, names_round: Bool = false) {
   // Whoever gave an unconfirmed report, unless the card says all there is to say of them elsewhere.

@@ -8,8 +8,9 @@ import ../../src/guest_scores
 import ../../src/pins { Refused }
 import ../../src/schedule { GuestSeat, Person, ShownGame }
 import ../../src/scoring { Score }
+import ./games { current_games, describe_result, waiting_report, waiting_score }
 import ./guest_forms { PinField, answer_lost, send_pin }
-import ./score_actions { ScoreFields, describe_result, waiting_report }
+import ./score_actions { ScoreFields }
 
 data Borrower { game: ShownGame, seat: GuestSeat }
 
@@ -49,7 +50,7 @@ pub view GuestDialog() {
 // This follows the game, which someone else may score while the dialog is open.
 view GuestGame(picked: Borrower) {
   live current = Server.schedule.current(picked.game.id.mixer_id)
-  live games = @current.map(it => it.unsettled + (it.latest?.games else [])) else [picked.game]
+  live games = @current.map(it => current_games(it)) else [picked.game]
   live latest = seated(@games, picked)
 
   // The game as it was when a PIN was sent, until that's answered. If the answer is lost, the game
@@ -77,7 +78,9 @@ view GuestGame(picked: Borrower) {
       <div class="stack" hidden={@has_moved_on}>
         // What was typed goes when the reported score changes, so that nobody answers one unread.
         <GuestForm
-          key={"{waiting_score(game)?.home else 0}–{waiting_score(game)?.away else 0}"}
+          key={
+            "{waiting_score(game.status)?.home else 0}–{waiting_score(game.status)?.away else 0}"
+          }
           game={game}
           seat={seat}
           unanswered={edit @unanswered}
@@ -92,8 +95,6 @@ fn seated(games: [ShownGame], picked: Borrower) -> Borrower? {
   game = try games.first_where(it => it.id == picked.game.id)
   Borrower { game, seat: try game.guests.first_where(it => it.id == picked.seat.id) }
 }
-
-fn waiting_score(game: ShownGame) -> Score? { waiting_report(game.status)?.score }
 
 view WaitingReport(game: ShownGame, seat: GuestSeat) {
   if waiting_report(game.status) is some(waiting) {
@@ -131,7 +132,13 @@ view GuestForm(game: ShownGame, seat: GuestSeat, edit unanswered: Borrower?) {
 
   fn report(score: Score, pin: Pin) {
     await send(
-      () => await Server.guest_scores.report(game.id, seat.id, waiting_score(game), score, pin)
+      () => await Server.guest_scores.report(
+        game.id,
+        seat.id,
+        waiting_score(game.status),
+        score,
+        pin,
+      )
     )
   }
 
@@ -140,7 +147,7 @@ view GuestForm(game: ShownGame, seat: GuestSeat, edit unanswered: Borrower?) {
     await send(() => await Server.guest_scores.confirm(game.id, seat.id, Seen.of(score), pin))
   }
 
-  if seat.part is :confirm and not @is_disputing and waiting_score(game) is some(score) {
+  if seat.part is :confirm and not @is_disputing and waiting_score(game.status) is some(score) {
     // allow(unchecked-edit): the field starts empty.
     <form on.submit={await confirm(score, form)}>
       // It doesn't take the focus as it appears, or a PIN that was meant for another score could

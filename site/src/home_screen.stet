@@ -3,7 +3,7 @@ import icons { Icon }
 import locale
 import router
 import ../../src/mixers { Overview }
-import ./join_screen { CodeForm }
+import ../../src/roster
 import ./layout { Field, HomeShell }
 
 view HomeScreen() at "/" in HomeShell {
@@ -23,6 +23,28 @@ view HomeScreen() at "/" in HomeShell {
   <div class="stack">
     for mixer in @my_mixers { <MixerCard mixer={mixer}/> }
   </div>
+}
+
+// The code is looked up before leaving this form, so that a mistyped one can be corrected.
+view CodeForm() {
+  fn look_up(code: Text) {
+    _ = await Server.roster.invitation(code)
+    router.push("/join/{code.trim()}")
+  }
+
+  <form class="row" on.submit={await look_up(form)}>
+    <div>
+      <input
+        name="code"
+        aria-label="Mixer code"
+        placeholder="Enter a code to join"
+        autocapitalize="characters"
+        autocomplete="off"
+        required
+      />
+    </div>
+    <button>"Find mixer"</button>
+  </form>
 }
 
 view MixerCard(mixer: Overview) {

@@ -1,31 +1,9 @@
-// Joining a mixer, by its code or its link.
+// The invitation that a mixer's code or its link leads to.
 import router
 import ../../src/mixer { Attendance }
 import ../../src/roster
 import ./layout { HomeShell }
 import ./mixer_shell { DayAndPlace }
-
-// The code is looked up before leaving this form, so that a mistyped one can be corrected.
-pub view CodeForm() {
-  fn look_up(code: Text) {
-    _ = await Server.roster.invitation(code)
-    router.push("/join/{code.trim()}")
-  }
-
-  <form class="row" on.submit={await look_up(form)}>
-    <div>
-      <input
-        name="code"
-        aria-label="Mixer code"
-        placeholder="Enter a code to join"
-        autocapitalize="characters"
-        autocomplete="off"
-        required
-      />
-    </div>
-    <button>"Find mixer"</button>
-  </form>
-}
 
 view JoinScreen(code: Text) at "/join/{code}" in HomeShell {
   live invitation = await Server.roster.invitation(code)

@@ -4,7 +4,7 @@ import ../../src/mixers { Overview }
 import ../../src/roster
 import ../../src/schedule { ShownGame, ShownRound }
 import ./attendance_switch { AttendanceSwitch }
-import ./score_actions { team_name }
+import ./games { team_name }
 
 data Notice { headline: Text, detail: Text }
 

@@ -3,15 +3,15 @@ import ../../src/forecast
 import ../../src/mixers { Overview }
 import ../../src/schedule { Current, ShownRound }
 import ../../src/standings
+import ./bench { Bench }
 import ./finish_card { FinishCard, ReopenButton }
 import ./game_card { GameCard }
 import ./invite_card { InviteCard }
 import ./mixer_shell { MixerShell }
 import ./my_status { MyStatus }
 import ./next_round { DrawBar, WaitingLine }
-import ./rounds_screen { Bench }
-import ./standings_screen { TitleBanner }
 import ./standings_table { StandingsTable }
+import ./title_banner { TitleBanner }
 
 view PlayScreen(id: Text) at "/mixers/{id}" in MixerShell {
   live overview = await Server.mixers.one(id)

@@ -1,12 +1,11 @@
 // Every round so far, one at a time.
-import locale
 import widgets/tabs
 import ../../src/mixers
-import ../../src/schedule { Person, ShownGame }
-import ./court_drawing { score_of }
+import ../../src/schedule { ShownGame }
+import ./bench { Bench }
 import ./game_card { GameCard }
+import ./games { score_of, waiting_score }
 import ./mixer_shell { MixerShell }
-import ./score_actions { waiting_report }
 
 view RoundsScreen(id: Text, edit round: Int? = none) at "/mixers/{id}/rounds" in MixerShell {
   live overview = await Server.mixers.one(id)
@@ -66,11 +65,5 @@ fn has_same_form(was: ShownGame, now: ShownGame) -> Bool {
   now.id == was.id
     and now.my_part is not :nothing
     and score_of(now.status) == score_of(was.status)
-    and waiting_report(now.status)?.score == waiting_report(was.status)?.score
-}
-
-pub view Bench(bench: List<Person>) {
-  if not bench.is_empty() {
-    <p class="bench"><strong>"Sitting out: "</strong> {locale.list(bench.map(it => it.name))}</p>
-  }
+    and waiting_score(now.status) == waiting_score(was.status)
 }

@@ -2,37 +2,11 @@
 import calls
 import icons { Icon }
 import ../../src/round { GameId }
-import ../../src/schedule { Person, ShownGame, ShownReport, Status }
+import ../../src/schedule { ShownGame, ShownReport }
 import ../../src/scores
 import ../../src/scoring { Score }
+import ./games { describe_result, team_name, waiting_report }
 import ./layout { Field }
-
-pub fn team_name(team: [Person]) -> Text { team.map(player => player.name).join(" & ") }
-
-pub fn waiting_report(status: Status) -> ShownReport? {
-  match status {
-    :reported(score, reporter) => ShownReport { score, reporter }
-    :correcting(_, _, _, report) => report
-    else => none
-  }
-}
-
-pub fn describe_report(game: ShownGame, report: ShownReport) -> Text {
-  (home, away) = (report.score.home, report.score.away)
-  winners = team_name(if home > away { game.home } else { game.away })
-  "{report.reporter} reported that {winners} won {max(home, away)}–{min(home, away)}"
-}
-
-pub fn describe_loss(game: ShownGame, score: Score) -> Text {
-  losers = team_name(if score.home < score.away { game.home } else { game.away })
-  "{min(score.home, score.away)}–{max(score.home, score.away)}, a loss for {losers}"
-}
-
-// Says who won in words, since two bare numbers are easy to read the wrong way round.
-pub fn describe_result(score: Score, is_home: Bool) -> Text {
-  (ours, theirs) = if is_home { (score.home, score.away) } else { (score.away, score.home) }
-  if ours > theirs { "you won {ours}–{theirs}" } else { "you lost {ours}–{theirs}" }
-}
 
 pub view ScoreActions(game: ShownGame) {
   // The form for a dispute closes by itself once this is no longer the reported score.

@@ -1,12 +1,11 @@
 // The table, and the games behind each player's line in it.
-import icons { Icon }
-import locale
-import ../../src/mixers { Overview }
+import ../../src/mixers
 import ../../src/schedule
-import ../../src/standings { Standing }
+import ../../src/standings
 import ./game_card { GameCard }
 import ./mixer_shell { MixerShell }
 import ./standings_table { StandingsTable, signed }
+import ./title_banner { TitleBanner }
 
 view StandingsScreen(id: Text) at "/mixers/{id}/standings" in MixerShell {
   live overview = await Server.mixers.one(id)
@@ -19,33 +18,6 @@ view StandingsScreen(id: Text) at "/mixers/{id}/standings" in MixerShell {
     {@overview.details.minimum_games.with_noun("game", "games")}
     ". A tie goes to the better share of wins, and then to more games."
   </p>
-}
-
-pub view TitleBanner(overview: Overview, rows: List<Standing>) {
-  live holders = rows.filter(row => row.holds_title)
-
-  <div class="banner" class.final={overview.is_finished and not @holders.is_empty()}>
-    <div>
-      <p class="eyebrow">{caption(overview.is_finished, @holders.size)}</p>
-      if @holders.first() is some(best) {
-        <h2>{locale.list(@holders.map(holder => holder.name))}</h2>
-        <p>"{signed(best.average)} points a game, over {best.games.with_noun("game", "games")}"</p>
-      } else {
-        <h2>"Nobody has qualified"</h2>
-        <p>
-          "It takes {overview.details.minimum_games.with_noun("confirmed game", "confirmed games")}."
-        </p>
-      }
-    </div>
-    <Icon name={icons.trophy} class="trophy wide-only"/>
-  </div>
-}
-
-table caption(is_finished: Bool, holders: Int) -> Str {
-  false | _ => "Leading for the title"
-  true  | 0 => "Finished"
-  true  | 1 => "Champion"
-  true  | _ => "Joint champions"
 }
 
 view PlayerScreen(id: Text, player_id: Text) at "/mixers/{id}/standings/{player_id}" in MixerShell {
