@@ -67,6 +67,30 @@ test "an opponent's phone neither tells a PIN nor locks it, and guests correct a
   })
 }
 
+test "a card names the reporter of an unconfirmed score once, and adds the phone if it's a guest's"
+    with test_tabs {
+  is_guests = each(false, true)
+  play(() => {
+    club = before_the_game()
+    if is_guests {
+      expect club.report_as("Gus", "olga", "0042", for_ann(11, 6)) == "taken"
+    } else {
+      club.report("Ann", club.latest_game(), for_ann(11, 6))
+    }
+
+    (bo, olga) = (club.open("Bo", "/rounds"), club.open("olga", "/rounds"))
+    (reporter, notes) = (if is_guests { "Gus" } else { "Ann" }, css(".game-note, .reported"))
+    phone: List<Text> = if is_guests { ["Reported by Gus on olga's phone"] } else { [] }
+    expect bo.texts(notes) == ["{reporter} reported that you lost 6–11."] + phone
+    expect olga.texts(notes) == if is_guests { phone } else { ["Reported by Ann"] }
+
+    club.call_off(club.latest_game())
+    wait_for(bo, "Called off")
+    expect bo.texts(notes)
+      == ["Called off after {reporter} reported that Gus & Ann won 11–6."] + phone
+  })
+}
+
 test "four guests play on the organizer's phone, and one of them is champion" with test_tabs {
   play(() => {
     club = club_of([], courts: 1)

@@ -6,19 +6,11 @@ import widgets/menus
 import ../../src/schedule { ShownGame, Status }
 import ../../src/scores
 import ./court_drawing { CourtDrawing }
-import ./games { describe_loss, describe_report }
+import ./games { describe_loss, describe_report, unconfirmed_report }
 import ./guest_scoring { GuestButtons }
 import ./score_actions { ScoreActions }
 
 pub view GameCard(game: ShownGame, may_overrule: Bool = false, names_round: Bool = false) {
-  // Whoever gave an unconfirmed report, unless the card says all there is to say of them elsewhere.
-  live last_reporter: Text? = match game.status {
-    :reported(_, name) if game.my_part is :nothing or game.phones.unconfirmed is not none => name
-    :correcting(_, _, _, report) | :called_off(report) if game.phones.unconfirmed is not none =>
-      report?.reporter
-    else => none
-  }
-
   <article class="card game">
     <div class="row game-heading">
       <h3>
@@ -48,9 +40,12 @@ pub view GameCard(game: ShownGame, may_overrule: Bool = false, names_round: Bool
       <p class="game-note">"Unconfirmed: {describe_report(game, report)}."</p>
     } else if game.status is :called_off(some(report)) {
       <p class="game-note">"Called off after {describe_report(game, report)}."</p>
+    } else if game.status is :reported(_, reporter) and game.phones.unconfirmed is none {
+      <p class="game-note muted">"Reported by {reporter}"</p>
     }
-    if @last_reporter is some(reporter) {
-      <p class="game-note muted">"Reported by {signed_by(reporter, game.phones.unconfirmed)}"</p>
+    // None of those says whose phone a guest's report came from.
+    if game.phones.unconfirmed is some(owner) and unconfirmed_report(game.status) is some(report) {
+      <p class="game-note muted">"Reported by {signed_by(report.reporter, owner)}"</p>
     }
     if not game.guests.is_empty() { <GuestButtons game={game}/> }
   </article>

@@ -25,6 +25,11 @@ pub fn waiting_report(status: Status) -> ShownReport? {
 
 pub fn waiting_score(status: Status) -> Score? { waiting_report(status)?.score }
 
+// This is also one that was kept when its game was called off.
+pub fn unconfirmed_report(status: Status) -> ShownReport? {
+  if status is :called_off(kept) { kept } else { waiting_report(status) }
+}
+
 // ## In words
 
 pub fn team_name(team: [Person]) -> Text { team.map(player => player.name).join(" & ") }
