@@ -5,39 +5,12 @@ import ../../share/refusals
 import ../../src/guest { Pin }
 import ../../src/guests { RemovedGuest }
 import ../../src/mixers
-import ../../src/pins { Refused }
+import ../../src/pins
 import ../../src/roster { Player }
 import ../../src/state { UserName }
 import ../../src/takeover
 import ./layout { Field }
-
-// It's typed on someone else's phone, so the browser is told that it's no password to remember.
-pub view PinField(label: Str, autofocus: Bool = false) {
-  <Field
-    label={label}
-    name="pin"
-    type="password"
-    inputmode="numeric"
-    autocomplete="one-time-code"
-    autofocus={autofocus}
-    required
-  />
-}
-
-pub const answer_lost = "The answer was lost. If nothing has changed, type your PIN again."
-
-// Makes a call that tries a PIN, and fails if it's refused. The server doesn't repeat such an
-// answer, so this returns false if it's lost. The usual "That was saved" would be untrue of a wrong
-// PIN.
-pub fn send_pin(call: fn() -> Refused? fails CallError) -> Bool {
-  answer = await call() catch failure {
-    if failure.kind is not :uncertain { fail failure }
-    return false
-  }
-
-  if answer is some(refused) { fail calls.invalid(refused.message) }
-  true
-}
+import ./pin_entry { PinField, answer_lost, send_pin }
 
 // `refusal` is what the form says if they aren't the same person.
 data Namesake { removed: RemovedGuest, refusal: CallError }
@@ -161,7 +134,10 @@ view TakeOverDialog(mixer_id: Text, guest: Player, on.close) {
 
   fn take_over(pin: Pin) {
     @tries += 1
-    if await send_pin(() => await Server.takeover.take_over(mixer_id, guest.id, pin)) { return }
+    answer = await send_pin(() => await Server.takeover.take_over(mixer_id, guest.id, pin))
+    if answer is :taken { return }
+
+    // The answer was lost, but if it worked, they have the guest's id now.
     if (await Server.mixers.one(mixer_id)).my_id != guest.id { fail calls.invalid(answer_lost) }
   }
 

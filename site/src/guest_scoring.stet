@@ -9,7 +9,7 @@ import ../../src/pins { Refused }
 import ../../src/schedule { GuestSeat, Person, ShownGame }
 import ../../src/scoring { Score }
 import ./games { current_games, describe_result, waiting_report, waiting_score }
-import ./guest_forms { PinField, answer_lost, send_pin }
+import ./pin_entry { PinField, answer_lost, send_pin }
 import ./score_actions { ScoreFields }
 
 data Borrower { game: ShownGame, seat: GuestSeat }
@@ -47,16 +47,26 @@ pub view GuestDialog() {
   }
 }
 
+// How the guest's latest try stands. It's `sent` until the answer comes: a refusal leads back to
+// `idle`, and a yes closes the dialog. If it's `lost`, it stays so until they try again. Those two
+// hold the game as it was when the PIN was sent.
+type PinTry = idle | sent(Borrower) | lost(Borrower)
+
 // This follows the game, which someone else may score while the dialog is open.
 view GuestGame(picked: Borrower) {
   live current = Server.schedule.current(picked.game.id.mixer_id)
-  live games = @current.map(it => current_games(it)) else [picked.game]
+  live games = @current.map(current_games) else [picked.game]
   live latest = seated(@games, picked)
+  var pin_try = PinTry.idle
 
-  // The game as it was when a PIN was sent, until that's answered. If the answer is lost, the game
-  // shows what came of it. Its form is then only hidden, as Stet would call a removed one unsaved.
-  var unanswered: Borrower? = none
-  live has_moved_on = @unanswered is some(sent) and @latest?.game.status != sent.game.status
+  // A form whose try has no answer outlasts a change to the game, which may be that try's own
+  // doing. It's then only hidden, since Stet would call a removed one unsaved.
+  live in_form: Borrower? = match @pin_try {
+    :idle => @latest
+    :sent(earlier) | :lost(earlier) => earlier
+  }
+
+  live shows_form = @latest is some(now) and @in_form?.game.status == now.game.status
 
   <div class="stack">
     <hgroup>
@@ -73,21 +83,19 @@ view GuestGame(picked: Borrower) {
     } else {
       <p>"There's nothing for {picked.seat.name} to report or confirm here any more."</p>
     }
-    shown = if @unanswered is none { @latest } else { @unanswered }
-    if shown is some(Borrower { game, seat }) {
-      <div class="stack" hidden={@has_moved_on}>
+    if @in_form is some(Borrower { game, seat }) {
+      waiting = waiting_score(game.status)
+      <div class="stack" hidden={not @shows_form}>
         // What was typed goes when the reported score changes, so that nobody answers one unread.
         <GuestForm
-          key={
-            "{waiting_score(game.status)?.home else 0}–{waiting_score(game.status)?.away else 0}"
-          }
+          key={"{waiting?.home else 0}–{waiting?.away else 0}"}
           game={game}
           seat={seat}
-          unanswered={edit @unanswered}
+          pin_try={edit @pin_try}
         />
       </div>
     }
-    if @latest is none or @has_moved_on { <CloseButton label="Close"/> }
+    if not @shows_form { <CloseButton label="Close"/> }
   </div>
 }
 
@@ -111,23 +119,25 @@ view WaitingReport(game: ShownGame, seat: GuestSeat) {
   }
 }
 
-view GuestForm(game: ShownGame, seat: GuestSeat, edit unanswered: Borrower?) {
+view GuestForm(game: ShownGame, seat: GuestSeat, edit pin_try: PinTry) {
   var is_disputing = false
 
   // Each try gets a new field, so that no PIN is left in one for the phone's owner to use.
   var tries = 0
-  var is_answer_lost = false
 
   fn send(call: fn() -> Refused? fails CallError) {
     @tries += 1
-    @is_answer_lost = false
-    @unanswered = Borrower { game, seat }
-    is_taken = await send_pin(call) catch refusal {
-      @unanswered = none
+    tried = Borrower { game, seat }
+    @pin_try = :sent(tried)
+    answer = await send_pin(call) catch refusal {
+      @pin_try = :idle
       fail refusal
     }
 
-    if is_taken { @borrower = none } else { @is_answer_lost = true }
+    match answer {
+      :taken => @borrower = none
+      :lost => @pin_try = :lost(tried)
+    }
   }
 
   fn report(score: Score, pin: Pin) {
@@ -170,7 +180,7 @@ view GuestForm(game: ShownGame, seat: GuestSeat, edit unanswered: Borrower?) {
       </footer>
     </form>
   }
-  if @is_answer_lost { <p class="form-error" role="alert">{answer_lost}</p> }
+  if @pin_try is :lost(_) { <p class="form-error" role="alert">{answer_lost}</p> }
 }
 
 view CloseButton(label: Str) {
