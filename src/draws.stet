@@ -81,7 +81,8 @@ export mutation take_back(user: User, edit db: State, mixer_id: Text, round_id: 
     fail calls.invalid("That isn't the latest round any more, so it can't be taken back.")
   }
 
-  if db.outcomes.all().under((mixer_id, round_id)).any(row => row.value().outcome().has_score()) {
+  rows = db.outcomes.all().under((mixer_id, round_id)).values()
+  if rows.any(row => (copy row).outcome().has_score()) {
     fail calls.invalid("That round already has a score, so it can't be taken back.")
   }
 

@@ -16,11 +16,16 @@ pub fn organizer_is_told_who_has_gone(
 
   before = copy db
   make_call(edit db, edit tx, user, id, call) catch refusal {
-    return proof_only(
-      before.mixer_row(id.mixer_id)?.organizer_id != user.id
-        or not (refusal is CallError(sent) and says_gone(sent))
-        or names_someone_gone(before, id.mixer_id, call)
-    )
+    spec is_truthful = before.mixer_row(id.mixer_id)?.organizer_id != user.id
+      or not (refusal is CallError(sent) and says_gone(sent))
+      or names_someone_gone(before, id.mixer_id, call)
+
+    // There are too many calls to search at once, so those that name someone go first.
+    prove if call is :ask(_, _) { is_truthful }
+    prove if call is :mark(_, _) | :remove_player(_, _) { is_truthful }
+    prove if call is :set_pin(_, _) | :take_over(_, _) { is_truthful }
+    prove if call is :report_as_guest(_, _, _, _) | :confirm_as_guest(_, _, _) { is_truthful }
+    return proof_only(is_truthful)
   }
 
   proof_only(true)
