@@ -23,7 +23,7 @@
 20. Once something that was typed has been saved, the page doesn't say that it may not have been. The one exception is an account form, such as "Change password", whose reply is lost: where the page can't find out what happened, it may say that it doesn't know.
 
 ## Mixers and players
-- Anyone with an account can host a mixer, and is its organizer. They may play in it too. If their account is disabled or lost, nobody else can draw or finish it.
+- Anyone with an account can host a mixer, and is its organizer. If their account is disabled or lost, nobody else can draw or finish it.
 - A mixer has at most 120 players, guests included, 24 courts and 60 rounds. An account hosts at most 2,000 mixers, counting finished ones.
 - A mixer's day is only a label. Nothing opens or closes by the clock.
 - A mixer can be deleted only while it has no rounds. Nobody can join a finished one.
@@ -61,13 +61,13 @@
 - Until a mixer is finished, its organizer adds a guest with a name and a PIN of four digits. A guest starts present, belongs to that mixer alone, and is drawn and ranked like anyone. Players and the table mark them "Guest".
 - No guest is added or brought back under a name that a current player has, ignoring case and outer spaces. An account with a guest's name can still join.
 - Adding a removed guest's name saves nothing, and asks the organizer whether it's the same person, giving that guest's name and number of confirmed games. Yes brings them back, present, with their games and their name as it was first spelled. That counts as a change of PIN, and the form is then empty and ready for the next name, as after any guest. No, or closing the question, adds nobody, keeps the name and asks for one that tells the two apart.
-- A guest reports or confirms on the account of the organizer or a player, with their PIN each time, and the game shows whose account it was. An account that's across the net in that game is refused before the PIN is looked at, so that's no try, and its page doesn't ask for one. A removed guest can't score.
+- A guest types their PIN for each report or confirmation. An account that's across the net in that game is refused before the PIN is looked at, so that's no try, and its page doesn't ask for one. A removed guest can't score.
 - Five wrong PINs in a row, in scoring or in taking over, lock a guest's PIN, on any accounts and across restarts. A right one before that clears the count. Both hold even if the score is then refused. A PIN that isn't four digits is no try. A locked guest is still drawn.
 - The organizer can let a guest choose a new PIN, which unlocks it and ends the old one. Players shows everyone that a PIN is locked, and how often it has been changed.
 - If the answer to a PIN is lost and nothing has changed, the page asks for it again. If the game has changed, the guest's dialog shows how it stands instead, and a takeover that worked is said to be saved.
 
 ## Taking over a guest
-- Every running mixer's invitation offers "I've been playing as a guest", whether or not it has guests. That joins as resting, and opens Players, which says to press "This is me" until they have. Like any join, it needs a free place among the 120.
+- The invitation's "I've been playing as a guest" is offered in every running mixer, whether or not it has guests. It joins as resting, and opens Players, which says to press "This is me" until they have. Like any join, it needs a free place among the 120.
 - A player with an account takes over a guest by typing their PIN. The two become one player, with the account's name, even in earlier games and reports, and also after leaving and rejoining. They're present if either was, and otherwise resting. Players shows "was Gus", the PIN stops working, and the name is free for a new guest.
 - Taking over is refused in a finished mixer, for a removed guest, and for an account that has taken over one of the mixer's guests or appears in any of its rounds, even on the bench. While there are guests, Players says so to an account that's stopped only by a round.
 - An account that lent its phone to a guest may later take over that guest's opponent. The game goes on showing whose phone it was.
